@@ -1,0 +1,67 @@
+# Notes
+
+## Open questions
+The brief doesn't settle these. Each says what the app does until the owner decides otherwise.
+
+- **Does upkeep at an idle mine contradict it?** We say yes. Idle means that nothing was done, so
+  repairs, pumping or surveying there is listed, and an inspector can explain it. At a mine that's
+  under maintenance only, just production work is a contradiction.
+- **When is a mine silent?** From the moment that a contractor reports work on a day that the mine
+  hasn't reported, even if the week isn't over. It's marked as not due until then.
+- **What happens when a mine is sold?** A report belongs to the company that filed it, so a mine's
+  operator can't be changed once it has reported. Give the mine a last week, and register it again
+  for its new operator, under a name that tells the two apart.
+
+## Rules that must always hold
+
+### Who may see and do what
+| Who | Sees | Does |
+|-|-|-|
+| A visitor | Nothing | Signs in, or creates an account |
+| Someone who isn't linked to a company | Their own name | Waits for an inspector to link them |
+| An operator's reporter | Their company's mines, and its reports | Reports each day at those mines as working, maintenance only or idle |
+| A contractor's reporter | Every mine's name and district, and their company's reports | Reports the kinds of work that it did at any mine, on each day |
+| An inspector | Everything | Reviews days, keeps the register of companies and mines, and invites, links and disables reporters |
+| An admin | Everything | All that an inspector does, and gives out roles |
+
+### Comparing
+1. A contradiction needs both reports to cover the same mine and the same day.
+2. A missing report never counts as idle. Nor does a day that a report leaves blank.
+3. Work at a mine that was declared idle is always listed, and so is production at one that was
+   declared under maintenance only.
+4. Work at a mine that said nothing about that day is always listed, as a silent mine.
+
+### Reporting
+5. No company can read another's entries, or tell whether there are any. That goes for two
+   contractors too.
+6. No company can tell what was found about it, or what an inspector wrote.
+7. Only a company's own people file its reports, and an operator reports only on its own mines.
+   Inspectors can't file or change a report.
+8. Nobody reports on a day that hasn't begun.
+9. An amendment keeps the original. No version of a report is ever changed or removed.
+
+### Reviewing
+10. Amending a day after its review reopens that day, and no other. Changing it back doesn't close
+    it again.
+11. Only an inspector reviews a day, in their own name. No review is ever changed or removed.
+12. Nobody reviews reports that they haven't seen. If something was filed or reviewed meanwhile,
+    they're shown that first.
+13. No amendment calls off a visit. Only an inspector does.
+
+## Other rules that a user would notice
+- A week runs from Monday to Sunday, and its report is due once it has ended. Days go by the
+  server's time zone.
+- Any week from 2000 on can be reported or amended, however late.
+- Changing or taking back a day that was reported needs a reason. Filling in a blank day doesn't.
+- A new version has to change at least one day, and a report can have up to 100 versions.
+- A report that's filed late, or by a second contractor, reopens a reviewed day as an amendment does.
+- A contradiction that's amended away before its review leaves the list to review, and is kept under
+  "Amended away". A silent day that the mine then accounts for just leaves the list.
+- An inspector records one of three things, always with a note: an explanation, the need for a
+  visit, or what a visit found. The latest one stands.
+- A mine's first and last weeks only decide when its reports are asked for. Work that's reported
+  outside them is still compared.
+- A company is either an operator or a contractor, for good. No two companies have the same name,
+  and nor do two mines, whatever their capitals.
+- A reporter belongs to one company at a time, and sees its earlier reports too. Making them an
+  inspector ends that link.
