@@ -9,7 +9,7 @@ The brief doesn't settle these. Each says what the app does until the owner deci
 - **When is a mine silent?** From the moment that a contractor reports work on a day that the mine
   hasn't reported, even if the week isn't over. It's marked as not due until then.
 - **What happens when a mine is sold?** A report belongs to the company that filed it, so a mine's
-  operator can't be changed once it has reported. Give the mine a last week, and register it again
+  operator can't be changed once it has reported. Give the mine a last day, and register it again
   for its new operator, under a name that tells the two apart.
 
 ## Rules that must always hold
@@ -59,7 +59,7 @@ The brief doesn't settle these. Each says what the app does until the owner deci
   "Amended away". A silent day that the mine then accounts for just leaves the list.
 - An inspector records one of three things, always with a note: an explanation, the need for a
   visit, or what a visit found. The latest one stands.
-- A mine's first and last weeks only decide when its reports are asked for. Work that's reported
+- A mine's first and last days only decide when its reports are asked for. Work that's reported
   outside them is still compared.
 - A company is either an operator or a contractor, for good. No two companies have the same name,
   and nor do two mines, whatever their capitals.

@@ -10,6 +10,10 @@ pub data ListedCompany { key id: Text, name: Name, kind: CompanyKind }
 
 pub ListedCompany is fields.Fields
 
+pub fn name_of(db: State, id: Str) -> Text {
+  db.companies.get(id)?.name else panic("a company stays in the register")
+}
+
 export query list(_: Staff, db: State) -> List<ListedCompany> {
   db.companies.all_by(it => it.name).map(row => {
     Company { name, kind } = row.value()

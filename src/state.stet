@@ -5,6 +5,7 @@ import server/members
 import server/saved_state
 import server/store
 import ../share/register { CompanyKind, Name }
+import ../share/weeks { Day }
 import ./roles { Role }
 
 pub data Company { name: Name, kind: CompanyKind }
@@ -17,10 +18,23 @@ pub CompanyIndexes is store.Indexes<Text, Company> {
   }
 }
 
+// A mine is asked to report on each day from its first to its last.
+pub data Mine { name: Name, district: Name, operator_id: Text, first_day: Day, last_day: Day? }
+
+pub data MineIndexes { name: store.Index<Text>, operator: store.Index<Text> }
+
+pub MineIndexes is store.Indexes<Text, Mine> {
+  fn add_keys(edit self, _id: Text, mine: Mine) {
+    @name.add_unique(unicode.name_key(mine.name))
+    @operator.add(mine.operator_id)
+  }
+}
+
 pub type State {
   // By user id. Show these to others, and not email addresses.
   pub names: store.Table<Text, Name> = store.Table(),
   pub companies: store.Table<Text, Company, store.InMemory, CompanyIndexes> = store.Table(),
+  pub mines: store.Table<Text, Mine, store.InMemory, MineIndexes> = store.Table(),
 }
 
 pub State is store.Tables
@@ -44,13 +58,14 @@ pub State is saved_state.Stored {
   // This runs after every change. If a rule is broken, nothing is saved. Each `proved require` has
   // `stet prove` show that no mutation breaks the rule above it.
   fn rules(before: State, after: State, edit tx: saved_state.Tx) {
-    State { names, companies } = after
+    State { names, companies, mines } = after
     is_inspector = tx.role >= Role.inspector.rank()
 
     only_own_name = names.all_changes(before.names, (user_id, _, _) => user_id == tx.user_id)
     tx.guard_rule("only an inspector sets someone else's name", only_own_name or is_inspector)
 
     keeps_register = companies.all_changes(before.companies, (_, _, _) => is_inspector)
+      and mines.all_changes(before.mines, (_, _, _) => is_inspector)
     kept_register = tx.keeps_rule("only an inspector changes the register", keeps_register)
     proved require kept_register
 
@@ -60,5 +75,12 @@ pub State is saved_state.Stored {
 
     kept_kind = tx.keeps_rule("a company stays in the register, as the same kind", keeps_kind)
     proved require kept_kind
+
+    has_operator = mines.all_changes(before.mines, (_, _, now) => {
+      now is some(mine) and companies.get(mine.operator_id)?.kind == :operator
+    })
+
+    kept_operator = tx.keeps_rule("a mine stays in the register, with an operator", has_operator)
+    proved require kept_operator
   }
 }

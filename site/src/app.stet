@@ -4,6 +4,7 @@ import site
 import ./layout { Layout, Shell }
 import ./account_screen
 import ./companies_screen
+import ./mines_screen
 import ./people_screen
 import ./reset_screens
 import ./sign_in { SignInForm }

@@ -6,6 +6,7 @@ import widgets/dialog { Dialog }
 import ../../share/register { CompanyKind }
 import ../../src/companies { ListedCompany }
 import ./layout { Field, Shell }
+import ./register_header { RegisterHeader }
 
 view CompaniesScreen() at "/register/companies" in Shell {
   live listed = await Server.companies.list()
@@ -19,12 +20,11 @@ view CompaniesScreen() at "/register/companies" in Shell {
   var renaming_id: Text? = none
 
   <title>"Companies"</title>
-  <header>
-    <h1>"Register"</h1>
+  <RegisterHeader>
     <button class="primary" on.click={@is_adding = true}>
       <Icon name={icons.plus}/>"Add a company"
     </button>
-  </header>
+  </RegisterHeader>
   <DataTable table={@table} label="Companies" empty="No companies have been registered yet.">
     view cell(company, field) {
       match field {

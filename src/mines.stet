@@ -1,0 +1,66 @@
+// The register of mines, which inspectors keep.
+import calls { Edit }
+import fields
+import unicode
+import server/backend { Staff, Tx }
+import ../share/register { Name }
+import ../share/weeks { Day }
+import ./companies
+import ./state { Mine, State }
+
+pub data Details { name: Name, district: Name, operator_id: Text, first_day: Day, last_day: Day? }
+
+fn Details.new(mine: Mine) -> Details {
+  Mine { name, district, operator_id, first_day, last_day } = mine
+  Details { name, district, operator_id, first_day, last_day }
+}
+
+fn Details.to_mine(self) -> Mine {
+  Details { name, district, operator_id, first_day, last_day } = self
+  Mine { name, district, operator_id, first_day, last_day }
+}
+
+pub data ListedMine { key id: Text, details: Details, operator: Text }
+
+pub ListedMine is fields.Fields
+
+// Returns every mine, in order of name.
+pub fn all(db: State) -> List<ListedMine> {
+  db.mines.all_by(it => it.name).map(row => listed(db, row.key(), row.value()))
+}
+
+fn listed(db: State, id: Str, mine: Mine) -> ListedMine {
+  ListedMine { id, details: Details(mine), operator: companies.name_of(db, mine.operator_id) }
+}
+
+export query list(_: Staff, db: State) -> List<ListedMine> { all(db) }
+
+export mutation add(_: Staff, edit db: State, edit tx: Tx, mine: Details) -> Text {
+  id = tx.new_id()
+  check_details(db, id, mine)
+  db.mines.insert(id, mine.to_mine())
+  id
+}
+
+export mutation update(_: Staff, edit db: State, id: Text, change: Edit<Details>) -> Details {
+  saved = db.mines.get(id) else fail calls.not_found()
+  mine = change.over(Details(saved))
+  check_details(db, id, mine)
+  db.mines.put(id, mine.to_mine())
+  mine
+}
+
+fn check_details(db: State, own_id: Str, mine: Details) {
+  if db.mines.find(it => it.name, unicode.name_key(mine.name)) is some((id, other))
+      and id != own_id {
+    fail calls.invalid("{other.name} is already in the register.", field: "name")
+  }
+
+  if db.companies.get(mine.operator_id)?.kind != :operator {
+    fail calls.invalid("Choose an operator from the register.", field: "operator_id")
+  }
+
+  if mine.last_day is some(last_day) and last_day < mine.first_day {
+    fail calls.invalid("The last day can't come before the first.", field: "last_day")
+  }
+}
