@@ -29,3 +29,7 @@ fieldset[name=code] { display: contents }
   white-space: nowrap;
 }
 .subnav a[aria-current] { border-color: var(--primary); color: var(--foreground) }
+
+/* A name, with a detail under it. */
+.titled, .who > span:last-child { display: grid; line-height: 1.3 }
+.titled small, .who small { color: var(--muted-foreground); font-weight: 400 }

@@ -4,6 +4,7 @@ import server/backend { Password, Session, User }
 import ../share/joining { anyone_may_join }
 import ../share/register
 import ./account_mail
+import ./companies
 import ./roles { Role }
 import ./state { database, State }
 
@@ -11,10 +12,12 @@ pub type UserName = register.Name
 
 pub fn name_of(db: State, user_id: Str) -> Text { db.names.get(user_id) else "" }
 
-pub data Profile { name: Text, role: Role }
+// `company` is the name of the one that they report for.
+pub data Profile { name: Text, role: Role, company: Text? }
 
 export query me(user: User, db: State) -> Profile {
-  Profile { name: name_of(db, user.id), role: roles.with_rank(user.role) }
+  company = db.employers.get(user.id).map(id => companies.name_of(db, id))
+  Profile { name: name_of(db, user.id), role: roles.with_rank(user.role), company }
 }
 
 // The page calls this twice: the first call mails a code, and the second brings it. Without that, a

@@ -1,15 +1,18 @@
-// What staff and admins do to other people's accounts. Each can change those of a lower rank, and
-// admins can also demote or disable each other. Nobody can change their own, so an admin is always
-// left.
+// What inspectors and admins do to other people's accounts. Each can change those of a lower rank,
+// and admins can also demote or disable each other. Nobody can change their own, so an admin is
+// always left.
 //
 // Nothing here sets a password or an address, since whoever can do that can sign in as anyone, and
 // read what's private to them. People choose their own passwords, by a link that's mailed to them.
+import calls { Edit }
+import fields
 import server/backend { After, Staff, Tx }
 import server/members
 import server/password_reset
 import ./account
 import ./account { UserName }
 import ./account_mail
+import ./companies
 import ./roles
 import ./roles { Role }
 import ./state { database, State }
@@ -31,33 +34,50 @@ pub data Person {
   name: Text,
   email: Text,
   role: Role,
+  company_id: Text?,
+  company: Text?,
   is_invited: Bool,
   is_disabled: Bool,
   may_change: Bool,
 }
 
+pub Person is fields.Fields
+
 export query list(staff: Staff) -> List<Person> {
-  database.members().list().items.map(member => Person {
+  database.members().list().items.map(member => describe(database.state(), staff, member))
+}
+
+fn describe(db: State, staff: Staff, member: members.Member) -> Person {
+  company_id = db.employers.get(member.id)
+  Person {
     id: member.id,
-    name: account.name_of(database.state(), member.id),
+    name: account.name_of(db, member.id),
     email: member.name,
     role: roles.with_rank(member.role),
+    company_id,
+    company: company_id.map(id => companies.name_of(db, id)),
     is_invited: member.invited,
     is_disabled: member.disabled,
     may_change: member.role < staff.role
       or (member.role == staff.role and staff.role >= Role.admin.rank() and member.id != staff.id),
-  })
+  }
 }
 
 // Adds a member, and mails them a link. Until they've used it, inviting them again sends a new one.
 // Checking the mail settings needs a port, which a transaction can't use. So this returns `After`,
 // and Invitation's `save` is the transaction.
-export mutation invite(_: Staff, name: UserName, email: Text, role: Role) -> After<Invitation, ()> {
+export mutation invite(
+  _: Staff,
+  name: UserName,
+  email: Text,
+  role: Role,
+  company_id: Text? = none,
+) -> After<Invitation, ()> {
   account_mail.check_can_send()
-  After(Invitation { name, email, role })
+  After(Invitation { name, email, role, company_id })
 }
 
-data Invitation { name: UserName, email: Text, role: Role }
+data Invitation { name: UserName, email: Text, role: Role, company_id: Text? }
 
 Invitation is backend.Change {
   fn save(self, staff: Staff, edit db: State, edit tx: Tx) {
@@ -65,18 +85,49 @@ Invitation is backend.Change {
     member = password_reset.invite(edit tx, @email, members.as_staff(staff), database)
     members.set_role(edit tx, member.id, @role.rank(), members.as_staff(staff), database)
     db.names.put(member.id, @name)
+    set_employer(edit db, member.id, @role, @company_id)
   }
+}
+
+// Says which company someone reports for, if any.
+export mutation link(
+  _: Staff,
+  edit db: State,
+  edit tx: Tx,
+  id: Text,
+  change: Edit<Text?>,
+) -> Text? {
+  member = tx.members.get(id) else fail calls.not_found("That account has been removed.")
+  previous_id = db.employers.get(id)
+  company_id = change.over(previous_id)
+  set_employer(edit db, id, roles.with_rank(member.role), company_id)
+
+  // Otherwise they could repeat an earlier call, and be sent their old company's report again.
+  if previous_id is not none { tx.withhold_stored_responses(id) }
+  company_id
+}
+
+fn set_employer(edit db: State, user_id: Str, role: Role, company_id: Text?) {
+  id = company_id else return db.employers.remove(user_id)
+  if role is not :reporter {
+    fail calls.invalid("An inspector can't report for a company.")
+  }
+
+  if not db.companies.has(id) { fail calls.invalid("Choose a company from the register.") }
+  db.employers.put(user_id, id)
 }
 
 // Removes someone who hasn't accepted, which ends their link and frees their address.
 export mutation withdraw(staff: Staff, edit db: State, edit tx: Tx, id: Text) {
   members.withdraw_invitation(edit tx, id, members.as_staff(staff), database)
   db.names.remove(id)
+  db.employers.remove(id)
 }
 
-export mutation set_role(staff: Staff, edit _db: State, edit tx: Tx, id: Text, role: Role) {
+export mutation set_role(staff: Staff, edit db: State, edit tx: Tx, id: Text, role: Role) {
   roles.check_at_least(staff.role, :admin)
   members.set_role(edit tx, id, role.rank(), members.as_staff(staff), database)
+  if role is not :reporter { db.employers.remove(id) }
 }
 
 // For someone who has left. They're signed out and can't sign in, and their rows stay.

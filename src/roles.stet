@@ -2,7 +2,11 @@
 // in place of `User` refuses anyone whose rank is below an inspector's.
 import calls
 
-pub type Role = reporter | inspector | admin
+pub table Role | label: Str {
+  reporter     | "Reporter"
+  inspector    | "Inspector"
+  admin        | "Admin"
+}
 
 // The gap is for roles that you add later, since a saved rank can't change its meaning.
 pub table Role.rank(self) -> Int {

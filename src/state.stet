@@ -34,6 +34,7 @@ pub type State {
   // By user id. Show these to others, and not email addresses.
   pub names: store.Table<Text, Name> = store.Table(),
   pub companies: store.Table<Text, Company, store.InMemory, CompanyIndexes> = store.Table(),
+  pub employers: store.Table<Text, Text> = store.Table(),  // a reporter's company, by user id
   pub mines: store.Table<Text, Mine, store.InMemory, MineIndexes> = store.Table(),
 }
 
@@ -58,7 +59,7 @@ pub State is saved_state.Stored {
   // This runs after every change. If a rule is broken, nothing is saved. Each `proved require` has
   // `stet prove` show that no mutation breaks the rule above it.
   fn rules(before: State, after: State, edit tx: saved_state.Tx) {
-    State { names, companies, mines } = after
+    State { names, companies, employers, mines } = after
     is_inspector = tx.role >= Role.inspector.rank()
 
     only_own_name = names.all_changes(before.names, (user_id, _, _) => user_id == tx.user_id)
@@ -82,5 +83,9 @@ pub State is saved_state.Stored {
 
     kept_operator = tx.keeps_rule("a mine stays in the register, with an operator", has_operator)
     proved require kept_operator
+
+    only_inspectors_link = employers.all_changes(before.employers, (_, _, _) => is_inspector)
+    kept_links = tx.keeps_rule("only an inspector links someone to a company", only_inspectors_link)
+    proved require kept_links
   }
 }

@@ -8,6 +8,8 @@ fn sample_state() -> State {
   sample.companies.insert("orecorp", Company { name: "Orecorp", kind: :operator })
   sample.companies.insert("haulco", Company { name: "Haulco", kind: :contractor })
   sample.mines.insert("kestrel", mine_of("orecorp"))
+  sample.employers.insert("olga", "orecorp")
+  sample.employers.insert("hal", "haulco")
   sample
 }
 
@@ -48,4 +50,10 @@ test "a company stays in the register, as the same kind" {
 test "a mine stays in the register, with an operator" {
   expect not is_allowed("ines", db => db.mines.put("kestrel", mine_of(each("haulco", "nobody"))))
   expect not is_allowed("ines", db => db.mines.remove("kestrel"))
+}
+
+test "only an inspector links someone to a company" {
+  expect is_allowed("ines", db => db.employers.put("hal", "orecorp"))
+  expect not is_allowed(each("hal", "olga"), db => db.employers.put("hal", "orecorp"))
+  expect not is_allowed("olga", db => db.employers.remove("hal"))
 }

@@ -40,7 +40,7 @@ pub view Shell(children: view()) in Layout {
       <div class="row">
         <a class="who" href="/account" aria-label="Your account">
           <Avatar name={@me.name}/>
-          <span class="wide-only">{@me.name}</span>
+          <span class="wide-only">{@me.name}<small>{@me.company else @me.role.label}</small></span>
         </a>
         <button class="ghost small" on.click={Server.sign_out("/")}>"Sign out"</button>
       </div>

@@ -1,77 +1,102 @@
-// The staff's list of accounts. For anyone else the query is refused, and they get the error page.
+// The inspectors' list of accounts. For anyone else the query is refused.
+import icons { Icon }
+import extra/data_table { DataTable }
+import widgets/menus { Menu, MenuItem }
 import ../../src/account
+import ../../src/companies
 import ../../src/people { Person }
 import ../../src/roles { Role }
-import ./layout { Field, Shell }
+import ./layout { Shell }
+import ./people_forms { InviteForm, LinkForm }
 
 view PeopleScreen() at "/people" in Shell {
   live everyone = await Server.people.list()
+  live all_companies = await Server.companies.list()
   live me = await Server.account.me()
   live is_admin = @me.role is :admin
+  live columns = [
+    data_table.column("name", "Person", also_shows: ["email"]),
+    data_table.column("role", "Role"),
+    data_table.column("company", "Company", filter: true),
+    data_table.actions_column("Actions"),
+  ]
+  live table = data_table.table(@everyone, person => person.id, @columns, default_sort: "name")
+  var is_inviting = false
+  var linking_id: Text? = none
 
   <title>"People"</title>
-  <h1>"People"</h1>
-  <ul class="list">
-    for person in @everyone { <PersonRow person={person} is_admin={@is_admin}/> }
-  </ul>
-  <h2>"Invite someone"</h2>
-  <form
-    class="card"
-    on.submit={
-      await Server.people.invite(form)
-      form.reset()
+  <header>
+    <hgroup>
+      <h1>"People"</h1>
+      <p>
+        "A reporter reads and files the reports of one company, so check an address before you link it."
+      </p>
+    </hgroup>
+    <button class="primary" on.click={@is_inviting = true}>
+      <Icon name={icons.user_plus}/>"Invite someone"
+    </button>
+  </header>
+  <DataTable table={@table} label="People">
+    view cell(person, field) {
+      match field {
+        "name" => <div class="titled">
+          <strong>{person.name}</strong><small>{person.email}</small>
+        </div>
+        "role" => <RoleCell person={person}/>
+        "company" => <CompanyCell person={person} on.link={@linking_id = person.id}/>
+        else => <PersonMenu person={person} is_admin={@is_admin} on.link={@linking_id = person.id}/>
+      }
     }
-  >
-    <Field label="Their name" name="name" required autocomplete="off"/>
-    <Field label="Their email" name="email" type="email" required autocomplete="off"/>
-    <label>
-      "Their role"
-      <select name="role">
-        for role in Role.all.filter(it => @is_admin or it is :reporter) key role {
-          <option value={role}>{role.name}</option>
-        }
-      </select>
-    </label>
-    if @is_admin {
-      <p class="muted">"An admin can demote or disable any other admin, including you."</p>
-    }
-    <button class="primary">"Invite"</button>
-  </form>
+  </DataTable>
+  if @is_inviting {
+    <InviteForm choices={@all_companies} is_admin={@is_admin} on.close={@is_inviting = false}/>
+  }
+  if @everyone.first_where(it => it.id == @linking_id) is some(person) {
+    <LinkForm person={person} choices={@all_companies} on.close={@linking_id = none}/>
+  }
 }
 
-view PersonRow(person: Person, is_admin: Bool) {
-  <li tabindex="-1">
-    <div>
-      "{person.name} ({person.email})"
-      <small>
-        {person.role.name}
-        if person.is_invited { ", invited" }
-      </small>
-    </div>
-    if person.may_change {
-      for role in Role.all.filter(it => is_admin and it != person.role) key role {
-        <button
-          aria-label="Make {person.email} {role.name}"
-          on.click={await Server.people.set_role(person.id, role)}
-        >
-          "Make {role.name}"
-        </button>
-      }
-      verb = if person.is_disabled { "Enable" } else { "Disable" }
-      <button
-        aria-label="{verb} {person.email}"
-        on.click={await Server.people.set_disabled(person.id, not person.is_disabled)}
-      >
-        {verb}
-      </button>
-      if person.is_invited {
-        <button
-          aria-label="Delete {person.email}"
-          on.click={await Server.people.withdraw(person.id)}
-        >
-          "Delete"
-        </button>
-      }
+view RoleCell(person: Person) {
+  <span>
+    "{person.role.label} "
+    if person.is_disabled {
+      <span class="badge danger">"Disabled"</span>
+    } else if person.is_invited {
+      <span class="badge">"Invited"</span>
     }
-  </li>
+  </span>
+}
+
+view CompanyCell(person: Person, on.link) {
+  if person.company is some(company) {
+    {company}
+  } else if person.role is :reporter {
+    <button class="small" aria-label="Link {person.email} to a company" on.click={on.link()}>
+      <Icon name={icons.link}/>"Link to a company"
+    </button>
+  } else {
+    <span class="muted">"The inspectorate"</span>
+  }
+}
+
+view PersonMenu(person: Person, is_admin: Bool, on.link) {
+  if not person.may_change { return }
+
+  <Menu class="ghost icon small" aria-label="Manage {person.email}">
+    view label() { <Icon name={icons.ellipsis}/> }
+    if person.company is not none {
+      <MenuItem on.click={on.link()}>"Change company"</MenuItem>
+    }
+    for role in Role.all.filter(it => is_admin and it != person.role) key role {
+      <MenuItem on.click={await Server.people.set_role(person.id, role)}>
+        "Make {role.name}"
+      </MenuItem>
+    }
+    <MenuItem on.click={await Server.people.set_disabled(person.id, not person.is_disabled)}>
+      if person.is_disabled { "Enable" } else { "Disable" }
+    </MenuItem>
+    if person.is_invited {
+      <MenuItem on.click={await Server.people.withdraw(person.id)}>"Withdraw invitation"</MenuItem>
+    }
+  </Menu>
 }
