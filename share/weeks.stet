@@ -2,3 +2,24 @@
 import time
 
 pub type Day = time.Date where 2000 <= it.year <= 2999, "Choose a date from the year 2000 on."
+
+// A week goes by its Monday.
+pub type Week = time.Date
+  where 2000 <= it.year <= 2999 and it.weekday() == 1, "Choose a Monday from the year 2000 on."
+
+pub table Weekday | short: Str | long: Str {
+  monday          | "Mon"      | "Monday"
+  tuesday         | "Tue"      | "Tuesday"
+  wednesday       | "Wed"      | "Wednesday"
+  thursday        | "Thu"      | "Thursday"
+  friday          | "Fri"      | "Friday"
+  saturday        | "Sat"      | "Saturday"
+  sunday          | "Sun"      | "Sunday"
+}
+
+pub fn date_of(week: Week, day: Weekday) -> time.Date {
+  week.plus_days(Int(day)) else panic("a week is far from the calendar's end")
+}
+
+expect date_of(time.Date { year: 2026, month: 12, day: 28 }, :sunday)
+  == time.Date { year: 2027, month: 1, day: 3 }

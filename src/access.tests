@@ -1,9 +1,13 @@
+import calls { Edit }
 import server/access_test { Customer }
 import server/scenarios { anonymous }
 import server/two_worlds
 import ./account { joined, signed_in }
+import ./cast
 import ./main { play }
-import ./people { invited }
+import ./mines { mine_of }
+import ./people { id_of, invited }
+import ./companies
 
 // This fails if a user can see or change what's another's, or use what's only for staff. It finds
 // each export by itself. What the app is meant to share is listed here.
@@ -36,10 +40,15 @@ const only_for_admins = """
   /_calls/people/set_disabled /_calls/people/link
   """
 
-// This is called for each of two users, on one server. If the test can't make an export work, it
-// prints a line to add here, and a release waits for that.
+// This is called for each of two operators, on one server. If the test can't make an export work,
+// it prints a line to add here, and a release waits for that.
 fn set_up_users(name: Str) -> Customer {
   (user, signed_out, admin) = (joined(name), joined("old-{name}"), signed_in("admin"))
+  company_id = admin.send(Server.companies.add("{name} Mining", :operator))
+  mine_id = admin.send(Server.mines.add(mine_of(company_id, "{name} Pit")))
+  _ = admin.send(Server.people.link(id_of(admin, name), Edit.of(none, some(company_id))))
+  cast.report(user, mine_id, "WWMII..", note: "{name}'s note")
+
   expect signed_out.post("/_calls/sign_out", "").status() == 204
   ((clerk, _), (leaver, leaver_id)) =
     (invited("clerk-{name}", :inspector), invited("left-{name}", :inspector))

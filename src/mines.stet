@@ -46,6 +46,13 @@ export mutation update(_: Staff, edit db: State, id: Text, change: Edit<Details>
   saved = db.mines.get(id) else fail calls.not_found()
   mine = change.over(Details(saved))
   check_details(db, id, mine)
+  if mine.operator_id != saved.operator_id and db.has_reported(saved.operator_id, id) {
+    fail calls.invalid(
+      "Its operator has already reported. If it was sold, give it a last day and register it again.",
+      field: "operator_id",
+    )
+  }
+
   db.mines.put(id, mine.to_mine())
   mine
 }

@@ -2,11 +2,14 @@
 // synced to a log on disk before the reply is sent.
 import unicode
 import server/members
+import server/private_rows { Private }
 import server/saved_state
 import server/store
 import ../share/register { CompanyKind, Name }
-import ../share/weeks { Day }
+import ../share/weeks { Day, Week }
+import ./report { Report, ReportKey }
 import ./roles { Role }
+import ./rules
 
 pub data Company { name: Name, kind: CompanyKind }
 
@@ -30,15 +33,34 @@ pub MineIndexes is store.Indexes<Text, Mine> {
   }
 }
 
+// These find a company's own reports, by the company's id and a week or a mine's id.
+pub data ReportIndexes { week: store.Index<(Text, Week)>, mine: store.Index<(Text, Text)> }
+
+pub ReportIndexes is store.Indexes<ReportKey, Private<Report>> {
+  fn add_keys(edit self, key: ReportKey, _report: Private<Report>) {
+    (week, mine_id, company_id) = key
+    @week.add((company_id, week))
+    @mine.add((company_id, mine_id))
+  }
+}
+
 pub type State {
   // By user id. Show these to others, and not email addresses.
   pub names: store.Table<Text, Name> = store.Table(),
   pub companies: store.Table<Text, Company, store.InMemory, CompanyIndexes> = store.Table(),
   pub employers: store.Table<Text, Text> = store.Table(),  // a reporter's company, by user id
   pub mines: store.Table<Text, Mine, store.InMemory, MineIndexes> = store.Table(),
+
+  // Each belongs to the company that filed it.
+  pub reports: store.Table<ReportKey, Private<Report>, store.InMemory, ReportIndexes> =
+    store.Table(),
 }
 
 pub State is store.Tables
+
+pub fn State.has_reported(self, company_id: Str, mine_id: Str) -> Bool {
+  @reports.count_by(it => it.mine, (company_id, mine_id)) > 0
+}
 
 pub const database = saved_state.Database<State>.new()
 
@@ -59,7 +81,7 @@ pub State is saved_state.Stored {
   // This runs after every change. If a rule is broken, nothing is saved. Each `proved require` has
   // `stet prove` show that no mutation breaks the rule above it.
   fn rules(before: State, after: State, edit tx: saved_state.Tx) {
-    State { names, companies, employers, mines } = after
+    State { names, companies, employers, mines, reports } = after
     is_inspector = tx.role >= Role.inspector.rank()
 
     only_own_name = names.all_changes(before.names, (user_id, _, _) => user_id == tx.user_id)
@@ -87,5 +109,37 @@ pub State is saved_state.Stored {
     only_inspectors_link = employers.all_changes(before.employers, (_, _, _) => is_inspector)
     kept_links = tx.keeps_rule("only an inspector links someone to a company", only_inspectors_link)
     proved require kept_links
+
+    keeps_reporting_operator = mines.all_changes(before.mines, (id, was, now) => {
+      previous = was else return true
+      now?.operator_id == previous.operator_id or not before.has_reported(previous.operator_id, id)
+    })
+
+    kept_reporting_operator =
+      tx.keeps_rule("a mine keeps an operator that has reported", keeps_reporting_operator)
+    proved require kept_reporting_operator
+
+    only_own_reports = reports.all_changes(before.reports, (key, _, now) => {
+      not is_inspector
+        and now?.owner == key.2
+        and rules.may_file(before, tx.user_id, key, rules.open_report(now))
+    })
+
+    kept_own_reports =
+      tx.keeps_rule("only a company's own people file its reports", only_own_reports)
+    proved require kept_own_reports
+
+    keeps_originals = reports.all_changes(before.reports, (_, was, now) => {
+      rules.adds_a_version(rules.open_report(was), rules.open_report(now))
+    })
+
+    kept_originals = tx.keeps_rule("an amendment keeps the original", keeps_originals)
+    proved require kept_originals
+
+    no_future_days = reports.all_changes(before.reports, (key, _, now) => {
+      rules.has_no_future_days(key.0, rules.open_report(now), tx.now)
+    })
+
+    tx.guard_rule("nobody reports on a day that hasn't begun", no_future_days)
   }
 }

@@ -1,5 +1,8 @@
 // These tests break each rule in `State.rules` on purpose. The mutations never do, so nothing else
 // would notice if a rule were weakened or removed.
+import ../share/entries { Entry }
+import ../share/weeks { Weekday }
+import ./report { Version }
 
 import time
 
@@ -7,10 +10,34 @@ fn sample_state() -> State {
   var sample = State {}
   sample.companies.insert("orecorp", Company { name: "Orecorp", kind: :operator })
   sample.companies.insert("haulco", Company { name: "Haulco", kind: :contractor })
+  sample.companies.insert("rival", Company { name: "Rival", kind: :operator })
+  sample.employers.insert("rita", "rival")
+  sample.mines.insert("osprey", mine_of("orecorp", "Osprey"))
   sample.mines.insert("kestrel", mine_of("orecorp"))
   sample.employers.insert("olga", "orecorp")
   sample.employers.insert("hal", "haulco")
+  add_version(edit sample, "orecorp", "olga", Entry { status: :idle })
   sample
+}
+
+const week: Week = time.Date { year: 2027, month: 2, day: 22 }
+
+// It's noon on the week's Wednesday.
+const now = week.start_of_day() + 60h
+
+// Saves a version of a report on Kestrel, without any of a mutation's checks.
+fn add_version(
+  edit db: State,
+  company_id: Str,
+  author_id: Str,
+  entry: Entry,
+  day: Weekday = :monday,
+) {
+  var report = rules.open_report(db.reports.get((week, "kestrel", company_id)))
+  var days = report.entries()
+  days[Int(day)] = entry
+  report.versions.push(Version { entries: days, note: "", author_id, at: now })
+  db.reports.put((week, "kestrel", company_id), Private(company_id, report))
 }
 
 fn mine_of(operator_id: Str, name: Name = "Kestrel") -> Mine {
@@ -22,7 +49,7 @@ fn mine_of(operator_id: Str, name: Name = "Kestrel") -> Mine {
 fn is_allowed(user_id: Str, make_edit: fn(edit State)) -> Bool {
   before = sample_state()
   role: Role = if user_id == "ines" { :inspector } else { :reporter }
-  var after = copy before, tx = saved_state.fake_tx(user_id, Moment.epoch(), role.rank())
+  var after = copy before, tx = saved_state.fake_tx(user_id, now, role.rank())
   make_edit(edit after)
   saved_state.run_rules(before, after, edit tx)
   tx.broken_rule is none
@@ -56,4 +83,36 @@ test "only an inspector links someone to a company" {
   expect is_allowed("ines", db => db.employers.put("hal", "orecorp"))
   expect not is_allowed(each("hal", "olga"), db => db.employers.put("hal", "orecorp"))
   expect not is_allowed("olga", db => db.employers.remove("hal"))
+}
+
+test "a mine keeps an operator that has reported" {
+  expect is_allowed("ines", db => db.mines.put("osprey", mine_of("rival", "Osprey")))
+  expect not is_allowed("ines", db => db.mines.put("kestrel", mine_of("rival")))
+}
+
+test "only a company's own people file its reports" {
+  (hauling, working) = (Entry { work: [:hauling] }, Entry { status: :working })
+  expect is_allowed("hal", db => add_version(edit db, "haulco", "hal", hauling))
+  expect not is_allowed("hal", db => add_version(edit db, "haulco", "olga", hauling))
+  expect not is_allowed("hal", db => add_version(edit db, "haulco", "hal", working))
+  expect not is_allowed("rita", db => add_version(edit db, "rival", "rita", working))
+  outsider = each("hal", "rita", "ines", "nobody")
+  expect not is_allowed(outsider, db => add_version(edit db, "orecorp", outsider, working))
+}
+
+test "an amendment keeps the original" {
+  working = Entry { status: :working }
+  expect is_allowed("olga", db => add_version(edit db, "orecorp", "olga", working))
+  expect not is_allowed(each("olga", "ines"), db => db.reports.remove((week, "kestrel", "orecorp")))
+  versions = each(1, 2)
+  expect not is_allowed("olga", db => {
+    db.reports.remove((week, "kestrel", "orecorp"))
+    for _ in 0..versions { add_version(edit db, "orecorp", "olga", working) }
+  })
+}
+
+test "nobody reports on a day that hasn't begun" {
+  idle = Entry { status: :idle }
+  expect is_allowed("olga", db => add_version(edit db, "orecorp", "olga", idle, day: :wednesday))
+  expect not is_allowed("olga", db => add_version(edit db, "orecorp", "olga", idle, day: :friday))
 }

@@ -1,0 +1,54 @@
+// What a company says about each day at a mine.
+import ./register { CompanyKind }
+import ./weeks { Weekday }
+
+pub table Status | label: Str {
+  working        | "Working"
+  maintenance    | "Maintenance only"
+  idle           | "Idle"
+}
+
+// Work that isn't production is upkeep, which a mine that's under maintenance may have.
+pub table Work | label: Str   | is_production: Bool {
+  drilling     | "Drilling"   | true
+  blasting     | "Blasting"   | true
+  excavating   | "Excavating" | true
+  hauling      | "Hauling"    | true
+  processing   | "Processing" | true
+  repairs      | "Repairs"    | false
+  pumping      | "Pumping"    | false
+  surveying    | "Surveying"  | false
+}
+
+// An operator gives a status, and a contractor lists its work. A blank entry says nothing.
+pub data Entry { status: Status? = none, work: List<Work> = [] }
+
+pub fn Entry.is_blank(self) -> Bool { @status is none and @work.is_empty() }
+
+pub fn Entry.suits(self, kind: CompanyKind) -> Bool {
+  match kind {
+    :operator => @work.is_empty()
+    :contractor => @status is none
+  }
+}
+
+// Lists each kind of work once and in a fixed order, so that entries which mean the same are equal.
+pub fn Entry.tidied(self) -> Entry {
+  Entry { status: @status, work: Work.all.filter(kind => @work.has(kind)) }
+}
+
+// A week's entries, from Monday on.
+pub type Entries = List<Entry> where it.size == 7, "A report has an entry for each of seven days."
+
+pub fn blank_week() -> Entries { List.filled(7, Entry {}) }
+
+pub fn changed_days(was: Entries, now: Entries) -> List<Weekday> {
+  Weekday.all.filter(day => was[Int(day)] != now[Int(day)])
+}
+
+// Whether going from `was` to `now` changes or takes back anything, as filling in a blank doesn't.
+pub fn is_amendment(was: Entries, now: Entries) -> Bool {
+  changed_days(was, now).any(day => not was[Int(day)].is_blank())
+}
+
+pub type Note = Text where it.char_count() <= 2_000, "Keep this to 2,000 characters."

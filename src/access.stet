@@ -1,0 +1,43 @@
+// Who may see what. Queries and mutations get their private rows from here, and don't test the user
+// themselves.
+import calls
+import server/backend { User }
+import server/private_rows { Reader }
+import ../share/register { CompanyKind }
+import ../share/weeks { Week }
+import ./report { Report }
+import ./roles { Role }
+import ./state { Mine, State }
+
+// Someone who reports for a company. Only this module can make one.
+pub check Reporter { reader: Reader, pub readonly company_id: Text, pub readonly kind: CompanyKind }
+
+pub fn reporter(db: State, user: User) -> Reporter {
+  claim if succeeds {
+    db.employers.row(user.id) == result.company_id and result.reader.owner == result.company_id
+  }
+
+  if user.role >= Role.inspector.rank() {
+    fail calls.forbidden("Only a company's own people can open or file its reports.")
+  }
+
+  company_id = db.employers.get(user.id)
+    else fail calls.forbidden("Your account isn't linked to a company yet.")
+  company = db.companies.get(company_id) else panic("a company stays in the register")
+  Reporter { reader: private_rows.read_as(company_id), company_id, kind: company.kind }
+}
+
+// A contractor may have worked at any mine, but an operator only reports on its own.
+pub fn Reporter.mine(self, db: State, id: Str) -> Mine {
+  if db.mines.get(id) is some(mine) and (@kind is :contractor or mine.operator_id == @company_id) {
+    return mine
+  }
+
+  fail calls.not_found("That isn't a mine that you report on.")
+}
+
+// Their company's report, which has no versions if it hasn't been filed.
+pub fn Reporter.report(self, db: State, week: Week, mine_id: Str) -> Report {
+  stored = db.reports.get((week, mine_id, @company_id)) else return Report {}
+  stored.read(@reader) else panic("a report belongs to the company in its key")
+}

@@ -1,0 +1,78 @@
+// The people, companies and mines that most scenes begin with, and short ways to file their
+// reports.
+import calls { Edit, ExportCall }
+import time
+import server/scenarios { TestClient }
+import ../share/entries { Entries, Entry, Work }
+import ../share/weeks { Week }
+import ./mines { mine_of }
+import ./people { invited }
+import ./reports
+import ./companies
+
+// A scene starts on the Monday of `this_week`.
+pub const this_week: Week = time.Date { year: 2027, month: 3, day: 1 }
+pub const last_week: Week = time.Date { year: 2027, month: 2, day: 22 }
+pub const week_before: Week = time.Date { year: 2027, month: 2, day: 15 }
+
+pub data Cast {
+  ines: TestClient,  // an inspector
+  olga: TestClient,  // of Orecorp, which runs Kestrel and Osprey
+  hal: TestClient,   // of Haulco, a contractor
+  dan: TestClient,   // of Deep Drill, another
+  orecorp: Text,
+  kestrel: Text,
+  osprey: Text,
+}
+
+pub fn set_up() -> Cast {
+  (ines, _) = invited("ines", :inspector)
+  orecorp = ines.send(Server.companies.add("Orecorp", :operator))
+  haulco = ines.send(Server.companies.add("Haulco", :contractor))
+  deep_drill = ines.send(Server.companies.add("Deep Drill", :contractor))
+  Cast {
+    kestrel: ines.send(Server.mines.add(mine_of(orecorp, "Kestrel"))),
+    osprey: ines.send(Server.mines.add(mine_of(orecorp, "Osprey"))),
+    olga: invited("olga", :reporter, orecorp).0,
+    hal: invited("hal", :reporter, haulco).0,
+    dan: invited("dan", :reporter, deep_drill).0,
+    ines,
+    orecorp,
+  }
+}
+
+// Reads a week that has a letter for each day. W, M and I are working, maintenance only and idle.
+// A small letter is the first of a kind of work, and a dot is a blank.
+pub fn days(letters: Str) -> Entries {
+  letters.bytes.map(letter => match letter {
+    'W' => Entry { status: :working }
+    'M' => Entry { status: :maintenance }
+    'I' => Entry { status: :idle }
+    '.' => Entry {}
+    else => Entry {
+      work: [Work.all.first_where(it => it.name[0] == letter) else panic("no such work")],
+    }
+  })
+}
+
+// The call that would make their report say this, from a page that's up to date.
+pub fn filing(
+  reporter: TestClient,
+  mine_id: Str,
+  letters: Str,
+  week: Week = last_week,
+  note: Str = "From the log",
+) -> ExportCall<Entries> {
+  was = reporter.send(Server.reports.one(mine_id, week)).entries
+  Server.reports.file(mine_id, week, Edit.of(was, days(letters)), note)
+}
+
+pub fn report(
+  reporter: TestClient,
+  mine_id: Str,
+  letters: Str,
+  week: Week = last_week,
+  note: Str = "From the log",
+) {
+  _ = reporter.send(filing(reporter, mine_id, letters, week: week, note: note))
+}

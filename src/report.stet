@@ -1,0 +1,13 @@
+// One company's report on one mine for one week, as it's saved.
+import ../share/entries { Entries, Note }
+import ../share/weeks { Week }
+
+// The week, the mine's id and the company's id.
+pub type ReportKey = (Week, Text, Text)
+
+pub data Version { entries: Entries, note: Note, author_id: Text, at: Moment }
+
+// The original comes first, and the version that stands comes last.
+pub data Report { versions: List<Version> = [] }
+
+pub fn Report.entries(self) -> Entries { @versions.last()?.entries else entries.blank_week() }

@@ -1,0 +1,128 @@
+// Filing and amending a company's own reports. No reply or refusal here depends on another
+// company's entries, or on a review.
+import calls { Edit }
+import time
+import unicode
+import server/backend { Now, ServerZone, Tx, User }
+import server/private_rows { Private }
+import ../share/entries { Entries, Note }
+import ../share/register { CompanyKind }
+import ../share/weeks { Week, Weekday }
+import ./access
+import ./account
+import ./report { Report, Version }
+import ./state { State }
+
+// Each amendment saves the whole report again, so one reporter could otherwise fill the disk.
+const max_versions = 100
+
+// `was` is what the version before it said, which is blank for the original.
+pub data FiledVersion {
+  key number: Int,
+  was: Entries,
+  entries: Entries,
+  note: Text,
+  author: Text,
+  at: Moment,
+}
+
+pub fn history(db: State, report: Report) -> List<FiledVersion> {
+  var filed = List<FiledVersion>(), was = entries.blank_week()
+  for i, version in report.versions {
+    author = account.name_of(db, version.author_id)
+    filed.push(FiledVersion {
+      number: i + 1,
+      was,
+      entries: version.entries,
+      note: version.note,
+      author,
+      at: version.at,
+    })
+
+    was = version.entries
+  }
+
+  filed
+}
+
+pub data OwnReport {
+  mine: Text,
+  district: Text,
+  kind: CompanyKind,
+  today: time.Date,
+  entries: Entries,
+  versions: List<FiledVersion>,
+}
+
+export query one(
+  user: User,
+  db: State,
+  now: Now,
+  zone: ServerZone,
+  mine_id: Text,
+  week: Week,
+) -> OwnReport {
+  reporter = access.reporter(db, user)
+  mine = reporter.mine(db, mine_id)
+  report = reporter.report(db, week, mine_id)
+  OwnReport {
+    mine: mine.name,
+    district: mine.district,
+    kind: reporter.kind,
+    today: zone.to_local(now).date,
+    entries: report.entries(),
+    versions: history(db, report),
+  }
+}
+
+// Files a report, or a new version of one.
+export mutation file(
+  user: User,
+  edit db: State,
+  edit tx: Tx,
+  zone: ServerZone,
+  mine_id: Text,
+  week: Week,
+  change: Edit<Entries>,
+  note: Note,
+) -> Entries {
+  reporter = access.reporter(db, user)
+  _ = reporter.mine(db, mine_id)
+  var report = reporter.report(db, week, mine_id)
+  days: Entries = change.over(report.entries()).map(entry => entry.tidied())
+  check_entries(days, reporter.kind, week, zone.to_local(tx.now).date)
+  check_follows(report, days, note)
+
+  report.versions.push(Version { entries: days, note, author_id: user.id, at: tx.now })
+  db.reports.put((week, mine_id, reporter.company_id), Private(reporter.company_id, report))
+  days
+}
+
+fn check_entries(days: Entries, kind: CompanyKind, week: Week, today: time.Date) {
+  if not days.all(entry => entry.suits(kind)) {
+    fail calls.invalid("An operator reports a mine's status, and a contractor reports its work.")
+  }
+
+  for day in Weekday.all {
+    if today < weeks.date_of(week, day) and not days[Int(day)].is_blank() {
+      fail calls.invalid("You can't report on {day.long} before it has begun.")
+    }
+  }
+}
+
+fn check_follows(report: Report, days: Entries, note: Str) {
+  if days == report.entries() {
+    if report.versions.is_empty() { fail calls.invalid("Fill in at least one day.") }
+    fail calls.invalid("No day has changed since your last version.")
+  }
+
+  if entries.is_amendment(report.entries(), days) and unicode.trim(note).is_empty() {
+    fail calls.invalid("Say why you're changing what was reported.", field: "note")
+  }
+
+  if report.versions.size >= max_versions {
+    fail calls.invalid(
+      "This report has {max_versions} versions. Send any more to the inspectorate."
+    )
+  }
+}

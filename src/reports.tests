@@ -1,0 +1,136 @@
+import tasks
+import server/scenarios { anonymous, kill, start, wait }
+import ../share/entries { Entry }
+import ./account { joined }
+import ./cast { days, filing, last_week, report, this_week }
+import ./main { play, play_in_zone }
+import ./mines { mine_of }
+import ./people { id_of, invited }
+import ./companies
+
+with scenarios
+
+test "an amendment keeps the original, even through a restart" {
+  play(() => {
+    c = cast.set_up()
+    (omar, _) = invited("omar", :reporter, c.orecorp)
+    report(c.olga, c.kestrel, "WWIII..", note: "")
+    report(omar, c.kestrel, "WWMII..", note: "The pump was repaired")
+    kill()
+    start([])
+
+    saved = c.olga.send(Server.reports.one(c.kestrel, last_week))
+    expect saved.entries == days("WWMII..")
+    expect saved.versions.map(it => (it.author, it.entries, it.note))
+      == [("olga", days("WWIII.."), ""), ("omar", days("WWMII.."), "The pump was repaired")]
+  })
+}
+
+test "changing a day needs a reason, and filling in a blank doesn't" {
+  play(() => {
+    c = cast.set_up()
+    expect report(c.olga, c.kestrel, ".......") fails e and e.message == "Fill in at least one day."
+    report(c.olga, c.kestrel, "WW.....", note: "")
+    report(c.olga, c.kestrel, "WWI....", note: "")
+    for letters in ["WWW....", "WW....."] {
+      expect report(c.olga, c.kestrel, letters, note: " \u{a0}") fails e
+        and e.message.starts_with("Say why")
+    }
+
+    expect report(c.olga, c.kestrel, "WWI....") fails e
+      and e.message.starts_with("No day has changed")
+  })
+}
+
+test "the order in which work was ticked isn't a change" {
+  play(() => {
+    c = cast.set_up()
+    var ticked = days(".......")
+    ticked[0] = Entry { work: [:hauling, :drilling, :hauling] }
+    saved =
+      c.hal.send(Server.reports.file(c.kestrel, last_week, Edit.of(days("......."), ticked), ""))
+    expect saved[0].work == [:drilling, :hauling]
+    expect c.hal.send(
+      Server.reports.file(c.kestrel, last_week, Edit.of(saved, ticked), "Again")
+    ) fails e and e.message.starts_with("No day has changed")
+  })
+}
+
+test "a day can be reported once it has begun in the server's time zone" {
+  // The scene starts just after 22:00 on Monday there.
+  play_in_zone("NZDT-13", () => {
+    c = cast.set_up()
+    report(c.olga, c.kestrel, "I......", week: this_week)
+    expect report(c.olga, c.kestrel, "II.....", week: this_week) fails e
+      and e.message == "You can't report on Tuesday before it has begun."
+    wait(2h)
+    report(c.olga, c.kestrel, "II.....", week: this_week)
+  })
+}
+
+test "only a company's own people file its reports, and only their kind" {
+  play(() => {
+    c = cast.set_up()
+    (rita, _) = invited("rita", :reporter, c.ines.send(Server.companies.add("Rival", :operator)))
+    idle_week = filing(c.olga, c.kestrel, "IIIIIII")
+    expect anonymous().send(idle_week) fails e and e.kind is :signed_out
+    expect joined("mal").send(idle_week) fails e and e.kind is :forbidden
+    expect c.ines.send(idle_week) fails e and e.kind is :forbidden
+    expect rita.send(idle_week) fails e and e.kind is :not_found
+    expect rita.send(Server.reports.one(c.kestrel, last_week)) fails e and e.kind is :not_found
+    expect c.hal.send(idle_week) fails e and e.message.starts_with("An operator reports")
+    expect report(c.olga, c.kestrel, "hhh....") fails e
+      and e.message.starts_with("An operator reports")
+  })
+}
+
+test "someone who moves to another company loses the first one's reports" {
+  play(() => {
+    c = cast.set_up()
+    report(c.hal, c.kestrel, "hhh....")
+    hal_id = id_of(c.ines, "hal")
+    haulco = c.ines.send(Server.people.list()).first_where(it => it.id == hal_id)?.company_id
+    _ = c.ines.send(Server.people.link(hal_id, Edit.of(haulco, some(c.orecorp))))
+    expect c.hal.send(Server.reports.one(c.kestrel, last_week)).versions.is_empty()
+  })
+}
+
+test "a mine's operator can be corrected until it has reported" {
+  play(() => {
+    c = cast.set_up()
+    rival = c.ines.send(Server.companies.add("Rival", :operator))
+    report(c.olga, c.kestrel, "W......")
+    report(c.hal, c.osprey, "h......")
+    _ = c.ines.send(
+      Server.mines.update(c.osprey, Edit.of(mine_of(c.orecorp, "Osprey"), mine_of(rival, "Osprey")))
+    )
+    sale = Edit.of(mine_of(c.orecorp, "Kestrel"), mine_of(rival, "Kestrel"))
+    expect c.ines.send(Server.mines.update(c.kestrel, sale)) fails e
+      and e.message.starts_with("Its operator has already reported")
+  })
+}
+
+test "of two colleagues who file at once, one is told of the other's version" {
+  play(() => {
+    simulate(only: [], () => {
+      c = cast.set_up()
+      colleagues = [copy c.olga, invited("omar", :reporter, c.orecorp).0]
+      filings = [filing(c.olga, c.kestrel, "WWWWWII"), filing(c.olga, c.kestrel, "IIIIIII")]
+      replies = tasks.map_index(2, i => colleagues[i].post_call(filings[i]))
+      expect replies.count(reply => reply.status() == 200) == 1
+      expect replies.count(reply => reply.contains("changed_elsewhere")) == 1
+      expect c.olga.send(Server.reports.one(c.kestrel, last_week)).versions.size == 1
+    })
+  })
+}
+
+test "a report takes no more than 100 versions" {
+  play(() => {
+    c = cast.set_up()
+    for number in 1..=100 {
+      report(c.olga, c.kestrel, if number % 2 == 0 { "W......" } else { "I......" })
+    }
+
+    expect report(c.olga, c.kestrel, "M......") fails e and e.message.contains("has 100 versions")
+  })
+}

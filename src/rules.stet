@@ -1,0 +1,38 @@
+// The tests behind the rules about reports in `State.rules`.
+import server/private_rows { Private }
+import ../share/weeks { Week, Weekday }
+import ./report { Report, ReportKey }
+import ./state { State }
+
+// A rule has to see every company's rows. The claim in main.stet stops a query from calling this.
+pub fn open<T: Copy + Owned>(stored: Private<T>) -> T {
+  stored.read(private_rows.read_as(stored.owner)) else panic("that's its owner")
+}
+
+// A report that hasn't been filed has no versions.
+pub fn open_report(stored: Private<Report>?) -> Report {
+  stored.map(row => open(row)) else Report {}
+}
+
+// Whether the report has gained one version, and kept all the others as they were.
+pub fn adds_a_version(was: Report, now: Report) -> Bool {
+  now.versions.size == was.versions.size + 1 and now.versions[..was.versions.size] == was.versions
+}
+
+pub fn may_file(db: State, user_id: Str, key: ReportKey, report: Report) -> Bool {
+  (_, mine_id, company_id) = key
+  company = db.companies.get(company_id) else return false
+  mine = db.mines.get(mine_id) else return false
+
+  db.employers.get(user_id) == company_id
+    and report.versions.last()?.author_id == user_id
+    and (company.kind is :contractor or mine.operator_id == company_id)
+    and report.entries().all(entry => entry.suits(company.kind))
+}
+
+// A rule doesn't know the server's time zone, so this goes by the one where a day begins first.
+pub fn has_no_future_days(week: Week, report: Report, now: Moment) -> Bool {
+  Weekday.all.all(day => {
+    report.entries()[Int(day)].is_blank() or weeks.date_of(week, day).start_of_day() <= now + 14h
+  })
+}
