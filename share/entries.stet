@@ -2,10 +2,10 @@
 import ./register { CompanyKind }
 import ./weeks { Weekday }
 
-pub table Status | label: Str {
-  working        | "Working"
-  maintenance    | "Maintenance only"
-  idle           | "Idle"
+pub table Status | word: Str | label: Str         | meaning: Str {
+  working        | "Working" | "Working"          | "Any production at all"
+  maintenance    | "Maint."  | "Maintenance only" | "Repairs, pumping or surveying"
+  idle           | "Idle"    | "Idle"             | "No work, by you or a contractor"
 }
 
 // Work that isn't production is upkeep, which a mine that's under maintenance may have.
@@ -35,6 +35,21 @@ pub fn Entry.suits(self, kind: CompanyKind) -> Bool {
 // Lists each kind of work once and in a fixed order, so that entries which mean the same are equal.
 pub fn Entry.tidied(self) -> Entry {
   Entry { status: @status, work: Work.all.filter(kind => @work.has(kind)) }
+}
+
+pub fn Entry.describe(self) -> Text {
+  if @status is some(status) { return status.label }
+  if @work.is_empty() { "Nothing reported" } else { describe_work(@work) }
+}
+
+// Gives a list such as "Drilling, hauling".
+pub fn describe_work(work: [Work]) -> Text {
+  var words = List<Text>()
+  for kind in work {
+    words.push(if words.is_empty() { kind.label } else { kind.name })
+  }
+
+  words.join(", ")
 }
 
 // A week's entries, from Monday on.

@@ -31,5 +31,88 @@ fieldset[name=code] { display: contents }
 .subnav a[aria-current] { border-color: var(--primary); color: var(--foreground) }
 
 /* A name, with a detail under it. */
-.titled, .who > span:last-child { display: grid; line-height: 1.3 }
-.titled small, .who small { color: var(--muted-foreground); font-weight: 400 }
+.titled { display: grid; line-height: 1.3 }
+.titled small { color: var(--muted-foreground); font-weight: 400 }
+
+/* A screen's main part, with its history beside it if there's room. */
+.with-aside { display: grid; gap: 2rem; align-items: start; grid-template-columns: minmax(0, 1fr) }
+.with-aside > aside { display: grid; gap: 1rem }
+@media (min-width: 62rem) { .with-aside { grid-template-columns: minmax(0, 1fr) 20rem } }
+
+/* What a company said about a day. Each has an icon too, so nothing depends on color alone. */
+.working { --fill: light-dark(#d3e8d9, #1f3d2b); --ink: light-dark(#1c5533, #a9dcb9) }
+.maintenance { --fill: light-dark(#d8e5f4, #1f3550); --ink: light-dark(#214c7d, #aecbee) }
+.idle { --fill: light-dark(#e4e1dc, #3a3835); --ink: light-dark(#4a4640, #d6d2cb) }
+.blank { --fill: transparent; --ink: var(--muted-foreground) }
+
+.mark {
+  display: flex;
+  align-items: center;
+  justify-content: center;
+  gap: 0.3rem;
+  height: 1.9rem;
+  border-radius: 0.3rem;
+  background: var(--fill);
+  color: var(--ink);
+  font-size: 0.8rem;
+  font-weight: 500;
+  white-space: nowrap;
+  print-color-adjust: exact;
+}
+.mark svg { flex: none; width: 0.95rem; height: 0.95rem }
+.mark.blank { border: 1px dashed var(--input) }
+
+.strip { display: grid; grid-template-columns: repeat(7, 1fr); gap: 3px; margin: 0; padding: 0 }
+.strip > li { display: grid; gap: 2px; margin: 0; text-align: center }
+.strip .words { display: none }
+.strip small { color: var(--muted-foreground); font-size: 0.7rem }
+
+/* A table with a column for each day. */
+.week-grid { display: table; width: 100%; margin: 0; table-layout: fixed }
+.week-grid :is(th, td) { padding: 0.2rem; border: 0; background: none; vertical-align: middle }
+.week-grid thead td { width: 30% }
+.week-grid tbody th { padding-inline: 0 0.5rem; color: inherit; font-size: 0.9rem; white-space: normal }
+.day-heading { display: grid; justify-items: center; line-height: 1.25 }
+.day-heading small { color: var(--foreground); font-size: 1rem; font-weight: 600 }
+
+/* A radio button or a checkbox that fills its cell. */
+.pick {
+  position: relative;
+  display: grid;
+  place-content: center;
+  height: 2.5rem;
+  border: 1px solid var(--input);
+  border-radius: 0.4rem;
+}
+.pick input { position: absolute; inset: 0; width: 100%; height: 100%; margin: 0; opacity: 0; cursor: pointer }
+.pick svg { visibility: hidden; color: var(--ink) }
+.pick:has(:checked) { border-color: var(--ink); background: var(--fill) }
+.pick:has(:checked) svg { visibility: visible }
+.pick:hover:has(:enabled) { background: var(--fill) }
+.pick.blank:has(:checked) { border-style: dashed }
+.pick:has(:focus-visible) { outline: 2px solid var(--ring); outline-offset: 1px }
+.pick:has(:disabled) { opacity: 0.25 }
+.pick input:disabled { opacity: 0; cursor: not-allowed }
+
+/* Versions and reviews, newest first. */
+.history { display: grid; margin: 0; padding: 0 0 0 0.3rem; list-style: none }
+.history > li {
+  position: relative;
+  display: grid;
+  gap: 0.5rem;
+  margin: 0;
+  padding: 0 0 1.5rem 1.1rem;
+  border-inline-start: 1px solid var(--border);
+}
+.history > li::before {
+  content: "";
+  position: absolute;
+  inset: 0.3rem auto auto -0.33rem;
+  width: 0.6rem;
+  height: 0.6rem;
+  border-radius: 50%;
+  background: var(--input);
+}
+.changes { margin: 0; padding: 0; list-style: none; font-size: 0.85rem }
+.changes del { color: var(--muted-foreground) }
+blockquote { margin: 0; padding: 0; border: 0; color: inherit; font-size: 0.9rem; white-space: pre-line; overflow-wrap: anywhere }

@@ -1,4 +1,5 @@
 import tasks
+import test_tabs { css }
 import server/scenarios { anonymous, kill, start, wait }
 import ../share/entries { Entry }
 import ./account { joined }
@@ -132,5 +133,68 @@ test "a report takes no more than 100 versions" {
     }
 
     expect report(c.olga, c.kestrel, "M......") fails e and e.message.contains("has 100 versions")
+  })
+}
+
+// ## Through the page
+
+test "an operator fills in a week, and amends a day with a reason" with test_tabs {
+  play(() => {
+    c = cast.set_up()
+    address = "/reports/2027-02-22/{c.kestrel}"
+    tab = c.olga.open_tab(address)
+    tab.click("Monday: Working")
+    tab.click("Tuesday: Maintenance only")
+    tab.click("Fill the blanks as Idle")
+    tab.click("Sunday: Not reported")
+    tab.click("File report")
+    expect c.olga.send(Server.reports.one(c.kestrel, last_week)).entries == days("WMIIII.")
+
+    tab.visit(address)
+    tab.click("Wednesday: Working")
+    tab.click("File new version")
+    expect tab.is_visible("Say why you're changing what was reported.")
+    tab.type("Reason for the change", "The night shift was missed")
+    tab.click("File new version")
+
+    tab.visit(address)
+    expect tab.texts(css(".history strong")) == ["Version 2", "Original report"]
+    expect tab.texts(css(".changes li")) == ["Wednesday: Idle → Working"]
+    expect tab.texts(css(".history > li:last-child .sr-only")) == [
+      "Monday: Working",
+      "Tuesday: Maintenance only",
+      "Wednesday: Idle",
+      "Thursday: Idle",
+      "Friday: Idle",
+      "Saturday: Idle",
+      "Sunday: Nothing reported",
+    ]
+  })
+}
+
+test "a contractor ticks its work, but not on days still to come" with test_tabs {
+  play(() => {
+    c = cast.set_up()
+    tab = c.hal.open_tab("/reports/2027-03-01/{c.osprey}")
+    expect tab.is_disabled("Tuesday: Hauling")
+    tab.click("Monday: Hauling")
+    tab.click("Monday: Drilling")
+    tab.click("File report")
+    saved = c.hal.send(Server.reports.one(c.osprey, this_week))
+    expect saved.entries.map(entry => entry.work.size) == [2, 0, 0, 0, 0, 0, 0]
+    expect saved.entries[0].describe() == "Drilling, hauling"
+  })
+}
+
+test "a report is filed once, whatever the network does" with test_tabs {
+  play(() => {
+    c = cast.set_up()
+    tab = c.olga.open_tab("/reports/2027-02-22/{c.kestrel}")
+    tab.click("Fill the blanks as Working")
+    tab.set_network(each(:lost_request(1), :lost_reply(1), :repeat(5s)))
+    tab.click("File report")
+    wait(45s)
+    expect c.olga.send(Server.reports.one(c.kestrel, last_week)).versions.size == 1
+    expect not tab.is_visible("File report")
   })
 }

@@ -7,6 +7,7 @@ import ./companies_screen
 import ./home_screen
 import ./mines_screen
 import ./people_screen
+import ./report_screen
 import ./reset_screens
 import ./sign_in { SignInForm }
 

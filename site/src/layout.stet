@@ -3,6 +3,7 @@ import avatar { Avatar }
 import icons { Icon }
 import router
 import widgets/toasts
+import widgets/tooltips
 import ../../src/account
 import ./sign_in { SignInAgain }
 
@@ -14,6 +15,7 @@ pub view Layout(children: view()) {
   // An invisible screen keeps its typing and its scroll position.
   <div class.signed-out={Server.session_ended}>children()</div>
   <toasts.ToastList/>
+  <tooltips.Tooltips/>
 
   // The last title wins, and the screen's may be private.
   if Server.session_ended { <title>"Sign in again"</title> }
@@ -31,16 +33,18 @@ pub view Shell(children: view()) in Layout {
   <div class="shell">
     <header>
       <a class="brand" href="/"><Icon name={icons.mountain}/>"Idle on Paper"</a>
-      <nav>
-        if @me.role is not :reporter {
+      if @me.role is not :reporter {
+        <nav>
           <NavLink section="register"><Icon name={icons.book_marked}/>"Register"</NavLink>
           <NavLink section="people"><Icon name={icons.users}/>"People"</NavLink>
-        }
-      </nav>
+        </nav>
+      }
       <div class="row">
         <a class="who" href="/account" aria-label="Your account">
           <Avatar name={@me.name}/>
-          <span class="wide-only">{@me.name}<small>{@me.company else @me.role.label}</small></span>
+          <div class="wide-only">
+            <div class="titled">{@me.name}<small>{@me.company else @me.role.label}</small></div>
+          </div>
         </a>
         <button class="ghost small" on.click={Server.sign_out("/")}>"Sign out"</button>
       </div>

@@ -1,0 +1,13 @@
+// How weeks and days are written.
+import locale
+import ../../share/weeks { Week, Weekday }
+
+// Gives text such as "Feb 22 – Feb 28, 2027".
+pub fn week_text(week: Week) -> Text {
+  "{locale.date(week, :month_and_day)} – {locale.date(weeks.date_of(week, :sunday))}"
+}
+
+// The head of a day's column.
+pub view DayHeading(week: Week, day: Weekday) {
+  <span class="day-heading">{day.short}<small>"{weeks.date_of(week, day).day}"</small></span>
+}

@@ -1,0 +1,126 @@
+// The grids in which a week is filled in. Each has a column for each day.
+import editing { Draft }
+import icons { Icon }
+import time
+import ../../share/entries { Entries, Status, Work }
+import ../../share/weeks { Week, Weekday }
+import ./dates { DayHeading }
+import ./marks { StatusIcon }
+
+fn days_begun(week: Week, today: time.Date) -> List<Weekday> {
+  Weekday.all.filter(day => weeks.date_of(week, day) <= today)
+}
+
+pub view StatusGrid(edit days: Draft<Entries>, week: Week, today: time.Date) {
+  live begun = days_begun(week, today)
+
+  <h2>"What was the mine doing each day?"</h2>
+  <table class="week-grid">
+    <GridHead week={week}/>
+    <tbody>
+      for status in Status.all {
+        <tr>
+          <th scope="row">
+            <div class="titled">
+              {status.label}<small class="wide-only">{status.meaning}</small>
+            </div>
+          </th>
+          for day in Weekday.all {
+            <td>
+              <label class="pick {status.name}">
+                <input
+                  type="radio"
+                  value={status.name}
+                  aria-label="{day.long}: {status.label}"
+                  disabled={not @begun.has(day)}
+                  checked={edit @days[Int(day)].status}
+                />
+                <StatusIcon status={status}/>
+              </label>
+            </td>
+          }
+        </tr>
+      }
+      <tr>
+        <th scope="row">
+          <div class="titled">
+            "Not reported"<small class="wide-only">"This never counts as idle"</small>
+          </div>
+        </th>
+        for day in Weekday.all {
+          <td>
+            <label class="pick blank">
+              <input
+                type="radio"
+                aria-label="{day.long}: Not reported"
+                disabled={not @begun.has(day)}
+                checked={@days[Int(day)].status.value() is none}
+                on.change={@days[Int(day)].status.set(none)}
+              />
+              <Icon name={icons.minus}/>
+            </label>
+          </td>
+        }
+      </tr>
+    </tbody>
+  </table>
+  <div class="row">
+    <small class="muted">"Fill the blanks as"</small>
+    for status in Status.all {
+      <button
+        type="button"
+        class="small"
+        aria-label="Fill the blanks as {status.label}"
+        on.click={
+          for day in @begun {
+            if @days[Int(day)].status.value() is none { @days[Int(day)].status.set(status) }
+          }
+        }
+      >
+        {status.label}
+      </button>
+    }
+  </div>
+}
+
+pub view WorkGrid(edit days: Draft<Entries>, week: Week, today: time.Date) {
+  live begun = days_begun(week, today)
+
+  <hgroup>
+    <h2>"What did your crews do here?"</h2>
+    <p>"Tick all that apply, and leave a day empty if you weren't on site."</p>
+  </hgroup>
+  <table class="week-grid">
+    <GridHead week={week}/>
+    <tbody>
+      for kind in Work.all {
+        <tr>
+          <th scope="row">{kind.label}</th>
+          for day in Weekday.all {
+            <td>
+              <label class="pick {if kind.is_production { "working" } else { "maintenance" }}">
+                <input
+                  type="checkbox"
+                  value={kind.name}
+                  aria-label="{day.long}: {kind.label}"
+                  disabled={not @begun.has(day)}
+                  checked={edit @days[Int(day)].work}
+                />
+                <Icon name={icons.check}/>
+              </label>
+            </td>
+          }
+        </tr>
+      }
+    </tbody>
+  </table>
+}
+
+view GridHead(week: Week) {
+  <thead>
+    <tr>
+      <td></td>
+      for day in Weekday.all { <th scope="col"><DayHeading week={week} day={day}/></th> }
+    </tr>
+  </thead>
+}

@@ -1,0 +1,78 @@
+// Where a reporter fills in one week at one mine, or amends it.
+import editing { Draft }
+import router
+import widgets/toasts
+import ../../share/entries
+import ../../share/weeks { Week }
+import ../../src/reports { OwnReport }
+import ./dates
+import ./layout { Shell }
+import ./report_grid { StatusGrid, WorkGrid }
+import ./version_entry { VersionEntry }
+
+view ReportScreen(week: Week, mine_id: Text) at "/reports/{week}/{mine_id}" in Shell {
+  live report = await Server.reports.one(mine_id, week)
+
+  <title>"{@report.mine}, {dates.week_text(week)}"</title>
+  <header>
+    <hgroup>
+      <h1>{@report.mine}</h1>
+      <p>"{dates.week_text(week)} · {@report.district}"</p>
+    </hgroup>
+  </header>
+  <div class="with-aside">
+    <ReportForm report={@report} week={week} mine_id={mine_id}/>
+    <aside>
+      <h2>"Versions"</h2>
+      if @report.versions.is_empty() {
+        <p class="muted">
+          "Nothing has been filed for this week. You can amend a report later, and every version is kept."
+        </p>
+      }
+      <ol class="history">
+        for version in @report.versions.reversed() { <VersionEntry version={version}/> }
+      </ol>
+    </aside>
+  </div>
+}
+
+view ReportForm(report: OwnReport, week: Week, mine_id: Text) {
+  var draft = Draft.of(report.entries)
+  live needs_reason = @draft.value() is some(days) and entries.is_amendment(report.entries, days)
+
+  <form
+    class="card"
+    edits={edit @draft}
+    key={mine_id}
+    on.submit={
+      await Server.reports.file(mine_id, week, form)
+      toasts.show("Your report on {report.mine} has been filed.", kind: :success)
+      form.reset()
+      router.return_to("/")
+    }
+  >
+    match report.kind {
+      :operator => <StatusGrid days={edit @draft} week={week} today={report.today}/>
+      :contractor => <WorkGrid days={edit @draft} week={week} today={report.today}/>
+    }
+    <label>
+      if @needs_reason { "Reason for the change" } else { "Note (optional)" }
+      <textarea name="note" rows="2"></textarea>
+    </label>
+    <small class="muted">"Only your company and the inspectorate can read this report."</small>
+    <footer>
+      <button
+        type="button"
+        on.click={
+          form.reset()
+          router.return_to("/")
+        }
+      >
+        "Cancel"
+      </button>
+      <button class="primary">
+        if report.versions.is_empty() { "File report" } else { "File new version" }
+      </button>
+    </footer>
+  </form>
+}

@@ -1,0 +1,31 @@
+// One version of a report, as a step in a history.
+import locale
+import ../../share/entries
+import ../../src/reports { FiledVersion }
+import ./marks { WeekStrip }
+
+pub view VersionEntry(version: FiledVersion, company: Str? = none) {
+  live title = if version.number == 1 { "Original report" } else { "Version {version.number}" }
+
+  <li>
+    <div class="titled">
+      <strong>
+        if company is some(name) { "{name}: {@title.lower_ascii()}" } else { "{@title}" }
+      </strong>
+      <small>"{version.author}, {locale.date_time(version.at)}"</small>
+    </div>
+    <WeekStrip days={version.entries}/>
+    if version.number > 1 {
+      <ul class="changes">
+        for day in entries.changed_days(version.was, version.entries) {
+          <li>
+            "{day.long}: "
+            <del>{version.was[Int(day)].describe()}</del>
+            " → {version.entries[Int(day)].describe()}"
+          </li>
+        }
+      </ul>
+    }
+    if not version.note.is_blank() { <blockquote>{version.note}</blockquote> }
+  </li>
+}
