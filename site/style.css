@@ -116,3 +116,28 @@ fieldset[name=code] { display: contents }
 .changes { margin: 0; padding: 0; list-style: none; font-size: 0.85rem }
 .changes del { color: var(--muted-foreground) }
 blockquote { margin: 0; padding: 0; border: 0; color: inherit; font-size: 0.9rem; white-space: pre-line; overflow-wrap: anywhere }
+
+.legend { display: flex; flex-wrap: wrap; gap: 0.4rem 1rem; margin: 0; padding: 0; font-size: 0.85rem }
+.legend li { display: flex; align-items: center; gap: 0.4rem; margin: 0; color: var(--muted-foreground) }
+.legend .mark { width: 1.5rem; height: 1.5rem }
+.legend .words { display: none }
+
+/* A reporter's weeks. */
+.due { display: grid; gap: 0.4rem; max-width: none }
+.due ul { display: flex; flex-wrap: wrap; gap: 0.25rem 1.5rem; margin: 0; padding: 0; list-style: none }
+.due li { margin: 0 }
+.week-card { display: grid; gap: 0.75rem }
+.week-card > header { display: flex; flex-wrap: wrap; align-items: center; justify-content: start; gap: 0.5rem 0.75rem }
+.week-card h2 { margin: 0 }
+.report-row {
+  display: grid;
+  grid-template-columns: minmax(0, 1fr) minmax(0, 26rem) 9rem 5rem;
+  align-items: center;
+  gap: 0.5rem 1.5rem;
+  padding-top: 0.75rem;
+  border-top: 1px solid var(--border);
+}
+@media (max-width: 48rem) {
+  .report-row { grid-template-columns: minmax(0, 1fr) auto auto; column-gap: 0.75rem }
+  .report-row .strip { grid-area: 2 / 1 / auto / -1 }
+}

@@ -28,12 +28,18 @@ pub fn reporter(db: State, user: User) -> Reporter {
 }
 
 // A contractor may have worked at any mine, but an operator only reports on its own.
-pub fn Reporter.mine(self, db: State, id: Str) -> Mine {
-  if db.mines.get(id) is some(mine) and (@kind is :contractor or mine.operator_id == @company_id) {
-    return mine
-  }
+fn Reporter.reports_on(self, mine: Mine) -> Bool {
+  @kind is :contractor or mine.operator_id == @company_id
+}
 
+pub fn Reporter.mine(self, db: State, id: Str) -> Mine {
+  if db.mines.get(id) is some(mine) and @reports_on(mine) { return mine }
   fail calls.not_found("That isn't a mine that you report on.")
+}
+
+// The mines that they may report on, by id and in order of name.
+pub fn Reporter.mines(self, db: State) -> List<(Text, Mine)> {
+  db.mines.all_by(it => it.name).to_list().filter(((_, mine)) => @reports_on(mine))
 }
 
 // Their company's report, which has no versions if it hasn't been filed.

@@ -5,8 +5,9 @@ import server/members
 import server/private_rows { Private }
 import server/saved_state
 import server/store
+import ../share/entries { Entries }
 import ../share/register { CompanyKind, Name }
-import ../share/weeks { Day, Week }
+import ../share/weeks { Day, Week, Weekday }
 import ./report { Report, ReportKey }
 import ./roles { Role }
 import ./rules
@@ -24,22 +25,30 @@ pub CompanyIndexes is store.Indexes<Text, Company> {
 // A mine is asked to report on each day from its first to its last.
 pub data Mine { name: Name, district: Name, operator_id: Text, first_day: Day, last_day: Day? }
 
-pub data MineIndexes { name: store.Index<Text>, operator: store.Index<Text> }
-
-pub MineIndexes is store.Indexes<Text, Mine> {
-  fn add_keys(edit self, _id: Text, mine: Mine) {
-    @name.add_unique(unicode.name_key(mine.name))
-    @operator.add(mine.operator_id)
-  }
+pub fn Mine.days_to_report(self, week: Week) -> List<Weekday> {
+  Weekday.all.filter(day => {
+    date = weeks.date_of(week, day)
+    @first_day <= date and date <= (@last_day else date)
+  })
 }
 
-// These find a company's own reports, by the company's id and a week or a mine's id.
-pub data ReportIndexes { week: store.Index<(Text, Week)>, mine: store.Index<(Text, Text)> }
+// The days that the mine should have reported by the end of the week, and hasn't.
+pub fn Mine.missing_days(self, week: Week, reported: Entries) -> List<Weekday> {
+  @days_to_report(week).filter(day => reported[Int(day)].is_blank())
+}
+
+pub data MineIndexes { name: store.Index<Text> }
+
+pub MineIndexes is store.Indexes<Text, Mine> {
+  fn add_keys(edit self, _id: Text, mine: Mine) { @name.add_unique(unicode.name_key(mine.name)) }
+}
+
+// This finds a company's reports on a mine, by their two ids.
+pub data ReportIndexes { mine: store.Index<(Text, Text)> }
 
 pub ReportIndexes is store.Indexes<ReportKey, Private<Report>> {
   fn add_keys(edit self, key: ReportKey, _report: Private<Report>) {
-    (week, mine_id, company_id) = key
-    @week.add((company_id, week))
+    (_, mine_id, company_id) = key
     @mine.add((company_id, mine_id))
   }
 }

@@ -1,10 +1,17 @@
-// Where everyone lands after signing in.
+// Where everyone lands after signing in. It sends each person on to their own first screen.
 import icons { Icon }
+import router
 import ../../src/account
 import ./layout { Shell }
 
 view Home() at "/" in Shell {
   live me = await Server.account.me()
+
+  task move_on {
+    restart on @me
+
+    if @me.company is not none { router.replace("/reports") }
+  }
 
   if @me.role is :reporter and @me.company is none {
     <div class="empty">

@@ -1,6 +1,7 @@
 // The small marks that stand for what a company said about a day.
 import icons { Icon }
 import ../../share/entries { Entries, Entry, Status }
+import ../../share/register { CompanyKind }
 import ../../share/weeks { Weekday }
 
 pub view StatusIcon(status: Status) {
@@ -50,4 +51,22 @@ pub view WeekStrip(days: Entries) {
       </li>
     }
   </ol>
+}
+
+// Says what the marks of one kind of company mean.
+pub view Legend(kind: CompanyKind) {
+  <ul class="legend">
+    match kind {
+      :operator => {
+        for status in Status.all {
+          <li><EntryMark entry={Entry { status }}/>{status.label}</li>
+        }
+        <li><EntryMark entry={Entry {}}/>"Not reported"</li>
+      }
+      :contractor => {
+        <li><EntryMark entry={Entry { work: [:hauling] }}/>"Production"</li>
+        <li><EntryMark entry={Entry { work: [:repairs] }}/>"Upkeep"</li>
+      }
+    }
+  </ul>
 }

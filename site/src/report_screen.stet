@@ -48,7 +48,7 @@ view ReportForm(report: OwnReport, week: Week, mine_id: Text) {
       await Server.reports.file(mine_id, week, form)
       toasts.show("Your report on {report.mine} has been filed.", kind: :success)
       form.reset()
-      router.return_to("/")
+      router.return_to("/reports")
     }
   >
     match report.kind {
@@ -65,7 +65,7 @@ view ReportForm(report: OwnReport, week: Week, mine_id: Text) {
         type="button"
         on.click={
           form.reset()
-          router.return_to("/")
+          router.return_to("/reports")
         }
       >
         "Cancel"

@@ -1,0 +1,89 @@
+// A reporter's first screen: what their company has filed lately, and what's still due.
+import time
+import server/backend { Now, ServerZone, User }
+import ../share/entries { Entries }
+import ../share/register { CompanyKind }
+import ../share/weeks { Week }
+import ./access { Reporter }
+import ./companies
+import ./state { Mine, State }
+
+pub data MineChoice { key id: Text, name: Text, district: Text }
+
+pub data OwnRow { mine: MineChoice, entries: Entries, version_count: Int, missing_days: Int }
+pub data OwnWeek { key week: Week, rows: List<OwnRow> }
+pub data DueReport { week: Week, mine: MineChoice }
+
+// `weeks` and `due` have the newest first, and `earlier` is where the next page of weeks begins.
+pub data CheckIn {
+  company: Text,
+  kind: CompanyKind,
+  today: time.Date,
+  mines: List<MineChoice>,
+  due: List<DueReport>,
+  weeks: List<OwnWeek>,
+  earlier: Week?,
+}
+
+const weeks_per_page = 4
+
+export query overview(user: User, db: State, now: Now, zone: ServerZone, from: Week?) -> CheckIn {
+  reporter = access.reporter(db, user)
+  (today, mines) = (zone.to_local(now).date, reporter.mines(db))
+  newest = if from is some(week) and week <= today { week } else { weeks.current(today) }
+  CheckIn {
+    company: companies.name_of(db, reporter.company_id),
+    kind: reporter.kind,
+    today,
+    mines: mines.map(((id, mine)) => choice(id, mine)),
+    due: due_reports(db, reporter, mines, today),
+    weeks: weeks.going_back(newest, weeks_per_page)
+      .map(week => own_week(db, reporter, mines, week)),
+    earlier: weeks.shift(newest, -weeks_per_page),
+  }
+}
+
+fn choice(id: Str, mine: Mine) -> MineChoice {
+  MineChoice { id, name: mine.name, district: mine.district }
+}
+
+// A week lists the reports that were filed, and those that are asked for.
+fn own_week(db: State, reporter: Reporter, mines: [(Text, Mine)], week: Week) -> OwnWeek {
+  rows = mines.map(((id, mine)) => own_row(db, reporter, id, mine, week))
+  OwnWeek { week, rows: rows.filter(row => row.version_count > 0 or row.missing_days > 0) }
+}
+
+fn own_row(db: State, reporter: Reporter, mine_id: Str, mine: Mine, week: Week) -> OwnRow {
+  report = reporter.report(db, week, mine_id)
+  OwnRow {
+    mine: choice(mine_id, mine),
+    entries: report.entries(),
+    version_count: report.versions.size,
+    missing_days: match reporter.kind {
+      :operator => mine.missing_days(week, report.entries()).size
+      :contractor => 0
+    },
+  }
+}
+
+// Nothing is ever due from a contractor, since nobody else knows where it has been.
+fn due_reports(
+  db: State,
+  reporter: Reporter,
+  mines: [(Text, Mine)],
+  today: time.Date,
+) -> List<DueReport> {
+  var due = List<DueReport>()
+  if reporter.kind is :contractor { return due }
+  for (id, mine) in mines {
+    week_count = time.days_between(mine.first_day.monday(), today) / 7 + 1
+    for week in weeks.going_back(weeks.current(today), max(0, week_count)) {
+      row = own_row(db, reporter, id, mine, week)
+      if weeks.is_over(week, today) and row.missing_days > 0 {
+        due.push(DueReport { week, mine: row.mine })
+      }
+    }
+  }
+
+  due.sorted_by(report => -report.week.day_number())
+}
