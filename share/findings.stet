@@ -1,0 +1,74 @@
+// What comparing a day's reports can show, and how far its review has got.
+
+pub table Finding           | label: Str                      | short: Str  | is_contradiction: Bool {
+  work_while_idle           | "Work at an idle mine"          | "Not idle"  | true
+  production_in_maintenance | "Production during maintenance" | "Producing" | true
+  silent_mine               | "Work at a silent mine"         | "Silent"    | false
+}
+
+pub table Outcome | label: Str {
+  explained       | "Explained"
+  needs_visit     | "Visit needed"
+  visited         | "Visited"
+}
+
+// What a new version of a report did to one of its days.
+pub type DayChange = unchanged | filled_in | amended
+
+pub type Stage = quiet | open | reopened | amended_away | reviewed
+
+// One day at one mine. `outcome` is that of its latest review, and stays when the day is reopened.
+pub data DayCase {
+  finding: Finding? = none,
+  outcome: Outcome? = none,
+  is_reopened: Bool = false,
+  had_finding_amended: Bool = false,
+}
+
+pub fn DayCase.stage(self) -> Stage {
+  if @outcome is not none {
+    return if @is_reopened { :reopened } else { :reviewed }
+  }
+
+  if @finding is not none { return :open }
+  if @had_finding_amended { :amended_away } else { :quiet }
+}
+
+pub fn DayCase.awaits_review(self) -> Bool {
+  // A finding that nobody has reviewed is never left off the list.
+  claim if @finding is not none and @outcome is none { result }
+
+  @stage() is :open | :reopened
+}
+
+pub fn DayCase.needs_visit(self) -> Bool { @outcome == :needs_visit }
+
+// `finding` is what the reports show now.
+pub fn DayCase.after_filing(self, change: DayChange, finding: Finding?) -> DayCase {
+  claim result.finding == finding and result.outcome == @outcome
+
+  // A change reopens a reviewed day, whatever it changes to. The other days stay as they were.
+  claim if change is not :unchanged and @outcome is not none { result.awaits_review() }
+  claim if change is :unchanged and finding == @finding { result == self }
+
+  // No amendment makes a finding vanish without a trace.
+  claim if change is :amended and @finding is not none { result.stage() is not :quiet }
+  claim if @had_finding_amended { result.had_finding_amended }
+
+  alters_finding = change is :amended and @finding is not none and finding != @finding
+  DayCase {
+    finding,
+    outcome: @outcome,
+    is_reopened: @is_reopened or (change is not :unchanged and @outcome is not none),
+    had_finding_amended: @had_finding_amended or alters_finding,
+  }
+}
+
+pub fn DayCase.after_review(self, outcome: Outcome) -> DayCase {
+  claim result.stage() is :reviewed and result.outcome == outcome and result.finding == @finding
+
+  DayCase { ..self, outcome, is_reopened: false }
+}
+
+// A week's days, from Monday on.
+pub type DayCases = List<DayCase> where it.size == 7
