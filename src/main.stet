@@ -14,11 +14,17 @@ import server/private_rows
 import server/saved_state
 import ./access
 import ./people
+import ./reconcile
 import ./routes
 import ./state { database }
 
-// Only these can look inside a saved report. This doesn't cover a copy of one.
-claim never uses private_rows.read_as except [access.reporter, state.State.rules]
+// Only these can look inside a saved report or case. This doesn't cover a copy of one.
+claim never uses private_rows.read_as except [
+  access.reporter,
+  reconcile.after_filing,
+  state.State.invariants,
+  state.State.rules,
+]
 
 fn main() {
   system.private_file_modes()  // so that this machine's other users can't read what it saves

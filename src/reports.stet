@@ -10,6 +10,7 @@ import ../share/register { CompanyKind }
 import ../share/weeks { Week, Weekday }
 import ./access
 import ./account
+import ./reconcile
 import ./report { Report, Version }
 import ./state { State }
 
@@ -89,12 +90,14 @@ export mutation file(
   reporter = access.reporter(db, user)
   _ = reporter.mine(db, mine_id)
   var report = reporter.report(db, week, mine_id)
-  days: Entries = change.over(report.entries()).map(entry => entry.tidied())
+  was = report.entries()
+  days: Entries = change.over(was).map(entry => entry.tidied())
   check_entries(days, reporter.kind, week, zone.to_local(tx.now).date)
   check_follows(report, days, note)
 
   report.versions.push(Version { entries: days, note, author_id: user.id, at: tx.now })
   db.reports.put((week, mine_id, reporter.company_id), Private(reporter.company_id, report))
+  reconcile.after_filing(edit db, (week, mine_id), was, days)
   days
 }
 

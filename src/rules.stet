@@ -1,18 +1,9 @@
-// The tests behind the rules about reports in `State.rules`.
-import server/private_rows { Private }
+// The tests behind the rules about reports and cases in `State.rules`.
 import ../share/weeks { Week, Weekday }
+import ./case { Case, CaseKey }
 import ./report { Report, ReportKey }
 import ./state { State }
-
-// A rule has to see every company's rows. The claim in main.stet stops a query from calling this.
-pub fn open<T: Copy + Owned>(stored: Private<T>) -> T {
-  stored.read(private_rows.read_as(stored.owner)) else panic("that's its owner")
-}
-
-// A report that hasn't been filed has no versions.
-pub fn open_report(stored: Private<Report>?) -> Report {
-  stored.map(row => open(row)) else Report {}
-}
+import ./unsealed
 
 // Whether the report has gained one version, and kept all the others as they were.
 pub fn adds_a_version(was: Report, now: Report) -> Bool {
@@ -35,4 +26,8 @@ pub fn has_no_future_days(week: Week, report: Report, now: Moment) -> Bool {
   Weekday.all.all(day => {
     report.entries()[Int(day)].is_blank() or weeks.date_of(week, day).start_of_day() <= now + 14h
   })
+}
+
+pub fn case_matches_reports(db: State, key: CaseKey) -> Bool {
+  unsealed.case_in(db.cases.get(key)).matches(unsealed.reports_on(db.reports, key))
 }

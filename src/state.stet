@@ -8,9 +8,11 @@ import server/store
 import ../share/entries { Entries }
 import ../share/register { CompanyKind, Name }
 import ../share/weeks { Day, Week, Weekday }
+import ./case { Case, CaseKey, Shelf }
 import ./report { Report, ReportKey }
 import ./roles { Role }
 import ./rules
+import ./unsealed
 
 pub data Company { name: Name, kind: CompanyKind }
 
@@ -53,6 +55,18 @@ pub ReportIndexes is store.Indexes<ReportKey, Private<Report>> {
   }
 }
 
+pub type ReportTable = store.Table<ReportKey, Private<Report>, store.InMemory, ReportIndexes>
+
+pub data CaseIndexes { shelf: store.Index<Text> }
+
+pub CaseIndexes is store.Indexes<CaseKey, Private<Case>> {
+  fn add_keys(edit self, _key: CaseKey, stored: Private<Case>) {
+    for shelf in Shelf.all {
+      if stored.read_for_index(@shelf).is_on(shelf) { @shelf.add(shelf.name) }
+    }
+  }
+}
+
 pub type State {
   // By user id. Show these to others, and not email addresses.
   pub names: store.Table<Text, Name> = store.Table(),
@@ -61,8 +75,11 @@ pub type State {
   pub mines: store.Table<Text, Mine, store.InMemory, MineIndexes> = store.Table(),
 
   // Each belongs to the company that filed it.
-  pub reports: store.Table<ReportKey, Private<Report>, store.InMemory, ReportIndexes> =
-    store.Table(),
+  pub reports: ReportTable = store.Table(),
+
+  // These follow from the reports and the reviews. They're saved so that listing the open ones
+  // doesn't take longer with each year of reports.
+  pub cases: store.Table<CaseKey, Private<Case>, store.InMemory, CaseIndexes> = store.Table(),
 }
 
 pub State is store.Tables
@@ -90,7 +107,7 @@ pub State is saved_state.Stored {
   // This runs after every change. If a rule is broken, nothing is saved. Each `proved require` has
   // `stet prove` show that no mutation breaks the rule above it.
   fn rules(before: State, after: State, edit tx: saved_state.Tx) {
-    State { names, companies, employers, mines, reports } = after
+    State { names, companies, employers, mines, reports, cases: _ } = after
     is_inspector = tx.role >= Role.inspector.rank()
 
     only_own_name = names.all_changes(before.names, (user_id, _, _) => user_id == tx.user_id)
@@ -131,7 +148,7 @@ pub State is saved_state.Stored {
     only_own_reports = reports.all_changes(before.reports, (key, _, now) => {
       not is_inspector
         and now?.owner == key.2
-        and rules.may_file(before, tx.user_id, key, rules.open_report(now))
+        and rules.may_file(before, tx.user_id, key, unsealed.report_in(now))
     })
 
     kept_own_reports =
@@ -139,16 +156,32 @@ pub State is saved_state.Stored {
     proved require kept_own_reports
 
     keeps_originals = reports.all_changes(before.reports, (_, was, now) => {
-      rules.adds_a_version(rules.open_report(was), rules.open_report(now))
+      rules.adds_a_version(unsealed.report_in(was), unsealed.report_in(now))
     })
 
     kept_originals = tx.keeps_rule("an amendment keeps the original", keeps_originals)
     proved require kept_originals
 
     no_future_days = reports.all_changes(before.reports, (key, _, now) => {
-      rules.has_no_future_days(key.0, rules.open_report(now), tx.now)
+      rules.has_no_future_days(key.0, unsealed.report_in(now), tx.now)
     })
 
     tx.guard_rule("nobody reports on a day that hasn't begun", no_future_days)
+  }
+
+  // A release also tests this on the rows that it starts with, so a change to how days are compared
+  // can't leave old findings in place.
+  fn invariants(before: State, after: State, edit checks: saved_state.Checks) {
+    State { reports, cases, .. } = after
+    matches_reports = cases.all_changes(
+      before.cases,
+      (key, _, _) => rules.case_matches_reports(after, key),
+    )
+      and reports.all_changes(
+        before.reports,
+        (key, _, _) => rules.case_matches_reports(after, (key.0, key.1)),
+      )
+    kept_findings = checks.keeps_rule("a day's finding is what its reports show", matches_reports)
+    proved require kept_findings
   }
 }

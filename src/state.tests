@@ -2,6 +2,8 @@
 // would notice if a rule were weakened or removed.
 import ../share/entries { Entry }
 import ../share/weeks { Weekday }
+import ../share/findings { DayCase }
+import ./reconcile
 import ./report { Version }
 
 import time
@@ -33,11 +35,13 @@ fn add_version(
   entry: Entry,
   day: Weekday = :monday,
 ) {
-  var report = rules.open_report(db.reports.get((week, "kestrel", company_id)))
-  var days = report.entries()
+  var report = unsealed.report_in(db.reports.get((week, "kestrel", company_id)))
+  was = report.entries()
+  var days = copy was
   days[Int(day)] = entry
   report.versions.push(Version { entries: days, note: "", author_id, at: now })
   db.reports.put((week, "kestrel", company_id), Private(company_id, report))
+  reconcile.after_filing(edit db, (week, "kestrel"), was, days)
 }
 
 fn mine_of(operator_id: Str, name: Name = "Kestrel") -> Mine {
@@ -115,4 +119,18 @@ test "nobody reports on a day that hasn't begun" {
   idle = Entry { status: :idle }
   expect is_allowed("olga", db => add_version(edit db, "orecorp", "olga", idle, day: :wednesday))
   expect not is_allowed("olga", db => add_version(edit db, "orecorp", "olga", idle, day: :friday))
+}
+
+fn set_monday(edit db: State, day: DayCase) {
+  var saved = unsealed.case_in(db.cases.get((week, "kestrel")))
+  saved.days[0] = day
+  db.cases.put((week, "kestrel"), Private(case.inspectorate, saved))
+}
+
+test "a day's finding is what its reports show" {
+  expect not is_allowed("ines", db => set_monday(edit db, DayCase { finding: :work_while_idle }))
+  expect not is_allowed("hal", db => {
+    add_version(edit db, "haulco", "hal", Entry { work: [:hauling] })
+    db.cases.remove((week, "kestrel"))
+  })
 }

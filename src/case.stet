@@ -1,0 +1,55 @@
+// What the inspectorate has on one mine for one week, as it's saved.
+import ../share/entries { Entries }
+import ../share/findings { DayCase, DayCases, DayChange, Finding }
+import ../share/weeks { Week, Weekday }
+import ./comparison
+import ./report { Report }
+
+// The week and the mine's id.
+pub type CaseKey = (Week, Text)
+
+// The owner of the private rows that no company may read. No company has this id.
+pub const inspectorate = "inspectorate"
+
+pub data Case { days: DayCases = List.filled(7, DayCase {}) }
+
+// The lists that an inspector works from. A case may be on several.
+pub type Shelf = to_review | to_visit | reviewed | amended_away
+
+pub fn Case.is_on(self, shelf: Shelf) -> Bool { @days.any(day => belongs_on(day, shelf)) }
+
+pub fn belongs_on(day: DayCase, shelf: Shelf) -> Bool {
+  match shelf {
+    :to_review => day.awaits_review()
+    :to_visit => day.needs_visit()
+    :reviewed => day.stage() is :reviewed
+    :amended_away => day.stage() is :amended_away
+  }
+}
+
+pub fn Case.is_quiet(self) -> Bool { @days.all(day => day == DayCase {}) }
+
+// `reports` are all those on the case's mine for its week.
+pub fn finding_on(reports: [Report], day: Int) -> Finding? {
+  comparison.compare(reports.map(report => report.entries()[day]))
+}
+
+pub fn Case.matches(self, reports: [Report]) -> Bool {
+  Weekday.all.all(day => @days[Int(day)].finding == finding_on(reports, Int(day)))
+}
+
+// One of `reports` has just gone from `was` to `now`.
+pub fn Case.after_filing(self, was: Entries, now: Entries, reports: [Report]) -> Case {
+  claim result.matches(reports)
+
+  Case {
+    days: List.filled_by(7, day => {
+      @days[day].after_filing(change_on(was, now, day), finding_on(reports, day))
+    }),
+  }
+}
+
+fn change_on(was: Entries, now: Entries, day: Int) -> DayChange {
+  if was[day] == now[day] { return :unchanged }
+  if was[day].is_blank() { :filled_in } else { :amended }
+}
