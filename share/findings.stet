@@ -1,4 +1,5 @@
 // What comparing a day's reports can show, and how far its review has got.
+import unicode
 
 pub table Finding           | label: Str                      | short: Str  | is_contradiction: Bool {
   work_while_idle           | "Work at an idle mine"          | "Not idle"  | true
@@ -11,6 +12,10 @@ pub table Outcome | label: Str {
   needs_visit     | "Visit needed"
   visited         | "Visited"
 }
+
+pub type Remarks = Text
+  where not unicode.trim(it).is_empty() and it.char_count() <= 2_000,
+    "Write a note of up to 2,000 characters."
 
 // What a new version of a report did to one of its days.
 pub type DayChange = unchanged | filled_in | amended

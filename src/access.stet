@@ -1,13 +1,17 @@
 // Who may see what. Queries and mutations get their private rows from here, and don't test the user
 // themselves.
 import calls
-import server/backend { User }
-import server/private_rows { Reader }
+import server/backend { Staff, User }
+import server/private_rows { Private, Reader }
 import ../share/register { CompanyKind }
 import ../share/weeks { Week }
+import ./case { Case, CaseKey }
 import ./report { Report }
 import ./roles { Role }
 import ./state { Mine, State }
+import ./unsealed
+
+// ## Reporters
 
 // Someone who reports for a company. Only this module can make one.
 pub check Reporter { reader: Reader, pub readonly company_id: Text, pub readonly kind: CompanyKind }
@@ -44,6 +48,22 @@ pub fn Reporter.mines(self, db: State) -> List<(Text, Mine)> {
 
 // Their company's report, which has no versions if it hasn't been filed.
 pub fn Reporter.report(self, db: State, week: Week, mine_id: Str) -> Report {
+  claim identical(result, unsealed.report_in(db.reports.row((week, mine_id, @company_id))))
+
   stored = db.reports.get((week, mine_id, @company_id)) else return Report {}
   stored.read(@reader) else panic("a report belongs to the company in its key")
+}
+
+// ## Inspectors
+// The server only supplies a `Staff` for an inspector or an admin, who may read everything.
+
+pub fn inspect<T: Copy + Owned>(_: Staff, stored: Private<T>) -> T { unsealed.open(stored) }
+
+pub fn case_of(staff: Staff, db: State, key: CaseKey) -> Case {
+  db.cases.get(key).map(stored => inspect(staff, stored)) else Case {}
+}
+
+// Every company's report on a mine for a week, by the company's id.
+pub fn reports_on(staff: Staff, db: State, key: CaseKey) -> List<(Text, Report)> {
+  db.reports.all().under(key).values().map(stored => (stored.owner, inspect(staff, stored)))
 }

@@ -48,6 +48,9 @@ fn set_up_users(name: Str) -> Customer {
   mine_id = admin.send(Server.mines.add(mine_of(company_id, "{name} Pit")))
   _ = admin.send(Server.people.link(id_of(admin, name), Edit.of(none, some(company_id))))
   cast.report(user, mine_id, "WWMII..", note: "{name}'s note")
+  contractor_id = admin.send(Server.companies.add("{name} Haulage", :contractor))
+  cast.report(invited("hauler-{name}", :reporter, contractor_id).0, mine_id, "hhhh...")
+  cast.review(admin, mine_id, [:thursday], :needs_visit)
 
   expect signed_out.post("/_calls/sign_out", "").status() == 204
   ((clerk, _), (leaver, leaver_id)) =
@@ -55,7 +58,7 @@ fn set_up_users(name: Str) -> Customer {
   Customer {
     people: [user],
     staff: [copy admin, copy clerk],  // They may see every user's data.
-    staff_only: ["/_calls/people/*", "/_calls/companies/*", "/_calls/mines/*"],
+    staff_only: ["/_calls/people/*", "/_calls/companies/*", "/_calls/mines/*", "/_calls/reviews/*"],
     refused: [(signed_out, "/_calls/account/me"), (clerk, only_for_admins)],
     leavers: [(leaver, admin.new_call(Server.people.set_disabled(leaver_id, true)))],
   }

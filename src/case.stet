@@ -1,6 +1,6 @@
 // What the inspectorate has on one mine for one week, as it's saved.
 import ../share/entries { Entries }
-import ../share/findings { DayCase, DayCases, DayChange, Finding }
+import ../share/findings { DayCase, DayCases, DayChange, Finding, Outcome, Remarks }
 import ../share/weeks { Week, Weekday }
 import ./comparison
 import ./report { Report }
@@ -12,6 +12,17 @@ pub type CaseKey = (Week, Text)
 pub const inspectorate = "inspectorate"
 
 pub data Case { days: DayCases = List.filled(7, DayCase {}) }
+
+pub data Review {
+  days: List<Weekday>,
+  outcome: Outcome,
+  remarks: Remarks,
+  inspector_id: Text,
+  at: Moment,
+}
+
+// The week, the mine's id, and how many reviews of that week came before.
+pub type ReviewKey = (Week, Text, Int)
 
 // The lists that an inspector works from. A case may be on several.
 pub type Shelf = to_review | to_visit | reviewed | amended_away
@@ -52,4 +63,15 @@ pub fn Case.after_filing(self, was: Entries, now: Entries, reports: [Report]) ->
 fn change_on(was: Entries, now: Entries, day: Int) -> DayChange {
   if was[day] == now[day] { return :unchanged }
   if was[day].is_blank() { :filled_in } else { :amended }
+}
+
+pub fn Case.after_review(self, review: Review) -> Case {
+  claim every day in 0..7 { result.days[day].finding == @days[day].finding }
+
+  Case {
+    days: List.filled_by(7, day => {
+      is_chosen = review.days.any(chosen => Int(chosen) == day)
+      if is_chosen { @days[day].after_review(review.outcome) } else { @days[day] }
+    }),
+  }
 }

@@ -1,13 +1,15 @@
 // The people, companies and mines that most scenes begin with, and short ways to file their
 // reports.
-import calls { Edit, ExportCall }
+import calls { Edit, ExportCall, Seen }
 import time
 import server/scenarios { TestClient }
 import ../share/entries { Entries, Entry, Work }
-import ../share/weeks { Week }
+import ../share/findings { Outcome }
+import ../share/weeks { Week, Weekday }
 import ./mines { mine_of }
 import ./people { invited }
 import ./reports
+import ./reviews
 import ./companies
 
 // A scene starts on the Monday of `this_week`.
@@ -75,4 +77,28 @@ pub fn report(
   note: Str = "From the log",
 ) {
   _ = reporter.send(filing(reporter, mine_id, letters, week: week, note: note))
+}
+
+// The call that would record this review, from a page that's up to date.
+pub fn reviewing(
+  inspector: TestClient,
+  mine_id: Str,
+  chosen: List<Weekday>,
+  outcome: Outcome,
+  week: Week = last_week,
+  remarks: Str = "Phoned the manager",
+) -> ExportCall<()> {
+  seen = Seen.of(inspector.send(Server.reviews.case_file(mine_id, week)).progress)
+  Server.reviews.record(mine_id, week, seen, chosen, outcome, remarks)
+}
+
+pub fn review(
+  inspector: TestClient,
+  mine_id: Str,
+  chosen: List<Weekday>,
+  outcome: Outcome,
+  week: Week = last_week,
+  remarks: Str = "Phoned the manager",
+) {
+  inspector.send(reviewing(inspector, mine_id, chosen, outcome, week: week, remarks: remarks))
 }

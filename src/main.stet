@@ -18,8 +18,9 @@ import ./reconcile
 import ./routes
 import ./state { database }
 
-// Only these can look inside a saved report or case. This doesn't cover a copy of one.
+// Only these can look inside a saved report, case or review. This doesn't cover a copy of one.
 claim never uses private_rows.read_as except [
+  access.inspect,
   access.reporter,
   reconcile.after_filing,
   state.State.invariants,

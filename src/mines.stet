@@ -29,6 +29,10 @@ pub fn all(db: State) -> List<ListedMine> {
   db.mines.all_by(it => it.name).map(row => listed(db, row.key(), row.value()))
 }
 
+pub fn find(db: State, id: Str) -> ListedMine {
+  listed(db, id, db.mines.get(id) else fail calls.not_found("There's no such mine."))
+}
+
 fn listed(db: State, id: Str, mine: Mine) -> ListedMine {
   ListedMine { id, details: Details(mine), operator: companies.name_of(db, mine.operator_id) }
 }

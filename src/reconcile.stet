@@ -1,20 +1,24 @@
 // Keeps each case in step with the reports.
 import server/private_rows { Private }
-import ../share/entries { Entries }
 import ./case { CaseKey, inspectorate }
+import ./report { Report }
 import ./rules
 import ./state { State }
 import ./unsealed
 
 // This reads every company's reports on a reporter's behalf. So it returns nothing, never refuses,
 // and only writes to a table that's private to the inspectorate.
-pub fn after_filing(edit db: State, key: CaseKey, was: Entries, now: Entries) fails nothing {
+pub fn after_filing(edit db: State, key: CaseKey, was: Report, now: Report) fails nothing {
+  spec earlier = unsealed.case_in((old db).cases.row(key))
   claim rules.case_matches_reports(db, key)
+  claim rules.reopens_changed_days(was, now, unsealed.case_in(db.cases.row(key)))
+  claim rules.keeps_outcomes(earlier, unsealed.case_in(db.cases.row(key)))
+  claim if db.cases.row(key) is some(row) { row.owner == inspectorate }
   claim db.cases.differs_only_at(old db.cases, key)
   claim identical(db, State { ..old db, cases: db.cases })
 
   reports = unsealed.reports_on(db.reports, key)
-  updated = unsealed.case_in(db.cases.get(key)).after_filing(was, now, reports)
+  updated = unsealed.case_in(db.cases.get(key)).after_filing(was.entries(), now.entries(), reports)
   if updated.is_quiet() {
     db.cases.remove(key)
   } else {

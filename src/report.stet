@@ -11,3 +11,10 @@ pub data Version { entries: Entries, note: Note, author_id: Text, at: Moment }
 pub data Report { versions: List<Version> = [] }
 
 pub fn Report.entries(self) -> Entries { @versions.last()?.entries else entries.blank_week() }
+
+pub fn Report.with_version(self, version: Version) -> Report {
+  claim result.versions == @versions + [version]
+  claim identical(result.entries(), version.entries)
+
+  Report { versions: @versions + [copy version] }
+}

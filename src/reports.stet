@@ -11,8 +11,10 @@ import ../share/weeks { Week, Weekday }
 import ./access
 import ./account
 import ./reconcile
-import ./report { Report, Version }
+import ./report { Report, ReportKey, Version }
+import ./rules
 import ./state { State }
+import ./unsealed
 
 // Each amendment saves the whole report again, so one reporter could otherwise fill the disk.
 const max_versions = 100
@@ -89,19 +91,27 @@ export mutation file(
 ) -> Entries {
   reporter = access.reporter(db, user)
   _ = reporter.mine(db, mine_id)
-  var report = reporter.report(db, week, mine_id)
-  was = report.entries()
-  days: Entries = change.over(was).map(entry => entry.tidied())
+  report = reporter.report(db, week, mine_id)
+  days: Entries = change.over(report.entries()).map(entry => entry.tidied())
   check_entries(days, reporter.kind, week, zone.to_local(tx.now).date)
   check_follows(report, days, note)
 
-  report.versions.push(Version { entries: days, note, author_id: user.id, at: tx.now })
-  db.reports.put((week, mine_id, reporter.company_id), Private(reporter.company_id, report))
-  reconcile.after_filing(edit db, (week, mine_id), was, days)
+  updated = report.with_version(Version { entries: days, note, author_id: user.id, at: tx.now })
+  key: ReportKey = (week, mine_id, reporter.company_id)
+  db.reports.put(key, Private(reporter.company_id, updated))
+  reconcile.after_filing(edit db, (week, mine_id), report, updated)
+
+  // These lead the prover to the rules about reports, which read the rows back.
+  spec was = unsealed.report_in((old db).reports.row(key))
+  spec now = unsealed.report_in(db.reports.row(key))
+  prove identical(was, report) and identical(now, updated)
+  prove rules.reopens_changed_days(was, now, unsealed.case_in(db.cases.row((week, mine_id))))
   days
 }
 
 fn check_entries(days: Entries, kind: CompanyKind, week: Week, today: time.Date) {
+  claim if succeeds { days.all(entry => entry.suits(kind)) }
+
   if not days.all(entry => entry.suits(kind)) {
     fail calls.invalid("An operator reports a mine's status, and a contractor reports its work.")
   }

@@ -31,3 +31,23 @@ pub fn has_no_future_days(week: Week, report: Report, now: Moment) -> Bool {
 pub fn case_matches_reports(db: State, key: CaseKey) -> Bool {
   unsealed.case_in(db.cases.get(key)).matches(unsealed.reports_on(db.reports, key))
 }
+
+pub fn keeps_findings(was: Case, now: Case) -> Bool {
+  Weekday.all.all(day => now.days[Int(day)].finding == was.days[Int(day)].finding)
+}
+
+// Whether each reviewed day that a report has changed is waiting for review again.
+pub fn reopens_changed_days(was: Report, now: Report, updated: Case) -> Bool {
+  Weekday.all.all(day => {
+    saved = updated.days[Int(day)]
+    was.entries()[Int(day)] == now.entries()[Int(day)] or saved.outcome is none or saved.is_reopened
+  })
+}
+
+// Whether each day has kept its outcome, and none that was reopened has been closed.
+pub fn keeps_outcomes(was: Case, now: Case) -> Bool {
+  Weekday.all.all(day => {
+    (earlier, later) = (was.days[Int(day)], now.days[Int(day)])
+    later.outcome == earlier.outcome and (later.is_reopened or not earlier.is_reopened)
+  })
+}

@@ -8,7 +8,7 @@ import server/store
 import ../share/entries { Entries }
 import ../share/register { CompanyKind, Name }
 import ../share/weeks { Day, Week, Weekday }
-import ./case { Case, CaseKey, Shelf }
+import ./case { Case, CaseKey, Review, ReviewKey, Shelf, inspectorate }
 import ./report { Report, ReportKey }
 import ./roles { Role }
 import ./rules
@@ -80,6 +80,7 @@ pub type State {
   // These follow from the reports and the reviews. They're saved so that listing the open ones
   // doesn't take longer with each year of reports.
   pub cases: store.Table<CaseKey, Private<Case>, store.InMemory, CaseIndexes> = store.Table(),
+  pub reviews: store.Table<ReviewKey, Private<Review>> = store.Table(),
 }
 
 pub State is store.Tables
@@ -107,7 +108,7 @@ pub State is saved_state.Stored {
   // This runs after every change. If a rule is broken, nothing is saved. Each `proved require` has
   // `stet prove` show that no mutation breaks the rule above it.
   fn rules(before: State, after: State, edit tx: saved_state.Tx) {
-    State { names, companies, employers, mines, reports, cases: _ } = after
+    State { names, companies, employers, mines, reports, cases, reviews } = after
     is_inspector = tx.role >= Role.inspector.rank()
 
     only_own_name = names.all_changes(before.names, (user_id, _, _) => user_id == tx.user_id)
@@ -167,16 +168,48 @@ pub State is saved_state.Stored {
     })
 
     tx.guard_rule("nobody reports on a day that hasn't begun", no_future_days)
+
+    reopens = reports.all_changes(before.reports, (key, was, now) => {
+      updated = unsealed.case_in(cases.get((key.0, key.1)))
+      rules.reopens_changed_days(unsealed.report_in(was), unsealed.report_in(now), updated)
+    })
+
+    kept_reopening = tx.keeps_rule("amending a day after its review reopens it", reopens)
+    proved require kept_reopening
+
+    only_reviews_settle = cases.all_changes(before.cases, (key, was, now) => {
+      rules.keeps_outcomes(unsealed.case_in(was), unsealed.case_in(now))
+        or reviews.count_under(key) > before.reviews.count_under(key)
+    })
+
+    kept_outcomes =
+      tx.keeps_rule("only a review closes a day or calls off a visit", only_reviews_settle)
+    proved require kept_outcomes
+
+    own_reviews = reviews.all_changes(before.reviews, (_, was, now) => {
+      is_inspector
+        and was is none
+        and now is some(row)
+        and unsealed.open(row).inspector_id == tx.user_id
+    })
+
+    kept_reviews = tx.keeps_rule("a review is an inspector's own, and never changes", own_reviews)
+    proved require kept_reviews
+
+    is_sealed = cases.all_new_values(before.cases, row => row.owner, owner => owner == inspectorate)
+      and reviews.all_new_values(before.reviews, row => row.owner, owner => owner == inspectorate)
+    kept_sealed = tx.keeps_rule("cases and reviews belong to the inspectorate", is_sealed)
+    proved require kept_sealed
   }
 
   // A release also tests this on the rows that it starts with, so a change to how days are compared
   // can't leave old findings in place.
   fn invariants(before: State, after: State, edit checks: saved_state.Checks) {
     State { reports, cases, .. } = after
-    matches_reports = cases.all_changes(
-      before.cases,
-      (key, _, _) => rules.case_matches_reports(after, key),
-    )
+    matches_reports = cases.all_changes(before.cases, (key, was, now) => {
+      rules.keeps_findings(unsealed.case_in(was), unsealed.case_in(now))
+        or rules.case_matches_reports(after, key)
+    })
       and reports.all_changes(
         before.reports,
         (key, _, _) => rules.case_matches_reports(after, (key.0, key.1)),

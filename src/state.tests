@@ -2,7 +2,7 @@
 // would notice if a rule were weakened or removed.
 import ../share/entries { Entry }
 import ../share/weeks { Weekday }
-import ../share/findings { DayCase }
+import ../share/findings { DayCase, Outcome }
 import ./reconcile
 import ./report { Version }
 
@@ -19,6 +19,8 @@ fn sample_state() -> State {
   sample.employers.insert("olga", "orecorp")
   sample.employers.insert("hal", "haulco")
   add_version(edit sample, "orecorp", "olga", Entry { status: :idle })
+  add_version(edit sample, "haulco", "hal", Entry { work: [:drilling] })
+  add_review(edit sample, "ines", :needs_visit)
   sample
 }
 
@@ -35,13 +37,23 @@ fn add_version(
   entry: Entry,
   day: Weekday = :monday,
 ) {
-  var report = unsealed.report_in(db.reports.get((week, "kestrel", company_id)))
-  was = report.entries()
-  var days = copy was
+  report = unsealed.report_in(db.reports.get((week, "kestrel", company_id)))
+  var days = report.entries()
   days[Int(day)] = entry
-  report.versions.push(Version { entries: days, note: "", author_id, at: now })
-  db.reports.put((week, "kestrel", company_id), Private(company_id, report))
-  reconcile.after_filing(edit db, (week, "kestrel"), was, days)
+  updated = report.with_version(Version { entries: days, note: "", author_id, at: now })
+  db.reports.put((week, "kestrel", company_id), Private(company_id, updated))
+  reconcile.after_filing(edit db, (week, "kestrel"), report, updated)
+}
+
+fn review_of_monday(inspector_id: Str, outcome: Outcome) -> Review {
+  Review { days: [:monday], outcome, remarks: "Seen", inspector_id, at: now }
+}
+
+fn add_review(edit db: State, inspector_id: Str, outcome: Outcome) {
+  key: CaseKey = (week, "kestrel")
+  review = review_of_monday(inspector_id, outcome)
+  db.cases.put(key, Private(inspectorate, unsealed.case_in(db.cases.get(key)).after_review(review)))
+  db.reviews.insert((week, "kestrel", db.reviews.size()), Private(inspectorate, review))
 }
 
 fn mine_of(operator_id: Str, name: Name = "Kestrel") -> Mine {
@@ -124,13 +136,51 @@ test "nobody reports on a day that hasn't begun" {
 fn set_monday(edit db: State, day: DayCase) {
   var saved = unsealed.case_in(db.cases.get((week, "kestrel")))
   saved.days[0] = day
-  db.cases.put((week, "kestrel"), Private(case.inspectorate, saved))
+  db.cases.put((week, "kestrel"), Private(inspectorate, saved))
 }
 
 test "a day's finding is what its reports show" {
-  expect not is_allowed("ines", db => set_monday(edit db, DayCase { finding: :work_while_idle }))
+  expect not is_allowed("ines", db => set_monday(edit db, DayCase {
+    finding: :silent_mine,
+    outcome: :needs_visit,
+  }))
+
   expect not is_allowed("hal", db => {
-    add_version(edit db, "haulco", "hal", Entry { work: [:hauling] })
-    db.cases.remove((week, "kestrel"))
+    out_of_date = copy db.cases
+    add_version(edit db, "haulco", "hal", Entry { work: [:hauling] }, day: :tuesday)
+    db.cases = out_of_date
   })
+}
+
+test "amending a day after its review reopens it" {
+  is_reopened = each(true, false)
+  expect is_reopened == is_allowed("olga", db => {
+    add_version(edit db, "orecorp", "olga", Entry { status: :working })
+    set_monday(edit db, DayCase { outcome: :needs_visit, is_reopened })
+  })
+}
+
+test "only a review closes a day or calls off a visit" {
+  expect is_allowed("ines", db => add_review(edit db, "ines", :explained))
+  called_off = DayCase { finding: :work_while_idle, outcome: each(some(Outcome.explained), none) }
+  expect not is_allowed(each("olga", "ines"), db => set_monday(edit db, called_off))
+}
+
+test "a day that was reopened isn't closed without a review" {
+  reopened = Case { days: List.filled(7, DayCase { outcome: :explained, is_reopened: true }) }
+  closed = Case { days: List.filled(7, DayCase { outcome: :explained }) }
+  expect rules.keeps_outcomes(closed, reopened) and not rules.keeps_outcomes(reopened, closed)
+}
+
+test "a review is an inspector's own, and never changes" {
+  expect not is_allowed(each("olga", "ines"), db => add_review(edit db, "olga", :explained))
+  expect not is_allowed("ines", db => db.reviews.remove((week, "kestrel", 0)))
+  rewritten = Private(inspectorate, review_of_monday("ines", :explained))
+  expect not is_allowed("ines", db => db.reviews.put((week, "kestrel", 0), rewritten))
+}
+
+test "cases and reviews belong to the inspectorate" {
+  review = Private("orecorp", review_of_monday("ines", :needs_visit))
+  expect not is_allowed("ines", db => db.reviews.put((week, "kestrel", 1), review))
+  expect not is_allowed("ines", db => db.cases.put((week, "osprey"), Private("orecorp", Case {})))
 }

@@ -1,0 +1,138 @@
+// One mine's week as an inspector sees it, and the reviews that they record on it.
+import calls { Seen }
+import time
+import server/backend { Now, ServerZone, Staff, Tx }
+import server/private_rows { Private }
+import ../share/entries { Entries }
+import ../share/findings { DayCases, Outcome, Remarks }
+import ../share/register { CompanyKind }
+import ../share/weeks { Week, Weekday }
+import ./access
+import ./account
+import ./case { Case, CaseKey, Review, inspectorate }
+import ./mines { ListedMine }
+import ./reports { FiledVersion }
+import ./state { State }
+
+// What one company says about the week.
+pub data Account {
+  key company_id: Text,
+  company: Text,
+  kind: CompanyKind,
+  entries: Entries,
+  versions: List<FiledVersion>,
+}
+
+pub data RecordedReview {
+  key number: Int,
+  days: List<Weekday>,
+  outcome: Outcome,
+  remarks: Text,
+  inspector: Text,
+  at: Moment,
+}
+
+// Versions and reviews are only ever added, so these counts change whenever anything does.
+pub data Progress { versions: Int, reviews: Int }
+
+pub data CaseFile {
+  mine: ListedMine,
+  today: time.Date,
+  accounts: List<Account>,
+  days: DayCases,
+  reviews: List<RecordedReview>,
+  progress: Progress,
+}
+
+export query case_file(
+  staff: Staff,
+  db: State,
+  now: Now,
+  zone: ServerZone,
+  mine_id: Text,
+  week: Week,
+) -> CaseFile {
+  key: CaseKey = (week, mine_id)
+  CaseFile {
+    mine: mines.find(db, mine_id),
+    today: zone.to_local(now).date,
+    accounts: accounts(staff, db, key),
+    days: access.case_of(staff, db, key).days,
+    reviews: recorded(staff, db, key),
+    progress: progress(staff, db, key),
+  }
+}
+
+// The operator's comes first, and the contractors' follow in order of name.
+fn accounts(staff: Staff, db: State, key: CaseKey) -> List<Account> {
+  var found = List<Account>()
+  for (company_id, report) in access.reports_on(staff, db, key) {
+    company = db.companies.get(company_id) else panic("a company stays in the register")
+    found.push(Account {
+      company_id,
+      company: company.name,
+      kind: company.kind,
+      entries: report.entries(),
+      versions: reports.history(db, report),
+    })
+  }
+
+  found.sorted_by(it => (Int(it.kind), it.company.lower_ascii()))
+}
+
+// Returns a case's reviews, oldest first.
+pub fn recorded(staff: Staff, db: State, key: CaseKey) -> List<RecordedReview> {
+  db.reviews.all().under(key).map(row => {
+    Review { days, outcome, remarks, inspector_id, at } = access.inspect(staff, row.value())
+    inspector = account.name_of(db, inspector_id)
+    RecordedReview { number: row.key().2, days, outcome, remarks, inspector, at }
+  })
+}
+
+fn progress(staff: Staff, db: State, key: CaseKey) -> Progress {
+  Progress {
+    versions: access.reports_on(staff, db, key).sum(((_, report)) => report.versions.size),
+    reviews: db.reviews.count_under(key),
+  }
+}
+
+export mutation record(
+  staff: Staff,
+  edit db: State,
+  edit tx: Tx,
+  mine_id: Text,
+  week: Week,
+  seen: Seen<Progress>,
+  days: List<Weekday>,
+  outcome: Outcome,
+  remarks: Remarks,
+) {
+  key: CaseKey = (week, mine_id)
+  seen.check_unchanged(
+    progress(staff, db, key),
+    message: "A report or a review has come in since you looked. Check it, and try again.",
+  )
+  saved = access.case_of(staff, db, key)
+  check_days(saved, days)
+
+  review = Review {
+    days: Weekday.all.filter(day => days.has(day)),
+    outcome,
+    remarks,
+    inspector_id: tx.user_id,
+    at: tx.now,
+  }
+
+  db.cases.put(key, Private(inspectorate, saved.after_review(review)))
+  db.reviews.insert((week, mine_id, db.reviews.count_under(key)), Private(inspectorate, review))
+}
+
+fn check_days(saved: Case, days: [Weekday]) {
+  if days.is_empty() {
+    fail calls.invalid("Choose the days that this is about.", field: "days")
+  }
+
+  if days.first_where(day => saved.days[Int(day)].stage() is :quiet) is some(day) {
+    fail calls.invalid("There's nothing to review on {day.long}.", field: "days")
+  }
+}

@@ -1,0 +1,146 @@
+import tasks
+import server/scenarios { kill, start }
+import ./cast { Cast, filing, last_week, report, review, reviewing, week_before }
+import ./main { play }
+import ./people { invited }
+
+with scenarios
+
+// Has a letter for each day: I, P or S for an open finding of idle, production or silent, r for
+// reviewed, R for reopened, a for amended away, and a dot for nothing.
+fn stages(c: Cast, mine_id: Str, week: Week = last_week) -> Text {
+  c.ines.send(Server.reviews.case_file(mine_id, week)).days
+    .map(day => match (day.stage(), day.finding) {
+      (:open, some(:work_while_idle)) => "I"
+      (:open, some(:production_in_maintenance)) => "P"
+      (:open, _) => "S"
+      (:reviewed, _) => "r"
+      (:reopened, _) => "R"
+      (:amended_away, _) => "a"
+      (:quiet, _) => "."
+    })
+    .join("")
+}
+
+test "each day is compared, whichever report comes first" {
+  play(() => {
+    c = cast.set_up()
+    report(c.olga, c.kestrel, "WMMII..")
+    report(c.hal, c.kestrel, "hhrr.h.")
+    expect stages(c, c.kestrel) == ".P.I.S."
+
+    report(c.hal, c.osprey, "hhrr.h.")
+    expect stages(c, c.osprey) == "SSSS.S."
+    report(c.olga, c.osprey, "WMMII..")
+    expect stages(c, c.osprey) == ".P.I.S."
+  })
+}
+
+test "reports on another mine or another week contradict nothing" {
+  play(() => {
+    c = cast.set_up()
+    report(c.olga, c.kestrel, "IIIIIII")
+    report(c.hal, c.osprey, "h......")
+    report(c.hal, c.kestrel, "......h", week: week_before)
+    expect stages(c, c.kestrel) == "......."
+    expect stages(c, c.osprey) == "S......"
+    expect stages(c, c.kestrel, week: week_before) == "......S"
+  })
+}
+
+test "an amendment reopens its own day, and changing it back doesn't close it" {
+  play(() => {
+    c = cast.set_up()
+    report(c.olga, c.kestrel, "IIIIIII")
+    report(c.hal, c.kestrel, "hhhh...")
+    review(c.ines, c.kestrel, [:monday, :tuesday, :wednesday], :explained)
+    expect stages(c, c.kestrel) == "rrrI..."
+
+    report(c.olga, c.kestrel, "IWIWIIW")
+    expect stages(c, c.kestrel) == "rRra..."
+    report(c.olga, c.kestrel, "IIIIIII")
+    kill()
+    start([])
+    expect stages(c, c.kestrel) == "rRrI..."
+
+    review(c.ines, c.kestrel, [:tuesday], :explained)
+    report(c.hal, c.kestrel, ".hhh...")
+    report(c.dan, c.kestrel, "..d....")
+    expect stages(c, c.kestrel) == "RrRI..."
+  })
+}
+
+test "a mine's late report reopens a silent day that was reviewed" {
+  play(() => {
+    c = cast.set_up()
+    report(c.hal, c.kestrel, "hh.....")
+    review(c.ines, c.kestrel, [:monday], :needs_visit)
+    report(c.olga, c.kestrel, "WWWWWII")
+    expect stages(c, c.kestrel) == "R......"
+    expect c.ines.send(Server.reviews.case_file(c.kestrel, last_week)).days[0].needs_visit()
+  })
+}
+
+test "a review is refused if a report has changed since, even if it was changed back" {
+  play(() => {
+    c = cast.set_up()
+    report(c.hal, c.kestrel, "h......")
+    late = reviewing(c.ines, c.kestrel, [:monday], :explained)
+    report(c.hal, c.kestrel, "b......")
+    report(c.hal, c.kestrel, "h......")
+    expect c.ines.send(late) fails e and e.message.starts_with("A report or a review has come in")
+    expect stages(c, c.kestrel) == "S......"
+  })
+}
+
+test "only an inspector reviews, and only days that have something to review" {
+  play(() => {
+    c = cast.set_up()
+    report(c.hal, c.kestrel, "h......")
+    for reporter in [copy c.olga, copy c.hal] {
+      expect reporter.send(reviewing(c.ines, c.kestrel, [:monday], :explained)) fails e
+        and e.kind is :forbidden
+      expect reporter.send(Server.reviews.case_file(c.kestrel, last_week)) fails e
+        and e.kind is :forbidden
+    }
+
+    expect review(c.ines, c.kestrel, [], :explained) fails e
+      and e.message.starts_with("Choose the days")
+    expect review(c.ines, c.kestrel, [:monday, :friday], :explained) fails e
+      and e.message == "There's nothing to review on Friday."
+  })
+}
+
+test "when two inspectors and an operator act at once, no review stands on an unseen report" {
+  play(() => {
+    simulate(only: [], () => {
+      c = cast.set_up()
+      (ivan, _) = invited("ivan", :inspector)
+      report(c.olga, c.kestrel, "IIIIIII")
+      report(c.hal, c.kestrel, "h......")
+      racing = [
+        c.ines.new_call(reviewing(c.ines, c.kestrel, [:monday], :explained)),
+        ivan.new_call(reviewing(ivan, c.kestrel, [:monday], :needs_visit)),
+        c.olga.new_call(filing(c.olga, c.kestrel, "MIIIIII")),
+      ]
+      saved = tasks.map_index(3, i => racing[i].send().status() == 200)
+      expect saved[2] and not (saved[0] and saved[1])
+      expect stages(c, c.kestrel) == if saved[0] or saved[1] { "R......" } else { "P......" }
+    })
+  })
+}
+
+test "an amendment is saved once, and reopens its day, even if the server or its disk fails" {
+  play(() => {
+    c = cast.set_up()
+    report(c.olga, c.kestrel, "IIIIIII")
+    report(c.hal, c.kestrel, "h......")
+    review(c.ines, c.kestrel, [:monday], :explained)
+    (same_call, amendment) =
+      (c.olga.with_header("idempotency-key", "k1"), filing(c.olga, c.kestrel, "WIIIIII"))
+    _ = simulate(() => same_call.post_call(amendment))
+    _ = same_call.send(amendment)
+    expect c.olga.send(Server.reports.one(c.kestrel, last_week)).versions.size == 2
+    expect stages(c, c.kestrel) == "R......"
+  })
+}
