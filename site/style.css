@@ -141,3 +141,41 @@ blockquote { margin: 0; padding: 0; border: 0; color: inherit; font-size: 0.9rem
   .report-row { grid-template-columns: minmax(0, 1fr) auto auto; column-gap: 0.75rem }
   .report-row .strip { grid-area: 2 / 1 / auto / -1 }
 }
+
+.week-switcher { display: grid; grid-template-columns: 2.25rem auto 2.25rem; align-items: center; gap: 0.75rem }
+.week-switcher .titled { grid-column: 2; text-align: center }
+
+/* What was found on a day. */
+.contradiction { --flag: light-dark(#b42318, #ff9b8f); --wash: light-dark(#fdecea, #3d1d1a) }
+.silent { --flag: light-dark(#8a5300, #f5c164); --wash: light-dark(#fdf1d6, #382b10) }
+.reopened { --flag: light-dark(#6b35b5, #cdb0f7); --wash: light-dark(#f1e9fc, #2e2145) }
+.settled { --flag: var(--muted-foreground); --wash: transparent }
+.quiet { --flag: transparent; --wash: transparent }
+.finding { display: inline-flex; align-items: center; gap: 0.35rem; color: var(--flag); font-weight: 600 }
+.finding svg { flex: none }
+.badge.reopened { background: var(--wash); color: var(--flag); box-shadow: inset 0 0 0 1px }
+.history > .review::before { background: var(--primary) }
+
+.side-by-side { display: table; width: 100%; margin: 0 }
+.side-by-side :is(th, td) { padding: 0.5rem 0.6rem; vertical-align: middle; white-space: normal }
+.side-by-side tbody tr { background: var(--wash); box-shadow: inset 3px 0 var(--flag) }
+.side-by-side tbody th { width: 5rem }
+.side-by-side label { display: grid; grid-template-columns: 1.1rem 2.2rem; align-items: center; gap: 0.5rem }
+.side-by-side .day-heading { grid-column: 2 }
+.side-by-side .mark { width: 9.5rem }
+.side-by-side .titled + .titled { margin-top: 0.4rem }
+.verdict { display: flex; flex-wrap: wrap; gap: 0.25rem 0.5rem }
+.verdict .finding { flex-basis: 100% }
+.settled .finding { color: var(--muted-foreground); font-weight: 500 }
+@media (max-width: 40rem) {
+  .side-by-side thead { display: none }
+  .side-by-side tbody tr { display: grid; grid-template-columns: auto 1fr; padding-block: 0.35rem; border-top: 1px solid var(--border) }
+  .side-by-side tbody :is(th, td) { padding-block: 0.2rem; border: 0 }
+  .side-by-side tbody th { grid-row: span 3; align-self: start }
+  .side-by-side td:not(:has(span)) { display: none }
+}
+
+.outcomes { display: grid; grid-template-columns: repeat(auto-fit, minmax(11rem, 1fr)); gap: 0.5rem }
+.outcomes label { margin: 0; padding: 0.6rem 0.75rem; border: 1px solid var(--border); border-radius: var(--radius) }
+.outcomes label:has(:checked) { border-color: var(--primary); box-shadow: inset 0 0 0 1px var(--primary) }
+.outcomes .field-error { grid-column: 1 / -1 }

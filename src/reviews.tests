@@ -1,5 +1,6 @@
 import tasks
-import server/scenarios { kill, start }
+import test_tabs { css }
+import server/scenarios { becomes_true, kill, start, wait }
 import ./cast { Cast, filing, last_week, report, review, reviewing, week_before }
 import ./main { play }
 import ./people { invited }
@@ -142,5 +143,72 @@ test "an amendment is saved once, and reopens its day, even if the server or its
     _ = same_call.send(amendment)
     expect c.olga.send(Server.reports.one(c.kestrel, last_week)).versions.size == 2
     expect stages(c, c.kestrel) == "R......"
+  })
+}
+
+// ## Through the page
+
+test "an inspector sees both accounts of each day, and reviews some of them" with test_tabs {
+  play(() => {
+    c = cast.set_up()
+    report(c.olga, c.kestrel, "WMMI..I")
+    report(c.hal, c.kestrel, "hhrrh..")
+    report(c.dan, c.kestrel, "...d...")
+    tab = c.ines.open_tab("/mines/{c.kestrel}/2027-02-22")
+    expect tab.texts(css(".side-by-side td:nth-of-type(1)")) == [
+      "Working", "Maintenance only", "Maintenance only", "Idle", "Not reported", "Not reported",
+      "Idle",
+    ]
+    expect tab.texts(css(".side-by-side td:nth-of-type(2)")) == [
+      "Hauling Haulco",
+      "Hauling Haulco",
+      "Repairs Haulco",
+      "Drilling Deep Drill Repairs Haulco",
+      "Hauling Haulco",
+      "",
+      "",
+    ]
+
+    tab.click("Review Friday")
+    tab.click("Visit needed")
+    tab.type("Note", "Trucks at an idle pit")
+    tab.click("Record review")
+    expect tab.texts(css(".verdict")) == [
+      "",
+      "Production during maintenance Visit needed",
+      "",
+      "Work at an idle mine Visit needed",
+      "Work at a silent mine To review",
+      "",
+      "",
+    ]
+    expect tab.is_checked("Review Friday") and not tab.is_checked("Review Tuesday")
+
+    report(c.olga, c.kestrel, "WWMI..I")
+    expect becomes_true(15s, () => tab.texts(css(".verdict"))[1] == "Reopened Visit needed")
+    expect tab.texts(css(".history strong")) == [
+      "Orecorp: version 2",
+      "Review of Tue, Thu",
+      "Deep Drill: original report",
+      "Haulco: original report",
+      "Orecorp: original report",
+    ]
+  })
+}
+
+test "a review is stopped once if a report changes while it's being written" with test_tabs {
+  play(() => {
+    c = cast.set_up()
+    report(c.hal, c.kestrel, "r......")
+    tab = c.ines.open_tab("/mines/{c.kestrel}/2027-02-22")
+    tab.click("Explained")
+    tab.type("Note", "A fence was mended")
+    report(c.hal, c.kestrel, "b......")
+    wait(5s)
+    tab.click("Record review")
+    expect tab.has_text(css("form"), "has changed since") and stages(c, c.kestrel) == "S......"
+    expect tab.value("Note") == "A fence was mended"
+    tab.click("Record review")
+    expect stages(c, c.kestrel) == "r......"
   })
 }

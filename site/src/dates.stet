@@ -1,4 +1,5 @@
 // How weeks and days are written.
+import icons { Icon }
 import locale
 import time
 import ../../share/weeks { Week, Weekday }
@@ -7,6 +8,8 @@ import ../../share/weeks { Week, Weekday }
 pub fn week_text(week: Week) -> Text {
   "{locale.date(week, :month_and_day)} – {locale.date(weeks.date_of(week, :sunday))}"
 }
+
+pub fn days_text(days: [Weekday]) -> Text { days.map(day => day.short).join(", ") }
 
 pub fn nickname(week: Week, today: time.Date) -> Str? {
   match time.days_between(week, today) {
@@ -19,4 +22,24 @@ pub fn nickname(week: Week, today: time.Date) -> Str? {
 // The head of a day's column.
 pub view DayHeading(week: Week, day: Weekday) {
   <span class="day-heading">{day.short}<small>"{weeks.date_of(week, day).day}"</small></span>
+}
+
+// Links to the weeks on either side, whose addresses are `base` and then their Mondays.
+pub view WeekSwitcher(week: Week, today: time.Date, base: Href) {
+  <nav class="week-switcher" aria-label="Week">
+    if weeks.shift(week, -1) is some(previous) {
+      <a class="button icon" href="{base}/{previous}" aria-label="Previous week">
+        <Icon name={icons.chevron_left}/>
+      </a>
+    }
+    <div class="titled">
+      <strong>{week_text(week)}</strong>
+      <small>{nickname(week, today) else "Week {week.iso_week().1}"}</small>
+    </div>
+    if weeks.shift(week, 1) is some(next) and next <= today {
+      <a class="button icon" href="{base}/{next}" aria-label="Next week">
+        <Icon name={icons.chevron_right}/>
+      </a>
+    }
+  </nav>
 }

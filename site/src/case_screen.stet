@@ -1,0 +1,94 @@
+// One mine's week, with the accounts side by side, a form to review them, and all that came before.
+import calls
+import locale
+import widgets/toasts
+import ../../share/findings { Outcome }
+import ../../share/weeks { Week, Weekday }
+import ../../src/reviews { CaseFile }
+import ./case_history { CaseHistory }
+import ./dates { WeekSwitcher }
+import ./layout { Shell }
+import ./side_by_side { SideBySide }
+
+view CaseScreen(mine_id: Text, week: Week) at "/mines/{mine_id}/{week}" in Shell {
+  live file = await Server.reviews.case_file(mine_id, week)
+  live mine = @file.mine
+
+  <title>"{@mine.details.name}, {dates.week_text(week)}"</title>
+  <header>
+    <hgroup>
+      <h1>{@mine.details.name}</h1>
+      <p>"{@mine.operator} · {@mine.details.district}"</p>
+    </hgroup>
+    <WeekSwitcher week={week} today={@file.today} base="/mines/{mine_id}"/>
+  </header>
+  if not weeks.is_over(week, @file.today) and @file.days.any(day => day.finding == :silent_mine) {
+    <p class="alert">
+      "This week isn't over. The mine's report isn't due until the end of {locale.date(weeks.date_of(week, :sunday), :full)}."
+    </p>
+  }
+  <div class="with-aside">
+    <ReviewForm file={@file} week={week}/>
+    <aside>
+      <h2>"History"</h2>
+      <CaseHistory file={@file}/>
+    </aside>
+  </div>
+}
+
+view ReviewForm(file: CaseFile, week: Week) {
+  live decision = calls.deciding_on(file.progress)
+
+  <form
+    class="card"
+    on.submit={
+      await Server.reviews.record(file.mine.id, week, @decision.seen, form)
+      form.reset()
+      toasts.show("Your review has been recorded.", kind: :success)
+    }
+  >
+    <fieldset name="days" aria-label="Days">
+      <SideBySide file={file} week={week} suggested={suggested_days(file)}/>
+    </fieldset>
+    if file.days.all(day => day.stage() is :quiet) {
+      <p class="muted">"There's nothing to review in this week."</p>
+    } else {
+      <fieldset name="outcome" class="outcomes">
+        <legend>"Your review of the ticked days"</legend>
+        for outcome in Outcome.all {
+          <label>
+            <input
+              type="radio"
+              name="outcome"
+              value={outcome.name}
+              aria-label={outcome.label}
+              required
+            />
+            <span class="titled">{outcome.label}<small>{meaning_of(outcome)}</small></span>
+          </label>
+        }
+      </fieldset>
+      <label>"Note" <textarea name="remarks" rows="3" required></textarea></label>
+      <small class="muted">
+        "Only inspectors can read a review, and it can't be changed afterward."
+      </small>
+      <footer><button class="primary">"Record review"</button></footer>
+    }
+  </form>
+}
+
+// The days that are waiting for review, or else those that are waiting for a visit.
+fn suggested_days(file: CaseFile) -> List<Weekday> {
+  waiting = Weekday.all.filter(day => file.days[Int(day)].awaits_review())
+  if waiting.is_empty() {
+    Weekday.all.filter(day => file.days[Int(day)].needs_visit())
+  } else {
+    waiting
+  }
+}
+
+table meaning_of(outcome: Outcome) -> Str {
+  :explained   => "No visit is needed"
+  :needs_visit => "Add it to the visits"
+  :visited     => "Say what was found"
+}

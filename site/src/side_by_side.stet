@@ -1,0 +1,69 @@
+// What the mine and its contractors each say about every day of a week.
+import ../../share/entries { Entry }
+import ../../share/weeks { Week, Weekday }
+import ../../src/reviews { Account, CaseFile }
+import ./dates { DayHeading }
+import ./finding_marks { FindingLabel, StageBadges }
+import ./marks { StatusIcon }
+
+// Each day that can be reviewed has a box for the form around this, ticked if it's `suggested`.
+pub view SideBySide(file: CaseFile, week: Week, suggested: [Weekday]) {
+  live declared =
+    file.accounts.first_where(it => it.kind is :operator)?.entries else entries.blank_week()
+
+  <table class="side-by-side">
+    <thead>
+      <tr>
+        <th scope="col">"Day"</th>
+        <th scope="col">"The mine says"</th>
+        <th scope="col">"Contractors say"</th>
+        <th scope="col">"Finding"</th>
+      </tr>
+    </thead>
+    <tbody>
+      for day in Weekday.all {
+        found = file.days[Int(day)]
+        <tr class={finding_marks.tone_of(found)}>
+          <th scope="row">
+            <label>
+              if found.stage() is not :quiet {
+                <input
+                  type="checkbox"
+                  name="days"
+                  value={day.name}
+                  aria-label="Review {day.long}"
+                  checked={suggested.has(day)}
+                />
+              }
+              <DayHeading week={week} day={day}/>
+            </label>
+          </th>
+          <td><Declared entry={@declared[Int(day)]}/></td>
+          <td><WorkDone accounts={file.accounts} day={day}/></td>
+          <td>
+            <div class="verdict">
+              if found.finding is some(finding) { <FindingLabel finding={finding}/> }
+              <StageBadges day={found}/>
+            </div>
+          </td>
+        </tr>
+      }
+    </tbody>
+  </table>
+}
+
+view Declared(entry: Entry) {
+  if entry.status is some(status) {
+    <span class="mark {status.name}"><StatusIcon status={status}/>{status.label}</span>
+  } else {
+    <span class="mark blank">"Not reported"</span>
+  }
+}
+
+view WorkDone(accounts: [Account], day: Weekday) {
+  for account in accounts if not account.entries[Int(day)].work.is_empty() {
+    <div class="titled">
+      <span>{account.entries[Int(day)].describe()}</span><small>{account.company}</small>
+    </div>
+  }
+}
