@@ -1,5 +1,6 @@
 // What comparing a day's reports can show, and how far its review has got.
 import unicode
+import ./weeks { Weekday }
 
 pub table Finding           | label: Str                      | short: Str  | is_contradiction: Bool {
   work_while_idle           | "Work at an idle mine"          | "Not idle"  | true
@@ -77,3 +78,19 @@ pub fn DayCase.after_review(self, outcome: Outcome) -> DayCase {
 
 // A week's days, from Monday on.
 pub type DayCases = List<DayCase> where it.size == 7
+
+// The lists that an inspector works from. A mine's week is on each that one of its days is.
+pub type Shelf = to_review | to_visit | reviewed | amended_away
+
+pub fn Shelf.days_of(self, days: DayCases) -> List<Weekday> {
+  Weekday.all.filter(day => @holds(days[Int(day)]))
+}
+
+fn Shelf.holds(self, day: DayCase) -> Bool {
+  match self {
+    :to_review => day.awaits_review()
+    :to_visit => day.needs_visit()
+    :reviewed => day.stage() is :reviewed
+    :amended_away => day.stage() is :amended_away
+  }
+}

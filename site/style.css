@@ -179,3 +179,27 @@ blockquote { margin: 0; padding: 0; border: 0; color: inherit; font-size: 0.9rem
 .outcomes label { margin: 0; padding: 0.6rem 0.75rem; border: 1px solid var(--border); border-radius: var(--radius) }
 .outcomes label:has(:checked) { border-color: var(--primary); box-shadow: inset 0 0 0 1px var(--primary) }
 .outcomes .field-error { grid-column: 1 / -1 }
+
+/* The lists of cases. */
+.toolbar { display: flex; flex-wrap: wrap; align-items: center; justify-content: space-between; gap: 0.75rem }
+.totals dd { color: var(--flag, inherit) }
+.summary { display: grid; gap: 0.2rem }
+.summary > div { display: flex; flex-wrap: wrap; align-items: center; gap: 0 0.5rem }
+.summary small { color: var(--muted-foreground) }
+.case-strip { display: flex; gap: 3px; margin: 0; padding: 0 }
+.case-strip li {
+  position: relative;
+  display: grid;
+  place-content: center;
+  width: 1.65rem;
+  height: 1.65rem;
+  margin: 0;
+  border-radius: 0.3rem;
+  background: var(--flag);
+  color: var(--background);
+  font-size: 0.72rem;
+  font-weight: 600;
+  print-color-adjust: exact;
+}
+.case-strip .quiet { background: var(--muted); color: var(--muted-foreground); font-weight: 400 }
+.case-strip .settled { background: none; color: var(--foreground); box-shadow: inset 0 0 0 1.5px var(--flag) }

@@ -3,6 +3,7 @@
 import calls
 import server/backend { Staff, User }
 import server/private_rows { Private, Reader }
+import ../share/findings { Shelf }
 import ../share/register { CompanyKind }
 import ../share/weeks { Week }
 import ./case { Case, CaseKey }
@@ -58,6 +59,11 @@ pub fn Reporter.report(self, db: State, week: Week, mine_id: Str) -> Report {
 // The server only supplies a `Staff` for an inspector or an admin, who may read everything.
 
 pub fn inspect<T: Copy + Owned>(_: Staff, stored: Private<T>) -> T { unsealed.open(stored) }
+
+// Returns the cases on a list, oldest first.
+pub fn cases_on(_: Staff, db: State, shelf: Shelf) -> List<CaseKey> {
+  db.cases.all_with_key(it => it.shelf, shelf.name).keys()
+}
 
 pub fn case_of(staff: Staff, db: State, key: CaseKey) -> Case {
   db.cases.get(key).map(stored => inspect(staff, stored)) else Case {}

@@ -24,20 +24,6 @@ pub data Review {
 // The week, the mine's id, and how many reviews of that week came before.
 pub type ReviewKey = (Week, Text, Int)
 
-// The lists that an inspector works from. A case may be on several.
-pub type Shelf = to_review | to_visit | reviewed | amended_away
-
-pub fn Case.is_on(self, shelf: Shelf) -> Bool { @days.any(day => belongs_on(day, shelf)) }
-
-pub fn belongs_on(day: DayCase, shelf: Shelf) -> Bool {
-  match shelf {
-    :to_review => day.awaits_review()
-    :to_visit => day.needs_visit()
-    :reviewed => day.stage() is :reviewed
-    :amended_away => day.stage() is :amended_away
-  }
-}
-
 pub fn Case.is_quiet(self) -> Bool { @days.all(day => day == DayCase {}) }
 
 // `reports` are all those on the case's mine for its week.

@@ -5,6 +5,7 @@ import ./account
 import ./account_mail
 import ./check_in
 import ./companies
+import ./docket
 import ./mines
 import ./people
 import ./reports
@@ -24,6 +25,7 @@ pub fn add(edit router: backend.Router) {
   account.add_routes(edit router)
   check_in.add_routes(edit router)
   companies.add_routes(edit router)
+  docket.add_routes(edit router)
   mines.add_routes(edit router)
   people.add_routes(edit router)
   reports.add_routes(edit router)

@@ -6,9 +6,10 @@ import server/private_rows { Private }
 import server/saved_state
 import server/store
 import ../share/entries { Entries }
+import ../share/findings { Shelf }
 import ../share/register { CompanyKind, Name }
 import ../share/weeks { Day, Week, Weekday }
-import ./case { Case, CaseKey, Review, ReviewKey, Shelf, inspectorate }
+import ./case { Case, CaseKey, Review, ReviewKey, inspectorate }
 import ./report { Report, ReportKey }
 import ./roles { Role }
 import ./rules
@@ -62,7 +63,7 @@ pub data CaseIndexes { shelf: store.Index<Text> }
 pub CaseIndexes is store.Indexes<CaseKey, Private<Case>> {
   fn add_keys(edit self, _key: CaseKey, stored: Private<Case>) {
     for shelf in Shelf.all {
-      if stored.read_for_index(@shelf).is_on(shelf) { @shelf.add(shelf.name) }
+      if not shelf.days_of(stored.read_for_index(@shelf).days).is_empty() { @shelf.add(shelf.name) }
     }
   }
 }

@@ -10,6 +10,7 @@ import ./home_screen
 import ./mines_screen
 import ./people_screen
 import ./report_screen
+import ./review_screen
 import ./reset_screens
 import ./sign_in { SignInForm }
 

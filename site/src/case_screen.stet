@@ -2,7 +2,7 @@
 import calls
 import locale
 import widgets/toasts
-import ../../share/findings { Outcome }
+import ../../share/findings { Outcome, Shelf }
 import ../../share/weeks { Week, Weekday }
 import ../../src/reviews { CaseFile }
 import ./case_history { CaseHistory }
@@ -79,12 +79,8 @@ view ReviewForm(file: CaseFile, week: Week) {
 
 // The days that are waiting for review, or else those that are waiting for a visit.
 fn suggested_days(file: CaseFile) -> List<Weekday> {
-  waiting = Weekday.all.filter(day => file.days[Int(day)].awaits_review())
-  if waiting.is_empty() {
-    Weekday.all.filter(day => file.days[Int(day)].needs_visit())
-  } else {
-    waiting
-  }
+  waiting = Shelf.to_review.days_of(file.days)
+  if waiting.is_empty() { Shelf.to_visit.days_of(file.days) } else { waiting }
 }
 
 table meaning_of(outcome: Outcome) -> Str {

@@ -1,6 +1,7 @@
 // The marks that say what was found on a day, and how far its review has got.
 import icons { Icon }
-import ../../share/findings { DayCase, Finding, Outcome }
+import ../../share/findings { DayCase, DayCases, Finding, Outcome }
+import ../../share/weeks { Weekday }
 
 pub view FindingLabel(finding: Finding) {
   <span
@@ -43,4 +44,28 @@ pub fn tone_of(day: DayCase) -> Literal {
 
   finding = day.finding else return "reopened"
   if finding.is_contradiction { "contradiction" } else { "silent" }
+}
+
+// Says all that a day's color stands for.
+pub fn describe(day: DayCase) -> Text {
+  found = day.finding?.label else "Nothing found"
+  match day.stage() {
+    :quiet | :open => "{found}"
+    :reopened => "{found}, reopened"
+    :amended_away => "Amended away"
+    :reviewed => "{found}, {(day.outcome?.label else "").lower_ascii()}"
+  }
+}
+
+pub view CaseStrip(days: DayCases) {
+  <ol class="case-strip">
+    for day in Weekday.all {
+      found = days[Int(day)]
+      description = "{day.long}: {describe(found)}"
+      <li class={tone_of(found)} data-tip={description}>
+        <span aria-hidden="true">{day.short[..2]}</span>
+        if found.stage() is not :quiet { <span class="sr-only">{description}</span> }
+      </li>
+    }
+  </ol>
 }

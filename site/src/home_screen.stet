@@ -10,6 +10,7 @@ view Home() at "/" in Shell {
   task move_on {
     restart on @me
 
+    if @me.role is not :reporter { router.replace("/review") }
     if @me.company is not none { router.replace("/reports") }
   }
 

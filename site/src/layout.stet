@@ -35,6 +35,7 @@ pub view Shell(children: view()) in Layout {
       <a class="brand" href="/"><Icon name={icons.mountain}/>"Idle on Paper"</a>
       if @me.role is not :reporter {
         <nav>
+          <NavLink section="review"><Icon name={icons.list_checks}/>"Review"</NavLink>
           <NavLink section="register"><Icon name={icons.book_marked}/>"Register"</NavLink>
           <NavLink section="people"><Icon name={icons.users}/>"People"</NavLink>
         </nav>

@@ -1,0 +1,102 @@
+// The inspectors' lists of cases, across every mine and week.
+import fields
+import text_search
+import unicode
+import extra/data_table { Query, ServerPage }
+import server/backend { Now, ServerZone, Staff }
+import ../share/findings { DayCase, DayCases, Shelf }
+import ../share/weeks { Week, Weekday }
+import ./access
+import ./case { CaseKey }
+import ./companies
+import ./mines { ListedMine }
+import ./state { State }
+
+// `contractors` are those who worked on the days that put the case on this list.
+pub data CaseRow {
+  mine: ListedMine,
+  week: Week,
+  is_over: Bool,
+  days: DayCases,
+  contractors: List<Text>,
+}
+
+pub CaseRow is fields.Fields
+
+export query list(
+  staff: Staff,
+  db: State,
+  now: Now,
+  zone: ServerZone,
+  shelf: Shelf,
+  query: Query,
+) -> ServerPage<CaseRow> {
+  words = query.search_words()
+  var found =
+    access.cases_on(staff, db, shelf).map(((week, mine_id)) => (week, mines.find(db, mine_id)))
+  found.retain(((_, mine)) => {
+    words.all(
+      word => text_search.contains(
+        "{mine.details.name} {mine.details.district} {mine.operator}",
+        word,
+      )
+    )
+  })
+
+  sort(edit found, query)
+
+  page = query.page_of(found)
+  rows = page.rows.map(((week, mine)) => {
+    days = access.case_of(staff, db, (week, mine.id)).days
+    CaseRow {
+      contractors: contractors_on(staff, db, (week, mine.id), shelf.days_of(days)),
+      is_over: weeks.is_over(week, zone.to_local(now).date),
+      mine,
+      week,
+      days,
+    }
+  })
+
+  ServerPage { rows, total: page.total, query: page.query }
+}
+
+// Within a week the mines are in order of name, and within a mine the newest week comes first.
+fn sort(edit found: List<(Week, ListedMine)>, query: Query) {
+  order = query.order("-week")
+  found.sort_by(((week, mine)) => (unicode.name_key(mine.details.name), -week.day_number()))
+  if order.field == "week" {
+    direction = if order.is_descending { -1 } else { 1 }
+    found.sort_by(((week, _)) => direction * week.day_number())
+  } else if order.is_descending {
+    found.reverse()
+  }
+}
+
+// Returns the names of the contractors who say that they worked on any of these days.
+pub fn contractors_on(staff: Staff, db: State, key: CaseKey, days: [Weekday]) -> List<Text> {
+  access.reports_on(staff, db, key)
+    .filter(((_, report)) => days.any(day => not report.entries()[Int(day)].work.is_empty()))
+    .map(((company_id, _)) => companies.name_of(db, company_id))
+    .sorted()
+}
+
+// The first three count days, and no day is in more than one of them.
+pub data Totals {
+  contradictions: Int,
+  silent: Int,
+  reopened: Int,
+  mines_to_visit: Int,
+  has_reports: Bool,
+}
+
+export query totals(staff: Staff, db: State) -> Totals {
+  days = access.cases_on(staff, db, :to_review).flat_map(key => access.case_of(staff, db, key).days)
+  open = days.filter(day => day.stage() is :open)
+  Totals {
+    contradictions: open.count(day => day.finding?.is_contradiction == true),
+    silent: open.count(day => day.finding == :silent_mine),
+    reopened: days.count(day => day.stage() is :reopened),
+    mines_to_visit: Set.of(access.cases_on(staff, db, :to_visit).map(key => key.1)).size,
+    has_reports: db.reports.size() > 0,
+  }
+}

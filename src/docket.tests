@@ -1,0 +1,91 @@
+import test_tabs { css }
+import server/scenarios { wait }
+import ./cast { Cast, report, review, this_week, week_before }
+import ./main { play }
+
+with scenarios, test_tabs
+
+// Kestrel's last week has 3 contradictions, 1 day reviewed and 1 reopened. Osprey is silent on 2
+// days of the week before and on 1 of this week, and has amended a contradiction away in between.
+pub fn busy_weeks() -> Cast {
+  c = cast.set_up()
+  report(c.olga, c.kestrel, "IIIMMWW")
+  report(c.hal, c.kestrel, "hhhhh..")
+  report(c.dan, c.kestrel, "d....dd")
+  report(c.olga, c.kestrel, "IIIMMWI")
+  review(c.ines, c.kestrel, [:monday, :sunday], :needs_visit, remarks: "Drill rig seen")
+  report(c.dan, c.kestrel, "d....d.")
+  report(c.olga, c.kestrel, "IIIMWWI")
+
+  report(c.dan, c.osprey, "dd.....", week: week_before)
+  report(c.hal, c.osprey, "r......", week: this_week)
+  report(c.olga, c.osprey, "IIIIIII")
+  report(c.hal, c.osprey, "..h....")
+  report(c.olga, c.osprey, "IIWIIII")
+  c
+}
+
+test "before any report, an inspector is told how to begin" {
+  play(() => {
+    tab = cast.set_up().ines.open_tab("/")
+    expect tab.is_visible("No reports have come in yet")
+      and tab.is_visible("Nothing is waiting for review.")
+    expect tab.texts(css(".totals dd")) == ["0", "0", "0", "0"]
+  })
+}
+
+test "the list has every week with a day to review, newest first, and totals their days" {
+  play(() => {
+    tab = busy_weeks().ines.open_tab("/")
+    expect tab.texts(css(".totals dd")) == ["3", "3", "1", "1"]
+    expect tab.texts(css("tbody strong")) == ["Osprey", "Kestrel", "Osprey"]
+    expect tab.texts(css("tbody td:nth-child(2)")) == [
+      "Mar 1 – Mar 7, 2027 Reports aren't due yet",
+      "Feb 22 – Feb 28, 2027",
+      "Feb 15 – Feb 21, 2027",
+    ]
+    expect tab.texts(css(".summary")) == [
+      "Work at a silent mine 1 day",
+      "Work at an idle mine 2 days Production during maintenance 1 day Reopened 1 day",
+      "Work at a silent mine 2 days",
+    ]
+    expect tab.texts(css("tbody td:nth-child(5)")) == ["Haulco", "Haulco", "Deep Drill"]
+    expect tab.texts(css("tbody tr:nth-child(2) .sr-only")) == [
+      "Monday: Work at an idle mine, visit needed",
+      "Tuesday: Work at an idle mine",
+      "Wednesday: Work at an idle mine",
+      "Thursday: Production during maintenance",
+      "Friday: Amended away",
+      "Sunday: Nothing found, reopened",
+    ]
+  })
+}
+
+test "the other lists have what was reviewed, and what was amended away" {
+  play(() => {
+    tab = busy_weeks().ines.open_tab("/")
+    tab.click("Reviewed")
+    expect tab.texts(css(".summary")) == ["Work at an idle mine 1 day Visit needed"]
+    expect tab.texts(css("tbody td:nth-child(5)")) == ["Deep Drill, Haulco"]
+    tab.click("Amended away")
+    expect tab.texts(css("tbody strong")) == ["Kestrel", "Osprey"]
+  })
+}
+
+test "an inspector searches the list, and a week leaves it once it's reviewed" {
+  play(() => {
+    tab = busy_weeks().ines.open_tab("/review?sort=mine")
+    expect tab.texts(css("tbody strong")) == ["Kestrel", "Osprey", "Osprey"]
+    tab.type(css("input[type=search]"), "kest")
+    wait(2s)
+    expect tab.texts(css("tbody strong")) == ["Kestrel"]
+
+    tab.click("Kestrel, Feb 22 – Feb 28, 2027")
+    tab.click("Explained")
+    tab.type("Note", "Stockpile sales, with dockets")
+    tab.click("Record review")
+    tab.click("Review")
+    expect tab.texts(css("tbody strong")) == ["Osprey", "Osprey"]
+    expect tab.texts(css(".totals dd")) == ["0", "3", "0", "1"]
+  })
+}
