@@ -203,3 +203,24 @@ blockquote { margin: 0; padding: 0; border: 0; color: inherit; font-size: 0.9rem
 }
 .case-strip .quiet { background: var(--muted); color: var(--muted-foreground); font-weight: 400 }
 .case-strip .settled { background: none; color: var(--foreground); box-shadow: inset 0 0 0 1.5px var(--flag) }
+
+/* The boards, where each day has the mine's account above the contractors'. */
+.board td.day { width: 10%; padding: 0.3rem 0.1rem }
+.board a { color: inherit; text-decoration: none }
+.board a:not(.both-sides):hover { text-decoration: underline }
+.both-sides {
+  position: relative;
+  display: grid;
+  grid-template-rows: repeat(2, 1.5rem);
+  gap: 2px;
+  padding: 2px;
+  border: 2px solid var(--flag);
+  border-radius: 0.5rem;
+  background: var(--wash);
+}
+.both-sides.settled { border-style: dotted }
+.both-sides .mark { height: auto; min-width: 1.75rem; font-size: 0.75rem }
+@media (max-width: 72rem) { .both-sides .words { display: none } }
+.board-legend { display: flex; flex-wrap: wrap; gap: 1rem 2.5rem; font-size: 0.85rem }
+.board-legend > div { display: grid; gap: 0.35rem }
+.legend .both-sides { display: block; width: 1.5rem; height: 1.5rem }

@@ -73,3 +73,7 @@ pub fn case_of(staff: Staff, db: State, key: CaseKey) -> Case {
 pub fn reports_on(staff: Staff, db: State, key: CaseKey) -> List<(Text, Report)> {
   db.reports.all().under(key).values().map(stored => (stored.owner, inspect(staff, stored)))
 }
+
+pub fn latest_week(_: Staff, db: State) -> Week? {
+  db.reports.all().reversed().limit(1).keys().first().map(key => key.0)
+}

@@ -15,7 +15,7 @@ fn Details.new(mine: Mine) -> Details {
   Details { name, district, operator_id, first_day, last_day }
 }
 
-fn Details.to_mine(self) -> Mine {
+pub fn Details.to_mine(self) -> Mine {
   Details { name, district, operator_id, first_day, last_day } = self
   Mine { name, district, operator_id, first_day, last_day }
 }

@@ -7,11 +7,13 @@ import ./case_screen
 import ./check_in_screen
 import ./companies_screen
 import ./home_screen
+import ./mine_screen
 import ./mines_screen
 import ./people_screen
 import ./report_screen
 import ./review_screen
 import ./reset_screens
+import ./week_screen
 import ./sign_in { SignInForm }
 
 const config = site.Config {}

@@ -18,7 +18,10 @@ view CaseScreen(mine_id: Text, week: Week) at "/mines/{mine_id}/{week}" in Shell
   <header>
     <hgroup>
       <h1>{@mine.details.name}</h1>
-      <p>"{@mine.operator} · {@mine.details.district}"</p>
+      <p>
+        "{@mine.operator} · {@mine.details.district} · "
+        <a href="/mines/{mine_id}">"All its weeks"</a>
+      </p>
     </hgroup>
     <WeekSwitcher week={week} today={@file.today} base="/mines/{mine_id}"/>
   </header>

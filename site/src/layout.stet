@@ -36,6 +36,7 @@ pub view Shell(children: view()) in Layout {
       if @me.role is not :reporter {
         <nav>
           <NavLink section="review"><Icon name={icons.list_checks}/>"Review"</NavLink>
+          <NavLink section="weeks"><Icon name={icons.calendar_days}/>"Weeks"</NavLink>
           <NavLink section="register"><Icon name={icons.book_marked}/>"Register"</NavLink>
           <NavLink section="people"><Icon name={icons.users}/>"People"</NavLink>
         </nav>

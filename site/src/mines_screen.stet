@@ -40,7 +40,7 @@ view MinesScreen() at "/register" in Shell {
     <DataTable table={@table} label="Mines" empty="No mines have been registered yet.">
       view cell(mine, field) {
         match field {
-          "details.name" => <strong>{mine.details.name}</strong>
+          "details.name" => <a href="/mines/{mine.id}"><strong>{mine.details.name}</strong></a>
           "details.first_day" => "{reporting_period(mine.details)}"
           "actions" => <button
             class="ghost small"

@@ -1,0 +1,50 @@
+import test_tabs { css }
+import server/scenarios
+import ./cast { report }
+import ./docket { busy_weeks }
+import ./main { play }
+import ./mines { Details, date, mine_of }
+
+with scenarios, test_tabs
+
+test "a week's board has both accounts of each day, and totals them" {
+  play(() => {
+    c = busy_weeks()
+    falcon = c.ines.send(Server.mines.add(mine_of(c.orecorp, "Falcon")))
+    report(c.olga, falcon, "WWWWWW.")
+    _ = c.ines.send(Server.mines.add(Details {
+      ..mine_of(c.orecorp, "Wren"),
+      first_day: date("2027-03-01"),
+    }))
+
+    tab = c.ines.open_tab("/weeks")
+    expect tab.is_visible("This week") and tab.count(css("tbody tr:has(strong)")) == 4
+    tab.click("Previous week")
+    expect tab.texts(css("tbody strong")) == ["Falcon", "Kestrel", "Osprey"]
+    expect tab.texts(css("tbody .status")) == ["Overdue", "Reported", "Reported"]
+    expect tab.texts(css(".stats dd")) == ["2 of 3", "10", "3", "4"]
+    expect tab.texts(css("tr:has([href*='{c.kestrel}']) .sr-only")) == [
+      "Mine: Idle. Contractors: Drilling, hauling. Work at an idle mine, visit needed.",
+      "Mine: Idle. Contractors: Hauling. Work at an idle mine.",
+      "Mine: Idle. Contractors: Hauling. Work at an idle mine.",
+      "Mine: Maintenance only. Contractors: Hauling. Production during maintenance.",
+      "Mine: Working. Contractors: Hauling. Amended away.",
+      "Mine: Working. Contractors: Drilling.",
+      "Mine: Idle. Contractors: Nothing reported. Nothing found, reopened.",
+    ]
+    expect tab.count(css("tbody .contradiction")) == 3 and tab.count(css("tbody .reopened")) == 1
+  })
+}
+
+test "a mine's record has its weeks, and any work from before it had to report" {
+  play(() => {
+    c = busy_weeks()
+    report(c.hal, c.osprey, "h......", week: date("2027-01-04"))
+    tab = c.ines.open_tab("/mines/{c.osprey}")
+    expect tab.texts(css("tbody .status"))
+      == ["Not due yet", "Reported", "Overdue", "Not asked for"]
+    expect tab.count(css("tbody .silent")) == 4 and tab.count(css("tbody .idle")) == 6
+    tab.click("Jan 4 – Jan 10, 2027")
+    expect tab.is_visible("Work at a silent mine")
+  })
+}
