@@ -224,3 +224,8 @@ blockquote { margin: 0; padding: 0; border: 0; color: inherit; font-size: 0.9rem
 .board-legend { display: flex; flex-wrap: wrap; gap: 1rem 2.5rem; font-size: 0.85rem }
 .board-legend > div { display: grid; gap: 0.35rem }
 .legend .both-sides { display: block; width: 1.5rem; height: 1.5rem }
+
+.visit { display: grid; gap: 0.5rem; break-inside: avoid }
+.visit h2 a { color: inherit; text-decoration: none }
+.request { display: grid; gap: 0.3rem }
+@media print { .screen-only { display: none } }

@@ -60,6 +60,8 @@ pub fn Reporter.report(self, db: State, week: Week, mine_id: Str) -> Report {
 
 pub fn inspect<T: Copy + Owned>(_: Staff, stored: Private<T>) -> T { unsealed.open(stored) }
 
+pub fn all_cases(_: Staff, db: State) -> List<CaseKey> { db.cases.all().keys() }
+
 // Returns the cases on a list, oldest first.
 pub fn cases_on(_: Staff, db: State, shelf: Shelf) -> List<CaseKey> {
   db.cases.all_with_key(it => it.shelf, shelf.name).keys()

@@ -59,8 +59,8 @@ fn set_up_users(name: Str) -> Customer {
     people: [user],
     staff: [copy admin, copy clerk],  // They may see every user's data.
     staff_only: [
-      "/_calls/people/*", "/_calls/companies/*", "/_calls/mines/*", "/_calls/board/*",
-      "/_calls/docket/*", "/_calls/reviews/*",
+      "/_calls/people/*", "/_calls/companies/*", "/_calls/mines/*", "/_calls/visits/*",
+      "/findings.csv", "/_calls/board/*", "/_calls/docket/*", "/_calls/reviews/*",
     ],
     refused: [(signed_out, "/_calls/account/me"), (clerk, only_for_admins)],
     leavers: [(leaver, admin.new_call(Server.people.set_disabled(leaver_id, true)))],

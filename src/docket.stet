@@ -33,7 +33,7 @@ export query list(
 ) -> ServerPage<CaseRow> {
   words = query.search_words()
   var found =
-    access.cases_on(staff, db, shelf).map(((week, mine_id)) => (week, mines.find(db, mine_id)))
+    access.cases_on(staff, db, shelf).map(((week, mine_id)) => (week, mines.get(db, mine_id)))
   found.retain(((_, mine)) => {
     words.all(
       word => text_search.contains(

@@ -29,6 +29,11 @@ pub fn all(db: State) -> List<ListedMine> {
   db.mines.all_by(it => it.name).map(row => listed(db, row.key(), row.value()))
 }
 
+// This is for an id from a saved row, and `find` is for one from a caller.
+pub fn get(db: State, id: Str) -> ListedMine {
+  listed(db, id, db.mines.get(id) else panic("a mine stays in the register"))
+}
+
 pub fn find(db: State, id: Str) -> ListedMine {
   listed(db, id, db.mines.get(id) else fail calls.not_found("There's no such mine."))
 }

@@ -64,7 +64,7 @@ export query case_file(
 }
 
 // The operator's comes first, and the contractors' follow in order of name.
-fn accounts(staff: Staff, db: State, key: CaseKey) -> List<Account> {
+pub fn accounts(staff: Staff, db: State, key: CaseKey) -> List<Account> {
   var found = List<Account>()
   for (company_id, report) in access.reports_on(staff, db, key) {
     company = db.companies.get(company_id) else panic("a company stays in the register")

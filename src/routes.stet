@@ -7,12 +7,14 @@ import ./board
 import ./check_in
 import ./companies
 import ./docket
+import ./findings_sheet
 import ./mines
 import ./people
 import ./reports
 import ./reset
 import ./reviews
 import ./state { database }
+import ./visits
 
 // To keep one user from filling the server, add `calls_per_tenant` (`stet doc OVERLOAD`).
 pub fn config() -> http.Config {
@@ -33,6 +35,8 @@ pub fn add(edit router: backend.Router) {
   reports.add_routes(edit router)
   reset.add_routes(edit router)
   reviews.add_routes(edit router)
+  visits.add_routes(edit router)
+  findings_sheet.add_download(edit router)
   backend.add_sign_out(edit router, database)
   router.background(() => account_mail.send_codes(database))
   router.background(() => account_mail.send_links(database))

@@ -37,6 +37,7 @@ pub view Shell(children: view()) in Layout {
         <nav>
           <NavLink section="review"><Icon name={icons.list_checks}/>"Review"</NavLink>
           <NavLink section="weeks"><Icon name={icons.calendar_days}/>"Weeks"</NavLink>
+          <NavLink section="visits"><Icon name={icons.hard_hat}/>"Visits"</NavLink>
           <NavLink section="register"><Icon name={icons.book_marked}/>"Register"</NavLink>
           <NavLink section="people"><Icon name={icons.users}/>"People"</NavLink>
         </nav>

@@ -48,6 +48,9 @@ view ReviewScreen(
       <h1>"Review"</h1>
       <p>"Days on which contractors report work that the mine's own report doesn't allow for."</p>
     </hgroup>
+    <a class="button wide-only" href="/findings.csv" download="findings.csv">
+      <Icon name={icons.download}/>"Download all findings"
+    </a>
   </header>
   if not @totals.has_reports { <FirstSteps/> }
   <TotalsRow totals={@totals}/>

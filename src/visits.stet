@@ -1,0 +1,55 @@
+// The mines that need a visit, and why.
+import server/backend { Staff }
+import ../share/findings { Shelf }
+import ../share/weeks { Week, Weekday }
+import ./access
+import ./case { CaseKey }
+import ./docket
+import ./mines { ListedMine }
+import ./reviews { RecordedReview }
+import ./state { State }
+
+// `days` are those for which `review` is still the latest.
+pub data Request {
+  week: Week,
+  review: RecordedReview,
+  days: List<Weekday>,
+  contractors: List<Text>,
+  is_reopened: Bool,
+}
+
+pub data Visit { mine: ListedMine, requests: List<Request> }
+
+// The mine that has waited longest comes first, as does its oldest request.
+export query list(staff: Staff, db: State) -> List<Visit> {
+  var by_mine = Map<Text, List<Request>>()
+  for key in access.cases_on(staff, db, :to_visit) {
+    by_mine.get_or_insert(key.1, []).append(requests_in(staff, db, key))
+  }
+
+  by_mine
+    .map((id, requests) => Visit {
+      mine: mines.get(db, id),
+      requests: requests.sorted_by(it => it.review.at),
+    })
+    .sorted_by(visit => visit.requests[0].review.at)
+}
+
+fn requests_in(staff: Staff, db: State, key: CaseKey) -> List<Request> {
+  saved = access.case_of(staff, db, key)
+  var unclaimed = Shelf.to_visit.days_of(saved.days), requests = List<Request>()
+  for review in reverse reviews.recorded(staff, db, key) {
+    days = unclaimed.filter(day => review.days.has(day))
+    if days.is_empty() { continue }
+    unclaimed.retain(day => not days.has(day))
+    requests.push(Request {
+      week: key.0,
+      review,
+      contractors: docket.contractors_on(staff, db, key, days),
+      is_reopened: days.any(day => saved.days[Int(day)].is_reopened),
+      days,
+    })
+  }
+
+  requests
+}

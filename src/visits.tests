@@ -1,0 +1,37 @@
+import test_tabs { css }
+import server/scenarios { wait }
+import ./cast { report, review, week_before }
+import ./main { play }
+
+with scenarios, test_tabs
+
+test "a mine waits for its visit, oldest first, until an inspector says otherwise" {
+  play(() => {
+    c = cast.set_up()
+    expect c.ines.open_tab("/visits").is_visible("No visits are needed.")
+    report(c.hal, c.osprey, "hhh....")
+    report(c.dan, c.osprey, "..d....")
+    report(c.dan, c.kestrel, "d......", week: week_before)
+    review(c.ines, c.osprey, [:monday, :tuesday, :wednesday], :needs_visit, remarks: "Trucks")
+    wait(1m)
+    review(c.ines, c.kestrel, [:monday], :needs_visit, week: week_before, remarks: "A rig")
+    review(c.ines, c.osprey, [:tuesday], :explained)
+    review(c.ines, c.osprey, [:wednesday], :needs_visit, remarks: "Ask about the drilling")
+    report(c.dan, c.kestrel, ".......", week: week_before)
+
+    tab = c.ines.open_tab("/visits")
+    expect tab.texts(css(".visit h2")) == ["Osprey", "Kestrel"]
+    expect tab.texts(css(".request")) == [
+      "Mon of Feb 22 – Feb 28, 2027 Trucks Asked for by ines on Mar 1, 2027. On site: Haulco.",
+      "Wed of Feb 22 – Feb 28, 2027 Ask about the drilling Asked for by ines on Mar 1, 2027. On site: Deep Drill, Haulco.",
+      "Mon of Feb 15 – Feb 21, 2027 Amended since A rig Asked for by ines on Mar 1, 2027.",
+    ]
+
+    tab.click(css(".visit:has([href*='{c.osprey}']) li:first-child .button"))
+    tab.click("Visited")
+    tab.type("Note", "The pit was being worked")
+    tab.click("Record review")
+    tab.click("Visits")
+    expect tab.texts(css(".visit h2")) == ["Kestrel"]
+  })
+}
