@@ -2,10 +2,10 @@
 import unicode
 import ./weeks { Weekday }
 
-pub table Finding           | label: Str                      | short: Str  | is_contradiction: Bool {
-  work_while_idle           | "Work at an idle mine"          | "Not idle"  | true
-  production_in_maintenance | "Production during maintenance" | "Producing" | true
-  silent_mine               | "Work at a silent mine"         | "Silent"    | false
+pub table Finding           | label: Str                      | is_contradiction: Bool {
+  work_while_idle           | "Work at an idle mine"          | true
+  production_in_maintenance | "Production during maintenance" | true
+  silent_mine               | "Work at a silent mine"         | false
 }
 
 pub table Outcome | label: Str {

@@ -3,11 +3,17 @@
 /* Slate, so that the only strong colors on a screen are the ones that mark a finding. */
 @palette { color: #2f4b66; gray: warm }
 
-:root { --font-heading: Charter, "Bitstream Charter", "Sitka Text", Cambria, Georgia, serif }
+:root { --font-heading: Charter, "Bitstream Charter", "Sitka Text", Cambria, Georgia, serif; --amber: #f0b33c }
 
 .who { display: flex; align-items: center; gap: 0.5rem; color: inherit; text-decoration: none }
 .account { max-width: 28rem }
 
+.welcome { display: grid; grid-template-columns: repeat(auto-fit, minmax(min(20rem, 100%), 1fr)); align-content: center; align-items: center; gap: 2.5rem 4rem; max-width: 60rem; min-height: 90dvh; margin-inline: auto; padding: 1.5rem }
+.welcome h1 { font-size: 2.75rem; line-height: 1.1 }
+.welcome .pitch p { font-size: 1.1rem }
+.welcome figure { display: grid; grid-template-columns: auto repeat(5, 1fr); align-items: center; gap: 0.25rem; margin: 0.5rem 0 0 }
+.welcome figure > small { display: grid; gap: 0.5rem; padding-inline-end: 0.5rem; color: var(--muted-foreground) }
+.welcome .words { display: none }
 .sign-in { width: 100%; max-width: 24rem; margin-inline: auto }
 .signed-out { visibility: hidden }
 .sign-in-again { width: 26rem; border: 0; background: none; box-shadow: none }
@@ -78,8 +84,9 @@ fieldset[name=code] { display: contents }
 /* A radio button or a checkbox that fills its cell. */
 .pick {
   position: relative;
-  display: grid;
-  place-content: center;
+  display: flex;
+  align-items: center;
+  justify-content: center;
   height: 2.5rem;
   border: 1px solid var(--input);
   border-radius: 0.4rem;
@@ -114,6 +121,8 @@ fieldset[name=code] { display: contents }
   background: var(--input);
 }
 .changes { margin: 0; padding: 0; list-style: none; font-size: 0.85rem }
+.changes:not(:has(li)) { display: none }
+.changes li { margin: 0 }
 .changes del { color: var(--muted-foreground) }
 blockquote { margin: 0; padding: 0; border: 0; color: inherit; font-size: 0.9rem; white-space: pre-line; overflow-wrap: anywhere }
 
@@ -126,9 +135,11 @@ blockquote { margin: 0; padding: 0; border: 0; color: inherit; font-size: 0.9rem
 .due { display: grid; gap: 0.4rem; max-width: none }
 .due ul { display: flex; flex-wrap: wrap; gap: 0.25rem 1.5rem; margin: 0; padding: 0; list-style: none }
 .due li { margin: 0 }
-.week-card { display: grid; gap: 0.75rem }
-.week-card > header { display: flex; flex-wrap: wrap; align-items: center; justify-content: start; gap: 0.5rem 0.75rem }
+.week-card, .visit { display: grid; gap: 0.75rem; margin-top: 0 }
+.week-card > *, .visit > * { margin-block: 0 }
+.week-card > header { display: flex; align-items: center; justify-content: space-between; gap: 0.75rem }
 .week-card h2 { margin: 0 }
+[role=option] .titled { padding-block: 0.3rem }
 .report-row {
   display: grid;
   grid-template-columns: minmax(0, 1fr) minmax(0, 26rem) 9rem 5rem;
@@ -182,9 +193,11 @@ blockquote { margin: 0; padding: 0; border: 0; color: inherit; font-size: 0.9rem
 
 /* The lists of cases. */
 .toolbar { display: flex; flex-wrap: wrap; align-items: center; justify-content: space-between; gap: 0.75rem }
+.stats { padding-bottom: 1rem }
 .totals dd { color: var(--flag, inherit) }
 .summary { display: grid; gap: 0.2rem }
-.summary > div { display: flex; flex-wrap: wrap; align-items: center; gap: 0 0.5rem }
+.summary > div { display: flex; align-items: center; gap: 0.5rem; white-space: nowrap }
+@media (max-width: 48rem) { .summary > div { flex-wrap: wrap; row-gap: 0; white-space: normal } }
 .summary small { color: var(--muted-foreground) }
 .case-strip { display: flex; gap: 3px; margin: 0; padding: 0 }
 .case-strip li {
@@ -201,10 +214,12 @@ blockquote { margin: 0; padding: 0; border: 0; color: inherit; font-size: 0.9rem
   font-weight: 600;
   print-color-adjust: exact;
 }
+.case-strip .silent { background: var(--amber); color: #2b1c00 }
 .case-strip .quiet { background: var(--muted); color: var(--muted-foreground); font-weight: 400 }
 .case-strip .settled { background: none; color: var(--foreground); box-shadow: inset 0 0 0 1.5px var(--flag) }
 
 /* The boards, where each day has the mine's account above the contractors'. */
+.board .titled { min-width: min(12rem, 28vw) }
 .board td.day { width: 10%; padding: 0.3rem 0.1rem }
 .board a { color: inherit; text-decoration: none }
 .board a:not(.both-sides):hover { text-decoration: underline }
@@ -218,14 +233,23 @@ blockquote { margin: 0; padding: 0; border: 0; color: inherit; font-size: 0.9rem
   border-radius: 0.5rem;
   background: var(--wash);
 }
+.both-sides.silent { border-color: light-dark(#d9920a, var(--amber)) }
 .both-sides.settled { border-style: dotted }
 .both-sides .mark { height: auto; min-width: 1.75rem; font-size: 0.75rem }
 @media (max-width: 72rem) { .both-sides .words { display: none } }
+@media (max-width: 48rem) {
+  .board th { padding-inline: 0.15rem; white-space: normal }
+  .board td.day { padding-inline: 0 }
+  .board td:first-child { min-width: 0; padding-inline-end: 0.25rem }
+  .board .titled small { display: none }
+  .both-sides .mark { min-width: 1.6rem }
+}
 .board-legend { display: flex; flex-wrap: wrap; gap: 1rem 2.5rem; font-size: 0.85rem }
 .board-legend > div { display: grid; gap: 0.35rem }
 .legend .both-sides { display: block; width: 1.5rem; height: 1.5rem }
 
-.visit { display: grid; gap: 0.5rem; break-inside: avoid }
+.visit { break-inside: avoid }
+.visit .list { border-top: 1px solid var(--border) }
 .visit h2 a { color: inherit; text-decoration: none }
 .request { display: grid; gap: 0.3rem }
 @media print { .screen-only { display: none } }

@@ -80,7 +80,7 @@ pub fn contractors_on(staff: Staff, db: State, key: CaseKey, days: [Weekday]) ->
     .sorted()
 }
 
-// The first three count days, and no day is in more than one of them.
+// The first three count days that are waiting for review. A reopened day may have a finding too.
 pub data Totals {
   contradictions: Int,
   silent: Int,
@@ -91,10 +91,10 @@ pub data Totals {
 
 export query totals(staff: Staff, db: State) -> Totals {
   days = access.cases_on(staff, db, :to_review).flat_map(key => access.case_of(staff, db, key).days)
-  open = days.filter(day => day.stage() is :open)
+  waiting = days.filter(day => day.awaits_review())
   Totals {
-    contradictions: open.count(day => day.finding?.is_contradiction == true),
-    silent: open.count(day => day.finding == :silent_mine),
+    contradictions: waiting.count(day => day.finding?.is_contradiction == true),
+    silent: waiting.count(day => day.finding == :silent_mine),
     reopened: days.count(day => day.stage() is :reopened),
     mines_to_visit: Set.of(access.cases_on(staff, db, :to_visit).map(key => key.1)).size,
     has_reports: db.reports.size() > 0,

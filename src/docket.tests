@@ -61,6 +61,14 @@ test "the list has every week with a day to review, newest first, and totals the
   })
 }
 
+test "a reopened day that's still contradicted counts as both" {
+  play(() => {
+    c = busy_weeks()
+    report(c.dan, c.kestrel, "b....d.")
+    expect c.ines.open_tab("/").texts(css(".totals dd")) == ["4", "3", "2", "1"]
+  })
+}
+
 test "the other lists have what was reviewed, and what was amended away" {
   play(() => {
     tab = busy_weeks().ines.open_tab("/")

@@ -9,7 +9,7 @@ test "a mine waits for its visit, oldest first, until an inspector says otherwis
   play(() => {
     c = cast.set_up()
     expect c.ines.open_tab("/visits").is_visible("No visits are needed.")
-    report(c.hal, c.osprey, "hhh....")
+    report(c.hal, c.osprey, "hhhh...")
     report(c.dan, c.osprey, "..d....")
     report(c.dan, c.kestrel, "d......", week: week_before)
     review(c.ines, c.osprey, [:monday, :tuesday, :wednesday], :needs_visit, remarks: "Trucks")
@@ -28,10 +28,11 @@ test "a mine waits for its visit, oldest first, until an inspector says otherwis
     ]
 
     tab.click(css(".visit:has([href*='{c.osprey}']) li:first-child .button"))
+    expect tab.is_checked("Review Monday") and not tab.is_checked("Review Thursday")
     tab.click("Visited")
     tab.type("Note", "The pit was being worked")
     tab.click("Record review")
-    tab.click("Visits")
+    tab.click("Back to the list")
     expect tab.texts(css(".visit h2")) == ["Kestrel"]
   })
 }

@@ -10,7 +10,11 @@ import ./dates { WeekSwitcher }
 import ./layout { Shell }
 import ./side_by_side { SideBySide }
 
-view CaseScreen(mine_id: Text, week: Week) at "/mines/{mine_id}/{week}" in Shell {
+view CaseScreen(
+  mine_id: Text,
+  week: Week,
+  for_visit: Bool = false,
+) at "/mines/{mine_id}/{week}" in Shell {
   live file = await Server.reviews.case_file(mine_id, week)
   live mine = @file.mine
 
@@ -31,7 +35,7 @@ view CaseScreen(mine_id: Text, week: Week) at "/mines/{mine_id}/{week}" in Shell
     </p>
   }
   <div class="with-aside">
-    <ReviewForm file={@file} week={week}/>
+    <ReviewForm file={@file} week={week} for_visit={for_visit}/>
     <aside>
       <h2>"History"</h2>
       <CaseHistory file={@file}/>
@@ -39,7 +43,7 @@ view CaseScreen(mine_id: Text, week: Week) at "/mines/{mine_id}/{week}" in Shell
   </div>
 }
 
-view ReviewForm(file: CaseFile, week: Week) {
+view ReviewForm(file: CaseFile, week: Week, for_visit: Bool) {
   live decision = calls.deciding_on(file.progress)
 
   <form
@@ -51,7 +55,7 @@ view ReviewForm(file: CaseFile, week: Week) {
     }
   >
     <fieldset name="days" aria-label="Days">
-      <SideBySide file={file} week={week} suggested={suggested_days(file)}/>
+      <SideBySide file={file} week={week} suggested={suggested_days(file, for_visit)}/>
     </fieldset>
     if file.days.all(day => day.stage() is :quiet) {
       <p class="muted">"There's nothing to review in this week."</p>
@@ -75,15 +79,21 @@ view ReviewForm(file: CaseFile, week: Week) {
       <small class="muted">
         "Only inspectors can read a review, and it can't be changed afterward."
       </small>
-      <footer><button class="primary">"Record review"</button></footer>
+      <footer>
+        <a class="button" href={if for_visit { "/visits" } else { "/review" }}>
+          "Back to the list"
+        </a>
+        <button class="primary">"Record review"</button>
+      </footer>
     }
   </form>
 }
 
-// The days that are waiting for review, or else those that are waiting for a visit.
-fn suggested_days(file: CaseFile) -> List<Weekday> {
+// The days that are waiting for review, unless there are none or the inspector came to record a
+// visit.
+fn suggested_days(file: CaseFile, for_visit: Bool) -> List<Weekday> {
   waiting = Shelf.to_review.days_of(file.days)
-  if waiting.is_empty() { Shelf.to_visit.days_of(file.days) } else { waiting }
+  if for_visit or waiting.is_empty() { Shelf.to_visit.days_of(file.days) } else { waiting }
 }
 
 table meaning_of(outcome: Outcome) -> Str {

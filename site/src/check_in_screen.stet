@@ -68,13 +68,13 @@ view WeekCard(own: OwnWeek, overview: CheckIn) {
 
   <section class="card week-card">
     <header>
-      <h2>{dates.week_text(own.week)}</h2>
-      if dates.nickname(own.week, overview.today) is some(name) {
-        <span class="badge">{name}</span>
-      }
+      <div class="titled">
+        <h2>{dates.week_text(own.week)}</h2>
+        <small>{dates.nickname(own.week, overview.today)}</small>
+      </div>
       if not @others.is_empty() {
         <button
-          class="small end"
+          class="small"
           aria-label="Add a mine for {dates.week_text(own.week)}"
           on.click={@is_picking = true}
         >

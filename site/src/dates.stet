@@ -11,11 +11,11 @@ pub fn week_text(week: Week) -> Text {
 
 pub fn days_text(days: [Weekday]) -> Text { days.map(day => day.short).join(", ") }
 
-pub fn nickname(week: Week, today: time.Date) -> Str? {
+pub fn nickname(week: Week, today: time.Date) -> Text {
   match time.days_between(week, today) {
     0..=6 => "This week"
     7..=13 => "Last week"
-    else => none
+    else => "Week {week.iso_week().1}"
   }
 }
 
@@ -34,7 +34,7 @@ pub view WeekSwitcher(week: Week, today: time.Date, base: Href) {
     }
     <div class="titled">
       <strong>{week_text(week)}</strong>
-      <small>{nickname(week, today) else "Week {week.iso_week().1}"}</small>
+      <small>{nickname(week, today)}</small>
     </div>
     if weeks.shift(week, 1) is some(next) and next <= today {
       <a class="button icon" href="{base}/{next}" aria-label="Next week">

@@ -8,10 +8,10 @@ import ./layout { Shell }
 
 view MineScreen(mine_id: Text, from: Week? = none) at "/mines/{mine_id}" in Shell {
   live record = await Server.board.one_mine(mine_id, from)
-  live columns = [data_table.column("week", "Week")]
+  live columns = [data_table.column("week", "Week", cell_class: "wrap")]
     + board_cells.day_columns(none)
     + [data_table.column("filing", "Report")]
-  live table = data_table.table(@record.rows, row => "{row.week}", @columns, is_paged: false)
+  live table = data_table.table(@record.rows, row => "{row.week}", @columns)
 
   <title>{@record.mine.details.name}</title>
   <header>
@@ -29,7 +29,9 @@ view MineScreen(mine_id: Text, from: Week? = none) at "/mines/{mine_id}" in Shel
   >
     view cell(row, field) {
       match field {
-        "week" => <a href="/mines/{mine_id}/{row.week}">{dates.week_text(row.week)}</a>
+        "week" => <a class="titled" href="/mines/{mine_id}/{row.week}">
+          {dates.week_text(row.week)}
+        </a>
         "filing" => <FilingStatus filing={row.filing}/>
         else => <DayCell row={row} field={field}/>
       }

@@ -19,6 +19,7 @@ view ReportScreen(week: Week, mine_id: Text) at "/reports/{week}/{mine_id}" in S
       <h1>{@report.mine}</h1>
       <p>"{dates.week_text(week)} · {@report.district}"</p>
     </hgroup>
+    <a href="/reports">"All your reports"</a>
   </header>
   <div class="with-aside">
     <ReportForm report={@report} week={week} mine_id={mine_id}/>

@@ -15,17 +15,17 @@ pub view VersionEntry(version: FiledVersion, company: Str? = none) {
       <small>"{version.author}, {locale.date_time(version.at)}"</small>
     </div>
     <WeekStrip days={version.entries}/>
-    if version.number > 1 {
-      <ul class="changes">
-        for day in entries.changed_days(version.was, version.entries) {
-          <li>
-            "{day.long}: "
-            <del>{version.was[Int(day)].describe()}</del>
-            " → {version.entries[Int(day)].describe()}"
-          </li>
+    <ul class="changes">
+      for day in entries.changed_days(version.was, version.entries) {
+        (was, now) = (version.was[Int(day)], version.entries[Int(day)])
+        if version.number > 1 {
+          <li>"{day.long}: " <del>{was.describe()}</del> " → {now.describe()}"</li>
+        } else if now.status is none {
+          // The strip has an icon for each status, but not for each kind of work.
+          <li>"{day.long}: {now.describe()}"</li>
         }
-      </ul>
-    }
+      }
+    </ul>
     if not version.note.is_blank() { <blockquote>{version.note}</blockquote> }
   </li>
 }

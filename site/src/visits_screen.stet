@@ -55,7 +55,7 @@ view RequestRow(request: Request, mine_id: Str) {
         if not request.contractors.is_empty() { " On site: {request.contractors.join(", ")}." }
       </small>
     </div>
-    <a class="button small screen-only" href="/mines/{mine_id}/{request.week}">
+    <a class="button small screen-only" href="/mines/{mine_id}/{request.week}?for_visit=true">
       "Record the visit"
     </a>
   </li>

@@ -28,7 +28,7 @@ view Board(shown: WeekBoard) {
   ]
     + board_cells.day_columns(shown.week)
     + [data_table.column("filing", "Report", options: @filings, searchable: false)]
-  live table = data_table.table(shown.rows, row => row.mine.id, @columns, is_paged: false)
+  live table = data_table.table(shown.rows, row => row.mine.id, @columns)
 
   <title>{dates.week_text(shown.week)}</title>
   <header>
