@@ -3,7 +3,7 @@ import server/access_test { Customer }
 import server/scenarios { anonymous }
 import server/two_worlds
 import ./account { joined, signed_in }
-import ./cast
+import ./cast { Cast, filing, report, reviewing }
 import ./main { play }
 import ./mines { mine_of }
 import ./people { id_of, invited }
@@ -19,22 +19,12 @@ test "each route keeps users apart" with scenarios {
   ])
 }
 
-// The test above lets a `:shared` route send anything. This one plays a scene twice, changing only
-// a secret, and fails if any route then sends an outsider something different.
-test "only staff can tell what a member's email address is" with scenarios {
-  set_time_limit(5m)
-  two_worlds.run(play, worlds => {
-    (admin, (bo, _)) = (signed_in("admin"), invited("bo"))
-    _ = worlds.secretly_either(
-      owner: admin,
-      outsiders: [bo, anonymous()],
-      () => admin.post_call(Server.people.invite("Ann", "ann@example.com", :reporter)),
-      () => admin.post_call(Server.people.invite("Ann", "amy@example.com", :reporter)),
-    )
-  })
-}
-
 // List what a lower role may use after `except`, so that a route that's added later is refused too.
+const only_for_inspectors = """
+  /_calls/* /findings.csv except /_calls/account/* /_calls/reset/* /_calls/sign_out /_calls/live
+  /_calls/session /_calls/reports/* /_calls/check_in/*
+  """
+
 const only_for_admins = """
   /_calls/people/* except /_calls/people/list /_calls/people/invite /_calls/people/withdraw
   /_calls/people/set_disabled /_calls/people/link
@@ -47,9 +37,10 @@ fn set_up_users(name: Str) -> Customer {
   company_id = admin.send(Server.companies.add("{name} Mining", :operator))
   mine_id = admin.send(Server.mines.add(mine_of(company_id, "{name} Pit")))
   _ = admin.send(Server.people.link(id_of(admin, name), Edit.of(none, some(company_id))))
-  cast.report(user, mine_id, "WWMII..", note: "{name}'s note")
+  report(user, mine_id, "WWMII..", note: "{name}'s note")
   contractor_id = admin.send(Server.companies.add("{name} Haulage", :contractor))
-  cast.report(invited("hauler-{name}", :reporter, contractor_id).0, mine_id, "hhhh...")
+  (hauler, _) = invited("hauler-{name}", :reporter, contractor_id)
+  report(hauler, mine_id, "hhhh...")
   cast.review(admin, mine_id, [:thursday], :needs_visit)
 
   expect signed_out.post("/_calls/sign_out", "").status() == 204
@@ -58,11 +49,78 @@ fn set_up_users(name: Str) -> Customer {
   Customer {
     people: [user],
     staff: [copy admin, copy clerk],  // They may see every user's data.
-    staff_only: [
-      "/_calls/people/*", "/_calls/companies/*", "/_calls/mines/*", "/_calls/visits/*",
-      "/findings.csv", "/_calls/board/*", "/_calls/docket/*", "/_calls/reviews/*",
+    staff_only: [only_for_inspectors],
+    refused: [
+      (signed_out, "/_calls/account/me"),
+      (clerk, only_for_admins),
+      (hauler, only_for_inspectors),
     ],
-    refused: [(signed_out, "/_calls/account/me"), (clerk, only_for_admins)],
     leavers: [(leaver, admin.new_call(Server.people.set_disabled(leaver_id, true)))],
   }
+}
+
+// ## Secrets
+// Each of these plays a scene twice, with a secret and without it, and fails if any route then
+// sends an outsider something different.
+
+test "neither an operator nor a rival can tell that a contractor has reported" with scenarios {
+  set_time_limit(5m)
+  two_worlds.run(play, worlds => {
+    c = cast.set_up()
+    report(c.olga, c.kestrel, "IIIII..")
+    _ = worlds.secretly(owner: c.hal, outsiders: [c.olga, c.dan, anonymous()], () => {
+      c.hal.post_call(filing(c.hal, c.kestrel, "hhhhhh."))
+    })
+
+    file_and_amend(c)
+  })
+}
+
+test "a contractor can't tell that a mine has reported" with scenarios {
+  set_time_limit(5m)
+  two_worlds.run(play, worlds => {
+    c = cast.set_up()
+    report(c.hal, c.kestrel, "hhh....")
+    _ = worlds.secretly(owner: c.olga, outsiders: [c.hal, c.dan], () => {
+      c.olga.post_call(filing(c.olga, c.kestrel, "IIMWWII"))
+    })
+
+    report(c.hal, c.kestrel, ".hhh...")
+    report(c.dan, c.kestrel, "d......")
+  })
+}
+
+test "no company can tell that its day has been reviewed, even by amending it" with scenarios {
+  set_time_limit(5m)
+  two_worlds.run(play, worlds => {
+    c = cast.set_up()
+    report(c.olga, c.kestrel, "IIIII..")
+    report(c.hal, c.kestrel, "hhhhhh.")
+    _ = worlds.secretly(owner: c.ines, outsiders: [c.olga, c.hal, c.dan], () => {
+      c.ines.post_call(reviewing(c.ines, c.kestrel, [:monday, :saturday], :needs_visit))
+    })
+
+    file_and_amend(c)
+    report(c.hal, c.kestrel, ".hhhhh.")
+  })
+}
+
+// The test can't make up a report that would be accepted, so the outsiders send these.
+fn file_and_amend(c: Cast) {
+  expect report(c.olga, c.kestrel, "WIIII..", note: "") fails _
+  report(c.olga, c.kestrel, "WIIIIII")
+  report(c.dan, c.kestrel, "dd.....")
+}
+
+test "only inspectors can tell what someone's email address is" with scenarios {
+  set_time_limit(5m)
+  two_worlds.run(play, worlds => {
+    (admin, (bo, _)) = (signed_in("admin"), invited("bo"))
+    _ = worlds.secretly_either(
+      owner: admin,
+      outsiders: [bo, anonymous()],
+      () => admin.post_call(Server.people.invite("Ann", "ann@example.com", :reporter)),
+      () => admin.post_call(Server.people.invite("Ann", "amy@example.com", :reporter)),
+    )
+  })
 }
