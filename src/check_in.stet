@@ -14,29 +14,34 @@ pub data OwnRow { mine: MineChoice, entries: Entries, version_count: Int, missin
 pub data OwnWeek { key week: Week, rows: List<OwnRow> }
 pub data DueReport { week: Week, mine: MineChoice }
 
-// `weeks` and `due` have the newest first, and `earlier` is where the next page of weeks begins.
+// `due` has the newest few of the `due_count` reports that are due. `weeks` has the newest first,
+// and `earlier` is where their next page begins.
 pub data CheckIn {
   company: Text,
   kind: CompanyKind,
   today: time.Date,
   mines: List<MineChoice>,
   due: List<DueReport>,
+  due_count: Int,
   weeks: List<OwnWeek>,
   earlier: Week?,
 }
 
 const weeks_per_page = 4
+const due_reports_shown = 6
 
 export query overview(user: User, db: State, now: Now, zone: ServerZone, from: Week?) -> CheckIn {
   reporter = access.reporter(db, user)
   (today, mines) = (zone.to_local(now).date, reporter.mines(db))
   newest = if from is some(week) and week <= today { week } else { weeks.current(today) }
+  due = due_reports(db, reporter, mines, today)
   CheckIn {
     company: companies.name_of(db, reporter.company_id),
     kind: reporter.kind,
     today,
     mines: mines.map(((id, mine)) => choice(id, mine)),
-    due: due_reports(db, reporter, mines, today),
+    due: due[..min(due.size, due_reports_shown)],
+    due_count: due.size,
     weeks: weeks.going_back(newest, weeks_per_page)
       .map(week => own_week(db, reporter, mines, week)),
     earlier: weeks.shift(newest, -weeks_per_page),

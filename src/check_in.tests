@@ -68,3 +68,19 @@ test "a contractor finds a mine, and sees only its own reports" with scenarios, 
     expect tab.texts(css(".week-card:has(.report-row) h2")) == ["Feb 1 – Feb 7, 2027"]
   })
 }
+
+test "a long backlog is counted, and only its newest reports are listed" with scenarios, test_tabs {
+  play(() => {
+    c = cast.set_up()
+    was = mine_of(c.orecorp, "Kestrel")
+    _ = c.ines.send(Server.mines.update(c.kestrel, Edit.of(was, Details {
+      ..was,
+      first_day: date("2027-01-03"),
+    })))
+
+    // Kestrel owes the Sunday of one week and eight more weeks, and Osprey owes two.
+    tab = c.olga.open_tab("/")
+    expect tab.is_visible("11 reports are due")
+    expect tab.texts(css(".due li"))[5..] == ["Kestrel, week of Feb 1, 2027", "and 5 earlier"]
+  })
+}

@@ -29,7 +29,7 @@ view CheckInScreen(from: Week? = none) at "/reports" in Shell {
     <p class="empty">"The inspectorate hasn't registered any mines that you can report on."</p>
     return
   }
-  if @overview.kind is :operator { <DueNotice due={@overview.due}/> }
+  if @overview.kind is :operator { <DueNotice due={@overview.due} count={@overview.due_count}/> }
   for own in @overview.weeks { <WeekCard own={own} overview={@overview}/> }
   <nav class="row" aria-label="Weeks">
     if from is not none { <a href="/reports">"Latest weeks"</a> }
@@ -39,25 +39,23 @@ view CheckInScreen(from: Week? = none) at "/reports" in Shell {
   </nav>
 }
 
-const due_reports_shown = 6
-
-view DueNotice(due: [DueReport]) {
+view DueNotice(due: [DueReport], count: Int) {
   if due.is_empty() {
     <p class="alert success">"You're up to date. Every week that has ended is reported."</p>
     return
   }
 
   <div class="alert warning due">
-    <strong>"{due.size.with_noun("report is", "reports are")} due"</strong>
+    <strong>"{count.with_noun("report is", "reports are")} due"</strong>
     <ul>
-      for i, report in due[..min(due.size, due_reports_shown)] key i {
+      for i, report in due key i {
         <li>
           <a href="/reports/{report.week}/{report.mine.id}">
             "{report.mine.name}, week of {locale.date(report.week)}"
           </a>
         </li>
       }
-      if due.size > due_reports_shown { <li>"and {due.size - due_reports_shown} earlier"</li> }
+      if count > due.size { <li>"and {count - due.size} earlier"</li> }
     </ul>
   </div>
 }
