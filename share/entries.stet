@@ -43,7 +43,7 @@ pub fn Entry.describe(self) -> Text {
 }
 
 // Gives a list such as "Drilling, hauling".
-pub fn describe_work(work: [Work]) -> Text {
+fn describe_work(work: [Work]) -> Text {
   var words = List<Text>()
   for kind in work {
     words.push(if words.is_empty() { kind.label } else { kind.name })

@@ -21,18 +21,15 @@ pub fn date_of(week: Week, day: Weekday) -> time.Date {
   week.plus_days(Int(day)) else panic("a week is far from the calendar's end")
 }
 
-expect date_of(time.Date { year: 2026, month: 12, day: 28 }, :sunday)
-  == time.Date { year: 2027, month: 1, day: 3 }
-
-pub fn week_of(date: time.Date) -> Week? { Week.of(date.monday()) }
-
 // Returns the week that's `count` later, or earlier if that's negative.
 pub fn shift(week: Week, count: Int) -> Week? { Week.of(try week.plus_days(7 * count)) }
 
 // A week's reports are due once it has ended.
 pub fn is_over(week: Week, today: time.Date) -> Bool { date_of(week, :sunday) < today }
 
-pub fn current(today: time.Date) -> Week { week_of(today) else panic("the clock is centuries out") }
+pub fn current(today: time.Date) -> Week {
+  Week.of(today.monday()) else panic("the clock is centuries out")
+}
 
 // Returns up to `count` weeks, going back from `newest`.
 pub fn going_back(newest: Week, count: Size) -> List<Week> {

@@ -9,6 +9,7 @@ import ./unsealed
 // This reads every company's reports on a reporter's behalf. So it returns nothing, never refuses,
 // and only writes to a table that's private to the inspectorate.
 pub fn after_filing(edit db: State, key: CaseKey, was: Report, now: Report) fails nothing {
+  // The rules in state.stet are proved from these.
   spec earlier = unsealed.case_in((old db).cases.row(key))
   claim rules.case_matches_reports(db, key)
   claim rules.reopens_changed_days(was, now, unsealed.case_in(db.cases.row(key)))

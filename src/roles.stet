@@ -8,7 +8,7 @@ pub table Role | label: Str {
   admin        | "Admin"
 }
 
-// The gap is for roles that you add later, since a saved rank can't change its meaning.
+// The gap is for roles that are added later, since a saved rank can't change its meaning.
 pub table Role.rank(self) -> Int {
   :reporter  => 0
   :inspector => 1

@@ -109,9 +109,11 @@ pub State is saved_state.Stored {
   // This runs after every change. If a rule is broken, nothing is saved. Each `proved require` has
   // `stet prove` show that no mutation breaks the rule above it.
   fn rules(before: State, after: State, edit tx: saved_state.Tx) {
+    // A new table won't compile until it's listed here, as a reminder to give it rules.
     State { names, companies, employers, mines, reports, cases, reviews } = after
     is_inspector = tx.role >= Role.inspector.rank()
 
+    // People, companies and mines.
     only_own_name = names.all_changes(before.names, (user_id, _, _) => user_id == tx.user_id)
     tx.guard_rule("only an inspector sets someone else's name", only_own_name or is_inspector)
 
@@ -147,6 +149,7 @@ pub State is saved_state.Stored {
       tx.keeps_rule("a mine keeps an operator that has reported", keeps_reporting_operator)
     proved require kept_reporting_operator
 
+    // Reports.
     only_own_reports = reports.all_changes(before.reports, (key, _, now) => {
       not is_inspector
         and now?.owner == key.2
@@ -170,6 +173,7 @@ pub State is saved_state.Stored {
 
     tx.guard_rule("nobody reports on a day that hasn't begun", no_future_days)
 
+    // Cases and reviews.
     reopens = reports.all_changes(before.reports, (key, was, now) => {
       updated = unsealed.case_in(cases.get((key.0, key.1)))
       rules.reopens_changed_days(unsealed.report_in(was), unsealed.report_in(now), updated)

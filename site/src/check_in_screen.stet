@@ -29,7 +29,9 @@ view CheckInScreen(from: Week? = none) at "/reports" in Shell {
     <p class="empty">"The inspectorate hasn't registered any mines that you can report on."</p>
     return
   }
-  if @overview.kind is :operator { <DueNotice due={@overview.due} count={@overview.due_count}/> }
+  if @overview.kind is :operator {
+    <DueNotice due={@overview.due} count={@overview.due_count}/>
+  }
   for own in @overview.weeks { <WeekCard own={own} overview={@overview}/> }
   <nav class="row" aria-label="Weeks">
     if from is not none { <a href="/reports">"Latest weeks"</a> }
