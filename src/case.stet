@@ -28,6 +28,13 @@ pub fn Case.is_quiet(self) -> Bool { @days.all(day => day == DayCase {}) }
 
 // `reports` are all those on the case's mine for its week.
 pub fn finding_on(reports: [Report], day: Int) -> Finding? {
+  spec mine_spoke = any report in reports { report.entries()[day].status is not none }
+  spec work_was_done = any report in reports { not report.entries()[day].work.is_empty() }
+
+  // A contradiction needs both sides to have reported on this very day.
+  claim if result?.is_contradiction == true { mine_spoke and work_was_done }
+  claim (result == :silent_mine) == (work_was_done and not mine_spoke)
+
   comparison.compare(reports.map(report => report.entries()[day]))
 }
 

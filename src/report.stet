@@ -10,7 +10,15 @@ pub data Version { entries: Entries, note: Note, author_id: Text, at: Moment }
 // The original comes first, and the version that stands comes last.
 pub data Report { versions: List<Version> = [] }
 
-pub fn Report.entries(self) -> Entries { @versions.last()?.entries else entries.blank_week() }
+pub fn Report.entries(self) -> Entries {
+  claim if @versions.is_empty() {
+    result.all(entry => entry.is_blank())
+  } else {
+    result == @versions[@versions.size - 1].entries
+  }
+
+  @versions.last()?.entries else entries.blank_week()
+}
 
 pub fn Report.with_version(self, version: Version) -> Report {
   claim result.versions == @versions + [version]

@@ -1,7 +1,7 @@
 // Reads private rows, whoever they belong to. The claim in main.stet says who may call these.
 import server/private_rows { Private }
 import ./case { Case, CaseKey }
-import ./report { Report }
+import ./report { Report, ReportKey }
 import ./state { ReportTable }
 
 pub fn open<T: Copy + Owned>(stored: Private<T>) -> T {
@@ -15,5 +15,17 @@ pub fn report_in(stored: Private<Report>?) -> Report { stored.map(row => open(ro
 pub fn case_in(stored: Private<Case>?) -> Case { stored.map(row => open(row)) else Case {} }
 
 pub fn reports_on(reports: ReportTable, key: CaseKey) -> List<Report> {
+  // The code and the rules both call this, so only these claims would notice another mine's or
+  // another week's report among them, or one that's left out.
+  claim every report in result {
+    any at: ReportKey {
+      at.0 == key.0 and at.1 == key.1 and reports.row(at) is some(row) and open(row) == report
+    }
+  }
+
+  claim every company_id: Text {
+    if reports.row((key.0, key.1, company_id)) is some(row) { result.has(open(row)) }
+  }
+
   reports.all().under(key).values().map(row => open(row))
 }
