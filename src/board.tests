@@ -48,3 +48,13 @@ test "a mine's record has its weeks, and any work from before it had to report" 
     expect tab.is_visible("Work at a silent mine")
   })
 }
+
+test "work at a mine that didn't have to report is shown, but no report is counted as missing" {
+  play(() => {
+    c = busy_weeks()
+    report(c.hal, c.osprey, "h......", week: date("2027-01-04"))
+    tab = c.ines.open_tab("/weeks/2027-01-04")
+    expect tab.texts(css("tbody strong")) == ["Osprey"]
+    expect tab.texts(css(".stats dd")) == ["0 of 0", "0", "0", "1"]
+  })
+}

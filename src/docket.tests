@@ -97,3 +97,12 @@ test "an inspector searches the list, and a week leaves it once it's reviewed" {
     expect tab.texts(css(".totals dd")) == ["0", "3", "0", "1"]
   })
 }
+
+test "a mine that needs a visit for two weeks counts once" {
+  play(() => {
+    c = busy_weeks()
+    review(c.ines, c.osprey, [:monday], :needs_visit, week: week_before)
+    review(c.ines, c.osprey, [:monday], :needs_visit, week: this_week)
+    expect c.ines.open_tab("/").texts(css(".totals dd")) == ["3", "1", "1", "2"]
+  })
+}
