@@ -55,8 +55,8 @@ The brief doesn't settle these. Each says what the app does until the owner deci
 - Changing or taking back a day that was reported needs a reason. Filling in a blank day doesn't.
 - A new version has to change at least one day, and a report can have up to 100 versions.
 - A report that's filed late, or by a second contractor, reopens a reviewed day as an amendment does.
-- A contradiction that's amended away before its review leaves the list to review, and is kept under
-  "Amended away". A silent day that the mine then accounts for just leaves the list.
+- A finding that's amended away before its review leaves the list to review, and is kept under
+  "Amended away". A silent day that the mine then fills in as working just leaves the list.
 - An inspector records one of three things, always with a note: an explanation, the need for a
   visit, or what a visit found. The latest one stands.
 - A mine's first and last days only decide when its reports are asked for. Work that's reported

@@ -113,10 +113,10 @@ test "a mine's operator can be corrected until it has reported" {
 
 test "of two colleagues who file at once, one is told of the other's version" {
   play(() => {
+    c = cast.set_up()
+    colleagues = [copy c.olga, invited("omar", :reporter, c.orecorp).0]
+    filings = [filing(c.olga, c.kestrel, "WWWWWII"), filing(c.olga, c.kestrel, "IIIIIII")]
     simulate(only: [], () => {
-      c = cast.set_up()
-      colleagues = [copy c.olga, invited("omar", :reporter, c.orecorp).0]
-      filings = [filing(c.olga, c.kestrel, "WWWWWII"), filing(c.olga, c.kestrel, "IIIIIII")]
       replies = tasks.map_index(2, i => colleagues[i].post_call(filings[i]))
       expect replies.count(reply => reply.status() == 200) == 1
       expect replies.count(reply => reply.contains("changed_elsewhere")) == 1

@@ -114,16 +114,16 @@ test "only an inspector reviews, and only days that have something to review" {
 
 test "when two inspectors and an operator act at once, no review stands on an unseen report" {
   play(() => {
+    c = cast.set_up()
+    (ivan, _) = invited("ivan", :inspector)
+    report(c.olga, c.kestrel, "IIIIIII")
+    report(c.hal, c.kestrel, "h......")
+    racing = [
+      c.ines.new_call(reviewing(c.ines, c.kestrel, [:monday], :explained)),
+      ivan.new_call(reviewing(ivan, c.kestrel, [:monday], :needs_visit)),
+      c.olga.new_call(filing(c.olga, c.kestrel, "MIIIIII")),
+    ]
     simulate(only: [], () => {
-      c = cast.set_up()
-      (ivan, _) = invited("ivan", :inspector)
-      report(c.olga, c.kestrel, "IIIIIII")
-      report(c.hal, c.kestrel, "h......")
-      racing = [
-        c.ines.new_call(reviewing(c.ines, c.kestrel, [:monday], :explained)),
-        ivan.new_call(reviewing(ivan, c.kestrel, [:monday], :needs_visit)),
-        c.olga.new_call(filing(c.olga, c.kestrel, "MIIIIII")),
-      ]
       saved = tasks.map_index(3, i => racing[i].send().status() == 200)
       expect saved[2] and not (saved[0] and saved[1])
       expect stages(c, c.kestrel) == if saved[0] or saved[1] { "R......" } else { "P......" }
