@@ -85,7 +85,7 @@ Invitation is backend.Change {
     member = password_reset.invite(edit tx, @email, members.as_staff(staff), database)
     members.set_role(edit tx, member.id, @role.rank(), members.as_staff(staff), database)
     db.names.put(member.id, @name)
-    set_employer(edit db, member.id, @role, @company_id)
+    set_employer(edit db, edit tx, member.id, @role, @company_id)
   }
 }
 
@@ -98,16 +98,15 @@ export mutation link(
   change: Edit<Text?>,
 ) -> Text? {
   member = tx.members.get(id) else fail calls.not_found("That account has been removed.")
-  previous_id = db.employers.get(id)
-  company_id = change.over(previous_id)
-  set_employer(edit db, id, roles.with_rank(member.role), company_id)
-
-  // Otherwise they could repeat an earlier call, and be sent their old company's report again.
-  if previous_id is not none { tx.withhold_stored_responses(id) }
+  company_id = change.over(db.employers.get(id))
+  set_employer(edit db, edit tx, id, roles.with_rank(member.role), company_id)
   company_id
 }
 
-fn set_employer(edit db: State, user_id: Str, role: Role, company_id: Text?) {
+fn set_employer(edit db: State, edit tx: Tx, user_id: Str, role: Role, company_id: Text?) {
+  // Otherwise they could repeat an earlier call, and be sent their old company's report again.
+  if db.employers.has(user_id) { tx.withhold_stored_responses(user_id) }
+
   id = company_id else return db.employers.remove(user_id)
   if role is not :reporter {
     fail calls.invalid("An inspector can't report for a company.")
@@ -127,7 +126,7 @@ export mutation withdraw(staff: Staff, edit db: State, edit tx: Tx, id: Text) {
 export mutation set_role(staff: Staff, edit db: State, edit tx: Tx, id: Text, role: Role) {
   roles.check_at_least(staff.role, :admin)
   members.set_role(edit tx, id, role.rank(), members.as_staff(staff), database)
-  if role is not :reporter { db.employers.remove(id) }
+  if role is not :reporter { set_employer(edit db, edit tx, id, role, none) }
 }
 
 // For someone who has left. They're signed out and can't sign in, and their rows stay.

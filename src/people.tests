@@ -1,6 +1,7 @@
 import test_tabs { css }
-import server/scenarios { TestClient, anonymous, becomes_true, checkpoint }
+import server/scenarios { TestClient, anonymous, becomes_true, checkpoint, stored_rows }
 import ./account { joined, mailed_code, signed_in }
+import ./cast { filing, report, reviewing }
 import ./main { play }
 import ./people
 import ./reset
@@ -90,5 +91,96 @@ test "nobody is both an inspector and a company's reporter" with scenarios {
     expect signed_in("hal").send(Server.account.me()).company is none
     expect admin.send(Server.people.link(hal_id, Edit.of(none, some(haulco)))) fails e
       and e.message == refusal
+  })
+}
+
+// ## People who have lost their access
+// Each call is one that they were allowed to make, and it works once they're allowed again.
+
+fn company_of(staff: TestClient, id: Str) -> Text? {
+  staff.send(Server.people.list()).first_where(it => it.id == id)?.company_id
+}
+
+test "a disabled reporter can't file or amend, until they're enabled again" with scenarios {
+  play(() => {
+    c = cast.set_up()
+    (name, reporter, original, amended) =
+      each(("olga", copy c.olga, "I......", "W......"), ("hal", copy c.hal, "h......", "r......"))
+    report(reporter, c.kestrel, original)
+    filings = [filing(reporter, c.kestrel, amended), filing(reporter, c.osprey, original)]
+    c.ines.send(Server.people.set_disabled(id_of(c.ines, name), true))
+
+    saved = stored_rows("reports")
+    for call in filings { expect reporter.send(call) fails e and e.kind is :signed_out }
+
+    expect anonymous().send(Server.account.sign_in("{name}@example.com", "a-password")) fails e
+      and e.kind is :forbidden
+    expect saved.size == 1 and stored_rows("reports") == saved
+
+    c.ines.send(Server.people.set_disabled(id_of(c.ines, name), false))
+    expect reporter.send(filings[0]) fails e and e.kind is :signed_out
+    for call in filings { _ = signed_in(name).send(call) }
+    expect stored_rows("reports").size == 2
+  })
+}
+
+test "an inspector who is disabled or demoted can't review or link" with scenarios {
+  play(() => {
+    (c, admin) = (cast.set_up(), signed_in("admin"))
+    (ines_id, hal_id) = (id_of(admin, "ines"), id_of(admin, "hal"))
+    report(c.hal, c.kestrel, "h......")
+    haulco = company_of(admin, hal_id)
+    review = reviewing(c.ines, c.kestrel, [:monday], :explained)
+    link = Server.people.link(hal_id, Edit.of(haulco, some(c.orecorp)))
+
+    (removal, refusal, restoration) = each(
+      (
+        Server.people.set_disabled(ines_id, true),
+        calls.CallErrorKind.signed_out,
+        Server.people.set_disabled(ines_id, false),
+      ),
+      (
+        Server.people.set_role(ines_id, :reporter),
+        calls.CallErrorKind.forbidden,
+        Server.people.set_role(ines_id, :inspector),
+      ),
+    )
+    admin.send(removal)
+    expect c.ines.send(review) fails e and e.kind == refusal
+    expect c.ines.send(link) fails e and e.kind == refusal
+    expect stored_rows("reviews").is_empty() and company_of(admin, hal_id) == haulco
+
+    admin.send(restoration)
+    signed_in("ines").send(review)
+    _ = signed_in("ines").send(link)
+    expect stored_rows("reviews").size == 1 and company_of(admin, hal_id) == c.orecorp
+  })
+}
+
+type Departure = disabled | unlinked | moved | made_inspector_then_moved
+
+test "someone who has left a company can't get its report by repeating a call" with scenarios {
+  play(() => {
+    (c, admin) = (cast.set_up(), signed_in("admin"))
+    hal_id = id_of(admin, "hal")
+    haulco = company_of(admin, hal_id)
+    (same_call, call) =
+      (c.hal.with_header("idempotency-key", "k1"), filing(c.hal, c.kestrel, "h......"))
+    expect same_call.post_call(call).contains("hauling")
+    expect same_call.post_call(call).contains("hauling")
+
+    match each(Departure.all) {
+      :disabled => admin.send(Server.people.set_disabled(hal_id, true))
+      :unlinked => _ = admin.send(Server.people.link(hal_id, Edit.of(haulco, none)))
+      :moved => _ = admin.send(Server.people.link(hal_id, Edit.of(haulco, some(c.orecorp))))
+      :made_inspector_then_moved => {
+        admin.send(Server.people.set_role(hal_id, :inspector))
+        admin.send(Server.people.set_role(hal_id, :reporter))
+        _ = admin.send(Server.people.link(hal_id, Edit.of(none, some(c.orecorp))))
+      }
+    }
+
+    repeated = same_call.post_call(call)
+    expect repeated.status() != 200 and not repeated.contains("hauling")
   })
 }
