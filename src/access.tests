@@ -34,18 +34,22 @@ const only_for_admins = """
 // it prints a line to add here, and a release waits for that.
 fn set_up_users(name: Str) -> Customer {
   (user, signed_out, admin) = (joined(name), joined("old-{name}"), signed_in("admin"))
+  expect signed_out.post("/_calls/sign_out", "").status() == 204
   company_id = admin.send(Server.companies.add("{name} Mining", :operator))
+  contractor_id = admin.send(Server.companies.add("{name} Haulage", :contractor))
   mine_id = admin.send(Server.mines.add(mine_of(company_id, "{name} Pit")))
+  (hauler, _) = invited("hauler-{name}", :reporter, contractor_id)
+  (clerk, _) = invited("clerk-{name}", :inspector)
+  _ = invited("deputy-{name}", :admin)
+  (inspector_who_left, inspector_id) = invited("left-{name}", :inspector)
+  (reporter_who_left, reporter_id) = invited("gone-{name}", :reporter, company_id)
+
+  // Each of these only works once, so it comes after everyone who should try it first.
+  report(hauler, mine_id, "hhhh...")
   _ = admin.send(Server.people.link(id_of(admin, name), Edit.of(none, some(company_id))))
   report(user, mine_id, "WWMII..", note: "{name}'s note")
-  contractor_id = admin.send(Server.companies.add("{name} Haulage", :contractor))
-  (hauler, _) = invited("hauler-{name}", :reporter, contractor_id)
-  report(hauler, mine_id, "hhhh...")
   cast.review(admin, mine_id, [:thursday], :needs_visit)
 
-  expect signed_out.post("/_calls/sign_out", "").status() == 204
-  ((clerk, _), (leaver, leaver_id)) =
-    (invited("clerk-{name}", :inspector), invited("left-{name}", :inspector))
   Customer {
     people: [user],
     staff: [copy admin, copy clerk],  // They may see every user's data.
@@ -55,7 +59,10 @@ fn set_up_users(name: Str) -> Customer {
       (clerk, only_for_admins),
       (hauler, only_for_inspectors),
     ],
-    leavers: [(leaver, admin.new_call(Server.people.set_disabled(leaver_id, true)))],
+    leavers: [
+      (inspector_who_left, admin.new_call(Server.people.set_disabled(inspector_id, true))),
+      (reporter_who_left, admin.new_call(Server.people.set_disabled(reporter_id, true))),
+    ],
   }
 }
 
