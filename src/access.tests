@@ -1,13 +1,15 @@
 import calls { Edit }
 import server/access_test { Customer }
-import server/scenarios { anonymous }
+import server/scenarios { TestClient, anonymous }
 import server/two_worlds
 import ./account { joined, signed_in }
-import ./cast { Cast, filing, report, reviewing }
+import ./cast { Cast, days, filing, last_week, report, reviewing }
 import ./main { play }
 import ./mines { mine_of }
 import ./people { id_of, invited }
 import ./companies
+import ./reports
+import ./reviews
 
 // This fails if a user can see or change what's another's, or use what's only for staff. It finds
 // each export by itself. What the app is meant to share is listed here.
@@ -107,9 +109,85 @@ test "no company can tell that its day has been reviewed, even by amending it" w
       c.ines.post_call(reviewing(c.ines, c.kestrel, [:monday, :saturday], :needs_visit))
     })
 
+    pry(c, [c.olga, c.hal, c.dan])
     file_and_amend(c)
     report(c.hal, c.kestrel, ".hhhhh.")
   })
+}
+
+test "an operator can't tell that another has reported, or what was found" with scenarios {
+  set_time_limit(5m)
+  two_worlds.run(play, worlds => {
+    c = cast.set_up()
+    (rita, merlin) = add_rival(c)
+    report(c.hal, c.kestrel, "hhh....")
+    report(c.hal, merlin, "hhh....")
+    _ = worlds.secretly(owner: c.olga, outsiders: [rita, c.hal], () => {
+      c.olga.post_call(filing(c.olga, c.kestrel, "IIMWWII"))
+    })
+
+    pry(c, [rita, c.hal])
+    report(rita, merlin, "IIIIIII")
+    report(rita, merlin, "WIIIIII")
+
+    // Reporters see a mine's id, so that mustn't count what was saved before it.
+    _ = c.ines.send(Server.mines.add(mine_of(c.orecorp, "Harrier")))
+  })
+}
+
+test "nobody else can tell that a mine has amended a day that was reviewed" with scenarios {
+  set_time_limit(5m)
+  two_worlds.run(play, worlds => {
+    c = cast.set_up()
+    (rita, _) = add_rival(c)
+    report(c.olga, c.kestrel, "IIIII..")
+    report(c.hal, c.kestrel, "hhhhhh.")
+    cast.review(c.ines, c.kestrel, [:monday], :needs_visit)
+    _ = worlds.secretly(owner: c.olga, outsiders: [c.hal, c.dan, rita], () => {
+      c.olga.post_call(filing(c.olga, c.kestrel, "WWIII..", note: "The night shift worked"))
+    })
+
+    pry(c, [c.hal, c.dan, rita])
+    report(c.hal, c.kestrel, "..hhhh.")
+    report(c.dan, c.kestrel, "dd.....")
+  })
+}
+
+test "nobody else can tell which of two amendments a contractor made" with scenarios {
+  set_time_limit(5m)
+  two_worlds.run(play, worlds => {
+    c = cast.set_up()
+    report(c.olga, c.kestrel, "IIIII..")
+    report(c.hal, c.kestrel, "hhhhhh.")
+    cast.review(c.ines, c.kestrel, [:monday], :explained)
+    _ = worlds.secretly_either(
+      owner: c.hal,
+      outsiders: [c.olga, c.dan],
+      () => c.hal.post_call(filing(c.hal, c.kestrel, ".......", note: "The wrong mine")),
+      () => c.hal.post_call(filing(c.hal, c.kestrel, "hhhhhhb", note: "We blasted on Sunday")),
+    )
+
+    pry(c, [c.olga, c.dan])
+    file_and_amend(c)
+  })
+}
+
+// Returns a reporter for a second operator, and the id of its mine.
+fn add_rival(c: Cast) -> (TestClient, Text) {
+  rival = c.ines.send(Server.companies.add("Rival", :operator))
+  (invited("rita", :reporter, rival).0, c.ines.send(Server.mines.add(mine_of(rival, "Merlin"))))
+}
+
+// Each asks for the very week and mine that the secret is about, which the test might not guess.
+// What matters is that they get the same reply in both worlds.
+fn pry(c: Cast, outsiders: [TestClient]) {
+  blank = days(".......")
+  for outsider in outsiders {
+    _ = outsider.post_call(Server.reports.one(c.kestrel, last_week))
+    _ = outsider.post_call(Server.reports.file(c.kestrel, last_week, Edit.of(blank, blank), ""))
+    _ = outsider.post_call(Server.reviews.case_file(c.kestrel, last_week))
+    _ = outsider.post_call(reviewing(c.ines, c.kestrel, [:monday], :explained))
+  }
 }
 
 // The test can't make up a report that would be accepted, so the outsiders send these.
