@@ -68,6 +68,8 @@ pub fn cases_on(_: Staff, db: State, shelf: Shelf) -> List<CaseKey> {
 }
 
 pub fn case_of(staff: Staff, db: State, key: CaseKey) -> Case {
+  claim identical(result, unsealed.case_in(db.cases.row(key)))
+
   db.cases.get(key).map(stored => inspect(staff, stored)) else Case {}
 }
 

@@ -60,6 +60,10 @@ fn change_on(was: Entries, now: Entries, day: Int) -> DayChange {
 
 pub fn Case.after_review(self, review: Review) -> Case {
   claim every day in 0..7 { result.days[day].finding == @days[day].finding }
+  claim every day: Weekday {
+    (was, now) = (@days[Int(day)], result.days[Int(day)])
+    now == if review.days.has(day) { was.after_review(review.outcome) } else { was }
+  }
 
   Case {
     days: List.filled_by(7, day => {

@@ -12,7 +12,9 @@ import ./account
 import ./case { Case, CaseKey, Review, inspectorate }
 import ./mines { ListedMine }
 import ./reports { FiledVersion }
+import ./rules
 import ./state { State }
+import ./unsealed
 
 // What one company says about the week.
 pub data Account {
@@ -107,6 +109,16 @@ export mutation record(
   outcome: Outcome,
   remarks: Remarks,
 ) {
+  // The days that were ticked get the outcome that was chosen, and the others stay as they were.
+  spec earlier = unsealed.case_in((old db).cases.row((week, mine_id)))
+  claim if succeeds {
+    later = unsealed.case_in(db.cases.row((week, mine_id)))
+    every day: Weekday {
+      (was, now) = (earlier.days[Int(day)], later.days[Int(day)])
+      if days.has(day) { now.stage() is :reviewed and now.outcome == outcome } else { now == was }
+    }
+  }
+
   key: CaseKey = (week, mine_id)
   seen.check_unchanged(
     progress(staff, db, key),
@@ -123,8 +135,21 @@ export mutation record(
     at: tx.now,
   }
 
-  db.cases.put(key, Private(inspectorate, saved.after_review(review)))
+  updated = saved.after_review(review)
+  spec added = review
+  spec settled = updated
+  db.cases.put(key, Private(inspectorate, updated))
   db.reviews.insert((week, mine_id, db.reviews.count_under(key)), Private(inspectorate, review))
+
+  // These lead the prover to the rules about reviews, which read the rows back.
+  prove identical(earlier, saved)
+  prove identical(unsealed.case_in(db.cases.row((week, mine_id))), settled)
+  prove every day: Weekday { added.days.has(day) == days.has(day) }
+  prove identical(rules.days_reviewed(old db, db, (week, mine_id)), added.days)
+  prove rules.keeps_outcomes(saved, settled, reviewed: added.days)
+  prove rules.settles_its_days(added, settled) and rules.keeps_findings(saved, settled)
+  prove db.reviews.row((week, mine_id, (old db).reviews.count_under((week, mine_id)))) is some(row)
+    and identical(unsealed.open(row), added)
 }
 
 fn check_days(saved: Case, days: [Weekday]) {

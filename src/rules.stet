@@ -1,6 +1,6 @@
 // The tests behind the rules about reports and cases in `State.rules`.
 import ../share/weeks { Week, Weekday }
-import ./case { Case, CaseKey }
+import ./case { Case, CaseKey, Review, ReviewKey }
 import ./report { Report, ReportKey }
 import ./state { State }
 import ./unsealed
@@ -44,10 +44,26 @@ pub fn reopens_changed_days(was: Report, now: Report, updated: Case) -> Bool {
   })
 }
 
-// Whether each day has kept its outcome, and none that was reopened has been closed.
-pub fn keeps_outcomes(was: Case, now: Case) -> Bool {
+// Whether each day, apart from those that were `reviewed`, has kept its outcome and stayed reopened.
+pub fn keeps_outcomes(was: Case, now: Case, reviewed: [Weekday] = []) -> Bool {
   Weekday.all.all(day => {
     (earlier, later) = (was.days[Int(day)], now.days[Int(day)])
-    later.outcome == earlier.outcome and (later.is_reopened or not earlier.is_reopened)
+    reviewed.has(day)
+      or (later.outcome == earlier.outcome and (later.is_reopened or not earlier.is_reopened))
+  })
+}
+
+// Returns the days that are named by the review which a change added to this case, if it added one.
+pub fn days_reviewed(before: State, after: State, key: CaseKey) -> List<Weekday> {
+  next: ReviewKey = (key.0, key.1, before.reviews.count_under(key))
+  if before.reviews.has(next) { return [] }
+  unsealed.open(after.reviews.get(next) else return []).days
+}
+
+// Whether each day that the review names has its outcome, and is closed.
+pub fn settles_its_days(review: Review, updated: Case) -> Bool {
+  Weekday.all.all(day => {
+    saved = updated.days[Int(day)]
+    not review.days.has(day) or (saved.outcome == review.outcome and not saved.is_reopened)
   })
 }

@@ -183,13 +183,25 @@ pub State is saved_state.Stored {
     proved require kept_reopening
 
     only_reviews_settle = cases.all_changes(before.cases, (key, was, now) => {
-      rules.keeps_outcomes(unsealed.case_in(was), unsealed.case_in(now))
-        or reviews.count_under(key) > before.reviews.count_under(key)
+      reviewed = rules.days_reviewed(before, after, key)
+      rules.keeps_outcomes(unsealed.case_in(was), unsealed.case_in(now), reviewed: reviewed)
     })
 
     kept_outcomes =
-      tx.keeps_rule("only a review closes a day or calls off a visit", only_reviews_settle)
+      tx.keeps_rule("only a review of a day closes it or calls off its visit", only_reviews_settle)
     proved require kept_outcomes
+
+    applies_reviews = reviews.all_changes(before.reviews, (key, _, now) => {
+      (week, mine_id, number) = key
+      updated = unsealed.case_in(cases.get((week, mine_id)))
+      number == before.reviews.count_under((week, mine_id))
+        and now is some(row)
+        and rules.settles_its_days(unsealed.open(row), updated)
+    })
+
+    kept_applying =
+      tx.keeps_rule("a new review comes last, and its days get its outcome", applies_reviews)
+    proved require kept_applying
 
     own_reviews = reviews.all_changes(before.reviews, (_, was, now) => {
       is_inspector

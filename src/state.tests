@@ -18,9 +18,14 @@ fn sample_state() -> State {
   sample.mines.insert("kestrel", mine_of("orecorp"))
   sample.employers.insert("olga", "orecorp")
   sample.employers.insert("hal", "haulco")
-  add_version(edit sample, "orecorp", "olga", Entry { status: :idle })
-  add_version(edit sample, "haulco", "hal", Entry { work: [:drilling] })
-  add_review(edit sample, "ines", :needs_visit)
+
+  // Monday and Tuesday are contradicted and need a visit.
+  for day in [Weekday.monday, :tuesday] {
+    add_version(edit sample, "orecorp", "olga", Entry { status: :idle }, day: day)
+    add_version(edit sample, "haulco", "hal", Entry { work: [:drilling] }, day: day)
+    add_review(edit sample, "ines", :needs_visit, day: day)
+  }
+
   sample
 }
 
@@ -45,13 +50,13 @@ fn add_version(
   reconcile.after_filing(edit db, (week, "kestrel"), report, updated)
 }
 
-fn review_of_monday(inspector_id: Str, outcome: Outcome) -> Review {
-  Review { days: [:monday], outcome, remarks: "Seen", inspector_id, at: now }
+fn review_of(day: Weekday, inspector_id: Str, outcome: Outcome) -> Review {
+  Review { days: [day], outcome, remarks: "Seen", inspector_id, at: now }
 }
 
-fn add_review(edit db: State, inspector_id: Str, outcome: Outcome) {
+fn add_review(edit db: State, inspector_id: Str, outcome: Outcome, day: Weekday = :monday) {
   key: CaseKey = (week, "kestrel")
-  review = review_of_monday(inspector_id, outcome)
+  review = review_of(day, inspector_id, outcome)
   db.cases.put(key, Private(inspectorate, unsealed.case_in(db.cases.get(key)).after_review(review)))
   db.reviews.insert((week, "kestrel", db.reviews.size()), Private(inspectorate, review))
 }
@@ -61,14 +66,24 @@ fn mine_of(operator_id: Str, name: Name = "Kestrel") -> Mine {
   Mine { name, district: "North", operator_id, first_day, last_day: none }
 }
 
-// Returns whether the rules let `user_id` make this edit. Ines is the only inspector.
-fn is_allowed(user_id: Str, make_edit: fn(edit State)) -> Bool {
+// Returns the name of the first rule that stops `user_id` making this edit. Ines is the only
+// inspector.
+fn broken_rule(user_id: Str, make_edit: fn(edit State)) -> Text? {
   before = sample_state()
   role: Role = if user_id == "ines" { :inspector } else { :reporter }
   var after = copy before, tx = saved_state.fake_tx(user_id, now, role.rank())
   make_edit(edit after)
   saved_state.run_rules(before, after, edit tx)
-  tx.broken_rule is none
+  tx.broken_rule.map(rule => "{rule.text()}")
+}
+
+fn is_allowed(user_id: Str, make_edit: fn(edit State)) -> Bool {
+  broken_rule(user_id, make_edit) is none
+}
+
+// An edit may break several rules, so this takes part of the name of the one that's being tested.
+fn breaks(rule: Str, user_id: Str, make_edit: fn(edit State)) -> Bool {
+  broken_rule(user_id, make_edit) is some(name) and name.contains(rule)
 }
 
 test "only an inspector sets someone else's name" {
@@ -133,21 +148,20 @@ test "nobody reports on a day that hasn't begun" {
   expect not is_allowed("olga", db => add_version(edit db, "orecorp", "olga", idle, day: :friday))
 }
 
-fn set_monday(edit db: State, day: DayCase) {
+fn edit_day(edit db: State, day: Weekday, make_edit: fn(edit DayCase)) {
   var saved = unsealed.case_in(db.cases.get((week, "kestrel")))
-  saved.days[0] = day
+  make_edit(edit saved.days[Int(day)])
   db.cases.put((week, "kestrel"), Private(inspectorate, saved))
 }
 
 test "a day's finding is what its reports show" {
-  expect not is_allowed("ines", db => set_monday(edit db, DayCase {
-    finding: :silent_mine,
-    outcome: :needs_visit,
-  }))
+  expect breaks("what its reports show", "ines", db => {
+    edit_day(edit db, :wednesday, day => { day.finding = :silent_mine })
+  })
 
-  expect not is_allowed("hal", db => {
+  expect breaks("what its reports show", "hal", db => {
     out_of_date = copy db.cases
-    add_version(edit db, "haulco", "hal", Entry { work: [:hauling] }, day: :tuesday)
+    add_version(edit db, "haulco", "hal", Entry { work: [:hauling] }, day: :wednesday)
     db.cases = out_of_date
   })
 }
@@ -156,31 +170,60 @@ test "amending a day after its review reopens it" {
   is_reopened = each(true, false)
   expect is_reopened == is_allowed("olga", db => {
     add_version(edit db, "orecorp", "olga", Entry { status: :working })
-    set_monday(edit db, DayCase { outcome: :needs_visit, is_reopened })
+    edit_day(edit db, :monday, day => { day.is_reopened = is_reopened })
   })
 }
 
 test "only a review closes a day or calls off a visit" {
   expect is_allowed("ines", db => add_review(edit db, "ines", :explained))
-  called_off = DayCase { finding: :work_while_idle, outcome: each(some(Outcome.explained), none) }
-  expect not is_allowed(each("olga", "ines"), db => set_monday(edit db, called_off))
+  outcome = each(some(Outcome.explained), none)
+  expect breaks("only a review of a day", each("olga", "ines"), db => {
+    edit_day(edit db, :monday, day => { day.outcome = outcome })
+  })
+}
+
+test "a review of one day doesn't call off another's visit" {
+  expect breaks("only a review of a day", "ines", db => {
+    add_review(edit db, "ines", :explained)
+    edit_day(edit db, :tuesday, day => { day.outcome = :explained })
+  })
+}
+
+test "the days that a review names get its outcome" {
+  outcome = each(Outcome.needs_visit, :visited)
+  expect breaks("its days get its outcome", "ines", db => {
+    add_review(edit db, "ines", :explained)
+    edit_day(edit db, :monday, day => { day.outcome = outcome })
+  })
+}
+
+test "a new review comes after the others" {
+  review = Private(inspectorate, review_of(:monday, "ines", :needs_visit))
+  expect is_allowed("ines", db => db.reviews.put((week, "kestrel", 2), review))
+  number = each(-1, 3)
+  expect breaks("comes last", "ines", db => db.reviews.put((week, "kestrel", number), review))
 }
 
 test "a day that was reopened isn't closed without a review" {
   reopened = Case { days: List.filled(7, DayCase { outcome: :explained, is_reopened: true }) }
   closed = Case { days: List.filled(7, DayCase { outcome: :explained }) }
   expect rules.keeps_outcomes(closed, reopened) and not rules.keeps_outcomes(reopened, closed)
+  expect rules.keeps_outcomes(reopened, closed, reviewed: Weekday.all)
+  expect not rules.keeps_outcomes(reopened, closed, reviewed: Weekday.all[1..])
+
+  review = review_of(:monday, "ines", :explained)
+  expect rules.settles_its_days(review, closed) and not rules.settles_its_days(review, reopened)
 }
 
 test "a review is an inspector's own, and never changes" {
   expect not is_allowed(each("olga", "ines"), db => add_review(edit db, "olga", :explained))
   expect not is_allowed("ines", db => db.reviews.remove((week, "kestrel", 0)))
-  rewritten = Private(inspectorate, review_of_monday("ines", :explained))
+  rewritten = Private(inspectorate, review_of(:monday, "ines", :explained))
   expect not is_allowed("ines", db => db.reviews.put((week, "kestrel", 0), rewritten))
 }
 
 test "cases and reviews belong to the inspectorate" {
-  review = Private("orecorp", review_of_monday("ines", :needs_visit))
-  expect not is_allowed("ines", db => db.reviews.put((week, "kestrel", 1), review))
+  review = Private("orecorp", review_of(:monday, "ines", :needs_visit))
+  expect not is_allowed("ines", db => db.reviews.put((week, "kestrel", 2), review))
   expect not is_allowed("ines", db => db.cases.put((week, "osprey"), Private("orecorp", Case {})))
 }
