@@ -1,4 +1,5 @@
 // The tests behind the rules about reports and cases in `State.rules`.
+import ../share/entries { Entries }
 import ../share/weeks { Week, Weekday }
 import ./case { Case, CaseKey, Review, ReviewKey }
 import ./report { Report, ReportKey }
@@ -42,6 +43,20 @@ pub fn reopens_changed_days(was: Report, now: Report, updated: Case) -> Bool {
     saved = updated.days[Int(day)]
     was.entries()[Int(day)] == now.entries()[Int(day)] or saved.outcome is none or saved.is_reopened
   })
+}
+
+// Whether the only days that have been reopened are those on which the two sets of entries differ.
+pub fn reopens_no_others(was: Case, now: Case, said: Entries, says: Entries) -> Bool {
+  Weekday.all.all(day => {
+    was.days[Int(day)].is_reopened
+      or not now.days[Int(day)].is_reopened
+      or said[Int(day)] != says[Int(day)]
+  })
+}
+
+// Returns what a company says about a mine's week.
+pub fn entries_of(db: State, company_id: Str, key: CaseKey) -> Entries {
+  unsealed.report_in(db.reports.get((key.0, key.1, company_id))).entries()
 }
 
 // Whether each day, apart from those that were `reviewed`, has kept its outcome and stayed reopened.

@@ -182,6 +182,18 @@ pub State is saved_state.Stored {
     kept_reopening = tx.keeps_rule("amending a day after its review reopens it", reopens)
     proved require kept_reopening
 
+    // By the rule above on who files, only the reports of the user's own company can have changed.
+    reopens_no_others = cases.all_changes(before.cases, (key, was, now) => {
+      company_id = before.employers.get(tx.user_id) else ""
+      said = rules.entries_of(before, company_id, key)
+      says = rules.entries_of(after, company_id, key)
+      rules.reopens_no_others(unsealed.case_in(was), unsealed.case_in(now), said, says)
+    })
+
+    kept_others_closed =
+      tx.keeps_rule("a day is only reopened by a report that changes it", reopens_no_others)
+    proved require kept_others_closed
+
     only_reviews_settle = cases.all_changes(before.cases, (key, was, now) => {
       reviewed = rules.days_reviewed(before, after, key)
       rules.keeps_outcomes(unsealed.case_in(was), unsealed.case_in(now), reviewed: reviewed)

@@ -174,6 +174,17 @@ test "amending a day after its review reopens it" {
   })
 }
 
+test "an amendment reopens no other day" {
+  expect breaks("only reopened by", "olga", db => {
+    add_version(edit db, "orecorp", "olga", Entry { status: :working })
+    edit_day(edit db, :tuesday, day => { day.is_reopened = true })
+  })
+
+  expect breaks("only reopened by", each("olga", "ines"), db => {
+    edit_day(edit db, :monday, day => { day.is_reopened = true })
+  })
+}
+
 test "only a review closes a day or calls off a visit" {
   expect is_allowed("ines", db => add_review(edit db, "ines", :explained))
   outcome = each(some(Outcome.explained), none)
