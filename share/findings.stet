@@ -59,9 +59,12 @@ pub fn DayCase.after_filing(self, change: DayChange, finding: Finding?) -> DayCa
 
   // No amendment makes a finding vanish without a trace.
   claim if change is :amended and @finding is not none { result.stage() is not :quiet }
+  claim if @finding?.is_contradiction == true { result.stage() is not :quiet }
   claim if @had_finding_amended { result.had_finding_amended }
 
-  alters_finding = change is :amended and @finding is not none and finding != @finding
+  // Only a silent day can be cleared without a trace, by filling in what was blank.
+  is_accounted_for = @finding == :silent_mine and change is not :amended
+  alters_finding = @finding is not none and finding != @finding and not is_accounted_for
   DayCase {
     finding,
     outcome: @outcome,

@@ -13,8 +13,14 @@ pub fn after_filing(edit db: State, key: CaseKey, was: Report, now: Report) fail
   spec earlier = unsealed.case_in((old db).cases.row(key))
   claim rules.case_matches_reports(db, key)
   claim rules.reopens_changed_days(was, now, unsealed.case_in(db.cases.row(key)))
-  claim rules.reopens_no_others(earlier, unsealed.case_in(db.cases.row(key)), was.entries(), now.entries())
-  claim rules.keeps_outcomes(earlier, unsealed.case_in(db.cases.row(key)))
+  claim {
+    later = unsealed.case_in(db.cases.row(key))
+    rules.reopens_no_others(earlier, later, was.entries(), now.entries())
+      and rules.traces_amended_findings(earlier, later, was.entries(), now.entries())
+      and rules.keeps_traces(earlier, later)
+      and rules.keeps_outcomes(earlier, later)
+  }
+
   claim if db.cases.row(key) is some(row) { row.owner == inspectorate }
   claim db.cases.differs_only_at(old db.cases, key)
   claim identical(db, State { ..old db, cases: db.cases })

@@ -54,6 +54,27 @@ pub fn reopens_no_others(was: Case, now: Case, said: Entries, says: Entries) -> 
   })
 }
 
+// Whether each finding that was changed by amending its day has left a trace. Filling in a blank
+// isn't an amendment.
+pub fn traces_amended_findings(was: Case, now: Case, said: Entries, says: Entries) -> Bool {
+  Weekday.all.all(day => {
+    (earlier, later) = (was.days[Int(day)], now.days[Int(day)])
+    is_amended = not said[Int(day)].is_blank() and said[Int(day)] != says[Int(day)]
+    is_altered = earlier.finding is not none and later.finding != earlier.finding
+    later.had_finding_amended or not (is_amended and is_altered)
+  })
+}
+
+// Whether every trace is still there, and no contradiction has gone without one, for any reason.
+pub fn keeps_traces(was: Case, now: Case) -> Bool {
+  Weekday.all.all(day => {
+    (earlier, later) = (was.days[Int(day)], now.days[Int(day)])
+    lost_contradiction =
+      earlier.finding?.is_contradiction == true and later.finding != earlier.finding
+    later.had_finding_amended or not (earlier.had_finding_amended or lost_contradiction)
+  })
+}
+
 // Returns what a company says about a mine's week.
 pub fn entries_of(db: State, company_id: Str, key: CaseKey) -> Entries {
   unsealed.report_in(db.reports.get((key.0, key.1, company_id))).entries()

@@ -194,6 +194,25 @@ pub State is saved_state.Stored {
       tx.keeps_rule("a day is only reopened by a report that changes it", reopens_no_others)
     proved require kept_others_closed
 
+    leaves_traces = reports.all_changes(before.reports, (key, was, now) => {
+      rules.traces_amended_findings(
+        unsealed.case_in(before.cases.get((key.0, key.1))),
+        unsealed.case_in(cases.get((key.0, key.1))),
+        unsealed.report_in(was).entries(),
+        unsealed.report_in(now).entries(),
+      )
+    })
+
+    kept_tracing = tx.keeps_rule("a finding that's amended away leaves a trace", leaves_traces)
+    proved require kept_tracing
+
+    keeps_traces = cases.all_changes(before.cases, (_, was, now) => {
+      rules.keeps_traces(unsealed.case_in(was), unsealed.case_in(now))
+    })
+
+    kept_traces = tx.keeps_rule("no contradiction or trace is ever dropped", keeps_traces)
+    proved require kept_traces
+
     only_reviews_settle = cases.all_changes(before.cases, (key, was, now) => {
       reviewed = rules.days_reviewed(before, after, key)
       rules.keeps_outcomes(unsealed.case_in(was), unsealed.case_in(now), reviewed: reviewed)

@@ -3,6 +3,7 @@
 import ../share/entries { Entry }
 import ../share/weeks { Weekday }
 import ../share/findings { DayCase, Outcome }
+import ./cast { days }
 import ./reconcile
 import ./report { Version }
 
@@ -26,6 +27,10 @@ fn sample_state() -> State {
     add_review(edit sample, "ines", :needs_visit, day: day)
   }
 
+  // All that Osprey's case has is a finding that was amended away.
+  var amended_away = Case {}
+  amended_away.days[6].had_finding_amended = true
+  sample.cases.insert((week, "osprey"), Private(inspectorate, amended_away))
   sample
 }
 
@@ -43,9 +48,9 @@ fn add_version(
   day: Weekday = :monday,
 ) {
   report = unsealed.report_in(db.reports.get((week, "kestrel", company_id)))
-  var days = report.entries()
-  days[Int(day)] = entry
-  updated = report.with_version(Version { entries: days, note: "", author_id, at: now })
+  var entries = report.entries()
+  entries[Int(day)] = entry
+  updated = report.with_version(Version { entries, note: "", author_id, at: now })
   db.reports.put((week, "kestrel", company_id), Private(company_id, updated))
   reconcile.after_filing(edit db, (week, "kestrel"), report, updated)
 }
@@ -185,6 +190,38 @@ test "an amendment reopens no other day" {
   })
 }
 
+test "a finding that's amended away leaves a trace" {
+  (company_id, user_id, entry) =
+    each(("orecorp", "olga", Entry { status: :working }), ("haulco", "hal", Entry {}))
+  expect is_allowed(user_id, db => add_version(edit db, company_id, user_id, entry))
+  expect breaks("leaves a trace", user_id, db => {
+    add_version(edit db, company_id, user_id, entry)
+    edit_day(edit db, :monday, day => { day.had_finding_amended = false })
+  })
+}
+
+test "a silent day needs a trace if its work is taken back, but not if the mine fills it in" {
+  var silent = Case {}
+  silent.days[6].finding = :silent_mine
+  expect not rules.traces_amended_findings(silent, Case {}, days("......h"), days("......."))
+  expect rules.traces_amended_findings(silent, Case {}, days("......."), days("......W"))
+  expect rules.keeps_traces(silent, Case {})
+}
+
+test "a case whose finding was amended away is never dropped" {
+  user_id = each("olga", "ines")
+  expect breaks("ever dropped", user_id, db => db.cases.remove((week, "osprey")))
+  expect breaks("ever dropped", user_id, db => {
+    db.cases.put((week, "osprey"), Private(inspectorate, Case {}))
+  })
+}
+
+test "nor is a contradiction, even if no report was amended" {
+  expect breaks("ever dropped", "ines", db => {
+    edit_day(edit db, :monday, day => { day.finding = none })
+  })
+}
+
 test "only a review closes a day or calls off a visit" {
   expect is_allowed("ines", db => add_review(edit db, "ines", :explained))
   outcome = each(some(Outcome.explained), none)
@@ -235,6 +272,7 @@ test "a review is an inspector's own, and never changes" {
 
 test "cases and reviews belong to the inspectorate" {
   review = Private("orecorp", review_of(:monday, "ines", :needs_visit))
-  expect not is_allowed("ines", db => db.reviews.put((week, "kestrel", 2), review))
-  expect not is_allowed("ines", db => db.cases.put((week, "osprey"), Private("orecorp", Case {})))
+  expect breaks("the inspectorate", "ines", db => db.reviews.put((week, "kestrel", 2), review))
+  opened = Private("orecorp", Case {})
+  expect breaks("the inspectorate", "ines", db => db.cases.put((week, "merlin"), opened))
 }
