@@ -86,10 +86,20 @@ pub type DayCases = List<DayCase> where it.size == 7
 pub type Shelf = to_review | to_visit | reviewed | amended_away
 
 pub fn Shelf.days_of(self, days: DayCases) -> List<Weekday> {
+  claim every day: Weekday { result.has(day) == @holds(days[Int(day)]) }
+
   Weekday.all.filter(day => @holds(days[Int(day)]))
 }
 
-fn Shelf.holds(self, day: DayCase) -> Bool {
+pub fn Shelf.holds(self, day: DayCase) -> Bool {
+  // What's on each list, without relying on `stage`.
+  claim result == match self {
+    :to_review => if day.outcome is none { day.finding is not none } else { day.is_reopened }
+    :to_visit => day.outcome == :needs_visit
+    :reviewed => day.outcome is not none and not day.is_reopened
+    :amended_away => day.had_finding_amended and day.finding is none and day.outcome is none
+  }
+
   match self {
     :to_review => day.awaits_review()
     :to_visit => day.needs_visit()

@@ -64,6 +64,10 @@ pub fn all_cases(_: Staff, db: State) -> List<CaseKey> { db.cases.all().keys() }
 
 // Returns the cases on a list, oldest first.
 pub fn cases_on(_: Staff, db: State, shelf: Shelf) -> List<CaseKey> {
+  claim every key: CaseKey {
+    result.has(key) == unsealed.case_in(db.cases.row(key)).is_on(shelf)
+  }
+
   db.cases.all_with_key(it => it.shelf, shelf.name).keys()
 }
 

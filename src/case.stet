@@ -1,6 +1,6 @@
 // What the inspectorate has on one mine for one week, as it's saved.
 import ../share/entries { Entries }
-import ../share/findings { DayCase, DayCases, DayChange, Finding, Outcome, Remarks }
+import ../share/findings { DayCase, DayCases, DayChange, Finding, Outcome, Remarks, Shelf }
 import ../share/weeks { Week, Weekday }
 import ./comparison
 import ./report { Report }
@@ -26,14 +26,31 @@ pub type ReviewKey = (Week, Text, Int)
 
 pub fn Case.is_quiet(self) -> Bool { @days.all(day => day == DayCase {}) }
 
+pub fn Case.is_on(self, shelf: Shelf) -> Bool {
+  claim result == any day: Weekday { shelf.holds(@days[Int(day)]) }
+
+  not shelf.days_of(@days).is_empty()
+}
+
 // `reports` are all those on the case's mine for its week.
 pub fn finding_on(reports: [Report], day: Int) -> Finding? {
   spec mine_spoke = any report in reports { report.entries()[day].status is not none }
   spec work_was_done = any report in reports { not report.entries()[day].work.is_empty() }
+  spec production_was_done = any report in reports {
+    any kind in report.entries()[day].work { kind.is_production }
+  }
 
   // A contradiction needs both sides to have reported on this very day.
   claim if result?.is_contradiction == true { mine_spoke and work_was_done }
   claim (result == :silent_mine) == (work_was_done and not mine_spoke)
+
+  // Work only goes without a finding if the mine's own report allows for it.
+  claim if work_was_done and result is none {
+    any report in reports {
+      status = report.entries()[day].status
+      status == :working or (status == :maintenance and not production_was_done)
+    }
+  }
 
   comparison.compare(reports.map(report => report.entries()[day]))
 }

@@ -31,21 +31,11 @@ export query list(
   shelf: Shelf,
   query: Query,
 ) -> ServerPage<CaseRow> {
-  words = query.search_words()
-  var found =
-    access.cases_on(staff, db, shelf).map(((week, mine_id)) => (week, mines.get(db, mine_id)))
-  found.retain(((_, mine)) => {
-    words.all(
-      word => text_search.contains(
-        "{mine.details.name} {mine.details.district} {mine.operator}",
-        word,
-      )
-    )
-  })
+  spec listed = matching(staff, db, shelf, query)
+  claim succeeds and result.total == listed.size
+  claim succeeds and result.rows.map(row => (row.week, row.mine)) == query.page_of(listed).rows
 
-  sort(edit found, query)
-
-  page = query.page_of(found)
+  page = query.page_of(matching(staff, db, shelf, query))
   rows = page.rows.map(((week, mine)) => {
     days = access.case_of(staff, db, (week, mine.id)).days
     CaseRow {
@@ -60,8 +50,35 @@ export query list(
   ServerPage { rows, total: page.total, query: page.query }
 }
 
+// Returns the rows of all the pages, in order.
+pub fn matching(staff: Staff, db: State, shelf: Shelf, query: Query) -> List<(Week, ListedMine)> {
+  // Only a search leaves anything out.
+  claim if query.search_words().is_empty() {
+    every key in access.cases_on(staff, db, shelf) {
+      any row in result { row.0 == key.0 and row.1.id == key.1 }
+    }
+  }
+
+  words = query.search_words()
+  var found =
+    access.cases_on(staff, db, shelf).map(((week, mine_id)) => (week, mines.get(db, mine_id)))
+  found.retain(((_, mine)) => {
+    words.all(
+      word => text_search.contains(
+        "{mine.details.name} {mine.details.district} {mine.operator}",
+        word,
+      )
+    )
+  })
+
+  sort(edit found, query)
+  found
+}
+
 // Within a week the mines are in order of name, and within a mine the newest week comes first.
 fn sort(edit found: List<(Week, ListedMine)>, query: Query) {
+  claim is_permutation(found, old found)
+
   order = query.order("-week")
   found.sort_by(((week, mine)) => (unicode.name_key(mine.details.name), -week.day_number()))
   if order.field == "week" {

@@ -1,6 +1,6 @@
 import test_tabs { css }
 import server/scenarios { wait }
-import ./cast { Cast, report, review, this_week, week_before }
+import ./cast { Cast, last_week, report, review, this_week, week_before }
 import ./main { play }
 
 with scenarios, test_tabs
@@ -104,5 +104,25 @@ test "a mine that needs a visit for two weeks counts once" {
     review(c.ines, c.osprey, [:monday], :needs_visit, week: week_before)
     review(c.ines, c.osprey, [:monday], :needs_visit, week: this_week)
     expect c.ines.open_tab("/").texts(css(".totals dd")) == ["3", "1", "1", "2"]
+  })
+}
+
+test "a long list has each week on just one of its pages, in any order" {
+  play(() => {
+    c = cast.set_up()
+    waiting =
+      weeks.going_back(last_week, 30).flat_map(week => [(week, c.kestrel), (week, c.osprey)])
+    for (week, mine_id) in waiting { report(c.hal, mine_id, "......h", week: week) }
+
+    for order in ["", "week", "mine", "-mine", "nonsense"] {
+      var listed = List<CaseKey>()
+      for number in 1..=3 {
+        page = c.ines.send(Server.docket.list(:to_review, Query { sort: order, page: number }))
+        expect page.total == 60
+        listed.append(page.rows.map(row => (row.week, row.mine.id)))
+      }
+
+      expect listed.size == 60 and waiting.all(key => listed.has(key))
+    }
   })
 }

@@ -80,7 +80,8 @@ pub fn entries_of(db: State, company_id: Str, key: CaseKey) -> Entries {
   unsealed.report_in(db.reports.get((key.0, key.1, company_id))).entries()
 }
 
-// Whether each day, apart from those that were `reviewed`, has kept its outcome and stayed reopened.
+// Whether each day, apart from those that were `reviewed`, has kept its outcome and stayed
+// reopened.
 pub fn keeps_outcomes(was: Case, now: Case, reviewed: [Weekday] = []) -> Bool {
   Weekday.all.all(day => {
     (earlier, later) = (was.days[Int(day)], now.days[Int(day)])

@@ -62,8 +62,12 @@ pub data CaseIndexes { shelf: store.Index<Text> }
 
 pub CaseIndexes is store.Indexes<CaseKey, Private<Case>> {
   fn add_keys(edit self, _key: CaseKey, stored: Private<Case>) {
+    claim every shelf: Shelf {
+      @shelf.has(shelf.name) == ((old @shelf).has(shelf.name) or unsealed.open(stored).is_on(shelf))
+    }
+
     for shelf in Shelf.all {
-      if not shelf.days_of(stored.read_for_index(@shelf).days).is_empty() { @shelf.add(shelf.name) }
+      if stored.read_for_index(@shelf).is_on(shelf) { @shelf.add(shelf.name) }
     }
   }
 }

@@ -22,8 +22,15 @@ pub data Visit { mine: ListedMine, requests: List<Request> }
 
 // The mine that has waited longest comes first, as does its oldest request.
 export query list(staff: Staff, db: State) -> List<Visit> {
+  claim succeeds and every key in access.cases_on(staff, db, :to_visit) {
+    any visit in result { visit.mine.id == key.1 }
+  }
+
   var by_mine = Map<Text, List<Request>>()
-  for key in access.cases_on(staff, db, :to_visit) {
+  keys = access.cases_on(staff, db, :to_visit)
+  for done, key in keys {
+    invariant every earlier in keys[..done] { by_mine.has(earlier.1) }
+
     by_mine.get_or_insert(key.1, []).append(requests_in(staff, db, key))
   }
 
