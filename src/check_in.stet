@@ -78,17 +78,23 @@ fn due_reports(
   mines: [(Text, Mine)],
   today: time.Date,
 ) -> List<DueReport> {
-  var due = List<DueReport>()
-  if reporter.kind is :contractor { return due }
-  for (id, mine) in mines {
+  if reporter.kind is :contractor { return [] }
+  ended_weeks(mines, today)
+    .map(((at, week)) => (week, own_row(db, reporter, mines[at].0, mines[at].1, week)))
+    .filter(((_, row)) => row.missing_days > 0)
+    .map(((week, row)) => DueReport { week, mine: row.mine })
+    .sorted_by(report => -report.week.day_number())
+}
+
+// Pairs each mine's place in the list with each week that has ended since its first day.
+fn ended_weeks(mines: [(Text, Mine)], today: time.Date) -> List<(Int, Week)> {
+  var ended = List<(Int, Week)>()
+  for at, (_, mine) in mines {
     week_count = time.days_between(mine.first_day.monday(), today) / 7 + 1
     for week in weeks.going_back(weeks.current(today), max(0, week_count)) {
-      row = own_row(db, reporter, id, mine, week)
-      if weeks.is_over(week, today) and row.missing_days > 0 {
-        due.push(DueReport { week, mine: row.mine })
-      }
+      if weeks.is_over(week, today) { ended.push((at, week)) }
     }
   }
 
-  due.sorted_by(report => -report.week.day_number())
+  ended
 }

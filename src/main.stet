@@ -15,6 +15,7 @@ import server/saved_state
 import ./access
 import ./listing
 import ./people
+import ./privacy
 import ./reconcile
 import ./routes
 import ./state { database }

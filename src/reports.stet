@@ -89,6 +89,12 @@ export mutation file(
   change: Edit<Entries>,
   note: Note,
 ) -> Entries {
+  // What's filed goes only into their company's report and its case, which privacy.stet keeps
+  // secret.
+  spec own_key = (week, mine_id, (old db).employers.row(user.id) else "")
+  claim db.reports.differs_only_at(old db.reports, own_key)
+  claim identical(db, State { ..old db, reports: db.reports, cases: db.cases })
+
   reporter = access.reporter(db, user)
   _ = reporter.mine(db, mine_id)
   report = reporter.report(db, week, mine_id)

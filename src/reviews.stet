@@ -119,6 +119,9 @@ export mutation record(
     }
   }
 
+  // It only writes to the tables that privacy.stet keeps secret.
+  claim identical(db, State { ..old db, cases: db.cases, reviews: db.reviews })
+
   key: CaseKey = (week, mine_id)
   seen.check_unchanged(
     progress(staff, db, key),
