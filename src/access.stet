@@ -79,7 +79,28 @@ pub fn case_of(staff: Staff, db: State, key: CaseKey) -> Case {
 
 // Every company's report on a mine for a week, by the company's id.
 pub fn reports_on(staff: Staff, db: State, key: CaseKey) -> List<(Text, Report)> {
-  db.reports.all().under(key).values().map(stored => (stored.owner, inspect(staff, stored)))
+  claim every (company_id, report) in result {
+    db.reports.row((key.0, key.1, company_id)) is some(row) and unsealed.open(row) == report
+  }
+
+  claim every company_id: Text {
+    if db.reports.row((key.0, key.1, company_id)) is some(row) {
+      result.has((company_id, unsealed.open(row)))
+    }
+  }
+
+  rows = db.reports.all().under(key).to_list()
+  prove every (at, stored) in rows {
+    at == (key.0, key.1, at.2) and identical(db.reports.row(at), some(stored))
+  }
+
+  prove every company_id: Text {
+    if db.reports.row((key.0, key.1, company_id)) is not none {
+      rows.map(row => row.0).has((key.0, key.1, company_id))
+    }
+  }
+
+  rows.map(((at, stored)) => (at.2, inspect(staff, stored)))
 }
 
 pub fn latest_week(_: Staff, db: State) -> Week? {

@@ -11,6 +11,7 @@ import ./access
 import ./account
 import ./case { Case, CaseKey, Review, inspectorate }
 import ./mines { ListedMine }
+import ./report { Version }
 import ./reports { FiledVersion }
 import ./rules
 import ./state { State }
@@ -35,7 +36,8 @@ pub data RecordedReview {
 }
 
 // Versions and reviews are only ever added, so these counts change whenever anything does.
-pub data Progress { versions: Int, reviews: Int }
+// `versions` has a count for each company that has reported, with its id.
+pub data Progress { versions: List<(Text, Int)>, reviews: Int }
 
 pub data CaseFile {
   mine: ListedMine,
@@ -54,6 +56,13 @@ export query case_file(
   mine_id: Text,
   week: Week,
 ) -> CaseFile {
+  // What's shown goes with the progress that a review sends back.
+  claim if succeeds {
+    result.progress == progress(staff, db, (week, mine_id))
+      and result.accounts == accounts(staff, db, (week, mine_id))
+      and result.days == unsealed.case_in(db.cases.row((week, mine_id))).days
+  }
+
   key: CaseKey = (week, mine_id)
   CaseFile {
     mine: mines.find(db, mine_id),
@@ -67,17 +76,22 @@ export query case_file(
 
 // The operator's comes first, and the contractors' follow in order of name.
 pub fn accounts(staff: Staff, db: State, key: CaseKey) -> List<Account> {
-  var found = List<Account>()
-  for (company_id, report) in access.reports_on(staff, db, key) {
+  claim every (company_id, report) in access.reports_on(staff, db, key) {
+    any shown in result {
+      shown.company_id == company_id and shown.entries == report.entries()
+    }
+  }
+
+  found = access.reports_on(staff, db, key).map(((company_id, report)) => {
     company = db.companies.get(company_id) else panic("a company stays in the register")
-    found.push(Account {
+    Account {
       company_id,
       company: company.name,
       kind: company.kind,
       entries: report.entries(),
       versions: reports.history(db, report),
-    })
-  }
+    }
+  })
 
   found.sorted_by(it => (Int(it.kind), it.company.lower_ascii()))
 }
@@ -91,9 +105,9 @@ pub fn recorded(staff: Staff, db: State, key: CaseKey) -> List<RecordedReview> {
   })
 }
 
-fn progress(staff: Staff, db: State, key: CaseKey) -> Progress {
+pub fn progress(staff: Staff, db: State, key: CaseKey) -> Progress {
   Progress {
-    versions: access.reports_on(staff, db, key).sum(((_, report)) => report.versions.size),
+    versions: access.reports_on(staff, db, key).map(((id, report)) => (id, report.versions.size)),
     reviews: db.reviews.count_under(key),
   }
 }
@@ -118,6 +132,13 @@ export mutation record(
       if days.has(day) { now.stage() is :reviewed and now.outcome == outcome } else { now == was }
     }
   }
+
+  // It's accepted just when their screen is up to date, and each ticked day has something to
+  // review.
+  claim succeeds
+    == (seen.value == progress(staff, old db, (week, mine_id))
+      and not days.is_empty()
+      and every day in days { earlier.days[Int(day)].stage() is not :quiet })
 
   // It only writes to the tables that privacy.stet keeps secret.
   claim identical(db, State { ..old db, cases: db.cases, reviews: db.reviews })
@@ -153,6 +174,28 @@ export mutation record(
   prove rules.settles_its_days(added, settled) and rules.keeps_findings(saved, settled)
   prove db.reviews.row((week, mine_id, (old db).reviews.count_under((week, mine_id)))) is some(row)
     and identical(unsealed.open(row), added)
+}
+
+// If a screen still has the week's progress, then nothing has been filed or reviewed since it was
+// `shown`, however long ago that was.
+pub proof fn same_progress_means_nothing_new(staff: Staff, shown: State, db: State, key: CaseKey) {
+  require progress(staff, shown, key) == progress(staff, db, key)
+
+  // `State.rules` sees to it that a report only gains versions.
+  require every company_id: Text {
+    (was, now) = (versions_of(shown, key, company_id), versions_of(db, key, company_id))
+    was.size <= now.size and now[..was.size] == was
+  }
+
+  claim every company_id: Text {
+    versions_of(db, key, company_id) == versions_of(shown, key, company_id)
+  }
+
+  claim db.reviews.count_under(key) == shown.reviews.count_under(key)
+}
+
+spec fn versions_of(db: State, key: CaseKey, company_id: Text) -> [Version] {
+  unsealed.report_in(db.reports.row((key.0, key.1, company_id))).versions
 }
 
 fn check_days(saved: Case, days: [Weekday]) {

@@ -94,6 +94,29 @@ test "a review is refused if a report has changed since, even if it was changed 
   })
 }
 
+test "a review is refused after a first report or another review, but only of that mine's week" {
+  play(() => {
+    c = cast.set_up()
+    report(c.hal, c.kestrel, "hh.....")
+    late = reviewing(c.ines, c.kestrel, [:monday], :explained)
+    report(c.hal, c.osprey, "h......")
+    report(c.hal, c.kestrel, "h......", week: week_before)
+    review(c.ines, c.osprey, [:monday], :needs_visit)
+    c.ines.send(late)
+
+    now_late = reviewing(c.ines, c.kestrel, [:tuesday], :explained)
+    match each("operator", "contractor", "inspector") {
+      "operator" => report(c.olga, c.kestrel, "......W")
+      "contractor" => report(c.dan, c.kestrel, "......d")
+      else => review(c.ines, c.kestrel, [:monday], :needs_visit)
+    }
+
+    expect c.ines.send(now_late) fails e
+      and e.message.starts_with("A report or a review has come in")
+    expect stages(c, c.kestrel).starts_with("rS")
+  })
+}
+
 test "only an inspector reviews, and only days that have something to review" {
   play(() => {
     c = cast.set_up()
