@@ -9,7 +9,7 @@ with scenarios
 
 // Has a letter for each day: I, P or S for an open finding of idle, production or silent, r for
 // reviewed, R for reopened, a for amended away, and a dot for nothing.
-fn stages(c: Cast, mine_id: Str, week: Week = last_week) -> Text {
+pub fn stages(c: Cast, mine_id: Str, week: Week = last_week) -> Text {
   c.ines.send(Server.reviews.case_file(mine_id, week)).days
     .map(day => match (day.stage(), day.finding) {
       (:open, some(:work_while_idle)) => "I"

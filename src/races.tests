@@ -1,0 +1,120 @@
+// A simulation only has time for a few orders of a whole server's tasks. So these choose the order
+// themselves, try every one, and expect the exact answer for each.
+import tasks
+import server/scenarios { Call, Reply, checkpoint, power_loss, set_disk_fault, start, wait }
+import ../share/findings { DayCase }
+import ./account { signed_in }
+import ./cast { days, filing, last_week, report, reviewing }
+import ./main { play }
+import ./people { id_of, invited }
+import ./reviews
+
+with scenarios
+
+// Each run of a test gets another order of the numbers below `count`.
+fn each_order(count: Size) -> List<Int> {
+  var order = List<Int>()
+  for number in 0..count { order.insert(each(0..=number), number) }
+  order
+}
+
+// Sends the calls in `order`, and returns their replies as the calls are listed. The disk is so
+// slow that the last call arrives before the first has been saved. The power then fails, so
+// whatever is read afterward was really saved.
+fn overlap(calls: [Call], order: [Int]) -> List<Reply> {
+  set_disk_fault(:slow(1s))
+  last_sent_at = checkpoint().at + 50 * calls.size
+  replies = tasks.map_index(calls.size, i => {
+    wait(50ms * (order.find(i) else panic("the order has every call")))
+    reply = calls[i].send()
+    expect checkpoint().at > last_sent_at
+    reply
+  })
+
+  set_disk_fault(:ok)
+  power_loss()
+  start([])
+  replies
+}
+
+test "two inspectors review a day while two colleagues amend it" {
+  set_time_limit(3m)
+  order = each_order(4)
+  play(() => {
+    c = cast.set_up()
+    ((ivan, _), (omar, _)) = (invited("ivan", :inspector), invited("omar", :reporter, c.orecorp))
+    report(c.olga, c.kestrel, "I......")
+    report(c.hal, c.kestrel, "h......")
+    racing = [
+      c.ines.new_call(reviewing(c.ines, c.kestrel, [:monday], :explained)),
+      ivan.new_call(reviewing(ivan, c.kestrel, [:monday], :needs_visit)),
+      c.olga.new_call(filing(c.olga, c.kestrel, "M......")),
+      omar.new_call(filing(omar, c.kestrel, "W......")),
+    ]
+    replies = overlap(racing, order)
+
+    // A review only stands if it came first, and an amendment if it came before the other.
+    (first, amender) = (order[0], order.first_where(it => it >= 2))
+    for i, reply in replies {
+      if i == first or i == amender {
+        expect reply.status() == 200
+      } else {
+        expect reply.contains(if i < 2 { "has come in since" } else { "changed_elsewhere" })
+      }
+    }
+
+    file = c.ines.send(Server.reviews.case_file(c.kestrel, last_week))
+    expect file.reviews.size == if first < 2 { 1 } else { 0 }
+    expect file.accounts[0].versions.map(it => it.entries)
+      == [days("I......"), days(if amender == 2 { "M......" } else { "W......" })]
+    expect file.days[0] == DayCase {
+      finding: if amender == 2 { :production_in_maintenance } else { none },
+      outcome: match first {
+        0 => :explained
+        1 => :needs_visit
+        else => none
+      },
+      is_reopened: first < 2,
+      had_finding_amended: true,
+    }
+  })
+}
+
+test "three companies file at once, and each day is compared with all that they said" {
+  order = each_order(3)
+  play(() => {
+    c = cast.set_up()
+    racing = [
+      c.olga.new_call(filing(c.olga, c.kestrel, "IMMW...")),
+      c.hal.new_call(filing(c.hal, c.kestrel, "rrr.h..")),
+      c.dan.new_call(filing(c.dan, c.kestrel, ".d.d...")),
+    ]
+    expect overlap(racing, order).all(reply => reply.status() == 200)
+    expect reviews.stages(c, c.kestrel) == "IP..S.."
+  })
+}
+
+test "a reporter and an inspector act while they're being disabled" {
+  set_time_limit(3m)
+  order = each_order(4)
+  play(() => {
+    (c, admin) = (cast.set_up(), signed_in("admin"))
+    report(c.dan, c.osprey, "d......")
+    racing = [
+      c.hal.new_call(filing(c.hal, c.kestrel, "h......")),
+      admin.new_call(Server.people.set_disabled(id_of(admin, "hal"), true)),
+      c.ines.new_call(reviewing(c.ines, c.osprey, [:monday], :explained)),
+      admin.new_call(Server.people.set_disabled(id_of(admin, "ines"), true)),
+    ]
+    statuses = overlap(racing, order).map(reply => reply.status())
+
+    has_filed = order.first_where(it => it < 2) == 0
+    has_reviewed = order.first_where(it => it >= 2) == 2
+    expect statuses
+      == [if has_filed { 200 } else { 401 }, 200, if has_reviewed { 200 } else { 401 }, 200]
+    expect admin.send(Server.reviews.case_file(c.kestrel, last_week)).accounts.is_empty()
+      != has_filed
+    expect admin.send(Server.reviews.case_file(c.osprey, last_week)).reviews.is_empty()
+      != has_reviewed
+  })
+}
