@@ -34,6 +34,8 @@ pub fn Entry.suits(self, kind: CompanyKind) -> Bool {
 
 // Lists each kind of work once and in a fixed order, so that entries which mean the same are equal.
 pub fn Entry.tidied(self) -> Entry {
+  claim result.status == @status and every kind: Work { result.work.has(kind) == @work.has(kind) }
+
   Entry { status: @status, work: Work.all.filter(kind => @work.has(kind)) }
 }
 

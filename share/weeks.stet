@@ -18,6 +18,8 @@ pub table Weekday | short: Str | long: Str {
 }
 
 pub fn date_of(week: Week, day: Weekday) -> time.Date {
+  claim result.day_number() == week.day_number() + Int(day)
+
   week.plus_days(Int(day)) else panic("a week is far from the calendar's end")
 }
 

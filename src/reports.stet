@@ -5,13 +5,14 @@ import time
 import unicode
 import server/backend { Now, ServerZone, Tx, User }
 import server/private_rows { Private }
-import ../share/entries { Entries, Note }
+import ../share/entries { Entries, Entry, Note }
 import ../share/register { CompanyKind }
 import ../share/weeks { Week, Weekday }
 import ./access
 import ./account
 import ./reconcile
 import ./report { Report, ReportKey, Version }
+import ./roles { Role }
 import ./rules
 import ./state { State }
 import ./unsealed
@@ -95,6 +96,30 @@ export mutation file(
   claim db.reports.differs_only_at(old db.reports, own_key)
   claim identical(db, State { ..old db, reports: db.reports, cases: db.cases })
 
+  // What's saved is what they sent, and has nothing on a day that hasn't begun.
+  spec earlier = unsealed.report_in((old db).reports.row(own_key))
+  claim if succeeds {
+    unsealed.report_in(db.reports.row(own_key)).entries() == result
+      and change.over(earlier.entries()) returns sent
+      and result == sent.map(entry => entry.tidied())
+  }
+
+  claim if succeeds { has_begun(result, week, zone.to_local(old tx.now).date) }
+
+  // A valid report from someone who may file it is accepted.
+  claim if user.role < Role.inspector.rank()
+      and (old db).employers.has(user.id)
+      and (old db).companies.row(own_key.2) is some(company)
+      and (old db).mines.row(mine_id) is some(mine)
+      and (company.kind is :contractor or mine.operator_id == own_key.2)
+      and change.over(earlier.entries()) returns sent {
+    tidied = sent.map(entry => entry.tidied())
+    succeeds
+      == (tidied.all(entry => entry.suits(company.kind))
+        and has_begun(tidied, week, zone.to_local(old tx.now).date)
+        and may_follow(earlier, tidied, note))
+  }
+
   reporter = access.reporter(db, user)
   _ = reporter.mine(db, mine_id)
   report = reporter.report(db, week, mine_id)
@@ -115,8 +140,14 @@ export mutation file(
   days
 }
 
+spec fn has_begun(days: [Entry], week: Week, today: time.Date) -> Bool {
+  every day: Weekday {
+    days[Int(day)].is_blank() or weeks.date_of(week, day) <= today
+  }
+}
+
 fn check_entries(days: Entries, kind: CompanyKind, week: Week, today: time.Date) {
-  claim if succeeds { days.all(entry => entry.suits(kind)) }
+  claim succeeds == (days.all(entry => entry.suits(kind)) and has_begun(days, week, today))
 
   if not days.all(entry => entry.suits(kind)) {
     fail calls.invalid("An operator reports a mine's status, and a contractor reports its work.")
@@ -129,7 +160,18 @@ fn check_entries(days: Entries, kind: CompanyKind, week: Week, today: time.Date)
   }
 }
 
+// A version has to change a day, and needs a reason unless it only fills in blanks.
+spec fn may_follow(report: Report, days: [Entry], note: Str) -> Bool {
+  was = report.entries()
+  only_fills_in = every day in 0..7 { was[day].is_blank() or was[day] == days[day] }
+  days != was
+    and (only_fills_in or not unicode.trim(note).is_empty())
+    and report.versions.size < 100
+}
+
 fn check_follows(report: Report, days: Entries, note: Str) {
+  claim succeeds == may_follow(report, days, note)
+
   if days == report.entries() {
     if report.versions.is_empty() { fail calls.invalid("Fill in at least one day.") }
     fail calls.invalid("No day has changed since your last version.")
