@@ -52,6 +52,18 @@ fn needs_visit(log: [Step], day: Int) -> Bool {
   log.last_where(step => step is :review(on, _) and on == day) is some(:review(_, :needs_visit))
 }
 
+fn was_amended_away(log: [Step], day: Int) -> Bool {
+  is_reviewed = log.any(step => step is :review(on, _) and on == day)
+  if is_reviewed or finding_in(log, day) != "" { return false }
+  for at, step in log {
+    :file(who, _, _) = step else continue
+    (was, now) = (finding_in(log[..at], day), finding_in(log[..at + 1], day))
+    if was != "" and now != was and said(log[..at], who, day) != "." { return true }
+  }
+
+  false
+}
+
 // Takes the step on the server, unless it would change nothing. Returns whether it did.
 fn take_step(c: Cast, log: [Step], step: Step) -> Bool {
   match step {
@@ -82,10 +94,14 @@ fn follows_model(steps: [Step]) {
       for day in 0..2 {
         expect (days[day].finding?.name else "") == finding_in(log, day)
         expect days[day].awaits_review() == awaits_review(log, day)
+        expect days[day].needs_visit() == needs_visit(log, day)
+        expect (days[day].stage() is :amended_away) == was_amended_away(log, day)
       }
 
       listed = c.ines.send(Server.docket.list(:to_review, Query {})).total
       expect listed == if awaits_review(log, 0) or awaits_review(log, 1) { 1 } else { 0 }
+      kept = c.ines.send(Server.docket.list(:amended_away, Query {})).total
+      expect kept == if was_amended_away(log, 0) or was_amended_away(log, 1) { 1 } else { 0 }
       to_visit = c.ines.send(Server.visits.list()).size
       expect to_visit == if needs_visit(log, 0) or needs_visit(log, 1) { 1 } else { 0 }
     }
@@ -109,4 +125,13 @@ test "they still do after a long history" with scenarios {
   }
 
   follows_model(steps)
+}
+
+test "they still do after a long history with no review, which would hide what's amended away"
+    with scenarios {
+  set_time_limit(3m)
+  var dice = random.new(each(1, 2, 3))
+  follows_model(
+    List.filled_by(30, _ => Step.file(Company.all[dice.below(3)], dice.below(2), dice.below(4)))
+  )
 }
