@@ -106,6 +106,15 @@ export mutation file(
 
   claim if succeeds { has_begun(result, week, zone.to_local(old tx.now).date) }
 
+  // The rules in state.stet on who files, and on keeping the original, are proved from this.
+  claim if succeeds {
+    saved = unsealed.report_in(db.reports.row(own_key))
+    user.role < Role.inspector.rank()
+      and db.reports.row(own_key)?.owner == own_key.2
+      and rules.may_file(old db, user.id, own_key, saved)
+      and rules.adds_a_version(earlier, saved)
+  }
+
   // A valid report from someone who may file it is accepted.
   claim if user.role < Role.inspector.rank()
       and (old db).employers.has(user.id)
