@@ -71,7 +71,8 @@ fn own_row(db: State, reporter: Reporter, mine_id: Str, mine: Mine, week: Week) 
   }
 }
 
-// Nothing is ever due from a contractor, since nobody else knows where it has been.
+// Nothing is ever due from a contractor, since nobody else knows where it has been. The reports are
+// read outside the loops, since the proof in privacy.stet can't follow a table through one.
 fn due_reports(
   db: State,
   reporter: Reporter,
@@ -79,11 +80,26 @@ fn due_reports(
   today: time.Date,
 ) -> List<DueReport> {
   if reporter.kind is :contractor { return [] }
-  ended_weeks(mines, today)
-    .map(((at, week)) => (week, own_row(db, reporter, mines[at].0, mines[at].1, week)))
-    .filter(((_, row)) => row.missing_days > 0)
-    .map(((week, row)) => DueReport { week, mine: row.mine })
-    .sorted_by(report => -report.week.day_number())
+  ended = ended_weeks(mines, today)
+  missing =
+    ended.map(((at, week)) => own_row(db, reporter, mines[at].0, mines[at].1, week).missing_days)
+  incomplete_weeks(mines, ended, missing)
+}
+
+// `missing` has a count of days for each of the weeks that have `ended`. The newest comes first.
+fn incomplete_weeks(
+  mines: [(Text, Mine)],
+  ended: [(Int, Week)],
+  missing: [Int],
+) -> List<DueReport> {
+  var due = List<DueReport>()
+  for i, (at, week) in ended {
+    if missing[i] > 0 {
+      due.push(DueReport { week, mine: choice(mines[at].0, mines[at].1) })
+    }
+  }
+
+  due.sorted_by(report => -report.week.day_number())
 }
 
 // Pairs each mine's place in the list with each week that has ended since its first day.
