@@ -46,7 +46,7 @@ The brief doesn't settle these. Each says what the app does until the owner deci
 11. Only an inspector reviews a day, in their own name. No review is ever changed or removed.
 12. Nobody reviews reports that they haven't seen. If something was filed or reviewed meanwhile,
     they're shown that first.
-13. No amendment calls off a visit. Only an inspector does.
+13. No amendment calls off a visit. Only an inspector does, by reviewing that day.
 
 ## Other rules that a user would notice
 - A week runs from Monday to Sunday, and its report is due once it has ended. Days go by the
@@ -64,4 +64,5 @@ The brief doesn't settle these. Each says what the app does until the owner deci
 - A company is either an operator or a contractor, for good. No two companies have the same name,
   and nor do two mines, whatever their capitals.
 - A reporter belongs to one company at a time, and sees its earlier reports too. Making them an
-  inspector ends that link.
+  inspector ends that link. However a link ends, they lose that company's reports at once.
+- Someone who is disabled is signed out and can do nothing. Once enabled, they have to sign in again.

@@ -16,32 +16,63 @@ screens are in site/src/. `stet prove` and `stet test --scripts` check it all, a
 or later.
 
 ## What's proved
-For every call that the server takes, including any that's added later:
+The numbers are those of the rules in NOTES.md.
+
+**For every change that the server saves,** including by a call that's added later (src/state.stet):
 - A saved finding is what comparing that mine's reports for that day gives. A mine is only
   contradicted on a day that it declared idle or under maintenance, and a contractor reported work.
   Work on a day that it left blank makes it silent, and never idle. Reported work goes without a
-  finding only if the mine said that it was working, or the work is upkeep during maintenance.
-- A report only ever gains versions, so the original is kept.
-- Changing a reviewed day reopens it. A day's outcome only changes, and a reopened day only closes,
-  when a review of that mine's week is added.
-- Reviews are only added by inspectors, in their own names, and are never changed.
+  finding only if the mine said that it was working, or the work is upkeep during maintenance (1–4).
 - A report is only filed by someone who is linked to its company and isn't an inspector, and an
-  operator's is on a mine of its own.
+  operator's is on a mine of its own (7). It only ever gains versions, so the original is kept (9).
+- Changing a reviewed day reopens it, and a day is only reopened by a report that changes it (10).
+- A review closes the days that it names, and gives them its outcome. Nothing else changes a day's
+  outcome or closes a reopened one, not even a review of another day in that week (10, 13).
+- A finding that's amended away leaves a mark on its day, and that mark is never removed. No
+  contradiction goes without one.
+- Reviews are only added by inspectors, in their own names, and are never changed (11).
 - Only inspectors change the register, or link people to companies.
+
+**For today's calls.** A new one needs claims of its own.
+- Work at a mine that said it was idle or said nothing, and production during maintenance, puts that
+  week on the list to review, unless the day has been reviewed and not reopened. So does any reopened
+  day. Only a search leaves a week out (3, 4; src/listing.stet and src/docket.stet). A finding that's
+  amended away before its review is on its own list, and a mine that needs a visit is on the list of
+  visits. The proofs stop at which weeks and mines the server lists.
+- A reporter's profile, first screen and own report, and the answer to a filing, are the same whatever
+  other companies have reported, whatever was found and whatever inspectors wrote. That includes
+  refusals (5, 6; src/privacy.stet). It says nothing of how long a reply takes, of a panic, or of
+  what the server's library adds, such as headers and live updates.
+- A review is accepted just when it comes with the week's current counts of versions and reviews, and
+  ticks only days that have something to review, and at least one. If those counts are the same as
+  when the week was fetched, then no report has changed and no review was added, and what was fetched
+  had every company's entries. The ticked days get the chosen outcome, and the week's other days stay
+  as they were (12; src/reviews.stet). That the page sends the counts that it showed is only tested.
+- A valid report from someone who may file it is accepted, and its days are saved as they were sent.
+  One that fills in a day which hasn't begun in the server's time zone is refused (8).
 
 The compiler also checks that only the five functions listed in src/main.stet can look inside a
 report, a case or a review. The one that serves reporters is proved to open only their company's.
 
-These proofs take Stet's store and its sign-in on trust, and don't say that any call succeeds.
+These proofs take Stet's store, its sign-in and its time zones on trust, and are about calls that
+don't panic. A full disk can still refuse a valid call. The proofs about listed work and unchanged
+counts assume the rules above on findings and on versions. Rows that an earlier release saved are
+checked when a new one starts, but only for their findings.
+
+## What's checked on every save
+- Only an inspector sets someone else's name.
+- No report, by any call, fills in a day that hasn't yet begun anywhere in the world.
 
 ## What's only tested
-- That no company can tell what another has reported, or that a day was reviewed. The tests play a
-  scene with the secret and without it, and compare every reply, but not how long each takes.
-- That the lists, totals, boards and download show what's saved, and that a review is applied to the
-  days that were ticked. Which kinds of work count as production is tested too.
-- That a review or an amendment from a screen that's out of date is refused.
-- That nobody reports on a day that hasn't begun. This is also checked on every save.
-- Lost replies, people acting at once, crashes and restarts, and everything about the page.
+- That whole replies, from every route, keep a first report, an amendment or a review secret from
+  operators and contractors. The tests play a scene with the secret and without it, and compare.
+- That reporters can't use an inspector's calls, that someone who is disabled or demoted can't file,
+  review or link, and that someone who has left a company can't get its report by repeating a call.
+- How lists are sorted, searched and split into pages, the rest of what's in their rows, and the
+  totals, boards and download. So is the saving of a report's or a review's note.
+- People acting at once. src/races.tests overlaps three or four calls in every order of arrival. Two
+  more tests vary the order of the server's own tasks, but only have time for about eight each.
+- Lost replies, crashes and restarts, and everything about the page.
 
 ## Whom it trusts
 Inspectors decide who reports for each company, so one could link a second account of their own and
