@@ -1,6 +1,7 @@
 // The form in which a week is filled in, when it's used by keyboard or is interrupted.
 import test_tabs { BrowserTab, css }
 import server/scenarios
+import ../share/weeks { Weekday }
 import ./cast { days, last_week }
 import ./main { play }
 import ./reports
@@ -16,5 +17,32 @@ test "an arrow key chooses another status for the same day" {
     tab.press("arrowdown")
     tab.click("File report")
     expect c.olga.send(Server.reports.one(c.kestrel, last_week)).entries == days("MIIIIII")
+  })
+}
+
+// Returns the row that's chosen in each day's column, counting from the top.
+fn chosen_rows(tab: BrowserTab) -> List<Int> {
+  rows = ["Working", "Maintenance only", "Idle", "Not reported"]
+  Weekday.all.flat_map(day => [0, 1, 2, 3].filter(i => tab.is_checked("{day.long}: {rows[i]}")))
+}
+
+test "the arrow keys reach every choice for a day, and change no other day" {
+  play(() => {
+    c = cast.set_up()
+    tab = c.olga.open_tab("/reports/2027-02-22/{c.kestrel}")
+    var expected = List.filled(7, 3)
+    for day in Weekday.all {
+      tab.focus("{day.long}: Not reported")
+
+      // Each day goes all the way round in both directions, and is left on a row of its own.
+      for step in [1, 1, 1, 1, -1, -1, -1, -1] + List.filled(Int(day), 1) {
+        tab.press(if step > 0 { "arrowdown" } else { "arrowup" })
+        expected[Int(day)] = (expected[Int(day)] + step).floor_mod(4)
+        expect chosen_rows(tab) == expected
+      }
+    }
+
+    tab.click("File report")
+    expect c.olga.send(Server.reports.one(c.kestrel, last_week)).entries == days(".WMI.WM")
   })
 }
