@@ -11,6 +11,7 @@ fn days_begun(week: Week, today: time.Date) -> List<Weekday> {
   Weekday.all.filter(day => weeks.date_of(week, day) <= today)
 }
 
+// Radio buttons are grouped by name, which keeps the arrow keys within a day.
 pub view StatusGrid(edit days: Draft<Entries>, week: Week, today: time.Date) {
   live begun = days_begun(week, today)
 
@@ -30,6 +31,7 @@ pub view StatusGrid(edit days: Draft<Entries>, week: Week, today: time.Date) {
               <label class="pick {status.name}">
                 <input
                   type="radio"
+                  name={day.name}
                   value={status.name}
                   aria-label="{day.long}: {status.label}"
                   disabled={not @begun.has(day)}
@@ -52,10 +54,12 @@ pub view StatusGrid(edit days: Draft<Entries>, week: Week, today: time.Date) {
             <label class="pick blank">
               <input
                 type="radio"
+                name={day.name}
                 aria-label="{day.long}: Not reported"
                 disabled={not @begun.has(day)}
                 checked={@days[Int(day)].status.value() is none}
                 on.change={@days[Int(day)].status.set(none)}
+                form-part={edit @days[Int(day)].status}
               />
               <Icon name={icons.minus}/>
             </label>
