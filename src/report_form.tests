@@ -1,9 +1,11 @@
 // The form in which a week is filled in, when it's used by keyboard or is interrupted.
+import calls { Edit }
 import test_tabs { BrowserTab, css }
-import server/scenarios
+import server/scenarios { wait }
 import ../share/weeks { Weekday }
-import ./cast { days, last_week }
+import ./cast { Cast, days, last_week, report }
 import ./main { play }
+import ./people { id_of }
 import ./reports
 
 with scenarios, test_tabs
@@ -44,5 +46,30 @@ test "the arrow keys reach every choice for a day, and change no other day" {
 
     tab.click("File report")
     expect c.olga.send(Server.reports.one(c.kestrel, last_week)).entries == days(".WMI.WM")
+  })
+}
+
+// ## A reporter who is moved to another company
+
+fn move_hal_to_deep_drill(c: Cast) {
+  everyone = c.ines.send(Server.people.list())
+  [was, now] = ["hal", "dan"].map(name => everyone.first_where(it => it.name == name)?.company_id)
+    else panic("there are two")
+  _ = c.ines.send(Server.people.link(id_of(c.ines, "hal"), Edit.of(was, now)))
+}
+
+test "a form that was open doesn't carry one company's entries into another's report" {
+  play(() => {
+    c = cast.set_up()
+    report(c.hal, c.kestrel, "hhh....")
+    tab = c.hal.open_tab("/reports/2027-02-22/{c.kestrel}")
+    tab.click("Friday: Hauling")
+    move_hal_to_deep_drill(c)
+    wait(5s)
+    expect not tab.is_checked("Monday: Hauling")
+
+    tab.click("Sunday: Drilling")
+    tab.click("File report")
+    expect c.dan.send(Server.reports.one(c.kestrel, last_week)).entries == days("......d")
   })
 }
