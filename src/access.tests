@@ -184,7 +184,12 @@ fn pry(c: Cast, outsiders: [TestClient]) {
   blank = days(".......")
   for outsider in outsiders {
     _ = outsider.post_call(Server.reports.one(c.kestrel, last_week))
-    _ = outsider.post_call(Server.reports.file(c.kestrel, last_week, Edit.of(blank, blank), ""))
+    for company_id in [c.orecorp, c.haulco, c.deep_drill] {
+      _ = outsider.post_call(
+        Server.reports.file(company_id, c.kestrel, last_week, Edit.of(blank, blank), "")
+      )
+    }
+
     _ = outsider.post_call(Server.reviews.case_file(c.kestrel, last_week))
     _ = outsider.post_call(reviewing(c.ines, c.kestrel, [:monday], :explained))
   }

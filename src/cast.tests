@@ -23,6 +23,8 @@ pub data Cast {
   hal: TestClient,   // of Haulco, a contractor
   dan: TestClient,   // of Deep Drill, another
   orecorp: Text,
+  haulco: Text,
+  deep_drill: Text,
   kestrel: Text,
   osprey: Text,
 }
@@ -40,6 +42,8 @@ pub fn set_up() -> Cast {
     dan: invited("dan", :reporter, deep_drill).0,
     ines,
     orecorp,
+    haulco,
+    deep_drill,
   }
 }
 
@@ -65,8 +69,8 @@ pub fn filing(
   week: Week = last_week,
   note: Str = "From the log",
 ) -> ExportCall<Entries> {
-  was = reporter.send(Server.reports.one(mine_id, week)).entries
-  Server.reports.file(mine_id, week, Edit.of(was, days(letters)), note)
+  shown = reporter.send(Server.reports.one(mine_id, week))
+  Server.reports.file(shown.company_id, mine_id, week, Edit.of(shown.entries, days(letters)), note)
 }
 
 pub fn report(

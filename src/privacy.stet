@@ -84,6 +84,7 @@ pub fn filing_keeps_secrets(
   secrets: Secrets,
   user: User,
   zone: ServerZone,
+  written_for: Text,
   mine_id: Text,
   week: Week,
   change: Edit<Entries>,
@@ -95,8 +96,12 @@ pub fn filing_keeps_secrets(
 
   // allow(lost-edit): this is a second world, which is only compared with the first.
   change_secrets(edit other, user, secrets)
-  first = answer(() => reports.file(user, edit db, edit tx, zone, mine_id, week, change, note))
-  second = answer(() => reports.file(user, edit other, edit tx, zone, mine_id, week, change, note))
+  first = answer(
+    () => reports.file(user, edit db, edit tx, zone, written_for, mine_id, week, change, note)
+  )
+  second = answer(
+    () => reports.file(user, edit other, edit tx, zone, written_for, mine_id, week, change, note)
+  )
   company_id = db.employers.get(user.id) else return proof_only(identical(first, second))
   key: ReportKey = (week, mine_id, company_id)
   proof_only(identical(first, second) and identical(db.reports.row(key), other.reports.row(key)))

@@ -1,7 +1,7 @@
 // The form in which a week is filled in, when it's used by keyboard or is interrupted.
 import calls { Edit }
 import test_tabs { BrowserTab, css }
-import server/scenarios { wait }
+import server/scenarios { stored_rows, wait }
 import ../share/weeks { Weekday }
 import ./cast { Cast, days, last_week, report }
 import ./main { play }
@@ -52,10 +52,9 @@ test "the arrow keys reach every choice for a day, and change no other day" {
 // ## A reporter who is moved to another company
 
 fn move_hal_to_deep_drill(c: Cast) {
-  everyone = c.ines.send(Server.people.list())
-  [was, now] = ["hal", "dan"].map(name => everyone.first_where(it => it.name == name)?.company_id)
-    else panic("there are two")
-  _ = c.ines.send(Server.people.link(id_of(c.ines, "hal"), Edit.of(was, now)))
+  _ = c.ines.send(
+    Server.people.link(id_of(c.ines, "hal"), Edit.of(some(c.haulco), some(c.deep_drill)))
+  )
 }
 
 test "a form that was open doesn't carry one company's entries into another's report" {
@@ -71,5 +70,19 @@ test "a form that was open doesn't carry one company's entries into another's re
     tab.click("Sunday: Drilling")
     tab.click("File report")
     expect c.dan.send(Server.reports.one(c.kestrel, last_week)).entries == days("......d")
+  })
+}
+
+test "nor does a report that's still on its way" {
+  play(() => {
+    c = cast.set_up()
+    tab = c.hal.open_tab("/reports/2027-02-22/{c.kestrel}")
+    tab.click("Monday: Hauling")
+    tab.set_network(:late_request(10s))
+    tab.click("File report")
+    move_hal_to_deep_drill(c)
+    wait(45s)
+    expect stored_rows("reports").is_empty()
+    expect tab.screen().contains("You now report for another company")
   })
 }

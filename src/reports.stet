@@ -50,6 +50,7 @@ pub fn history(db: State, report: Report) -> List<FiledVersion> {
 }
 
 pub data OwnReport {
+  company_id: Text,
   mine: Text,
   district: Text,
   kind: CompanyKind,
@@ -70,6 +71,7 @@ export query one(
   mine = reporter.mine(db, mine_id)
   report = reporter.report(db, week, mine_id)
   OwnReport {
+    company_id: reporter.company_id,
     mine: mine.name,
     district: mine.district,
     kind: reporter.kind,
@@ -79,12 +81,13 @@ export query one(
   }
 }
 
-// Files a report, or a new version of one.
+// Files a report, or a new version of one. `company_id` is the one that it was written for.
 export mutation file(
   user: User,
   edit db: State,
   edit tx: Tx,
   zone: ServerZone,
+  company_id: Text,
   mine_id: Text,
   week: Week,
   change: Edit<Entries>,
@@ -95,6 +98,9 @@ export mutation file(
   spec own_key = (week, mine_id, (old db).employers.row(user.id) else "")
   claim db.reports.differs_only_at(old db.reports, own_key)
   claim identical(db, State { ..old db, reports: db.reports, cases: db.cases })
+
+  // What was written for one company is never saved where another can read it.
+  claim db.reports.differs_only_at(old db.reports, (week, mine_id, company_id))
 
   // What's saved is what they sent, and has nothing on a day that hasn't begun.
   spec earlier = unsealed.report_in((old db).reports.row(own_key))
@@ -117,7 +123,7 @@ export mutation file(
 
   // A valid report from someone who may file it is accepted.
   claim if user.role < Role.inspector.rank()
-      and (old db).employers.has(user.id)
+      and (old db).employers.row(user.id) == company_id
       and (old db).companies.row(own_key.2) is some(company)
       and (old db).mines.row(mine_id) is some(mine)
       and (company.kind is :contractor or mine.operator_id == own_key.2)

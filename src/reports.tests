@@ -48,11 +48,12 @@ test "the order in which work was ticked isn't a change" {
     c = cast.set_up()
     var ticked = days(".......")
     ticked[0] = Entry { work: [:hauling, :drilling, :hauling] }
-    saved =
-      c.hal.send(Server.reports.file(c.kestrel, last_week, Edit.of(days("......."), ticked), ""))
+    saved = c.hal.send(
+      Server.reports.file(c.haulco, c.kestrel, last_week, Edit.of(days("......."), ticked), "")
+    )
     expect saved[0].work == [:drilling, :hauling]
     expect c.hal.send(
-      Server.reports.file(c.kestrel, last_week, Edit.of(saved, ticked), "Again")
+      Server.reports.file(c.haulco, c.kestrel, last_week, Edit.of(saved, ticked), "Again")
     ) fails e and e.message.starts_with("No day has changed")
   })
 }

@@ -46,7 +46,7 @@ view ReportForm(report: OwnReport, week: Week, mine_id: Text) {
     edits={edit @draft}
     key={mine_id}
     on.submit={
-      await Server.reports.file(mine_id, week, form)
+      await Server.reports.file(report.company_id, mine_id, week, form)
       toasts.show("Your report on {report.mine} has been filed.", kind: :success)
       form.reset()
       router.return_to("/reports")
