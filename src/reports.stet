@@ -137,6 +137,10 @@ export mutation file(
 
   reporter = access.reporter(db, user)
   _ = reporter.mine(db, mine_id)
+  if reporter.company_id != company_id {
+    fail calls.forbidden("You now report for another company, so this wasn't filed.")
+  }
+
   report = reporter.report(db, week, mine_id)
   days: Entries = change.over(report.entries()).map(entry => entry.tidied())
   check_entries(days, reporter.kind, week, zone.to_local(tx.now).date)

@@ -80,7 +80,9 @@ test "only a company's own people file its reports, and only their kind" {
     expect c.ines.send(idle_week) fails e and e.kind is :forbidden
     expect rita.send(idle_week) fails e and e.kind is :not_found
     expect rita.send(Server.reports.one(c.kestrel, last_week)) fails e and e.kind is :not_found
-    expect c.hal.send(idle_week) fails e and e.message.starts_with("An operator reports")
+    expect c.hal.send(idle_week) fails e and e.kind is :forbidden
+    expect report(c.hal, c.kestrel, "IIIIIII") fails e
+      and e.message.starts_with("An operator reports")
     expect report(c.olga, c.kestrel, "hhh....") fails e
       and e.message.starts_with("An operator reports")
   })

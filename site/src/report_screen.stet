@@ -22,7 +22,8 @@ view ReportScreen(week: Week, mine_id: Text) at "/reports/{week}/{mine_id}" in S
     <a href="/reports">"All your reports"</a>
   </header>
   <div class="with-aside">
-    <ReportForm report={@report} week={week} mine_id={mine_id}/>
+    // The form starts over if they're moved to another company, which mustn't get this one's days.
+    <ReportForm key={@report.company_id} report={@report} week={week} mine_id={mine_id}/>
     <aside>
       <h2>"Versions"</h2>
       if @report.versions.is_empty() {
@@ -44,7 +45,7 @@ view ReportForm(report: OwnReport, week: Week, mine_id: Text) {
   <form
     class="card"
     edits={edit @draft}
-    key={mine_id}
+    key={report.company_id}
     on.submit={
       await Server.reports.file(report.company_id, mine_id, week, form)
       toasts.show("Your report on {report.mine} has been filed.", kind: :success)
