@@ -86,3 +86,16 @@ test "nor does a report that's still on its way" {
     expect tab.screen().contains("You now report for another company")
   })
 }
+
+// ## Unfinished work
+
+test "a week that was filled in with one press is still there after a reload" {
+  play(() => {
+    c = cast.set_up()
+    tab = c.olga.open_tab("/reports/2027-02-22/{c.kestrel}")
+    tab.click("Fill the blanks as Idle")
+    tab.click("Monday: Working")
+    tab.reload()
+    expect chosen_rows(tab) == [0, 2, 2, 2, 2, 2, 2]
+  })
+}
