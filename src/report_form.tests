@@ -1,7 +1,7 @@
 // The form in which a week is filled in, when it's used by keyboard or is interrupted.
 import calls { Edit }
 import test_tabs { BrowserTab, css }
-import server/scenarios { stored_rows, wait }
+import server/scenarios { TestClient, stored_rows, wait }
 import ../share/weeks { Weekday }
 import ./cast { Cast, days, last_week, report }
 import ./main { play }
@@ -97,5 +97,50 @@ test "a week that was filled in with one press is still there after a reload" {
     tab.click("Monday: Working")
     tab.reload()
     expect chosen_rows(tab) == [0, 2, 2, 2, 2, 2, 2]
+  })
+}
+
+type Interruption = reload | link_and_back | link_and_link | closed_tab
+
+// Returns the tab in which they carry on.
+fn interrupt(reporter: TestClient, tab: BrowserTab, how: Interruption) -> BrowserTab {
+  address = tab.address()
+  match how {
+    :reload => tab.reload()
+    :link_and_back => {
+      tab.click("All your reports")
+      tab.back()
+    }
+    :link_and_link => {
+      tab.click("All your reports")
+      tab.visit(address)
+    }
+    :closed_tab => {
+      tab.close()
+      return reporter.open_tab(address)
+    }
+  }
+
+  tab
+}
+
+test "what's filed after any interruption is what was entered before it" {
+  play(() => {
+    c = cast.set_up()
+    (reporter, presses, entered) = each(
+      (copy c.olga, "Monday: Working/Tuesday: Idle", "WI....."),
+      (copy c.olga, "Monday: Working/Fill the blanks as Idle/Sunday: Not reported", "WIIIII."),
+      (
+        copy c.hal,
+        "Monday: Hauling/Tuesday: Drilling/Friday: Repairs/Tuesday: Drilling",
+        "h...r..",
+      ),
+    )
+    first = reporter.open_tab("/reports/2027-02-22/{c.kestrel}")
+    for label in presses.split('/') { first.click(label) }
+
+    tab = interrupt(reporter, first, each(Interruption.all))
+    tab.click("File report")
+    expect reporter.send(Server.reports.one(c.kestrel, last_week)).entries == days(entered)
   })
 }
