@@ -3,6 +3,7 @@ import calls { Edit }
 import test_tabs { BrowserTab, css }
 import server/scenarios { TestClient, stored_rows, wait }
 import ../share/weeks { Weekday }
+import ./account { sign_in_by_form }
 import ./cast { Cast, days, last_week, report }
 import ./main { play }
 import ./people { id_of }
@@ -142,5 +143,28 @@ test "what's filed after any interruption is what was entered before it" {
     tab = interrupt(reporter, first, each(Interruption.all))
     tab.click("File report")
     expect reporter.send(Server.reports.one(c.kestrel, last_week)).entries == days(entered)
+  })
+}
+
+test "but it's gone once they cancel, sign out or are moved to another company" {
+  play(() => {
+    c = cast.set_up()
+    address = "/reports/2027-02-22/{c.kestrel}"
+    tab = c.hal.open_tab(address)
+    tab.click("Monday: Hauling")
+    match each("cancel", "sign out", "move") {
+      "cancel" => tab.click("Cancel")
+      "sign out" => {
+        tab.click("Sign out")
+        sign_in_by_form(tab, "hal", "a-password")
+      }
+      else => {
+        tab.click("All your reports")
+        move_hal_to_deep_drill(c)
+      }
+    }
+
+    tab.visit(address)
+    expect not tab.is_checked("Monday: Hauling")
   })
 }

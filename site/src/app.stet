@@ -17,7 +17,8 @@ import ./visits_screen
 import ./week_screen
 import ./welcome { Welcome }
 
-const config = site.Config {}
+// A draft has a company's entries in it, and people may share a computer.
+const config = site.Config { erase_unsent_at_sign_out: true }
 
 // This takes a screen's place if there's no such address, or if a query that the screen awaits is
 // refused.

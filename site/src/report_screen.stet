@@ -1,4 +1,5 @@
 // Where a reporter fills in one week at one mine, or amends it.
+import drafts
 import editing { Draft }
 import router
 import widgets/toasts
@@ -62,6 +63,7 @@ view ReportForm(report: OwnReport, week: Week, mine_id: Text) {
       <textarea name="note" rows="2"></textarea>
     </label>
     <small class="muted">"Only your company and the inspectorate can read this report."</small>
+    <drafts.Autosave name="report for {report.company_id}"/>
     <footer>
       <button
         type="button"
