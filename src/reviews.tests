@@ -235,3 +235,20 @@ test "a review is stopped once if a report changes while it's being written" wit
     expect stages(c, c.kestrel) == "r......"
   })
 }
+
+test "a colleague's review doesn't move the ticks onto a day that needs a visit" with test_tabs {
+  play(() => {
+    c = cast.set_up()
+    report(c.hal, c.kestrel, "hh.....")
+    review(c.ines, c.kestrel, [:monday], :needs_visit)
+    tab = c.ines.open_tab("/mines/{c.kestrel}/2027-02-22")
+    tab.click("Explained")
+    tab.type("Note", "Tuesday was a delivery")
+    review(invited("ivan", :inspector).0, c.kestrel, [:tuesday], :explained)
+    wait(5s)
+    tab.click("Record review")
+    tab.click("Record review")
+    days = c.ines.send(Server.reviews.case_file(c.kestrel, last_week)).days
+    expect days[0].outcome == :needs_visit
+  })
+}
