@@ -1,5 +1,5 @@
 import tasks
-import test_tabs { css }
+import test_tabs { BrowserTab, css }
 import server/scenarios { becomes_true, kill, start, wait }
 import ./cast { Cast, filing, last_week, report, review, reviewing, week_before }
 import ./main { play }
@@ -250,5 +250,46 @@ test "a colleague's review doesn't move the ticks onto a day that needs a visit"
     tab.click("Record review")
     days = c.ines.send(Server.reviews.case_file(c.kestrel, last_week)).days
     expect days[0].outcome == :needs_visit
+  })
+}
+
+fn ticked_days(tab: BrowserTab) -> List<Weekday> {
+  Weekday.all.filter(day => tab.count(css("[name=days][value={day.name}]:checked")) > 0)
+}
+
+type Meanwhile = new_finding | reopened | explained | visit_needed | cleared_and_back | all_reviewed
+
+test "a review covers the days that the inspector ticked, whatever comes in meanwhile"
+    with test_tabs {
+  set_time_limit(2m)
+  play(() => {
+    (c, (ivan, _)) = (cast.set_up(), invited("ivan", :inspector))
+    report(c.hal, c.kestrel, "hhhh...")
+    review(ivan, c.kestrel, [:monday], :needs_visit)
+    review(ivan, c.kestrel, [:tuesday], :explained)
+    tab = c.ines.open_tab("/mines/{c.kestrel}/2027-02-22")
+    for label in each([], ["Review Thursday"], ["Review Tuesday"]) { tab.click(label) }
+    tab.click("Explained")
+    tab.type("Note", "A delivery")
+    ticked = ticked_days(tab)
+
+    match each(Meanwhile.all) {
+      :new_finding => report(c.dan, c.kestrel, "....d..")
+      :reopened => report(c.dan, c.kestrel, "dd.....")
+      :explained => review(ivan, c.kestrel, [:wednesday], :explained)
+      :visit_needed => review(ivan, c.kestrel, [:tuesday], :needs_visit)
+      :cleared_and_back => {
+        report(c.olga, c.kestrel, "...W...")
+        wait(5s)
+        report(c.olga, c.kestrel, "...I...")
+      }
+      :all_reviewed => review(ivan, c.kestrel, [:wednesday, :thursday], :explained)
+    }
+
+    wait(5s)
+    tab.click("Record review")
+    tab.click("Record review")
+    recorded = c.ines.send(Server.reviews.case_file(c.kestrel, last_week)).reviews
+    expect recorded.filter(it => it.inspector == "ines").map(it => it.days) == [ticked]
   })
 }
