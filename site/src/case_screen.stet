@@ -3,7 +3,7 @@ import calls
 import locale
 import widgets/toasts
 import ../../share/findings { Outcome, Shelf }
-import ../../share/weeks { Week, Weekday }
+import ../../share/weeks { Week }
 import ../../src/reviews { CaseFile }
 import ./case_history { CaseHistory }
 import ./dates { WeekSwitcher }
@@ -17,6 +17,9 @@ view CaseScreen(
 ) at "/mines/{mine_id}/{week}" in Shell {
   live file = await Server.reviews.case_file(mine_id, week)
   live mine = @file.mine
+
+  // These don't follow the file, or a note could end up on days that it wasn't written for.
+  var ticked = suggested_ticks(@file, for_visit)
 
   <title>"{@mine.details.name}, {dates.week_text(week)}"</title>
   <header>
@@ -35,7 +38,13 @@ view CaseScreen(
     </p>
   }
   <div class="with-aside">
-    <ReviewForm file={@file} week={week} for_visit={for_visit}/>
+    <ReviewForm
+      file={@file}
+      week={week}
+      for_visit={for_visit}
+      ticked={edit @ticked}
+      on.record={@ticked = suggested_ticks(@file, for_visit)}
+    />
     <aside>
       <h2>"History"</h2>
       <CaseHistory file={@file}/>
@@ -43,7 +52,7 @@ view CaseScreen(
   </div>
 }
 
-view ReviewForm(file: CaseFile, week: Week, for_visit: Bool) {
+view ReviewForm(file: CaseFile, week: Week, for_visit: Bool, edit ticked: List<Bool>, on.record) {
   live decision = calls.deciding_on(file.progress)
 
   <form
@@ -51,11 +60,12 @@ view ReviewForm(file: CaseFile, week: Week, for_visit: Bool) {
     on.submit={
       await Server.reviews.record(file.mine.id, week, @decision.seen, form)
       form.reset()
+      await on.record()
       toasts.show("Your review has been recorded.", kind: :success)
     }
   >
     <fieldset name="days" aria-label="Days">
-      <SideBySide file={file} week={week} suggested={suggested_days(file, for_visit)}/>
+      <SideBySide file={file} week={week} ticked={edit @ticked}/>
     </fieldset>
     if file.days.all(day => day.stage() is :quiet) {
       <p class="muted">"There's nothing to review in this week."</p>
@@ -89,11 +99,12 @@ view ReviewForm(file: CaseFile, week: Week, for_visit: Bool) {
   </form>
 }
 
-// The days that are waiting for review, unless there are none or the inspector came to record a
-// visit.
-fn suggested_days(file: CaseFile, for_visit: Bool) -> List<Weekday> {
-  waiting = Shelf.to_review.days_of(file.days)
-  if for_visit or waiting.is_empty() { Shelf.to_visit.days_of(file.days) } else { waiting }
+// Ticks the days that are waiting for review, unless there are none or the inspector came to record
+// a visit.
+fn suggested_ticks(file: CaseFile, for_visit: Bool) -> List<Bool> {
+  is_waiting = file.days.any(day => day.awaits_review())
+  shelf: Shelf = if for_visit or not is_waiting { :to_visit } else { :to_review }
+  file.days.map(day => shelf.holds(day))
 }
 
 table meaning_of(outcome: Outcome) -> Str {

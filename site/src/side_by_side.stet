@@ -6,8 +6,8 @@ import ./dates { DayHeading }
 import ./finding_marks { FindingLabel, StageBadges }
 import ./marks { StatusIcon }
 
-// Each day that can be reviewed has a box for the form around this, ticked if it's `suggested`.
-pub view SideBySide(file: CaseFile, week: Week, suggested: [Weekday]) {
+// Each day that can be reviewed has a box for the form around this. `ticked` goes from Monday on.
+pub view SideBySide(file: CaseFile, week: Week, edit ticked: List<Bool>) {
   live declared =
     file.accounts.first_where(it => it.kind is :operator)?.entries else entries.blank_week()
 
@@ -32,7 +32,7 @@ pub view SideBySide(file: CaseFile, week: Week, suggested: [Weekday]) {
                   name="days"
                   value={day.name}
                   aria-label="Review {day.long}"
-                  checked={suggested.has(day)}
+                  checked={edit @ticked[Int(day)]}
                 />
               }
               <DayHeading week={week} day={day}/>
