@@ -36,3 +36,18 @@ test "a mine waits for its visit, oldest first, until an inspector says otherwis
     expect tab.texts(css(".visit h2")) == ["Kestrel"]
   })
 }
+
+test "a mine doesn't lose its place by amending a day that needs a visit" {
+  play(() => {
+    c = cast.set_up()
+    for mine_id in [c.kestrel, c.osprey] {
+      report(c.hal, mine_id, "h......")
+      review(c.ines, mine_id, [:monday], :needs_visit)
+      wait(24h)
+    }
+
+    report(c.olga, c.kestrel, "I......")
+    review(c.ines, c.kestrel, [:monday], :needs_visit, remarks: "Still needed")
+    expect c.ines.open_tab("/visits").texts(css(".visit h2")) == ["Kestrel", "Osprey"]
+  })
+}
