@@ -1,5 +1,7 @@
+import random
 import test_tabs { css }
 import server/scenarios { wait }
+import ../share/findings { Outcome }
 import ./cast { report, review, week_before }
 import ./main { play }
 
@@ -49,5 +51,41 @@ test "a mine doesn't lose its place by amending a day that needs a visit" {
     report(c.olga, c.kestrel, "I......")
     review(c.ines, c.kestrel, [:monday], :needs_visit, remarks: "Still needed")
     expect c.ines.open_tab("/visits").texts(css(".visit h2")) == ["Kestrel", "Osprey"]
+  })
+}
+
+// Which of the two mines, which of its first two days, and what was decided.
+type Decision = (Bool, Bool, Outcome)
+
+// Returns the place in `log` of the mine's oldest call for a visit that nothing has answered.
+fn waiting_since(log: [Decision], is_kestrel: Bool) -> Int? {
+  for at, (mine, day, _) in log {
+    is_open = log[at..].all(later => later.0 != mine or later.1 != day or later.2 is :needs_visit)
+    if mine == is_kestrel and is_open { return at }
+  }
+
+  none
+}
+
+test "mines are listed by how long they've needed a visit, whatever was decided in between" {
+  set_time_limit(2m)
+  var dice = random.new(each(1, 2, 3))
+  play(() => {
+    c = cast.set_up()
+    for mine_id in [c.kestrel, c.osprey] { report(c.hal, mine_id, "hh.....") }
+
+    var log = List<Decision>()
+    for _ in 0..40 {
+      (is_kestrel, is_monday) = (dice.below(2) == 0, dice.below(2) == 0)
+      outcome = [Outcome.needs_visit, :needs_visit, :explained, :visited][dice.below(4)]
+      day: Weekday = if is_monday { :monday } else { :tuesday }
+      review(c.ines, if is_kestrel { c.kestrel } else { c.osprey }, [day], outcome)
+      log.push((is_kestrel, is_monday, outcome))
+      wait(1s)
+
+      expected = [true, false].filter_map(mine => waiting_since(log, mine).map(at => (at, mine)))
+      listed = c.ines.send(Server.visits.list()).map(visit => visit.mine.id == c.kestrel)
+      expect listed == expected.sorted().map(it => it.1)
+    }
   })
 }
