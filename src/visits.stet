@@ -9,16 +9,18 @@ import ./mines { ListedMine }
 import ./reviews { RecordedReview }
 import ./state { State }
 
-// `days` are those for which `review` is still the latest.
+// `days` are those for which `review` is still the latest. An earlier one may have asked too, so
+// they've needed a visit `since` then.
 pub data Request {
   week: Week,
   review: RecordedReview,
   days: List<Weekday>,
+  since: Moment,
   contractors: List<Text>,
   is_reopened: Bool,
 }
 
-pub data Visit { mine: ListedMine, requests: List<Request> }
+pub data Visit { mine: ListedMine, since: Moment, requests: List<Request> }
 
 // The mine that has waited longest comes first, as does its oldest request.
 export query list(staff: Staff, db: State) -> List<Visit> {
@@ -37,21 +39,23 @@ export query list(staff: Staff, db: State) -> List<Visit> {
   by_mine
     .map((id, requests) => Visit {
       mine: mines.get(db, id),
+      since: requests.map(it => it.since).min() else panic("a review put it on this list"),
       requests: requests.sorted_by(it => it.review.at),
     })
-    .sorted_by(visit => visit.requests[0].review.at)
+    .sorted_by(visit => visit.since)
 }
 
 fn requests_in(staff: Staff, db: State, key: CaseKey) -> List<Request> {
-  saved = access.case_of(staff, db, key)
+  (saved, recorded) = (access.case_of(staff, db, key), reviews.recorded(staff, db, key))
   var unclaimed = Shelf.to_visit.days_of(saved.days), requests = List<Request>()
-  for review in reverse reviews.recorded(staff, db, key) {
+  for review in reverse recorded {
     days = unclaimed.filter(day => review.days.has(day))
     if days.is_empty() { continue }
     unclaimed.retain(day => not days.has(day))
     requests.push(Request {
       week: key.0,
       review,
+      since: days.map(day => needed_since(recorded, day)).min() else panic("it has a day"),
       contractors: docket.contractors_on(staff, db, key, days),
       is_reopened: days.any(day => saved.days[Int(day)].is_reopened),
       days,
@@ -59,4 +63,11 @@ fn requests_in(staff: Staff, db: State, key: CaseKey) -> List<Request> {
   }
 
   requests
+}
+
+// Asking again, as after an amendment, doesn't start the wait over.
+fn needed_since(recorded: [RecordedReview], day: Weekday) -> Moment {
+  of_day = recorded.filter(review => review.days.has(day))
+  answered_at = of_day.find_last_where(review => review.outcome is not :needs_visit) else -1
+  of_day[answered_at + 1].at
 }

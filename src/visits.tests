@@ -50,7 +50,10 @@ test "a mine doesn't lose its place by amending a day that needs a visit" {
 
     report(c.olga, c.kestrel, "I......")
     review(c.ines, c.kestrel, [:monday], :needs_visit, remarks: "Still needed")
-    expect c.ines.open_tab("/visits").texts(css(".visit h2")) == ["Kestrel", "Osprey"]
+    expect c.ines.open_tab("/visits").texts(css(".visit hgroup")) == [
+      "Kestrel Orecorp · North Range · Waiting since Mar 1, 2027",
+      "Osprey Orecorp · North Range · Waiting since Mar 2, 2027",
+    ]
   })
 }
 

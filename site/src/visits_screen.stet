@@ -32,7 +32,9 @@ view VisitCard(visit: Visit) {
   <section class="card visit">
     <hgroup>
       <h2><a href="/mines/{@mine.id}">{@mine.details.name}</a></h2>
-      <p>"{@mine.operator} · {@mine.details.district}"</p>
+      <p>
+        "{@mine.operator} · {@mine.details.district} · Waiting since {locale.moment_date(visit.since)}"
+      </p>
     </hgroup>
     <ul class="list">
       for request in visit.requests key (request.week, request.review.number) {
