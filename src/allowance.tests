@@ -1,0 +1,34 @@
+import calls { Edit }
+import server/scenarios { kill, start, wait }
+import ../share/entries { Entries }
+import ../share/weeks
+import ./cast { days, last_week, report, this_week }
+import ./main { play }
+import ./people { invited }
+import ./reports
+
+test "one person can file 2,000 times in a day and no more, which stops nobody else"
+    with scenarios {
+  set_time_limit(5m)
+  play(() => {
+    c = cast.set_up()
+    for week in weeks.going_back(last_week, 40) {
+      var was: Entries = days(".......")
+      for number in 0..50 {
+        change: Edit<Entries> =
+          Edit.of(was, days(if number % 2 == 0 { "h......" } else { "d......" }))
+        was = c.hal.send(Server.reports.file(c.haulco, c.kestrel, week, change, "From the log"))
+      }
+    }
+
+    kill()
+    start([])
+    expect report(c.hal, c.osprey, "h......") fails e and e.message.contains("2,000 times")
+    expect report(c.hal, c.kestrel, "r......") fails e and e.message.contains("2,000 times")
+    report(invited("hana", :reporter, c.haulco).0, c.osprey, "h......")
+    report(c.olga, c.kestrel, "I......")
+
+    wait(24h)
+    report(c.hal, c.kestrel, "h......", week: this_week)
+  })
+}
