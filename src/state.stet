@@ -9,6 +9,7 @@ import ../share/entries { Entries }
 import ../share/findings { Shelf }
 import ../share/register { CompanyKind, Name }
 import ../share/weeks { Day, Week, Weekday }
+import ./allowance { Tally }
 import ./case { Case, CaseKey, Review, ReviewKey, inspectorate }
 import ./report { Report, ReportKey }
 import ./roles { Role }
@@ -81,6 +82,7 @@ pub type State {
 
   // Each belongs to the company that filed it.
   pub reports: ReportTable = store.Table(),
+  pub tallies: store.Table<Text, Tally> = store.Table(),  // by user id
 
   // These follow from the reports and the reviews. They're saved so that listing the open ones
   // doesn't take longer with each year of reports.
@@ -114,7 +116,7 @@ pub State is saved_state.Stored {
   // `stet prove` show that no mutation breaks the rule above it.
   fn rules(before: State, after: State, edit tx: saved_state.Tx) {
     // A new table won't compile until it's listed here, as a reminder to give it rules.
-    State { names, companies, employers, mines, reports, cases, reviews } = after
+    State { names, companies, employers, mines, reports, tallies, cases, reviews } = after
     is_inspector = tx.role >= Role.inspector.rank()
 
     // People, companies and mines.
@@ -176,6 +178,14 @@ pub State is saved_state.Stored {
     })
 
     tx.guard_rule("nobody reports on a day that hasn't begun", no_future_days)
+
+    added = reports.total_change(before.reports, row => unsealed.open(row).versions.size)
+    used = allowance.used(tallies.get(tx.user_id), tx.now)
+    used_before = allowance.used(before.tallies.get(tx.user_id), tx.now)
+    within_allowance = tallies.all_changes(before.tallies, (user_id, _, _) => user_id == tx.user_id)
+      and i128(used) == i128(used_before) + added
+      and (added == 0 or used <= allowance.filings_per_day)
+    tx.guard_rule("nobody files more than their allowance", within_allowance)
 
     // Cases and reviews.
     reopens = reports.all_changes(before.reports, (key, was, now) => {

@@ -19,6 +19,8 @@ fn sample_state() -> State {
   sample.mines.insert("kestrel", mine_of("orecorp"))
   sample.employers.insert("olga", "orecorp")
   sample.employers.insert("hal", "haulco")
+  sample.employers.insert("hana", "haulco")
+  sample.tallies.insert("hana", tally_of(2_000))
 
   // Monday and Tuesday are contradicted and need a visit.
   for day in [Weekday.monday, :tuesday] {
@@ -52,8 +54,11 @@ fn add_version(
   entries[Int(day)] = entry
   updated = report.with_version(Version { entries, note: "", author_id, at: now })
   db.reports.put((week, "kestrel", company_id), Private(company_id, updated))
+  db.tallies.put(author_id, tally_of(allowance.used(db.tallies.get(author_id), now) + 1))
   reconcile.after_filing(edit db, (week, "kestrel"), report, updated)
 }
+
+fn tally_of(count: Int) -> Tally { Tally { day: time.date(now), count } }
 
 fn review_of(day: Weekday, inspector_id: Str, outcome: Outcome) -> Review {
   Review { days: [day], outcome, remarks: "Seen", inspector_id, at: now }
@@ -151,6 +156,17 @@ test "nobody reports on a day that hasn't begun" {
   idle = Entry { status: :idle }
   expect is_allowed("olga", db => add_version(edit db, "orecorp", "olga", idle, day: :wednesday))
   expect not is_allowed("olga", db => add_version(edit db, "orecorp", "olga", idle, day: :friday))
+}
+
+test "nobody files more than their allowance, or resets it" {
+  hauling = Entry { work: [:hauling] }
+  expect breaks("allowance", "hana", db => add_version(edit db, "haulco", "hana", hauling))
+  expect breaks("allowance", each("hana", "ines"), db => db.tallies.remove("hana"))
+  expect breaks("allowance", "hal", db => {
+    uncounted = copy db.tallies
+    add_version(edit db, "haulco", "hal", hauling)
+    db.tallies = uncounted
+  })
 }
 
 fn edit_day(edit db: State, day: Weekday, make_edit: fn(edit DayCase)) {
