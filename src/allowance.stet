@@ -1,5 +1,6 @@
 // How much one person may file in a day. No version is ever removed, so without a limit one
 // account could fill the server for good.
+import calls
 import time
 
 // It's more than anyone could file by hand.
@@ -10,4 +11,15 @@ pub data Tally { day: time.Date, count: Int }
 
 pub fn used(tally: Tally?, now: Moment) -> Int {
   if tally is some(it) and it.day == time.date(now) { it.count } else { 0 }
+}
+
+pub fn after_filing(tally: Tally?, now: Moment) -> Tally {
+  count = used(tally, now)
+  if count >= filings_per_day {
+    fail calls.invalid(
+      "You've filed {filings_per_day.with_commas()} times in a day. Carry on tomorrow."
+    )
+  }
+
+  Tally { day: time.date(now), count: count + 1 }
 }

@@ -7,19 +7,28 @@ import server/private_rows { Private }
 import ../share/entries { Entries, Note }
 import ../share/weeks { Week }
 import ./account
+import ./allowance { Tally }
 import ./check_in
 import ./report { Report, ReportKey }
 import ./reports
 import ./state { State }
 
-// `report` is saved under `key`, or that report is removed if it's none. `elsewhere` supplies any
-// cases and reviews at all. One report is enough, since the proofs then hold for each in turn.
-pub data Secrets { key: ReportKey, report: Private<Report>?, elsewhere: State }
+// `report` is saved under `key`, or that report is removed if it's none, and `tally` is saved under
+// `user_id`. `elsewhere` supplies any cases and reviews at all. One report and one tally are
+// enough, since the proofs then hold for each in turn.
+pub data Secrets {
+  key: ReportKey,
+  report: Private<Report>?,
+  user_id: Text,
+  tally: Tally,
+  elsewhere: State,
+}
 
 // This doesn't use access.stet, or a mistake there would change the rule along with the code.
 fn change_secrets(edit db: State, user: User, secrets: Secrets) {
   db.cases = copy secrets.elsewhere.cases
   db.reviews = copy secrets.elsewhere.reviews
+  if secrets.user_id != user.id { db.tallies.put(secrets.user_id, secrets.tally) }
   if db.employers.get(user.id) == secrets.key.2 { return }
   match secrets.report {
     some(report) => db.reports.put(secrets.key, report)

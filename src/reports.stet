@@ -10,6 +10,7 @@ import ../share/register { CompanyKind }
 import ../share/weeks { Week, Weekday }
 import ./access
 import ./account
+import ./allowance { Tally }
 import ./reconcile
 import ./report { Report, ReportKey, Version }
 import ./roles { Role }
@@ -17,7 +18,7 @@ import ./rules
 import ./state { State }
 import ./unsealed
 
-// Each amendment saves the whole report again, so one reporter could otherwise fill the disk.
+// Each amendment saves the whole report again, so a long history would slow every filing.
 const max_versions = 100
 
 // `was` is what the version before it said, which is blank for the original.
@@ -93,11 +94,12 @@ export mutation file(
   change: Edit<Entries>,
   note: Note,
 ) -> Entries {
-  // What's filed goes only into their company's report and its case, which privacy.stet keeps
-  // secret.
+  // What's filed goes only into their company's report, its case and their own tally, which
+  // privacy.stet keeps secret.
   spec own_key = (week, mine_id, (old db).employers.row(user.id) else "")
   claim db.reports.differs_only_at(old db.reports, own_key)
-  claim identical(db, State { ..old db, reports: db.reports, cases: db.cases })
+  claim identical(db, State { ..old db, reports: db.reports, tallies: db.tallies, cases: db.cases })
+  claim db.tallies.differs_only_at(old db.tallies, user.id)
 
   // What was written for one company is never saved where another can read it.
   claim db.reports.differs_only_at(old db.reports, (week, mine_id, company_id))
@@ -112,13 +114,18 @@ export mutation file(
 
   claim if succeeds { has_begun(result, week, zone.to_local(old tx.now).date) }
 
-  // The rules in state.stet on who files, and on keeping the original, are proved from this.
+  // The rules in state.stet on who files, keeping the original and reopening are proved from this.
   claim if succeeds {
     saved = unsealed.report_in(db.reports.row(own_key))
     user.role < Role.inspector.rank()
       and db.reports.row(own_key)?.owner == own_key.2
       and rules.may_file(old db, user.id, own_key, saved)
       and rules.adds_a_version(earlier, saved)
+      and rules.reopens_changed_days(
+        earlier,
+        saved,
+        unsealed.case_in(db.cases.row((week, mine_id))),
+      )
   }
 
   // A valid report from someone who may file it is accepted.
@@ -132,7 +139,8 @@ export mutation file(
     succeeds
       == (tidied.all(entry => entry.suits(company.kind))
         and has_begun(tidied, week, zone.to_local(old tx.now).date)
-        and may_follow(earlier, tidied, note))
+        and may_follow(earlier, tidied, note)
+        and allowance.used((old db).tallies.row(user.id), old tx.now) < 2_000)
   }
 
   reporter = access.reporter(db, user)
@@ -145,6 +153,7 @@ export mutation file(
   days: Entries = change.over(report.entries()).map(entry => entry.tidied())
   check_entries(days, reporter.kind, week, zone.to_local(tx.now).date)
   check_follows(report, days, note)
+  db.tallies.put(user.id, allowance.after_filing(db.tallies.get(user.id), tx.now))
 
   updated = report.with_version(Version { entries: days, note, author_id: user.id, at: tx.now })
   key: ReportKey = (week, mine_id, reporter.company_id)
