@@ -1,6 +1,7 @@
 import calls { Edit }
+import test_tabs
 import server/access_test { Customer }
-import server/scenarios { TestClient, anonymous }
+import server/scenarios { TestClient, anonymous, becomes_true, wait }
 import server/two_worlds
 import ./account { joined, signed_in }
 import ./cast { Cast, days, filing, last_week, report, reviewing }
@@ -172,6 +173,35 @@ test "nobody else can tell which of two amendments a contractor made" with scena
   })
 }
 
+test "an open screen is sent nothing when others file, amend or review" with scenarios, test_tabs {
+  play(() => {
+    c = cast.set_up()
+    (outsider, other, original, amended) = each(
+      (copy c.olga, copy c.hal, "hh.....", "d......"),
+      (copy c.hal, copy c.olga, "II.....", "W......"),
+    )
+    report(c.dan, c.kestrel, "d......")
+    tab = outsider.open_tab(each("/reports", "/reports/2027-02-22/{c.kestrel}"))
+    wait(3s)
+    received = tab.received_text()
+
+    report(other, c.kestrel, original)
+    cast.review(c.ines, c.kestrel, [:monday], :needs_visit)
+    report(other, c.kestrel, amended)
+    wait(5s)
+    expect tab.received_text() == received
+
+    // It was listening all along.
+    _ = c.ines.send(
+      Server.mines.update(
+        c.kestrel,
+        Edit.of(mine_of(c.orecorp, "Kestrel"), mine_of(c.orecorp, "Falcon")),
+      )
+    )
+    expect becomes_true(5s, () => tab.received_text().contains("Falcon"))
+  })
+}
+
 // Returns a reporter for a second operator, and the id of its mine.
 fn add_rival(c: Cast) -> (TestClient, Text) {
   rival = c.ines.send(Server.companies.add("Rival", :operator))
@@ -205,12 +235,14 @@ fn file_and_amend(c: Cast) {
 test "only inspectors can tell what someone's email address is" with scenarios {
   set_time_limit(5m)
   two_worlds.run(play, worlds => {
-    (admin, (bo, _)) = (signed_in("admin"), invited("bo"))
+    (admin, (bo, _), c) = (signed_in("admin"), invited("bo"), cast.set_up())
     _ = worlds.secretly_either(
       owner: admin,
-      outsiders: [bo, anonymous()],
+      outsiders: [bo, c.hal, anonymous()],
       () => admin.post_call(Server.people.invite("Ann", "ann@example.com", :reporter)),
       () => admin.post_call(Server.people.invite("Ann", "amy@example.com", :reporter)),
     )
+
+    pry(c, [bo, c.hal, anonymous()])
   })
 }
