@@ -69,6 +69,34 @@ fn set_up_users(name: Str) -> Customer {
   }
 }
 
+// Contractors all report on the same mines, so they can't be tested as an operator's people.
+test "two contractors at one mine are kept apart" with scenarios {
+  set_time_limit(5m)
+  access_test.run(play_with_a_mine, set_up_contractor, [
+    :untested("/_calls/people/*"),  // The test above has these.
+    :shared("/_calls/account/join"),
+    :shared("/_calls/reset/*"),
+  ])
+}
+
+fn play_with_a_mine(scene: fn()) {
+  play(() => {
+    admin = signed_in("admin")
+    operator_id = admin.send(Server.companies.add("Orecorp", :operator))
+    _ = admin.send(Server.mines.add(mine_of(operator_id, "Kestrel")))
+    scene()
+  })
+}
+
+fn set_up_contractor(name: Str) -> Customer {
+  admin = signed_in("admin")
+  mine_id = copy admin.send(Server.mines.list())[0].id
+  company_id = admin.send(Server.companies.add("{name} Haulage", :contractor))
+  (hauler, _) = invited(name, :reporter, company_id)
+  report(hauler, mine_id, "hhhh...", note: "{name}'s note")
+  Customer { people: [hauler], staff: [admin], staff_only: [only_for_inspectors] }
+}
+
 // ## Secrets
 // Each of these plays a scene twice, with a secret and without it, and fails if any route then
 // sends an outsider something different.
