@@ -10,7 +10,21 @@ The brief doesn't settle these. Each says what the app does until the owner deci
   hasn't reported, even if the week isn't over. It's marked as not due until then.
 - **What happens when a mine is sold?** A report belongs to the company that filed it, so a mine's
   operator can't be changed once it has reported. Give the mine a last day, and register it again
-  for its new operator, under a name that tells the two apart.
+  for its new operator, under a name that tells the two apart. Contractors are still offered the old
+  entry, and its old operator can still report on it. So if work is reported there by mistake, that
+  operator can clear the finding by saying "working", and the new one's "idle" is never compared.
+  Refusing an operator's report on days after the last would stop that.
+- **May an inspector act for a company?** Nothing stops one from inviting a second account of their
+  own, under any name, and filing as that company. A report's history shows only the name. And a
+  reporter whom an admin makes an inspector can review their old company's days. We could have only
+  admins link people, show addresses in the history, and bar those reviews.
+- **Should a contradiction that's amended into a lesser finding stand out?** A mine that takes back
+  "idle" is then listed as silent, like any other. Only the week's history shows what it first said.
+  The list and the download could flag such a day.
+- **Are the limits on filing right?** A person can file 2,000 times a day, which is under 20 MB. A
+  hostile one could still add that much each day, and bury the list in false findings, until they're
+  disabled. Nothing removes what they filed, and the download fails somewhere between 10,000 and
+  280,000 listed weeks. A report that has 100 versions can't be corrected by anyone.
 
 ## Rules that must always hold
 
@@ -36,7 +50,8 @@ The brief doesn't settle these. Each says what the app does until the owner deci
    contractors too.
 6. No company can tell what was found about it, or what an inspector wrote.
 7. Only a company's own people file its reports, and an operator reports only on its own mines.
-   Inspectors can't file or change a report.
+   Inspectors can't file or change a report. What was written for one company is never filed for
+   another.
 8. Nobody reports on a day that hasn't begun.
 9. An amendment keeps the original. No version of a report is ever changed or removed.
 
@@ -54,11 +69,16 @@ The brief doesn't settle these. Each says what the app does until the owner deci
 - Any week from 2000 on can be reported or amended, however late.
 - Changing or taking back a day that was reported needs a reason. Filling in a blank day doesn't.
 - A new version has to change at least one day, and a report can have up to 100 versions.
+- A person's 2,000 filings are counted by the day in UTC, and don't affect their colleagues'.
+- Days that are filled in but not filed stay in that browser, until the person cancels or signs out.
 - A report that's filed late, or by a second contractor, reopens a reviewed day as an amendment does.
 - A finding that's amended away before its review leaves the list to review, and is kept under
-  "Amended away". A silent day that the mine then fills in as working just leaves the list.
+  "Amended away". If another finding takes its place, the day stays on the list as that one. A
+  silent day that the mine then fills in, with a status that allows for the work, just leaves it.
 - An inspector records one of three things, always with a note: an explanation, the need for a
   visit, or what a visit found. The latest one stands.
+- A review's days are ticked when its screen opens, and then only the inspector changes them.
+- Visits are listed by how long each mine has needed one. Asking again doesn't start that over.
 - A mine's first and last days only decide when its reports are asked for. Work that's reported
   outside them is still compared.
 - A company is either an operator or a contractor, for good. No two companies have the same name,

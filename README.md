@@ -37,8 +37,9 @@ The numbers are those of the rules in NOTES.md.
 - Work at a mine that said it was idle or said nothing, and production during maintenance, puts that
   week on the list to review, unless the day has been reviewed and not reopened. So does any reopened
   day. Only a search leaves a week out (3, 4; src/listing.stet and src/docket.stet). A finding that's
-  amended away before its review is on its own list, and a mine that needs a visit is on the list of
-  visits. The proofs stop at which weeks and mines the server lists.
+  amended away before its review is on its own list, unless another has taken its place, and a mine
+  that needs a visit is on the list of visits. The proofs stop at which weeks and mines the server
+  lists, and say nothing of their order.
 - A reporter's profile, first screen and own report, and the answer to a filing, are the same whatever
   other companies have reported, whatever was found and whatever inspectors wrote. That includes
   refusals (5, 6; src/privacy.stet). It says nothing of how long a reply takes, of a panic, or of
@@ -47,9 +48,13 @@ The numbers are those of the rules in NOTES.md.
   ticks only days that have something to review, and at least one. If those counts are the same as
   when the week was fetched, then no report has changed and no review was added, and what was fetched
   had every company's entries. The ticked days get the chosen outcome, and the week's other days stay
-  as they were (12; src/reviews.stet). That the page sends the counts that it showed is only tested.
-- A valid report from someone who may file it is accepted, and its days are saved as they were sent.
-  One that fills in a day which hasn't begun in the server's time zone is refused (8).
+  as they were (12; src/reviews.stet). That the page sends the counts that it showed, and the days
+  that the inspector ticked, is only tested.
+- A valid report from someone who may file it is accepted, within the limits on versions and on
+  filings in a day, and its days are saved as they were sent. One that fills in a day which hasn't
+  begun in the server's time zone is refused (8).
+- A report is only saved for the company that the call names (7). That the page names the one whose
+  report was being filled in is only tested.
 
 The compiler also checks that only the five functions listed in src/main.stet can look inside a
 report, a case or a review. The one that serves reporters is proved to open only their company's.
@@ -62,10 +67,13 @@ checked when a new one starts, but only for their findings.
 ## What's checked on every save
 - Only an inspector sets someone else's name.
 - No report, by any call, fills in a day that hasn't yet begun anywhere in the world.
+- Nobody files more than 2,000 versions in a day, by any call.
 
 ## What's only tested
 - That whole replies, from every route, keep a first report, an amendment or a review secret from
   operators and contractors. The tests play a scene with the secret and without it, and compare.
+  Nor is an open screen sent anything when others file or review.
+- That repairs, pumping and surveying don't count as production.
 - That reporters can't use an inspector's calls, that someone who is disabled or demoted can't file,
   review or link, and that someone who has left a company can't get its report by repeating a call.
 - How lists are sorted, searched and split into pages, the rest of what's in their rows, and the
@@ -76,14 +84,15 @@ checked when a new one starts, but only for their findings.
 
 ## Whom it trusts
 Inspectors decide who reports for each company, so one could link a second account of their own and
-file in a company's name. Each version records the account that filed it. Any admin can demote or
-disable another.
+file in a company's name. Each version records the account that filed it, though screens only show
+its name. Any admin can demote or disable another.
 
 ## Stet's parts
 The lists are extra/data_table's. Three things that look like tables aren't: the grid for filling in
 a week and the side-by-side view are forms with fixed rows, and a reporter's weeks are cards. The
 links between lists aren't widgets/tabs, since each has an address. A version's changes aren't
-extra/diff_view's, which compares text.
+extra/diff_view's, which compares text. The layout has no `drafts.UnsavedDrafts`, which would show
+someone a draft for a company that they've left.
 
 ## Putting it online
 Stet's pages are experimental.

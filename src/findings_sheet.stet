@@ -1,4 +1,4 @@
-// Every day that was ever listed, as a spreadsheet for inspectors.
+// Every day that's on one of the lists, as a spreadsheet for inspectors.
 import csv
 import server/backend { Staff }
 import server/http
