@@ -1,30 +1,7 @@
 # Notes
 
 ## Open questions
-The brief doesn't settle these. Each says what the app does until the owner decides otherwise.
-
-- **Does upkeep at an idle mine contradict it?** We say yes. Idle means that nothing was done, so
-  repairs, pumping or surveying there is listed, and an inspector can explain it. At a mine that's
-  under maintenance only, just production work is a contradiction.
-- **When is a mine silent?** From the moment that a contractor reports work on a day that the mine
-  hasn't reported, even if the week isn't over. It's marked as not due until then.
-- **What happens when a mine is sold?** A report belongs to the company that filed it, so a mine's
-  operator can't be changed once it has reported. Give the mine a last day, and register it again
-  for its new operator, under a name that tells the two apart. Contractors are still offered the old
-  entry, and its old operator can still report on it. So if work is reported there by mistake, that
-  operator can clear the finding by saying "working", and the new one's "idle" is never compared.
-  Refusing an operator's report on days after the last would stop that.
-- **May an inspector act for a company?** Nothing stops one from inviting a second account of their
-  own, under any name, and filing as that company. A report's history shows only the name. And a
-  reporter whom an admin makes an inspector can review their old company's days. We could have only
-  admins link people, show addresses in the history, and bar those reviews.
-- **Should a contradiction that's amended into a lesser finding stand out?** A mine that takes back
-  "idle" is then listed as silent, like any other. Only the week's history shows what it first said.
-  The list and the download could flag such a day.
-- **Are the limits on filing right?** A person can file 2,000 times a day, which is under 20 MB. A
-  hostile one could still add that much each day, and bury the list in false findings, until they're
-  disabled. Nothing removes what they filed, and the download fails somewhere between 10,000 and
-  280,000 listed weeks. A report that has 100 versions can't be corrected by anyone.
+None.
 
 ## Rules that must always hold
 
@@ -41,9 +18,10 @@ The brief doesn't settle these. Each says what the app does until the owner deci
 ### Comparing
 1. A contradiction needs both reports to cover the same mine and the same day.
 2. A missing report never counts as idle. Nor does a day that a report leaves blank.
-3. Work at a mine that was declared idle is always listed, and so is production at one that was
-   declared under maintenance only.
-4. Work at a mine that said nothing about that day is always listed, as a silent mine.
+3. Work at a mine that was declared idle is always listed, even upkeep (repairs, pumping or
+   surveying). So is production at one that was declared under maintenance only.
+4. Work at a mine that said nothing about that day is always listed, as a silent mine. That doesn't
+   wait for the week to end, but until then it's marked as not due.
 
 ### Reporting
 5. No company can read another's entries, or tell whether there are any. That goes for two
@@ -68,8 +46,7 @@ The brief doesn't settle these. Each says what the app does until the owner deci
   server's time zone.
 - Any week from 2000 on can be reported or amended, however late.
 - Changing or taking back a day that was reported needs a reason. Filling in a blank day doesn't.
-- A new version has to change at least one day, and a report can have up to 100 versions.
-- A person's 2,000 filings are counted by the day in UTC, and don't affect their colleagues'.
+- A new version has to change at least one day.
 - Days that are filled in but not filed stay in that browser, until the person cancels or signs out.
 - A report that's filed late, or by a second contractor, reopens a reviewed day as an amendment does.
 - A finding that's amended away before its review leaves the list to review, and is kept under
@@ -81,6 +58,8 @@ The brief doesn't settle these. Each says what the app does until the owner deci
 - Visits are listed by how long each mine has needed one. Asking again doesn't start that over.
 - A mine's first and last days only decide when its reports are asked for. Work that's reported
   outside them is still compared.
+- A mine's operator can't be changed once it has reported. A mine that's sold gets a last day, and
+  is registered again for its new operator, under a name that tells the two apart.
 - A company is either an operator or a contractor, for good. No two companies have the same name,
   and nor do two mines, whatever their capitals.
 - A reporter belongs to one company at a time, and sees its earlier reports too. Making them an

@@ -85,7 +85,13 @@ checked when a new one starts, but only for their findings.
 ## Whom it trusts
 Inspectors decide who reports for each company, so one could link a second account of their own and
 file in a company's name. Each version records the account that filed it, though screens only show
-its name. Any admin can demote or disable another.
+its name. Such conflicts of interest are for admins to judge. Any admin can demote or disable another.
+
+## Limits
+- A person can file 2,000 times a day, counted in UTC and apart from their colleagues. That's under
+  20 MB. A hostile account can add that much each day until it's disabled, and nothing removes it.
+- A report can have 100 versions. After that, nobody can correct it.
+- The download is known to work with 10,000 listed weeks, and to fail with 280,000.
 
 ## Stet's parts
 The lists are extra/data_table's. Three things that look like tables aren't: the grid for filling in
