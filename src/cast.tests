@@ -6,7 +6,8 @@ import server/scenarios { TestClient }
 import ../share/entries { Entries, Entry, Work }
 import ../share/findings { Outcome }
 import ../share/weeks { Week, Weekday }
-import ./mines { mine_of }
+import ./board
+import ./mines { Details, date, mine_of }
 import ./people { invited }
 import ./reports
 import ./reviews
@@ -16,6 +17,7 @@ import ./companies
 pub const this_week: Week = time.Date { year: 2027, month: 3, day: 1 }
 pub const last_week: Week = time.Date { year: 2027, month: 2, day: 22 }
 pub const week_before: Week = time.Date { year: 2027, month: 2, day: 15 }
+pub const new_year: Week = time.Date { year: 2026, month: 12, day: 28 }
 
 pub data Cast {
   ines: TestClient,  // an inspector
@@ -45,6 +47,17 @@ pub fn set_up() -> Cast {
     haulco,
     deep_drill,
   }
+}
+
+// Registers a mine that has to report on `new_year`, unless it's given other dates.
+pub fn add_mine(c: Cast, operator_id: Str, name: Str, first_day: Str = "2025-01-06") -> Text {
+  c.ines.send(Server.mines.add(Details { ..mine_of(operator_id, name), first_day: date(first_day) }))
+}
+
+pub fn set_dates(c: Cast, mine_id: Str, first_day: Str = "2025-01-06", last_day: Str = "") {
+  was = c.ines.send(Server.board.one_mine(mine_id, none)).mine.details
+  now = Details { ..was, first_day: date(first_day), last_day: time.Date.parse(last_day) }
+  _ = c.ines.send(Server.mines.update(mine_id, Edit.of(was, now)))
 }
 
 // Reads a week that has a letter for each day. W, M and I are working, maintenance only and idle.
