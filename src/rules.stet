@@ -22,6 +22,18 @@ pub fn may_file(db: State, user_id: Str, key: ReportKey, report: Report) -> Bool
     and report.entries().all(entry => entry.suits(company.kind))
 }
 
+// Whether an operator's report says what it did before, on each day that's outside the mine's dates.
+pub fn keeps_outside_days(db: State, key: ReportKey, was: Report, now: Report) -> Bool {
+  (week, mine_id, company_id) = key
+  if db.companies.get(company_id)?.kind == :contractor { return true }
+  mine = db.mines.get(mine_id) else return false
+  Weekday.all.all(day => {
+    date = weeks.date_of(week, day)
+    is_outside = date < mine.first_day or (mine.last_day is some(last_day) and last_day < date)
+    not is_outside or was.entries()[Int(day)] == now.entries()[Int(day)]
+  })
+}
+
 // A rule doesn't know the server's time zone, so this goes by the one where a day begins first.
 pub fn has_no_future_days(week: Week, report: Report, now: Moment) -> Bool {
   Weekday.all.all(day => {

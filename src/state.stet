@@ -173,6 +173,13 @@ pub State is saved_state.Stored {
     kept_originals = tx.keeps_rule("an amendment keeps the original", keeps_originals)
     proved require kept_originals
 
+    within_dates = reports.all_changes(before.reports, (key, was, now) => {
+      rules.keeps_outside_days(before, key, unsealed.report_in(was), unsealed.report_in(now))
+    })
+
+    kept_dates = tx.keeps_rule("an operator changes no day outside the mine's dates", within_dates)
+    proved require kept_dates
+
     no_future_days = reports.all_changes(before.reports, (key, _, now) => {
       rules.has_no_future_days(key.0, unsealed.report_in(now), tx.now)
     })

@@ -79,7 +79,10 @@ fn mine_of(operator_id: Str, name: Name = "Kestrel") -> Mine {
 // Returns the name of the first rule that stops `user_id` making this edit. Ines is the only
 // inspector.
 fn broken_rule(user_id: Str, make_edit: fn(edit State)) -> Text? {
-  before = sample_state()
+  broken_rule_in(sample_state(), user_id, make_edit)
+}
+
+fn broken_rule_in(before: State, user_id: Str, make_edit: fn(edit State)) -> Text? {
   role: Role = if user_id == "ines" { :inspector } else { :reporter }
   var after = copy before, tx = saved_state.fake_tx(user_id, now, role.rank())
   make_edit(edit after)
@@ -150,6 +153,33 @@ test "an amendment keeps the original" {
     db.reports.remove((week, "kestrel", "orecorp"))
     for _ in 0..versions { add_version(edit db, "orecorp", "olga", working) }
   })
+}
+
+test "an operator changes no day outside the mine's dates, but a contractor may" {
+  // Only one of the days that have begun is left to the mine.
+  (own_day, changed) = (each(Weekday.all[..3]), each(Weekday.all[..3]))
+  date = weeks.date_of(week, own_day)
+  var before = sample_state()
+  before.mines.put("kestrel", Mine { ..mine_of("orecorp"), first_day: date, last_day: date })
+
+  entry = if changed is :wednesday {
+    Entry { status: :idle }
+  } else {
+    each(Entry { status: :working }, Entry {})
+  }
+
+  broken = broken_rule_in(
+    before,
+    "olga",
+    db => add_version(edit db, "orecorp", "olga", entry, day: changed),
+  )
+  expect broken.map(rule => rule.contains("mine's dates"))
+    == if changed == own_day { none } else { true }
+
+  hauling = Entry { work: [:hauling] }
+  expect broken_rule_in(before, "hal", db => {
+    add_version(edit db, "haulco", "hal", hauling, day: changed)
+  }) is none
 }
 
 test "nobody reports on a day that hasn't begun" {
