@@ -30,7 +30,8 @@ None.
 7. Only a company's own people file its reports, and an operator reports only on its own mines.
    Inspectors can't file or change a report. What was written for one company is never filed for
    another.
-8. Nobody reports on a day that hasn't begun.
+8. Nobody reports on a day that hasn't begun. No operator's filing fills in, changes or takes back a
+   day before the mine's first day or after its last.
 9. An amendment keeps the original. No version of a report is ever changed or removed.
 
 ### Reviewing
@@ -56,8 +57,10 @@ None.
   visit, or what a visit found. The latest one stands.
 - A review's days are ticked when its screen opens, and then only the inspector changes them.
 - Visits are listed by how long each mine has needed one. Asking again doesn't start that over.
-- A mine's first and last days only decide when its reports are asked for. Work that's reported
-  outside them is still compared.
+- A mine's reports are asked for from its first day to its last. An operator's filing that changes
+  any other day is refused whole, with those dates. Days that were reported before an inspector
+  moved the dates stay, are still compared, and don't stop the week's other days being amended.
+- A contractor may report on a day outside a mine's dates, and that work is compared too.
 - A mine's operator can't be changed once it has reported. A mine that's sold gets a last day, and
   is registered again for its new operator, under a name that tells the two apart.
 - A company is either an operator or a contractor, for good. No two companies have the same name,

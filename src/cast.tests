@@ -51,7 +51,10 @@ pub fn set_up() -> Cast {
 
 // Registers a mine that has to report on `new_year`, unless it's given other dates.
 pub fn add_mine(c: Cast, operator_id: Str, name: Str, first_day: Str = "2025-01-06") -> Text {
-  c.ines.send(Server.mines.add(Details { ..mine_of(operator_id, name), first_day: date(first_day) }))
+  c.ines.send(Server.mines.add(Details {
+    ..mine_of(operator_id, name),
+    first_day: date(first_day),
+  }))
 }
 
 pub fn set_dates(c: Cast, mine_id: Str, first_day: Str = "2025-01-06", last_day: Str = "") {

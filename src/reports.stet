@@ -15,7 +15,7 @@ import ./reconcile
 import ./report { Report, ReportKey, Version }
 import ./roles { Role }
 import ./rules
-import ./state { State }
+import ./state { Mine, State }
 import ./unsealed
 
 // Each amendment saves the whole report again, so a long history would slow every filing.
@@ -114,13 +114,14 @@ export mutation file(
 
   claim if succeeds { has_begun(result, week, zone.to_local(old tx.now).date) }
 
-  // The rules in state.stet on who files, keeping the original and reopening are proved from this.
+  // The rules in state.stet about reports, and about reopening, are proved from this.
   claim if succeeds {
     saved = unsealed.report_in(db.reports.row(own_key))
     user.role < Role.inspector.rank()
       and db.reports.row(own_key)?.owner == own_key.2
       and rules.may_file(old db, user.id, own_key, saved)
       and rules.adds_a_version(earlier, saved)
+      and rules.keeps_outside_days(old db, own_key, earlier, saved)
       and rules.reopens_changed_days(
         earlier,
         saved,
@@ -139,12 +140,13 @@ export mutation file(
     succeeds
       == (tidied.all(entry => entry.suits(company.kind))
         and has_begun(tidied, week, zone.to_local(old tx.now).date)
+        and (company.kind is :contractor or stays_within(mine, week, earlier.entries(), tidied))
         and may_follow(earlier, tidied, note)
         and allowance.used((old db).tallies.row(user.id), old tx.now) < 2_000)
   }
 
   reporter = access.reporter(db, user)
-  _ = reporter.mine(db, mine_id)
+  mine = reporter.mine(db, mine_id)
   if reporter.company_id != company_id {
     fail calls.forbidden("You now report for another company, so this wasn't filed.")
   }
@@ -152,6 +154,7 @@ export mutation file(
   report = reporter.report(db, week, mine_id)
   days: Entries = change.over(report.entries()).map(entry => entry.tidied())
   check_entries(days, reporter.kind, week, zone.to_local(tx.now).date)
+  if reporter.kind is :operator { check_dates(mine, week, report.entries(), days) }
   check_follows(report, days, note)
   db.tallies.put(user.id, allowance.after_filing(db.tallies.get(user.id), tx.now))
 
@@ -186,6 +189,29 @@ fn check_entries(days: Entries, kind: CompanyKind, week: Week, today: time.Date)
       fail calls.invalid("You can't report on {day.long} before it has begun.")
     }
   }
+}
+
+// Only the days that change count, since an inspector may have moved the dates past the others.
+spec fn stays_within(mine: Mine, week: Week, was: [Entry], now: [Entry]) -> Bool {
+  every day: Weekday {
+    date = weeks.date_of(week, day)
+    was[Int(day)] == now[Int(day)] or mine.first_day <= date <= (mine.last_day else date)
+  }
+}
+
+fn check_dates(mine: Mine, week: Week, was: Entries, now: Entries) {
+  claim succeeds == stays_within(mine, week, was, now)
+
+  own_days = mine.days_to_report(week)
+  day = entries.changed_days(was, now).first_where(it => not own_days.has(it)) else return
+  last = mine.last_day.map(date => ", and its last is {date_text(date)}") else ""
+  fail calls.invalid(
+    "You can't change {day.long}. {mine.name}'s first day is {date_text(mine.first_day)}{last}."
+  )
+}
+
+fn date_text(date: time.Date) -> Text {
+  "{time.month_names[date.month - 1][..3]} {date.day}, {date.year}"
 }
 
 // A version has to change a day, and needs a reason unless it only fills in blanks.

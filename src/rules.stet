@@ -22,7 +22,8 @@ pub fn may_file(db: State, user_id: Str, key: ReportKey, report: Report) -> Bool
     and report.entries().all(entry => entry.suits(company.kind))
 }
 
-// Whether an operator's report says what it did before, on each day that's outside the mine's dates.
+// Whether an operator's report says what it did before, on each day that's outside the mine's
+// dates.
 pub fn keeps_outside_days(db: State, key: ReportKey, was: Report, now: Report) -> Bool {
   (week, mine_id, company_id) = key
   if db.companies.get(company_id)?.kind == :contractor { return true }
