@@ -60,6 +60,9 @@ None.
 - A mine's reports are asked for from its first day to its last. An operator's filing that changes
   any other day is refused whole, with those dates. Days that were reported before an inspector
   moved the dates stay, are still compared, and don't stop the week's other days being amended.
+- An operator isn't offered a day outside a mine's dates, and "Fill the blanks" skips it. If the
+  dates move past a day that was entered but not filed, an open form puts back what's saved for it.
+  One that's opened later only quotes what was entered.
 - A contractor may report on a day outside a mine's dates, and that work is compared too.
 - A mine's operator can't be changed once it has reported. A mine that's sold gets a last day, and
   is registered again for its new operator, under a name that tells the two apart.

@@ -1,4 +1,5 @@
-// What the inspectorate's register says about companies.
+// What the inspectorate's register says about companies and mines.
+import ./weeks { Day, Week, Weekday }
 
 // A form shows the message that follows each `where`.
 pub type Name = Text
@@ -7,4 +8,14 @@ pub type Name = Text
 pub table CompanyKind | label: Str {
   operator            | "Mine operator"
   contractor          | "Contractor"
+}
+
+// A mine's operator reports on each day from its first to its last, and on no other.
+pub data MineDates { first_day: Day, last_day: Day? }
+
+pub fn MineDates.days_in(self, week: Week) -> List<Weekday> {
+  Weekday.all.filter(day => {
+    date = weeks.date_of(week, day)
+    @first_day <= date and date <= (@last_day else date)
+  })
 }

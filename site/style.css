@@ -99,6 +99,7 @@ fieldset[name=code] { display: contents }
 .pick.blank:has(:checked) { border-style: dashed }
 .pick:has(:focus-visible) { outline: 2px solid var(--ring); outline-offset: 1px }
 .pick:has(:disabled) { opacity: 0.25 }
+.pick:not(.blank):has(:disabled:checked) { opacity: 0.7 }
 .pick input:disabled { opacity: 0; cursor: not-allowed }
 
 /* Versions and reviews, newest first. */

@@ -51,7 +51,7 @@ fn mine_week(staff: Staff, db: State, mine: ListedMine, week: Week, today: time.
 
 fn filing_of(listed: ListedMine, week: Week, declared: Entries, today: time.Date) -> Filing {
   mine = listed.details.to_mine()
-  if mine.days_to_report(week).is_empty() { return :not_asked }
+  if mine.dates().days_in(week).is_empty() { return :not_asked }
   if mine.missing_days(week, declared).is_empty() { return :complete }
   if weeks.is_over(week, today) { :overdue } else { :not_due }
 }

@@ -1,7 +1,9 @@
 // Reports on the days before a mine's first, and after its last.
+import test_tabs { BrowserTab, css }
 import extra/data_table { Query }
-import server/scenarios
-import ./cast { add_mine, days, new_year, report, set_dates }
+import server/scenarios { wait }
+import ../share/weeks { Weekday }
+import ./cast { add_mine, days, last_week, new_year, report, set_dates }
 import ./check_in
 import ./docket
 import ./main { play }
@@ -53,5 +55,89 @@ test "days that were reported before the dates moved stay, and the others can be
     expect c.olga.send(Server.reports.one(heron, new_year)).entries == days("MIIIIII")
     report(c.hal, heron, "....h..", week: new_year)
     expect stages(c, heron, week: new_year) == "....I.."
+  })
+}
+
+// ## Through the page
+
+// Has a letter for each day: x if all of its choices are offered, and a dot if none is.
+fn offered(tab: BrowserTab, choices: [Str]) -> Text {
+  Weekday.all
+    .map(day => match choices.count(choice => tab.is_disabled("{day.long}: {choice}")) {
+      0 => "x"
+      disabled if disabled == choices.size => "."
+      else => "?"
+    })
+    .join("")
+}
+
+const statuses: [Str] = ["Working", "Maintenance only", "Idle", "Not reported"]
+
+test "an operator's form offers only the mine's days, and fills only those blanks" with test_tabs {
+  play(() => {
+    c = cast.set_up()
+    (first_day, last_day, own_days, notice) = each(
+      ("2026-12-31", "", "...xxxx", "First day: Dec 31, 2026"),
+      ("2026-12-28", "2026-12-30", "xxx....", "Last day: Dec 30, 2026"),
+      ("2026-12-29", "2027-01-02", ".xxxxx.", "First day: Dec 29, 2026 · Last day: Jan 2, 2027"),
+      ("2026-12-28", "2027-01-03", "xxxxxxx", ""),
+    )
+    set_dates(c, c.kestrel, first_day: first_day, last_day: last_day)
+    tab = c.olga.open_tab("/reports/2026-12-28/{c.kestrel}")
+    expect offered(tab, statuses) == own_days
+    expect tab.texts(css("form .alert strong")).join("") == notice
+
+    tab.click("Fill the blanks as Idle")
+    tab.click("File report")
+    expect c.olga.send(Server.reports.one(c.kestrel, new_year)).entries
+      == days(own_days.replace("x", "I"))
+  })
+}
+
+test "it shows the days that were reported before the dates moved, and files them unchanged"
+    with test_tabs {
+  play(() => {
+    c = cast.set_up()
+    report(c.olga, c.kestrel, "IIIII..")
+    set_dates(c, c.kestrel, last_day: "2027-02-24")
+    tab = c.olga.open_tab("/reports/2027-02-22/{c.kestrel}")
+    expect tab.is_checked("Friday: Idle") and offered(tab, statuses) == "xxx...."
+    tab.click("Monday: Maintenance only")
+    tab.click("Fill the blanks as Working")
+    tab.type("Reason for the change", "The pump was repaired")
+    tab.click("File new version")
+    expect c.olga.send(Server.reports.one(c.kestrel, last_week)).entries == days("MIIII..")
+  })
+}
+
+test "a day that was entered but not filed before the dates moved doesn't block the form"
+    with test_tabs {
+  play(() => {
+    c = cast.set_up()
+    report(c.olga, c.kestrel, "....I..")
+    address = "/reports/2027-02-22/{c.kestrel}"
+    tab = c.olga.open_tab(address)
+    tab.click("Fill the blanks as Idle")
+    tab.click("Friday: Working")
+    is_away = each(false, true)
+    if is_away { tab.click("All your reports") }
+    set_dates(c, c.kestrel, last_day: "2027-02-24")
+    wait(5s)
+    if is_away {
+      tab.visit(address)
+      expect tab.is_visible("These couldn't be put back:") and tab.is_visible("Monday: Idle")
+      tab.click("Fill the blanks as Idle")
+    }
+
+    expect tab.is_checked("Thursday: Not reported") and tab.is_checked("Friday: Idle")
+    tab.click("File new version")
+    expect c.olga.send(Server.reports.one(c.kestrel, last_week)).entries == days("III.I..")
+  })
+}
+
+test "an operator isn't offered a mine for a week that has none of its days" with test_tabs {
+  play(() => {
+    tab = cast.set_up().olga.open_tab("/reports?from=2026-12-28")
+    expect tab.count(css(".week-card")) == 4 and tab.count(css(".week-card :is(a, button)")) == 0
   })
 }

@@ -6,7 +6,7 @@ import unicode
 import server/backend { Now, ServerZone, Tx, User }
 import server/private_rows { Private }
 import ../share/entries { Entries, Entry, Note }
-import ../share/register { CompanyKind }
+import ../share/register { CompanyKind, MineDates }
 import ../share/weeks { Week, Weekday }
 import ./access
 import ./account
@@ -54,6 +54,7 @@ pub data OwnReport {
   company_id: Text,
   mine: Text,
   district: Text,
+  dates: MineDates,
   kind: CompanyKind,
   today: time.Date,
   entries: Entries,
@@ -75,6 +76,7 @@ export query one(
     company_id: reporter.company_id,
     mine: mine.name,
     district: mine.district,
+    dates: mine.dates(),
     kind: reporter.kind,
     today: zone.to_local(now).date,
     entries: report.entries(),
@@ -202,7 +204,7 @@ spec fn stays_within(mine: Mine, week: Week, was: [Entry], now: [Entry]) -> Bool
 fn check_dates(mine: Mine, week: Week, was: Entries, now: Entries) {
   claim succeeds == stays_within(mine, week, was, now)
 
-  own_days = mine.days_to_report(week)
+  own_days = mine.dates().days_in(week)
   day = entries.changed_days(was, now).first_where(it => not own_days.has(it)) else return
   last = mine.last_day.map(date => ", and its last is {date_text(date)}") else ""
   fail calls.invalid(

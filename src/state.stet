@@ -7,7 +7,7 @@ import server/saved_state
 import server/store
 import ../share/entries { Entries }
 import ../share/findings { Shelf }
-import ../share/register { CompanyKind, Name }
+import ../share/register { CompanyKind, MineDates, Name }
 import ../share/weeks { Day, Week, Weekday }
 import ./allowance { Tally }
 import ./case { Case, CaseKey, Review, ReviewKey, inspectorate }
@@ -26,19 +26,13 @@ pub CompanyIndexes is store.Indexes<Text, Company> {
   }
 }
 
-// A mine is asked to report on each day from its first to its last.
 pub data Mine { name: Name, district: Name, operator_id: Text, first_day: Day, last_day: Day? }
 
-pub fn Mine.days_to_report(self, week: Week) -> List<Weekday> {
-  Weekday.all.filter(day => {
-    date = weeks.date_of(week, day)
-    @first_day <= date and date <= (@last_day else date)
-  })
-}
+pub fn Mine.dates(self) -> MineDates { MineDates { first_day: @first_day, last_day: @last_day } }
 
 // The days that the mine should have reported by the end of the week, and hasn't.
 pub fn Mine.missing_days(self, week: Week, reported: Entries) -> List<Weekday> {
-  @days_to_report(week).filter(day => reported[Int(day)].is_blank())
+  @dates().days_in(week).filter(day => reported[Int(day)].is_blank())
 }
 
 pub data MineIndexes { name: store.Index<Text> }

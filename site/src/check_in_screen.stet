@@ -72,7 +72,8 @@ view WeekCard(own: OwnWeek, overview: CheckIn) {
         <h2>{dates.week_text(own.week)}</h2>
         <small>{dates.nickname(own.week, overview.today)}</small>
       </div>
-      if not @others.is_empty() {
+      // An operator's week already has each mine with a day that it can report.
+      if overview.kind is :contractor and not @others.is_empty() {
         <button
           class="small"
           aria-label="Add a mine for {dates.week_text(own.week)}"

@@ -2,6 +2,7 @@
 import icons { Icon }
 import locale
 import time
+import ../../share/register { MineDates }
 import ../../share/weeks { Week, Weekday }
 
 // Gives text such as "Feb 22 – Feb 28, 2027".
@@ -10,6 +11,17 @@ pub fn week_text(week: Week) -> Text {
 }
 
 pub fn days_text(days: [Weekday]) -> Text { days.map(day => day.short).join(", ") }
+
+// Gives a mine's first day if any of the week is before it, and its last if any is after it.
+pub fn limits_text(mine: MineDates, week: Week) -> Text? {
+  var limits = List<Text>()
+  if week < mine.first_day { limits.push("First day: {locale.date(mine.first_day)}") }
+  if mine.last_day is some(last_day) and last_day < weeks.date_of(week, :sunday) {
+    limits.push("Last day: {locale.date(last_day)}")
+  }
+
+  if limits.is_empty() { none } else { limits.join(" · ") }
+}
 
 pub fn nickname(week: Week, today: time.Date) -> Text {
   match time.days_between(week, today) {

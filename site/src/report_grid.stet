@@ -3,6 +3,7 @@ import editing { Draft }
 import icons { Icon }
 import time
 import ../../share/entries { Entries, Status, Work }
+import ../../share/register { MineDates }
 import ../../share/weeks { Week, Weekday }
 import ./dates { DayHeading }
 import ./marks { StatusIcon }
@@ -12,8 +13,8 @@ fn days_begun(week: Week, today: time.Date) -> List<Weekday> {
 }
 
 // Radio buttons are grouped by name, which keeps the arrow keys within a day.
-pub view StatusGrid(edit days: Draft<Entries>, week: Week, today: time.Date) {
-  live begun = days_begun(week, today)
+pub view StatusGrid(edit days: Draft<Entries>, week: Week, today: time.Date, mine: MineDates) {
+  live offered = days_begun(week, today).filter(day => mine.days_in(week).has(day))
 
   <h2>"What was the mine doing each day?"</h2>
   <table class="week-grid">
@@ -34,7 +35,7 @@ pub view StatusGrid(edit days: Draft<Entries>, week: Week, today: time.Date) {
                   name={day.name}
                   value={status.name}
                   aria-label="{day.long}: {status.label}"
-                  disabled={not @begun.has(day)}
+                  disabled={not @offered.has(day)}
                   checked={edit @days[Int(day)].status}
                 />
                 <StatusIcon status={status}/>
@@ -56,7 +57,7 @@ pub view StatusGrid(edit days: Draft<Entries>, week: Week, today: time.Date) {
                 type="radio"
                 name={day.name}
                 aria-label="{day.long}: Not reported"
-                disabled={not @begun.has(day)}
+                disabled={not @offered.has(day)}
                 checked={@days[Int(day)].status.value() is none}
                 on.change={@days[Int(day)].status.set(none)}
                 form-part={edit @days[Int(day)].status}
@@ -76,7 +77,7 @@ pub view StatusGrid(edit days: Draft<Entries>, week: Week, today: time.Date) {
         class="small"
         aria-label="Fill the blanks as {status.label}"
         on.click={
-          for day in @begun {
+          for day in @offered {
             if @days[Int(day)].status.value() is none { @days[Int(day)].status.set(status) }
           }
         }

@@ -4,7 +4,7 @@ import editing { Draft }
 import router
 import widgets/toasts
 import ../../share/entries
-import ../../share/weeks { Week }
+import ../../share/weeks { Week, Weekday }
 import ../../src/reports { OwnReport }
 import ./dates
 import ./layout { Shell }
@@ -43,6 +43,20 @@ view ReportForm(report: OwnReport, week: Week, mine_id: Text) {
   var draft = Draft.of(report.entries)
   live needs_reason = @draft.value() is some(days) and entries.is_amendment(report.entries, days)
 
+  // An inspector may move the mine's dates past a day that was entered but not filed. Nobody could
+  // then undo that entry, and it would have the whole filing refused.
+  task restore_locked_days {
+    run while report.kind is :operator
+    restart on report.dates, @draft.value()
+
+    for day in Weekday.all {
+      saved = report.entries[Int(day)]
+      if not report.dates.days_in(week).has(day) and @draft[Int(day)].value() != saved {
+        @draft[Int(day)].set(saved)
+      }
+    }
+  }
+
   <form
     class="card"
     edits={edit @draft}
@@ -54,8 +68,22 @@ view ReportForm(report: OwnReport, week: Week, mine_id: Text) {
       router.return_to("/reports")
     }
   >
+    if dates.limits_text(report.dates, week) is some(limits) {
+      <div class="alert titled">
+        <strong>{limits}</strong>
+        match report.kind {
+          :operator => "You can't fill in or change a day outside this mine's dates."
+          :contractor => "Part or all of this week is outside this mine's dates. Check that it's the right mine."
+        }
+      </div>
+    }
     match report.kind {
-      :operator => <StatusGrid days={edit @draft} week={week} today={report.today}/>
+      :operator => <StatusGrid
+        days={edit @draft}
+        week={week}
+        today={report.today}
+        mine={report.dates}
+      />
       :contractor => <WorkGrid days={edit @draft} week={week} today={report.today}/>
     }
     <label>
