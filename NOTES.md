@@ -11,7 +11,7 @@ None.
 | A visitor | Nothing | Signs in, or creates an account |
 | Someone who isn't linked to a company | Their own name | Waits for an inspector to link them |
 | An operator's reporter | Their company's mines, and its reports | Reports each day at those mines as working, maintenance only or idle |
-| A contractor's reporter | Every mine's name and district, and their company's reports | Reports the kinds of work that it did at any mine, on each day |
+| A contractor's reporter | Every mine's name, district and dates, and their company's reports | Reports the kinds of work that it did at any mine, on each day |
 | An inspector | Everything | Reviews days, keeps the register of companies and mines, and invites, links and disables reporters |
 | An admin | Everything | All that an inspector does, and gives out roles |
 
@@ -63,7 +63,9 @@ None.
 - An operator isn't offered a day outside a mine's dates, and "Fill the blanks" skips it. If the
   dates move past a day that was entered but not filed, an open form puts back what's saved for it.
   One that's opened later only quotes what was entered.
-- A contractor may report on a day outside a mine's dates, and that work is compared too.
+- A contractor may report on a day outside a mine's dates, and that work is compared too. Where part
+  or all of the week is before the first day or after the last, they see that date when choosing the
+  mine, and on its form.
 - A mine's operator can't be changed once it has reported. A mine that's sold gets a last day, and
   is registered again for its new operator, under a name that tells the two apart.
 - A company is either an operator or a contractor, for good. No two companies have the same name,

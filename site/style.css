@@ -141,6 +141,7 @@ blockquote { margin: 0; padding: 0; border: 0; color: inherit; font-size: 0.9rem
 .week-card > header { display: flex; align-items: center; justify-content: space-between; gap: 0.75rem }
 .week-card h2 { margin: 0 }
 [role=option] .titled { padding-block: 0.3rem }
+[role=option] .limits { color: inherit; font-weight: 600 }
 .report-row {
   display: grid;
   grid-template-columns: minmax(0, 1fr) minmax(0, 26rem) 9rem 5rem;

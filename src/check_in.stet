@@ -2,13 +2,13 @@
 import time
 import server/backend { Now, ServerZone, User }
 import ../share/entries { Entries }
-import ../share/register { CompanyKind }
+import ../share/register { CompanyKind, MineDates }
 import ../share/weeks { Week }
 import ./access { Reporter }
 import ./companies
 import ./state { Mine, State }
 
-pub data MineChoice { key id: Text, name: Text, district: Text }
+pub data MineChoice { key id: Text, name: Text, district: Text, dates: MineDates }
 
 pub data OwnRow { mine: MineChoice, entries: Entries, version_count: Int, missing_days: Int }
 pub data OwnWeek { key week: Week, rows: List<OwnRow> }
@@ -49,7 +49,7 @@ export query overview(user: User, db: State, now: Now, zone: ServerZone, from: W
 }
 
 fn choice(id: Str, mine: Mine) -> MineChoice {
-  MineChoice { id, name: mine.name, district: mine.district }
+  MineChoice { id, name: mine.name, district: mine.district, dates: mine.dates() }
 }
 
 // A week lists the reports that were filed, and those that are asked for.

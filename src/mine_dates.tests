@@ -5,6 +5,7 @@ import server/scenarios { wait }
 import ../share/weeks { Weekday }
 import ./cast { add_mine, days, last_week, new_year, report, set_dates }
 import ./check_in
+import ./companies
 import ./docket
 import ./main { play }
 import ./reports
@@ -139,5 +140,35 @@ test "an operator isn't offered a mine for a week that has none of its days" wit
   play(() => {
     tab = cast.set_up().olga.open_tab("/reports?from=2026-12-28")
     expect tab.count(css(".week-card")) == 4 and tab.count(css(".week-card :is(a, button)")) == 0
+  })
+}
+
+test "a contractor sees the date that a week runs past, and may still report any day"
+    with test_tabs {
+  play(() => {
+    c = cast.set_up()
+    set_dates(c, c.kestrel, last_day: "2026-12-30")
+    set_dates(c, c.osprey)
+    gold = c.ines.send(Server.companies.add("Gold", :operator))
+    _ = add_mine(c, gold, "Falcon", first_day: "2026-12-31")
+
+    tab = c.hal.open_tab("/reports?from=2026-12-28")
+    tab.click("Add a mine for Dec 21 – Dec 27, 2026")
+    expect tab.texts(css("[role=option]"))
+      == ["Falcon North Range First day: Dec 31, 2026", "Kestrel North Range", "Osprey North Range"]
+    tab.click("Cancel")
+
+    tab.click("Add a mine for Dec 28 – Jan 3, 2027")
+    expect tab.texts(css("[role=option]")) == [
+      "Falcon North Range First day: Dec 31, 2026",
+      "Kestrel North Range Last day: Dec 30, 2026",
+      "Osprey North Range",
+    ]
+    tab.click(css("[role=option]:nth-child(2)"))
+    expect tab.texts(css("form .alert strong")) == ["Last day: Dec 30, 2026"]
+    expect offered(tab, ["Hauling", "Repairs"]) == "xxxxxxx"
+    tab.click("Thursday: Hauling")
+    tab.click("File report")
+    expect stages(c, c.kestrel, week: new_year) == "...S..."
   })
 }

@@ -25,7 +25,13 @@ pub view MinePicker(mines: [MineChoice], week: Week, on.close) {
         on.pick={router.push("/reports/{week}/{value.id}")}
       >
         view row(mine) {
-          <div class="titled"><span>{mine.name}</span><small>{mine.district}</small></div>
+          <div class="titled">
+            <span>{mine.name}</span>
+            <small>{mine.district}</small>
+            if dates.limits_text(mine.dates, week) is some(limits) {
+              <small class="limits">{limits}</small>
+            }
+          </div>
         }
       </Combobox>
       <button on.click={on.close()}>"Cancel"</button>
