@@ -1,0 +1,97 @@
+// What inspectors are shown of a contradiction that has been softened or taken back.
+import test_tabs { css }
+import server/scenarios
+import ./cast { Cast, add_mine, new_year, report, review, set_dates }
+import ./main { play }
+
+with scenarios
+
+// Returns the finding, the stage and the earlier finding of each line in the download.
+fn downloaded(c: Cast) -> List<Text> {
+  lines = c.ines.get("/findings.csv").body.lines()
+  expect lines[0].ends_with(",Note,Earlier finding")
+  lines[1..].map(line => {
+    cells = line.split(',').list()
+    "{cells[6]}|{cells[7]}|{cells[11]}"
+  })
+}
+
+fn soften_osprey() -> Cast {
+  c = cast.set_up()
+  set_dates(c, c.osprey)
+  report(c.olga, c.osprey, "III....", week: new_year)
+  report(c.hal, c.osprey, "hhh....", week: new_year)
+  report(c.olga, c.osprey, ".MW....", week: new_year)
+  c
+}
+
+test "a day keeps its earlier finding through a review, until it's as bad again" {
+  play(() => {
+    c = soften_osprey()
+    expect downloaded(c) == [
+      "Work at a silent mine|open|Work at an idle mine",
+      "Production during maintenance|open|Work at an idle mine",
+      "|amended away|Work at an idle mine",
+    ]
+
+    review(c.ines, c.osprey, [:tuesday], :explained, week: new_year)
+    report(c.olga, c.osprey, "IMW....", week: new_year)
+    expect downloaded(c) == [
+      "Work at an idle mine|open|",
+      "Production during maintenance|reviewed|Work at an idle mine",
+      "|amended away|Work at an idle mine",
+    ]
+  })
+}
+
+test "the lists and the mine's week show it, and the totals go by what's found now" with test_tabs {
+  play(() => {
+    c = soften_osprey()
+    tab = c.ines.open_tab("/review")
+    expect tab.texts(css(".totals dd")) == ["1", "1", "0", "0"]
+    expect tab.texts(css(".summary > div")) == [
+      "Production during maintenance 1 day",
+      "Work at a silent mine 1 day",
+      "Earlier finding: Work at an idle mine Mon, Tue",
+    ]
+    tab.click("Amended away")
+    expect tab.texts(css(".summary > div"))
+      == ["Amended away 1 day", "Earlier finding: Work at an idle mine Wed"]
+
+    review(c.ines, c.osprey, [:tuesday], :explained, week: new_year)
+    tab.click("Reviewed")
+    expect tab.texts(css(".summary .earlier")) == ["Earlier finding: Work at an idle mine"]
+    tab.click("Osprey, Dec 28 – Jan 3, 2027")
+    expect tab.texts(css(".verdict"))[..4] == [
+      "Work at a silent mine To review Earlier finding: Work at an idle mine",
+      "Production during maintenance Explained Earlier finding: Work at an idle mine",
+      "Amended away Earlier finding: Work at an idle mine",
+      "",
+    ]
+  })
+}
+
+test "a day that gets worse has no earlier finding, and afterward has the worst" {
+  play(() => {
+    c = cast.set_up()
+    merlin = add_mine(c, c.orecorp, "Merlin")
+    report(c.olga, merlin, "M......", week: new_year)
+    report(c.hal, merlin, "h......", week: new_year)
+    report(c.olga, merlin, "I......", week: new_year)
+    expect downloaded(c) == ["Work at an idle mine|open|"]
+    report(c.olga, merlin, "W......", week: new_year)
+    expect downloaded(c) == ["|amended away|Work at an idle mine"]
+  })
+}
+
+test "reports that never stood at the same time were never a contradiction" {
+  play(() => {
+    c = cast.set_up()
+    kite = add_mine(c, c.orecorp, "Kite")
+    report(c.olga, kite, "I......", week: new_year)
+    report(c.olga, kite, "W......", week: new_year)
+    report(c.hal, kite, "hh.....", week: new_year)
+    report(c.olga, kite, "WW.....", week: new_year)
+    expect downloaded(c).is_empty()
+  })
+}
