@@ -8,6 +8,13 @@ pub table Finding           | label: Str                      | is_contradiction
   silent_mine               | "Work at a silent mine"         | false
 }
 
+pub table severity(finding: Finding?) -> Int {
+  some(:work_while_idle)           => 3
+  some(:production_in_maintenance) => 2
+  some(:silent_mine)               => 1
+  none                             => 0
+}
+
 pub table Outcome | label: Str {
   explained       | "Explained"
   needs_visit     | "Visit needed"
@@ -24,11 +31,19 @@ pub type DayChange = unchanged | filled_in | amended
 pub type Stage = quiet | open | reopened | amended_away | reviewed
 
 // One day at one mine. `outcome` is that of its latest review, and stays when the day is reopened.
+// `earlier_finding` is the worst contradiction that it has had, if that's worse than `finding`.
 pub data DayCase {
   finding: Finding? = none,
   outcome: Outcome? = none,
   is_reopened: Bool = false,
   had_finding_amended: Bool = false,
+  earlier_finding: Finding? = none,
+}
+  where earlier_finding is none
+    or (earlier_finding?.is_contradiction == true and severity(earlier_finding) > severity(finding))
+
+pub fn DayCase.worst_finding(self) -> Finding? {
+  if @earlier_finding is none { @finding } else { @earlier_finding }
 }
 
 pub fn DayCase.stage(self) -> Stage {
@@ -62,6 +77,11 @@ pub fn DayCase.after_filing(self, change: DayChange, finding: Finding?) -> DayCa
   claim if @finding?.is_contradiction == true { result.stage() is not :quiet }
   claim if @had_finding_amended { result.had_finding_amended }
 
+  // The earlier finding is the worst that the day has had, just when that's a worse contradiction.
+  spec worst = @worst_finding()
+  spec is_softened = worst?.is_contradiction == true and severity(worst) > severity(finding)
+  claim result.earlier_finding == if is_softened { worst } else { none }
+
   // Only a silent day can be cleared without a trace, by filling in what was blank.
   is_accounted_for = @finding == :silent_mine and change is not :amended
   alters_finding = @finding is not none and finding != @finding and not is_accounted_for
@@ -75,6 +95,7 @@ pub fn DayCase.after_filing(self, change: DayChange, finding: Finding?) -> DayCa
 
 pub fn DayCase.after_review(self, outcome: Outcome) -> DayCase {
   claim result.stage() is :reviewed and result.outcome == outcome and result.finding == @finding
+  claim result.earlier_finding == @earlier_finding
 
   DayCase { ..self, outcome, is_reopened: false }
 }

@@ -18,6 +18,7 @@ pub fn after_filing(edit db: State, key: CaseKey, was: Report, now: Report) fail
     rules.reopens_no_others(earlier, later, was.entries(), now.entries())
       and rules.traces_amended_findings(earlier, later, was.entries(), now.entries())
       and rules.keeps_traces(earlier, later)
+      and rules.keeps_contradictions(earlier, later)
       and rules.keeps_outcomes(earlier, later)
   }
 

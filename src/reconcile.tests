@@ -42,6 +42,17 @@ fn finding_in(log: [Step], day: Int) -> Str {
   }
 }
 
+fn earlier_finding_in(log: [Step], day: Int) -> Str {
+  for contradiction in ["work_while_idle", "production_in_maintenance"] {
+    if finding_in(log, day) == contradiction { return "" }
+    for at in 0..log.size {
+      if finding_in(log[..at], day) == contradiction { return contradiction }
+    }
+  }
+
+  ""
+}
+
 fn awaits_review(log: [Step], day: Int) -> Bool {
   reviewed_at = log.find_last_where(step => step is :review(on, _) and on == day)
     else return finding_in(log, day) != ""
@@ -93,6 +104,7 @@ fn follows_model(steps: [Step]) {
       days = c.ines.send(Server.reviews.case_file(c.kestrel, last_week)).days
       for day in 0..2 {
         expect (days[day].finding?.name else "") == finding_in(log, day)
+        expect (days[day].earlier_finding?.name else "") == earlier_finding_in(log, day)
         expect days[day].awaits_review() == awaits_review(log, day)
         expect days[day].needs_visit() == needs_visit(log, day)
         expect (days[day].stage() is :amended_away) == was_amended_away(log, day)

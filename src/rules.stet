@@ -1,5 +1,6 @@
 // The tests behind the rules about reports and cases in `State.rules`.
 import ../share/entries { Entries }
+import ../share/findings { DayCase, Finding }
 import ../share/weeks { Week, Weekday }
 import ./case { Case, CaseKey, Review, ReviewKey }
 import ./report { Report, ReportKey }
@@ -86,6 +87,22 @@ pub fn keeps_traces(was: Case, now: Case) -> Bool {
       earlier.finding?.is_contradiction == true and later.finding != earlier.finding
     later.had_finding_amended or not (earlier.had_finding_amended or lost_contradiction)
   })
+}
+
+// Whether each day that showed a contradiction still shows it, or a worse one. This spells out
+// which is worse, so that a slip in `severity` can't change the rule along with the code.
+pub fn keeps_contradictions(was: Case, now: Case) -> Bool {
+  Weekday.all.all(day => {
+    (earlier, later) = (was.days[Int(day)], now.days[Int(day)])
+    shows(later, :work_while_idle)
+      or (not shows(earlier, :work_while_idle)
+        and (shows(later, :production_in_maintenance)
+          or not shows(earlier, :production_in_maintenance)))
+  })
+}
+
+fn shows(day: DayCase, finding: Finding) -> Bool {
+  day.finding == finding or day.earlier_finding == finding
 }
 
 // Returns what a company says about a mine's week.

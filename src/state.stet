@@ -228,6 +228,13 @@ pub State is saved_state.Stored {
     kept_traces = tx.keeps_rule("no contradiction or trace is ever dropped", keeps_traces)
     proved require kept_traces
 
+    shows_contradictions = cases.all_changes(before.cases, (_, was, now) => {
+      rules.keeps_contradictions(unsealed.case_in(was), unsealed.case_in(now))
+    })
+
+    kept_showing = tx.keeps_rule("a day still shows its worst contradiction", shows_contradictions)
+    proved require kept_showing
+
     only_reviews_settle = cases.all_changes(before.cases, (key, was, now) => {
       reviewed = rules.days_reviewed(before, after, key)
       rules.keeps_outcomes(unsealed.case_in(was), unsealed.case_in(now), reviewed: reviewed)

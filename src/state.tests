@@ -2,7 +2,7 @@
 // would notice if a rule were weakened or removed.
 import ../share/entries { Entry }
 import ../share/weeks { Weekday }
-import ../share/findings { DayCase, Outcome }
+import ../share/findings { DayCase, Finding, Outcome }
 import ./cast { days }
 import ./reconcile
 import ./report { Version }
@@ -266,6 +266,30 @@ test "nor is a contradiction, even if no report was amended" {
   expect breaks("ever dropped", "ines", db => {
     edit_day(edit db, :monday, day => { day.finding = none })
   })
+}
+
+test "a day still shows its worst contradiction" {
+  entry = each(Entry { status: :working }, Entry { status: :maintenance }, Entry {})
+  expect is_allowed("olga", db => add_version(edit db, "orecorp", "olga", entry))
+  expect breaks("worst contradiction", "olga", db => {
+    add_version(edit db, "orecorp", "olga", entry)
+    edit_day(edit db, :monday, day => { day.earlier_finding = none })
+  })
+}
+
+test "an earlier finding is never removed or made milder" {
+  (worst, milder) = each<(Finding, Finding?)>(
+    (Finding.work_while_idle, some(Finding.production_in_maintenance)),
+    (Finding.work_while_idle, none),
+    (Finding.production_in_maintenance, none),
+  )
+  var before = sample_state()
+  edit_day(edit before, :sunday, day => { day.earlier_finding = worst })
+  broken = broken_rule_in(before, each("olga", "ines"), db => {
+    edit_day(edit db, :sunday, day => { day.earlier_finding = milder })
+  })
+
+  expect broken is some(rule) and rule.contains("worst contradiction")
 }
 
 test "only a review closes a day or calls off a visit" {
