@@ -26,7 +26,7 @@ None.
 ### Reporting
 5. No company can read another's entries, or tell whether there are any. That goes for two
    contractors too.
-6. No company can tell what was found about it, or what an inspector wrote.
+6. No company can tell what was found about it, now or earlier, or what an inspector wrote.
 7. Only a company's own people file its reports, and an operator reports only on its own mines.
    Inspectors can't file or change a report. What was written for one company is never filed for
    another.
@@ -41,6 +41,7 @@ None.
 12. Nobody reviews reports that they haven't seen. If something was filed or reviewed meanwhile,
     they're shown that first.
 13. No amendment calls off a visit. Only an inspector does, by reviewing that day.
+14. Whatever is filed or reviewed later, inspectors can see that a day was once contradicted.
 
 ## Other rules that a user would notice
 - A week runs from Monday to Sunday, and its report is due once it has ended. Days go by the
@@ -53,6 +54,10 @@ None.
 - A finding that's amended away before its review leaves the list to review, and is kept under
   "Amended away". If another finding takes its place, the day stays on the list as that one. A
   silent day that the mine then fills in, with a status that allows for the work, just leaves it.
+- From worst to least, a day has work at an idle mine, production during maintenance, work at a
+  silent mine, or no finding. If it has had a contradiction that's worse than what it has now, the
+  worst is its earlier finding. That shows in the Review screen's rows, on the mine's week and in the
+  download's last column. It has no bearing on which list a day is on, or on the totals.
 - An inspector records one of three things, always with a note: an explanation, the need for a
   visit, or what a visit found. The latest one stands.
 - A review's days are ticked when its screen opens, and then only the inspector changes them.

@@ -42,7 +42,7 @@ pub data DayCase {
   where earlier_finding is none
     or (earlier_finding?.is_contradiction == true and severity(earlier_finding) > severity(finding))
 
-pub fn DayCase.worst_finding(self) -> Finding? {
+fn DayCase.worst_finding(self) -> Finding? {
   if @earlier_finding is none { @finding } else { @earlier_finding }
 }
 
@@ -90,7 +90,14 @@ pub fn DayCase.after_filing(self, change: DayChange, finding: Finding?) -> DayCa
     outcome: @outcome,
     is_reopened: @is_reopened or (change is not :unchanged and @outcome is not none),
     had_finding_amended: @had_finding_amended or alters_finding,
-  }
+    earlier_finding: none,
+  }.having_had(@worst_finding())
+}
+
+// Makes `past` the earlier finding, if it's a worse contradiction than any that the day shows.
+pub fn DayCase.having_had(self, past: Finding?) -> DayCase {
+  is_worse = past?.is_contradiction == true and severity(past) > severity(@worst_finding())
+  if is_worse { DayCase { ..self, earlier_finding: past } } else { self }
 }
 
 pub fn DayCase.after_review(self, outcome: Outcome) -> DayCase {

@@ -165,7 +165,8 @@ blockquote { margin: 0; padding: 0; border: 0; color: inherit; font-size: 0.9rem
 .settled { --flag: var(--muted-foreground); --wash: transparent }
 .quiet { --flag: transparent; --wash: transparent }
 .finding { display: inline-flex; align-items: center; gap: 0.35rem; color: var(--flag); font-weight: 600 }
-.finding svg { flex: none }
+.earlier { display: inline-flex; align-items: center; gap: 0.35rem; color: var(--flag); font-size: 0.85rem }
+:is(.finding, .earlier) svg { flex: none }
 .badge.reopened { background: var(--wash); color: var(--flag); box-shadow: inset 0 0 0 1px }
 .history > .review::before { background: var(--primary) }
 
@@ -178,7 +179,7 @@ blockquote { margin: 0; padding: 0; border: 0; color: inherit; font-size: 0.9rem
 .side-by-side .mark { width: 9.5rem }
 .side-by-side .titled + .titled { margin-top: 0.4rem }
 .verdict { display: flex; flex-wrap: wrap; gap: 0.25rem 0.5rem }
-.verdict .finding { flex-basis: 100% }
+.verdict :is(.finding, .earlier) { flex-basis: 100% }
 .settled .finding { color: var(--muted-foreground); font-weight: 500 }
 @media (max-width: 40rem) {
   .side-by-side thead { display: none }
@@ -200,6 +201,7 @@ blockquote { margin: 0; padding: 0; border: 0; color: inherit; font-size: 0.9rem
 .summary { display: grid; gap: 0.2rem }
 .summary > div { display: flex; align-items: center; gap: 0.5rem; white-space: nowrap }
 @media (max-width: 48rem) { .summary > div { flex-wrap: wrap; row-gap: 0; white-space: normal } }
+.summary > .wraps { flex-wrap: wrap; row-gap: 0; white-space: normal }
 .summary small { color: var(--muted-foreground) }
 .case-strip { display: flex; gap: 3px; margin: 0; padding: 0 }
 .case-strip li {

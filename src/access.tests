@@ -201,6 +201,21 @@ test "nobody else can tell which of two amendments a contractor made" with scena
   })
 }
 
+test "no company can tell that a day was once contradicted" with scenarios {
+  set_time_limit(5m)
+  two_worlds.run(play, worlds => {
+    c = cast.set_up()
+    report(c.olga, c.kestrel, "III....")
+    _ = worlds.secretly(owner: c.hal, outsiders: [c.olga, c.dan], () => {
+      c.hal.post_call(filing(c.hal, c.kestrel, "hhh...."))
+    })
+
+    report(c.olga, c.kestrel, ".MW....")
+    report(c.dan, c.kestrel, "ddd....")
+    pry(c, [c.olga, c.dan])
+  })
+}
+
 test "an open screen is sent nothing when others file, amend or review" with scenarios, test_tabs {
   play(() => {
     c = cast.set_up()

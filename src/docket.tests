@@ -46,7 +46,7 @@ test "the list has every week with a day to review, newest first, and totals the
     ]
     expect tab.texts(css(".summary")) == [
       "Work at a silent mine 1 day",
-      "Work at an idle mine 2 days Production during maintenance 1 day Reopened 1 day",
+      "Work at an idle mine 2 days Production during maintenance 1 day Reopened 1 day Earlier finding: Work at an idle mine Sun",
       "Work at a silent mine 2 days",
     ]
     expect tab.texts(css("tbody td:nth-child(5)")) == ["Haulco", "Haulco", "Deep Drill"]

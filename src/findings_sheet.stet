@@ -20,7 +20,7 @@ pub fn add_download(edit router: backend.Router) {
 
 const headings: List<Text> = [
   "Date", "Mine", "District", "Operator", "The mine says", "Contractors say", "Finding", "Stage",
-  "Latest review", "Inspector", "Note",
+  "Latest review", "Inspector", "Note", "Earlier finding",
 ]
 
 fn sheet(staff: Staff, db: State) -> csv.Writer {
@@ -56,6 +56,7 @@ fn rows_of(staff: Staff, db: State, key: CaseKey) -> List<List<Text>> {
       found.outcome?.label else "",
       review?.inspector else "",
       review?.remarks else "",
+      found.earlier_finding?.label else "",
     ]
     cells
   })

@@ -76,6 +76,7 @@ test "two inspectors review a day while two colleagues amend it" {
       },
       is_reopened: first < 2,
       had_finding_amended: true,
+      earlier_finding: :work_while_idle,
     }
   })
 }

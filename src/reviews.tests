@@ -208,7 +208,8 @@ test "an inspector sees both accounts of each day, and reviews some of them" wit
     expect tab.is_checked("Review Friday") and not tab.is_checked("Review Tuesday")
 
     report(c.olga, c.kestrel, "WWMI..I")
-    expect becomes_true(15s, () => tab.texts(css(".verdict"))[1] == "Reopened Visit needed")
+    reopened = "Reopened Visit needed Earlier finding: Production during maintenance"
+    expect becomes_true(15s, () => tab.texts(css(".verdict"))[1] == reopened)
     expect tab.texts(css(".history strong")) == [
       "Orecorp: version 2",
       "Review of Tue, Thu",

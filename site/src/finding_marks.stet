@@ -14,6 +14,12 @@ pub view FindingLabel(finding: Finding) {
   </span>
 }
 
+pub view EarlierFinding(finding: Finding) {
+  <span class="earlier contradiction">
+    <Icon name={icons.history}/>"Earlier finding: {finding.label}"
+  </span>
+}
+
 pub view OutcomeBadge(outcome: Outcome) {
   <span class="badge {if outcome is :needs_visit { "primary" } else { "success" }}">
     {outcome.label}

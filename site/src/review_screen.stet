@@ -1,10 +1,11 @@
 // An inspector's first screen, which lists the weeks in which a mine and its contractors disagree.
 import icons { Icon }
 import extra/data_table { Query }
-import ../../share/findings { DayCase, Finding, Outcome, Shelf }
+import ../../share/findings { DayCases, Finding, Outcome, Shelf }
+import ../../share/weeks { Weekday }
 import ../../src/docket { CaseRow, Totals }
 import ./dates
-import ./finding_marks { CaseStrip, FindingLabel, OutcomeBadge }
+import ./finding_marks { CaseStrip, EarlierFinding, FindingLabel, OutcomeBadge }
 import ./first_steps { FirstSteps }
 import ./layout { Shell }
 
@@ -75,7 +76,7 @@ view ReviewScreen(
           "mine" => <MineCell row={row}/>
           "week" => <WeekCell row={row}/>
           "days" => <CaseStrip days={row.days}/>
-          "found" => <Summary days={shelf.days_of(row.days).map(day => row.days[Int(day)])}/>
+          "found" => <Summary week={row.days} listed={shelf.days_of(row.days)}/>
           else => "{row.contractors.join(", ")}"
         }
       }
@@ -126,7 +127,9 @@ view WeekCell(row: CaseRow) {
   </div>
 }
 
-view Summary(days: [DayCase]) {
+view Summary(week: DayCases, listed: [Weekday]) {
+  days = listed.map(day => week[Int(day)])
+
   <div class="summary" class.settled={not days.any(day => day.awaits_review())}>
     for finding in Finding.all {
       count = days.count(day => day.finding == finding)
@@ -148,6 +151,14 @@ view Summary(days: [DayCase]) {
     for outcome in Outcome.all
         if days.any(day => day.stage() is :reviewed and day.outcome == outcome) {
       <div><OutcomeBadge outcome={outcome}/></div>
+    }
+    for finding in Finding.all {
+      softened = listed.filter(day => week[Int(day)].earlier_finding == finding)
+      if not softened.is_empty() {
+        <div class="wraps">
+          <EarlierFinding finding={finding}/><small>{dates.days_text(softened)}</small>
+        </div>
+      }
     }
   </div>
 }

@@ -3,7 +3,7 @@ import ../../share/entries { Entry }
 import ../../share/weeks { Week, Weekday }
 import ../../src/reviews { Account, CaseFile }
 import ./dates { DayHeading }
-import ./finding_marks { FindingLabel, StageBadges }
+import ./finding_marks { EarlierFinding, FindingLabel, StageBadges }
 import ./marks { StatusIcon }
 
 // Each day that can be reviewed has a box for the form around this. `ticked` goes from Monday on.
@@ -44,6 +44,7 @@ pub view SideBySide(file: CaseFile, week: Week, edit ticked: List<Bool>) {
             <div class="verdict">
               if found.finding is some(finding) { <FindingLabel finding={finding}/> }
               <StageBadges day={found}/>
+              if found.earlier_finding is some(finding) { <EarlierFinding finding={finding}/> }
             </div>
           </td>
         </tr>
