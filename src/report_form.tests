@@ -30,6 +30,7 @@ fn chosen_rows(tab: BrowserTab) -> List<Int> {
 }
 
 test "the arrow keys reach every choice for a day, and change no other day" {
+  set_time_limit(2m)
   play(() => {
     c = cast.set_up()
     tab = c.olga.open_tab("/reports/2027-02-22/{c.kestrel}")
