@@ -95,3 +95,41 @@ test "reports that never stood at the same time were never a contradiction" {
     expect downloaded(c).is_empty()
   })
 }
+
+// ## Work that's taken back
+
+test "a contractor that takes back its work is still named" with test_tabs {
+  play(() => {
+    c = cast.set_up()
+    harrier = add_mine(c, c.orecorp, "Harrier")
+    report(c.olga, harrier, "I......", week: new_year)
+    report(c.hal, harrier, "h......", week: new_year)
+    report(c.hal, harrier, ".......", week: new_year)
+
+    tab = c.ines.open_tab("/review?shelf=amended_away")
+    expect tab.texts(css(".earlier")) == ["Earlier finding: Work at an idle mine"]
+    expect tab.texts(css("tbody td:nth-child(5)")) == ["Haulco (taken back)"]
+    expect c.ines.get("/findings.csv").body.lines()[1..] == [
+      "2026-12-28,Harrier,North Range,Orecorp,Idle,Haulco: taken back,,amended away,,,,Work at an idle mine",
+    ]
+  })
+}
+
+test "a row says which days were taken back, if the contractor stands by others" with test_tabs {
+  play(() => {
+    c = cast.set_up()
+    report(c.olga, c.kestrel, "IIIW...")
+    report(c.dan, c.kestrel, "d......")
+    report(c.hal, c.kestrel, "hhhh...")
+    report(c.hal, c.kestrel, ".r.....")
+
+    // Wednesday is on another list, and Thursday is on none.
+    tab = c.ines.open_tab("/review")
+    expect tab.texts(css("tbody td:nth-child(5)")) == ["Deep Drill, Haulco (taken back for Mon)"]
+
+    // A visit's card only names those who still say that they were on site.
+    review(c.ines, c.kestrel, [:monday], :needs_visit)
+    tab.click("Visits")
+    expect tab.has_text(css(".request"), "On site: Deep Drill.")
+  })
+}
