@@ -75,6 +75,24 @@ fn was_amended_away(log: [Step], day: Int) -> Bool {
   false
 }
 
+// What the download says of the contractors on a day, in order of name.
+fn contractors_in(log: [Step], day: Int) -> Text {
+  var named = List<Text>()
+  for (company, name) in [(Company.deep_drill, "Deep Drill"), (Company.haulco, "Haulco")] {
+    if not log.any(step => step is :file(who, on, _) and who == company and on == day) { continue }
+    work = match said(log, company, day) {
+      "h" => "Hauling"
+      "r" => "Repairs"
+      "d" => "Drilling"
+      else => "taken back"
+    }
+
+    named.push("{name}: {work}")
+  }
+
+  named.join(" / ")
+}
+
 // Takes the step on the server, unless it would change nothing. Returns whether it did.
 fn take_step(c: Cast, log: [Step], step: Step) -> Bool {
   match step {
@@ -108,6 +126,11 @@ fn follows_model(steps: [Step]) {
         expect days[day].awaits_review() == awaits_review(log, day)
         expect days[day].needs_visit() == needs_visit(log, day)
         expect (days[day].stage() is :amended_away) == was_amended_away(log, day)
+      }
+
+      for line in c.ines.get("/findings.csv").body.lines()[1..] {
+        cells = line.split(',').list()
+        expect cells[5] == contractors_in(log, if cells[0] == "{last_week}" { 0 } else { 1 })
       }
 
       listed = c.ines.send(Server.docket.list(:to_review, Query {})).total
