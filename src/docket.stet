@@ -12,13 +12,17 @@ import ./companies
 import ./mines { ListedMine }
 import ./state { State }
 
-// `contractors` are those who worked on the days that put the case on this list.
+// A contractor that has reported work on some of the days in question. `was_on_site` is false if
+// it has taken all of that back.
+pub data Contractor { name: Text, was_on_site: Bool, taken_back: List<Weekday> }
+
+// `contractors` are those for the days that put the case on this list.
 pub data CaseRow {
   mine: ListedMine,
   week: Week,
   is_over: Bool,
   days: DayCases,
-  contractors: List<Text>,
+  contractors: List<Contractor>,
 }
 
 pub CaseRow is fields.Fields
@@ -89,12 +93,16 @@ fn sort(edit found: List<(Week, ListedMine)>, query: Query) {
   }
 }
 
-// Returns the names of the contractors who say that they worked on any of these days.
-pub fn contractors_on(staff: Staff, db: State, key: CaseKey, days: [Weekday]) -> List<Text> {
+// Returns the contractors who have ever reported work on any of these days, in order of name.
+pub fn contractors_on(staff: Staff, db: State, key: CaseKey, days: [Weekday]) -> List<Contractor> {
   access.reports_on(staff, db, key)
-    .filter(((_, report)) => days.any(day => not report.entries()[Int(day)].work.is_empty()))
-    .map(((company_id, _)) => companies.name_of(db, company_id))
-    .sorted()
+    .map(((company_id, report)) => Contractor {
+      name: companies.name_of(db, company_id),
+      was_on_site: days.any(day => not report.entries()[Int(day)].work.is_empty()),
+      taken_back: report.days_taken_back().filter(day => days.has(day)),
+    })
+    .filter(it => it.was_on_site or not it.taken_back.is_empty())
+    .sorted_by(it => it.name[..])
 }
 
 // The first three count days that are waiting for review. A reopened day may have a finding too.

@@ -49,7 +49,8 @@ test "the list has every week with a day to review, newest first, and totals the
       "Work at an idle mine 2 days Production during maintenance 1 day Reopened 1 day Earlier finding: Work at an idle mine Sun",
       "Work at a silent mine 2 days",
     ]
-    expect tab.texts(css("tbody td:nth-child(5)")) == ["Haulco", "Haulco", "Deep Drill"]
+    expect tab.texts(css("tbody td:nth-child(5)"))
+      == ["Haulco", "Deep Drill (taken back), Haulco", "Deep Drill"]
     expect tab.texts(css("tbody tr:nth-child(2) .sr-only")) == [
       "Monday: Work at an idle mine, visit needed",
       "Tuesday: Work at an idle mine",

@@ -9,7 +9,7 @@ import ../share/weeks { Weekday }
 import ./access
 import ./case { CaseKey }
 import ./mines
-import ./reviews { RecordedReview }
+import ./reviews { Account, RecordedReview }
 import ./state { State, database }
 
 pub fn add_download(edit router: backend.Router) {
@@ -41,9 +41,7 @@ fn rows_of(staff: Staff, db: State, key: CaseKey) -> List<List<Text>> {
     review: read RecordedReview? = recorded.last_where(it => it.days.has(day))
     declared = accounts.first_where(it => it.kind is :operator).map(it => it.entries[Int(day)])
       else Entry {}
-    work = accounts
-      .filter(it => not it.entries[Int(day)].work.is_empty())
-      .map(it => "{it.company}: {it.entries[Int(day)].describe()}")
+    work = accounts.filter_map(account => work_on(account, day))
     cells: List<Text> = [
       "{weeks.date_of(key.0, day)}",
       mine.details.name,
@@ -60,4 +58,10 @@ fn rows_of(staff: Staff, db: State, key: CaseKey) -> List<List<Text>> {
     ]
     cells
   })
+}
+
+fn work_on(account: Account, day: Weekday) -> Text? {
+  if account.taken_back.has(day) { return "{account.company}: taken back" }
+  entry = account.entries[Int(day)]
+  if entry.work.is_empty() { none } else { "{account.company}: {entry.describe()}" }
 }

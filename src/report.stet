@@ -1,6 +1,6 @@
 // One company's report on one mine for one week, as it's saved.
 import ../share/entries { Entries, Note }
-import ../share/weeks { Week }
+import ../share/weeks { Week, Weekday }
 
 // The week, the mine's id and the company's id.
 pub type ReportKey = (Week, Text, Text)
@@ -18,6 +18,15 @@ pub fn Report.entries(self) -> Entries {
   }
 
   @versions.last()?.entries else entries.blank_week()
+}
+
+// The days on which it has reported work, and now reports none.
+pub fn Report.days_taken_back(self) -> List<Weekday> {
+  latest = @entries()
+  Weekday.all.filter(day => {
+    latest[Int(day)].work.is_empty()
+      and @versions.any(version => not version.entries[Int(day)].work.is_empty())
+  })
 }
 
 pub fn Report.with_version(self, version: Version) -> Report {

@@ -23,6 +23,7 @@ pub data Account {
   company: Text,
   kind: CompanyKind,
   entries: Entries,
+  taken_back: List<Weekday>,
   versions: List<FiledVersion>,
 }
 
@@ -89,6 +90,7 @@ pub fn accounts(staff: Staff, db: State, key: CaseKey) -> List<Account> {
       company: company.name,
       kind: company.kind,
       entries: report.entries(),
+      taken_back: report.days_taken_back(),
       versions: reports.history(db, report),
     }
   })

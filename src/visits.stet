@@ -56,7 +56,9 @@ fn requests_in(staff: Staff, db: State, key: CaseKey) -> List<Request> {
       week: key.0,
       review,
       since: days.map(day => needed_since(recorded, day)).min() else panic("it has a day"),
-      contractors: docket.contractors_on(staff, db, key, days),
+      contractors: docket.contractors_on(staff, db, key, days)
+        .filter(it => it.was_on_site)
+        .map(it => it.name),
       is_reopened: days.any(day => saved.days[Int(day)].is_reopened),
       days,
     })

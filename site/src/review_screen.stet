@@ -3,7 +3,7 @@ import icons { Icon }
 import extra/data_table { Query }
 import ../../share/findings { DayCases, Finding, Outcome, Shelf }
 import ../../share/weeks { Weekday }
-import ../../src/docket { CaseRow, Totals }
+import ../../src/docket { CaseRow, Contractor, Totals }
 import ./dates
 import ./finding_marks { CaseStrip, EarlierFinding, FindingLabel, OutcomeBadge }
 import ./first_steps { FirstSteps }
@@ -77,12 +77,22 @@ view ReviewScreen(
           "week" => <WeekCell row={row}/>
           "days" => <CaseStrip days={row.days}/>
           "found" => <Summary week={row.days} listed={shelf.days_of(row.days)}/>
-          else => "{row.contractors.join(", ")}"
+          else => "{row.contractors.map(contractor_text).join(", ")}"
         }
       }
     </data_table.Table>
     <data_table.Footer table={@table}/>
   </div>
+}
+
+fn contractor_text(contractor: Contractor) -> Text {
+  Contractor { name, was_on_site, taken_back } = contractor
+  if taken_back.is_empty() { return name }
+  if was_on_site {
+    "{name} (taken back for {dates.days_text(taken_back)})"
+  } else {
+    "{name} (taken back)"
+  }
 }
 
 table empty_message(shelf: Shelf) -> Str {
