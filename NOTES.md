@@ -58,6 +58,9 @@ None.
   silent mine, or no finding. If it has had a contradiction that's worse than what it has now, the
   worst is its earlier finding. That shows in the Review screen's rows, on the mine's week and in the
   download's last column. It has no bearing on which list a day is on, or on the totals.
+- Weeks that were saved before earlier findings were kept get theirs from the times of their
+  versions. If two have the same millisecond, a contradiction counts if either order would give it,
+  but only on a day whose finding was amended.
 - A contractor that took back all its work on a listed day is still named in the row and the
   download, marked "taken back". If it stands by its work on another of the row's days, the row says
   which it took back.

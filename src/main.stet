@@ -13,6 +13,7 @@ import server/http
 import server/private_rows
 import server/saved_state
 import ./access
+import ./backfill
 import ./listing
 import ./people
 import ./privacy
@@ -24,6 +25,7 @@ import ./state { database }
 claim never uses private_rows.read_as except [
   access.inspect,
   access.reporter,
+  backfill.fill_in,
   reconcile.after_filing,
   state.State.invariants,
   state.State.rules,
@@ -39,6 +41,7 @@ fn main() {
     // After a deploy, a returning visitor then downloads only what has changed in the scripts.
     earlier_pages.remember(edit page, database.upload_folder().path)
     people.add_first_admin()
+    backfill.run_once()
 
     // Up to four cores serve requests. They share what's provided above, and each has its own
     // copy of anything that's created inside this call (stet doc SERVICE.cores).

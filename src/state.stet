@@ -82,6 +82,9 @@ pub type State {
   // doesn't take longer with each year of reports.
   pub cases: store.Table<CaseKey, Private<Case>, store.InMemory, CaseIndexes> = store.Table(),
   pub reviews: store.Table<ReviewKey, Private<Review>> = store.Table(),
+
+  // Whether backfill.stet has been through the cases.
+  pub has_earlier_findings: Bool = false,
 }
 
 pub State is store.Tables
@@ -110,7 +113,18 @@ pub State is saved_state.Stored {
   // `stet prove` show that no mutation breaks the rule above it.
   fn rules(before: State, after: State, edit tx: saved_state.Tx) {
     // A new table won't compile until it's listed here, as a reminder to give it rules.
-    State { names, companies, employers, mines, reports, tallies, cases, reviews } = after
+    State {
+      names,
+      companies,
+      employers,
+      mines,
+      reports,
+      tallies,
+      cases,
+      reviews,
+      has_earlier_findings: _,
+    } = after
+
     is_inspector = tx.role >= Role.inspector.rank()
 
     // People, companies and mines.

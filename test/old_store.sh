@@ -1,0 +1,34 @@
+#!/bin/sh
+# Starts the built server twice on data that a release wrote before earlier findings were kept, and
+# checks the download. These were filed on it, in order, for the week of 28 December 2026. A letter
+# is a day, as in src/cast.tests.
+#
+#   Osprey   III  hhh  .MW  and then Tuesday was explained
+#   Merlin   M    h    I    W
+#   Harrier  I    h    and then the hauling was taken back
+#   Kite     I    W    hh   WW
+set -eu
+mkdir -m 700 data
+tar -xzf "$(dirname "$0")/old_store.tar.gz" -C data
+
+cat > expected <<'END'
+2026-12-28,Osprey,North Range,Ore,Nothing reported,Haul: Hauling,Work at a silent mine,open,,,,Work at an idle mine
+2026-12-29,Osprey,North Range,Ore,Maintenance only,Haul: Hauling,Production during maintenance,reviewed,Explained,Admin,Phoned,Work at an idle mine
+2026-12-30,Osprey,North Range,Ore,Working,Haul: Hauling,,amended away,,,,Work at an idle mine
+2026-12-28,Merlin,North Range,Ore,Working,Haul: Hauling,,amended away,,,,Work at an idle mine
+2026-12-28,Harrier,North Range,Ore,Idle,Haul: taken back,,amended away,,,,Work at an idle mine
+END
+
+for start in first second; do
+  DATA=data DATA_THERE=1 timeout 120 "$PROGRAM" &
+  server=$!
+  trap 'kill $server' EXIT
+  curl -fs --retry 60 --retry-delay 1 --retry-all-errors -o /dev/null "$URL/healthz"
+  curl -fsS -c cookies -o /dev/null -H "origin: $URL" -H 'content-type: application/json' \
+    -d '{"email":"admin@example.com","password":"a-password"}' "$URL/_calls/account/sign_in"
+  curl -fsS -b cookies "$URL/findings.csv" | tr -d '\r' | tail -n +2 > "$start"
+  diff expected "$start"
+  trap - EXIT
+  kill $server
+  wait $server || true
+done
