@@ -7,10 +7,16 @@ import ./people
 import ./reset
 import ./roles { Role }
 
-// Returns someone whom the admin has invited, and their account's id.
-pub fn invited(name: Str, role: Role = :reporter, company_id: Text? = none) -> (TestClient, Text) {
+// Returns someone whom the admin has invited, and their account's id. `name` begins their address,
+// and is what they're called unless that's given.
+pub fn invited(
+  name: Str,
+  role: Role = :reporter,
+  company_id: Text? = none,
+  called: Str? = none,
+) -> (TestClient, Text) {
   (admin, since) = (signed_in("admin"), checkpoint())
-  admin.send(Server.people.invite(name, "{name}@example.com", role, company_id))
+  admin.send(Server.people.invite(called else name, "{name}@example.com", role, company_id))
   anonymous().send(Server.reset.set_password(mailed_code(name, since), "a-password"))
   (signed_in(name), id_of(admin, name))
 }

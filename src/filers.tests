@@ -1,0 +1,80 @@
+// Who filed each version, and what they may do if they later become an inspector.
+import calls { Edit }
+import test_tabs { css }
+import server/scenarios { TestClient }
+import ../share/weeks { Weekday }
+import ./account { signed_in }
+import ./cast { Cast, add_mine, last_week, new_year, report, review }
+import ./main { play }
+import ./people { id_of, invited }
+import ./reviews { stages }
+import ./roles { Role }
+
+with scenarios
+
+// Two people called olga have each declared a day idle at Hobby. Returns its id, and the second.
+fn two_olgas(c: Cast) -> (Text, TestClient) {
+  hobby = add_mine(c, c.orecorp, "Hobby")
+  (other, _) = invited("other", :reporter, c.orecorp, called: "olga")
+  report(c.olga, hobby, "I......", week: new_year)
+  report(other, hobby, "II.....", week: new_year)
+  report(c.hal, hobby, "hh.....", week: new_year)
+  (hobby, other)
+}
+
+fn promote(name: Str, role: Role) -> TestClient {
+  admin = signed_in("admin")
+  admin.send(Server.people.set_role(id_of(admin, name), role))
+  signed_in(name)
+}
+
+const refusal = "You filed a report on this mine's week, so another inspector has to review it."
+
+test "nobody reviews any day of a mine's week for which they filed" {
+  play(() => {
+    c = cast.set_up()
+    (hobby, _) = two_olgas(c)
+    olga = promote("olga", each(:inspector, :admin))
+    for day in [Weekday.monday, :tuesday] {
+      expect review(olga, hobby, [day], :explained, week: new_year) fails e and e.message == refusal
+    }
+
+    expect stages(c, hobby, week: new_year) == "II....."
+    review(c.ines, hobby, [:monday, :tuesday], :explained, week: new_year)
+
+    // She filed nothing for another week there, or for that week at another mine.
+    report(c.hal, hobby, "h......")
+    review(olga, hobby, [:monday], :explained)
+    report(c.hal, c.osprey, "h......", week: new_year)
+    review(olga, c.osprey, [:monday], :explained, week: new_year)
+  })
+}
+
+test "that goes for a contractor's reporter too, who took it all back and changed companies" {
+  play(() => {
+    c = cast.set_up()
+    report(c.hal, c.kestrel, "......h")
+    report(c.hal, c.kestrel, ".......")
+    report(c.dan, c.kestrel, "d......")
+    moved = Edit.of(some(c.haulco), some(c.orecorp))
+    _ = c.ines.send(Server.people.link(id_of(c.ines, "hal"), moved))
+    expect review(promote("hal", :inspector), c.kestrel, [:monday], :needs_visit) fails e
+      and e.kind is :forbidden
+  })
+}
+
+test "they can still read the week, whose screen says that someone else has to review it"
+    with test_tabs {
+  play(() => {
+    c = cast.set_up()
+    (hobby, _) = two_olgas(c)
+    tab = promote("olga", :inspector).open_tab("/mines/{hobby}/2026-12-28")
+    expect tab.is_visible(refusal)
+    expect tab.texts(css(".verdict .finding")) == ["Work at an idle mine", "Work at an idle mine"]
+    expect tab.count(css(".history > li")) == 3
+    expect tab.count(css("main form :is(input, textarea, button)")) == 0
+
+    colleague = c.ines.open_tab("/mines/{hobby}/2026-12-28")
+    expect colleague.is_visible("Record review") and not colleague.is_visible(refusal)
+  })
+}
