@@ -134,3 +134,9 @@ pub fn settles_its_days(review: Review, updated: Case) -> Bool {
     not review.days.has(day) or (saved.outcome == review.outcome and not saved.is_reopened)
   })
 }
+
+// Whether any version of any company's report on this mine's week is the user's.
+pub fn has_filed(db: State, user_id: Str, key: CaseKey) -> Bool {
+  unsealed.reports_on(db.reports, key)
+    .any(report => report.versions.any(version => version.author_id == user_id))
+}

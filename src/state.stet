@@ -280,6 +280,13 @@ pub State is saved_state.Stored {
     kept_reviews = tx.keeps_rule("a review is an inspector's own, and never changes", own_reviews)
     proved require kept_reviews
 
+    is_impartial = reviews.all_changes(before.reviews, (key, _, _) => {
+      not rules.has_filed(before, tx.user_id, (key.0, key.1))
+    })
+
+    kept_impartial = tx.keeps_rule("nobody reviews a week for which they filed", is_impartial)
+    proved require kept_impartial
+
     is_sealed = cases.all_new_values(before.cases, row => row.owner, owner => owner == inspectorate)
       and reviews.all_new_values(before.reviews, row => row.owner, owner => owner == inspectorate)
     kept_sealed = tx.keeps_rule("cases and reviews belong to the inspectorate", is_sealed)

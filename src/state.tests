@@ -340,6 +340,18 @@ test "a review is an inspector's own, and never changes" {
   expect not is_allowed("ines", db => db.reviews.put((week, "kestrel", 0), rewritten))
 }
 
+test "nobody reviews a week for which they filed, even if a colleague's version has replaced theirs" {
+  (company_id, colleague, entry) = each(
+    ("orecorp", "olga", Entry { status: :idle }),
+    ("haulco", "hal", Entry { work: [:hauling] }),
+  )
+  var before = sample_state()
+  add_version(edit before, company_id, "ines", entry, day: :wednesday)
+  add_version(edit before, company_id, colleague, Entry {}, day: :wednesday)
+  broken = broken_rule_in(before, "ines", db => add_review(edit db, "ines", :explained))
+  expect broken is some(rule) and rule.contains("for which they filed")
+}
+
 test "cases and reviews belong to the inspectorate" {
   review = Private("orecorp", review_of(:monday, "ines", :needs_visit))
   expect breaks("the inspectorate", "ines", db => db.reviews.put((week, "kestrel", 2), review))
