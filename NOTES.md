@@ -42,6 +42,8 @@ None.
     they're shown that first.
 13. No amendment calls off a visit. Only an inspector does, by reviewing that day.
 14. Whatever is filed or reviewed later, inspectors can see that a day was once contradicted.
+15. Nobody, not even an admin, reviews any day of a mine's week for which they filed a version, for
+    any company. They can still read it, and its screen says that another inspector has to review it.
 
 ## Other rules that a user would notice
 - A week runs from Monday to Sunday, and its report is due once it has ended. Days go by the

@@ -103,6 +103,12 @@ pub fn reports_on(staff: Staff, db: State, key: CaseKey) -> List<(Text, Report)>
   rows.map(((at, stored)) => (at.2, inspect(staff, stored)))
 }
 
+// Nobody reviews a mine's week for which they filed a version, whatever their role is now.
+pub fn may_review(staff: Staff, db: State, user_id: Str, key: CaseKey) -> Bool {
+  reports_on(staff, db, key)
+    .all(((_, report)) => report.versions.all(version => version.author_id != user_id))
+}
+
 pub fn latest_week(_: Staff, db: State) -> Week? {
   db.reports.all().reversed().limit(1).keys().first().map(key => key.0)
 }

@@ -47,6 +47,7 @@ pub data CaseFile {
   days: DayCases,
   reviews: List<RecordedReview>,
   progress: Progress,
+  may_review: Bool,
 }
 
 export query case_file(
@@ -72,6 +73,7 @@ export query case_file(
     days: access.case_of(staff, db, key).days,
     reviews: recorded(staff, db, key),
     progress: progress(staff, db, key),
+    may_review: access.may_review(staff, db, staff.id, key),
   }
 }
 
@@ -135,10 +137,11 @@ export mutation record(
     }
   }
 
-  // It's accepted just when their screen is up to date, and each ticked day has something to
-  // review.
+  // It's accepted just when they filed nothing for that week, their screen is up to date, and each
+  // ticked day has something to review.
   claim succeeds
-    == (seen.value == progress(staff, old db, (week, mine_id))
+    == (not rules.has_filed(old db, old tx.user_id, (week, mine_id))
+      and seen.value == progress(staff, old db, (week, mine_id))
       and not days.is_empty()
       and every day in days { earlier.days[Int(day)].stage() is not :quiet })
 
@@ -146,6 +149,10 @@ export mutation record(
   claim identical(db, State { ..old db, cases: db.cases, reviews: db.reviews })
 
   key: CaseKey = (week, mine_id)
+  if not access.may_review(staff, db, tx.user_id, key) {
+    fail calls.forbidden(findings.own_filing_notice)
+  }
+
   seen.check_unchanged(
     progress(staff, db, key),
     message: "A report or a review has come in since you looked. Check it, and try again.",
