@@ -1,6 +1,6 @@
 // Who filed each version, and what they may do if they later become an inspector.
 import calls { Edit }
-import test_tabs { css }
+import test_tabs { BrowserTab, css }
 import server/scenarios { TestClient }
 import ../share/weeks { Weekday }
 import ./account { signed_in }
@@ -9,6 +9,7 @@ import ./main { play }
 import ./people { id_of, invited }
 import ./reviews { stages }
 import ./roles { Role }
+import ./reports
 
 with scenarios
 
@@ -76,5 +77,29 @@ test "they can still read the week, whose screen says that someone else has to r
 
     colleague = c.ines.open_tab("/mines/{hobby}/2026-12-28")
     expect colleague.is_visible("Record review") and not colleague.is_visible(refusal)
+  })
+}
+
+// ## Addresses
+
+fn bylines(tab: BrowserTab) -> List<Text> {
+  tab.texts(css(".history .titled small")).map(line => line.cut(',').0)
+}
+
+test "inspectors see each version's address, and reporters only its name" with test_tabs {
+  play(() => {
+    c = cast.set_up()
+    (hobby, other) = two_olgas(c)
+    for reporter in [copy c.olga, other] {
+      tab = reporter.open_tab("/reports/2026-12-28/{hobby}")
+      expect bylines(tab) == ["olga", "olga"]
+      expect not reporter.post_call(Server.reports.one(hobby, new_year)).contains("@")
+    }
+
+    // An address is still shown once its account has been disabled, or has left the company.
+    c.ines.send(Server.people.set_disabled(id_of(c.ines, "other"), true))
+    _ = promote("olga", :inspector)
+    expect bylines(c.ines.open_tab("/mines/{hobby}/2026-12-28"))
+      == ["hal (hal@example.com)", "olga (other@example.com)", "olga (olga@example.com)"]
   })
 }
