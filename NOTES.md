@@ -51,6 +51,8 @@ None.
 - Any week from 2000 on can be reported or amended, however late.
 - Changing or taking back a day that was reported needs a reason. Filling in a blank day doesn't.
 - A new version has to change at least one day.
+- Inspectors see the account's email address beside the name on each version. Reporters see only
+  names.
 - Days that are filled in but not filed stay in that browser, until the person cancels or signs out.
 - A report that's filed late, or by a second contractor, reopens a reviewed day as an amendment does.
 - A finding that's amended away before its review leaves the list to review, and is kept under

@@ -121,6 +121,7 @@ fieldset[name=code] { display: contents }
   border-radius: 50%;
   background: var(--input);
 }
+.history .titled { overflow-wrap: anywhere }
 .changes { margin: 0; padding: 0; list-style: none; font-size: 0.85rem }
 .changes:not(:has(li)) { display: none }
 .changes li { margin: 0 }

@@ -8,8 +8,10 @@ import ../share/entries { Entry }
 import ../share/weeks { Weekday }
 import ./access
 import ./case { CaseKey }
+import ./companies
 import ./mines
-import ./reviews { Account, RecordedReview }
+import ./report { Report }
+import ./reviews { RecordedReview }
 import ./state { State, database }
 
 pub fn add_download(edit router: backend.Router) {
@@ -35,13 +37,18 @@ fn sheet(staff: Staff, db: State) -> csv.Writer {
 
 fn rows_of(staff: Staff, db: State, key: CaseKey) -> List<List<Text>> {
   (mine, days) = (mines.get(db, key.1), access.case_of(staff, db, key).days)
-  (accounts, recorded) = (reviews.accounts(staff, db, key), reviews.recorded(staff, db, key))
+  recorded = reviews.recorded(staff, db, key)
+  reports = access.reports_on(staff, db, key)
+    .map(((company_id, report)) => (companies.name_of(db, company_id), report))
+    .sorted_by(((company, _)) => company.lower_ascii())
   Weekday.all.filter(day => days[Int(day)].stage() is not :quiet).map(day => {
     found = days[Int(day)]
     review: read RecordedReview? = recorded.last_where(it => it.days.has(day))
-    declared = accounts.first_where(it => it.kind is :operator).map(it => it.entries[Int(day)])
-      else Entry {}
-    work = accounts.filter_map(account => work_on(account, day))
+    said = reports.map(((_, report)) => report.entries()[Int(day)])
+    declared = said.first_where(entry => entry.status is not none) else Entry {}
+    work = reports.filter_map(
+      ((company, report)) => work_on(report, day).map(done => "{company}: {done}")
+    )
     cells: List<Text> = [
       "{weeks.date_of(key.0, day)}",
       mine.details.name,
@@ -60,8 +67,8 @@ fn rows_of(staff: Staff, db: State, key: CaseKey) -> List<List<Text>> {
   })
 }
 
-fn work_on(account: Account, day: Weekday) -> Text? {
-  if account.taken_back.has(day) { return "{account.company}: taken back" }
-  entry = account.entries[Int(day)]
-  if entry.work.is_empty() { none } else { "{account.company}: {entry.describe()}" }
+fn work_on(report: Report, day: Weekday) -> Text? {
+  if report.days_taken_back().has(day) { return "taken back" }
+  entry = report.entries()[Int(day)]
+  if entry.work.is_empty() { none } else { entry.describe() }
 }

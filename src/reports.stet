@@ -21,13 +21,15 @@ import ./unsealed
 // Each amendment saves the whole report again, so a long history would slow every filing.
 const max_versions = 100
 
-// `was` is what the version before it said, which is blank for the original.
+// `was` is what the version before it said, which is blank for the original. Only inspectors are
+// given the author's `email`, which reviews.stet adds.
 pub data FiledVersion {
   key number: Int,
   was: Entries,
   entries: Entries,
   note: Text,
   author: Text,
+  email: Text? = none,
   at: Moment,
 }
 

@@ -2,6 +2,8 @@
 import calls { Seen }
 import time
 import server/backend { Now, ServerZone, Staff, Tx }
+import server/http
+import server/members { Members }
 import server/private_rows { Private }
 import ../share/entries { Entries }
 import ../share/findings { DayCases, Outcome, Remarks }
@@ -11,10 +13,10 @@ import ./access
 import ./account
 import ./case { Case, CaseKey, Review, inspectorate }
 import ./mines { ListedMine }
-import ./report { Version }
+import ./report { Report, Version }
 import ./reports { FiledVersion }
 import ./rules
-import ./state { State }
+import ./state { State, database }
 import ./unsealed
 
 // What one company says about the week.
@@ -23,7 +25,6 @@ pub data Account {
   company: Text,
   kind: CompanyKind,
   entries: Entries,
-  taken_back: List<Weekday>,
   versions: List<FiledVersion>,
 }
 
@@ -50,26 +51,39 @@ pub data CaseFile {
   may_review: Bool,
 }
 
+// Addresses are kept with the members, which a query that takes `db` can't read.
 export query case_file(
   staff: Staff,
-  db: State,
+  request: http.Request,
   now: Now,
   zone: ServerZone,
   mine_id: Text,
   week: Week,
 ) -> CaseFile {
+  (people, today) = (database.members(), zone.to_local(now).date)
+  database.read(request, db => file_on(staff, db, people, today, mine_id, week))
+}
+
+fn file_on(
+  staff: Staff,
+  db: State,
+  people: Members,
+  today: time.Date,
+  mine_id: Str,
+  week: Week,
+) -> CaseFile {
   // What's shown goes with the progress that a review sends back.
   claim if succeeds {
     result.progress == progress(staff, db, (week, mine_id))
-      and result.accounts == accounts(staff, db, (week, mine_id))
+      and result.accounts == accounts(staff, db, people, (week, mine_id))
       and result.days == unsealed.case_in(db.cases.row((week, mine_id))).days
   }
 
   key: CaseKey = (week, mine_id)
   CaseFile {
     mine: mines.find(db, mine_id),
-    today: zone.to_local(now).date,
-    accounts: accounts(staff, db, key),
+    today,
+    accounts: accounts(staff, db, people, key),
     days: access.case_of(staff, db, key).days,
     reviews: recorded(staff, db, key),
     progress: progress(staff, db, key),
@@ -78,7 +92,7 @@ export query case_file(
 }
 
 // The operator's comes first, and the contractors' follow in order of name.
-pub fn accounts(staff: Staff, db: State, key: CaseKey) -> List<Account> {
+fn accounts(staff: Staff, db: State, people: Members, key: CaseKey) -> List<Account> {
   claim every (company_id, report) in access.reports_on(staff, db, key) {
     any shown in result {
       shown.company_id == company_id and shown.entries == report.entries()
@@ -92,12 +106,17 @@ pub fn accounts(staff: Staff, db: State, key: CaseKey) -> List<Account> {
       company: company.name,
       kind: company.kind,
       entries: report.entries(),
-      taken_back: report.days_taken_back(),
-      versions: reports.history(db, report),
+      versions: history_with_emails(db, people, report),
     }
   })
 
   found.sorted_by(it => (Int(it.kind), it.company.lower_ascii()))
+}
+
+fn history_with_emails(db: State, people: Members, report: Report) -> List<FiledVersion> {
+  var filed = reports.history(db, report)
+  for i, version in report.versions { filed[i].email = people.get(version.author_id)?.name }
+  filed
 }
 
 // Returns a case's reviews, oldest first.

@@ -6,13 +6,18 @@ import ./marks { WeekStrip }
 
 pub view VersionEntry(version: FiledVersion, company: Str? = none) {
   live title = if version.number == 1 { "Original report" } else { "Version {version.number}" }
+  live author = if version.email is some(email) {
+    "{version.author} ({email})"
+  } else {
+    version.author
+  }
 
   <li>
     <div class="titled">
       <strong>
         if company is some(name) { "{name}: {@title.lower_ascii()}" } else { "{@title}" }
       </strong>
-      <small>"{version.author}, {locale.date_time(version.at)}"</small>
+      <small>"{@author}, {locale.date_time(version.at)}"</small>
     </div>
     <WeekStrip days={version.entries}/>
     <ul class="changes">
