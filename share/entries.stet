@@ -60,6 +60,8 @@ pub type Entries = List<Entry> where it.size == 7, "A report has an entry for ea
 pub fn blank_week() -> Entries { List.filled(7, Entry {}) }
 
 pub fn changed_days(was: Entries, now: Entries) -> List<Weekday> {
+  claim every day: Weekday { result.has(day) == (was[Int(day)] != now[Int(day)]) }
+
   Weekday.all.filter(day => was[Int(day)] != now[Int(day)])
 }
 

@@ -14,6 +14,11 @@ pub table CompanyKind | label: Str {
 pub data MineDates { first_day: Day, last_day: Day? }
 
 pub fn MineDates.days_in(self, week: Week) -> List<Weekday> {
+  claim every day: Weekday {
+    date = weeks.date_of(week, day)
+    result.has(day) == (@first_day <= date <= (@last_day else date))
+  }
+
   Weekday.all.filter(day => {
     date = weeks.date_of(week, day)
     @first_day <= date and date <= (@last_day else date)
