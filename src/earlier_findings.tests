@@ -1,6 +1,6 @@
 // What inspectors are shown of a contradiction that has been softened or taken back.
 import test_tabs { css }
-import server/scenarios
+import server/scenarios { kill, move_clock, start }
 import ./cast { Cast, add_mine, new_year, report, review, set_dates }
 import ./main { play }
 
@@ -93,6 +93,21 @@ test "reports that never stood at the same time were never a contradiction" {
     report(c.hal, kite, "hh.....", week: new_year)
     report(c.olga, kite, "WW.....", week: new_year)
     expect downloaded(c).is_empty()
+  })
+}
+
+test "neither a clock that's set back nor a restart changes which version came first" {
+  play(() => {
+    c = cast.set_up()
+    report(c.olga, c.kestrel, "II.....")
+    report(c.olga, c.kestrel, "IW.....")
+    move_clock(-1h)
+    report(c.hal, c.kestrel, "hh.....")
+    report(c.olga, c.kestrel, "W......")
+    report(c.hal, c.kestrel, "h......")
+    kill()
+    start([])
+    expect downloaded(c) == ["|amended away|Work at an idle mine", "|amended away|"]
   })
 }
 

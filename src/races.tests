@@ -1,11 +1,13 @@
 // A simulation only has time for a few orders of a whole server's tasks. So these choose the order
 // themselves, try every one, and expect the exact answer for each.
+import calls { Edit }
 import tasks
 import server/scenarios { Call, Reply, checkpoint, power_loss, set_disk_fault, start, wait }
 import ../share/findings { DayCase }
 import ./account { signed_in }
 import ./cast { days, filing, last_week, report, reviewing }
 import ./main { play }
+import ./mines { Details, date, mine_of }
 import ./people { id_of, invited }
 import ./reviews
 
@@ -117,5 +119,40 @@ test "a reporter and an inspector act while they're being disabled" {
       != has_filed
     expect admin.send(Server.reviews.case_file(c.osprey, last_week)).reviews.is_empty()
       != has_reviewed
+  })
+}
+
+test "an operator files a day while an inspector moves the mine's last day before it" {
+  set_time_limit(3m)
+  order = each_order(3)
+  play(() => {
+    c = cast.set_up()
+    was = mine_of(c.orecorp, "Kestrel")
+    sale = Edit.of(was, Details { ..was, last_day: date("2027-02-24") })
+    racing = [
+      c.olga.new_call(filing(c.olga, c.kestrel, "...W...")),
+      c.ines.new_call(Server.mines.update(c.kestrel, sale)),
+      c.hal.new_call(filing(c.hal, c.kestrel, "...h...")),
+    ]
+    statuses = overlap(racing, order).map(reply => reply.status())
+
+    has_filed = order.first_where(it => it < 2) == 0
+    expect statuses == [if has_filed { 200 } else { 400 }, 200, 200]
+    expect reviews.stages(c, c.kestrel) == if has_filed { "......." } else { "...S..." }
+  })
+}
+
+test "a day has an earlier finding just if the work came in before the mine's amendment" {
+  order = each_order(2)
+  play(() => {
+    c = cast.set_up()
+    report(c.olga, c.kestrel, "I......")
+    racing = [
+      c.hal.new_call(filing(c.hal, c.kestrel, "h......")),
+      c.olga.new_call(filing(c.olga, c.kestrel, ".......")),
+    ]
+    expect overlap(racing, order).all(reply => reply.status() == 200)
+    monday = c.ines.send(Server.reviews.case_file(c.kestrel, last_week)).days[0]
+    expect monday.earlier_finding == if order[0] == 0 { :work_while_idle } else { none }
   })
 }
