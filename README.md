@@ -13,7 +13,7 @@ People can also create an account, and wait for an inspector to link it to their
 NOTES.md has the rules. In the code, start with src/state.stet, which has the data and its rules,
 src/comparison.stet, which judges a day, and src/access.stet, which says who may see what. The
 screens are in site/src/. `stet prove` and `stet test --scripts` check it all, and need Node 22.15
-or later.
+or later, and curl.
 
 ## What's proved
 The numbers are those of the rules in NOTES.md.
@@ -25,12 +25,16 @@ The numbers are those of the rules in NOTES.md.
   finding only if the mine said that it was working, or the work is upkeep during maintenance (1–4).
 - A report is only filed by someone who is linked to its company and isn't an inspector, and an
   operator's is on a mine of its own (7). It only ever gains versions, so the original is kept (9).
+- No operator's filing changes a day outside the first and last days that the mine has then (8).
 - Changing a reviewed day reopens it, and a day is only reopened by a report that changes it (10).
 - A review closes the days that it names, and gives them its outcome. Nothing else changes a day's
   outcome or closes a reopened one, not even a review of another day in that week (10, 13).
 - A finding that's amended away leaves a mark on its day, and that mark is never removed. No
   contradiction goes without one.
-- Reviews are only added by inspectors, in their own names, and are never changed (11).
+- A day that has a contradiction keeps that one or a worse one, as its finding or as its earlier
+  finding (14). That the screens and the download show it is only tested.
+- Reviews are only added by inspectors, in their own names, and are never changed (11). None is added
+  by an account that has filed a version for that mine's week (15).
 - Only inspectors change the register, or link people to companies.
 
 **For today's calls.** A new one needs claims of its own.
@@ -44,19 +48,21 @@ The numbers are those of the rules in NOTES.md.
   other companies have reported, whatever was found and whatever inspectors wrote. That includes
   refusals (5, 6; src/privacy.stet). It says nothing of how long a reply takes, of a panic, or of
   what the server's library adds, such as headers and live updates.
-- A review is accepted just when it comes with the week's current counts of versions and reviews, and
-  ticks only days that have something to review, and at least one. If those counts are the same as
-  when the week was fetched, then no report has changed and no review was added, and what was fetched
-  had every company's entries. The ticked days get the chosen outcome, and the week's other days stay
-  as they were (12; src/reviews.stet). That the page sends the counts that it showed, and the days
-  that the inspector ticked, is only tested.
+- A review is accepted just when its inspector filed nothing for that mine's week, it comes with the
+  week's current counts of versions and reviews, and it ticks only days that have something to
+  review, and at least one. If those counts are the same as when the week was fetched, then no
+  report has changed and no review was added, and what was fetched had every company's entries. The
+  ticked days get the chosen outcome, and the week's other days stay as they were (12;
+  src/reviews.stet). That the page sends the counts that it showed, and the days that the inspector
+  ticked, is only tested.
 - A valid report from someone who may file it is accepted, within the limits on versions and on
   filings in a day, and its days are saved as they were sent. One that fills in a day which hasn't
-  begun in the server's time zone is refused (8).
+  begun in the server's time zone is refused (8). A mine's dates only stop a filing that's its
+  operator's, and that changes a day outside them.
 - A report is only saved for the company that the call names (7). That the page names the one whose
   report was being filled in is only tested.
 
-The compiler also checks that only the five functions listed in src/main.stet can look inside a
+The compiler also checks that only the six functions listed in src/main.stet can look inside a
 report, a case or a review. The one that serves reporters is proved to open only their company's.
 
 These proofs take Stet's store, its sign-in and its time zones on trust, and are about calls that
@@ -76,22 +82,29 @@ checked when a new one starts, but only for their findings.
 - That repairs, pumping and surveying don't count as production.
 - That reporters can't use an inspector's calls, that someone who is disabled or demoted can't file,
   review or link, and that someone who has left a company can't get its report by repeating a call.
+- That an earlier finding is one that the day really had, and that a contractor which took back its
+  work is named. The tests compare both with a plain model.
+- That weeks which an earlier release saved get their earlier findings (src/backfill.stet).
+  test/old_store.sh starts the server on such data.
+- That inspectors see each version's email address, and reporters don't.
 - How lists are sorted, searched and split into pages, the rest of what's in their rows, and the
   totals, boards and download. So is the saving of a report's or a review's note.
-- People acting at once. src/races.tests overlaps three or four calls in every order of arrival. Two
+- People acting at once. src/races.tests overlaps up to four calls in every order of arrival. Two
   more tests vary the order of the server's own tasks, but only have time for about eight each.
 - Lost replies, crashes and restarts, and everything about the page.
 
 ## Whom it trusts
 Inspectors decide who reports for each company, so one could link a second account of their own and
-file in a company's name. Each version records the account that filed it, though screens only show
-its name. Such conflicts of interest are for admins to judge. Any admin can demote or disable another.
+file in a company's name. Inspectors see the address of the account that filed each version, but the
+bar on reviewing one's own filing only knows accounts, and not who is behind them. Any wider conflict
+of interest is for admins to judge. Any admin can demote or disable another.
 
 ## Limits
 - A person can file 2,000 times a day, counted in UTC and apart from their colleagues. That's under
   20 MB. A hostile account can add that much each day until it's disabled, and nothing removes it.
 - A report can have 100 versions. After that, nobody can correct it.
-- The download is known to work with 10,000 listed weeks, and to fail with 280,000.
+- The download is known to work with 10,000 listed weeks, each with all seven days listed. That's
+  70,000 lines and 8 MB. It has failed with 280,000 weeks.
 
 ## Stet's parts
 The lists are extra/data_table's. Three things that look like tables aren't: the grid for filling in
@@ -110,3 +123,8 @@ For a hosting service, run `stet release --verify --target x86_64-linux-gnu` and
 - ADMIN_EMAIL and ADMIN_PASSWORD add an admin. Use an address that's yours, since its mail can reset the password. If no admin can sign in, a new address adds another.
 - SMTP is the mail relay's HOST:PORT, and SMTP_LOGIN is user:password@HOST if it needs a login. MAIL_FROM is the sender's address, and SITE_URL is where a mail's links lead. Without mail, nobody can join or be invited. To try the built server on your own machine, SMTP=log prints it instead.
 - TZ is the inspectorate's time zone, such as Australia/Perth. It decides when a day begins and when a week's reports are due.
+
+On data from a release that kept no earlier findings, the first start works them out, which took a
+second for 10,000 weeks. It goes by the times of the versions, so it can be wrong about a week during
+whose filings the clock was set back. Take a backup first, since such a release won't start on the
+data afterward.
