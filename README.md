@@ -53,8 +53,8 @@ The numbers are those of the rules in NOTES.md.
   review, and at least one. If those counts are the same as when the week was fetched, then no
   report has changed and no review was added, and what was fetched had every company's entries. The
   ticked days get the chosen outcome, and the week's other days stay as they were (12;
-  src/reviews.stet). That the page sends the counts that it showed, and the days that the inspector
-  ticked, is only tested.
+  src/reviews.stet). That the route sends the week as it was built, and that the page sends back the
+  counts that it showed, and the days that the inspector ticked, is only tested.
 - A valid report from someone who may file it is accepted, within the limits on versions and on
   filings in a day, and its days are saved as they were sent. One that fills in a day which hasn't
   begun in the server's time zone is refused (8). A mine's dates only stop a filing that's its
