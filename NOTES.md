@@ -11,8 +11,8 @@ None.
 | A visitor | Nothing | Signs in, or creates an account |
 | Someone who isn't linked to a company | Their own name | Waits for an inspector to link them |
 | An operator's reporter | Their company's mines, and its reports | Reports each day at those mines as working, maintenance only or idle |
-| A contractor's reporter | Every mine's name, district and dates, and their company's reports | Reports the kinds of work that it did at any mine, on each day |
-| An inspector | Everything | Reviews days, keeps the register of companies and mines, and invites, links and disables reporters |
+| A contractor's reporter | Every mine's name, district and dates, and their company's reports, sign-offs and due weeks | Reports the kinds of work that it did at any mine, on each day, and signs off its weeks |
+| An inspector | Everything | Reviews days, keeps the register of companies and mines and their dates, and invites, links and disables reporters |
 | An admin | Everything | All that an inspector does, and gives out roles |
 
 ### Comparing
@@ -43,13 +43,24 @@ None.
 13. No amendment calls off a visit. Only an inspector does, by reviewing that day.
 14. Whatever is filed or reviewed later, inspectors can see that a day was once contradicted.
 15. Nobody, not even an admin, reviews any day of a mine's week for which they filed a version, for
-    any company. They can still read it, and its screen says that another inspector has to review it.
+    any company. Nor does anyone who has signed off that week for a contractor that has a report on
+    that mine for it, whichever came first. They can still read it, and its screen says that another
+    inspector has to review it.
+
+### Signing off
+16. Only a contractor's own people sign off its weeks, and only those that have ended. A sign-off
+    that was meant for one company is never saved for another.
+17. A week stands as signed off only if the signer was shown all their company's work in it, and the
+    company has filed nothing for it since. Changing it back doesn't bring the sign-off back.
+18. No sign-off is ever changed or removed, and none alters a finding or reopens a day.
+19. No company can tell anything about another's sign-offs, or what's due from it.
 
 ## Other rules that a user would notice
 - A week runs from Monday to Sunday, and its report is due once it has ended. Days go by the
   server's time zone.
 - Any week from 2000 on can be reported or amended, however late.
-- Changing or taking back a day that was reported needs a reason. Filling in a blank day doesn't.
+- Changing or taking back a day that was reported needs a reason. Filling in a blank day doesn't,
+  unless the contractor has ever signed off that week. Then every new version needs one, at any mine.
 - A new version has to change at least one day.
 - Inspectors see the account's email address beside the name on each version. Reporters see only
   names.
@@ -81,6 +92,9 @@ None.
 - A contractor may report on a day outside a mine's dates, and that work is compared too. Where part
   or all of the week is before the first day or after the last, they see that date when choosing the
   mine, and on its form.
+- Inspectors see that date on the mine's week too.
+- The Review screen's search matches a row's mine, district and operator, and the contractors that
+  it names, including one that took its work back.
 - A mine's operator can't be changed once it has reported. A mine that's sold gets a last day, and
   is registered again for its new operator, under a name that tells the two apart.
 - A company is either an operator or a contractor, for good. No two companies have the same name,
@@ -88,3 +102,32 @@ None.
 - A reporter belongs to one company at a time, and sees its earlier reports too. Making them an
   inspector ends that link. However a link ends, they lose that company's reports at once.
 - Someone who is disabled is signed out and can do nothing. Once enabled, they have to sign in again.
+
+### Contractors' weeks
+- Inspectors can give a contractor a first day and an optional last day, change them, or clear both.
+  A last day needs a first, and can't come before it. Each week that has a day between them,
+  inclusive, is asked for. Without dates nothing is, and the register says so.
+- A week that's asked for is due once it has ended, unless a sign-off stands. The dates never stop a
+  filing or a sign-off.
+- A contractor's first screen counts its due weeks and lists them, newest first. All but the newest
+  six are folded away. Each week there that has ended leads to its sign-offs.
+- The signer is shown the company's work at every mine, and confirms that there was no other. If
+  there's none, or it was all taken back, they confirm "No work at any mine".
+- A sign-off is refused if one already stands, or if the company has filed for that week since they
+  looked. They're then shown what's new. It counts toward the daily limit on filings.
+- Any new version for that week, at any mine, ends the sign-off. The week can be signed off again.
+- A week is "Signed off", "No work" or "Changed since sign-off", whatever the dates. If it was never
+  signed off, it's "Not asked for", or else "Not due yet" or "Overdue".
+- Each kind of work that a contractor now reports, and that any of its sign-offs left out for that
+  mine and day, is marked "added after sign-off" for inspectors. The mark shows on the mine's week,
+  and in the download and the Review screen's row if they list that day. It puts no day on a list.
+  If it's on only some of a row's days, the row says which.
+- A week's list of contractors has all of them: those that are due first, and then by name. The Weeks
+  screen counts only those that are asked for, and how many of them have a sign-off standing.
+- A contractor's page has each week, up to this one, that was asked for, reported on or signed off.
+  Inspectors see each sign-off's signer, address, time and work. The contractor's own reporters see
+  the same without addresses, on the screen where that week is signed off.
+- A mine's week is "Waiting on" each contractor from which that week is due, and which has filed on
+  that mine for it or for any of the four before, even if it took the work back. That isn't a finding,
+  and changes no list or total. It does give the week a row on the Weeks screen and the mine's page,
+  even outside the mine's dates.
