@@ -50,11 +50,11 @@ The numbers are those of the rules in NOTES.md.
   what the server's library adds, such as headers and live updates.
 - A review is accepted just when its inspector filed nothing for that mine's week, it comes with the
   week's current counts of versions and reviews, and it ticks only days that have something to
-  review, and at least one. If those counts are the same as when the week was fetched, then no
-  report has changed and no review was added, and what was fetched had every company's entries. The
-  ticked days get the chosen outcome, and the week's other days stay as they were (12;
-  src/reviews.stet). That the route sends the week as it was built, and that the page sends back the
-  counts that it showed, and the days that the inspector ticked, is only tested.
+  review, and at least one. The reply that an inspector is sent has every company's entries, and
+  the counts that go with them. If those counts are still the same, then no report has changed and no
+  review was added. The ticked days get the chosen outcome, and the week's other days stay as they
+  were (12; src/reviews.stet). That the page sends back the counts that it showed, and the days that
+  the inspector ticked, is only tested.
 - A valid report from someone who may file it is accepted, within the limits on versions and on
   filings in a day, and its days are saved as they were sent. One that fills in a day which hasn't
   begun in the server's time zone is refused (8). A mine's dates only stop a filing that's its

@@ -2,9 +2,9 @@
 import calls { Seen }
 import time
 import server/backend { Now, ServerZone, Staff, Tx }
-import server/http
 import server/members { Members }
 import server/private_rows { Private }
+import server/saved_state
 import ../share/entries { Entries }
 import ../share/findings { DayCases, Outcome, Remarks }
 import ../share/register { CompanyKind }
@@ -51,38 +51,31 @@ pub data CaseFile {
   may_review: Bool,
 }
 
-// Addresses are kept with the members, which a query that takes `db` can't read.
+// Addresses are kept with the members, which a query that takes `db` can't read. Nor does this use
+// `database.read`, since a claim can't see through that.
 export query case_file(
   staff: Staff,
-  request: http.Request,
   now: Now,
   zone: ServerZone,
   mine_id: Text,
   week: Week,
 ) -> CaseFile {
-  (people, today) = (database.members(), zone.to_local(now).date)
-  database.read(request, db => file_on(staff, db, people, today, mine_id, week))
-}
-
-fn file_on(
-  staff: Staff,
-  db: State,
-  people: Members,
-  today: time.Date,
-  mine_id: Str,
-  week: Week,
-) -> CaseFile {
-  // What's shown goes with the progress that a review sends back.
+  // What's shown goes with the progress that a review sends back, since one state supplies both.
   claim if succeeds {
-    result.progress == progress(staff, db, (week, mine_id))
-      and result.accounts == accounts(staff, db, people, (week, mine_id))
-      and result.days == unsealed.case_in(db.cases.row((week, mine_id))).days
+    any saved_state.Database<State>.state(_) returned db {
+      any saved_state.Database<State>.members(_) returned people {
+        result.progress == progress(staff, db, (week, mine_id))
+          and result.accounts == accounts(staff, db, people, (week, mine_id))
+          and result.days == unsealed.case_in(db.cases.row((week, mine_id))).days
+      }
+    }
   }
 
+  (db, people) = (database.state(), database.members())
   key: CaseKey = (week, mine_id)
   CaseFile {
     mine: mines.find(db, mine_id),
-    today,
+    today: zone.to_local(now).date,
     accounts: accounts(staff, db, people, key),
     days: access.case_of(staff, db, key).days,
     reviews: recorded(staff, db, key),
