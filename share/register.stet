@@ -24,3 +24,17 @@ pub fn MineDates.days_in(self, week: Week) -> List<Weekday> {
     @first_day <= date and date <= (@last_day else date)
   })
 }
+
+// A contractor is asked to sign off each week that has a day from its first to its last.
+pub data ContractorDates { first_day: Day, last_day: Day? }
+
+pub fn ContractorDates.asks_for(self, week: Week) -> Bool {
+  claim if @first_day <= (@last_day else @first_day) {
+    result == any day: Weekday {
+      date = weeks.date_of(week, day)
+      @first_day <= date <= (@last_day else date)
+    }
+  }
+
+  @first_day <= weeks.date_of(week, :sunday) and week <= (@last_day else week)
+}

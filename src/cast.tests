@@ -11,7 +11,7 @@ import ./mines { Details, date, mine_of }
 import ./people { invited }
 import ./reports
 import ./reviews
-import ./companies
+import ./companies { EnteredDates }
 
 // A scene starts on the Monday of `this_week`.
 pub const this_week: Week = time.Date { year: 2027, month: 3, day: 1 }
@@ -61,6 +61,23 @@ pub fn set_dates(c: Cast, mine_id: Str, first_day: Str = "2025-01-06", last_day:
   was = c.ines.send(Server.board.one_mine(mine_id, none)).mine.details
   now = Details { ..was, first_day: date(first_day), last_day: time.Date.parse(last_day) }
   _ = c.ines.send(Server.mines.update(mine_id, Edit.of(was, now)))
+}
+
+// The call that would give a contractor these dates. A blank one is left out.
+pub fn asking(
+  c: Cast,
+  company_id: Str,
+  first_day: Str = "2025-01-06",
+  last_day: Str = "",
+) -> ExportCall<EnteredDates> {
+  listed = c.ines.send(Server.companies.list())
+  was = (listed.first_where(it => it.id == company_id) else panic("no such company")).dates
+  now = EnteredDates { first_day: time.Date.parse(first_day), last_day: time.Date.parse(last_day) }
+  Server.companies.set_dates(company_id, Edit.of(was, now))
+}
+
+pub fn ask(c: Cast, company_id: Str, first_day: Str = "2025-01-06", last_day: Str = "") {
+  _ = c.ines.send(asking(c, company_id, first_day: first_day, last_day: last_day))
 }
 
 // Reads a week that has a letter for each day. W, M and I are working, maintenance only and idle.

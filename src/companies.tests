@@ -1,6 +1,7 @@
 import test_tabs { css }
 import server/scenarios
 import ./account { signed_in }
+import ./cast { ask, asking }
 import ./main { play }
 
 test "an inspector registers companies, and renames one" with scenarios, test_tabs {
@@ -32,5 +33,46 @@ test "no two companies have the same name" with scenarios {
     expect admin.send(Server.companies.rename(other, Edit.of("Haulco", "orecorp"))) fails e
       and e.message == taken
     expect admin.send(Server.companies.rename(orecorp, Edit.of("Orecorp", "OreCorp"))) == "OreCorp"
+  })
+}
+
+test "an inspector gives a contractor dates, changes them and clears them"
+    with scenarios, test_tabs {
+  play(() => {
+    tab = cast.set_up().ines.open_tab("/register/companies")
+    (shown, undated) = (css("tbody td:nth-child(3)"), "No dates, so nothing is asked for")
+    expect tab.texts(shown) == [undated, undated, ""] and not tab.is_visible("Dates for Orecorp")
+
+    tab.click("Dates for Haulco")
+    tab.type("Last day (optional)", "2026-12-15")
+    tab.click("Save")
+    expect tab.is_visible("A last day needs a first day.")
+    tab.type("First day", "2026-12-16")
+    tab.click("Save")
+    expect tab.is_visible("The last day can't come before the first.")
+
+    for (first_day, last_day, text) in [
+      ("2026-12-16", "2026-12-16", "Dec 16, 2026 to Dec 16, 2026"),
+      ("2025-01-06", "", "From Jan 6, 2025"),
+      ("", "", undated),
+    ] {
+      tab.type("First day", first_day)
+      tab.type("Last day (optional)", last_day)
+      tab.click("Save")
+      expect tab.texts(shown) == [undated, text, ""]
+      tab.click("Dates for Haulco")
+    }
+  })
+}
+
+test "only an inspector gives dates, only to a contractor, and not over another's change"
+    with scenarios {
+  play(() => {
+    c = cast.set_up()
+    expect ask(c, c.orecorp) fails e and e.message == "There's no such contractor."
+    late = asking(c, c.haulco, first_day: "2026-12-16")
+    expect c.hal.send(late) fails e and e.kind is :forbidden
+    ask(c, c.haulco)
+    expect c.ines.send(late) fails e and e.code == "changed_elsewhere"
   })
 }

@@ -7,7 +7,7 @@ import server/saved_state
 import server/store
 import ../share/entries { Entries }
 import ../share/findings { Shelf }
-import ../share/register { CompanyKind, MineDates, Name }
+import ../share/register { CompanyKind, ContractorDates, MineDates, Name }
 import ../share/weeks { Day, Week, Weekday }
 import ./allowance { Tally }
 import ./case { Case, CaseKey, Review, ReviewKey, inspectorate }
@@ -74,6 +74,9 @@ pub type State {
   pub employers: store.Table<Text, Text> = store.Table(),  // a reporter's company, by user id
   pub mines: store.Table<Text, Mine, store.InMemory, MineIndexes> = store.Table(),
 
+  // By company id. They're kept apart from the companies, since no other company may know them.
+  pub contractor_dates: store.Table<Text, ContractorDates> = store.Table(),
+
   // Each belongs to the company that filed it.
   pub reports: ReportTable = store.Table(),
   pub tallies: store.Table<Text, Tally> = store.Table(),  // by user id
@@ -118,6 +121,7 @@ pub State is saved_state.Stored {
       companies,
       employers,
       mines,
+      contractor_dates,
       reports,
       tallies,
       cases,
@@ -133,6 +137,7 @@ pub State is saved_state.Stored {
 
     keeps_register = companies.all_changes(before.companies, (_, _, _) => is_inspector)
       and mines.all_changes(before.mines, (_, _, _) => is_inspector)
+      and contractor_dates.all_changes(before.contractor_dates, (_, _, _) => is_inspector)
     kept_register = tx.keeps_rule("only an inspector changes the register", keeps_register)
     proved require kept_register
 
@@ -149,6 +154,13 @@ pub State is saved_state.Stored {
 
     kept_operator = tx.keeps_rule("a mine stays in the register, with an operator", has_operator)
     proved require kept_operator
+
+    dates_contractors = contractor_dates.all_changes(before.contractor_dates, (id, _, now) => {
+      now is none or companies.get(id)?.kind == :contractor
+    })
+
+    kept_contractors = tx.keeps_rule("only a contractor is asked to sign off", dates_contractors)
+    proved require kept_contractors
 
     only_inspectors_link = employers.all_changes(before.employers, (_, _, _) => is_inspector)
     kept_links = tx.keeps_rule("only an inspector links someone to a company", only_inspectors_link)

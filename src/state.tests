@@ -112,6 +112,14 @@ test "only an inspector changes the register" {
   expect not is_allowed("olga", db => db.mines.put("kestrel", mine_of("orecorp", "Falcon")))
 }
 
+test "only an inspector gives dates, and only to a contractor" {
+  dates = ContractorDates { first_day: week, last_day: none }
+  expect is_allowed("ines", db => db.contractor_dates.put("haulco", dates))
+  expect breaks("changes the register", "hal", db => db.contractor_dates.put("haulco", dates))
+  id = each("orecorp", "nobody")
+  expect breaks("only a contractor", "ines", db => db.contractor_dates.put(id, dates))
+}
+
 test "a company stays in the register, as the same kind" {
   as_contractor = Company { name: "Orecorp", kind: :contractor }
   expect not is_allowed("ines", db => db.companies.put("orecorp", as_contractor))

@@ -5,6 +5,7 @@ import extra/data_table { DataTable }
 import widgets/dialog { Dialog }
 import ../../share/register { CompanyKind }
 import ../../src/companies { ListedCompany }
+import ./dates
 import ./layout { Field, Shell }
 import ./register_header { RegisterHeader }
 
@@ -13,11 +14,13 @@ view CompaniesScreen() at "/register/companies" in Shell {
   live columns = [
     data_table.column("name", "Company"),
     data_table.column("kind", "Kind"),
-    data_table.actions_column("Actions", width: 100),
+    data_table.column("dates.first_day", "Sign-offs", searchable: false),
+    data_table.actions_column("Actions", width: 170),
   ]
   live table = data_table.table(@listed, company => company.id, @columns)
   var is_adding = false
   var renaming_id: Text? = none
+  var dating_id: Text? = none
 
   <title>"Companies"</title>
   <RegisterHeader>
@@ -30,19 +33,36 @@ view CompaniesScreen() at "/register/companies" in Shell {
       match field {
         "name" => <strong>{company.name}</strong>
         "kind" => "{company.kind.label}"
-        else => <button
-          class="ghost small"
-          aria-label="Rename {company.name}"
-          on.click={@renaming_id = company.id}
-        >
-          "Rename"
-        </button>
+        "dates.first_day" => {
+          if company.kind is :contractor { "{dates.asked_text(company.dates)}" }
+        }
+        else => {
+          if company.kind is :contractor {
+            <button
+              class="ghost small"
+              aria-label="Dates for {company.name}"
+              on.click={@dating_id = company.id}
+            >
+              "Dates"
+            </button>
+          }
+          <button
+            class="ghost small"
+            aria-label="Rename {company.name}"
+            on.click={@renaming_id = company.id}
+          >
+            "Rename"
+          </button>
+        }
       }
     }
   </DataTable>
   if @is_adding { <NewCompany on.close={@is_adding = false}/> }
   if @listed.first_where(it => it.id == @renaming_id) is some(company) {
     <RenameCompany company={company} on.close={@renaming_id = none}/>
+  }
+  if @listed.first_where(it => it.id == @dating_id) is some(company) {
+    <DatesEditor company={company} on.close={@dating_id = none}/>
   }
 }
 
@@ -85,6 +105,36 @@ view RenameCompany(company: ListedCompany, on.close) {
     >
       <h2>"Rename a company"</h2>
       <Field label="Name" value={edit @draft} required/>
+      <footer>
+        <button type="button" on.click={on.close()}>"Cancel"</button>
+        <button class="primary">"Save"</button>
+      </footer>
+    </form>
+  </Dialog>
+}
+
+view DatesEditor(company: ListedCompany, on.close) {
+  var draft = Draft.of(company.dates)
+
+  <Dialog aria-label="A contractor's dates" on.close={on.close()}>
+    <form
+      edits={edit @draft}
+      key={company.id}
+      on.submit={
+        await Server.companies.set_dates(company.id, form)
+        on.close()
+      }
+    >
+      <hgroup>
+        <h2>"Dates for {company.name}"</h2>
+        <p>
+          "It's asked to sign off each week that has a day between these. Without dates, nothing is asked for."
+        </p>
+      </hgroup>
+      <div class="pair">
+        <Field label="First day" type="date" value={edit @draft.first_day}/>
+        <Field label="Last day (optional)" type="date" value={edit @draft.last_day}/>
+      </div>
       <footer>
         <button type="button" on.click={on.close()}>"Cancel"</button>
         <button class="primary">"Save"</button>

@@ -4,6 +4,7 @@ import locale
 import time
 import ../../share/register { MineDates }
 import ../../share/weeks { Week, Weekday }
+import ../../src/companies { EnteredDates }
 
 // Gives text such as "Feb 22 – Feb 28, 2027".
 pub fn week_text(week: Week) -> Text {
@@ -11,6 +12,16 @@ pub fn week_text(week: Week) -> Text {
 }
 
 pub fn days_text(days: [Weekday]) -> Text { days.map(day => day.short).join(", ") }
+
+pub fn period_text(first_day: time.Date, last_day: time.Date?) -> Text {
+  first = locale.date(first_day)
+  if last_day is some(last) { "{first} to {locale.date(last)}" } else { "From {first}" }
+}
+
+// Says which weeks a contractor is asked to sign off.
+pub fn asked_text(dates: EnteredDates) -> Text {
+  period_text(dates.first_day else return "No dates, so nothing is asked for", dates.last_day)
+}
 
 // Gives a mine's first day if any of the week is before it, and its last if any is after it.
 pub fn limits_text(mine: MineDates, week: Week) -> Text? {

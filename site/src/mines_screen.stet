@@ -1,11 +1,11 @@
 // The register's mines.
 import editing { Draft }
 import icons { Icon }
-import locale
 import extra/data_table { DataTable }
 import widgets/dialog { Dialog }
 import ../../src/companies { ListedCompany }
 import ../../src/mines { Details, ListedMine }
+import ./dates
 import ./layout { Field, Shell }
 import ./register_header { RegisterHeader }
 
@@ -41,7 +41,7 @@ view MinesScreen() at "/register" in Shell {
       view cell(mine, field) {
         match field {
           "details.name" => <a href="/mines/{mine.id}"><strong>{mine.details.name}</strong></a>
-          "details.first_day" => "{reporting_period(mine.details)}"
+          "details.first_day" => "{dates.period_text(mine.details.first_day, mine.details.last_day)}"
           "actions" => <button
             class="ghost small"
             aria-label="Edit {mine.details.name}"
@@ -60,11 +60,6 @@ view MinesScreen() at "/register" in Shell {
   if @listed.first_where(it => it.id == @editing_id) is some(mine) {
     <MineEditor mine={mine} operators={@operators} on.close={@editing_id = none}/>
   }
-}
-
-fn reporting_period(mine: Details) -> Text {
-  first = locale.date(mine.first_day)
-  if mine.last_day is some(last) { "{first} to {locale.date(last)}" } else { "From {first}" }
 }
 
 view NewMine(operators: [ListedCompany], on.close) {
