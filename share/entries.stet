@@ -59,6 +59,8 @@ pub type Entries = List<Entry> where it.size == 7, "A report has an entry for ea
 
 pub fn blank_week() -> Entries { List.filled(7, Entry {}) }
 
+pub fn has_work(days: [Entry]) -> Bool { days.any(entry => not entry.work.is_empty()) }
+
 pub fn changed_days(was: Entries, now: Entries) -> List<Weekday> {
   claim every day: Weekday { result.has(day) == (was[Int(day)] != now[Int(day)]) }
 

@@ -9,6 +9,7 @@ import ../share/weeks { Week }
 import ./case { Case, CaseKey }
 import ./report { Report }
 import ./roles { Role }
+import ./sign_off { SignOff }
 import ./state { Mine, State }
 import ./unsealed
 
@@ -32,6 +33,15 @@ pub fn reporter(db: State, user: User) -> Reporter {
   Reporter { reader: private_rows.read_as(company_id), company_id, kind: company.kind }
 }
 
+pub fn contractor(db: State, user: User) -> Reporter {
+  found = reporter(db, user)
+  if found.kind is not :contractor {
+    fail calls.forbidden("Only a contractor signs off its weeks.")
+  }
+
+  found
+}
+
 // A contractor may have worked at any mine, but an operator only reports on its own.
 fn Reporter.reports_on(self, mine: Mine) -> Bool {
   @kind is :contractor or mine.operator_id == @company_id
@@ -53,6 +63,22 @@ pub fn Reporter.report(self, db: State, week: Week, mine_id: Str) -> Report {
 
   stored = db.reports.get((week, mine_id, @company_id)) else return Report {}
   stored.read(@reader) else panic("a report belongs to the company in its key")
+}
+
+// Every report that their company has filed for a week, by the mine's id.
+pub fn Reporter.reports_in(self, db: State, week: Week) -> List<(Text, Report)> {
+  db.mines.all()
+    .keys()
+    .map(mine_id => (mine_id, @report(db, week, mine_id)))
+    .filter(((_, report)) => not report.versions.is_empty())
+}
+
+// Their company's sign-offs of a week, oldest first.
+pub fn Reporter.sign_offs(self, db: State, week: Week) -> List<SignOff> {
+  List.filled_by(db.sign_off_count(@company_id, week), number => {
+    stored = db.sign_offs.get((@company_id, week, number)) else panic("they're numbered in order")
+    copy stored.read(@reader) else panic("a sign-off belongs to the company in its key")
+  })
 }
 
 // ## Inspectors

@@ -4,11 +4,11 @@ import server/access_test { Customer }
 import server/scenarios { TestClient, anonymous, becomes_true, wait }
 import server/two_worlds
 import ./account { joined, signed_in }
-import ./cast { Cast, days, filing, last_week, report, reviewing }
+import ./cast { Cast, days, filing, last_week, report, reviewing, sign_off }
 import ./main { play }
-import ./mines { mine_of }
+import ./mines { date, mine_of }
 import ./people { id_of, invited }
-import ./companies
+import ./companies { EnteredDates }
 import ./reports
 import ./reviews
 
@@ -17,6 +17,7 @@ import ./reviews
 test "each route keeps users apart" with scenarios {
   set_time_limit(5m)
   access_test.run(play, set_up_users, [
+    :untested("/_calls/sign_offs/*"),  // They're only for contractors, so the next test has them.
     :shared("/_calls/account/join"),
     :shared("/_calls/reset/*"),
   ])
@@ -25,7 +26,7 @@ test "each route keeps users apart" with scenarios {
 // List what a lower role may use after `except`, so that a route that's added later is refused too.
 const only_for_inspectors = """
   /_calls/* /findings.csv except /_calls/account/* /_calls/reset/* /_calls/sign_out /_calls/live
-  /_calls/session /_calls/reports/* /_calls/check_in/*
+  /_calls/session /_calls/reports/* /_calls/check_in/* /_calls/sign_offs/*
   """
 
 const only_for_admins = """
@@ -41,6 +42,7 @@ fn set_up_users(name: Str) -> Customer {
   company_id = admin.send(Server.companies.add("{name} Mining", :operator))
   contractor_id = admin.send(Server.companies.add("{name} Haulage", :contractor))
   mine_id = admin.send(Server.mines.add(mine_of(company_id, "{name} Pit")))
+  give_dates(admin, contractor_id)
   (hauler, _) = invited("hauler-{name}", :reporter, contractor_id)
   (clerk, _) = invited("clerk-{name}", :inspector)
   _ = invited("deputy-{name}", :admin)
@@ -92,9 +94,17 @@ fn set_up_contractor(name: Str) -> Customer {
   admin = signed_in("admin")
   mine_id = copy admin.send(Server.mines.list())[0].id
   company_id = admin.send(Server.companies.add("{name} Haulage", :contractor))
+  give_dates(admin, company_id)
   (hauler, _) = invited(name, :reporter, company_id)
   report(hauler, mine_id, "hhhh...", note: "{name}'s note")
+  sign_off(hauler, week: last_week)
   Customer { people: [hauler], staff: [admin], staff_only: [only_for_inspectors] }
+}
+
+fn give_dates(admin: TestClient, contractor_id: Str) {
+  blank = EnteredDates { first_day: none, last_day: none }
+  dates = EnteredDates { first_day: date("2027-02-01"), last_day: date("2027-12-31") }
+  _ = admin.send(Server.companies.set_dates(contractor_id, Edit.of(blank, dates)))
 }
 
 // ## Secrets

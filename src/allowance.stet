@@ -6,7 +6,7 @@ import time
 // It's more than anyone could file by hand.
 pub const filings_per_day = 2_000
 
-// How many versions someone filed on the last day that they filed any, in UTC.
+// How many versions and sign-offs someone filed on the last day that they filed any, in UTC.
 pub data Tally { day: time.Date, count: Int }
 
 pub fn used(tally: Tally?, now: Moment) -> Int {

@@ -2,7 +2,7 @@ import calls { Edit }
 import server/scenarios { kill, start, wait }
 import ../share/entries { Entries }
 import ../share/weeks
-import ./cast { days, last_week, report, this_week }
+import ./cast { days, last_week, report, sign_off, this_week }
 import ./main { play }
 import ./people { invited }
 import ./reports
@@ -25,6 +25,7 @@ test "one person can file 2,000 times in a day and no more, which stops nobody e
     start([])
     expect report(c.hal, c.osprey, "h......") fails e and e.message.contains("2,000 times")
     expect report(c.hal, c.kestrel, "r......") fails e and e.message.contains("2,000 times")
+    expect sign_off(c.hal) fails e and e.message.contains("2,000 times")
     report(invited("hana", :reporter, c.haulco).0, c.osprey, "h......")
     report(c.olga, c.kestrel, "I......")
 

@@ -11,6 +11,7 @@ import ./mines { Details, date, mine_of }
 import ./people { invited }
 import ./reports
 import ./reviews
+import ./sign_offs
 import ./companies { EnteredDates }
 
 // A scene starts on the Monday of `this_week`.
@@ -114,6 +115,15 @@ pub fn report(
   note: Str = "From the log",
 ) {
   _ = reporter.send(filing(reporter, mine_id, letters, week: week, note: note))
+}
+
+// The call that would sign off their company's week, from a page that's up to date.
+pub fn signing(reporter: TestClient, week: Week = new_year) -> ExportCall<()> {
+  Server.sign_offs.sign(week, Seen.of(reporter.send(Server.sign_offs.one(week)).filed))
+}
+
+pub fn sign_off(reporter: TestClient, week: Week = new_year) {
+  reporter.send(signing(reporter, week: week))
 }
 
 // The call that would record this review, from a page that's up to date.

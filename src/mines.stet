@@ -34,6 +34,10 @@ pub fn get(db: State, id: Str) -> ListedMine {
   listed(db, id, db.mines.get(id) else panic("a mine stays in the register"))
 }
 
+pub fn name_of(db: State, id: Str) -> Text {
+  db.mines.get(id)?.name else panic("a mine stays in the register")
+}
+
 pub fn find(db: State, id: Str) -> ListedMine {
   listed(db, id, db.mines.get(id) else fail calls.not_found("There's no such mine."))
 }

@@ -5,7 +5,14 @@ import ../share/weeks { Week, Weekday }
 // The week, the mine's id and the company's id.
 pub type ReportKey = (Week, Text, Text)
 
-pub data Version { entries: Entries, note: Note, author_id: Text, at: Moment }
+// `sign_offs_before` is how many times the company had signed off the week when this was filed.
+pub data Version {
+  entries: Entries,
+  note: Note,
+  author_id: Text,
+  at: Moment,
+  sign_offs_before: Int = 0,
+}
 
 // The original comes first, and the version that stands comes last.
 pub data Report { versions: List<Version> = [] }
@@ -18,6 +25,11 @@ pub fn Report.entries(self) -> Entries {
   }
 
   @versions.last()?.entries else entries.blank_week()
+}
+
+// What it said when the company signed off the week, having done so `number` times before.
+pub fn Report.entries_at_sign_off(self, number: Int) -> Entries {
+  @versions.last_where(it => it.sign_offs_before <= number)?.entries else entries.blank_week()
 }
 
 // The days on which it has reported work, and now reports none.

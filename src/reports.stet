@@ -98,11 +98,19 @@ export mutation file(
   change: Edit<Entries>,
   note: Note,
 ) -> Entries {
-  // What's filed goes only into their company's report, its case and their own tally, which
-  // privacy.stet keeps secret.
+  // What's filed goes only into their company's report, its case, their own tally and how their
+  // company's week stands, which privacy.stet keeps secret.
   spec own_key = (week, mine_id, (old db).employers.row(user.id) else "")
   claim db.reports.differs_only_at(old db.reports, own_key)
-  claim identical(db, State { ..old db, reports: db.reports, tallies: db.tallies, cases: db.cases })
+  claim identical(db, State {
+    ..old db,
+    reports: db.reports,
+    tallies: db.tallies,
+    cases: db.cases,
+    signed_weeks: db.signed_weeks,
+  })
+
+  claim db.signed_weeks.differs_only_at(old db.signed_weeks, (company_id, week))
   claim db.tallies.differs_only_at(old db.tallies, user.id)
 
   // What was written for one company is never saved where another can read it.
@@ -145,7 +153,7 @@ export mutation file(
       == (tidied.all(entry => entry.suits(company.kind))
         and has_begun(tidied, week, zone.to_local(old tx.now).date)
         and (company.kind is :contractor or stays_within(mine, week, earlier.entries(), tidied))
-        and may_follow(earlier, tidied, note)
+        and may_follow(earlier, tidied, note, (old db).sign_off_count(company_id, week) > 0)
         and allowance.used((old db).tallies.row(user.id), old tx.now) < 2_000)
   }
 
@@ -159,12 +167,21 @@ export mutation file(
   days: Entries = change.over(report.entries()).map(entry => entry.tidied())
   check_entries(days, reporter.kind, week, zone.to_local(tx.now).date)
   if reporter.kind is :operator { check_dates(mine, week, report.entries(), days) }
-  check_follows(report, days, note)
+  sign_offs_before = db.sign_off_count(company_id, week)
+  check_follows(report, days, note, sign_offs_before > 0)
   db.tallies.put(user.id, allowance.after_filing(db.tallies.get(user.id), tx.now))
 
-  updated = report.with_version(Version { entries: days, note, author_id: user.id, at: tx.now })
+  updated = report.with_version(Version {
+    entries: days,
+    note,
+    author_id: user.id,
+    at: tx.now,
+    sign_offs_before,
+  })
+
   key: ReportKey = (week, mine_id, reporter.company_id)
   db.reports.put(key, Private(reporter.company_id, updated))
+  if db.is_signed_off(company_id, week) { db.signed_weeks.put((company_id, week), :changed_since) }
   reconcile.after_filing(edit db, (week, mine_id), report, updated)
 
   // These lead the prover to the rules about reports, which read the rows back.
@@ -218,17 +235,18 @@ fn date_text(date: time.Date) -> Text {
   "{time.month_names[date.month - 1][..3]} {date.day}, {date.year}"
 }
 
-// A version has to change a day, and needs a reason unless it only fills in blanks.
-spec fn may_follow(report: Report, days: [Entry], note: Str) -> Bool {
+// A version has to change a day, and needs a reason unless it only fills in blanks in a week that
+// was never signed off.
+spec fn may_follow(report: Report, days: [Entry], note: Str, was_signed_off: Bool) -> Bool {
   was = report.entries()
   only_fills_in = every day in 0..7 { was[day].is_blank() or was[day] == days[day] }
   days != was
-    and (only_fills_in or not unicode.trim(note).is_empty())
+    and ((only_fills_in and not was_signed_off) or not unicode.trim(note).is_empty())
     and report.versions.size < 100
 }
 
-fn check_follows(report: Report, days: Entries, note: Str) {
-  claim succeeds == may_follow(report, days, note)
+fn check_follows(report: Report, days: Entries, note: Str, was_signed_off: Bool) {
+  claim succeeds == may_follow(report, days, note, was_signed_off)
 
   if days == report.entries() {
     if report.versions.is_empty() { fail calls.invalid("Fill in at least one day.") }
@@ -237,6 +255,10 @@ fn check_follows(report: Report, days: Entries, note: Str) {
 
   if entries.is_amendment(report.entries(), days) and unicode.trim(note).is_empty() {
     fail calls.invalid("Say why you're changing what was reported.", field: "note")
+  }
+
+  if was_signed_off and unicode.trim(note).is_empty() {
+    fail calls.invalid("Say why you're adding to a week that was signed off.", field: "note")
   }
 
   if report.versions.size >= max_versions {

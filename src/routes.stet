@@ -13,6 +13,7 @@ import ./people
 import ./reports
 import ./reset
 import ./reviews
+import ./sign_offs
 import ./state { database }
 import ./visits
 
@@ -35,6 +36,7 @@ pub fn add(edit router: backend.Router) {
   reports.add_routes(edit router)
   reset.add_routes(edit router)
   reviews.add_routes(edit router)
+  sign_offs.add_routes(edit router)
   visits.add_routes(edit router)
   findings_sheet.add_download(edit router)
   backend.add_sign_out(edit router, database)

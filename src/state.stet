@@ -14,6 +14,7 @@ import ./case { Case, CaseKey, Review, ReviewKey, inspectorate }
 import ./report { Report, ReportKey }
 import ./roles { Role }
 import ./rules
+import ./sign_off { SignOff, SignOffKey, Signed }
 import ./unsealed
 
 pub data Company { name: Name, kind: CompanyKind }
@@ -80,6 +81,11 @@ pub type State {
   // Each belongs to the company that filed it.
   pub reports: ReportTable = store.Table(),
   pub tallies: store.Table<Text, Tally> = store.Table(),  // by user id
+  pub sign_offs: store.Table<SignOffKey, Private<SignOff>> = store.Table(),
+
+  // Each week that a contractor has ever signed off, by its id. This is saved so that finding the
+  // weeks that are due doesn't take a look at every mine in each.
+  pub signed_weeks: store.Table<(Text, Week), Signed> = store.Table(),
 
   // These follow from the reports and the reviews. They're saved so that listing the open ones
   // doesn't take longer with each year of reports.
@@ -94,6 +100,15 @@ pub State is store.Tables
 
 pub fn State.has_reported(self, company_id: Str, mine_id: Str) -> Bool {
   @reports.count_by(it => it.mine, (company_id, mine_id)) > 0
+}
+
+pub fn State.sign_off_count(self, company_id: Str, week: Week) -> Int {
+  @sign_offs.count_under((company_id, week))
+}
+
+// Whether a sign-off stands.
+pub fn State.is_signed_off(self, company_id: Str, week: Week) -> Bool {
+  @signed_weeks.get((company_id, week)) is some(:with_work | :no_work)
 }
 
 pub const database = saved_state.Database<State>.new()
@@ -124,6 +139,8 @@ pub State is saved_state.Stored {
       contractor_dates,
       reports,
       tallies,
+      sign_offs,
+      signed_weeks: _,
       cases,
       reviews,
       has_earlier_findings: _,
@@ -207,6 +224,7 @@ pub State is saved_state.Stored {
     tx.guard_rule("nobody reports on a day that hasn't begun", no_future_days)
 
     added = reports.total_change(before.reports, row => unsealed.open(row).versions.size)
+      + sign_offs.total_change(before.sign_offs, _ => 1)
     used = allowance.used(tallies.get(tx.user_id), tx.now)
     used_before = allowance.used(before.tallies.get(tx.user_id), tx.now)
     within_allowance = tallies.all_changes(before.tallies, (user_id, _, _) => user_id == tx.user_id)
