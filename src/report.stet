@@ -45,5 +45,12 @@ pub fn Report.with_version(self, version: Version) -> Report {
   claim result.versions == @versions + [version]
   claim identical(result.entries(), version.entries)
 
+  // It doesn't change what any sign-off before it covered.
+  claim every number: Int {
+    if number < version.sign_offs_before {
+      result.entries_at_sign_off(number) == @entries_at_sign_off(number)
+    }
+  }
+
   Report { versions: @versions + [copy version] }
 }

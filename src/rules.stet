@@ -1,4 +1,5 @@
-// The tests behind the rules about reports and cases in `State.rules`.
+// The tests behind the rules about reports, sign-offs and cases in `State.rules`.
+import unicode
 import ../share/entries { Entries }
 import ../share/findings { DayCase, Finding }
 import ../share/weeks { Week, Weekday }
@@ -41,6 +42,18 @@ pub fn has_no_future_days(week: Week, report: Report, now: Moment) -> Bool {
   Weekday.all.all(day => {
     report.entries()[Int(day)].is_blank() or weeks.date_of(week, day).start_of_day() <= now + 14h
   })
+}
+
+// This too goes by the time zone where a day begins first.
+pub fn has_ended(week: Week, now: Moment) -> Bool {
+  weeks.date_of(week, :sunday).start_of_day() + 24h <= now + 14h
+}
+
+// Whether the latest version says that it came after `count` sign-offs, so that none of those is
+// taken to cover it. If there were any, it needs a reason.
+pub fn follows_sign_offs(report: Report, count: Int) -> Bool {
+  latest = report.versions.last() else return false
+  latest.sign_offs_before == count and (count <= 0 or not unicode.trim(latest.note).is_empty())
 }
 
 pub fn case_matches_reports(db: State, key: CaseKey) -> Bool {

@@ -140,7 +140,7 @@ pub State is saved_state.Stored {
       reports,
       tallies,
       sign_offs,
-      signed_weeks: _,
+      signed_weeks,
       cases,
       reviews,
       has_earlier_findings: _,
@@ -231,6 +231,62 @@ pub State is saved_state.Stored {
       and i128(used) == i128(used_before) + added
       and (added == 0 or used <= allowance.filings_per_day)
     tx.guard_rule("nobody files more than their allowance", within_allowance)
+
+    // Sign-offs.
+    only_own_sign_offs = sign_offs.all_changes(before.sign_offs, (key, _, now) => {
+      not is_inspector
+        and before.employers.get(tx.user_id) == key.0
+        and before.companies.get(key.0)?.kind == :contractor
+        and now is some(row)
+        and row.owner == key.0
+        and unsealed.open(row).signer_id == tx.user_id
+    })
+
+    kept_own_sign_offs =
+      tx.keeps_rule("only a contractor's own people sign off its weeks", only_own_sign_offs)
+    proved require kept_own_sign_offs
+
+    keeps_sign_offs = sign_offs.all_changes(before.sign_offs, (key, was, _) => {
+      was is none and key.2 == before.sign_off_count(key.0, key.1)
+    })
+
+    kept_sign_offs = tx.keeps_rule("a sign-off comes last, and never changes", keeps_sign_offs)
+    proved require kept_sign_offs
+
+    only_ended_weeks =
+      sign_offs.all_changes(before.sign_offs, (key, _, _) => rules.has_ended(key.1, tx.now))
+    tx.guard_rule("nobody signs off a week that hasn't ended", only_ended_weeks)
+
+    signs_once = sign_offs.all_changes(before.sign_offs, (key, _, _) => {
+      not before.is_signed_off(key.0, key.1) and after.is_signed_off(key.0, key.1)
+    })
+
+    kept_one = tx.keeps_rule("a new sign-off stands, where none stood", signs_once)
+    proved require kept_one
+
+    needs_sign_off = signed_weeks.all_changes(before.signed_weeks, (key, was, now) => {
+      if now is some(:with_work | :no_work) {
+        after.sign_off_count(key.0, key.1) > before.sign_off_count(key.0, key.1)
+      } else {
+        was is not none and now is not none
+      }
+    })
+
+    kept_signed = tx.keeps_rule("only a sign-off has a week signed off", needs_sign_off)
+    proved require kept_signed
+
+    ends_sign_offs =
+      reports.all_changes(before.reports, (key, _, _) => not after.is_signed_off(key.2, key.0))
+    kept_ending = tx.keeps_rule("a new version ends its week's sign-off", ends_sign_offs)
+    proved require kept_ending
+
+    follows_sign_offs = reports.all_changes(before.reports, (key, _, now) => {
+      rules.follows_sign_offs(unsealed.report_in(now), after.sign_off_count(key.2, key.0))
+    })
+
+    kept_following =
+      tx.keeps_rule("a version counts the sign-offs before it, and says why", follows_sign_offs)
+    proved require kept_following
 
     // Cases and reviews.
     reopens = reports.all_changes(before.reports, (key, was, now) => {

@@ -1,6 +1,6 @@
 // These tests break each rule in `State.rules` on purpose. The mutations never do, so nothing else
 // would notice if a rule were weakened or removed.
-import ../share/entries { Entry }
+import ../share/entries { Entry, Note }
 import ../share/weeks { Weekday }
 import ../share/findings { DayCase, Finding, Outcome }
 import ./cast { days }
@@ -48,11 +48,13 @@ fn add_version(
   author_id: Str,
   entry: Entry,
   day: Weekday = :monday,
+  note: Note = "",
+  sign_offs_before: Int = 0,
 ) {
   report = unsealed.report_in(db.reports.get((week, "kestrel", company_id)))
   var entries = report.entries()
   entries[Int(day)] = entry
-  updated = report.with_version(Version { entries, note: "", author_id, at: now })
+  updated = report.with_version(Version { entries, note, author_id, at: now, sign_offs_before })
   db.reports.put((week, "kestrel", company_id), Private(company_id, updated))
   db.tallies.put(author_id, tally_of(allowance.used(db.tallies.get(author_id), now) + 1))
   reconcile.after_filing(edit db, (week, "kestrel"), report, updated)
@@ -365,4 +367,111 @@ test "cases and reviews belong to the inspectorate" {
   expect breaks("the inspectorate", "ines", db => db.reviews.put((week, "kestrel", 2), review))
   opened = Private("orecorp", Case {})
   expect breaks("the inspectorate", "ines", db => db.cases.put((week, "merlin"), opened))
+}
+
+// ## Sign-offs
+
+const ended: Week = time.Date { year: 2027, month: 2, day: 15 }
+
+// Saves a sign-off, without any of a mutation's checks.
+fn add_sign_off(edit db: State, company_id: Str, signer_id: Str, of: Week = ended) {
+  key: SignOffKey = (company_id, of, db.sign_off_count(company_id, of))
+  db.sign_offs.insert(key, Private(company_id, SignOff { signer_id, at: now }))
+  db.signed_weeks.put((company_id, of), :no_work)
+  db.tallies.put(signer_id, tally_of(allowance.used(db.tallies.get(signer_id), now) + 1))
+}
+
+// Like `breaks`, once Hal has signed off the sample's week and the one before.
+fn breaks_signed(rule: Str, user_id: Str, make_edit: fn(edit State)) -> Bool {
+  broken_rule_in(signed_state(), user_id, make_edit) is some(name) and name.contains(rule)
+}
+
+fn signed_state() -> State {
+  var signed = sample_state()
+  for of in [ended, week] { add_sign_off(edit signed, "haulco", "hal", of: of) }
+  signed
+}
+
+test "only a contractor's own people sign off its weeks" {
+  expect is_allowed("hal", db => add_sign_off(edit db, "haulco", "hal"))
+  (user_id, company_id) = each(("olga", "orecorp"), ("olga", "haulco"), ("ines", "haulco"))
+  expect breaks("own people sign", user_id, db => add_sign_off(edit db, company_id, user_id))
+  (owner, signer_id) = each(("haulco", "hana"), ("orecorp", "hal"))
+  expect breaks("own people sign", "hal", db => {
+    add_sign_off(edit db, "haulco", "hal")
+    db.sign_offs.put(("haulco", ended, 0), Private(owner, SignOff { signer_id, at: now }))
+  })
+}
+
+test "a sign-off counts toward the allowance" {
+  expect breaks("allowance", "hana", db => add_sign_off(edit db, "haulco", "hana"))
+  expect breaks("allowance", "hal", db => {
+    uncounted = copy db.tallies
+    add_sign_off(edit db, "haulco", "hal")
+    db.tallies = uncounted
+  })
+}
+
+test "a sign-off comes last, and is never changed or removed" {
+  other = Private("haulco", SignOff { signer_id: "hal", at: now + 1h })
+  expect breaks_signed("never changes", "hal", db => db.sign_offs.put(("haulco", ended, 0), other))
+  expect breaks_signed("never changes", "hal", db => {
+    db.sign_offs.put(("haulco", ended, 2), other)
+    db.tallies.put("hal", tally_of(allowance.used(db.tallies.get("hal"), now) + 1))
+  })
+
+  expect breaks_signed("own people sign", "hal", db => {
+    db.sign_offs.remove(("haulco", ended, 0))
+    db.tallies.put("hal", tally_of(allowance.used(db.tallies.get("hal"), now) - 1))
+  })
+}
+
+test "nobody signs off a week that hasn't ended anywhere" {
+  expect breaks("hasn't ended", "hal", db => add_sign_off(edit db, "haulco", "hal", of: week))
+  expect rules.has_ended(ended, week.start_of_day() - 14h)
+  expect not rules.has_ended(ended, week.start_of_day() - 14h - 1ms)
+}
+
+test "a new sign-off stands, where none stood" {
+  expect breaks_signed("where none stood", "hal", db => add_sign_off(edit db, "haulco", "hal"))
+  expect breaks("where none stood", "hal", db => {
+    add_sign_off(edit db, "haulco", "hal")
+    db.signed_weeks.remove(("haulco", ended))
+  })
+}
+
+test "only a sign-off has a week signed off, and none is forgotten" {
+  user_id = each("hal", "ines")
+  key: (Text, Week) = ("haulco", ended)
+  expect breaks("only a sign-off", user_id, db => db.signed_weeks.put(key, each(Signed.all)))
+  expect breaks_signed("only a sign-off", user_id, db => db.signed_weeks.remove(key))
+  expect breaks_signed("only a sign-off", user_id, db => db.signed_weeks.put(key, :with_work))
+}
+
+fn add_hauling(edit db: State, note: Note, sign_offs_before: Int, signed: Signed) {
+  entry = Entry { work: [:hauling] }
+  add_version(edit db, "haulco", "hal", entry, note: note, sign_offs_before: sign_offs_before)
+  db.signed_weeks.put(("haulco", week), signed)
+}
+
+test "a new version ends its week's sign-off, counts it, and says why" {
+  expect broken_rule_in(signed_state(), "hal", db => {
+    add_hauling(edit db, "Forgotten", 1, :changed_since)
+  }) is none
+
+  expect breaks_signed("ends its", "hal", db => add_hauling(edit db, "Forgotten", 1, :no_work))
+  (note, count) = each((" ", 1), ("Forgotten", 0), ("Forgotten", 2))
+  expect breaks_signed("says why", "hal", db => add_hauling(edit db, note, count, :changed_since))
+}
+
+test "a sign-off alters no finding, and reopens no day" {
+  expect breaks("what its reports show", "hal", db => {
+    add_sign_off(edit db, "haulco", "hal")
+    edit_day(edit db, :wednesday, day => { day.finding = :silent_mine })
+  })
+
+  expect breaks("only reopened by", "hal", db => {
+    add_sign_off(edit db, "haulco", "hal")
+    edit_day(edit db, :monday, day => { day.is_reopened = true })
+  })
 }
