@@ -82,13 +82,14 @@ pub fn ask(c: Cast, company_id: Str, first_day: Str = "2025-01-06", last_day: St
 }
 
 // Reads a week that has a letter for each day. W, M and I are working, maintenance only and idle.
-// A small letter is the first of a kind of work, and a dot is a blank.
+// A small letter is the first of a kind of work, or u for pumping, and a dot is a blank.
 pub fn days(letters: Str) -> Entries {
   letters.bytes.map(letter => match letter {
     'W' => Entry { status: :working }
     'M' => Entry { status: :maintenance }
     'I' => Entry { status: :idle }
     '.' => Entry {}
+    'u' => Entry { work: [:pumping] }
     else => Entry {
       work: [Work.all.first_where(it => it.name[0] == letter) else panic("no such work")],
     }

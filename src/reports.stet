@@ -61,6 +61,7 @@ pub data OwnReport {
   today: time.Date,
   entries: Entries,
   versions: List<FiledVersion>,
+  was_signed_off: Bool,
 }
 
 export query one(
@@ -83,6 +84,7 @@ export query one(
     today: zone.to_local(now).date,
     entries: report.entries(),
     versions: history(db, report),
+    was_signed_off: db.sign_off_count(reporter.company_id, week) > 0,
   }
 }
 

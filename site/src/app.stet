@@ -13,6 +13,7 @@ import ./people_screen
 import ./report_screen
 import ./review_screen
 import ./reset_screens
+import ./sign_off_screen
 import ./visits_screen
 import ./week_screen
 import ./welcome { Welcome }

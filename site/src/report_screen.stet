@@ -41,7 +41,8 @@ view ReportScreen(week: Week, mine_id: Text) at "/reports/{week}/{mine_id}" in S
 
 view ReportForm(report: OwnReport, week: Week, mine_id: Text) {
   var draft = Draft.of(report.entries)
-  live needs_reason = @draft.value() is some(days) and entries.is_amendment(report.entries, days)
+  live needs_reason = report.was_signed_off
+    or (@draft.value() is some(days) and entries.is_amendment(report.entries, days))
 
   // An inspector may move the mine's dates past a day that was entered but not filed. Nobody could
   // then undo that entry, and it would have the whole filing refused.
@@ -76,6 +77,11 @@ view ReportForm(report: OwnReport, week: Week, mine_id: Text) {
           :contractor => "Part or all of this week is outside this mine's dates. Check that it's the right mine."
         }
       </div>
+    }
+    if report.was_signed_off {
+      <p class="alert">
+        "Your company has signed off this week. If you file anything more for it, say why, and then sign it off again."
+      </p>
     }
     match report.kind {
       :operator => <StatusGrid

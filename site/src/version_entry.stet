@@ -4,20 +4,20 @@ import ../../share/entries
 import ../../src/reports { FiledVersion }
 import ./marks { WeekStrip }
 
+pub fn byline(name: Str, email: Str?, at: Moment) -> Text {
+  address = email.map(it => " ({it})") else ""
+  "{name}{address}, {locale.date_time(at)}"
+}
+
 pub view VersionEntry(version: FiledVersion, company: Str? = none) {
   live title = if version.number == 1 { "Original report" } else { "Version {version.number}" }
-  live author = if version.email is some(email) {
-    "{version.author} ({email})"
-  } else {
-    version.author
-  }
 
   <li>
     <div class="titled">
       <strong>
         if company is some(name) { "{name}: {@title.lower_ascii()}" } else { "{@title}" }
       </strong>
-      <small>"{@author}, {locale.date_time(version.at)}"</small>
+      <small>{byline(version.author, version.email, version.at)}</small>
     </div>
     <WeekStrip days={version.entries}/>
     <ul class="changes">

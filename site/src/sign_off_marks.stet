@@ -1,0 +1,42 @@
+// How a contractor's week stands, and the sign-offs that it has had.
+import locale
+import ../../share/weeks { Weekday }
+import ../../src/sign_offs { MineWork, RecordedSignOff }
+import ../../src/standings { WeekStatus }
+import ./version_entry
+
+pub view StandingLabel(status: WeekStatus) {
+  <span class="status" class.success={status.standing.is_signed_off} class.warning={status.is_due}>
+    {status.standing.label}
+  </span>
+}
+
+// This spells out each kind of work, since a strip of icons wouldn't show all that's signed for.
+pub view WorkAtMines(work: [MineWork]) {
+  for at in work {
+    <div class="mine-work">
+      <strong>{at.mine}</strong>
+      <ul class="changes">
+        for day in Weekday.all if not at.entries[Int(day)].is_blank() {
+          <li>"{day.long}: {at.entries[Int(day)].describe()}"</li>
+        }
+      </ul>
+    </div>
+  }
+}
+
+// The newest comes first.
+pub view SignOffHistory(sign_offs: [RecordedSignOff]) {
+  <ol class="history">
+    for it in sign_offs.reversed() {
+      <li>
+        <div class="titled">
+          <strong>"Sign-off {it.number + 1}"</strong>
+          <small>{version_entry.byline(it.signer, it.email, it.at)}</small>
+        </div>
+        if it.work.is_empty() { <div class="mine-work">"No work at any mine"</div> }
+        <WorkAtMines work={it.work}/>
+      </li>
+    }
+  </ol>
+}
