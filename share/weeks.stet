@@ -39,3 +39,8 @@ pub fn going_back(newest: Week, count: Size) -> List<Week> {
   for back in 0..count { found.push(shift(newest, -back) else break) }
   found
 }
+
+// Returns each week from today's back to that of `first_day`.
+pub fn since(first_day: Day, today: time.Date) -> List<Week> {
+  going_back(current(today), max(0, time.days_between(first_day.monday(), today.monday()) / 7 + 1))
+}

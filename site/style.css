@@ -159,7 +159,8 @@ blockquote { margin: 0; padding: 0; border: 0; color: inherit; font-size: 0.9rem
 /* A contractor's work at one mine, as it's signed off. */
 .mine-work { display: grid; gap: 0.1rem; overflow-wrap: anywhere }
 .history .mine-work { font-size: 0.9rem }
-.week-card > :is(.mine-work, form) { padding-top: 0.75rem; border-top: 1px solid var(--border) }
+.sign-off-row { display: flex; align-items: center; justify-content: space-between; gap: 0.75rem }
+.week-card > :is(.mine-work, .sign-off-row, form) { padding-top: 0.75rem; border-top: 1px solid var(--border) }
 .week-card > .mine-work .changes { font-size: inherit }
 
 .week-switcher { display: grid; grid-template-columns: 2.25rem auto 2.25rem; align-items: center; gap: 0.75rem }

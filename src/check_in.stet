@@ -6,16 +6,20 @@ import ../share/register { CompanyKind, MineDates }
 import ../share/weeks { Week }
 import ./access { Reporter }
 import ./companies
+import ./standings { WeekStatus }
 import ./state { Mine, State }
 
 pub data MineChoice { key id: Text, name: Text, district: Text, dates: MineDates }
 
 pub data OwnRow { mine: MineChoice, entries: Entries, version_count: Int, missing_days: Int }
-pub data OwnWeek { key week: Week, rows: List<OwnRow> }
+
+// Only a contractor's week has a `status`.
+pub data OwnWeek { key week: Week, rows: List<OwnRow>, status: WeekStatus? }
 pub data DueReport { week: Week, mine: MineChoice }
 
-// `due` has the newest few of the `due_count` reports that are due. `weeks` has the newest first,
-// and `earlier` is where their next page begins.
+// `due` has the newest few of the `due_count` reports that are due from an operator, and
+// `due_weeks` has all that a contractor has to sign off. Each list of weeks has the newest first,
+// and `earlier` is where the next page of `weeks` begins.
 pub data CheckIn {
   company: Text,
   kind: CompanyKind,
@@ -23,6 +27,7 @@ pub data CheckIn {
   mines: List<MineChoice>,
   due: List<DueReport>,
   due_count: Int,
+  due_weeks: List<Week>,
   weeks: List<OwnWeek>,
   earlier: Week?,
 }
@@ -42,8 +47,9 @@ export query overview(user: User, db: State, now: Now, zone: ServerZone, from: W
     mines: mines.map(((id, mine)) => choice(id, mine)),
     due: due[..min(due.size, due_reports_shown)],
     due_count: due.size,
+    due_weeks: standings.due_weeks(db, reporter.company_id, today),
     weeks: weeks.going_back(newest, weeks_per_page)
-      .map(week => own_week(db, reporter, mines, week)),
+      .map(week => own_week(db, reporter, mines, week, today)),
     earlier: weeks.shift(newest, -weeks_per_page),
   }
 }
@@ -53,9 +59,23 @@ fn choice(id: Str, mine: Mine) -> MineChoice {
 }
 
 // A week lists the reports that were filed, and those that are asked for.
-fn own_week(db: State, reporter: Reporter, mines: [(Text, Mine)], week: Week) -> OwnWeek {
+fn own_week(
+  db: State,
+  reporter: Reporter,
+  mines: [(Text, Mine)],
+  week: Week,
+  today: time.Date,
+) -> OwnWeek {
   rows = mines.map(((id, mine)) => own_row(db, reporter, id, mine, week))
-  OwnWeek { week, rows: rows.filter(row => row.version_count > 0 or row.missing_days > 0) }
+  OwnWeek {
+    week,
+    rows: rows.filter(row => row.version_count > 0 or row.missing_days > 0),
+    status: if reporter.kind is :contractor {
+      standings.of(db, reporter.company_id, week, today)
+    } else {
+      none
+    },
+  }
 }
 
 fn own_row(db: State, reporter: Reporter, mine_id: Str, mine: Mine, week: Week) -> OwnRow {
@@ -71,8 +91,8 @@ fn own_row(db: State, reporter: Reporter, mine_id: Str, mine: Mine, week: Week) 
   }
 }
 
-// Nothing is ever due from a contractor, since nobody else knows where it has been. The reports are
-// read outside the loops, since the proof in privacy.stet can't follow a table through one.
+// No report is ever due from a contractor, since nobody else knows where it has been. The reports
+// are read outside the loops, since the proof in privacy.stet can't follow a table through one.
 fn due_reports(
   db: State,
   reporter: Reporter,
@@ -106,8 +126,7 @@ fn incomplete_weeks(
 fn ended_weeks(mines: [(Text, Mine)], today: time.Date) -> List<(Int, Week)> {
   var ended = List<(Int, Week)>()
   for at, (_, mine) in mines {
-    week_count = time.days_between(mine.first_day.monday(), today) / 7 + 1
-    for week in weeks.going_back(weeks.current(today), max(0, week_count)) {
+    for week in weeks.since(mine.first_day, today) {
       if weeks.is_over(week, today) { ended.push((at, week)) }
     }
   }

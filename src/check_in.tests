@@ -1,9 +1,12 @@
 import calls { Edit }
 import test_tabs { css }
 import server/scenarios
-import ./cast { report, this_week, week_before }
+import ./cast { ask, new_year, report, sign_off, this_week, week_before }
+import ./account { signed_in }
 import ./main { play }
 import ./mines { Details, date, mine_of }
+import ./people { invited }
+import ./sign_offs { christmas, in_january }
 
 test "an operator sees which of the weeks that have ended still lack a day"
     with scenarios, test_tabs {
@@ -82,5 +85,73 @@ test "a long backlog is counted, and only its newest reports are listed" with sc
     tab = c.olga.open_tab("/")
     expect tab.is_visible("11 reports are due")
     expect tab.texts(css(".due li"))[5..] == ["Kestrel, week of Feb 1, 2027", "and 5 earlier"]
+  })
+}
+
+// ## Weeks to sign off
+
+test "each week with a day between a contractor's dates is due, once it has ended" with scenarios {
+  play(() => {
+    c = in_january()
+    for (first_day, last_day, mondays) in [
+      ("2026-12-16", "", "2026-12-28 2026-12-21 2026-12-14"),
+      ("2026-12-01", "2026-12-21", "2026-12-21 2026-12-14 2026-12-07 2026-11-30"),
+      ("2026-12-20", "2026-12-27", "2026-12-21 2026-12-14"),
+      ("2027-01-03", "2999-12-31", "2026-12-28"),
+      ("2000-01-01", "2000-01-03", "2000-01-03"),
+      ("2027-01-04", "", ""),
+      ("2999-12-31", "", ""),
+      ("", "", ""),
+    ] {
+      ask(c, c.haulco, first_day: first_day, last_day: last_day)
+      due = c.hal.send(Server.check_in.overview(none)).due_weeks
+      expect due.map(week => "{week}").join(" ") == mondays
+    }
+  })
+}
+
+test "a contractor's first screen has its due weeks, until they're signed off"
+    with scenarios, test_tabs {
+  play(() => {
+    c = in_january()
+    ask(c, c.haulco, first_day: "2026-12-16")
+    sign_off(c.hal, week: christmas)
+    report(c.hal, c.kestrel, "h......", week: christmas)
+    tab = c.hal.open_tab("/")
+    expect tab.is_visible("3 weeks are due to be signed off")
+    expect tab.texts(css(".due li"))
+      == ["Week of Dec 28, 2026", "Week of Dec 21, 2026", "Week of Dec 14, 2026"]
+    expect tab.texts(css(".sign-off-row"))
+      == ["Not due yet", "Overdue Sign off", "Changed since sign-off Sign off", "Overdue Sign off"]
+
+    for (link, answer) in [
+      ("Week of Dec 28, 2026", "No work at any mine"),
+      ("Sign off for Dec 21 – Dec 27, 2026", "No other work at any mine"),
+    ] {
+      for label in [link, answer, "Sign off"] { tab.click(label) }
+    }
+
+    expect tab.is_visible("1 week is due to be signed off")
+    expect tab.texts(css(".sign-off-row .status"))
+      == ["Not due yet", "No work", "Signed off", "Overdue"]
+    expect c.olga.open_tab("/").count(css(".sign-off-row")) == 0
+  })
+}
+
+test "a contractor can reach all of a long backlog, even if no mine is registered"
+    with scenarios, test_tabs {
+  play(() => {
+    admin = signed_in("admin")
+    haulco = admin.send(Server.companies.add("Haulco", :contractor))
+    blank = admin.send(Server.companies.list())[0].dates
+    dated = companies.EnteredDates { ..blank, first_day: date("2027-01-03") }
+    _ = admin.send(Server.companies.set_dates(haulco, Edit.of(blank, dated)))
+
+    tab = invited("hal", :reporter, haulco).0.open_tab("/")
+    expect tab.is_visible("9 weeks are due to be signed off")
+    expect tab.count(css(".due > ul li")) == 6 and tab.count(css(".sign-off-row a")) == 3
+    tab.click("and 3 earlier")
+    tab.click("Week of Dec 28, 2026")
+    expect tab.address() == "/sign-off/{new_year}"
   })
 }

@@ -36,3 +36,9 @@ pub fn of(db: State, company_id: Str, week: Week, today: time.Date) -> WeekStatu
   standing = standing_of(db.signed_weeks.get((company_id, week)), is_asked, is_over)
   WeekStatus { standing, is_asked, is_due: is_asked and is_over and not standing.is_signed_off }
 }
+
+// The newest comes first.
+pub fn due_weeks(db: State, company_id: Str, today: time.Date) -> List<Week> {
+  dates = db.contractor_dates.get(company_id) else return []
+  weeks.since(dates.first_day, today).filter(week => of(db, company_id, week, today).is_due)
+}

@@ -4,10 +4,12 @@ import locale
 import time
 import ../../share/weeks { Week }
 import ../../src/check_in { CheckIn, DueReport, OwnRow, OwnWeek }
+import ../../src/standings { WeekStatus }
 import ./dates
 import ./layout { Shell }
 import ./marks { Legend, WeekStrip }
 import ./mine_picker { MinePicker }
+import ./sign_off_marks { StandingLabel }
 
 view CheckInScreen(from: Week? = none) at "/reports" in Shell {
   live overview = await Server.check_in.overview(from)
@@ -27,11 +29,12 @@ view CheckInScreen(from: Week? = none) at "/reports" in Shell {
   </header>
   if @overview.mines.is_empty() {
     <p class="empty">"The inspectorate hasn't registered any mines that you can report on."</p>
-    return
+    if @overview.kind is :operator { return }
   }
   if @overview.kind is :operator {
     <DueNotice due={@overview.due} count={@overview.due_count}/>
   }
+  if not @overview.due_weeks.is_empty() { <DueWeeks due={@overview.due_weeks}/> }
   for own in @overview.weeks { <WeekCard own={own} overview={@overview}/> }
   <nav class="row" aria-label="Weeks">
     if from is not none { <a href="/reports">"Latest weeks"</a> }
@@ -62,6 +65,31 @@ view DueNotice(due: [DueReport], count: Int) {
   </div>
 }
 
+const due_weeks_shown = 6
+
+view DueWeeks(due: [Week]) {
+  shown = min(due.size, due_weeks_shown)
+
+  <div class="alert warning due">
+    <strong>"{due.size.with_noun("week is", "weeks are")} due to be signed off"</strong>
+    <SignOffLinks due={due[..shown]}/>
+    if due.size > shown {
+      <details>
+        <summary>"and {due.size - shown} earlier"</summary>
+        <SignOffLinks due={due[shown..]}/>
+      </details>
+    }
+  </div>
+}
+
+view SignOffLinks(due: [Week]) {
+  <ul>
+    for week in due key week {
+      <li><a href="/sign-off/{week}">"Week of {locale.date(week)}"</a></li>
+    }
+  </ul>
+}
+
 view WeekCard(own: OwnWeek, overview: CheckIn) {
   live others = overview.mines.filter(mine => not own.rows.any(row => row.mine.id == mine.id))
   var is_picking = false
@@ -86,6 +114,9 @@ view WeekCard(own: OwnWeek, overview: CheckIn) {
     if own.rows.is_empty() { <p class="muted">"Nothing reported."</p> }
     for row in own.rows key row.mine.id {
       <ReportRow row={row} week={own.week} today={overview.today}/>
+    }
+    if own.status is some(status) {
+      <SignOffRow status={status} week={own.week} today={overview.today}/>
     }
   </section>
   if @is_picking {
@@ -119,5 +150,23 @@ view ReportRow(row: OwnRow, week: Week, today: time.Date) {
     >
       {@verb}
     </a>
+  </div>
+}
+
+view SignOffRow(status: WeekStatus, week: Week, today: time.Date) {
+  live verb = if status.standing.is_signed_off { "See the sign-off" } else { "Sign off" }
+
+  <div class="sign-off-row">
+    <StandingLabel status={status}/>
+    if weeks.is_over(week, today) {
+      <a
+        class="button small"
+        class.primary={status.is_due}
+        href="/sign-off/{week}"
+        aria-label="{@verb} for {dates.week_text(week)}"
+      >
+        {@verb}
+      </a>
+    }
   </div>
 }
