@@ -39,16 +39,20 @@ pub fn Entry.tidied(self) -> Entry {
   Entry { status: @status, work: Work.all.filter(kind => @work.has(kind)) }
 }
 
-pub fn Entry.describe(self) -> Text {
+pub const added_mark = "added after sign-off"
+
+// Each kind of work that was `added` after a sign-off is marked.
+pub fn Entry.describe(self, added: [Work] = []) -> Text {
   if @status is some(status) { return status.label }
-  if @work.is_empty() { "Nothing reported" } else { describe_work(@work) }
+  if @work.is_empty() { "Nothing reported" } else { describe_work(@work, added) }
 }
 
 // Gives a list such as "Drilling, hauling".
-fn describe_work(work: [Work]) -> Text {
+fn describe_work(work: [Work], added: [Work]) -> Text {
   var words = List<Text>()
   for kind in work {
-    words.push(if words.is_empty() { kind.label } else { kind.name })
+    word = if words.is_empty() { kind.label } else { kind.name }
+    words.push(if added.has(kind) { "{word} ({added_mark})" } else { word })
   }
 
   words.join(", ")

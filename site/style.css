@@ -185,6 +185,7 @@ blockquote { margin: 0; padding: 0; border: 0; color: inherit; font-size: 0.9rem
 .side-by-side label { display: grid; grid-template-columns: 1.1rem 2.2rem; align-items: center; gap: 0.5rem }
 .side-by-side .day-heading { grid-column: 2 }
 .side-by-side .mark { width: 9.5rem }
+.side-by-side .added { font-weight: 600 }
 .side-by-side .titled + .titled { margin-top: 0.4rem }
 .verdict { display: flex; flex-wrap: wrap; gap: 0.25rem 0.5rem }
 .verdict :is(.finding, .earlier) { flex-basis: 100% }

@@ -13,8 +13,14 @@ import ./mines { ListedMine }
 import ./state { State }
 
 // A contractor that has reported work on some of the days in question. `was_on_site` is false if
-// it has taken all of that back.
-pub data Contractor { name: Text, was_on_site: Bool, taken_back: List<Weekday> }
+// it has taken all of that back. `added` has those of the days that have work which a sign-off left
+// out.
+pub data Contractor {
+  name: Text,
+  was_on_site: Bool,
+  taken_back: List<Weekday>,
+  added: List<Weekday>,
+}
 
 // `contractors` are those for the days that put the case on this list.
 pub data CaseRow {
@@ -96,10 +102,14 @@ fn sort(edit found: List<(Week, ListedMine)>, query: Query) {
 // Returns the contractors who have ever reported work on any of these days, in order of name.
 pub fn contractors_on(staff: Staff, db: State, key: CaseKey, days: [Weekday]) -> List<Contractor> {
   access.reports_on(staff, db, key)
-    .map(((company_id, report)) => Contractor {
-      name: companies.name_of(db, company_id),
-      was_on_site: days.any(day => not report.entries()[Int(day)].work.is_empty()),
-      taken_back: report.days_taken_back().filter(day => days.has(day)),
+    .map(((company_id, report)) => {
+      added = report.added_after_sign_off()
+      Contractor {
+        name: companies.name_of(db, company_id),
+        was_on_site: days.any(day => not report.entries()[Int(day)].work.is_empty()),
+        taken_back: report.days_taken_back().filter(day => days.has(day)),
+        added: days.filter(day => not added[Int(day)].is_blank()),
+      }
     })
     .filter(it => it.was_on_site or not it.taken_back.is_empty())
     .sorted_by(it => it.name[..])

@@ -4,7 +4,7 @@ import server/backend { Staff }
 import server/http
 import server/sheets
 import server/verbs { Verbs }
-import ../share/entries { Entry }
+import ../share/entries { Entries, Entry }
 import ../share/weeks { Weekday }
 import ./access
 import ./case { CaseKey }
@@ -39,15 +39,21 @@ fn rows_of(staff: Staff, db: State, key: CaseKey) -> List<List<Text>> {
   (mine, days) = (mines.get(db, key.1), access.case_of(staff, db, key).days)
   recorded = reviews.recorded(staff, db, key)
   reports = access.reports_on(staff, db, key)
-    .map(((company_id, report)) => (companies.name_of(db, company_id), report))
-    .sorted_by(((company, _)) => company.lower_ascii())
+    .map(
+      ((company_id, report)) => (
+        companies.name_of(db, company_id),
+        report,
+        report.added_after_sign_off(),
+      )
+    )
+    .sorted_by(((company, _, _)) => company.lower_ascii())
   Weekday.all.filter(day => days[Int(day)].stage() is not :quiet).map(day => {
     found = days[Int(day)]
     review: read RecordedReview? = recorded.last_where(it => it.days.has(day))
-    said = reports.map(((_, report)) => report.entries()[Int(day)])
+    said = reports.map(((_, report, _)) => report.entries()[Int(day)])
     declared = said.first_where(entry => entry.status is not none) else Entry {}
     work = reports.filter_map(
-      ((company, report)) => work_on(report, day).map(done => "{company}: {done}")
+      ((company, report, added)) => work_on(report, added, day).map(done => "{company}: {done}")
     )
     cells: List<Text> = [
       "{weeks.date_of(key.0, day)}",
@@ -67,8 +73,8 @@ fn rows_of(staff: Staff, db: State, key: CaseKey) -> List<List<Text>> {
   })
 }
 
-fn work_on(report: Report, day: Weekday) -> Text? {
+fn work_on(report: Report, added: Entries, day: Weekday) -> Text? {
   if report.days_taken_back().has(day) { return "taken back" }
   entry = report.entries()[Int(day)]
-  if entry.work.is_empty() { none } else { entry.describe() }
+  if entry.work.is_empty() { none } else { entry.describe(added: added[Int(day)].work) }
 }

@@ -1,5 +1,5 @@
 // One company's report on one mine for one week, as it's saved.
-import ../share/entries { Entries, Note }
+import ../share/entries { Entries, Entry, Note }
 import ../share/weeks { Week, Weekday }
 
 // The week, the mine's id and the company's id.
@@ -30,6 +30,19 @@ pub fn Report.entries(self) -> Entries {
 // What it said when the company signed off the week, having done so `number` times before.
 pub fn Report.entries_at_sign_off(self, number: Int) -> Entries {
   @versions.last_where(it => it.sign_offs_before <= number)?.entries else entries.blank_week()
+}
+
+// Each day's work that it reports now, and that some sign-off left out. Sign-offs with no version
+// between them covered the same, so it's enough to look at the last one before each version.
+pub fn Report.added_after_sign_off(self) -> Entries {
+  covered = @versions
+    .filter(version => version.sign_offs_before > 0)
+    .map(version => @entries_at_sign_off(version.sign_offs_before - 1))
+  if covered.is_empty() { return entries.blank_week() }
+  latest = @entries()
+  List.filled_by(7, day => Entry {
+    work: latest[day].work.filter(kind => covered.any(days => not days[day].work.has(kind))),
+  })
 }
 
 // The days on which it has reported work, and now reports none.

@@ -25,6 +25,7 @@ pub data Account {
   company: Text,
   kind: CompanyKind,
   entries: Entries,
+  added_after_sign_off: Entries,
   versions: List<FiledVersion>,
 }
 
@@ -99,6 +100,7 @@ fn accounts(staff: Staff, db: State, people: Members, key: CaseKey) -> List<Acco
       company: company.name,
       kind: company.kind,
       entries: report.entries(),
+      added_after_sign_off: report.added_after_sign_off(),
       versions: history_with_emails(db, people, report),
     }
   })

@@ -1,6 +1,7 @@
 // An inspector's first screen, which lists the weeks in which a mine and its contractors disagree.
 import icons { Icon }
 import extra/data_table { Query }
+import ../../share/entries { added_mark }
 import ../../share/findings { DayCases, Finding, Outcome, Shelf }
 import ../../share/weeks { Weekday }
 import ../../src/docket { CaseRow, Contractor, Totals }
@@ -77,7 +78,7 @@ view ReviewScreen(
           "week" => <WeekCell row={row}/>
           "days" => <CaseStrip days={row.days}/>
           "found" => <Summary week={row.days} listed={shelf.days_of(row.days)}/>
-          else => "{row.contractors.map(contractor_text).join(", ")}"
+          else => "{row.contractors.map(it => contractor_text(it, shelf.days_of(row.days))).join(", ")}"
         }
       }
     </data_table.Table>
@@ -85,14 +86,18 @@ view ReviewScreen(
   </div>
 }
 
-fn contractor_text(contractor: Contractor) -> Text {
-  Contractor { name, was_on_site, taken_back } = contractor
-  if taken_back.is_empty() { return name }
-  if was_on_site {
-    "{name} (taken back for {dates.days_text(taken_back)})"
-  } else {
-    "{name} (taken back)"
+fn contractor_text(contractor: Contractor, listed: [Weekday]) -> Text {
+  Contractor { name, was_on_site, taken_back, added } = contractor
+  var marks = List<Text>()
+  if not taken_back.is_empty() {
+    marks.push(if was_on_site { "taken back for {dates.days_text(taken_back)}" } else { "taken back" })
   }
+
+  if not added.is_empty() {
+    marks.push(if added == listed { added_mark } else { "{added_mark} for {dates.days_text(added)}" })
+  }
+
+  if marks.is_empty() { name } else { "{name} ({marks.join("; ")})" }
 }
 
 table empty_message(shelf: Shelf) -> Str {

@@ -63,8 +63,9 @@ view Declared(entry: Entry) {
 
 view WorkDone(accounts: [Account], day: Weekday) {
   for account in accounts if not account.entries[Int(day)].work.is_empty() {
+    added = account.added_after_sign_off[Int(day)].work
     <div class="titled">
-      <span>{account.entries[Int(day)].describe()}</span><small>{account.company}</small>
+      <span class.added={not added.is_empty()}>{account.entries[Int(day)].describe(added: added)}</span><small>{account.company}</small>
     </div>
   }
 }
