@@ -7,6 +7,7 @@ import ../share/findings { DayCases }
 import ../share/weeks { Week }
 import ./access
 import ./mines { ListedMine }
+import ./standings { SignedCount }
 import ./state { State }
 
 // How the operator's report stands.
@@ -64,7 +65,7 @@ fn MineWeek.has_anything(self) -> Bool {
     or @days.any(day => day.stage() is not :quiet)
 }
 
-pub data WeekBoard { week: Week, today: time.Date, rows: List<MineWeek> }
+pub data WeekBoard { week: Week, today: time.Date, rows: List<MineWeek>, contractors: SignedCount }
 
 // With no week chosen, this shows the latest that anyone has reported on.
 export query one_week(
@@ -77,7 +78,12 @@ export query one_week(
   today = zone.to_local(now).date
   week = chosen else access.latest_week(staff, db) else weeks.current(today)
   rows = mines.all(db).map(mine => mine_week(staff, db, mine, week, today))
-  WeekBoard { week, today, rows: rows.filter(row => row.has_anything()) }
+  WeekBoard {
+    week,
+    today,
+    rows: rows.filter(row => row.has_anything()),
+    contractors: standings.count(standings.of_all(db, week, today)),
+  }
 }
 
 // `earlier` is where the next page of weeks begins.

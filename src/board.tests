@@ -22,7 +22,7 @@ test "a week's board has both accounts of each day, and totals them" {
     tab.click("Previous week")
     expect tab.texts(css("tbody strong")) == ["Falcon", "Kestrel", "Osprey"]
     expect tab.texts(css("tbody .status")) == ["Overdue", "Reported", "Reported"]
-    expect tab.texts(css(".stats dd")) == ["2 of 3", "10", "3", "4"]
+    expect tab.texts(css(".stats dd")) == ["2 of 3", "10", "3", "4", "0 of 0"]
     expect tab.texts(css("tr:has([href*='{c.kestrel}']) .sr-only")) == [
       "Mine: Idle. Contractors: Drilling, hauling. Work at an idle mine, visit needed.",
       "Mine: Idle. Contractors: Hauling. Work at an idle mine.",
@@ -55,6 +55,6 @@ test "work at a mine that didn't have to report is shown, but no report is count
     report(c.hal, c.osprey, "h......", week: date("2027-01-04"))
     tab = c.ines.open_tab("/weeks/2027-01-04")
     expect tab.texts(css("tbody strong")) == ["Osprey"]
-    expect tab.texts(css(".stats dd")) == ["0 of 0", "0", "0", "1"]
+    expect tab.texts(css(".stats dd")) == ["0 of 0", "0", "0", "1", "0 of 0"]
   })
 }

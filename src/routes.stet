@@ -6,6 +6,7 @@ import ./account_mail
 import ./board
 import ./check_in
 import ./companies
+import ./contractors
 import ./docket
 import ./findings_sheet
 import ./mines
@@ -30,6 +31,7 @@ pub fn add(edit router: backend.Router) {
   board.add_routes(edit router)
   check_in.add_routes(edit router)
   companies.add_routes(edit router)
+  contractors.add_routes(edit router)
   docket.add_routes(edit router)
   mines.add_routes(edit router)
   people.add_routes(edit router)

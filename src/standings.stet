@@ -1,4 +1,5 @@
 // How each of a contractor's weeks stands, and whether it's due.
+import fields
 import time
 import ../share/weeks { Week, Weekday }
 import ./sign_off { Signed }
@@ -41,4 +42,25 @@ pub fn of(db: State, company_id: Str, week: Week, today: time.Date) -> WeekStatu
 pub fn due_weeks(db: State, company_id: Str, today: time.Date) -> List<Week> {
   dates = db.contractor_dates.get(company_id) else return []
   weeks.since(dates.first_day, today).filter(week => of(db, company_id, week, today).is_due)
+}
+
+pub data ContractorRow { key id: Text, name: Text, status: WeekStatus }
+
+pub ContractorRow is fields.Fields
+
+// Returns every contractor, in order of name.
+pub fn of_all(db: State, week: Week, today: time.Date) -> List<ContractorRow> {
+  db.companies.all_by(it => it.name).to_list()
+    .filter(((_, company)) => company.kind is :contractor)
+    .map(((id, company)) => ContractorRow { id, name: company.name, status: of(db, id, week, today) })
+}
+
+// How many contractors a week is asked of, and how many of those have a sign-off standing.
+pub data SignedCount { asked: Int, signed: Int }
+
+pub fn count(rows: [ContractorRow]) -> SignedCount {
+  SignedCount {
+    asked: rows.count(row => row.status.is_asked),
+    signed: rows.count(row => row.status.is_asked and row.status.standing.is_signed_off),
+  }
 }

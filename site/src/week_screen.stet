@@ -1,7 +1,7 @@
 // Every mine's week at a glance.
 import extra/data_table { DataTable, FilterOption }
 import ../../share/weeks { Week }
-import ../../src/board { Filing, MineWeek, WeekBoard }
+import ../../src/board { Filing, WeekBoard }
 import ./board_cells { BoardLegend, DayCell, FilingStatus }
 import ./dates { WeekSwitcher }
 import ./layout { Shell }
@@ -38,7 +38,7 @@ view Board(shown: WeekBoard) {
     </hgroup>
     <WeekSwitcher week={shown.week} today={shown.today} base="/weeks"/>
   </header>
-  <WeekTotals rows={shown.rows}/>
+  <WeekTotals shown={shown}/>
   <DataTable
     table={@table}
     label="Mines"
@@ -61,7 +61,8 @@ view Board(shown: WeekBoard) {
   <BoardLegend/>
 }
 
-view WeekTotals(rows: [MineWeek]) {
+view WeekTotals(shown: WeekBoard) {
+  rows = shown.rows
   asked = rows.count(row => row.filing is not :not_asked)
 
   <dl class="stats">
@@ -80,6 +81,14 @@ view WeekTotals(rows: [MineWeek]) {
     <div>
       <dt>"Days to review"</dt>
       <dd>"{rows.sum(row => row.days.count(day => day.awaits_review()))}"</dd>
+    </div>
+    <div>
+      <dt>"Contractors signed off"</dt>
+      <dd>
+        <a href="/weeks/contractors/{shown.week}">
+          "{shown.contractors.signed} of {shown.contractors.asked}"
+        </a>
+      </dd>
     </div>
   </dl>
 }
