@@ -7,7 +7,7 @@ import ../share/findings { Shelf }
 import ../share/register { CompanyKind }
 import ../share/weeks { Week }
 import ./case { Case, CaseKey }
-import ./report { Report }
+import ./report { Report, ReportKey }
 import ./roles { Role }
 import ./sign_off { SignOff }
 import ./state { Mine, State }
@@ -127,6 +127,20 @@ pub fn reports_on(staff: Staff, db: State, key: CaseKey) -> List<(Text, Report)>
   }
 
   rows.map(((at, stored)) => (at.2, inspect(staff, stored)))
+}
+
+pub fn report_at(staff: Staff, db: State, key: ReportKey) -> Report {
+  db.reports.get(key).map(stored => inspect(staff, stored)) else Report {}
+}
+
+// Every report that a company has filed, at any mine and for any week.
+pub fn reports_by(_: Staff, db: State, company_id: Str) -> List<ReportKey> {
+  db.reports.all_by(it => it.mine).under(company_id).keys()
+}
+
+// A contractor's sign-offs of a week, oldest first.
+pub fn sign_offs(staff: Staff, db: State, company_id: Str, week: Week) -> List<SignOff> {
+  db.sign_offs.all().under((company_id, week)).values().map(stored => inspect(staff, stored))
 }
 
 // Nobody reviews a mine's week for which they filed a version, whatever their role is now.

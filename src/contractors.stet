@@ -1,9 +1,17 @@
 // Contractors' weeks and sign-offs, as inspectors see them.
 import time
+import unicode
 import server/backend { Now, ServerZone, Staff }
+import server/http
+import server/members { Members }
 import ../share/weeks { Week }
-import ./standings { ContractorRow, SignedCount }
-import ./state { State }
+import ./access
+import ./companies { ListedCompany }
+import ./mines
+import ./report { ReportKey }
+import ./sign_offs { RecordedSignOff }
+import ./standings { ContractorRow, SignedCount, WeekStatus }
+import ./state { State, database }
 
 pub data ContractorList { today: time.Date, count: SignedCount, rows: List<ContractorRow> }
 
@@ -21,5 +29,73 @@ export query one_week(
     today,
     count: standings.count(rows),
     rows: rows.sorted_by(row => not row.status.is_due),
+  }
+}
+
+pub data ReportedMine { key id: Text, name: Text }
+
+pub data ContractorWeek {
+  key week: Week,
+  status: WeekStatus,
+  mines: List<ReportedMine>,
+  sign_offs: List<RecordedSignOff>,
+}
+
+// `weeks` has the newest first, and `earlier` is where their next page begins.
+pub data ContractorRecord { company: ListedCompany, weeks: List<ContractorWeek>, earlier: Week? }
+
+const weeks_per_page = 13
+
+// Addresses are kept with the members, which a query that takes `db` can't read.
+export query one(
+  staff: Staff,
+  request: http.Request,
+  now: Now,
+  zone: ServerZone,
+  id: Text,
+  from: Week?,
+) -> ContractorRecord {
+  (people, today) = (database.members(), zone.to_local(now).date)
+  database.read(request, db => {
+    (company, filed) = (companies.find_contractor(db, id), access.reports_by(staff, db, id))
+    listed = weeks_on_record(db, id, filed, today).filter(week => week <= (from else week))
+    ContractorRecord {
+      company,
+      weeks: listed[..min(listed.size, weeks_per_page)].map(week => {
+        contractor_week(staff, db, people, id, week, filed.filter(key => key.0 == week), today)
+      }),
+      earlier: listed.get(weeks_per_page),
+    }
+  })
+}
+
+// The weeks that were asked for, reported on or signed off, newest first.
+fn weeks_on_record(db: State, id: Str, filed: [ReportKey], today: time.Date) -> List<Week> {
+  var found = Set.of(standings.asked_weeks(db, id, today))
+  for (week, _, _) in filed { found.add(week) }
+  for (_, week) in db.signed_weeks.all().under(id).keys() { found.add(week) }
+  found.keys().sorted().reversed()
+}
+
+fn contractor_week(
+  staff: Staff,
+  db: State,
+  people: Members,
+  id: Str,
+  week: Week,
+  filed: [ReportKey],
+  today: time.Date,
+) -> ContractorWeek {
+  saved = access.sign_offs(staff, db, id, week)
+  reports = filed.map(key => (key.1, access.report_at(staff, db, key)))
+  var recorded = sign_offs.history(db, saved, reports)
+  for i, sign_off in saved { recorded[i].email = people.get(sign_off.signer_id)?.name }
+  ContractorWeek {
+    week,
+    status: standings.of(db, id, week, today),
+    mines: filed
+      .map(key => ReportedMine { id: key.1, name: mines.name_of(db, key.1) })
+      .sorted_by(mine => unicode.name_key(mine.name)),
+    sign_offs: recorded,
   }
 }

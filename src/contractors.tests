@@ -2,8 +2,9 @@ import test_tabs { css }
 import server/scenarios
 import ./cast { Cast, ask, new_year, report, sign_off }
 import ./main { play }
+import ./mines { date }
 import ./people { invited }
-import ./sign_offs { after_new_year, in_january }
+import ./sign_offs { after_new_year, christmas, in_january }
 import ./companies
 import ./check_in
 
@@ -58,5 +59,52 @@ test "a week is counted while its sign-off stands, and is due again once it chan
     expect listed(c) == ("2 of 2", ["Deep Drill Signed off", "Haulco Signed off"])
     report(c.hal, c.osprey, ".......", week: new_year)
     expect listed(c) == ("1 of 2", ["Haulco Changed since sign-off", "Deep Drill Signed off"])
+  })
+}
+
+test "a contractor's page has its weeks, their mines, and every sign-off" {
+  play(() => {
+    c = in_january()
+    ask(c, c.deep_drill, first_day: "2026-12-27")
+    report(c.dan, c.osprey, "d......", week: christmas)
+    report(c.dan, c.osprey, ".......", week: christmas)
+    report(c.hal, c.osprey, "h......", week: new_year)
+    sign_off(c.dan)
+    report(c.dan, c.kestrel, ".d.....", week: new_year)
+    sign_off(invited("dora", :reporter, c.deep_drill).0)
+
+    tab = c.ines.open_tab(each("/register/companies", "/weeks/contractors/2026-12-28"))
+    tab.click("Deep Drill")
+    expect tab.texts(css(".week-card > header")) == [
+      "Jan 4 – Jan 10, 2027 Not due yet",
+      "Dec 28 – Jan 3, 2027 Signed off",
+      "Dec 21 – Dec 27, 2026 Overdue",
+    ]
+    expect tab.texts(css(".history small")).map(line => line.cut_last(',').0)
+      == ["dora (dora@example.com), Jan 6, 2027", "dan (dan@example.com), Jan 6, 2027"]
+    expect tab.texts(css(".mine-work")) == ["Kestrel Tuesday: Drilling", "No work at any mine"]
+    expect tab.texts(css(".week-card a")) == ["Kestrel", "Osprey"]
+    tab.click(css("a", text: "Osprey"))
+    expect tab.address() == "/mines/{c.osprey}/2026-12-21"
+  })
+}
+
+test "its pages skip the weeks that have nothing, and miss none that was signed off" {
+  play(() => {
+    c = in_january()
+    ask(c, c.haulco, first_day: "")
+    tab = c.ines.open_tab("/contractors/{c.haulco}")
+    expect tab.is_visible("No week has been asked for, reported on or signed off.")
+
+    ask(c, c.haulco, first_day: "2026-01-05", last_day: "2026-04-05")
+    sign_off(c.hal, week: date("2000-01-03"))
+    report(c.hal, c.kestrel, "h......", week: new_year)
+    tab.reload()
+    expect tab.count(css(".week-card")) == 13
+    tab.click("Earlier weeks")
+    expect tab.texts(css(".week-card > header"))
+      == ["Jan 5 – Jan 11, 2026 Overdue", "Jan 3 – Jan 9, 2000 No work"]
+    expect not tab.is_visible("Earlier weeks")
+    expect c.ines.send(Server.contractors.one(c.orecorp, none)) fails e and e.kind is :not_found
   })
 }

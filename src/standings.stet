@@ -38,10 +38,14 @@ pub fn of(db: State, company_id: Str, week: Week, today: time.Date) -> WeekStatu
   WeekStatus { standing, is_asked, is_due: is_asked and is_over and not standing.is_signed_off }
 }
 
-// The newest comes first.
-pub fn due_weeks(db: State, company_id: Str, today: time.Date) -> List<Week> {
+// These go back from today's week.
+pub fn asked_weeks(db: State, company_id: Str, today: time.Date) -> List<Week> {
   dates = db.contractor_dates.get(company_id) else return []
-  weeks.since(dates.first_day, today).filter(week => of(db, company_id, week, today).is_due)
+  weeks.since(dates.first_day, today).filter(week => dates.asks_for(week))
+}
+
+pub fn due_weeks(db: State, company_id: Str, today: time.Date) -> List<Week> {
+  asked_weeks(db, company_id, today).filter(week => of(db, company_id, week, today).is_due)
 }
 
 pub data ContractorRow { key id: Text, name: Text, status: WeekStatus }

@@ -6,6 +6,7 @@ import ./account_screen
 import ./case_screen
 import ./check_in_screen
 import ./companies_screen
+import ./contractor_screen
 import ./contractors_screen
 import ./home_screen
 import ./mine_screen

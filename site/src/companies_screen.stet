@@ -31,6 +31,9 @@ view CompaniesScreen() at "/register/companies" in Shell {
   <DataTable table={@table} label="Companies" empty="No companies have been registered yet.">
     view cell(company, field) {
       match field {
+        "name" if company.kind is :contractor => <a href="/contractors/{company.id}">
+          <strong>{company.name}</strong>
+        </a>
         "name" => <strong>{company.name}</strong>
         "kind" => "{company.kind.label}"
         "dates.first_day" => {

@@ -28,7 +28,7 @@ view ContractorsScreen(week: Week) at "/weeks/contractors/{week}" in Shell {
   <DataTable table={@table} label="Contractors" empty="No contractors have been registered yet.">
     view cell(row, field) {
       match field {
-        "name" => <strong>{row.name}</strong>
+        "name" => <a href="/contractors/{row.id}"><strong>{row.name}</strong></a>
         else => <StandingLabel status={row.status}/>
       }
     }
