@@ -236,6 +236,7 @@ blockquote { margin: 0; padding: 0; border: 0; color: inherit; font-size: 0.9rem
 .board td.day { width: 10%; padding: 0.3rem 0.1rem }
 .board a { color: inherit; text-decoration: none }
 .board a:not(.both-sides):hover { text-decoration: underline }
+.board .waiting { display: block; min-width: 8rem; color: var(--muted-foreground); font-size: 0.8rem; white-space: normal }
 .both-sides {
   position: relative;
   display: grid;

@@ -129,6 +129,11 @@ pub fn reports_on(staff: Staff, db: State, key: CaseKey) -> List<(Text, Report)>
   rows.map(((at, stored)) => (at.2, inspect(staff, stored)))
 }
 
+// The ids of the companies that have a report on a mine for a week.
+pub fn companies_on(_: Staff, db: State, key: CaseKey) -> List<Text> {
+  db.reports.all().under(key).keys().map(at => at.2)
+}
+
 pub fn report_at(staff: Staff, db: State, key: ReportKey) -> Report {
   db.reports.get(key).map(stored => inspect(staff, stored)) else Report {}
 }

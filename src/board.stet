@@ -9,6 +9,7 @@ import ./access
 import ./mines { ListedMine }
 import ./standings { SignedCount }
 import ./state { State }
+import ./waiting { Awaited }
 
 // How the operator's report stands.
 pub table Filing | label: Str {
@@ -26,6 +27,7 @@ pub data MineWeek {
   declared: Entries,
   work: Entries,
   days: DayCases,
+  waiting_on: List<Awaited>,
 }
 
 pub MineWeek is fields.Fields
@@ -43,6 +45,7 @@ fn mine_week(staff: Staff, db: State, mine: ListedMine, week: Week, today: time.
   MineWeek {
     filing: filing_of(mine, week, declared, today),
     days: access.case_of(staff, db, (week, mine.id)).days,
+    waiting_on: waiting.on(staff, db, (week, mine.id), today),
     mine,
     week,
     declared,
@@ -63,6 +66,7 @@ fn MineWeek.has_anything(self) -> Bool {
     or @declared != blank
     or @work != blank
     or @days.any(day => day.stage() is not :quiet)
+    or not @waiting_on.is_empty()
 }
 
 pub data WeekBoard { week: Week, today: time.Date, rows: List<MineWeek>, contractors: SignedCount }

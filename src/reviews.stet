@@ -18,6 +18,7 @@ import ./reports { FiledVersion }
 import ./rules
 import ./state { State, database }
 import ./unsealed
+import ./waiting { Awaited }
 
 // What one company says about the week.
 pub data Account {
@@ -50,6 +51,7 @@ pub data CaseFile {
   reviews: List<RecordedReview>,
   progress: Progress,
   may_review: Bool,
+  waiting_on: List<Awaited>,
 }
 
 // Addresses are kept with the members, which a query that takes `db` can't read. Nor does this use
@@ -74,14 +76,16 @@ export query case_file(
 
   (db, people) = (database.state(), database.members())
   key: CaseKey = (week, mine_id)
+  today = zone.to_local(now).date
   CaseFile {
     mine: mines.find(db, mine_id),
-    today: zone.to_local(now).date,
+    today,
     accounts: accounts(staff, db, people, key),
     days: access.case_of(staff, db, key).days,
     reviews: recorded(staff, db, key),
     progress: progress(staff, db, key),
     may_review: access.may_review(staff, db, staff.id, key),
+    waiting_on: waiting.on(staff, db, key, today),
   }
 }
 

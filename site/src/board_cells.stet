@@ -1,9 +1,10 @@
 // The cells of a board, which has a mine's week in each row and a column for each day.
 import extra/data_table { Column }
 import ../../share/weeks { Week, Weekday }
-import ../../src/board { Filing, MineWeek }
+import ../../src/board { MineWeek }
 import ./finding_marks
 import ./marks { EntryMark, Legend }
+import ./sign_off_marks { WaitingOn }
 
 // The headings have dates if all the rows are for one week.
 pub fn day_columns(week: Week?) -> List<Column> {
@@ -37,10 +38,13 @@ pub view DayCell(row: MineWeek, field: Str) {
   </a>
 }
 
-pub view FilingStatus(filing: Filing) {
+pub view FilingStatus(row: MineWeek) {
+  filing = row.filing
+
   <span class="status" class.success={filing is :complete} class.warning={filing is :overdue}>
     {filing.label}
   </span>
+  if not row.waiting_on.is_empty() { <WaitingOn contractors={row.waiting_on}/> }
 }
 
 pub view BoardLegend() {

@@ -9,6 +9,7 @@ import ./case_history { CaseHistory }
 import ./dates { WeekSwitcher }
 import ./layout { Shell }
 import ./side_by_side { SideBySide }
+import ./sign_off_marks { WaitingOn }
 
 view CaseScreen(
   mine_id: Text,
@@ -35,6 +36,14 @@ view CaseScreen(
   if not weeks.is_over(week, @file.today) and @file.days.any(day => day.finding == :silent_mine) {
     <p class="alert">
       "This week isn't over. The mine's report isn't due until the end of {locale.date(weeks.date_of(week, :sunday), :full)}."
+    </p>
+  }
+  if not @file.waiting_on.is_empty() {
+    <p class="alert">
+      <span>
+        <WaitingOn contractors={@file.waiting_on}/>
+        " to sign off this week, so some work may not have been reported yet."
+      </span>
     </p>
   }
   <div class="with-aside">

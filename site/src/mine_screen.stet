@@ -32,7 +32,7 @@ view MineScreen(mine_id: Text, from: Week? = none) at "/mines/{mine_id}" in Shel
         "week" => <a class="titled" href="/mines/{mine_id}/{row.week}">
           {dates.week_text(row.week)}
         </a>
-        "filing" => <FilingStatus filing={row.filing}/>
+        "filing" => <FilingStatus row={row}/>
         else => <DayCell row={row} field={field}/>
       }
     }

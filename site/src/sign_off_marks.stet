@@ -3,11 +3,22 @@ import locale
 import ../../share/weeks { Weekday }
 import ../../src/sign_offs { MineWork, RecordedSignOff }
 import ../../src/standings { WeekStatus }
+import ../../src/waiting { Awaited }
 import ./version_entry
 
 pub view StandingLabel(status: WeekStatus) {
   <span class="status" class.success={status.standing.is_signed_off} class.warning={status.is_due}>
     {status.standing.label}
+  </span>
+}
+
+pub view WaitingOn(contractors: [Awaited]) {
+  <span class="waiting">
+    "Waiting on "
+    for i, contractor in contractors {
+      if i > 0 { ", " }
+      <a href="/contractors/{contractor.id}">{contractor.name}</a>
+    }
   </span>
 }
 

@@ -53,7 +53,7 @@ view Board(shown: WeekBoard) {
           <small>{row.mine.operator}</small>
         </div>
         "mine.details.district" => "{row.mine.details.district}"
-        "filing" => <FilingStatus filing={row.filing}/>
+        "filing" => <FilingStatus row={row}/>
         else => <DayCell row={row} field={field}/>
       }
     }
