@@ -25,8 +25,13 @@ pub type Remarks = Text
   where not unicode.trim(it).is_empty() and it.char_count() <= 2_000,
     "Write a note of up to 2,000 characters."
 
-pub const own_filing_notice =
-  "You filed a report on this mine's week, so another inspector has to review it."
+// Why someone may not review a mine's week.
+pub table Conflict | cause: Str {
+  filed      | "You filed a report on this mine's week"
+  signed_off | "You signed off this week for a contractor that reported on this mine"
+}
+
+pub fn Conflict.notice(self) -> Text { "{@cause}, so another inspector has to review it." }
 
 // What a new version of a report did to one of its days.
 pub type DayChange = unchanged | filled_in | amended

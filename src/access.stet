@@ -3,7 +3,7 @@
 import calls
 import server/backend { Staff, User }
 import server/private_rows { Private, Reader }
-import ../share/findings { Shelf }
+import ../share/findings { Conflict, Shelf }
 import ../share/register { CompanyKind }
 import ../share/weeks { Week }
 import ./case { Case, CaseKey }
@@ -148,10 +148,19 @@ pub fn sign_offs(staff: Staff, db: State, company_id: Str, week: Week) -> List<S
   db.sign_offs.all().under((company_id, week)).values().map(stored => inspect(staff, stored))
 }
 
-// Nobody reviews a mine's week for which they filed a version, whatever their role is now.
-pub fn may_review(staff: Staff, db: State, user_id: Str, key: CaseKey) -> Bool {
-  reports_on(staff, db, key)
-    .all(((_, report)) => report.versions.all(version => version.author_id != user_id))
+// Nobody reviews a mine's week for which they filed a version, or signed off for a contractor that
+// has a report on it, whatever their role is now.
+pub fn conflict(staff: Staff, db: State, user_id: Str, key: CaseKey) -> Conflict? {
+  reports = reports_on(staff, db, key)
+  if reports.any(((_, report)) => report.versions.any(version => version.author_id == user_id)) {
+    return :filed
+  }
+
+  has_signed_off = reports.any(((company_id, _)) => {
+    sign_offs(staff, db, company_id, key.0).any(sign_off => sign_off.signer_id == user_id)
+  })
+
+  if has_signed_off { :signed_off } else { none }
 }
 
 pub fn latest_week(_: Staff, db: State) -> Week? {

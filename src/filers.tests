@@ -1,15 +1,17 @@
-// Who filed each version, and what they may do if they later become an inspector.
+// Who filed each version or signed off its week, and what they may do if they later become an
+// inspector.
 import calls { Edit }
 import test_tabs { BrowserTab, css }
-import server/scenarios { TestClient }
+import server/scenarios { TestClient, wait }
 import ../share/weeks { Weekday }
 import ./account { signed_in }
-import ./cast { Cast, add_mine, last_week, new_year, report, review }
+import ./cast { Cast, add_mine, last_week, new_year, report, review, sign_off }
 import ./main { play }
 import ./people { id_of, invited }
 import ./reviews { stages }
 import ./roles { Role }
 import ./reports
+import ./sign_offs { christmas, in_january }
 
 with scenarios
 
@@ -77,6 +79,53 @@ test "they can still read the week, whose screen says that someone else has to r
 
     colleague = c.ines.open_tab("/mines/{hobby}/2026-12-28")
     expect colleague.is_visible("Record review") and not colleague.is_visible(refusal)
+  })
+}
+
+const signer_refusal = "You signed off this week for a contractor that reported on this mine, so another inspector has to review it."
+
+test "a sign-off stops no review, apart from its signer's at that contractor's mines"
+    with test_tabs {
+  play(() => {
+    c = in_january()
+    report(invited("hana", :reporter, c.haulco).0, c.kestrel, "h......", week: new_year)
+    report(c.dan, c.osprey, "d......", week: new_year)
+
+    tab = c.ines.open_tab("/mines/{c.kestrel}/2026-12-28")
+    tab.click("Explained")
+    tab.type("Note", "Stockpile sales")
+    sign_off(c.hal)
+    wait(5s)
+    tab.click("Record review")
+    expect stages(c, c.kestrel, week: new_year) == "r......"
+
+    hal = promote("hal", each(:inspector, :admin))
+    expect review(hal, c.kestrel, [:monday], :needs_visit, week: new_year) fails e
+      and e.message == signer_refusal
+    barred = hal.open_tab("/mines/{c.kestrel}/2026-12-28")
+    expect barred.is_visible(signer_refusal)
+    expect barred.count(css("main form :is(input, textarea, button)")) == 0
+    review(hal, c.osprey, [:monday], :explained, week: new_year)
+  })
+}
+
+test "the signer is barred even by a report that came later, and was taken back" {
+  play(() => {
+    c = in_january()
+    (hana, _) = invited("hana", :reporter, c.haulco)
+    sign_off(c.hal)
+    report(hana, c.kestrel, "h......", week: new_year)
+    report(hana, c.kestrel, ".......", week: new_year)
+    report(c.dan, c.kestrel, "dd.....", week: new_year)
+    review(c.ines, c.kestrel, [:monday], :explained, week: new_year)
+    sign_off(hana)
+    expect stages(c, c.kestrel, week: new_year) == "rI....."
+
+    hal = promote("hal", :inspector)
+    expect review(hal, c.kestrel, [:tuesday], :explained, week: new_year) fails e
+      and e.message == signer_refusal
+    report(hana, c.kestrel, "h......", week: christmas)
+    review(hal, c.kestrel, [:monday], :explained, week: christmas)
   })
 }
 

@@ -6,7 +6,7 @@ import server/members { Members }
 import server/private_rows { Private }
 import server/saved_state
 import ../share/entries { Entries }
-import ../share/findings { DayCases, Outcome, Remarks }
+import ../share/findings { Conflict, DayCases, Outcome, Remarks }
 import ../share/register { CompanyKind }
 import ../share/weeks { Week, Weekday }
 import ./access
@@ -50,7 +50,7 @@ pub data CaseFile {
   days: DayCases,
   reviews: List<RecordedReview>,
   progress: Progress,
-  may_review: Bool,
+  conflict: Conflict?,
   waiting_on: List<Awaited>,
 }
 
@@ -84,7 +84,7 @@ export query case_file(
     days: access.case_of(staff, db, key).days,
     reviews: recorded(staff, db, key),
     progress: progress(staff, db, key),
-    may_review: access.may_review(staff, db, staff.id, key),
+    conflict: access.conflict(staff, db, staff.id, key),
     waiting_on: waiting.on(staff, db, key, today),
   }
 }
@@ -155,10 +155,11 @@ export mutation record(
     }
   }
 
-  // It's accepted just when they filed nothing for that week, their screen is up to date, and each
-  // ticked day has something to review.
+  // It's accepted just when they filed and signed off nothing for that week, their screen is up to
+  // date, and each ticked day has something to review.
   claim succeeds
     == (not rules.has_filed(old db, old tx.user_id, (week, mine_id))
+      and not rules.has_signed_off(old db, old tx.user_id, (week, mine_id))
       and seen.value == progress(staff, old db, (week, mine_id))
       and not days.is_empty()
       and every day in days { earlier.days[Int(day)].stage() is not :quiet })
@@ -167,8 +168,8 @@ export mutation record(
   claim identical(db, State { ..old db, cases: db.cases, reviews: db.reviews })
 
   key: CaseKey = (week, mine_id)
-  if not access.may_review(staff, db, tx.user_id, key) {
-    fail calls.forbidden(findings.own_filing_notice)
+  if access.conflict(staff, db, tx.user_id, key) is some(conflict) {
+    fail calls.forbidden(conflict.notice())
   }
 
   seen.check_unchanged(

@@ -153,3 +153,11 @@ pub fn has_filed(db: State, user_id: Str, key: CaseKey) -> Bool {
   unsealed.reports_on(db.reports, key)
     .any(report => report.versions.any(version => version.author_id == user_id))
 }
+
+// Whether the user has ever signed off this week for a company that has a report on this mine.
+pub fn has_signed_off(db: State, user_id: Str, key: CaseKey) -> Bool {
+  db.reports.all().under(key).keys().any(at => {
+    db.sign_offs.all().under((at.2, key.0)).values()
+      .any(row => unsealed.open(row).signer_id == user_id)
+  })
+}

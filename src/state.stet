@@ -373,6 +373,13 @@ pub State is saved_state.Stored {
     kept_impartial = tx.keeps_rule("nobody reviews a week for which they filed", is_impartial)
     proved require kept_impartial
 
+    is_no_signer = reviews.all_changes(before.reviews, (key, _, _) => {
+      not rules.has_signed_off(before, tx.user_id, (key.0, key.1))
+    })
+
+    kept_signers_out = tx.keeps_rule("nobody reviews a week that they signed off", is_no_signer)
+    proved require kept_signers_out
+
     is_sealed = cases.all_new_values(before.cases, row => row.owner, owner => owner == inspectorate)
       and reviews.all_new_values(before.reviews, row => row.owner, owner => owner == inspectorate)
     kept_sealed = tx.keeps_rule("cases and reviews belong to the inspectorate", is_sealed)

@@ -475,3 +475,13 @@ test "a sign-off alters no finding, and reopens no day" {
     edit_day(edit db, :monday, day => { day.is_reopened = true })
   })
 }
+
+test "nobody reviews a week that they signed off, for a contractor that reported on the mine" {
+  (company_id, of) = each(("haulco", week), ("haulco", ended), ("absent", week))
+  var before = sample_state()
+  add_sign_off(edit before, company_id, "ines", of: of)
+  add_sign_off(edit before, company_id, "hal", of: of)
+  broken = broken_rule_in(before, "ines", db => add_review(edit db, "ines", :explained))
+  expect broken.map(rule => rule.contains("that they signed off"))
+    == if company_id == "haulco" and of == week { true } else { none }
+}

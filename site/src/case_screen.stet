@@ -76,8 +76,8 @@ view ReviewForm(file: CaseFile, week: Week, for_visit: Bool, edit ticked: List<B
     <fieldset name="days" aria-label="Days">
       <SideBySide file={file} week={week} ticked={edit @ticked}/>
     </fieldset>
-    if not file.may_review {
-      <p class="alert warning">{findings.own_filing_notice}</p>
+    if file.conflict is some(conflict) {
+      <p class="alert warning">{conflict.notice()}</p>
     } else if file.days.all(day => day.stage() is :quiet) {
       <p class="muted">"There's nothing to review in this week."</p>
     } else {

@@ -26,7 +26,7 @@ pub view SideBySide(file: CaseFile, week: Week, edit ticked: List<Bool>) {
         <tr class={finding_marks.tone_of(found)}>
           <th scope="row">
             <label>
-              if file.may_review and found.stage() is not :quiet {
+              if file.conflict is none and found.stage() is not :quiet {
                 <input
                   type="checkbox"
                   name="days"
