@@ -72,17 +72,30 @@ pub fn matching(staff: Staff, db: State, shelf: Shelf, query: Query) -> List<(We
   words = query.search_words()
   var found =
     access.cases_on(staff, db, shelf).map(((week, mine_id)) => (week, mines.get(db, mine_id)))
-  found.retain(((_, mine)) => {
-    words.all(
-      word => text_search.contains(
-        "{mine.details.name} {mine.details.district} {mine.operator}",
-        word,
-      )
-    )
-  })
-
+  found.retain(((week, mine)) => has_words(staff, db, shelf, week, mine, words))
   sort(edit found, query)
   found
+}
+
+// Whether each word is in the row's mine, district or operator, or in a contractor that it names.
+fn has_words(
+  staff: Staff,
+  db: State,
+  shelf: Shelf,
+  week: Week,
+  mine: ListedMine,
+  words: [Text],
+) -> Bool {
+  claim if words.is_empty() { result }
+
+  others = words.filter(word => {
+    not text_search.contains("{mine.details.name} {mine.details.district} {mine.operator}", word)
+  })
+
+  if others.is_empty() { return true }
+  key: CaseKey = (week, mine.id)
+  named = contractors_on(staff, db, key, shelf.days_of(access.case_of(staff, db, key).days))
+  others.all(word => named.any(contractor => text_search.contains(contractor.name, word)))
 }
 
 // Within a week the mines are in order of name, and within a mine the newest week comes first.

@@ -1,7 +1,8 @@
 import test_tabs { css }
 import server/scenarios { wait }
-import ./cast { Cast, last_week, report, review, this_week, week_before }
+import ./cast { Cast, last_week, new_year, report, review, this_week, week_before }
 import ./main { play }
+import ./sign_offs { in_january }
 
 with scenarios, test_tabs
 
@@ -96,6 +97,31 @@ test "an inspector searches the list, and a week leaves it once it's reviewed" {
     tab.click("Review")
     expect tab.texts(css("tbody strong")) == ["Osprey", "Osprey"]
     expect tab.texts(css(".totals dd")) == ["0", "3", "0", "1"]
+  })
+}
+
+fn search(c: Cast, words: Str, shelf: Shelf = :to_review) -> List<Text> {
+  c.ines.send(Server.docket.list(shelf, Query { search: words })).rows
+    .map(it => it.mine.details.name)
+}
+
+test "a search matches the contractors that a row names, and no others at that mine" {
+  play(() => {
+    c = in_january()
+    report(c.hal, c.kestrel, "h......", week: new_year)
+    report(c.olga, c.osprey, "IWIIIII", week: new_year)
+    report(c.hal, c.osprey, ".h.....", week: new_year)
+    report(c.dan, c.osprey, "d......", week: new_year)
+    expect c.ines.open_tab("/review?search=haul").texts(css("tbody strong")) == ["Kestrel"]
+    expect search(c, "drill osprey") == ["Osprey"] and search(c, "drill kestrel").is_empty()
+    expect search(c, "orecorp") == ["Kestrel", "Osprey"]
+
+    // A row names one that took its work back, and each list's row names its own.
+    report(c.dan, c.kestrel, ".d.....", week: new_year)
+    report(c.dan, c.kestrel, ".......", week: new_year)
+    expect search(c, "DRILL") == ["Osprey"]
+    expect search(c, "DRILL", shelf: :amended_away) == ["Kestrel"]
+    expect search(c, "haul", shelf: :amended_away).is_empty()
   })
 }
 

@@ -69,7 +69,7 @@ view ReviewScreen(
           "Amended away"
         </a>
       </nav>
-      <data_table.Search table={@table} label="Mine, district or operator"/>
+      <data_table.Search table={@table} label="Mine, district or company"/>
     </div>
     <data_table.Table table={@table} label="Cases" empty={empty_message(shelf)}>
       view cell(row, field) {
