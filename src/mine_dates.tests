@@ -172,3 +172,18 @@ test "a contractor sees the date that a week runs past, and may still report any
     expect stages(c, c.kestrel, week: new_year) == "...S..."
   })
 }
+
+test "an inspector sees the first or last day that a mine's week runs past" with test_tabs {
+  play(() => {
+    c = cast.set_up()
+    for (first_day, last_day, shown) in [
+      ("2025-01-06", "2027-01-01", "Last day: Jan 1, 2027"),
+      ("2026-12-29", "", "First day: Dec 29, 2026"),
+      ("2026-12-28", "2027-01-03", ""),
+    ] {
+      set_dates(c, c.kestrel, first_day: first_day, last_day: last_day)
+      tab = c.ines.open_tab("/mines/{c.kestrel}/2026-12-28")
+      expect tab.texts(css(".alert strong")).join("") == shown
+    }
+  })
+}
