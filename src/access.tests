@@ -1,16 +1,19 @@
-import calls { Edit }
+import calls { Edit, Seen }
 import test_tabs
 import server/access_test { Customer }
 import server/scenarios { TestClient, anonymous, becomes_true, wait }
 import server/two_worlds
 import ./account { joined, signed_in }
-import ./cast { Cast, days, filing, last_week, report, reviewing, sign_off }
+import ./cast { Cast, ask, asking, days, filing, last_week, report, reviewing, sign_off, signing }
 import ./main { play }
 import ./mines { date, mine_of }
 import ./people { id_of, invited }
 import ./companies { EnteredDates }
 import ./reports
 import ./reviews
+import ./sign_offs { Filed }
+import ./check_in
+import ./contractors
 
 // This fails if a user can see or change what's another's, or use what's only for staff. It finds
 // each export by itself. What the app is meant to share is listed here.
@@ -223,6 +226,76 @@ test "no company can tell that a day was once contradicted" with scenarios {
     report(c.olga, c.kestrel, ".MW....")
     report(c.dan, c.kestrel, "ddd....")
     pry(c, [c.olga, c.dan])
+  })
+}
+
+test "neither an operator nor a rival can tell that a contractor has signed off" with scenarios {
+  set_time_limit(5m)
+  two_worlds.run(play, worlds => {
+    c = cast.set_up()
+    for company_id in [c.haulco, c.deep_drill] { ask(c, company_id, first_day: "2027-02-15") }
+    report(c.olga, c.kestrel, "IIIII..")
+    report(c.hal, c.kestrel, "h......")
+    _ = worlds.secretly(owner: c.hal, outsiders: [c.olga, c.dan], () => {
+      c.hal.post_call(signing(c.hal, week: last_week))
+    })
+
+    pry_at_sign_offs(c)
+    report(c.hal, c.kestrel, "hh.....")
+    pry_at_sign_offs(c)
+    report(c.olga, c.kestrel, "IIIIIII", note: "")
+    report(c.dan, c.kestrel, "d......", note: "")
+    sign_off(c.dan, week: last_week)
+  })
+}
+
+test "nor can they tell what's due from it" with scenarios {
+  set_time_limit(5m)
+  two_worlds.run(play, worlds => {
+    c = cast.set_up()
+    report(c.olga, c.kestrel, "IIIII..")
+    report(c.hal, c.kestrel, "h......")
+    _ = worlds.secretly(owner: c.ines, outsiders: [c.olga, c.dan], () => {
+      c.ines.post_call(asking(c, c.haulco, first_day: "2027-02-15"))
+    })
+
+    pry_at_sign_offs(c)
+    file_and_amend(c)
+    sign_off(c.dan, week: last_week)
+  })
+}
+
+// Olga and Dan ask about Haulco's week, and try to sign it off.
+fn pry_at_sign_offs(c: Cast) {
+  seen = Seen.of(Filed { company_id: c.haulco, versions: [(c.kestrel, 1)] })
+  for outsider in [copy c.olga, copy c.dan] {
+    _ = outsider.post_call(Server.check_in.overview(none))
+    _ = outsider.post_call(Server.reports.one(c.kestrel, last_week))
+    _ = outsider.post_call(Server.sign_offs.one(last_week))
+    _ = outsider.post_call(Server.sign_offs.sign(last_week, seen))
+    _ = outsider.post_call(Server.contractors.one(c.haulco, none))
+    _ = outsider.post_call(Server.contractors.one_week(last_week))
+    _ = outsider.post_call(Server.reviews.case_file(c.kestrel, last_week))
+  }
+}
+
+test "an open screen is sent nothing when another company is asked, or signs off"
+    with scenarios, test_tabs {
+  play(() => {
+    c = cast.set_up()
+    tab = match each("operator", "first screen", "sign-off") {
+      "operator" => c.olga.open_tab("/reports")
+      "first screen" => c.hal.open_tab("/reports")
+      else => c.hal.open_tab("/sign-off/2027-02-22")
+    }
+
+    wait(3s)
+    received = tab.received_text()
+    ask(c, c.deep_drill)
+    sign_off(c.dan, week: last_week)
+    report(c.dan, c.kestrel, "d......")
+    wait(5s)
+    expect tab.received_text() == received
   })
 }
 

@@ -1,4 +1,4 @@
-import calls { Edit }
+import calls { Edit, Seen }
 import server/scenarios { kill, start, wait }
 import ../share/entries { Entries }
 import ../share/weeks
@@ -6,6 +6,7 @@ import ./cast { days, last_week, report, sign_off, this_week }
 import ./main { play }
 import ./people { invited }
 import ./reports
+import ./sign_offs
 
 test "one person can file 2,000 times in a day and no more, which stops nobody else"
     with scenarios {
@@ -31,5 +32,20 @@ test "one person can file 2,000 times in a day and no more, which stops nobody e
 
     wait(24h)
     report(c.hal, c.kestrel, "h......", week: this_week)
+  })
+}
+
+test "a sign-off is one of those 2,000" with scenarios {
+  set_time_limit(5m)
+  play(() => {
+    c = cast.set_up()
+    nothing_filed = Seen.of(c.hal.send(Server.sign_offs.one(last_week)).filed)
+    for week in weeks.going_back(last_week, 1_000) {
+      c.hal.send(Server.sign_offs.sign(week, nothing_filed))
+      change: Edit<Entries> = Edit.of(days("......."), days("h......"))
+      _ = c.hal.send(Server.reports.file(c.haulco, c.kestrel, week, change, "From the log"))
+    }
+
+    expect report(c.hal, c.osprey, "h......") fails e and e.message.contains("2,000 times")
   })
 }

@@ -5,11 +5,12 @@ import tasks
 import server/scenarios { Call, Reply, checkpoint, power_loss, set_disk_fault, start, wait }
 import ../share/findings { DayCase }
 import ./account { signed_in }
-import ./cast { days, filing, last_week, report, reviewing }
+import ./cast { days, filing, last_week, new_year, report, reviewing, signing }
 import ./main { play }
 import ./mines { Details, date, mine_of }
 import ./people { id_of, invited }
 import ./reviews
+import ./sign_offs { in_january, standing }
 
 with scenarios
 
@@ -154,5 +155,58 @@ test "a day has an earlier finding just if the work came in before the mine's am
     expect overlap(racing, order).all(reply => reply.status() == 200)
     monday = c.ines.send(Server.reviews.case_file(c.kestrel, last_week)).days[0]
     expect monday.earlier_finding == if order[0] == 0 { :work_while_idle } else { none }
+  })
+}
+
+test "two colleagues sign off a week while a third files for it" {
+  set_time_limit(3m)
+  order = each_order(3)
+  play(() => {
+    c = in_january()
+    ((hana, _), (hugo, _)) =
+      (invited("hana", :reporter, c.haulco), invited("hugo", :reporter, c.haulco))
+    racing = [
+      c.hal.new_call(signing(c.hal)),
+      hana.new_call(signing(hana)),
+      hugo.new_call(filing(hugo, c.kestrel, "h......", week: new_year)),
+    ]
+    replies = overlap(racing, order)
+
+    // A sign-off is only saved if it came first, and the filing then ends it.
+    for i, reply in replies[..2] {
+      if i == order[0] {
+        expect reply.status() == 200
+      } else {
+        expect reply.contains(
+          if order[2] == 2 { "already been signed" } else { "since you looked" }
+        )
+      }
+    }
+
+    shown = c.hal.send(Server.sign_offs.one(new_year))
+    expect replies[2].status() == 200 and shown.work.size == 1
+    expect shown.status.standing == if order[0] == 2 { :overdue } else { :changed }
+    expect shown.sign_offs.map(it => it.work.size) == if order[0] == 2 { [] } else { [0] }
+  })
+}
+
+test "someone signs off while a filing with no reason arrives, and they're being moved" {
+  set_time_limit(3m)
+  order = each_order(3)
+  play(() => {
+    c = in_january()
+    (hana, _) = invited("hana", :reporter, c.haulco)
+    moved = Edit.of(some(c.haulco), some(c.deep_drill))
+    racing = [
+      c.hal.new_call(signing(c.hal)),
+      hana.new_call(filing(hana, c.kestrel, "h......", week: new_year, note: "")),
+      c.ines.new_call(Server.people.link(id_of(c.ines, "hal"), moved)),
+    ]
+    is_saved = overlap(racing, order).map(reply => reply.status() == 200)
+
+    has_signed = order[0] == 0
+    expect is_saved == [has_signed, not has_signed, true]
+    expect standing(hana) == if has_signed { :no_work } else { :overdue }
+    expect standing(c.dan) == :overdue
   })
 }

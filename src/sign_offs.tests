@@ -141,3 +141,14 @@ test "each sign-off keeps the work that it covered" {
     ]
   })
 }
+
+test "a sign-off is saved once, even if the server or its disk fails" {
+  play(() => {
+    c = in_january()
+    (same_call, call) = (c.hal.with_header("idempotency-key", "k1"), signing(c.hal))
+    _ = simulate(() => same_call.post_call(call))
+    same_call.send(call)
+    expect c.hal.send(Server.sign_offs.one(new_year)).sign_offs.size == 1
+    expect standing(c.hal) == :no_work
+  })
+}
