@@ -126,7 +126,8 @@ None.
   screen counts only those that are asked for, and how many of them have a sign-off standing.
 - A contractor's page has each week, up to this one, that was asked for, reported on or signed off.
   Inspectors see each sign-off's signer, address, time and work. The contractor's own reporters see
-  the same without addresses, on the screen where that week is signed off.
+  the same without addresses, on the screen where that week is signed off. A week's sign-offs come
+  five at a time, newest first.
 - A mine's week is "Waiting on" each contractor from which that week is due, and which has filed on
   that mine for it or for any of the four before, even if it took the work back. That isn't a finding,
   and changes no list or total. It does give the week a row on the Weeks screen and the mine's page,

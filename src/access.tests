@@ -270,13 +270,13 @@ fn pry_at_sign_offs(c: Cast) {
   seen = Seen.of(Filed { company_id: c.haulco, versions: [(c.kestrel, 1)] })
   for outsider in [copy c.olga, copy c.dan] {
     _ = outsider.post_call(Server.check_in.overview(none))
-    _ = outsider.post_call(Server.reports.one(c.kestrel, last_week))
     _ = outsider.post_call(Server.sign_offs.one(last_week))
     _ = outsider.post_call(Server.sign_offs.sign(last_week, seen))
     _ = outsider.post_call(Server.contractors.one(c.haulco, none))
     _ = outsider.post_call(Server.contractors.one_week(last_week))
-    _ = outsider.post_call(Server.reviews.case_file(c.kestrel, last_week))
   }
+
+  pry(c, [c.olga, c.dan])
 }
 
 test "an open screen is sent nothing when another company is asked, or signs off"

@@ -46,7 +46,8 @@ pub data ContractorRecord { company: ListedCompany, weeks: List<ContractorWeek>,
 
 const weeks_per_page = 13
 
-// Addresses are kept with the members, which a query that takes `db` can't read.
+// `before` turns the pages of the sign-offs of the week `from`. Addresses are kept with the
+// members, which a query that takes `db` can't read.
 export query one(
   staff: Staff,
   request: http.Request,
@@ -54,6 +55,7 @@ export query one(
   zone: ServerZone,
   id: Text,
   from: Week?,
+  before: Int? = none,
 ) -> ContractorRecord {
   (people, today) = (database.members(), zone.to_local(now).date)
   database.read(request, db => {
@@ -62,7 +64,16 @@ export query one(
     ContractorRecord {
       company,
       weeks: listed[..min(listed.size, weeks_per_page)].map(week => {
-        contractor_week(staff, db, people, id, week, filed.filter(key => key.0 == week), today)
+        mine_ids = filed.filter(key => key.0 == week).map(key => key.1)
+        below = if week == from { before } else { none }
+        ContractorWeek {
+          week,
+          status: standings.of(db, id, week, today),
+          mines: mine_ids
+            .map(mine_id => ReportedMine { id: mine_id, name: mines.name_of(db, mine_id) })
+            .sorted_by(mine => unicode.name_key(mine.name)),
+          sign_offs: history_with_emails(staff, db, people, id, week, mine_ids, below),
+        }
       }),
       earlier: listed.get(weeks_per_page),
     }
@@ -77,25 +88,18 @@ fn weeks_on_record(db: State, id: Str, filed: [ReportKey], today: time.Date) -> 
   found.keys().sorted().reversed()
 }
 
-fn contractor_week(
+fn history_with_emails(
   staff: Staff,
   db: State,
   people: Members,
   id: Str,
   week: Week,
-  filed: [ReportKey],
-  today: time.Date,
-) -> ContractorWeek {
+  mine_ids: [Text],
+  before: Int?,
+) -> List<RecordedSignOff> {
   saved = access.sign_offs(staff, db, id, week)
-  reports = filed.map(key => (key.1, access.report_at(staff, db, key)))
-  var recorded = sign_offs.history(db, saved, reports)
-  for i, sign_off in saved { recorded[i].email = people.get(sign_off.signer_id)?.name }
-  ContractorWeek {
-    week,
-    status: standings.of(db, id, week, today),
-    mines: filed
-      .map(key => ReportedMine { id: key.1, name: mines.name_of(db, key.1) })
-      .sorted_by(mine => unicode.name_key(mine.name)),
-    sign_offs: recorded,
-  }
+  reports = mine_ids.map(mine_id => (mine_id, access.report_at(staff, db, (week, mine_id, id))))
+  var recorded = sign_offs.history(db, saved, reports, before)
+  for edit it in recorded { it.email = people.get(saved[it.number].signer_id)?.name }
+  recorded
 }

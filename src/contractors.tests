@@ -108,3 +108,34 @@ test "its pages skip the weeks that have nothing, and miss none that was signed 
     expect c.ines.send(Server.contractors.one(c.orecorp, none)) fails e and e.kind is :not_found
   })
 }
+
+test "a week's many sign-offs come five at a time, for inspectors and for its own people" {
+  play(() => {
+    c = in_january()
+    sign_off(c.hal, week: christmas)
+    for number in 1..=11 {
+      report(c.hal, c.kestrel, if number % 2 == 1 { "h......" } else { "......." }, week: new_year)
+      sign_off(c.hal)
+    }
+
+    tab = if each(true, false) {
+      c.ines.open_tab("/contractors/{c.haulco}")
+    } else {
+      c.hal.open_tab("/sign-off/{new_year}")
+    }
+
+    for numbers in ["11 10 9 8 7", "6 5 4 3 2"] {
+      shown = tab.texts(css(".history .titled strong"))[..5]
+      expect shown.join(" ").replace("Sign-off ", "") == numbers
+      tab.click("Earlier sign-offs")
+    }
+
+    expect tab.texts(css(".history > li"))[0].ends_with("Kestrel Monday: Hauling")
+    expect tab.texts(css(".history .titled strong"))[0] == "Sign-off 1"
+    expect not tab.is_visible("Earlier sign-offs")
+    for before in [Int.min_value(), 0, Int.max_value()] {
+      shown = c.hal.send(Server.sign_offs.one(new_year, before)).sign_offs
+      expect shown.size == if before > 0 { 5 } else { 0 }
+    }
+  })
+}

@@ -36,16 +36,28 @@ pub data RecordedSignOff {
   work: List<MineWork>,
 }
 
-// `saved` and `reports` are all of one company's for one week. The oldest comes first.
-pub fn history(db: State, saved: [SignOff], reports: [(Text, Report)]) -> List<RecordedSignOff> {
-  List.filled_by(saved.size, number => RecordedSignOff {
-    number,
-    signer: account.name_of(db, saved[number].signer_id),
-    at: saved[number].at,
-    work: work_at_mines(
-      db,
-      reports.map(((id, report)) => (id, report.entries_at_sign_off(number))),
-    ),
+// Each lists the work at every mine, and a day's allowance is enough for a thousand in one week.
+const sign_offs_per_page = 5
+
+// Returns the latest few whose numbers are below `before`, oldest first. `saved` and `reports` are
+// all of one company's for one week.
+pub fn history(
+  db: State,
+  saved: [SignOff],
+  reports: [(Text, Report)],
+  before: Int?,
+) -> List<RecordedSignOff> {
+  end = (before else saved.size).clamp(0, saved.size)
+  first = max(0, end - sign_offs_per_page)
+  List.filled_by(end - first, i => {
+    number = first + i
+    covered = reports.map(((id, report)) => (id, report.entries_at_sign_off(number)))
+    RecordedSignOff {
+      number,
+      signer: account.name_of(db, saved[number].signer_id),
+      at: saved[number].at,
+      work: work_at_mines(db, covered),
+    }
   })
 }
 
@@ -66,7 +78,14 @@ pub data WeekToSign {
   sign_offs: List<RecordedSignOff>,
 }
 
-export query one(user: User, db: State, now: Now, zone: ServerZone, week: Week) -> WeekToSign {
+export query one(
+  user: User,
+  db: State,
+  now: Now,
+  zone: ServerZone,
+  week: Week,
+  before: Int? = none,
+) -> WeekToSign {
   reporter = access.contractor(db, user)
   (today, reports) = (zone.to_local(now).date, reporter.reports_in(db, week))
   WeekToSign {
@@ -75,7 +94,7 @@ export query one(user: User, db: State, now: Now, zone: ServerZone, week: Week) 
     status: standings.of(db, reporter.company_id, week, today),
     work: work_at_mines(db, reports.map(((id, report)) => (id, report.entries()))),
     filed: filed(reporter.company_id, reports),
-    sign_offs: history(db, reporter.sign_offs(db, week), reports),
+    sign_offs: history(db, reporter.sign_offs(db, week), reports, before),
   }
 }
 

@@ -3,10 +3,10 @@ import ../../share/weeks { Week }
 import ../../src/contractors { ContractorWeek }
 import ./dates
 import ./layout { Shell }
-import ./sign_off_marks { SignOffHistory, StandingLabel }
+import ./sign_off_marks { SignOffHistory, StandingLabel, first_number }
 
-view ContractorScreen(id: Text, from: Week? = none) at "/contractors/{id}" in Shell {
-  live record = await Server.contractors.one(id, from)
+view ContractorScreen(id: Text, from: Week? = none, before: Int? = none) at "/contractors/{id}" in Shell {
+  live record = await Server.contractors.one(id, from, before)
 
   <title>{@record.company.name}</title>
   <header>
@@ -18,7 +18,7 @@ view ContractorScreen(id: Text, from: Week? = none) at "/contractors/{id}" in Sh
   if @record.weeks.is_empty() {
     <p class="empty">"No week has been asked for, reported on or signed off."</p>
   }
-  for shown in @record.weeks { <WeekCard shown={shown}/> }
+  for shown in @record.weeks { <WeekCard id={id} shown={shown}/> }
   <nav class="row" aria-label="Weeks">
     if from is not none { <a href="/contractors/{id}">"Latest weeks"</a> }
     if @record.earlier is some(week) {
@@ -27,7 +27,7 @@ view ContractorScreen(id: Text, from: Week? = none) at "/contractors/{id}" in Sh
   </nav>
 }
 
-view WeekCard(shown: ContractorWeek) {
+view WeekCard(id: Str, shown: ContractorWeek) {
   <section class="card week-card">
     <header>
       <h2>{dates.week_text(shown.week)}</h2><StandingLabel status={shown.status}/>
@@ -38,6 +38,8 @@ view WeekCard(shown: ContractorWeek) {
         for mine in shown.mines { <a href="/mines/{mine.id}/{shown.week}">{mine.name}</a> }
       </div>
     }
-    if not shown.sign_offs.is_empty() { <SignOffHistory sign_offs={shown.sign_offs}/> }
+    if not shown.sign_offs.is_empty() {
+      <SignOffHistory sign_offs={shown.sign_offs} earlier="/contractors/{id}?from={shown.week}&before={first_number(shown.sign_offs)}"/>
+    }
   </section>
 }

@@ -36,8 +36,8 @@ pub view WorkAtMines(work: [MineWork]) {
   }
 }
 
-// The newest comes first.
-pub view SignOffHistory(sign_offs: [RecordedSignOff]) {
+// The newest comes first. `earlier` is the address of those before, if there are any.
+pub view SignOffHistory(sign_offs: [RecordedSignOff], earlier: Href) {
   <ol class="history">
     for it in sign_offs.reversed() {
       <li>
@@ -50,4 +50,7 @@ pub view SignOffHistory(sign_offs: [RecordedSignOff]) {
       </li>
     }
   </ol>
+  if first_number(sign_offs) > 0 { <a href={earlier}>"Earlier sign-offs"</a> }
 }
+
+pub fn first_number(sign_offs: [RecordedSignOff]) -> Int { sign_offs.first()?.number else 0 }

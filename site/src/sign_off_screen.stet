@@ -6,10 +6,10 @@ import ../../share/weeks { Week }
 import ../../src/sign_offs { WeekToSign }
 import ./dates
 import ./layout { Shell }
-import ./sign_off_marks { SignOffHistory, StandingLabel, WorkAtMines }
+import ./sign_off_marks { SignOffHistory, StandingLabel, WorkAtMines, first_number }
 
-view SignOffScreen(week: Week) at "/sign-off/{week}" in Shell {
-  live shown = await Server.sign_offs.one(week)
+view SignOffScreen(week: Week, before: Int? = none) at "/sign-off/{week}" in Shell {
+  live shown = await Server.sign_offs.one(week, before)
 
   // This doesn't follow a move to another company, whose week they didn't come to sign off.
   var opened_for = @shown.filed.company_id
@@ -43,8 +43,12 @@ view SignOffScreen(week: Week) at "/sign-off/{week}" in Shell {
     </section>
     <aside>
       <h2>"Sign-offs"</h2>
-      if @shown.sign_offs.is_empty() { <p class="muted">"This week has never been signed off."</p> }
-      <SignOffHistory sign_offs={@shown.sign_offs}/>
+      if before is not none {
+        <a href="/sign-off/{week}">"Latest sign-offs"</a>
+      } else if @shown.sign_offs.is_empty() {
+        <p class="muted">"This week has never been signed off."</p>
+      }
+      <SignOffHistory sign_offs={@shown.sign_offs} earlier="/sign-off/{week}?before={first_number(@shown.sign_offs)}"/>
     </aside>
   </div>
 }
