@@ -137,6 +137,7 @@ blockquote { margin: 0; padding: 0; border: 0; color: inherit; font-size: 0.9rem
 .due { display: grid; gap: 0.4rem; max-width: none }
 .due ul { display: flex; flex-wrap: wrap; gap: 0.25rem 1.5rem; margin: 0; padding: 0; list-style: none }
 .due li { margin: 0 }
+.due details { border: 0 }
 .week-card, .visit { display: grid; gap: 0.75rem; margin-top: 0 }
 .week-card > *, .visit > * { margin-block: 0 }
 .week-card > header { display: flex; align-items: center; justify-content: space-between; gap: 0.75rem }
@@ -161,6 +162,7 @@ blockquote { margin: 0; padding: 0; border: 0; color: inherit; font-size: 0.9rem
 .history .mine-work { font-size: 0.9rem }
 .sign-off-row { display: flex; align-items: center; justify-content: space-between; gap: 0.75rem }
 .week-card > :is(.mine-work, .sign-off-row, form) { padding-top: 0.75rem; border-top: 1px solid var(--border) }
+.week-card > form { max-width: none }
 .week-card > .mine-work .changes { font-size: inherit }
 
 .week-switcher { display: grid; grid-template-columns: 2.25rem auto 2.25rem; align-items: center; gap: 0.75rem }

@@ -47,12 +47,10 @@ view CaseScreen(
     </p>
   }
   if not @file.waiting_on.is_empty() {
-    <p class="alert">
-      <span>
-        <WaitingOn contractors={@file.waiting_on}/>
-        " to sign off this week, so some work may not have been reported yet."
-      </span>
-    </p>
+    <div class="alert titled">
+      <strong><WaitingOn contractors={@file.waiting_on}/></strong>
+      "Until this week is signed off, some of its work may not have been reported."
+    </div>
   }
   <div class="with-aside">
     <ReviewForm

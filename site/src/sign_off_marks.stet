@@ -1,5 +1,4 @@
 // How a contractor's week stands, and the sign-offs that it has had.
-import locale
 import ../../share/weeks { Weekday }
 import ../../src/sign_offs { MineWork, RecordedSignOff }
 import ../../src/standings { WeekStatus }
