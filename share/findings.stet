@@ -27,8 +27,8 @@ pub type Remarks = Text
 
 // Why someone may not review a mine's week.
 pub table Conflict | cause: Str {
-  filed      | "You filed a report on this mine's week"
-  signed_off | "You signed off this week for a contractor that reported on this mine"
+  filed            | "You filed a report on this mine's week"
+  signed_off       | "You signed off this week for a contractor that reported on this mine"
 }
 
 pub fn Conflict.notice(self) -> Text { "{@cause}, so another inspector has to review it." }

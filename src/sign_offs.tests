@@ -2,7 +2,6 @@ import time
 import server/scenarios { TestClient, kill, move_clock, start, wait }
 import ./cast { Cast, ask, days, new_year, report, set_dates, sign_off, signing }
 import ./main { play, play_in_zone }
-import ./mines { date }
 import ./people { invited }
 import ./standings { Standing }
 

@@ -54,9 +54,15 @@ pub ContractorRow is fields.Fields
 
 // Returns every contractor, in order of name.
 pub fn of_all(db: State, week: Week, today: time.Date) -> List<ContractorRow> {
-  db.companies.all_by(it => it.name).to_list()
+  db.companies
+    .all_by(it => it.name)
+    .to_list()
     .filter(((_, company)) => company.kind is :contractor)
-    .map(((id, company)) => ContractorRow { id, name: company.name, status: of(db, id, week, today) })
+    .map(((id, company)) => ContractorRow {
+      id,
+      name: company.name,
+      status: of(db, id, week, today),
+    })
 }
 
 // How many contractors a week is asked of, and how many of those have a sign-off standing.

@@ -5,7 +5,11 @@ import ./dates
 import ./layout { Shell }
 import ./sign_off_marks { SignOffHistory, StandingLabel, first_number }
 
-view ContractorScreen(id: Text, from: Week? = none, before: Int? = none) at "/contractors/{id}" in Shell {
+view ContractorScreen(
+  id: Text,
+  from: Week? = none,
+  before: Int? = none,
+) at "/contractors/{id}" in Shell {
   live record = await Server.contractors.one(id, from, before)
 
   <title>{@record.company.name}</title>
@@ -39,7 +43,10 @@ view WeekCard(id: Str, shown: ContractorWeek) {
       </div>
     }
     if not shown.sign_offs.is_empty() {
-      <SignOffHistory sign_offs={shown.sign_offs} earlier="/contractors/{id}?from={shown.week}&before={first_number(shown.sign_offs)}"/>
+      <SignOffHistory
+        sign_offs={shown.sign_offs}
+        earlier="/contractors/{id}?from={shown.week}&before={first_number(shown.sign_offs)}"
+      />
     }
   </section>
 }

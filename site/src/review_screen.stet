@@ -90,11 +90,15 @@ fn contractor_text(contractor: Contractor, listed: [Weekday]) -> Text {
   Contractor { name, was_on_site, taken_back, added } = contractor
   var marks = List<Text>()
   if not taken_back.is_empty() {
-    marks.push(if was_on_site { "taken back for {dates.days_text(taken_back)}" } else { "taken back" })
+    marks.push(
+      if was_on_site { "taken back for {dates.days_text(taken_back)}" } else { "taken back" }
+    )
   }
 
   if not added.is_empty() {
-    marks.push(if added == listed { added_mark } else { "{added_mark} for {dates.days_text(added)}" })
+    marks.push(
+      if added == listed { added_mark } else { "{added_mark} for {dates.days_text(added)}" }
+    )
   }
 
   if marks.is_empty() { name } else { "{name} ({marks.join("; ")})" }

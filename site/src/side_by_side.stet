@@ -65,7 +65,10 @@ view WorkDone(accounts: [Account], day: Weekday) {
   for account in accounts if not account.entries[Int(day)].work.is_empty() {
     added = account.added_after_sign_off[Int(day)].work
     <div class="titled">
-      <span class.added={not added.is_empty()}>{account.entries[Int(day)].describe(added: added)}</span><small>{account.company}</small>
+      <span class.added={not added.is_empty()}>
+        {account.entries[Int(day)].describe(added: added)}
+      </span>
+      <small>{account.company}</small>
     </div>
   }
 }

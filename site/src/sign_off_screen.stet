@@ -48,7 +48,10 @@ view SignOffScreen(week: Week, before: Int? = none) at "/sign-off/{week}" in She
       } else if @shown.sign_offs.is_empty() {
         <p class="muted">"This week has never been signed off."</p>
       }
-      <SignOffHistory sign_offs={@shown.sign_offs} earlier="/sign-off/{week}?before={first_number(@shown.sign_offs)}"/>
+      <SignOffHistory
+        sign_offs={@shown.sign_offs}
+        earlier="/sign-off/{week}?before={first_number(@shown.sign_offs)}"
+      />
     </aside>
   </div>
 }
