@@ -29,12 +29,13 @@ pub fn MineDates.days_in(self, week: Week) -> List<Weekday> {
 pub data ContractorDates { first_day: Day, last_day: Day? }
 
 pub fn ContractorDates.asks_for(self, week: Week) -> Bool {
-  claim if @first_day <= (@last_day else @first_day) {
-    result == any day: Weekday {
-      date = weeks.date_of(week, day)
-      @first_day <= date <= (@last_day else date)
-    }
+  claim result == any day: Weekday {
+    date = weeks.date_of(week, day)
+    @first_day <= date <= (@last_day else date)
   }
 
-  @first_day <= weeks.date_of(week, :sunday) and week <= (@last_day else week)
+  Weekday.all.any(day => {
+    date = weeks.date_of(week, day)
+    @first_day <= date and date <= (@last_day else date)
+  })
 }

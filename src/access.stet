@@ -9,7 +9,8 @@ import ../share/weeks { Week }
 import ./case { Case, CaseKey }
 import ./report { Report, ReportKey }
 import ./roles { Role }
-import ./sign_off { SignOff }
+import ./rules
+import ./sign_off { SignOff, SignOffKey }
 import ./state { Mine, State }
 import ./unsealed
 
@@ -145,12 +146,28 @@ pub fn reports_by(_: Staff, db: State, company_id: Str) -> List<ReportKey> {
 
 // A contractor's sign-offs of a week, oldest first.
 pub fn sign_offs(staff: Staff, db: State, company_id: Str, week: Week) -> List<SignOff> {
+  claim every found in result {
+    any at: SignOffKey {
+      at.0 == company_id
+        and at.1 == week
+        and db.sign_offs.row(at) is some(row)
+        and unsealed.open(row) == found
+    }
+  }
+
+  claim every number: Int {
+    if db.sign_offs.row((company_id, week, number)) is some(row) { result.has(unsealed.open(row)) }
+  }
+
   db.sign_offs.all().under((company_id, week)).values().map(stored => inspect(staff, stored))
 }
 
 // Nobody reviews a mine's week for which they filed a version, or signed off for a contractor that
 // has a report on it, whatever their role is now.
 pub fn conflict(staff: Staff, db: State, user_id: Str, key: CaseKey) -> Conflict? {
+  claim (result is none)
+    == not (rules.has_filed(db, user_id, key) or rules.has_signed_off(db, user_id, key))
+
   reports = reports_on(staff, db, key)
   if reports.any(((_, report)) => report.versions.any(version => version.author_id == user_id)) {
     return :filed

@@ -114,6 +114,7 @@ export mutation file(
 
   claim db.signed_weeks.differs_only_at(old db.signed_weeks, (company_id, week))
   claim db.tallies.differs_only_at(old db.tallies, user.id)
+  claim db.cases.differs_only_at(old db.cases, (week, mine_id))
 
   // What was written for one company is never saved where another can read it.
   claim db.reports.differs_only_at(old db.reports, (week, mine_id, company_id))
@@ -136,6 +137,8 @@ export mutation file(
       and rules.may_file(old db, user.id, own_key, saved)
       and rules.adds_a_version(earlier, saved)
       and rules.keeps_outside_days(old db, own_key, earlier, saved)
+      and rules.follows_sign_offs(saved, db.sign_off_count(company_id, week))
+      and rules.case_matches_reports(db, (week, mine_id))
       and rules.reopens_changed_days(
         earlier,
         saved,

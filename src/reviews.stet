@@ -200,6 +200,7 @@ export mutation record(
   prove identical(rules.days_reviewed(old db, db, (week, mine_id)), added.days)
   prove rules.keeps_outcomes(saved, settled, reviewed: added.days)
   prove rules.settles_its_days(added, settled) and rules.keeps_findings(saved, settled)
+  prove rules.keeps_traces(saved, settled) and rules.keeps_contradictions(saved, settled)
   prove db.reviews.row((week, mine_id, (old db).reviews.count_under((week, mine_id)))) is some(row)
     and identical(unsealed.open(row), added)
 }

@@ -5,6 +5,7 @@ import ../share/findings { DayCase, Finding }
 import ../share/weeks { Week, Weekday }
 import ./case { Case, CaseKey, Review, ReviewKey }
 import ./report { Report, ReportKey }
+import ./sign_off { SignOffKey }
 import ./state { State }
 import ./unsealed
 
@@ -156,8 +157,33 @@ pub fn has_filed(db: State, user_id: Str, key: CaseKey) -> Bool {
 
 // Whether the user has ever signed off this week for a company that has a report on this mine.
 pub fn has_signed_off(db: State, user_id: Str, key: CaseKey) -> Bool {
-  db.reports.all().under(key).keys().any(at => {
-    db.sign_offs.all().under((at.2, key.0)).values()
-      .any(row => unsealed.open(row).signer_id == user_id)
-  })
+  claim result == any at: SignOffKey {
+    at.1 == key.0
+      and db.reports.row((key.0, key.1, at.0)) is not none
+      and db.sign_offs.row(at) is some(row)
+      and unsealed.open(row).signer_id == user_id
+  }
+
+  filed = db.reports.all().under(key).keys()
+  prove every at in filed {
+    at == (key.0, key.1, at.2) and db.reports.row(at) is not none
+  }
+
+  filed.any(at => is_signer(db, user_id, at.2, key.0))
+}
+
+fn is_signer(db: State, user_id: Str, company_id: Str, week: Week) -> Bool {
+  claim result == any at: SignOffKey {
+    at.0 == company_id
+      and at.1 == week
+      and db.sign_offs.row(at) is some(row)
+      and unsealed.open(row).signer_id == user_id
+  }
+
+  rows = db.sign_offs.all().under((company_id, week)).to_list()
+  prove every (at, row) in rows {
+    at.0 == company_id and at.1 == week and identical(db.sign_offs.row(at), some(row))
+  }
+
+  rows.any(((_, row)) => unsealed.open(row).signer_id == user_id)
 }
