@@ -68,15 +68,28 @@ pub fn Reporter.report(self, db: State, week: Week, mine_id: Str) -> Report {
 
 // Every report that their company has filed for a week, by the mine's id.
 pub fn Reporter.reports_in(self, db: State, week: Week) -> List<(Text, Report)> {
+  claim every (mine_id, report) in result {
+    report == unsealed.report_in(db.reports.row((week, mine_id, @company_id)))
+  }
+
+  claim every mine_id: Text {
+    report = unsealed.report_in(db.reports.row((week, mine_id, @company_id)))
+    if db.mines.row(mine_id) is not none and not report.versions.is_empty() {
+      result.has((mine_id, report))
+    }
+  }
+
   db.mines.all()
     .keys()
     .map(mine_id => (mine_id, @report(db, week, mine_id)))
     .filter(((_, report)) => not report.versions.is_empty())
 }
 
-// Their company's sign-offs of a week, oldest first.
+// Their company's sign-offs of a week, oldest first. This and `reports_in` fetch each row by its
+// key, since the proofs in privacy.stet can't follow a walk through other companies' rows.
 pub fn Reporter.sign_offs(self, db: State, week: Week) -> List<SignOff> {
-  List.filled_by(db.sign_off_count(@company_id, week), number => {
+  numbers = List.filled_by(db.sign_off_count(@company_id, week), number => number)
+  numbers.map(number => {
     stored = db.sign_offs.get((@company_id, week, number)) else panic("they're numbered in order")
     copy stored.read(@reader) else panic("a sign-off belongs to the company in its key")
   })

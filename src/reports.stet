@@ -146,6 +146,12 @@ export mutation file(
       )
   }
 
+  claim if succeeds {
+    was = unsealed.case_in((old db).cases.row((week, mine_id)))
+    now = unsealed.case_in(db.cases.row((week, mine_id)))
+    rules.keeps_traces(was, now) and rules.keeps_contradictions(was, now)
+  }
+
   // A valid report from someone who may file it is accepted.
   claim if user.role < Role.inspector.rank()
       and (old db).employers.row(user.id) == company_id

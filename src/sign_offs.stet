@@ -7,20 +7,28 @@ import server/backend { Now, ServerZone, Tx, User }
 import server/private_rows { Private }
 import ../share/entries { Entries }
 import ../share/weeks { Week }
-import ./access
+import ./access { Reporter }
 import ./account
 import ./allowance
 import ./companies
 import ./mines
-import ./report { Report }
+import ./report { Report, Version }
+import ./roles { Role }
 import ./sign_off { SignOff }
 import ./standings { WeekStatus }
 import ./state { State }
+import ./unsealed
 
 pub data MineWork { key mine_id: Text, mine: Text, entries: Entries }
 
 // Leaves out the mines that have no work, and puts the rest in order of name.
 fn work_at_mines(db: State, said: [(Text, Entries)]) -> List<MineWork> {
+  claim every (mine_id, days) in said {
+    if entries.has_work(days) {
+      any it in result { it.mine_id == mine_id and it.entries == days }
+    }
+  }
+
   said
     .filter(((_, days)) => entries.has_work(days))
     .map(((mine_id, days)) => MineWork { mine_id, mine: mines.name_of(db, mine_id), entries: days })
@@ -49,8 +57,7 @@ pub fn history(
 ) -> List<RecordedSignOff> {
   end = (before else saved.size).clamp(0, saved.size)
   first = max(0, end - sign_offs_per_page)
-  List.filled_by(end - first, i => {
-    number = first + i
+  List.filled_by(end - first, i => first + i).map(number => {
     covered = reports.map(((id, report)) => (id, report.entries_at_sign_off(number)))
     RecordedSignOff {
       number,
@@ -67,6 +74,21 @@ pub data Filed { company_id: Text, versions: List<(Text, Int)> }
 
 fn filed(company_id: Str, reports: [(Text, Report)]) -> Filed {
   Filed { company_id, versions: reports.map(((id, report)) => (id, report.versions.size)) }
+}
+
+spec fn report_of(db: State, company_id: Text, week: Week, mine_id: Text) -> Report {
+  unsealed.report_in(db.reports.row((week, mine_id, company_id)))
+}
+
+// Whether `counts` has the size of each of the company's reports on the week, and nothing else.
+spec fn is_current(counts: Filed, db: State, week: Week) -> Bool {
+  (every (mine_id, count) in counts.versions {
+    count == report_of(db, counts.company_id, week, mine_id).versions.size
+  })
+    and every mine_id: Text {
+      count = report_of(db, counts.company_id, week, mine_id).versions.size
+      if db.mines.row(mine_id) is not none and count > 0 { counts.versions.has((mine_id, count)) }
+    }
 }
 
 pub data WeekToSign {
@@ -86,6 +108,20 @@ export query one(
   week: Week,
   before: Int? = none,
 ) -> WeekToSign {
+  // All their company's work is shown, and goes with the counts that a sign-off sends back.
+  claim if succeeds {
+    db.employers.row(user.id) == result.filed.company_id and is_current(result.filed, db, week)
+  }
+
+  claim if succeeds {
+    every mine_id: Text {
+      days = report_of(db, result.filed.company_id, week, mine_id).entries()
+      if db.mines.row(mine_id) is not none and any entry in days { not entry.work.is_empty() } {
+        any shown in result.work { shown.mine_id == mine_id and shown.entries == days }
+      }
+    }
+  }
+
   reporter = access.contractor(db, user)
   (today, reports) = (zone.to_local(now).date, reporter.reports_in(db, week))
   WeekToSign {
@@ -106,6 +142,47 @@ export mutation sign(
   week: Week,
   seen: Seen<Filed>,
 ) {
+  // It only writes to rows that privacy.stet keeps secret, so it alters no report and no finding.
+  spec own_id = seen.value.company_id
+  spec number = (old db).sign_off_count(own_id, week)
+  claim identical(db, State {
+    ..old db,
+    sign_offs: db.sign_offs,
+    signed_weeks: db.signed_weeks,
+    tallies: db.tallies,
+  })
+
+  claim db.sign_offs.differs_only_at(old db.sign_offs, (own_id, week, number))
+  claim db.signed_weeks.differs_only_at(old db.signed_weeks, (own_id, week))
+  claim db.tallies.differs_only_at(old db.tallies, user.id)
+
+  // No sign-off is taken from a screen that's out of date, or that was for another company.
+  claim if succeeds {
+    (old db).employers.row(user.id) == own_id and is_current(seen.value, old db, week)
+  }
+
+  // It's accepted just when a contractor's reporter is up to date and within their allowance, the
+  // week has ended, and no sign-off stands. The contractor's dates have no say.
+  claim if access.contractor(old db, user) returns signer {
+    succeeds
+      == (seen.value == filed(signer.company_id, signer.reports_in(old db, week))
+        and week.day_number() + 7 <= zone.to_local(old tx.now).date.day_number()
+        and not (old db).is_signed_off(own_id, week)
+        and allowance.used((old db).tallies.row(user.id), old tx.now) < 2_000)
+  }
+
+  // The rules in state.stet about sign-offs are proved from this.
+  claim if succeeds {
+    user.role < Role.inspector.rank()
+      and (old db).companies.row(own_id)?.kind == :contractor
+      and (old db).sign_offs.row((own_id, week, number)) is none
+      and db.sign_offs.row((own_id, week, number)) is some(row)
+      and row.owner == own_id
+      and unsealed.open(row).signer_id == user.id
+      and not (old db).is_signed_off(own_id, week)
+      and db.is_signed_off(own_id, week)
+  }
+
   reporter = access.contractor(db, user)
   company_id = reporter.company_id
   if seen.value.company_id != company_id {
@@ -133,4 +210,24 @@ export mutation sign(
     Private(company_id, SignOff { signer_id: user.id, at: tx.now }),
   )
   db.signed_weeks.put((company_id, week), if has_work { :with_work } else { :no_work })
+}
+
+// If the counts that were `shown` are still current, then the company has filed nothing for the
+// week since, at any mine, however long ago that was.
+pub proof fn same_counts_mean_nothing_new(
+  counts: Filed,
+  shown: State,
+  db: State,
+  week: Week,
+  mine_id: Text,
+) {
+  require is_current(counts, shown, week) and is_current(counts, db, week)
+
+  // `State.rules` sees to it that a report only gains versions, and is on a mine in the register.
+  spec was = report_of(shown, counts.company_id, week, mine_id).versions
+  spec now = report_of(db, counts.company_id, week, mine_id).versions
+
+  require was.size <= now.size and now[..was.size] == was and db.mines.row(mine_id) is not none
+
+  claim now == was
 }
