@@ -59,7 +59,7 @@ fn choice(id: Str, mine: Mine) -> MineChoice {
 }
 
 // A week lists the reports that were filed, and those that are asked for.
-fn own_week(
+pub fn own_week(
   db: State,
   reporter: Reporter,
   mines: [(Text, Mine)],
@@ -93,7 +93,7 @@ fn own_row(db: State, reporter: Reporter, mine_id: Str, mine: Mine, week: Week) 
 
 // No report is ever due from a contractor, since nobody else knows where it has been. The reports
 // are read outside the loops, since the proof in privacy.stet can't follow a table through one.
-fn due_reports(
+pub fn due_reports(
   db: State,
   reporter: Reporter,
   mines: [(Text, Mine)],

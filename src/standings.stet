@@ -45,7 +45,11 @@ pub fn asked_weeks(db: State, company_id: Str, today: time.Date) -> List<Week> {
 }
 
 pub fn due_weeks(db: State, company_id: Str, today: time.Date) -> List<Week> {
-  asked_weeks(db, company_id, today).filter(week => of(db, company_id, week, today).is_due)
+  // The proof in privacy.stet can follow a table through `map`, but not through `filter`.
+  asked_weeks(db, company_id, today)
+    .map(week => (week, of(db, company_id, week, today).is_due))
+    .filter(((_, is_due)) => is_due)
+    .map(((week, _)) => week)
 }
 
 pub data ContractorRow { key id: Text, name: Text, status: WeekStatus }
