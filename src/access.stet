@@ -35,6 +35,11 @@ pub fn reporter(db: State, user: User) -> Reporter {
 }
 
 pub fn contractor(db: State, user: User) -> Reporter {
+  claim succeeds
+    == (user.role < Role.inspector.rank()
+      and db.employers.row(user.id) is some(company_id)
+      and db.companies.row(company_id)?.kind == :contractor)
+
   found = reporter(db, user)
   if found.kind is not :contractor {
     fail calls.forbidden("Only a contractor signs off its weeks.")

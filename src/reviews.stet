@@ -167,6 +167,18 @@ export mutation record(
   // It only writes to the tables that privacy.stet keeps secret.
   claim identical(db, State { ..old db, cases: db.cases, reviews: db.reviews })
 
+  // The rules in state.stet about cases and reviews are proved from these.
+  spec number = (old db).reviews.count_under((week, mine_id))
+  claim db.cases.differs_only_at(old db.cases, (week, mine_id))
+  claim db.reviews.differs_only_at(old db.reviews, (week, mine_id, number))
+  claim if succeeds {
+    later = unsealed.case_in(db.cases.row((week, mine_id)))
+    rules.keeps_findings(earlier, later)
+      and rules.keeps_traces(earlier, later)
+      and rules.keeps_contradictions(earlier, later)
+      and not rules.has_signed_off(old db, old tx.user_id, (week, mine_id))
+  }
+
   key: CaseKey = (week, mine_id)
   if access.conflict(staff, db, tx.user_id, key) is some(conflict) {
     fail calls.forbidden(conflict.notice())

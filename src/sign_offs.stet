@@ -205,10 +205,9 @@ export mutation sign(
   db.tallies.put(user.id, allowance.after_filing(db.tallies.get(user.id), tx.now))
 
   has_work = reports.any(((_, report)) => entries.has_work(report.entries()))
-  db.sign_offs.insert(
-    (company_id, week, db.sign_off_count(company_id, week)),
-    Private(company_id, SignOff { signer_id: user.id, at: tx.now }),
-  )
+  stored = Private(company_id, SignOff { signer_id: user.id, at: tx.now })
+  prove stored.owner == own_id and unsealed.open(stored).signer_id == user.id
+  db.sign_offs.insert((company_id, week, db.sign_off_count(company_id, week)), stored)
   db.signed_weeks.put((company_id, week), if has_work { :with_work } else { :no_work })
 }
 
