@@ -20,7 +20,7 @@ view ContractorsScreen(week: Week) at "/weeks/contractors/{week}" in Shell {
       <h1>"Sign-offs"</h1>
       <p>
         "Signed off by {@shown.count.signed} of {@shown.count.asked} asked for · "
-        <a href="/weeks/{week}">"This week's mines"</a>
+        <a href="/weeks/{week}">"Mines side by side"</a>
       </p>
     </hgroup>
     <WeekSwitcher week={week} today={@shown.today} base="/weeks/contractors"/>
