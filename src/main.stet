@@ -21,7 +21,7 @@ import ./reconcile
 import ./routes
 import ./state { database }
 
-// Only these can look inside a saved report, case or review. This doesn't cover a copy of one.
+// Only these can look inside a saved report, sign-off, case or review. This doesn't cover a copy.
 claim never uses private_rows.read_as except [
   access.inspect,
   access.reporter,
