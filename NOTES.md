@@ -1,7 +1,14 @@
 # Notes
 
 ## Open questions
-None.
+- **May a mine be reminded before its week has ended?** The ticket puts "Remind" on every row with
+  work at a silent mine, but until the week ends that's the only row that has the button. So the mail
+  itself would tell the operator that a contractor had reported work there, against rules 5 and 6.
+  For now the button is there, and the reminder is refused until the week has ended. If the Weeks
+  screen offered it on "Not due yet" rows too, it would give nothing away.
+- **Which days does a "To review" row ask for?** Asking for its silent days alone would tell the
+  operator just when contractors worked, against the same rules. So both buttons ask for all the
+  week's unreported days (rule 22).
 
 ## Rules that must always hold
 
@@ -12,7 +19,7 @@ None.
 | Someone who isn't linked to a company | Their own name | Waits for an inspector to link them |
 | An operator's reporter | Their company's mines, and its reports | Reports each day at those mines as working, maintenance only or idle |
 | A contractor's reporter | Every mine's name, district and dates, and their company's reports, sign-offs and due weeks | Reports the kinds of work that it did at any mine, on each day, and signs off its weeks |
-| An inspector | Everything | Reviews days, keeps the register of companies and mines and their dates, and invites, links and disables reporters |
+| An inspector | Everything | Reviews days, reminds mines, keeps the register of companies and mines and their dates, and invites, links and disables reporters |
 | An admin | Everything | All that an inspector does, and gives out roles |
 
 ### Comparing
@@ -54,6 +61,15 @@ None.
     company has filed nothing for it since. Changing it back doesn't bring the sign-off back.
 18. No sign-off is ever changed or removed, and none alters a finding or reopens a day.
 19. No company can tell anything about another's sign-offs, or what's due from it.
+
+### Reminding
+20. A reminder goes only to people who report for that mine's operator, when it's sent and when their
+    mail leaves.
+21. No mine's week gets two reminders in one day. Only an inspector sends one, in their own name, and
+    none is ever changed or removed.
+22. A reminder gives nothing away. It's only for a week that has ended, and asks for every day within
+    the mine's dates that the operator has left blank, whatever contractors have reported.
+23. A reminder changes no report, finding, review, list or total, and reopens no day.
 
 ## Other rules that a user would notice
 - A week runs from Monday to Sunday, and its report is due once it has ended. Days go by the
@@ -112,7 +128,8 @@ None.
 - A contractor's first screen counts its due weeks and lists them, newest first. All but the newest
   six are folded away. Each week there that has ended leads to its sign-offs.
 - The signer is shown the company's work at every mine, and confirms that there was no other. If
-  there's none, or it was all taken back, they confirm "No work at any mine".
+  there's none, or it was all taken back, they confirm "No work at any mine". A link leads to that
+  week's reports, for anything that's missing.
 - A sign-off is refused if one already stands, or if the company has filed for that week since they
   looked. They're then shown what's new. It counts toward the daily limit on filings.
 - Any new version for that week, at any mine, ends the sign-off. The week can be signed off again.
@@ -132,3 +149,20 @@ None.
   that mine for it or for any of the four before, even if it took the work back. That isn't a finding,
   and changes no list or total. It does give the week a row on the Weeks screen and the mine's page,
   even outside the mine's dates.
+
+### Reminders
+- "Remind" is on each "Overdue" row of the Weeks screen, and on each "To review" row that lists a day
+  of work at a silent mine. Nothing is sent unless it's pressed.
+- Each of the operator's reporters gets a mail of their own, unless they're disabled or haven't
+  accepted their invitation. Its subject names the mine and the week. Its text has each day's weekday
+  and date, earliest first, and a link to that week's form. The inspector is told how many get it.
+- It's refused, with the reason, if the site can't send mail, there's no day to ask for, the week
+  hasn't ended, that mine's week has had a reminder today, or there's nobody to mail. Nothing is then
+  sent or recorded.
+- Both rows say "Reminded", with the latest one's date, even once the days are reported. The history
+  on the mine's week has each reminder's sender, time and days.
+- A reminder counts for the day on which the button was pressed. If the relay is down or refuses a
+  mail, that's tried until it goes, and still asks for the same days. So after an outage, two days'
+  reminders can arrive together.
+- A mail that's waiting is dropped if its reader is by then disabled, or no longer reports for the
+  mine's operator. Nobody who has joined since gets one.
