@@ -21,7 +21,8 @@ import ./reconcile
 import ./routes
 import ./state { database }
 
-// Only these can look inside a saved report, sign-off, case or review. This doesn't cover a copy.
+// Only these can look inside a saved report, sign-off, case, review or reminder. This doesn't cover
+// a copy.
 claim never uses private_rows.read_as except [
   access.inspect,
   access.reporter,

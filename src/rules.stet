@@ -1,4 +1,4 @@
-// The tests behind the rules about reports, sign-offs and cases in `State.rules`.
+// The tests behind the rules about reports, sign-offs, cases and reminders in `State.rules`.
 import unicode
 import ../share/entries { Entries }
 import ../share/findings { DayCase, Finding }
@@ -186,4 +186,16 @@ fn is_signer(db: State, user_id: Str, company_id: Str, week: Week) -> Bool {
   }
 
   rows.any(((_, row)) => unsealed.open(row).signer_id == user_id)
+}
+
+// Whether these are just the days within the mine's dates that its operator has left blank. No other
+// company's report has a say, or the operator could tell from them when contractors had worked.
+pub fn are_unreported_days(db: State, key: CaseKey, days: [Weekday]) -> Bool {
+  mine = db.mines.get(key.1) else return false
+  said = entries_of(db, mine.operator_id, key)
+  Weekday.all.all(day => {
+    date = weeks.date_of(key.0, day)
+    is_outside = date < mine.first_day or (mine.last_day is some(last_day) and last_day < date)
+    days.has(day) == (not is_outside and said[Int(day)].is_blank())
+  })
 }

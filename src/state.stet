@@ -11,6 +11,7 @@ import ../share/register { CompanyKind, ContractorDates, MineDates, Name }
 import ../share/weeks { Day, Week, Weekday }
 import ./allowance { Tally }
 import ./case { Case, CaseKey, Review, ReviewKey, inspectorate }
+import ./reminder { Reminder, ReminderKey }
 import ./report { Report, ReportKey }
 import ./roles { Role }
 import ./rules
@@ -92,6 +93,8 @@ pub type State {
   pub cases: store.Table<CaseKey, Private<Case>, store.InMemory, CaseIndexes> = store.Table(),
   pub reviews: store.Table<ReviewKey, Private<Review>> = store.Table(),
 
+  pub reminders: store.Table<ReminderKey, Private<Reminder>> = store.Table(),
+
   // Whether backfill.stet has been through the cases.
   pub has_earlier_findings: Bool = false,
 }
@@ -143,6 +146,7 @@ pub State is saved_state.Stored {
       signed_weeks,
       cases,
       reviews,
+      reminders,
       has_earlier_findings: _,
     } = after
 
@@ -384,6 +388,31 @@ pub State is saved_state.Stored {
       and reviews.all_new_values(before.reviews, row => row.owner, owner => owner == inspectorate)
     kept_sealed = tx.keeps_rule("cases and reviews belong to the inspectorate", is_sealed)
     proved require kept_sealed
+
+    // Reminders.
+    own_reminders = reminders.all_changes(before.reminders, (_, was, now) => {
+      is_inspector
+        and was is none
+        and now is some(row)
+        and row.owner == inspectorate
+        and unsealed.open(row).inspector_id == tx.user_id
+    })
+
+    kept_reminders =
+      tx.keeps_rule("a reminder is an inspector's own, and never changes", own_reminders)
+    proved require kept_reminders
+
+    asks_for_blanks = reminders.all_changes(before.reminders, (key, _, now) => {
+      now is some(row)
+        and rules.are_unreported_days(before, (key.0, key.1), unsealed.open(row).days)
+    })
+
+    kept_asking = tx.keeps_rule("a reminder asks for all the unreported days", asks_for_blanks)
+    proved require kept_asking
+
+    only_due_weeks =
+      reminders.all_changes(before.reminders, (key, _, _) => rules.has_ended(key.0, tx.now))
+    tx.guard_rule("nobody is reminded of a week that hasn't ended", only_due_weeks)
   }
 
   // A release also tests this on the rows that it starts with, so a change to how days are compared

@@ -485,3 +485,60 @@ test "nobody reviews a week that they signed off, for a contractor that reported
   expect broken.map(rule => rule.contains("that they signed off"))
     == if company_id == "haulco" and of == week { true } else { none }
 }
+
+// ## Reminders
+
+// Saves a reminder for Kestrel, without any of a mutation's checks.
+fn add_reminder(
+  edit db: State,
+  inspector_id: Str,
+  asked: List<Weekday> = Weekday.all,
+  of: Week = ended,
+  owner: Str = inspectorate,
+) {
+  reminder = Reminder { days: asked, inspector_id, at: now }
+  db.reminders.put((of, "kestrel", time.date(now)), Private(owner, reminder))
+}
+
+test "a reminder is an inspector's own" {
+  expect is_allowed("ines", db => add_reminder(edit db, "ines"))
+  (user_id, sender_id, owner) = each(
+    ("olga", "olga", inspectorate),
+    ("ines", "ivan", inspectorate),
+    ("ines", "ines", "orecorp"),
+  )
+  expect breaks("a reminder is", user_id, db => add_reminder(edit db, sender_id, owner: owner))
+}
+
+test "a day's reminder is never replaced or removed" {
+  var before = sample_state()
+  add_reminder(edit before, "ivan")
+  is_removed = each(true, false)
+  broken = broken_rule_in(before, "ines", db => {
+    db.reminders.remove((ended, "kestrel", time.date(now)))
+    if not is_removed { add_reminder(edit db, "ines") }
+  })
+
+  expect broken is some(rule) and rule.contains("a reminder is")
+}
+
+test "a reminder asks for all the unreported days, and only once the week has ended" {
+  // Monday and Tuesday are reported, only Wednesday is silent, and the mine closes on Thursday.
+  var before = sample_state()
+  add_version(edit before, "haulco", "hal", Entry { work: [:hauling] }, day: :wednesday)
+  before.mines.put("kestrel", Mine {
+    ..mine_of("orecorp"),
+    last_day: weeks.date_of(week, :thursday),
+  })
+
+  (count, first, refusal) = each(
+    (1, 2, "all the unreported days"),
+    (3, 1, "all the unreported days"),
+    (3, 2, "all the unreported days"),
+    (2, 2, "hasn't ended"),
+  )
+  asked = Weekday.all[first..first + count]
+  broken =
+    broken_rule_in(before, "ines", db => add_reminder(edit db, "ines", asked: asked, of: week))
+  expect broken is some(rule) and rule.contains(refusal)
+}
