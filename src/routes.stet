@@ -11,6 +11,8 @@ import ./docket
 import ./findings_sheet
 import ./mines
 import ./people
+import ./reminder_mail
+import ./reminders
 import ./reports
 import ./reset
 import ./reviews
@@ -35,6 +37,7 @@ pub fn add(edit router: backend.Router) {
   docket.add_routes(edit router)
   mines.add_routes(edit router)
   people.add_routes(edit router)
+  reminders.add_routes(edit router)
   reports.add_routes(edit router)
   reset.add_routes(edit router)
   reviews.add_routes(edit router)
@@ -44,6 +47,7 @@ pub fn add(edit router: backend.Router) {
   backend.add_sign_out(edit router, database)
   router.background(() => account_mail.send_codes(database))
   router.background(() => account_mail.send_links(database))
+  router.background(() => reminder_mail.send_all())
 }
 
 // Says who sent each request.

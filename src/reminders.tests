@@ -1,0 +1,196 @@
+import calls { Edit }
+import server/scenarios {
+  Checkpoint, OutgoingCall, TestClient, checkpoint, kill, move_clock, start, stored_rows, wait,
+}
+import ../share/weeks { Weekday }
+import ./account { signed_in }
+import ./cast { Cast, add_mine, new_year, report, set_dates }
+import ./main { play, play_in_zone }
+import ./people { id_of, invited }
+import ./sign_offs { after_new_year, christmas }
+import ./companies
+
+with scenarios
+
+pub data Others { ivan: TestClient, gold: Text, heron: Text }
+
+// It's Wednesday 6 January 2027, and nothing has been reported. Omar is Olga's colleague, Gus
+// reports for Gold, which runs Heron, and Ivan is a second inspector.
+pub fn late_mines() -> (Cast, Others) {
+  move_clock(24h * -54)
+  c = cast.set_up()
+  for mine_id in [c.kestrel, c.osprey] { set_dates(c, mine_id) }
+  gold = c.ines.send(Server.companies.add("Gold", :operator))
+  _ = (invited("omar", :reporter, c.orecorp), invited("gus", :reporter, gold))
+  (c, Others { ivan: invited("ivan", :inspector).0, heron: add_mine(c, gold, "Heron"), gold })
+}
+
+pub fn remind(inspector: TestClient, mine_id: Str, week: Week = new_year) -> Int {
+  inspector.send(Server.reminders.send(mine_id, week))
+}
+
+pub fn mail_since(since: Checkpoint) -> List<OutgoingCall> {
+  wait(10s)
+  since.outgoing_calls("MAIL")
+}
+
+// Returns a line for each mail, such as "olga: 31 1", with the dates of the days that it asks for.
+pub fn asked_since(since: Checkpoint) -> List<Text> {
+  mail_since(since)
+    .map(mail => {
+      days = mail.body.lines()
+        .map(line => line.words().list())
+        .filter(words => { Weekday.all.any(day => words.first() == day.long) })
+
+      "{mail.header("to").cut('@').0}: {days.map(words => words[1]).join(" ")}"
+    })
+    .sorted()
+}
+
+pub const whole_week = "28 29 30 31 1 2 3"
+
+// Returns why a reminder is refused, having checked that nothing was saved or sent.
+fn refusal(sender: TestClient, mine_id: Str, week: Week = new_year) -> Text {
+  wait(10s)
+  (since, saved) = (checkpoint(), stored_rows("reminders"))
+  _ = remind(sender, mine_id, week: week) catch e {
+    expect mail_since(since).is_empty() and stored_rows("reminders") == saved
+    return e.message
+  }
+
+  panic("it was sent")
+}
+
+test "each of the operator's people gets a mail with the mine, the week, the days and a link" {
+  play(() => {
+    (c, _) = late_mines()
+    report(c.olga, c.kestrel, "WWW..WW", week: new_year)
+    report(c.hal, c.kestrel, "...hh..", week: new_year)
+    since = checkpoint()
+    expect remind(c.ines, c.kestrel) == 2
+    expect asked_since(since) == ["olga: 31 1", "omar: 31 1"]
+    for mail in mail_since(since) {
+      expect mail.header("subject")
+        == "Reminder: report on Kestrel for the week of 28 December 2026"
+      expect mail.body.lines() == [
+        "The inspectorate is waiting for your report on Kestrel for:",
+        "",
+        "Thursday 31 December 2026",
+        "Friday 1 January 2027",
+        "",
+        "Report here: https://app.example/reports/2026-12-28/{c.kestrel}",
+      ]
+    }
+  })
+}
+
+test "a mine's week is reminded once a day, of the days that are still unreported" {
+  play(() => {
+    (c, more) = late_mines()
+    first = checkpoint()
+    expect remind(c.ines, c.osprey) == 2
+    expect asked_since(first) == ["olga: {whole_week}", "omar: {whole_week}"]
+    expect not mail_since(first).any(mail => mail.contains("Kestrel"))
+
+    expect refusal(more.ivan, c.osprey) == "Osprey has already been reminded of that week today."
+    kill()
+    start([])
+    expect refusal(more.ivan, c.osprey) == "Osprey has already been reminded of that week today."
+
+    second = checkpoint()
+    expect remind(more.ivan, c.osprey, week: christmas) == 2 and remind(more.ivan, c.kestrel) == 2
+    expect mail_since(second).size == 4
+
+    report(c.olga, c.osprey, "WWWWW..", week: new_year)
+    move_clock(24h)
+    third = checkpoint()
+    expect remind(more.ivan, c.osprey) == 2
+    expect asked_since(third) == ["olga: 2 3", "omar: 2 3"]
+  })
+}
+
+test "a day begins, and a week ends, in the server's time zone" {
+  // It's 17:00 on Wednesday there, and 09:00 in UTC.
+  play_in_zone("AWST-8", () => {
+    (c, _) = late_mines()
+    _ = remind(c.ines, c.osprey)
+    move_clock(6h + 50m)
+    expect refusal(c.ines, c.osprey).contains("already been reminded")
+    move_clock(20m)
+    expect remind(c.ines, c.osprey) == 2
+    move_clock(9h)
+    expect refusal(c.ines, c.osprey).contains("already been reminded")
+
+    move_clock(86h + 40m)
+    expect refusal(c.ines, c.osprey, week: after_new_year).contains("isn't due yet")
+    move_clock(20m)
+    expect remind(c.ines, c.osprey, week: after_new_year) == 2
+  })
+}
+
+test "only days within the mine's dates are asked for" {
+  play(() => {
+    (c, more) = late_mines()
+    set_dates(c, more.heron, last_day: "2026-12-30")
+    report(signed_in("gus"), more.heron, "W......", week: new_year)
+    set_dates(c, c.osprey, first_day: "2027-01-03")
+    since = checkpoint()
+    expect remind(c.ines, more.heron) == 1 and remind(c.ines, c.osprey) == 2
+    expect asked_since(since) == ["gus: 29 30", "olga: 3", "omar: 3"]
+
+    // Work before its first day makes it silent, but it couldn't report that day.
+    report(c.hal, c.osprey, "h......", week: christmas)
+    expect refusal(c.ines, c.osprey, week: christmas)
+      == "There's nothing left to ask Osprey for in that week."
+  })
+}
+
+test "nobody who is disabled, only invited or with another company is mailed" {
+  play(() => {
+    (c, more) = late_mines()
+    c.ines.send(Server.people.set_disabled(id_of(c.ines, "omar"), true))
+    c.ines.send(Server.people.invite("Oona", "oona@example.com", :reporter, c.orecorp))
+    (_, otto_id) = invited("otto", :reporter, c.orecorp)
+    _ = c.ines.send(Server.people.link(otto_id, Edit.of(some(c.orecorp), some(more.gold))))
+    wait(10s)
+    since = checkpoint()
+    expect remind(c.ines, c.osprey) == 1
+    expect asked_since(since) == ["olga: {whole_week}"]
+
+    c.ines.send(Server.people.set_disabled(id_of(c.ines, "olga"), true))
+    expect refusal(c.ines, c.kestrel)
+      == "Orecorp has nobody to mail. Invite or enable one of its people."
+    c.ines.send(Server.people.set_disabled(id_of(c.ines, "olga"), false))
+    expect remind(c.ines, c.kestrel) == 1
+  })
+}
+
+test "only an inspector or an admin sends one, to a mine in the register" {
+  play(() => {
+    (c, _) = late_mines()
+    for reporter in [copy c.olga, copy c.hal] {
+      expect remind(reporter, c.osprey) fails e and e.kind is :forbidden
+    }
+
+    expect refusal(c.ines, "nowhere") == "There's no such mine."
+    expect stored_rows("reminders").is_empty() and remind(signed_in("admin"), c.osprey) == 2
+  })
+}
+
+test "it's refused on a site that isn't set up to send mail" {
+  play(() => {
+    (c, _) = late_mines()
+    start([each("SMTP=", "MAIL_FROM=", "SITE_URL=")])
+    expect refusal(c.ines, c.osprey) == "This site can't send email yet."
+  })
+}
+
+test "a mine is reminded whatever is in its name" {
+  play(() => {
+    (c, more) = late_mines()
+    mine_id = add_mine(c, more.gold, each("Wren\r\nBcc: hal@example.com\t\u{7f}", "鉱".repeat(100)))
+    since = checkpoint()
+    expect remind(c.ines, mine_id) == 1
+    expect asked_since(since) == ["gus: {whole_week}"]
+  })
+}
