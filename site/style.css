@@ -232,6 +232,7 @@ blockquote { margin: 0; padding: 0; border: 0; color: inherit; font-size: 0.9rem
 .case-strip .silent { background: var(--amber); color: #2b1c00 }
 .case-strip .quiet { background: var(--muted); color: var(--muted-foreground); font-weight: 400 }
 .case-strip .settled { background: none; color: var(--foreground); box-shadow: inset 0 0 0 1.5px var(--flag) }
+.reminding { display: flex; flex-wrap: wrap; align-items: center; gap: 0.2rem 0.5rem; margin-top: 0.25rem }
 
 /* The boards, where each day has the mine's account above the contractors'. */
 .board .titled { min-width: min(12rem, 28vw) }

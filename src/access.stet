@@ -1,6 +1,7 @@
 // Who may see what. Queries and mutations get their private rows from here, and don't test the user
 // themselves.
 import calls
+import time
 import server/backend { Staff, User }
 import server/private_rows { Private, Reader }
 import ../share/findings { Conflict, Shelf }
@@ -196,6 +197,11 @@ pub fn conflict(staff: Staff, db: State, user_id: Str, key: CaseKey) -> Conflict
   })
 
   if has_signed_off { :signed_off } else { none }
+}
+
+// The day of the latest reminder for a mine's week.
+pub fn reminded_on(_: Staff, db: State, key: CaseKey) -> time.Date? {
+  db.reminders.all().under(key).reversed().limit(1).keys().first().map(at => at.2)
 }
 
 pub fn latest_week(_: Staff, db: State) -> Week? {

@@ -28,6 +28,7 @@ pub data MineWeek {
   work: Entries,
   days: DayCases,
   waiting_on: List<Awaited>,
+  reminded_on: time.Date?,
 }
 
 pub MineWeek is fields.Fields
@@ -46,6 +47,7 @@ fn mine_week(staff: Staff, db: State, mine: ListedMine, week: Week, today: time.
     filing: filing_of(mine, week, declared, today),
     days: access.case_of(staff, db, (week, mine.id)).days,
     waiting_on: waiting.on(staff, db, (week, mine.id), today),
+    reminded_on: access.reminded_on(staff, db, (week, mine.id)),
     mine,
     week,
     declared,

@@ -1,6 +1,7 @@
 // The inspectors' lists of cases, across every mine and week.
 import fields
 import text_search
+import time
 import unicode
 import extra/data_table { Query, ServerPage }
 import server/backend { Now, ServerZone, Staff }
@@ -29,6 +30,7 @@ pub data CaseRow {
   is_over: Bool,
   days: DayCases,
   contractors: List<Contractor>,
+  reminded_on: time.Date?,
 }
 
 pub CaseRow is fields.Fields
@@ -51,6 +53,7 @@ export query list(
     CaseRow {
       contractors: contractors_on(staff, db, (week, mine.id), shelf.days_of(days)),
       is_over: weeks.is_over(week, zone.to_local(now).date),
+      reminded_on: access.reminded_on(staff, db, (week, mine.id)),
       mine,
       week,
       days,

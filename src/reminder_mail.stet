@@ -1,5 +1,4 @@
 // The mail that a reminder sends. It waits in the store until the relay has taken it.
-import error
 import json { Json }
 import smtp
 import time
@@ -89,6 +88,9 @@ fn date_text(date: time.Date) -> Text {
 // A mine's name may have a tab or a line break in it, which a subject can't.
 fn on_one_line(name: Str) -> Text {
   var line = ""
-  for c in name.chars { line.push_char(if c < ' ' or c == '\u{7f}' { ' ' } else { c }) }
+  for c in name.chars {
+    line.push_char(if c < ' ' or c == '\u{7f}' { ' ' } else { c })
+  }
+
   line
 }

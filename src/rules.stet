@@ -188,8 +188,9 @@ fn is_signer(db: State, user_id: Str, company_id: Str, week: Week) -> Bool {
   rows.any(((_, row)) => unsealed.open(row).signer_id == user_id)
 }
 
-// Whether these are just the days within the mine's dates that its operator has left blank. No other
-// company's report has a say, or the operator could tell from them when contractors had worked.
+// Whether these are just the days within the mine's dates that its operator has left blank. No
+// other company's report has a say, or the operator could tell from them when contractors had
+// worked.
 pub fn are_unreported_days(db: State, key: CaseKey, days: [Weekday]) -> Bool {
   mine = db.mines.get(key.1) else return false
   said = entries_of(db, mine.operator_id, key)

@@ -9,6 +9,7 @@ import ./dates
 import ./finding_marks { CaseStrip, EarlierFinding, FindingLabel, OutcomeBadge }
 import ./first_steps { FirstSteps }
 import ./layout { Shell }
+import ./remind_button { Reminding }
 
 view ReviewScreen(
   shelf: Shelf = :to_review,
@@ -77,7 +78,19 @@ view ReviewScreen(
           "mine" => <MineCell row={row}/>
           "week" => <WeekCell row={row}/>
           "days" => <CaseStrip days={row.days}/>
-          "found" => <Summary week={row.days} listed={shelf.days_of(row.days)}/>
+          "found" => {
+            <Summary week={row.days} listed={shelf.days_of(row.days)}/>
+            if shelf is :to_review {
+              <Reminding
+                mine={row.mine}
+                week={row.week}
+                is_offered={row.days.any(
+                  day => day.awaits_review() and day.finding == :silent_mine
+                )}
+                reminded_on={row.reminded_on}
+              />
+            }
+          }
           else => "{row.contractors.map(it => contractor_text(it, shelf.days_of(row.days))).join(", ")}"
         }
       }

@@ -5,6 +5,7 @@ import ../../src/board { Filing, WeekBoard }
 import ./board_cells { BoardLegend, DayCell, FilingStatus }
 import ./dates { WeekSwitcher }
 import ./layout { Shell }
+import ./remind_button { Reminding }
 
 view LatestWeekScreen() at "/weeks" in Shell {
   live shown = await Server.board.one_week(none)
@@ -53,7 +54,15 @@ view Board(shown: WeekBoard) {
           <small>{row.mine.operator}</small>
         </div>
         "mine.details.district" => "{row.mine.details.district}"
-        "filing" => <FilingStatus row={row}/>
+        "filing" => {
+          <FilingStatus row={row}/>
+          <Reminding
+            mine={row.mine}
+            week={row.week}
+            is_offered={row.filing is :overdue}
+            reminded_on={row.reminded_on}
+          />
+        }
         else => <DayCell row={row} field={field}/>
       }
     }
