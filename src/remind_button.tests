@@ -25,6 +25,12 @@ fn rows(c: Cast, mine_id: Str) -> (Text, Text) {
   (to_review, on_board)
 }
 
+// Returns the steps in the history of a mine's week, without their times of day.
+pub fn history(c: Cast, mine_id: Str) -> List<Text> {
+  steps = c.ines.open_tab("/mines/{mine_id}/{new_year}").texts(css(".history .titled"))
+  steps.map(step => Text(step.cut_last(',').0))
+}
+
 test "a reminder from the Review screen shows on both rows, and changes no list or total" {
   play(() => {
     (c, _) = late_mines()
@@ -47,6 +53,7 @@ test "a reminder from the Review screen shows on both rows, and changes no list 
     expect tab.texts(css(".totals dd")) == ["0", "2", "0", "0"]
     expect board.texts(css(".stats dd")) == ["0 of 3", "0", "0", "2", "0 of 0"]
     expect download.contains("Kestrel") and c.ines.get("/findings.csv").body == download
+    expect history(c, c.kestrel)[0] == "Reminder for Thu, Fri ines, Jan 6, 2027"
   })
 }
 
@@ -61,9 +68,17 @@ test "the Weeks screen reminds a mine that nobody has filed on, and gives the la
     tab.click(button_for("Heron"))
     expect tab.is_visible("The reminder is going to 1 person.")
 
+    report(c.olga, c.osprey, "WWWWW..", week: new_year)
     move_clock(24h)
     _ = remind(more.ivan, c.osprey)
     expect rows(c, c.osprey) == ("", "Remind Reminded Jan 7, 2027")
+    expect history(c, c.osprey) == [
+      "Reminder for Sat, Sun ivan, Jan 7, 2027",
+      "Orecorp: original report olga (olga@example.com), Jan 6, 2027",
+      "Reminder for Mon, Tue, Wed, Thu, Fri, Sat, Sun ines, Jan 6, 2027",
+    ]
+    expect history(c, c.kestrel).is_empty()
+
     report(c.olga, c.osprey, "WWWWWWW", week: new_year)
     expect rows(c, c.osprey) == ("", "Reminded Jan 7, 2027")
   })
@@ -99,6 +114,7 @@ test "a reminder from a screen that's out of date is refused" {
     wait(10s)
     expect tab.is_visible("There's nothing left to ask Osprey for in that week.")
     expect asked_since(since).is_empty() and stored_rows("reminders").is_empty()
+    expect history(c, c.osprey) == ["Orecorp: original report olga (olga@example.com), Jan 6, 2027"]
   })
 }
 

@@ -3,10 +3,11 @@ import calls
 import server/backend { After, ServerZone, Staff, Tx }
 import server/members { Members }
 import server/private_rows { Private }
-import ../share/weeks { Week }
+import ../share/weeks { Week, Weekday }
 import ./access
+import ./account
 import ./account_mail
-import ./case { inspectorate }
+import ./case { CaseKey, inspectorate }
 import ./mines
 import ./reminder { Reminder }
 import ./reminder_mail { Letter }
@@ -69,4 +70,14 @@ fn people_to_mail(db: State, people: Members, mine_id: Str) -> List<Text> {
   db.employers.all()
     .keys()
     .filter(id => reminder_mail.address_of(db, people, id, mine_id) is not none)
+}
+
+pub data RecordedReminder { days: List<Weekday>, inspector: Text, at: Moment }
+
+// Returns the reminders for a mine's week, oldest first.
+pub fn recorded(staff: Staff, db: State, key: CaseKey) -> List<RecordedReminder> {
+  db.reminders.all().under(key).map(row => {
+    Reminder { days, inspector_id, at } = access.inspect(staff, row.value())
+    RecordedReminder { days, inspector: account.name_of(db, inspector_id), at }
+  })
 }

@@ -4,7 +4,7 @@ import server/scenarios {
 }
 import ../share/weeks { Weekday }
 import ./account { signed_in }
-import ./cast { Cast, add_mine, new_year, report, set_dates }
+import ./cast { Cast, add_mine, new_year, report, review, reviewing, set_dates }
 import ./main { play, play_in_zone }
 import ./people { id_of, invited }
 import ./sign_offs { after_new_year, christmas }
@@ -192,5 +192,19 @@ test "a mine is reminded whatever is in its name" {
     since = checkpoint()
     expect remind(c.ines, mine_id) == 1
     expect asked_since(since) == ["gus: {whole_week}"]
+  })
+}
+
+test "a reminder reopens no day, and doesn't stop a review that was begun before it" {
+  play(() => {
+    (c, more) = late_mines()
+    report(c.hal, c.kestrel, "hh.....", week: new_year)
+    review(c.ines, c.kestrel, [:monday], :explained, week: new_year)
+    begun = reviewing(c.ines, c.kestrel, [:tuesday], :explained, week: new_year)
+    tables = ["reports", "cases", "reviews"]
+    saved = tables.map(name => stored_rows(name))
+    _ = remind(more.ivan, c.kestrel)
+    expect tables.map(name => stored_rows(name)) == saved
+    c.ines.send(begun)
   })
 }

@@ -13,6 +13,7 @@ import ./access
 import ./account
 import ./case { Case, CaseKey, Review, inspectorate }
 import ./mines { ListedMine }
+import ./reminders { RecordedReminder }
 import ./report { Report, Version }
 import ./reports { FiledVersion }
 import ./rules
@@ -49,6 +50,7 @@ pub data CaseFile {
   accounts: List<Account>,
   days: DayCases,
   reviews: List<RecordedReview>,
+  reminders: List<RecordedReminder>,
   progress: Progress,
   conflict: Conflict?,
   waiting_on: List<Awaited>,
@@ -83,6 +85,7 @@ export query case_file(
     accounts: accounts(staff, db, people, key),
     days: access.case_of(staff, db, key).days,
     reviews: recorded(staff, db, key),
+    reminders: reminders.recorded(staff, db, key),
     progress: progress(staff, db, key),
     conflict: access.conflict(staff, db, staff.id, key),
     waiting_on: waiting.on(staff, db, key, today),

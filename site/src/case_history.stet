@@ -1,17 +1,22 @@
-// Every version and review in one mine's week, newest first.
+// Every version, review and reminder in one mine's week, newest first.
 import locale
+import ../../src/reminders { RecordedReminder }
 import ../../src/reports { FiledVersion }
 import ../../src/reviews { CaseFile, RecordedReview }
 import ./dates
 import ./finding_marks { OutcomeBadge }
 import ./version_entry { VersionEntry }
 
-type Step = filed(company: Text, version: FiledVersion) | reviewed(RecordedReview)
+type Step =
+  | filed(company: Text, version: FiledVersion)
+  | reviewed(RecordedReview)
+  | reminded(RecordedReminder)
 
 fn Step.at(self) -> Moment {
   match self {
     :filed(_, version) => version.at
     :reviewed(review) => review.at
+    :reminded(reminder) => reminder.at
   }
 }
 
@@ -22,6 +27,7 @@ fn steps_in(file: CaseFile) -> List<Step> {
   }
 
   for review in file.reviews { steps.push(:reviewed(review)) }
+  for reminder in file.reminders { steps.push(:reminded(reminder)) }
   steps.sorted_by(step => step.at()).reversed()
 }
 
@@ -32,6 +38,7 @@ pub view CaseHistory(file: CaseFile) {
       match step {
         :filed(company, version) => <VersionEntry version={version} company={company}/>
         :reviewed(review) => <ReviewEntry review={review}/>
+        :reminded(reminder) => <ReminderEntry reminder={reminder}/>
       }
     }
   </ol>
@@ -45,5 +52,14 @@ view ReviewEntry(review: RecordedReview) {
     </div>
     <div><OutcomeBadge outcome={review.outcome}/></div>
     <blockquote>{review.remarks}</blockquote>
+  </li>
+}
+
+view ReminderEntry(reminder: RecordedReminder) {
+  <li>
+    <div class="titled">
+      <strong>"Reminder for {dates.days_text(reminder.days)}"</strong>
+      <small>"{reminder.inspector}, {locale.date_time(reminder.at)}"</small>
+    </div>
   </li>
 }
