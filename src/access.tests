@@ -9,6 +9,7 @@ import ./main { play }
 import ./mines { date, mine_of }
 import ./people { id_of, invited }
 import ./companies { EnteredDates }
+import ./reminders
 import ./reports
 import ./reviews
 import ./sign_offs { Filed }
@@ -262,6 +263,24 @@ test "nor can they tell what's due from it" with scenarios {
     pry_at_sign_offs(c)
     file_and_amend(c)
     sign_off(c.dan, week: last_week)
+  })
+}
+
+test "neither a contractor nor a rival can tell that a mine was reminded" with scenarios {
+  set_time_limit(5m)
+  two_worlds.run(play, worlds => {
+    c = cast.set_up()
+    (rita, _) = add_rival(c)
+    report(c.hal, c.kestrel, "h......")
+    _ = worlds.secretly(owner: c.ines, outsiders: [c.hal, rita], () => {
+      c.ines.post_call(Server.reminders.send(c.kestrel, last_week))
+    })
+
+    for outsider in [copy c.hal, copy rita] {
+      _ = outsider.post_call(Server.reminders.send(c.kestrel, last_week))
+    }
+
+    pry(c, [c.hal, rita])
   })
 }
 

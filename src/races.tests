@@ -9,6 +9,7 @@ import ./cast { days, filing, last_week, new_year, report, reviewing, signing }
 import ./main { play }
 import ./mines { Details, date, mine_of }
 import ./people { id_of, invited }
+import ./reminders { asked_since, late_mines, whole_week }
 import ./reviews
 import ./sign_offs { in_january, standing }
 
@@ -23,8 +24,9 @@ fn each_order(count: Size) -> List<Int> {
 
 // Sends the calls in `order`, and returns their replies as the calls are listed. The disk is so
 // slow that the last call arrives before the first has been saved. The power then fails, so
-// whatever is read afterward was really saved.
-fn overlap(calls: [Call], order: [Int]) -> List<Reply> {
+// whatever is read afterward was really saved. A mail that's just leaving would then go twice, so
+// `settle` gives it time.
+fn overlap(calls: [Call], order: [Int], settle: Duration? = none) -> List<Reply> {
   set_disk_fault(:slow(1s))
   last_sent_at = checkpoint().at + 50 * calls.size
   replies = tasks.map_index(calls.size, i => {
@@ -35,6 +37,7 @@ fn overlap(calls: [Call], order: [Int]) -> List<Reply> {
   })
 
   set_disk_fault(:ok)
+  if settle is some(time) { wait(time) }
   power_loss()
   start([])
   replies
@@ -208,5 +211,34 @@ test "someone signs off while a filing with no reason arrives, and they're being
     expect is_saved == [has_signed, not has_signed, true]
     expect standing(hana) == if has_signed { :no_work } else { :overdue }
     expect standing(c.dan) == :overdue
+  })
+}
+
+test "two inspectors remind a mine at once, and only the first is sent" {
+  order = each_order(2)
+  play(() => {
+    (c, more) = late_mines()
+    (call, since) = (Server.reminders.send(c.osprey, new_year), checkpoint())
+    replies = overlap([c.ines.new_call(call), more.ivan.new_call(call)], order, settle: 10s)
+    expect replies[order[0]].status() == 200 and replies[order[1]].contains("already been reminded")
+
+    file = c.ines.send(Server.reviews.case_file(c.osprey, new_year))
+    expect file.reminders.map(it => it.inspector) == [if order[0] == 0 { "ines" } else { "ivan" }]
+    expect asked_since(since) == ["olga: {whole_week}", "omar: {whole_week}"]
+  })
+}
+
+test "a reminder leaves out the days of a filing that came just before it" {
+  order = each_order(2)
+  play(() => {
+    (c, _) = late_mines()
+    racing = [
+      c.ines.new_call(Server.reminders.send(c.osprey, new_year)),
+      c.olga.new_call(filing(c.olga, c.osprey, "WWWWW..", week: new_year)),
+    ]
+    since = checkpoint()
+    expect overlap(racing, order, settle: 10s).all(reply => reply.status() == 200)
+    asked = if order[0] == 0 { whole_week } else { "2 3" }
+    expect asked_since(since) == ["olga: {asked}", "omar: {asked}"]
   })
 }
