@@ -261,6 +261,18 @@ blockquote { margin: 0; padding: 0; border: 0; color: inherit; font-size: 0.9rem
   .board .titled small { display: none }
   .both-sides .mark { min-width: 1.6rem }
 }
+
+/* On a phone, the Weeks screen puts a row's days on a line of their own, to keep its Report column in view.
+   The days' headings are those that don't sort. */
+@media screen and (max-width: 56rem) {
+  .week-board :is(table, thead, tbody) { display: block }
+  .week-board tr { display: flex; flex-wrap: wrap; padding-block: 0.3rem; border-bottom: 1px solid var(--border) }
+  .week-board tr::after { content: ""; order: 1; flex-basis: 100% }
+  .week-board tr > :is(th, td) { position: relative; flex: 1 1 10%; min-width: 0; height: auto; padding: 0.2rem 0.15rem; border: 0; box-shadow: none; white-space: normal; overflow-wrap: anywhere }
+  .week-board :is(td.day, th:not(:has(button))) { order: 2; text-align: center }
+  .week-board :is(.titled, .waiting) { min-width: 0 }
+}
+
 .board-legend { display: flex; flex-wrap: wrap; gap: 1rem 2.5rem; font-size: 0.85rem }
 .board-legend > div { display: grid; gap: 0.35rem }
 .legend .both-sides { display: block; width: 1.5rem; height: 1.5rem }

@@ -128,3 +128,23 @@ test "a press whose reply is lost is still answered, and sends one mail each" {
     expect asked_since(since) == ["olga: {whole_week}", "omar: {whole_week}"]
   })
 }
+
+test "on a phone, the Weeks screen has a row's report, its button and its days in view" {
+  test_tabs.browser_only()
+  set_time_limit(3m)
+  play(() => {
+    (c, _) = late_mines()
+    cast.ask(c, c.haulco)
+    report(c.hal, c.kestrel, "h......", week: new_year)
+    _ = remind(c.ines, c.kestrel)
+    tab = c.ines.open_tab("/weeks/{new_year}")
+    for width in [320, 390, 667, 844, 932] {
+      tab.resize(width, 800)
+      boxes = tab.bounding_boxes(css("tbody :is(.status, .waiting, .reminding > *, .both-sides)"))
+      expect boxes.size == 29 and not tab.overflows_horizontally(css(".board"))
+      expect boxes.all(
+        box => box.x >= 0.0 and box.width >= 30.0 and box.x + box.width <= F64(width)
+      )
+    }
+  })
+}

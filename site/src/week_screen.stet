@@ -44,7 +44,7 @@ view Board(shown: WeekBoard) {
     table={@table}
     label="Mines"
     cards={false}
-    class="board pin-first"
+    class="board week-board pin-first"
     empty="No mine had to report on this week."
   >
     view cell(row, field) {
