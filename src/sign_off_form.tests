@@ -99,3 +99,13 @@ test "a report's form asks for a reason once the week has been signed off" {
     expect standing(c.dan) == :changed
   })
 }
+
+test "the sign-off screen leads to that week's reports, however long ago it was" {
+  play(() => {
+    c = in_january()
+    tab = c.hal.open_tab("/sign-off/2026-06-01")
+    tab.click("report it first")
+    expect tab.texts(css(".week-card h2"))[0] == "Jun 1 – Jun 7, 2026"
+    expect tab.is_visible("Add a mine for Jun 1 – Jun 7, 2026")
+  })
+}

@@ -71,7 +71,9 @@ view SignOffForm(shown: WeekToSign, week: Week) {
       if shown.work.is_empty() { "No work at any mine" } else { "No other work at any mine" }
     </label>
     <small class="muted">
-      "If anything is missing, report it first. A sign-off can't be changed, and any later filing for this week ends it."
+      "If anything is missing, "
+      <a href="/reports?from={week}">"report it first"</a>
+      ". A sign-off can't be changed, and any later filing for this week ends it."
     </small>
     <footer>
       <button type="button" on.click={router.return_to("/reports")}>"Cancel"</button>
