@@ -155,6 +155,8 @@ pub fn companies_on(_: Staff, db: State, key: CaseKey) -> List<Text> {
 }
 
 pub fn report_at(staff: Staff, db: State, key: ReportKey) -> Report {
+  claim identical(result, unsealed.report_in(db.reports.row(key)))
+
   db.reports.get(key).map(stored => inspect(staff, stored)) else Report {}
 }
 

@@ -18,6 +18,8 @@ import ./listing
 import ./people
 import ./privacy
 import ./reconcile
+import ./reminder_mail
+import ./reminders
 import ./routes
 import ./state { database }
 
@@ -31,6 +33,9 @@ claim never uses private_rows.read_as except [
   state.State.invariants,
   state.State.rules,
 ]
+
+// No reminder's mail is queued without its checks.
+claim never uses reminder_mail.add except [reminders.Reminding.save]
 
 fn main() {
   system.private_file_modes()  // so that this machine's other users can't read what it saves

@@ -1,7 +1,7 @@
 // Proves that nothing a reporter is sent depends on another company's report, sign-offs or
-// dates, on what was found, or on a review. Each proof makes a call, changes those, and makes the
-// call again. Nothing calls this code, so add a proof here for each new export that a reporter may
-// use.
+// dates, on what was found, or on a review or a reminder. Each proof makes a call, changes those,
+// and makes the call again. Nothing calls this code, so add a proof here for each new export that a
+// reporter may use.
 import calls { Edit, Seen }
 import time
 import server/backend { Now, ServerZone, Tx, User }
@@ -22,8 +22,8 @@ import ./state { Mine, State }
 
 // `report` is saved under `key`, or that report is removed if it's none, and `tally` is saved under
 // `user_id`. The sign-off, its week's standing and the dates are those of the company in `key`.
-// `elsewhere` supplies any cases and reviews at all. One row of each is enough, since the proofs
-// then hold for each in turn.
+// `elsewhere` supplies any cases, reviews and reminders at all. One row of each is enough, since
+// the proofs then hold for each in turn.
 pub data Secrets {
   key: ReportKey,
   report: Private<Report>?,
@@ -46,6 +46,7 @@ fn change_secrets(edit db: State, user: User, secrets: Secrets) {
 
   db.cases = copy secrets.elsewhere.cases
   db.reviews = copy secrets.elsewhere.reviews
+  db.reminders = copy secrets.elsewhere.reminders
   if secrets.user_id != user.id { db.tallies.put(secrets.user_id, secrets.tally) }
   (week, _, company_id) = secrets.key
   if db.employers.get(user.id) == company_id { return }

@@ -6,6 +6,7 @@ import server/backend { Tx }
 import server/jobs
 import server/mail
 import server/members { Members }
+import server/saved_state
 import ../share/weeks { Week, Weekday }
 import ./account_mail
 import ./mail_settings { Mailer }
@@ -28,6 +29,16 @@ pub fn add(edit tx: Tx, letter: Letter) { Letters {}.add(edit tx, letter.mine_id
 
 // Returns none unless they report for the mine's operator, and can sign in to do so.
 pub fn address_of(db: State, people: Members, user_id: Str, mine_id: Str) -> smtp.Address? {
+  claim result
+    == if db.mines.row(mine_id) is some(operated)
+        and db.employers.row(user_id) == operated.operator_id
+        and people.get(user_id) is some(person)
+        and not (person.disabled or person.invited) {
+          smtp.Address.parse_international(person.name)
+        } else {
+          none
+        }
+
   mine = try db.mines.get(mine_id)
   if db.employers.get(user_id) != mine.operator_id { return none }
   member = try people.get(user_id)
@@ -50,6 +61,18 @@ pub fn send_all() {
 // If this fails, it's called again later. Its reader may leave the company while it waits, or while
 // a slow relay is taking it.
 fn send(mailer: Mailer, site_url: Href, key: Str, letter: Letter) {
+  // Each try is to one address, of someone who reports for the mine's operator as it begins.
+  claim before mail.try_send_smtp_if(m: sent) {
+    sent.to.size == 1
+      and sent.cc.is_empty()
+      and sent.bcc.is_empty()
+      and any saved_state.Database<State>.state(_) returned db {
+        any saved_state.Database<State>.members(_) returned people {
+          address_of(db, people, letter.user_id, letter.mine_id) == sent.to[0].address
+        }
+      }
+  }
+
   address = current_address(letter) else return
   mine = on_one_line(mines.name_of(database.state(), letter.mine_id))
   message = smtp.Mail {

@@ -34,6 +34,12 @@ pub fn Mine.dates(self) -> MineDates { MineDates { first_day: @first_day, last_d
 
 // The days that the mine should have reported by the end of the week, and hasn't.
 pub fn Mine.missing_days(self, week: Week, reported: Entries) -> List<Weekday> {
+  claim every day: Weekday {
+    date = weeks.date_of(week, day)
+    result.has(day)
+      == (@first_day <= date <= (@last_day else date) and reported[Int(day)].is_blank())
+  }
+
   @dates().days_in(week).filter(day => reported[Int(day)].is_blank())
 }
 
