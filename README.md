@@ -2,8 +2,8 @@
 
 A mine inspectorate's weekly check-in. Operators say which days each mine was working, under
 maintenance only or idle, and contractors separately say where they worked, and sign off each week as
-complete. Inspectors see the two side by side, review the days that disagree, and keep a list of the
-mines to visit.
+complete. Inspectors see the two side by side, review the days that disagree, remind mines of the days
+that they haven't reported, and keep a list of the mines to visit.
 
     ADMIN_EMAIL=you@example.com ADMIN_PASSWORD=… stet run --watch
 
@@ -43,6 +43,9 @@ The numbers are those of the rules in NOTES.md.
 - A week only becomes signed off by a new sign-off, and any new version of that contractor's for it
   ends that (17). Once it has ever been signed off, each new version has a reason, and is saved as
   coming after those sign-offs.
+- A reminder is only added by an inspector, in their own name, and is never changed or removed. A
+  mine's week has at most one under each date (21). The days saved with it are just those within the
+  mine's dates that its operator had left blank, so they don't depend on any contractor (22).
 - Only inspectors change the register and contractors' dates, or link people to companies.
 
 **For today's calls.** A new one needs claims of its own.
@@ -54,9 +57,9 @@ The numbers are those of the rules in NOTES.md.
   lists, and say nothing of their order.
 - A reporter's profile, first screen, own report and week to sign off, and the answer to a filing or
   a sign-off, are the same whatever other companies have reported or signed off, whatever their dates
-  as contractors are, whatever was found and whatever inspectors wrote. That includes refusals (5, 6,
-  19; src/privacy.stet). It says nothing of how long a reply takes, of a panic, or of what the
-  server's library adds, such as headers and live updates.
+  as contractors are, whatever was found, whatever inspectors wrote and whoever was reminded. That
+  includes refusals (5, 6, 19; src/privacy.stet). It says nothing of how long a reply takes, of a
+  panic, or of what the server's library adds, such as headers and live updates.
 - The reply that a signer is sent has their company's work at every mine, and the counts of versions
   that go with it. A contractor's sign-off is accepted just when it comes with that company's current
   counts, the week has ended in the server's time zone, none stands, and the signer is within the
@@ -79,10 +82,20 @@ The numbers are those of the rules in NOTES.md.
   operator's, and that changes a day outside them.
 - A report is only saved for the company that the call names (7). That the page names the one whose
   report was being filled in is only tested.
+- Once the mail settings have been checked, a reminder is accepted just when there's a day to ask
+  for, the week has ended, it has had no reminder today, and there's someone to mail. It's saved under
+  today's date in the server's time zone, and changes no other table, so no report, finding or review.
+  Each mail is queued with all the unreported days, and a refusal queues none (21–23;
+  src/reminders.stet). That the lists, totals and download take no account of reminders is only tested.
+- Each try at a reminder's mail is to one address. As the try begins, that's the address of someone
+  who is linked to the mine's operator, isn't disabled and has accepted any invitation (20;
+  src/reminder_mail.stet). That this is checked again just before the relay has the whole mail is only
+  tested. So are the mail's words and link, that each of those people gets one, and the count that the
+  inspector is told.
 
 The compiler also checks that only the six functions listed in src/main.stet can look inside a
-report, a sign-off, a case or a review. The one that serves reporters is proved to open only their
-company's.
+report, a sign-off, a case, a review or a saved reminder. The one that serves reporters is proved to
+open only their company's.
 
 These proofs take Stet's store, its sign-in and its time zones on trust, and are about calls that
 don't panic. A full disk can still refuse a valid call. The proofs about listed work and unchanged
@@ -94,12 +107,13 @@ a new one starts, but only for their findings.
 - Only an inspector sets someone else's name.
 - No report, by any call, fills in a day that hasn't yet begun anywhere in the world.
 - No sign-off, by any call, is of a week that hasn't yet ended anywhere in the world.
+- No reminder, by any call, is for a week that hasn't yet ended anywhere in the world.
 - Nobody files more than 2,000 versions and sign-offs in a day, by any call.
 
 ## What's only tested
-- That whole replies, from every route, keep a first report, an amendment, a review, a sign-off or a
-  contractor's dates secret from other companies. The tests play a scene with the secret and without
-  it, and compare. Nor is an open screen sent anything when others file, sign off or review.
+- That whole replies, from every route, keep a first report, an amendment, a review, a sign-off, a
+  reminder or a contractor's dates secret from other companies. The tests play a scene with the secret
+  and without it, and compare. Nor is an open screen sent anything when others file, sign off or review.
 - That repairs, pumping and surveying don't count as production.
 - That reporters can't use an inspector's calls, that someone who is disabled or demoted can't file,
   review or link, and that someone who has left a company can't get its report by repeating a call.
@@ -113,6 +127,10 @@ a new one starts, but only for their findings.
   are worked out from the versions, and src/report.tests compares them with a plain model.
 - Which label a contractor's week has, beyond whether a sign-off stands.
 - That inspectors see the email address on each version and sign-off, and reporters don't.
+- That a reminder is refused without mail settings (test/no_mail.sh), and that its mail outlasts a
+  restart and five days with no relay. Which rows have the button, their dates and the history.
+- That the Weeks screen's Report column is in view on a phone. That test needs Chromium, so it only
+  runs with `stet test --browser src/remind_button.tests`.
 - How lists are sorted, searched and split into pages, the rest of what's in their rows, and the
   totals, boards and download. So is the saving of a report's or a review's note.
 - People acting at once. src/races.tests overlaps up to four calls in every order of arrival. Two
@@ -131,6 +149,9 @@ sign-off is only the contractor's word.
   That's under 20 MB. A hostile account can add that much each day until it's disabled, and nothing
   removes it.
 - A report can have 100 versions. After that, nobody can correct it.
+- A reminder's mail can arrive twice, if the server stops just as the relay takes it. Both copies have
+  the same id, so many mailboxes show one. A mail that the relay refuses is tried every few minutes,
+  and no screen says so. To stop that for a dead address, disable its account.
 - The download is known to work with 10,000 listed weeks, each with all seven days listed. That's
   70,000 lines and 8 MB. It has failed with 280,000 weeks.
 
@@ -150,7 +171,7 @@ For a hosting service, run `stet release --verify --target x86_64-linux-gnu` and
 - STET_BEHIND_PROXY=https says that a proxy in front of it handles TLS. With no proxy, as on a local network, set it to `none`. Passwords and cookies then travel unencrypted.
 - DATA is the folder that it saves in, which has to be on a disk that lasts. After the first start, set DATA_THERE=1, so that it won't start empty if that disk is missing. Back it up with `out/backup --from FOLDER --to NEW_FOLDER`, and never with cp.
 - ADMIN_EMAIL and ADMIN_PASSWORD add an admin. Use an address that's yours, since its mail can reset the password. If no admin can sign in, a new address adds another.
-- SMTP is the mail relay's HOST:PORT, and SMTP_LOGIN is user:password@HOST if it needs a login. MAIL_FROM is the sender's address, and SITE_URL is where a mail's links lead. Without mail, nobody can join or be invited. To try the built server on your own machine, SMTP=log prints it instead.
+- SMTP is the mail relay's HOST:PORT, and SMTP_LOGIN is user:password@HOST if it needs a login. MAIL_FROM is the sender's address, and SITE_URL is where a mail's links lead. Without mail, nobody can join, be invited or be reminded. To try the built server on your own machine, SMTP=log prints it instead.
 - TZ is the inspectorate's time zone, such as Australia/Perth. It decides when a day begins and when a week's reports are due.
 
 On data from a release that kept no earlier findings, the first start works them out, which took a
@@ -158,5 +179,5 @@ second for 10,000 weeks. It goes by the times of the versions, so it can be wron
 whose filings the clock was set back. Take a backup first, since such a release won't start on the
 data afterward.
 
-Take one before the first release that has sign-offs too. Once that has been used, the release before
-it won't start on the data.
+Take one before the first release that has sign-offs too, and the first that has reminders. Once
+either has been used, the release before it won't start on the data.
