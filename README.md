@@ -18,90 +18,81 @@ screens are in site/src/. `stet prove` and `stet test --scripts` check it all, a
 or later, and curl.
 
 ## What's proved
-The numbers are those of the rules in NOTES.md.
+The numbers are those of the rules in NOTES.md, and "inspector" includes admins. The proofs are about
+what the server saves and answers. That the page shows those answers, and sends back what the person
+saw and chose, is only tested.
 
 **For every change that the server saves,** including by a call that's added later (src/state.stet):
-- A saved finding is what comparing that mine's reports for that day gives. A mine is only
-  contradicted on a day that it declared idle or under maintenance, and a contractor reported work.
-  Work on a day that it left blank makes it silent, and never idle. Reported work goes without a
-  finding only if the mine said that it was working, or the work is upkeep during maintenance (1–4).
-- A report is only filed by someone who is linked to its company and isn't an inspector, and an
-  operator's is on a mine of its own (7). It only ever gains versions, so the original is kept (9).
-- No operator's filing changes a day outside the first and last days that the mine has then (8).
-- Changing a reviewed day reopens it, and a day is only reopened by a report that changes it (10).
-- A review closes the days that it names, and gives them its outcome. Nothing else changes a day's
-  outcome or closes a reopened one, not even a review of another day in that week (10, 13).
-- A finding that's amended away leaves a mark on its day, and that mark is never removed. No
-  contradiction goes without one.
-- A day that has a contradiction keeps that one or a worse one, as its finding or as its earlier
-  finding (14). That the screens and the download show it is only tested.
-- Reviews are only added by inspectors, in their own names, and are never changed (11). None is added
-  by an account that has filed a version for that mine's week, or has signed off that week for a
-  contractor with a report on it (15).
-- A sign-off is only added by someone who is linked to that contractor and isn't an inspector, in
-  their own name, and where none stands. It's never changed or removed (16, 18).
-- A week only becomes signed off by a new sign-off, and any new version of that contractor's for it
-  ends that (17). Once it has ever been signed off, each new version has a reason, and is saved as
-  coming after those sign-offs.
-- A reminder is only added by an inspector, in their own name, and is never changed or removed. A
-  mine's week has at most one under each date (21). The days saved with it are just those within the
-  mine's dates that its operator had left blank, so they don't depend on any contractor (22).
+- Each saved finding is what that mine's reports for that day show. A mine is only contradicted on a
+  day that it declared idle or under maintenance, and on which a contractor reported work. Work on a
+  day that it left blank makes it silent, and never idle. Work goes without a finding only if the mine
+  said that it was working, or if it's upkeep during maintenance (1–4).
+- Only a company's own people file its reports, and never an inspector. An operator files only on its
+  own mines, and changes no day outside the dates that the mine has then (7, 8).
+- An amendment keeps the original, and every version since (9).
+- Changing a reviewed day reopens it, and nothing else does (10).
+- A review closes the days that it names, and gives them its outcome. Nothing else closes a reopened
+  day or calls off its visit, not even a review of another day in that week (10, 13).
+- A finding that's amended away leaves a mark on its day, for good. A day that was ever contradicted
+  keeps its worst contradiction, as its finding or as its earlier finding (14).
+- Only inspectors review and remind, in their own names. Only a contractor's own people sign off its
+  weeks, in their own names too. No review, reminder or sign-off is ever changed or removed (11, 16,
+  18, 21).
+- No account reviews a mine's week for which it has filed, or which it has signed off for a
+  contractor that has a report on that mine (15).
+- A week only becomes signed off by a new sign-off, and can't get another while that stands. Any later
+  filing by that contractor for the week needs a reason, and ends the sign-off (17).
+- A mine's week has at most one reminder under each date. It records just the days within the mine's
+  dates that the operator had left blank, whatever contractors reported (21, 22).
 - Only inspectors change the register and contractors' dates, or link people to companies.
 
 **For today's calls.** A new one needs claims of its own.
-- Work at a mine that said it was idle or said nothing, and production during maintenance, puts that
-  week on the list to review, unless the day has been reviewed and not reopened. So does any reopened
-  day. Only a search leaves a week out (3, 4; src/listing.stet and src/docket.stet). A finding that's
-  amended away before its review is on its own list, unless another has taken its place, and a mine
-  that needs a visit is on the list of visits. The proofs stop at which weeks and mines the server
-  lists, and say nothing of their order.
-- A reporter's profile, first screen, own report and week to sign off, and the answer to a filing or
-  a sign-off, are the same whatever other companies have reported or signed off, whatever their dates
-  as contractors are, whatever was found, whatever inspectors wrote and whoever was reminded. That
-  includes refusals (5, 6, 19; src/privacy.stet). It says nothing of how long a reply takes, of a
-  panic, or of what the server's library adds, such as headers and live updates.
-- The reply that a signer is sent has their company's work at every mine, and the counts of versions
-  that go with it. A contractor's sign-off is accepted just when it comes with that company's current
-  counts, the week has ended in the server's time zone, none stands, and the signer is within the
-  limit on filings. If the counts are still the same, the company has filed nothing for that week
-  since. A sign-off changes no report, finding or review (16–18; src/sign_offs.stet). That the page
-  shows that work, and sends back the counts that came with it, is only tested.
-- A week is worked out as due from a contractor just when it has a day between its dates, has ended,
-  and has no sign-off standing (src/standings.stet). That the first screen, the lists, the count and
-  "Waiting on" have the right weeks and contractors is only tested.
-- A review is accepted just when its inspector isn't barred by rule 15, it comes with the week's
-  current counts of versions and reviews, and it ticks only days that have something to review, and
-  at least one. The reply that an inspector is sent has every company's entries, and the counts that
-  go with them. If those counts are still the same, then no report has changed and no review was
-  added. The ticked days get the chosen outcome, and the week's other days stay as they were (12;
-  src/reviews.stet). That the page sends back the counts that it showed, and the days that the
-  inspector ticked, is only tested.
-- A valid report from someone who may file it is accepted, within the limits on versions and on
-  filings in a day, and its days are saved as they were sent. One that fills in a day which hasn't
-  begun in the server's time zone is refused (8). A mine's dates only stop a filing that's its
-  operator's, and that changes a day outside them.
-- A report is only saved for the company that the call names (7). That the page names the one whose
-  report was being filled in is only tested.
-- Once the mail settings have been checked, a reminder is accepted just when there's a day to ask
-  for, the week has ended, it has had no reminder today, and there's someone to mail. It's saved under
-  today's date in the server's time zone, and changes no other table, so no report, finding or review.
-  Each mail is queued with all the unreported days, and a refusal queues none (21–23;
-  src/reminders.stet). That the lists, totals and download take no account of reminders is only tested.
-- Each try at a reminder's mail is to one address. As the try begins, that's the address of someone
-  who is linked to the mine's operator, isn't disabled and has accepted any invitation (20;
-  src/reminder_mail.stet). That this is checked again just before the relay has the whole mail is only
-  tested. So are the mail's words and link, that each of those people gets one, and the count that the
-  inspector is told.
+- **Lists** (3, 4; src/listing.stet, src/docket.stet). Work at an idle or silent mine, or production
+  during maintenance, puts that week on the list to review until the day is reviewed. So does a
+  reopened day. Only a search leaves a week out. A finding that's amended away before its review is on
+  its own list, unless another has taken its place. A mine that needs a visit is on the list of visits.
+  This covers which weeks and mines are listed, and not their order or the rest of their rows.
+- **Privacy** (5, 6, 19; src/privacy.stet). What a reporter is sent doesn't depend on another company's
+  reports, sign-offs or dates as a contractor, or on any finding, review or reminder. That covers their
+  profile, first screen, own report and week to sign off, and the answer to a filing or a sign-off,
+  even a refusal. It doesn't cover how long a reply takes, or what the server's library adds, such as
+  headers and live updates.
+- **Filing** (7, 8; src/reports.stet). A report that keeps to the rules and the limits is accepted,
+  unless a colleague's version has come in first. Its days are saved as they were sent, and only for
+  the company that it was sent for. One that fills in a day which hasn't begun is refused. A mine's
+  dates never stop a contractor's filing.
+- **Reviewing** (12, 15; src/reviews.stet). An inspector is sent every company's entries for the mine's
+  week. Their review is accepted just when nothing has been filed or reviewed there since, rule 15
+  doesn't bar them, and they've ticked one or more days, each with something to review. Those days get
+  the chosen outcome, and the others stay as they were.
+- **Signing off** (16–18; src/sign_offs.stet). A signer is sent their company's work at every mine.
+  Their sign-off is accepted just when the company has filed nothing for that week since, the week has
+  ended, no sign-off stands, and they're within the daily limit. It changes no report, finding or
+  review.
+- **Due weeks** (src/standings.stet). A week is due from a contractor just when it has a day between
+  the contractor's dates, has ended, and has no sign-off standing. That the first screen, the lists,
+  the count and "Waiting on" pick the right weeks and contractors is only tested.
+- **Reminding** (21–23; src/reminders.stet). On a site that can send mail, a reminder is accepted just
+  when there's a day to ask for, the week has ended, it has had no reminder today, and there's someone
+  to mail. It's saved under today's date, and changes no report, finding or review. A refusal queues no
+  mail, and any mail that's queued has all the unreported days. That each reporter gets one, its words
+  and link, and the count that the inspector is told are only tested. So is that the lists, totals and
+  download ignore reminders.
+- **Who is mailed** (20; src/reminder_mail.stet). A reminder's mail goes to one address. Each time that
+  sending begins, its owner reports for the mine's operator, isn't disabled and has accepted any
+  invitation. The second check, just before the relay has the whole mail, is only tested.
 
-The compiler also checks that only the six functions listed in src/main.stet can look inside a
-report, a sign-off, a case, a review or a saved reminder. The one that serves reporters is proved to
-open only their company's.
+"Today", "begun" and "ended" go by the server's time zone.
 
-These proofs take Stet's store, its sign-in and its time zones on trust, and are about calls that
-don't panic. A full disk can still refuse a valid call. The proofs about listed work and unchanged
-counts assume the rules above on findings and on versions, and those about a signer's counts and work
-assume that each report's mine is in the register. Rows that an earlier release saved are checked when
-a new one starts, but only for their findings.
+The compiler also checks that only the six functions listed in src/main.stet can open a saved report,
+sign-off, finding, review or reminder. The one that gives reporters access is proved to open only
+their company's. That wouldn't stop a new call from leaking: any code can use what those functions
+return, and can tell which rows exist, which lists a week is on, and whether it's signed off.
+
+The proofs take Stet's store, sign-in and time zones on trust, and say nothing of a call that panics.
+A full disk can still refuse a valid call. Those about today's calls assume that the saved data
+follows the rules above, and that each report's mine is in the register. Data from an earlier release
+is checked when a new one starts, but only for its findings.
 
 ## What's checked on every save
 - Only an inspector sets someone else's name.
@@ -115,6 +106,7 @@ a new one starts, but only for their findings.
   reminder or a contractor's dates secret from other companies. The tests play a scene with the secret
   and without it, and compare. Nor is an open screen sent anything when others file, sign off or review.
 - That repairs, pumping and surveying don't count as production.
+- That only an admin can make someone an inspector. The proofs take each account's role as given.
 - That reporters can't use an inspector's calls, that someone who is disabled or demoted can't file,
   review or link, and that someone who has left a company can't get its report by repeating a call.
 - That an earlier finding is one that the day really had, and that a contractor which took back its
