@@ -54,3 +54,49 @@ I saw each of these. All but the first are named in README.md or NOTES.md.
 - **The download stops working at some size, and no filing is ever removed.** It worked with 187,200
   listed weeks (116 MB), and got 507 with 288,000. One hostile account could get there in about five
   months, unless it's disabled.
+
+## 9 January 2027, second review, of 4baaf07
+The code is the same as above, and I didn't try that review's findings again. **Through the page:**
+the review and sign-off forms across Back, reloads, closed tabs, lost replies and ended sessions, two
+people sharing a browser, the register's and People's dialogs, searches, visits, and invitations that
+are repeated or bypassed. **On the built server:** 3,000 random steps of filing, reviewing and signing
+off, with three restarts, whose download, totals, visits and standing sign-offs matched a model of my
+own. Also time zones, a store that's cut short, missing or in use, two admins disabling each other, 40
+refused mails ahead of a good one, and 200 mines with a first day in 2000 (0.2 s for their operator's
+first screen). I found no wrong finding or total, and no leak between companies.
+
+### Bug
+Seen in scenes, where the session ended after its 30 days or by a change of password on another
+device, and in Chromium by a change of password. The week is that of 22 February 2027.
+
+1. **After signing in again, a review or sign-off that was prepared before a change is saved with no
+   warning, and can call off a visit.**
+   - Input: Kestrel was idle on Monday, and Hal has reported repairs. Ines opens that week, chooses
+     "Explained" and types "A fence was mended". Her session ends. Hal amends Monday to blasting, and
+     Ivan records "Visit needed". Ines signs in at the dialog, and presses "Record review" once.
+   - Right: that press is stopped, and she's told that the week has changed. That's what happens with
+     the same steps if her session lasts, and it's how the page keeps rule 12.
+   - Did: her tick, outcome and note are kept, and the first press saves them. The blasting is
+     "Explained" as a mended fence, and Kestrel leaves both "To review" and Visits. The screen did have
+     the new entries once she'd signed in, but nothing told her that they had changed.
+   - Sign-offs do the same. Hal ticks "No work at any mine", his session ends, and Hana files blasting
+     at Kestrel. He signs in, and his tick is now beside "No other work at any mine". One press signs
+     for her blasting in his name. NOTES.md has that refused "if the company has filed for that week
+     since they looked", as it is if his session lasts.
+
+### For the owner to decide
+I saw each of these.
+- **"Record the visit" on one request also ticks that week's others.** Monday and Tuesday had separate
+  requests, each with its own button. Pressing Monday's, and recording "Visited" with the ticks as they
+  came, closed Tuesday's too.
+- **The Visits sheet leaves out a contractor that took its work back.** Deep Drill's drilling was
+  withdrawn after a visit was asked for. The sheet said "Amended since" and "On site: Haulco", and
+  didn't name Deep Drill, as the Review row and the download would.
+- **An unfiled report's note doesn't last as its days do.** Reloaded two days later, the form had the
+  days and "You typed this earlier", but the note was gone, with no word of that. The days go too if
+  the session expires while the tab is closed, though NOTES.md keeps them until a Cancel or a sign-out.
+- **The Weeks screen changes week while it's being read.** Opened from the menu on last week, it moved
+  to this week when a contractor made the first filing for it.
+- **Two mines can have names that look the same.** "Red Hill" was accepted again with two spaces, and
+  a contractor's list showed two identical choices. Work that's filed on the wrong one wouldn't be
+  compared with the other's report, and neither can be removed.
