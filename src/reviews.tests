@@ -1,9 +1,12 @@
 import tasks
 import test_tabs { BrowserTab, css }
 import server/scenarios { becomes_true, kill, start, wait }
+import ./account { signed_in }
 import ./cast { Cast, filing, last_week, report, review, reviewing, week_before }
+import ./interruptions { SessionEnd, lose_session }
 import ./main { play }
 import ./people { invited }
+import ./visits
 
 with scenarios
 
@@ -234,6 +237,37 @@ test "a review is stopped once if a report changes while it's being written" wit
     expect tab.value("Note") == "A fence was mended"
     tab.click("Record review")
     expect stages(c, c.kestrel) == "r......"
+  })
+}
+
+test "it's stopped just the same if the inspector had to sign in again" with test_tabs {
+  play(() => {
+    (c, _) = (cast.set_up(), invited("ivan", :inspector))
+    report(c.olga, c.kestrel, "I......")
+    report(c.hal, c.kestrel, "r......")
+    tab = c.ines.open_tab("/mines/{c.kestrel}/2027-02-22")
+    tab.click("Explained")
+    tab.type("Note", "A fence was mended")
+    has_changed = each(true, false)
+    lose_session("ines", tab, each(SessionEnd.all), () => {
+      if has_changed {
+        report(signed_in("hal"), c.kestrel, "b......")
+        review(signed_in("ivan"), c.kestrel, [:monday], :needs_visit)
+      }
+    })
+
+    ivan = signed_in("ivan")
+    if has_changed {
+      tab.click("Record review")
+      expect ivan.send(Server.visits.list()).map(it => it.mine.id) == [c.kestrel]
+      expect ivan.send(Server.reviews.case_file(c.kestrel, last_week)).reviews.size == 1
+      expect tab.has_text(css("form"), "has changed since")
+      expect tab.value("Note") == "A fence was mended"
+    }
+
+    tab.click("Record review")
+    latest = ivan.send(Server.reviews.case_file(c.kestrel, last_week)).reviews.last()
+    expect latest?.remarks == "A fence was mended" and ivan.send(Server.visits.list()).is_empty()
   })
 }
 

@@ -2,7 +2,9 @@
 import calls { Edit }
 import test_tabs { css }
 import server/scenarios { becomes_true, wait }
+import ./account { signed_in }
 import ./cast { Cast, new_year, report, sign_off, signing }
+import ./interruptions { SessionEnd, lose_session }
 import ./main { play }
 import ./people { id_of, invited }
 import ./sign_offs { christmas, in_january, standing }
@@ -65,6 +67,23 @@ test "a sign-off is stopped once if a colleague files, and the signer is shown w
     wait(1s)
     tab.click("Sign off")
     expect standing(c.hal) == :signed_off
+  })
+}
+
+test "it's stopped just the same if the signer had to sign in again" {
+  play(() => {
+    c = in_january()
+    _ = invited("hana", :reporter, c.haulco)
+    tab = c.hal.open_tab("/sign-off/2026-12-28")
+    tab.click("No work at any mine")
+    lose_session("hal", tab, each(SessionEnd.all), () => {
+      report(signed_in("hana"), c.kestrel, "b......", week: new_year)
+    })
+
+    tab.click("Sign off")
+    expect standing(signed_in("hana")) == :overdue
+    expect tab.has_text(css("form"), "has changed since")
+    expect tab.texts(css(".mine-work")) == ["Kestrel Monday: Blasting"]
   })
 }
 
