@@ -46,7 +46,8 @@
     it again.
 11. Only an inspector reviews a day, in their own name. No review is ever changed or removed.
 12. Nobody reviews reports that they haven't seen. If something was filed or reviewed meanwhile,
-    they're shown that first.
+    they're shown that first. No review or sign-off that was prepared before a change is saved
+    without a warning, whatever interrupted it.
 13. No amendment calls off a visit. Only an inspector does, by reviewing that day.
 14. Whatever is filed or reviewed later, inspectors can see that a day was once contradicted.
 15. Nobody, not even an admin, reviews any day of a mine's week for which they filed a version, for
@@ -97,6 +98,9 @@
   which it took back.
 - An inspector records one of three things, always with a note: an explanation, the need for a
   visit, or what a visit found. The latest one stands.
+- After a change to the week, a review's or a sign-off's next press is stopped, and what was entered
+  stays. That includes after signing in again. If they come back to a changed week by a reload or a
+  link, the form starts afresh instead, and only quotes the note.
 - A review's days are ticked when its screen opens, and then only the inspector changes them.
 - Visits are listed by how long each mine has needed one. Asking again doesn't start that over.
 - A mine's reports are asked for from its first day to its last. An operator's filing that changes

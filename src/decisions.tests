@@ -91,3 +91,37 @@ test "so is a sign-off, even if the change was taken back" {
     )
   })
 }
+
+test "each change has its own warning, which a double click doesn't skip" {
+  play(() => {
+    c = cast.set_up()
+    tab = c.ines.open_tab("/mines/{c.kestrel}/2027-02-22")
+
+    // Neither the change that brings the form, nor her own review, stops her.
+    report(c.hal, c.kestrel, "r......")
+    wait(5s)
+    for count in [1, 2] {
+      tab.click("Review Monday")
+      tab.click("Explained")
+      tab.type("Note", "A fence was mended")
+      tab.click("Record review")
+      expect stored_rows("reviews").size == count
+      wait(1s)
+    }
+
+    tab.click("Review Monday")
+    tab.click("Explained")
+    tab.type("Note", "And a gate")
+    for letters in ["b......", "h......"] {
+      report(c.hal, c.kestrel, letters)
+      wait(5s)
+      tab.double_click("Record review")
+      expect stored_rows("reviews").size == 2
+        and tab.has_text(css("main form"), "has changed since")
+    }
+
+    wait(1s)
+    tab.click("Record review")
+    expect stored_rows("reviews").size == 3
+  })
+}

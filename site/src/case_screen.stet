@@ -1,5 +1,4 @@
 // One mine's week, with the accounts side by side, a form to review them, and all that came before.
-import calls
 import locale
 import widgets/toasts
 import ../../share/findings { Outcome, Shelf }
@@ -8,6 +7,7 @@ import ../../share/weeks { Week }
 import ../../src/reviews { CaseFile }
 import ./case_history { CaseHistory }
 import ./dates { WeekSwitcher }
+import ./decision { based_on }
 import ./layout { Shell }
 import ./side_by_side { SideBySide }
 import ./sign_off_marks { WaitingOn }
@@ -68,13 +68,26 @@ view CaseScreen(
 }
 
 view ReviewForm(file: CaseFile, week: Week, for_visit: Bool, edit ticked: List<Bool>, on.record) {
-  live decision = calls.deciding_on(file.progress)
+  live decision = based_on(file.progress)
+  live is_quiet = file.days.all(day => day.stage() is :quiet)
+  var has_had_fields = not @is_quiet
+
+  // Nothing can have been prepared before the change that first brings the form's fields.
+  task begin_with_fields {
+    run while not @has_had_fields and not @is_quiet
+
+    @decision.catch_up()
+    @has_had_fields = true
+  }
 
   <form
     class="card"
     on.submit={
-      await Server.reviews.record(file.mine.id, week, @decision.seen, form)
+      await Server.reviews.record(file.mine.id, week, @decision.seen, form) catch error {
+        fail @decision.after_refusal(error)
+      }
       form.reset()
+      @decision.catch_up()
       await on.record()
       toasts.show("Your review has been recorded.", kind: :success)
     }
@@ -84,7 +97,7 @@ view ReviewForm(file: CaseFile, week: Week, for_visit: Bool, edit ticked: List<B
     </fieldset>
     if file.conflict is some(conflict) {
       <p class="alert warning">{conflict.notice()}</p>
-    } else if file.days.all(day => day.stage() is :quiet) {
+    } else if @is_quiet {
       <p class="muted">"There's nothing to review in this week."</p>
     } else {
       <fieldset name="outcome" class="outcomes">

@@ -1,10 +1,10 @@
 // Where a contractor's reporter checks a week's work at every mine, and signs it off.
-import calls
 import router
 import widgets/toasts
 import ../../share/weeks { Week }
 import ../../src/sign_offs { WeekToSign }
 import ./dates
+import ./decision { based_on }
 import ./layout { Shell }
 import ./sign_off_marks { SignOffHistory, StandingLabel, WorkAtMines, first_number }
 
@@ -57,11 +57,18 @@ view SignOffScreen(week: Week, before: Int? = none) at "/sign-off/{week}" in She
 }
 
 view SignOffForm(shown: WeekToSign, week: Week) {
-  live decision = calls.deciding_on(shown.filed)
+  live decision = based_on(shown.filed)
+
+  // After a reload or Back, the tick is only put back in a form that has the same key. The screen
+  // may look just as it did, if a filing was taken back.
+  var opened_on = shown.filed
 
   <form
+    key={@opened_on}
     on.submit={
-      await Server.sign_offs.sign(week, @decision.seen)
+      await Server.sign_offs.sign(week, @decision.seen) catch error {
+        fail @decision.after_refusal(error)
+      }
       toasts.show("{dates.week_text(week)} has been signed off.", kind: :success)
       router.return_to("/reports")
     }
