@@ -2,7 +2,7 @@
 // reports.
 import calls { Edit, ExportCall, Seen }
 import time
-import server/scenarios { TestClient }
+import server/scenarios { TestClient, move_clock }
 import ../share/entries { Entries, Entry, Work }
 import ../share/findings { Outcome }
 import ../share/weeks { Week, Weekday }
@@ -48,6 +48,12 @@ pub fn set_up() -> Cast {
     haulco,
     deep_drill,
   }
+}
+
+// It's Thursday 4 March 2027, so `this_week` has days that haven't begun.
+pub fn on_thursday() -> Cast {
+  move_clock(72h)
+  set_up()
 }
 
 // Registers a mine that has to report on `new_year`, unless it's given other dates.

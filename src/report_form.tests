@@ -1,10 +1,10 @@
 // The form in which a week is filled in, when it's used by keyboard or is interrupted.
 import calls { Edit }
 import test_tabs { BrowserTab, css }
-import server/scenarios { TestClient, stored_rows, wait }
+import server/scenarios { TestClient, move_clock, stored_rows, wait }
 import ../share/weeks { Weekday }
 import ./account { sign_in_by_form }
-import ./cast { Cast, days, last_week, report }
+import ./cast { Cast, days, last_week, on_thursday, report, this_week }
 import ./main { play }
 import ./people { id_of }
 import ./reports
@@ -167,5 +167,38 @@ test "but it's gone once they cancel, sign out or are moved to another company" 
 
     tab.visit(address)
     expect not tab.is_checked("Monday: Hauling")
+  })
+}
+
+// Returns what the form says about anything that was entered and not filed.
+fn unsaved_notices(tab: BrowserTab) -> List<Text> {
+  tab.screen()
+    .lines()
+    .filter(line => ["You typed", "You had typed", "put back"].any(words => line.contains(words)))
+    .map(line => Text(line))
+}
+
+test "an entry from before a filing doesn't come back, and take back the filed days" {
+  play(() => {
+    c = on_thursday()
+    report(c.olga, c.kestrel, "IIII...", week: this_week)
+    address = "/reports/2027-03-01/{c.kestrel}"
+    tab = c.hal.open_tab(address)
+    tab.click("Monday: Hauling")
+    tab.reload()
+    if not tab.is_checked("Monday: Hauling") { tab.click("Monday: Hauling") }
+    tab.click("Tuesday: Hauling")
+    tab.click("Wednesday: Hauling")
+    tab.click("File report")
+
+    move_clock(96h)
+    tab.visit(address)
+    expect Weekday.all.filter(day => tab.is_checked("{day.long}: Hauling"))
+      == [:monday, :tuesday, :wednesday]
+    expect unsaved_notices(tab).is_empty()
+    tab.click("Friday: Hauling")
+    tab.click("File new version")
+    expect c.hal.send(Server.reports.one(c.kestrel, this_week)).entries == days("hhh.h..")
+    expect c.ines.open_tab("/review").texts(css(".totals dd")) == ["3", "1", "0", "0"]
   })
 }
