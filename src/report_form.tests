@@ -4,7 +4,7 @@ import test_tabs { BrowserTab, css }
 import server/scenarios { TestClient, move_clock, stored_rows, wait }
 import ../share/weeks { Weekday }
 import ./account { sign_in_by_form }
-import ./cast { Cast, days, last_week, on_thursday, report, this_week }
+import ./cast { Cast, days, last_week, on_thursday, report, set_dates, this_week }
 import ./main { play }
 import ./people { id_of }
 import ./reports
@@ -200,5 +200,67 @@ test "an entry from before a filing doesn't come back, and take back the filed d
     tab.click("File new version")
     expect c.hal.send(Server.reports.one(c.kestrel, this_week)).entries == days("hhh.h..")
     expect c.ines.open_tab("/review").texts(css(".totals dd")) == ["3", "1", "0", "0"]
+  })
+}
+
+// A form can have drafts besides the one that it shows.
+type LeftAside = in_an_open_tab | in_a_closed_tab | by_a_reload | by_the_mines_dates
+
+type Ending = cancel | file | file_and_leave | file_and_close | file_and_come_back_elsewhere
+
+test "once they file or cancel, nothing that they entered before comes back as unsaved" {
+  set_time_limit(3m)
+  play(() => {
+    c = on_thursday()
+    address = "/reports/2027-03-01/{c.kestrel}"
+    first = c.olga.open_tab("/reports")
+    first.visit(address)
+    first.click("Wednesday: Working")
+    var tab = copy first
+    match each(LeftAside.all) {
+      :in_an_open_tab => tab = c.olga.open_tab(address)
+      :in_a_closed_tab => {
+        tab = c.olga.open_tab(address)
+        tab.click("Monday: Working")
+        first.close()
+      }
+      :by_a_reload => tab.reload()
+      :by_the_mines_dates => {
+        tab.click("All your reports")
+        set_dates(c, c.kestrel, last_day: "2027-03-02")
+        tab.visit(address)
+      }
+    }
+
+    tab.click("Monday: Idle")
+    ending = each(Ending.all)
+    if ending is not :cancel | :file { tab.set_network(:late_reply(1s)) }
+    tab.click(if ending is :cancel { "Cancel" } else { "File report" })
+    if ending is :file_and_leave { tab.visit("/reports") }
+    if ending is :file_and_close | :file_and_come_back_elsewhere {
+      tab.close()
+      tab = c.olga.open_tab(if ending is :file_and_close { address } else { "/reports" })
+    }
+
+    wait(20s)
+    filed = c.olga.send(Server.reports.one(c.kestrel, this_week)).entries
+    expect filed[0].is_blank() == (ending is :cancel)
+    if ending is not :file_and_close { tab.visit(address) }
+    expect unsaved_notices(tab).is_empty()
+    expect chosen_rows(tab) == filed.map(entry => entry.status.map(it => Int(it)) else 3)
+  })
+}
+
+test "but a filing that's refused erases nothing" {
+  play(() => {
+    c = on_thursday()
+    address = "/reports/2027-02-22/{c.kestrel}"
+    first = c.olga.open_tab(address)
+    first.click("Wednesday: Working")
+    second = c.olga.open_tab(address)
+    second.click("File report")
+    expect second.is_visible("Fill in at least one day.")
+    wait(5s)
+    expect first.is_checked("Wednesday: Working")
   })
 }
