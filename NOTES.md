@@ -81,7 +81,10 @@
 - A new version has to change at least one day.
 - Inspectors see the account's email address beside the name on each version. Reporters see only
   names.
-- Days that are filled in but not filed stay in that browser, until the person cancels or signs out.
+- Days that are filled in but not filed stay in that browser, until the person files, cancels or signs
+  out. Filing or cancelling also erases what they had entered for that report in the browser's other
+  tabs, but not on another device. An unfiled note may lapse before its days, and both may go if the
+  session expires with the tab closed.
 - A report that's filed late, or by a second contractor, reopens a reviewed day as an amendment does.
 - A finding that's amended away before its review leaves the list to review, and is kept under
   "Amended away". If another finding takes its place, the day stays on the list as that one. A

@@ -6,6 +6,7 @@ import widgets/toasts
 import widgets/tooltips
 import ../../src/account
 import ./sign_in { SignInAgain }
+import ./unfiled { FinishFilings }
 
 // Goes around every screen.
 pub view Layout(children: view()) {
@@ -30,6 +31,7 @@ pub view Shell(children: view()) in Layout {
 
   task live { await Server.follow_changes() }
 
+  <FinishFilings/>
   <div class="shell">
     <header>
       <a class="brand" href="/"><Icon name={icons.mountain}/>"Idle on Paper"</a>

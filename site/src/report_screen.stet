@@ -9,6 +9,7 @@ import ../../src/reports { OwnReport }
 import ./dates
 import ./layout { Shell }
 import ./report_grid { StatusGrid, WorkGrid }
+import ./unfiled
 import ./version_entry { VersionEntry }
 
 view ReportScreen(week: Week, mine_id: Text) at "/reports/{week}/{mine_id}" in Shell {
@@ -58,6 +59,11 @@ view ReportForm(report: OwnReport, week: Week, mine_id: Text) {
     }
   }
 
+  fn leave() {
+    unfiled.discard_others("/reports/{week}/{mine_id}")
+    router.return_to("/reports")
+  }
+
   <form
     class="card"
     edits={edit @draft}
@@ -66,7 +72,7 @@ view ReportForm(report: OwnReport, week: Week, mine_id: Text) {
       await Server.reports.file(report.company_id, mine_id, week, form)
       toasts.show("Your report on {report.mine} has been filed.", kind: :success)
       form.reset()
-      router.return_to("/reports")
+      leave()
     }
   >
     if dates.limits_text(report.dates, week) is some(limits) {
@@ -103,7 +109,7 @@ view ReportForm(report: OwnReport, week: Week, mine_id: Text) {
         type="button"
         on.click={
           form.reset()
-          router.return_to("/reports")
+          leave()
         }
       >
         "Cancel"
