@@ -1,8 +1,11 @@
 // Colleagues who fill in one report at the same time, or one person on two devices.
-import test_tabs { BrowserTab, css }
+import calls { Edit }
+import test_tabs { BrowserTab, css, in_row }
 import server/scenarios { TestClient, wait }
-import ../share/entries { Entries }
+import ../share/entries { Entries, Entry, Work }
+import ../share/weeks { Weekday }
 import ./cast { Cast, days, last_week, on_thursday, report }
+import ./interruptions { Interruption, interrupt }
 import ./main { play }
 import ./people { invited }
 import ./reports
@@ -73,4 +76,136 @@ test "if both changed a day, the later one is told what it has, and chooses" {
       expect versions(c.hal, c) == [days("hh....."), days("hh..d..")]
     }
   })
+}
+
+// ## Any days at all
+
+// A day has one of four entries, whichever kind of company reports it.
+table Pick | status: Str        | drills: Bool | hauls: Bool {
+  blank    | "Not reported"     | false        | false
+  first    | "Working"          | true         | false
+  second   | "Maintenance only" | false        | true
+  third    | "Idle"             | true         | true
+}
+
+fn Pick.entry(self, is_operator: Bool) -> Entry {
+  if is_operator { return copy days(".WMI...")[Int(self)] }
+  Entry {
+    work: Work.all.filter(kind => (kind is :drilling and @drills) or (kind is :hauling and @hauls)),
+  }
+}
+
+// The boxes are ticked from the bottom up, which isn't the order in which work is saved.
+fn enter(tab: BrowserTab, day: Weekday, pick: Pick, is_operator: Bool) {
+  if is_operator { return tab.click("{day.long}: {pick.status}") }
+  for (kind, is_done) in [("Hauling", pick.hauls), ("Drilling", pick.drills)] {
+    if tab.is_checked("{day.long}: {kind}") != is_done { tab.click("{day.long}: {kind}") }
+  }
+}
+
+fn shows(tab: BrowserTab, day: Weekday, pick: Pick, is_operator: Bool) -> Bool {
+  if is_operator { return tab.is_checked("{day.long}: {pick.status}") }
+  tab.is_checked("{day.long}: Hauling") == pick.hauls
+    and tab.is_checked("{day.long}: Drilling") == pick.drills
+}
+
+// The form opens on `was`. They enter `tried` and then `mine`, while someone else files `theirs`.
+data DayStory { was: Pick, tried: Pick, mine: Pick, theirs: Pick, keeps_mine: Bool = true }
+
+fn DayStory.on_the_form(self) -> Pick {
+  if @mine == @was { @theirs } else { @mine }
+}
+
+fn DayStory.is_clash(self) -> Bool { @mine != @was and @theirs != @was and @mine != @theirs }
+
+fn DayStory.at_the_end(self) -> Pick {
+  if @is_clash() and not @keeps_mine { @theirs } else { @on_the_form() }
+}
+
+fn play_stories(stories: [DayStory], is_operator: Bool, how: Interruption) {
+  c = on_thursday()
+  (reporter, name, company_id) = if is_operator {
+    (copy c.olga, "olga", copy c.orecorp)
+  } else {
+    (copy c.hal, "hal", copy c.haulco)
+  }
+
+  (colleague, _) = invited("hana", :reporter, company_id)
+  was: Entries = stories.map(it => it.was.entry(is_operator))
+  theirs: Entries = stories.map(it => it.theirs.entry(is_operator))
+  expected: Entries = stories.map(it => it.at_the_end().entry(is_operator))
+  file_as(colleague, c, was)
+
+  first = reporter.open_tab("/reports/2027-02-22/{c.kestrel}")
+  for i, day in Weekday.all {
+    for pick in [stories[i].tried, stories[i].mine] { enter(first, day, pick, is_operator) }
+  }
+
+  tab = interrupt(reporter, name, first, how, () => file_as(colleague, c, theirs))
+  for i, day in Weekday.all {
+    expect shows(tab, day, stories[i].on_the_form(), is_operator)
+  }
+
+  // They're asked about each clash, and no other day.
+  clashes = stories.count(it => it.is_clash())
+  if clashes > 0 {
+    file(tab)
+    expect tab.count("Keep mine") == clashes and not is_filed(tab)
+    for i, day in Weekday.all {
+      if not stories[i].is_clash() { continue }
+      choice = if stories[i].keeps_mine { "Keep mine" } else { "Use theirs" }
+      tab.click(in_row("{day.long} now has: {theirs[i].describe()}", choice))
+      wait(1s)
+    }
+  }
+
+  needs_reason = stories.any(it => it.theirs is not :blank and it.at_the_end() != it.theirs)
+  expect tab.is_visible("Reason for the change") == needs_reason
+  if needs_reason { tab.type("Reason for the change", "From the log") }
+  file(tab)
+  if not is_filed(tab) and clashes == 0 { file(tab) }
+  expect is_filed(tab) == (expected != theirs)
+  expect colleague.send(Server.reports.one(c.kestrel, last_week)).entries == expected
+}
+
+fn file_as(reporter: TestClient, c: Cast, entered: Entries) {
+  shown = reporter.send(Server.reports.one(c.kestrel, last_week))
+  if shown.entries == entered { return }
+  _ = reporter.send(
+    Server.reports.file(
+      shown.company_id,
+      c.kestrel,
+      last_week,
+      Edit.of(shown.entries, entered),
+      "From the log",
+    )
+  )
+}
+
+test "a filing changes only the days that its filer changed" (
+  stories: [DayStory; 7],
+  is_operator: Bool,
+  how: Interruption,
+) {
+  set_time_limit(3m)
+  play(() => play_stories(stories, is_operator, how))
+}
+
+test "that goes for each way in which two people can meet on a day, after any interruption" {
+  set_time_limit(5m)
+  stories = [
+    // Only the colleague changes it, or only the filer does.
+    DayStory { was: :blank, tried: :blank, mine: :blank, theirs: :first },
+    DayStory { was: :first, tried: :first, mine: :second, theirs: :first },
+
+    // The filer changes it back, or they agree.
+    DayStory { was: :third, tried: :blank, mine: :third, theirs: :second },
+    DayStory { was: :blank, tried: :blank, mine: :third, theirs: :third },
+
+    // They clash.
+    DayStory { was: :first, tried: :first, mine: :second, theirs: :blank },
+    DayStory { was: :first, tried: :first, mine: :blank, theirs: :second },
+    DayStory { was: :blank, tried: :blank, mine: :first, theirs: :third, keeps_mine: false },
+  ]
+  play(() => play_stories(stories, each(false, true), each(Interruption.all)))
 }
