@@ -178,6 +178,41 @@ fn unsaved_notices(tab: BrowserTab) -> List<Text> {
     .map(line => Text(line))
 }
 
+test "unfiled days are put back in the current week, and in a mine's last" {
+  play(() => {
+    c = on_thursday()
+    address = "/reports/2027-03-01/{c.kestrel}"
+    var tab = c.olga.open_tab(address)
+    tab.click("Monday: Working")
+    tab.click("Tuesday: Idle")
+    for how in ["reload", "back", "close"] {
+      match how {
+        "reload" => tab.reload()
+        "back" => {
+          tab.click("All your reports")
+          tab.back()
+        }
+        else => {
+          tab.close()
+          tab = c.olga.open_tab(address)
+        }
+      }
+
+      expect chosen_rows(tab) == [0, 2, 3, 3, 3, 3, 3] and not tab.screen().contains("put back")
+    }
+
+    tab.click("Cancel")
+    tab.visit(address)
+    expect chosen_rows(tab) == List.filled(7, 3) and unsaved_notices(tab).is_empty()
+
+    set_dates(c, c.kestrel, last_day: "2027-02-24")
+    tab.visit("/reports/2027-02-22/{c.kestrel}")
+    tab.click("Fill the blanks as Idle")
+    tab.reload()
+    expect chosen_rows(tab) == [2, 2, 2, 3, 3, 3, 3]
+  })
+}
+
 test "an entry from before a filing doesn't come back, and take back the filed days" {
   play(() => {
     c = on_thursday()
@@ -186,7 +221,7 @@ test "an entry from before a filing doesn't come back, and take back the filed d
     tab = c.hal.open_tab(address)
     tab.click("Monday: Hauling")
     tab.reload()
-    if not tab.is_checked("Monday: Hauling") { tab.click("Monday: Hauling") }
+    expect tab.is_checked("Monday: Hauling")
     tab.click("Tuesday: Hauling")
     tab.click("Wednesday: Hauling")
     tab.click("File report")
