@@ -1,10 +1,11 @@
 // The form in which a week is filled in, when it's used by keyboard or is interrupted.
 import calls { Edit }
 import test_tabs { BrowserTab, css }
-import server/scenarios { TestClient, move_clock, stored_rows, wait }
+import server/scenarios { move_clock, stored_rows, wait }
 import ../share/weeks { Weekday }
-import ./account { sign_in_by_form }
-import ./cast { Cast, days, last_week, on_thursday, report, set_dates, this_week }
+import ./account { sign_in_by_form, signed_in }
+import ./cast { Cast, days, last_week, on_thursday, report, set_dates, this_week, week_before }
+import ./interruptions { Interruption, interrupt }
 import ./main { play }
 import ./people { id_of }
 import ./reports
@@ -102,48 +103,42 @@ test "a week that was filled in with one press is still there after a reload" {
   })
 }
 
-type Interruption = reload | link_and_back | link_and_link | closed_tab
-
-// Returns the tab in which they carry on.
-fn interrupt(reporter: TestClient, tab: BrowserTab, how: Interruption) -> BrowserTab {
-  address = tab.address()
-  match how {
-    :reload => tab.reload()
-    :link_and_back => {
-      tab.click("All your reports")
-      tab.back()
-    }
-    :link_and_link => {
-      tab.click("All your reports")
-      tab.visit(address)
-    }
-    :closed_tab => {
-      tab.close()
-      return reporter.open_tab(address)
-    }
-  }
-
-  tab
-}
-
 test "what's filed after any interruption is what was entered before it" {
+  set_time_limit(5m)
   play(() => {
-    c = cast.set_up()
-    (reporter, presses, entered) = each(
-      (copy c.olga, "Monday: Working/Tuesday: Idle", "WI....."),
-      (copy c.olga, "Monday: Working/Fill the blanks as Idle/Sunday: Not reported", "WIIIII."),
+    c = on_thursday()
+    set_dates(c, c.osprey, first_day: "2027-02-17", last_day: "2027-02-24")
+    (name, mine_id, week, presses, entered) = each(
+      ("olga", copy c.kestrel, last_week, "Monday: Working/Tuesday: Idle", "WI....."),
       (
-        copy c.hal,
+        "olga",
+        copy c.kestrel,
+        last_week,
+        "Monday: Working/Fill the blanks as Idle/Sunday: Not reported",
+        "WIIIII.",
+      ),
+      (
+        "hal",
+        copy c.kestrel,
+        last_week,
         "Monday: Hauling/Tuesday: Drilling/Friday: Repairs/Tuesday: Drilling",
         "h...r..",
       ),
+
+      // These weeks have days that can't be filled in.
+      ("hal", copy c.kestrel, this_week, "Monday: Hauling/Thursday: Repairs", "h..r..."),
+      ("olga", copy c.kestrel, this_week, "Fill the blanks as Idle", "IIII..."),
+      ("olga", copy c.osprey, week_before, "Fill the blanks as Idle", "..IIIII"),
+      ("olga", copy c.osprey, last_week, "Fill the blanks as Idle", "III...."),
     )
-    first = reporter.open_tab("/reports/2027-02-22/{c.kestrel}")
+    reporter = if name == "hal" { copy c.hal } else { copy c.olga }
+    first = reporter.open_tab("/reports/{week}/{mine_id}")
     for label in presses.split('/') { first.click(label) }
 
-    tab = interrupt(reporter, first, each(Interruption.all))
+    tab = interrupt(reporter, name, first, each(Interruption.all), () => {})
+    expect not tab.screen().contains("couldn't be put back")
     tab.click("File report")
-    expect reporter.send(Server.reports.one(c.kestrel, last_week)).entries == days(entered)
+    expect signed_in(name).send(Server.reports.one(mine_id, week)).entries == days(entered)
   })
 }
 
