@@ -81,7 +81,7 @@
 - A new version has to change at least one day.
 - Inspectors see the account's email address beside the name on each version. Reporters see only
   names.
-- Days that are filled in but not filed stay in that browser, until the person files, cancels or signs
+- Days that are filled in but not filed stay in that browser, in any week, until the person files, cancels or signs
   out. Filing or cancelling also erases what they had entered for that report in the browser's other
   tabs, but not on another device. An unfiled note may lapse before its days, and both may go if the
   session expires with the tab closed.

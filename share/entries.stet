@@ -63,6 +63,25 @@ pub type Entries = List<Entry> where it.size == 7, "A report has an entry for ea
 
 pub fn blank_week() -> Entries { List.filled(7, Entry {}) }
 
+// A week as its form edits it. The key makes each day a part of its own, which is put back, locked
+// or merged with a colleague's filing whatever becomes of the others.
+pub data FormDay { key day: Weekday, entry: Entry }
+
+pub type FormDays = List<FormDay>
+  where it.map(row => row.day) == Weekday.all, "A report has an entry for each of seven days."
+
+pub fn to_form(days: Entries) -> FormDays {
+  claim result.map(row => row.entry) == days
+
+  Weekday.all.map(day => FormDay { day, entry: days[Int(day)] })
+}
+
+pub fn from_form(days: FormDays) -> Entries {
+  claim every day: Weekday { result[Int(day)] == days[Int(day)].entry.tidied() }
+
+  days.map(row => row.entry.tidied())
+}
+
 pub fn has_work(days: [Entry]) -> Bool { days.any(entry => not entry.work.is_empty()) }
 
 pub fn changed_days(was: Entries, now: Entries) -> List<Weekday> {

@@ -361,7 +361,7 @@ fn pry(c: Cast, outsiders: [TestClient]) {
     _ = outsider.post_call(Server.reports.one(c.kestrel, last_week))
     for company_id in [c.orecorp, c.haulco, c.deep_drill] {
       _ = outsider.post_call(
-        Server.reports.file(company_id, c.kestrel, last_week, Edit.of(blank, blank), "")
+        Server.reports.file(company_id, c.kestrel, last_week, cast.edit_of(blank, blank), "")
       )
     }
 

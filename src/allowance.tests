@@ -1,8 +1,8 @@
-import calls { Edit, Seen }
+import calls { Seen }
 import server/scenarios { kill, start, wait }
 import ../share/entries { Entries }
 import ../share/weeks
-import ./cast { days, last_week, report, sign_off, this_week }
+import ./cast { days, edit_of, last_week, report, sign_off, this_week }
 import ./main { play }
 import ./people { invited }
 import ./reports
@@ -16,9 +16,10 @@ test "one person can file 2,000 times in a day and no more, which stops nobody e
     for week in weeks.going_back(last_week, 40) {
       var was: Entries = days(".......")
       for number in 0..50 {
-        change: Edit<Entries> =
-          Edit.of(was, days(if number % 2 == 0 { "h......" } else { "d......" }))
-        was = c.hal.send(Server.reports.file(c.haulco, c.kestrel, week, change, "From the log"))
+        change = edit_of(was, days(if number % 2 == 0 { "h......" } else { "d......" }))
+        was = entries.from_form(
+          c.hal.send(Server.reports.file(c.haulco, c.kestrel, week, change, "From the log"))
+        )
       }
     }
 
@@ -42,7 +43,7 @@ test "a sign-off is one of those 2,000" with scenarios {
     nothing_filed = Seen.of(c.hal.send(Server.sign_offs.one(last_week)).filed)
     for week in weeks.going_back(last_week, 1_000) {
       c.hal.send(Server.sign_offs.sign(week, nothing_filed))
-      change: Edit<Entries> = Edit.of(days("......."), days("h......"))
+      change = edit_of(days("......."), days("h......"))
       _ = c.hal.send(Server.reports.file(c.haulco, c.kestrel, week, change, "From the log"))
     }
 

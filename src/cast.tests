@@ -3,7 +3,7 @@
 import calls { Edit, ExportCall, Seen }
 import time
 import server/scenarios { TestClient, move_clock }
-import ../share/entries { Entries, Entry, Work }
+import ../share/entries { Entries, Entry, FormDays, Work }
 import ../share/findings { Outcome }
 import ../share/weeks { Week, Weekday }
 import ./board
@@ -102,6 +102,11 @@ pub fn days(letters: Str) -> Entries {
   })
 }
 
+// What a report's form sends, if it began with `was`.
+pub fn edit_of(was: Entries, now: Entries) -> Edit<FormDays> {
+  Edit.of(entries.to_form(was), entries.to_form(now))
+}
+
 // The call that would make their report say this, from a page that's up to date.
 pub fn filing(
   reporter: TestClient,
@@ -109,9 +114,9 @@ pub fn filing(
   letters: Str,
   week: Week = last_week,
   note: Str = "From the log",
-) -> ExportCall<Entries> {
+) -> ExportCall<FormDays> {
   shown = reporter.send(Server.reports.one(mine_id, week))
-  Server.reports.file(shown.company_id, mine_id, week, Edit.of(shown.entries, days(letters)), note)
+  Server.reports.file(shown.company_id, mine_id, week, edit_of(shown.entries, days(letters)), note)
 }
 
 pub fn report(

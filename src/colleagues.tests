@@ -1,5 +1,4 @@
 // Colleagues who fill in one report at the same time, or one person on two devices.
-import calls { Edit }
 import test_tabs { BrowserTab, css, in_row }
 import server/scenarios { TestClient, wait }
 import ../share/entries { Entries, Entry, Work }
@@ -176,7 +175,7 @@ fn file_as(reporter: TestClient, c: Cast, entered: Entries) {
       shown.company_id,
       c.kestrel,
       last_week,
-      Edit.of(shown.entries, entered),
+      cast.edit_of(shown.entries, entered),
       "From the log",
     )
   )

@@ -6,7 +6,7 @@ import calls { Edit, Seen }
 import time
 import server/backend { Now, ServerZone, Tx, User }
 import server/private_rows { Private }
-import ../share/entries { Entries, Note }
+import ../share/entries { FormDays, Note }
 import ../share/register { ContractorDates }
 import ../share/weeks { Week }
 import ./access { Reporter }
@@ -140,7 +140,7 @@ pub fn filing_keeps_secrets(
   written_for: Text,
   mine_id: Text,
   week: Week,
-  change: Edit<Entries>,
+  change: Edit<FormDays>,
   note: Note,
 ) -> ProofOnly<Bool> fails nothing {
   claim result

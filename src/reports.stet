@@ -5,7 +5,7 @@ import time
 import unicode
 import server/backend { Now, ServerZone, Tx, User }
 import server/private_rows { Private }
-import ../share/entries { Entries, Entry, Note }
+import ../share/entries { Entries, Entry, FormDays, Note }
 import ../share/register { CompanyKind, MineDates }
 import ../share/weeks { Week, Weekday }
 import ./access
@@ -97,9 +97,9 @@ export mutation file(
   company_id: Text,
   mine_id: Text,
   week: Week,
-  change: Edit<Entries>,
+  change: Edit<FormDays>,
   note: Note,
-) -> Entries {
+) -> FormDays {
   // What's filed goes only into their company's report, its case, their own tally and how their
   // company's week stands, which privacy.stet keeps secret.
   spec own_key = (week, mine_id, (old db).employers.row(user.id) else "")
@@ -122,12 +122,12 @@ export mutation file(
   // What's saved is what they sent, and has nothing on a day that hasn't begun.
   spec earlier = unsealed.report_in((old db).reports.row(own_key))
   claim if succeeds {
-    unsealed.report_in(db.reports.row(own_key)).entries() == result
-      and change.over(earlier.entries()) returns sent
-      and result == sent.map(entry => entry.tidied())
+    filed = unsealed.report_in(db.reports.row(own_key)).entries()
+    result == entries.to_form(filed)
+      and change.over(entries.to_form(earlier.entries())) returns sent
+      and filed == entries.from_form(sent)
+      and has_begun(filed, week, zone.to_local(old tx.now).date)
   }
-
-  claim if succeeds { has_begun(result, week, zone.to_local(old tx.now).date) }
 
   // The rules in state.stet about reports, and about reopening, are proved from this.
   claim if succeeds {
@@ -158,8 +158,8 @@ export mutation file(
       and (old db).companies.row(own_key.2) is some(company)
       and (old db).mines.row(mine_id) is some(mine)
       and (company.kind is :contractor or mine.operator_id == own_key.2)
-      and change.over(earlier.entries()) returns sent {
-    tidied = sent.map(entry => entry.tidied())
+      and change.over(entries.to_form(earlier.entries())) returns sent {
+    tidied = entries.from_form(sent)
     succeeds
       == (tidied.all(entry => entry.suits(company.kind))
         and has_begun(tidied, week, zone.to_local(old tx.now).date)
@@ -175,7 +175,7 @@ export mutation file(
   }
 
   report = reporter.report(db, week, mine_id)
-  days: Entries = change.over(report.entries()).map(entry => entry.tidied())
+  days = entries.from_form(change.over(entries.to_form(report.entries())))
   check_entries(days, reporter.kind, week, zone.to_local(tx.now).date)
   if reporter.kind is :operator { check_dates(mine, week, report.entries(), days) }
   sign_offs_before = db.sign_off_count(company_id, week)
@@ -200,7 +200,7 @@ export mutation file(
   spec now = unsealed.report_in(db.reports.row(key))
   prove identical(was, report) and identical(now, updated)
   prove rules.reopens_changed_days(was, now, unsealed.case_in(db.cases.row((week, mine_id))))
-  days
+  entries.to_form(days)
 }
 
 spec fn has_begun(days: [Entry], week: Week, today: time.Date) -> Bool {

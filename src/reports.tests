@@ -1,9 +1,10 @@
+import calls { ExportCall }
 import tasks
 import test_tabs { css }
 import server/scenarios { anonymous, kill, start, wait }
 import ../share/entries { Entry }
 import ./account { joined }
-import ./cast { days, filing, last_week, report, this_week }
+import ./cast { days, edit_of, filing, last_week, report, this_week }
 import ./main { play, play_in_zone }
 import ./mines { mine_of }
 import ./people { id_of, invited }
@@ -49,12 +50,29 @@ test "the order in which work was ticked isn't a change" {
     var ticked = days(".......")
     ticked[0] = Entry { work: [:hauling, :drilling, :hauling] }
     saved = c.hal.send(
-      Server.reports.file(c.haulco, c.kestrel, last_week, Edit.of(days("......."), ticked), "")
+      Server.reports.file(c.haulco, c.kestrel, last_week, edit_of(days("......."), ticked), "")
     )
-    expect saved[0].work == [:drilling, :hauling]
+    expect saved[0].entry.work == [:drilling, :hauling]
     expect c.hal.send(
-      Server.reports.file(c.haulco, c.kestrel, last_week, Edit.of(saved, ticked), "Again")
+      Server.reports.file(
+        c.haulco,
+        c.kestrel,
+        last_week,
+        Edit.of(saved, entries.to_form(ticked)),
+        "Again",
+      )
     ) fails e and e.message.starts_with("No day has changed")
+  })
+}
+
+test "a filing has each day once, and in order" {
+  play(() => {
+    c = cast.set_up()
+    call = filing(c.hal, c.kestrel, "h......")
+    body = call.body.replace(`"tuesday"`, `"monday"`)
+    expect body != call.body
+    expect c.hal.send(ExportCall { ..call, body }) fails e and e.kind is :invalid
+    _ = c.hal.send(call)
   })
 }
 
@@ -213,7 +231,10 @@ test "a colleague's version isn't overwritten until the reporter has chosen" wit
     expect tab.has_text(css("form"), "This changed while you were editing.")
     expect c.olga.send(Server.reports.one(c.kestrel, last_week)).entries == days("WW.....")
 
-    tab.click("Keep mine")
+    for day in ["Monday", "Tuesday"] {
+      tab.click(css("td:has([aria-label^={day}]) button", text: "Keep mine"))
+    }
+
     tab.type("Reason for the change", "Omar had the wrong week")
     tab.click("File new version")
     saved = c.olga.send(Server.reports.one(c.kestrel, last_week))

@@ -2,7 +2,7 @@
 import editing { Draft }
 import icons { Icon }
 import time
-import ../../share/entries { Entries, Status, Work }
+import ../../share/entries { FormDays, Status, Work }
 import ../../share/register { MineDates }
 import ../../share/weeks { Week, Weekday }
 import ./dates { DayHeading }
@@ -13,7 +13,7 @@ fn days_begun(week: Week, today: time.Date) -> List<Weekday> {
 }
 
 // Radio buttons are grouped by name, which keeps the arrow keys within a day.
-pub view StatusGrid(edit days: Draft<Entries>, week: Week, today: time.Date, mine: MineDates) {
+pub view StatusGrid(edit days: Draft<FormDays>, week: Week, today: time.Date, mine: MineDates) {
   live offered = days_begun(week, today).filter(day => mine.days_in(week).has(day))
 
   <h2>"What was the mine doing each day?"</h2>
@@ -36,7 +36,7 @@ pub view StatusGrid(edit days: Draft<Entries>, week: Week, today: time.Date, min
                   value={status.name}
                   aria-label="{day.long}: {status.label}"
                   disabled={not @offered.has(day)}
-                  checked={edit @days[Int(day)].status}
+                  checked={edit @days[Int(day)].entry.status}
                 />
                 <StatusIcon status={status}/>
               </label>
@@ -58,9 +58,9 @@ pub view StatusGrid(edit days: Draft<Entries>, week: Week, today: time.Date, min
                 name={day.name}
                 aria-label="{day.long}: Not reported"
                 disabled={not @offered.has(day)}
-                checked={@days[Int(day)].status.value() is none}
-                on.change={@days[Int(day)].status.set(none)}
-                form-part={edit @days[Int(day)].status}
+                checked={@days[Int(day)].entry.status.value() is none}
+                on.change={@days[Int(day)].entry.status.set(none)}
+                form-part={edit @days[Int(day)].entry.status}
               />
               <Icon name={icons.minus}/>
             </label>
@@ -78,7 +78,9 @@ pub view StatusGrid(edit days: Draft<Entries>, week: Week, today: time.Date, min
         aria-label="Fill the blanks as {status.label}"
         on.click={
           for day in @offered {
-            if @days[Int(day)].status.value() is none { @days[Int(day)].status.set(status) }
+            if @days[Int(day)].entry.status.value() is none {
+              @days[Int(day)].entry.status.set(status)
+            }
           }
         }
       >
@@ -88,7 +90,7 @@ pub view StatusGrid(edit days: Draft<Entries>, week: Week, today: time.Date, min
   </div>
 }
 
-pub view WorkGrid(edit days: Draft<Entries>, week: Week, today: time.Date) {
+pub view WorkGrid(edit days: Draft<FormDays>, week: Week, today: time.Date) {
   live begun = days_begun(week, today)
 
   <hgroup>
@@ -109,7 +111,7 @@ pub view WorkGrid(edit days: Draft<Entries>, week: Week, today: time.Date) {
                   value={kind.name}
                   aria-label="{day.long}: {kind.label}"
                   disabled={not @begun.has(day)}
-                  checked={edit @days[Int(day)].work}
+                  checked={edit @days[Int(day)].entry.work}
                 />
                 <Icon name={icons.check}/>
               </label>

@@ -41,9 +41,10 @@ view ReportScreen(week: Week, mine_id: Text) at "/reports/{week}/{mine_id}" in S
 }
 
 view ReportForm(report: OwnReport, week: Week, mine_id: Text) {
-  var draft = Draft.of(report.entries)
+  var draft = Draft.of(entries.to_form(report.entries))
   live needs_reason = report.was_signed_off
-    or (@draft.value() is some(days) and entries.is_amendment(report.entries, days))
+    or (@draft.value() is some(days)
+      and entries.is_amendment(report.entries, entries.from_form(days)))
 
   // An inspector may move the mine's dates past a day that was entered but not filed. Nobody could
   // then undo that entry, and it would have the whole filing refused.
@@ -53,8 +54,8 @@ view ReportForm(report: OwnReport, week: Week, mine_id: Text) {
 
     for day in Weekday.all {
       saved = report.entries[Int(day)]
-      if not report.dates.days_in(week).has(day) and @draft[Int(day)].value() != saved {
-        @draft[Int(day)].set(saved)
+      if not report.dates.days_in(week).has(day) and @draft[Int(day)].entry.value() != saved {
+        @draft[Int(day)].entry.set(saved)
       }
     }
   }
