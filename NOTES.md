@@ -36,10 +36,11 @@
 6. No company can tell what was found about it, now or earlier, or what an inspector wrote.
 7. Only a company's own people file its reports, and an operator reports only on its own mines.
    Inspectors can't file or change a report. What was written for one company is never filed for
-   another.
+   another, and unfiled days never reach another company's form.
 8. Nobody reports on a day that hasn't begun. No operator's filing fills in, changes or takes back a
    day before the mine's first day or after its last.
-9. An amendment keeps the original. No version of a report is ever changed or removed.
+9. An amendment keeps the original. No version of a report is ever changed or removed. No filing from
+   the form changes or takes back a day that its filer didn't change.
 
 ### Reviewing
 10. Amending a day after its review reopens that day, and no other. Changing it back doesn't close
@@ -79,6 +80,10 @@
 - Changing or taking back a day that was reported needs a reason. Filling in a blank day doesn't,
   unless the contractor has ever signed off that week. Then every new version needs one, at any mine.
 - A new version has to change at least one day.
+- A form shows the days that are filed while it's being filled in, by a colleague or from another
+  device, beside the person's own. Their next press may be stopped once, to name those days. If both
+  changed a day differently, they're told what it now has, and can't file until they've chosen "Keep
+  mine" or "Use theirs" for it. That goes by whole days, so two lists of work aren't combined.
 - Inspectors see the account's email address beside the name on each version. Reporters see only
   names.
 - Days that are filled in but not filed stay in that browser, in any week, until the person files, cancels or signs
@@ -111,7 +116,7 @@
   moved the dates stay, are still compared, and don't stop the week's other days being amended.
 - An operator isn't offered a day outside a mine's dates, and "Fill the blanks" skips it. If the
   dates move past a day that was entered but not filed, an open form puts back what's saved for it.
-  One that's opened later only quotes what was entered.
+  One that's opened later only quotes what was entered, until they file or cancel.
 - A contractor may report on a day outside a mine's dates, and that work is compared too. Where part
   or all of the week is before the first day or after the last, they see that date when choosing the
   mine, and on its form.

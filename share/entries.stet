@@ -63,23 +63,48 @@ pub type Entries = List<Entry> where it.size == 7, "A report has an entry for ea
 
 pub fn blank_week() -> Entries { List.filled(7, Entry {}) }
 
-// A week as its form edits it. The key makes each day a part of its own, which is put back, locked
-// or merged with a colleague's filing whatever becomes of the others.
-pub data FormDay { key day: Weekday, entry: Entry }
+// A form's radio buttons can only be tied to cases, so a blank has one too.
+pub table StatusChoice | status: Status? {
+  working              | :working
+  maintenance          | :maintenance
+  idle                 | :idle
+  not_reported         | none
+}
+
+pub fn StatusChoice.of(status: Status?) -> StatusChoice {
+  claim result.status == status
+
+  match status {
+    some(:working) => :working
+    some(:maintenance) => :maintenance
+    some(:idle) => :idle
+    none => :not_reported
+  }
+}
+
+// A day as a report's form edits it. The key makes it a part of its own, which is put back, locked
+// or merged with a colleague's filing whatever becomes of the other days.
+pub data FormDay { key day: Weekday, choice: StatusChoice, work: List<Work> }
+
+pub fn FormDay.entry(self) -> Entry { Entry { status: @choice.status, work: @work } }
 
 pub type FormDays = List<FormDay>
   where it.map(row => row.day) == Weekday.all, "A report has an entry for each of seven days."
 
 pub fn to_form(days: Entries) -> FormDays {
-  claim result.map(row => row.entry) == days
+  claim every day: Weekday { result[Int(day)].entry() == days[Int(day)] }
 
-  Weekday.all.map(day => FormDay { day, entry: days[Int(day)] })
+  Weekday.all.map(day => FormDay {
+    day,
+    choice: StatusChoice.of(days[Int(day)].status),
+    work: days[Int(day)].work,
+  })
 }
 
 pub fn from_form(days: FormDays) -> Entries {
-  claim every day: Weekday { result[Int(day)] == days[Int(day)].entry.tidied() }
+  claim every day: Weekday { result[Int(day)] == days[Int(day)].entry().tidied() }
 
-  days.map(row => row.entry.tidied())
+  days.map(row => row.entry().tidied())
 }
 
 pub fn has_work(days: [Entry]) -> Bool { days.any(entry => not entry.work.is_empty()) }

@@ -102,6 +102,11 @@ fieldset[name=code] { display: contents }
 .pick:not(.blank):has(:disabled:checked) { opacity: 0.7 }
 .pick input:disabled { opacity: 0; cursor: not-allowed }
 
+/* A day that someone else filed while the form was being filled in. */
+.meanwhile { display: block; max-width: none }
+.meanwhile > * { display: flex; flex-wrap: wrap; align-items: center; gap: 0.5rem }
+.meanwhile .titled { flex: 1 1 14rem }
+
 /* Versions and reviews, newest first. */
 .history { display: grid; margin: 0; padding: 0 0 0 0.3rem; list-style: none }
 .history > li {

@@ -77,6 +77,22 @@ test "if both changed a day, the later one is told what it has, and chooses" {
   })
 }
 
+test "one person's two devices each keep their days" {
+  play(() => {
+    c = on_thursday()
+    address = "/reports/2027-02-22/{c.kestrel}"
+    (laptop, phone) = (c.olga.open_tab(address), c.olga.open_tab(address, browser: "phone"))
+    laptop.click("Friday: Idle")
+    phone.click("Monday: Working")
+    file(phone)
+    wait(5s)
+    file(laptop)
+    expect laptop.is_visible("Monday now has: Working") and laptop.count("Keep mine") == 0
+    file(laptop)
+    expect versions(c.olga, c) == [days("W......"), days("W...I..")]
+  })
+}
+
 // ## Any days at all
 
 // A day has one of four entries, whichever kind of company reports it.
@@ -198,7 +214,7 @@ test "that goes for each way in which two people can meet on a day, after any in
     DayStory { was: :first, tried: :first, mine: :second, theirs: :first },
 
     // The filer changes it back, or they agree.
-    DayStory { was: :third, tried: :blank, mine: :third, theirs: :second },
+    DayStory { was: :third, tried: :blank, mine: :third, theirs: :blank },
     DayStory { was: :blank, tried: :blank, mine: :third, theirs: :third },
 
     // They clash.

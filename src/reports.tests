@@ -1,6 +1,6 @@
 import calls { ExportCall }
 import tasks
-import test_tabs { css }
+import test_tabs { css, in_row }
 import server/scenarios { anonymous, kill, start, wait }
 import ../share/entries { Entry }
 import ./account { joined }
@@ -52,7 +52,7 @@ test "the order in which work was ticked isn't a change" {
     saved = c.hal.send(
       Server.reports.file(c.haulco, c.kestrel, last_week, edit_of(days("......."), ticked), "")
     )
-    expect saved[0].entry.work == [:drilling, :hauling]
+    expect saved[0].work == [:drilling, :hauling]
     expect c.hal.send(
       Server.reports.file(
         c.haulco,
@@ -231,9 +231,7 @@ test "a colleague's version isn't overwritten until the reporter has chosen" wit
     expect tab.has_text(css("form"), "This changed while you were editing.")
     expect c.olga.send(Server.reports.one(c.kestrel, last_week)).entries == days("WW.....")
 
-    for day in ["Monday", "Tuesday"] {
-      tab.click(css("td:has([aria-label^={day}]) button", text: "Keep mine"))
-    }
+    for day in ["Monday", "Tuesday"] { tab.click(in_row("{day} now has: Working", "Keep mine")) }
 
     tab.type("Reason for the change", "Omar had the wrong week")
     tab.click("File new version")

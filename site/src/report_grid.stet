@@ -2,7 +2,7 @@
 import editing { Draft }
 import icons { Icon }
 import time
-import ../../share/entries { FormDays, Status, Work }
+import ../../share/entries { FormDays, Status, StatusChoice, Work }
 import ../../share/register { MineDates }
 import ../../share/weeks { Week, Weekday }
 import ./dates { DayHeading }
@@ -33,10 +33,10 @@ pub view StatusGrid(edit days: Draft<FormDays>, week: Week, today: time.Date, mi
                 <input
                   type="radio"
                   name={day.name}
-                  value={status.name}
+                  value={StatusChoice.of(status).name}
                   aria-label="{day.long}: {status.label}"
                   disabled={not @offered.has(day)}
-                  checked={edit @days[Int(day)].entry.status}
+                  checked={edit @days[Int(day)].choice}
                 />
                 <StatusIcon status={status}/>
               </label>
@@ -56,11 +56,10 @@ pub view StatusGrid(edit days: Draft<FormDays>, week: Week, today: time.Date, mi
               <input
                 type="radio"
                 name={day.name}
+                value={StatusChoice.not_reported.name}
                 aria-label="{day.long}: Not reported"
                 disabled={not @offered.has(day)}
-                checked={@days[Int(day)].entry.status.value() is none}
-                on.change={@days[Int(day)].entry.status.set(none)}
-                form-part={edit @days[Int(day)].entry.status}
+                checked={edit @days[Int(day)].choice}
               />
               <Icon name={icons.minus}/>
             </label>
@@ -78,8 +77,8 @@ pub view StatusGrid(edit days: Draft<FormDays>, week: Week, today: time.Date, mi
         aria-label="Fill the blanks as {status.label}"
         on.click={
           for day in @offered {
-            if @days[Int(day)].entry.status.value() is none {
-              @days[Int(day)].entry.status.set(status)
+            if @days[Int(day)].choice.value() is some(:not_reported) {
+              @days[Int(day)].choice.set(StatusChoice.of(status))
             }
           }
         }
@@ -92,6 +91,11 @@ pub view StatusGrid(edit days: Draft<FormDays>, week: Week, today: time.Date, mi
 
 pub view WorkGrid(edit days: Draft<FormDays>, week: Week, today: time.Date) {
   live begun = days_begun(week, today)
+
+  // Otherwise a box that's cleared and ticked again could count as a change to its day.
+  fn tidy(day: Weekday) {
+    if @days[Int(day)].value() is some(row) { @days[Int(day)].work.set(row.entry().tidied().work) }
+  }
 
   <hgroup>
     <h2>"What did your crews do here?"</h2>
@@ -111,7 +115,8 @@ pub view WorkGrid(edit days: Draft<FormDays>, week: Week, today: time.Date) {
                   value={kind.name}
                   aria-label="{day.long}: {kind.label}"
                   disabled={not @begun.has(day)}
-                  checked={edit @days[Int(day)].entry.work}
+                  checked={edit @days[Int(day)].work}
+                  on.change={tidy(day)}
                 />
                 <Icon name={icons.check}/>
               </label>

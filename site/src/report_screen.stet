@@ -1,6 +1,7 @@
 // Where a reporter fills in one week at one mine, or amends it.
 import drafts
 import editing { Draft }
+import notices { Notices }
 import router
 import widgets/toasts
 import ../../share/entries
@@ -53,9 +54,9 @@ view ReportForm(report: OwnReport, week: Week, mine_id: Text) {
     restart on report.dates, @draft.value()
 
     for day in Weekday.all {
-      saved = report.entries[Int(day)]
-      if not report.dates.days_in(week).has(day) and @draft[Int(day)].entry.value() != saved {
-        @draft[Int(day)].entry.set(saved)
+      saved = entries.to_form(report.entries)[Int(day)]
+      if not report.dates.days_in(week).has(day) and @draft[Int(day)].value() != saved {
+        @draft[Int(day)].set(saved)
       }
     }
   }
@@ -99,6 +100,7 @@ view ReportForm(report: OwnReport, week: Week, mine_id: Text) {
       />
       :contractor => <WorkGrid days={edit @draft} week={week} today={report.today}/>
     }
+    for day in Weekday.all { <FiledMeanwhile report={report} day={day}/> }
     <label>
       if @needs_reason { "Reason for the change" } else { "Note (optional)" }
       <textarea name="note" rows="2"></textarea>
@@ -120,4 +122,29 @@ view ReportForm(report: OwnReport, week: Week, mine_id: Text) {
       </button>
     </footer>
   </form>
+}
+
+// Once a press has been stopped, this says what a day that has changed now has. If they changed it
+// too, it asks which to keep.
+view FiledMeanwhile(report: OwnReport, day: Weekday) {
+  live part = if report.kind is :operator { "choice" } else { "work" }
+
+  <Notices
+    field="{Int(day)}.{@part}"
+    role="group"
+    aria-label={day.long}
+    class="alert warning meanwhile"
+  >
+    view show(notice) {
+      if notice.kind is :changed_elsewhere {
+        <div class="titled">
+          <strong>"{day.long} now has: {report.entries[Int(day)].describe()}"</strong>
+          <small>{notice.text}</small>
+        </div>
+      } else {
+        {notice.text}
+      }
+      <notices.Buttons notice={notice}/>
+    }
+  </Notices>
 }
