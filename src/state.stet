@@ -11,6 +11,7 @@ import ../share/register { CompanyKind, ContractorDates, MineDates, Name }
 import ../share/weeks { Day, Week, Weekday }
 import ./allowance { Tally }
 import ./case { Case, CaseKey, Review, ReviewKey, inspectorate }
+import ./lookalikes { look_of }
 import ./reminder { Reminder, ReminderKey }
 import ./report { Report, ReportKey }
 import ./roles { Role }
@@ -20,11 +21,13 @@ import ./unsealed
 
 pub data Company { name: Name, kind: CompanyKind }
 
-pub data CompanyIndexes { name: store.Index<Text> }
+// A `look` isn't unique, since names that were registered before it was checked may share one.
+pub data CompanyIndexes { name: store.Index<Text>, look: store.Index<Text> }
 
 pub CompanyIndexes is store.Indexes<Text, Company> {
   fn add_keys(edit self, _id: Text, company: Company) {
     @name.add_unique(unicode.name_key(company.name))
+    @look.add(look_of(company.name))
   }
 }
 
@@ -43,10 +46,13 @@ pub fn Mine.missing_days(self, week: Week, reported: Entries) -> List<Weekday> {
   @dates().days_in(week).filter(day => reported[Int(day)].is_blank())
 }
 
-pub data MineIndexes { name: store.Index<Text> }
+pub data MineIndexes { name: store.Index<Text>, look: store.Index<Text> }
 
 pub MineIndexes is store.Indexes<Text, Mine> {
-  fn add_keys(edit self, _id: Text, mine: Mine) { @name.add_unique(unicode.name_key(mine.name)) }
+  fn add_keys(edit self, _id: Text, mine: Mine) {
+    @name.add_unique(unicode.name_key(mine.name))
+    @look.add(look_of(mine.name))
+  }
 }
 
 // This finds a company's reports on a mine, by their two ids.
@@ -181,6 +187,23 @@ pub State is saved_state.Stored {
 
     kept_operator = tx.keeps_rule("a mine stays in the register, with an operator", has_operator)
     proved require kept_operator
+
+    names_differ = companies.all_changes(before.companies, (id, was, now) => {
+      company = now else return true
+      was?.name == company.name
+        or companies
+          .all_with_key(it => it.look, look_of(company.name))
+          .keys()
+          .all(other => other == id)
+    })
+      and mines.all_changes(before.mines, (id, was, now) => {
+        mine = now else return true
+        was?.name == mine.name
+          or mines.all_with_key(it => it.look, look_of(mine.name)).keys().all(other => other == id)
+      })
+
+    kept_names = tx.keeps_rule("a new name looks like no other in the register", names_differ)
+    proved require kept_names
 
     dates_contractors = contractor_dates.all_changes(before.contractor_dates, (id, _, now) => {
       now is none or companies.get(id)?.kind == :contractor

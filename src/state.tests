@@ -133,6 +133,19 @@ test "a mine stays in the register, with an operator" {
   expect not is_allowed("ines", db => db.mines.remove("kestrel"))
 }
 
+test "a new name looks like no other, but one that's there may stay" {
+  var before = sample_state()
+  before.mines.insert("twin", mine_of("orecorp", "Kes\u{200b}trel"))
+  before.companies.insert("twin", Company { name: "Haul\u{200b}co", kind: :contractor })
+  (id, name) = each(("new", "Osp\u{ad}rey"), ("twin", "Osp\u{ad}rey"), ("twin", "Kes\u{ad}trel"))
+  rule = "a new name looks like no other in the register"
+  expect broken_rule_in(before, "ines", db => db.mines.put(id, mine_of("orecorp", name))) == rule
+  rival = Company { name: "Ri\u{ad}val", kind: :contractor }
+  expect broken_rule_in(before, "ines", db => db.companies.put(id, rival)) == rule
+  moved = mine_of("rival", "Kes\u{200b}trel")
+  expect broken_rule_in(before, "ines", db => db.mines.put("twin", moved)) is none
+}
+
 test "only an inspector links someone to a company" {
   expect is_allowed("ines", db => db.employers.put("hal", "orecorp"))
   expect not is_allowed(each("hal", "olga"), db => db.employers.put("hal", "orecorp"))
