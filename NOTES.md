@@ -125,8 +125,11 @@
   it names, including one that took its work back.
 - A mine's operator can't be changed once it has reported. A mine that's sold gets a last day, and
   is registered again for its new operator, under a name that tells the two apart.
-- A company is either an operator or a contractor, for good. No two companies have the same name,
-  and nor do two mines, whatever their capitals.
+- A company is either an operator or a contractor, for good.
+- A company can't be added or renamed with a name that looks like another company's, nor a mine with
+  one like another mine's. That ignores capitals and invisible characters, and takes any run of spaces
+  or line breaks for one space. A name is saved as it was typed. Names that already clash stay, and
+  those entries can be edited, or renamed to anything that doesn't clash.
 - A reporter belongs to one company at a time, and sees its earlier reports too. Making them an
   inspector ends that link. However a link ends, they lose that company's reports at once.
 - Someone who is disabled is signed out and can do nothing. Once enabled, they have to sign in again.

@@ -1,10 +1,10 @@
 // The register of operators and contractors, which inspectors keep.
 import calls { Edit }
 import fields
-import unicode
 import server/backend { Staff, Tx }
 import ../share/register { CompanyKind, ContractorDates, Name }
 import ../share/weeks { Day }
+import ./lookalikes { look_of }
 import ./state { Company, State }
 
 // A contractor's dates as a form has them. Both are blank if nothing is asked for.
@@ -78,9 +78,11 @@ export mutation set_dates(
   dates
 }
 
+// A company may keep the name that it has, even if that looks like another.
 fn check_name_is_free(db: State, name: Str, own_id: Str) {
-  (id, other) = db.companies.find(it => it.name, unicode.name_key(name)) else return
-  if id != own_id {
-    fail calls.invalid("{other.name} is already in the register.", field: "name")
+  if db.companies.get(own_id)?.name == name { return }
+  alike = db.companies.all_with_key(it => it.look, look_of(name)).keys()
+  if alike.first_where(id => id != own_id) is some(id) {
+    fail calls.invalid("{name_of(db, id)} is already in the register.", field: "name")
   }
 }

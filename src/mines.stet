@@ -1,11 +1,11 @@
 // The register of mines, which inspectors keep.
 import calls { Edit }
 import fields
-import unicode
 import server/backend { Staff, Tx }
 import ../share/register { Name }
 import ../share/weeks { Day }
 import ./companies
+import ./lookalikes { look_of }
 import ./state { Mine, State }
 
 pub data Details { name: Name, district: Name, operator_id: Text, first_day: Day, last_day: Day? }
@@ -71,10 +71,7 @@ export mutation update(_: Staff, edit db: State, id: Text, change: Edit<Details>
 }
 
 fn check_details(db: State, own_id: Str, mine: Details) {
-  if db.mines.find(it => it.name, unicode.name_key(mine.name)) is some((id, other))
-      and id != own_id {
-    fail calls.invalid("{other.name} is already in the register.", field: "name")
-  }
+  check_name_is_free(db, mine.name, own_id)
 
   if db.companies.get(mine.operator_id)?.kind != :operator {
     fail calls.invalid("Choose an operator from the register.", field: "operator_id")
@@ -82,5 +79,14 @@ fn check_details(db: State, own_id: Str, mine: Details) {
 
   if mine.last_day is some(last_day) and last_day < mine.first_day {
     fail calls.invalid("The last day can't come before the first.", field: "last_day")
+  }
+}
+
+// A mine may keep the name that it has, even if that looks like another.
+fn check_name_is_free(db: State, name: Str, own_id: Str) {
+  if db.mines.get(own_id)?.name == name { return }
+  alike = db.mines.all_with_key(it => it.look, look_of(name)).keys()
+  if alike.first_where(id => id != own_id) is some(id) {
+    fail calls.invalid("{name_of(db, id)} is already in the register.", field: "name")
   }
 }
