@@ -1,7 +1,7 @@
 // Reminding through the page.
 import test_tabs { BrowserTab, css }
 import server/scenarios { checkpoint, move_clock, stored_rows, wait }
-import ./cast { Cast, add_mine, new_year, report, review }
+import ./cast { Cast, add_mine, new_year, on_thursday, report, review, this_week }
 import ./main { play }
 import ./reminders { asked_since, late_mines, remind, whole_week }
 import ./sign_offs { after_new_year }
@@ -100,6 +100,23 @@ test "the button is only on rows that list a silent day, or are overdue" {
     for address in ["/review?shelf=reviewed", "/weeks/{after_new_year}", "/mines/{c.kestrel}"] {
       expect c.ines.open_tab(address).count(css(".reminding")) == 0
     }
+  })
+}
+
+test "a row has no button until its week has ended" {
+  play(() => {
+    c = on_thursday()
+    report(c.hal, c.kestrel, "h......", week: this_week)
+    tab = c.ines.open_tab("/review")
+    expect tab.texts(css(".summary")) == ["Work at a silent mine 1 day"]
+    expect tab.count(css(".reminding")) == 0
+    expect remind(c.ines, c.kestrel, week: this_week) fails e and e.kind is :invalid
+
+    move_clock(96h)
+    since = checkpoint()
+    tab.reload()
+    tab.click("Remind Kestrel of Mar 1 – Mar 7, 2027")
+    expect asked_since(since) == ["olga: 1 2 3 4 5 6 7"]
   })
 }
 
