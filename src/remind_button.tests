@@ -120,6 +120,19 @@ test "a row has no button until its week has ended" {
   })
 }
 
+test "on any day, both screens offer a reminder just when the server would take it" {
+  play(() => {
+    c = cast.set_up()
+    report(c.hal, c.kestrel, "h......", week: this_week)
+    move_clock(24h * each(0..=7))
+    offered = ["/review", "/weeks/2027-03-01"].map(
+      address => c.ines.open_tab(address).is_visible("Remind Kestrel of Mar 1 – Mar 7, 2027")
+    )
+    is_taken = c.ines.post_call(Server.reminders.send(c.kestrel, this_week)).status() == 200
+    expect offered == [is_taken, is_taken]
+  })
+}
+
 test "a reminder from a screen that's out of date is refused" {
   play(() => {
     (c, _) = late_mines()
