@@ -1,14 +1,7 @@
 # Notes
 
 ## Open questions
-- **May a mine be reminded before its week has ended?** The ticket puts "Remind" on every row with
-  work at a silent mine, but until the week ends that's the only row that has the button. So the mail
-  itself would tell the operator that a contractor had reported work there, against rules 5 and 6.
-  For now the button is there, and the reminder is refused until the week has ended. If the Weeks
-  screen offered it on "Not due yet" rows too, it would give nothing away.
-- **Which days does a "To review" row ask for?** Asking for its silent days alone would tell the
-  operator just when contractors worked, against the same rules. So both buttons ask for all the
-  week's unreported days (rule 22).
+None.
 
 ## Rules that must always hold
 
@@ -167,7 +160,7 @@
 
 ### Reminders
 - "Remind" is on each "Overdue" row of the Weeks screen, and on each "To review" row that lists a day
-  of work at a silent mine. Nothing is sent unless it's pressed.
+  of work at a silent mine, once its week has ended. Nothing is sent unless it's pressed.
 - Each of the operator's reporters gets a mail of their own, unless they're disabled or haven't
   accepted their invitation. Its subject names the mine and the week. Its text has each day's weekday
   and date, earliest first, and a link to that week's form. The inspector is told how many get it.

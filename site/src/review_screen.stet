@@ -84,9 +84,10 @@ view ReviewScreen(
               <Reminding
                 mine={row.mine}
                 week={row.week}
-                is_offered={row.days.any(
-                  day => day.awaits_review() and day.finding == :silent_mine
-                )}
+                is_offered={
+                  row.is_over
+                    and row.days.any(day => day.awaits_review() and day.finding == :silent_mine)
+                }
                 reminded_on={row.reminded_on}
               />
             }
