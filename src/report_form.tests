@@ -90,6 +90,21 @@ test "nor does a report that's still on its way" {
   })
 }
 
+test "nor do days that were unfiled when the form was interrupted" {
+  set_time_limit(2m)
+  play(() => {
+    c = cast.set_up()
+    first = c.hal.open_tab("/reports/2027-02-22/{c.kestrel}")
+    first.click("Monday: Hauling")
+    tab = interrupt(c.hal, "hal", first, each(Interruption.all), () => move_hal_to_deep_drill(c))
+    expect not tab.is_checked("Monday: Hauling") and unsaved_notices(tab).is_empty()
+
+    tab.click("Sunday: Drilling")
+    tab.click("File report")
+    expect c.dan.send(Server.reports.one(c.kestrel, last_week)).entries == days("......d")
+  })
+}
+
 // ## Unfinished work
 
 test "a week that was filled in with one press is still there after a reload" {
