@@ -126,7 +126,11 @@ export mutation file(
     result == entries.to_form(filed)
       and change.over(entries.to_form(earlier.entries())) returns sent
       and filed == entries.from_form(sent)
-      and has_begun(filed, week, zone.to_local(old tx.now).date)
+  }
+
+  claim if succeeds {
+    filed = unsealed.report_in(db.reports.row(own_key)).entries()
+    has_begun(filed, week, zone.to_local(old tx.now).date)
   }
 
   // The rules in state.stet about reports, and about reopening, are proved from this.
