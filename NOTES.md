@@ -32,8 +32,8 @@ None.
    another, and unfiled days never reach another company's form.
 8. Nobody reports on a day that hasn't begun. No operator's filing fills in, changes or takes back a
    day before the mine's first day or after its last.
-9. An amendment keeps the original. No version of a report is ever changed or removed. No filing from
-   the form changes or takes back a day that its filer didn't change.
+9. An amendment keeps the original. No version of a report is ever changed or removed. No filing
+   from the form changes or takes back a day that its filer didn't change.
 
 ### Reviewing
 10. Amending a day after its review reopens that day, and no other. Changing it back doesn't close
@@ -79,10 +79,11 @@ None.
   mine" or "Use theirs" for it. That goes by whole days, so two lists of work aren't combined.
 - Inspectors see the account's email address beside the name on each version. Reporters see only
   names.
-- Days that are filled in but not filed stay in that browser, in any week, until the person files, cancels or signs
-  out. Filing or cancelling also erases what they had entered for that report in the browser's other
-  tabs, but not on another device. An unfiled note may lapse before its days, and both may go if the
-  session expires with the tab closed.
+- Days that are filled in but not filed stay in that browser, in any week, until the person files,
+  cancels or signs out. An unfiled note may lapse before its days, and both may go if the session
+  expires with the tab closed.
+- Filing or cancelling also erases that report's unfiled days in the browser's other tabs. It doesn't
+  reach a note that was typed in one of those, or anything on another device.
 - A report that's filed late, or by a second contractor, reopens a reviewed day as an amendment does.
 - A finding that's amended away before its review leaves the list to review, and is kept under
   "Amended away". If another finding takes its place, the day stays on the list as that one. A

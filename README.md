@@ -45,6 +45,9 @@ saw and chose, is only tested.
 - A mine's week has at most one reminder under each date. It records just the days within the mine's
   dates that the operator had left blank, whatever contractors reported (21, 22).
 - Only inspectors change the register and contractors' dates, or link people to companies.
+- No mine is added or renamed with a name that looks like another mine's, nor a company with one like
+  another company's. Which names count as looking alike is only tested, and so is that the others are
+  accepted.
 
 **For today's calls.** A new one needs claims of its own.
 - **Lists** (3, 4; src/listing.stet, src/docket.stet). Work at an idle or silent mine, or production
@@ -60,7 +63,8 @@ saw and chose, is only tested.
 - **Filing** (7, 8; src/reports.stet). A report that keeps to the rules and the limits is accepted,
   unless a colleague's version has come in first. Its days are saved as they were sent, and only for
   the company that it was sent for. One that fills in a day which hasn't begun is refused. A mine's
-  dates never stop a contractor's filing.
+  dates never stop a contractor's filing. Bringing a colleague's days into the form, so that a filing
+  changes only its filer's days (9), is the page's job, and is only tested.
 - **Reviewing** (12, 15; src/reviews.stet). An inspector is sent every company's entries for the mine's
   week. Their review is accepted just when nothing has been filed or reviewed there since, rule 15
   doesn't bar them, and they've ticked one or more days, each with something to review. Those days get
@@ -105,6 +109,13 @@ is checked when a new one starts, but only for its findings.
 - That whole replies, from every route, keep a first report, an amendment, a review, a sign-off, a
   reminder or a contractor's dates secret from other companies. The tests play a scene with the secret
   and without it, and compare. Nor is an open screen sent anything when others file, sign off or review.
+- That a review or sign-off which was prepared before a change is stopped once (12), that unfiled days
+  come back, that a filing changes only its filer's days (9), and that unfiled days don't follow
+  someone to another company (7). Each is tried with the eleven interruptions in
+  src/interruptions.tests. Also that nothing comes back after a filing or a Cancel, apart from a note
+  in another tab.
+- That names which already clash stay, and can be edited. test/clashing_names.sh starts the server on
+  such data.
 - That repairs, pumping and surveying don't count as production.
 - That only an admin can make someone an inspector. The proofs take each account's role as given.
 - That reporters can't use an inspector's calls, that someone who is disabled or demoted can't file,
@@ -140,6 +151,8 @@ sign-off is only the contractor's word.
 - A person can file or sign off 2,000 times a day, counted in UTC and apart from their colleagues.
   That's under 20 MB. A hostile account can add that much each day until it's disabled, and nothing
   removes it.
+- Names are compared without their capitals, invisible characters and extra spaces. Letters of other
+  alphabets that only look alike aren't covered, so "Ore" with a Cyrillic O is another name.
 - A report can have 100 versions. After that, nobody can correct it.
 - A reminder's mail can arrive twice, if the server stops just as the relay takes it. Both copies have
   the same id, so many mailboxes show one. A mail that the relay refuses is tried every few minutes,
@@ -153,7 +166,8 @@ a week and the side-by-side view are forms with fixed rows, and a reporter's wee
 those on a contractor's page, since each has a list of sign-offs. The links between lists aren't
 widgets/tabs, since each has an address. A version's changes aren't extra/diff_view's, which
 compares text. The layout has no `drafts.UnsavedDrafts`, which would show someone a draft for a
-company that they've left.
+company that they've left. Reviews and sign-offs don't use `calls.deciding_on`, which misses a change
+that arrives as someone signs in again.
 
 ## Putting it online
 Stet's pages are experimental.
@@ -173,3 +187,6 @@ data afterward.
 
 Take one before the first release that has sign-offs too, and the first that has reminders. Once
 either has been used, the release before it won't start on the data.
+
+After the first release that merges a report's days one by one, a report's form that was open needs a
+reload. Days that were left unfiled before it are only quoted, and have to be entered again.
