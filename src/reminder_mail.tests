@@ -135,9 +135,9 @@ test "nor is it reminded of a week that hasn't ended, which only such work would
   play(() => {
     (c, _) = late_mines()
     report(c.hal, c.kestrel, "h......", week: sign_offs.after_new_year)
-    (tab, since) = (c.ines.open_tab("/review"), checkpoint())
-    tab.click("Remind Kestrel of Jan 4 – Jan 10, 2027")
-    expect tab.screen().contains("That week's report isn't due yet.")
+    since = checkpoint()
+    expect remind(c.ines, c.kestrel, week: sign_offs.after_new_year) fails e
+      and e.message.starts_with("That week's report isn't due yet.")
     expect mail_since(since).is_empty()
   })
 }
