@@ -156,6 +156,15 @@ export mutation file(
     rules.keeps_traces(was, now) and rules.keeps_contradictions(was, now)
   }
 
+  claim if succeeds {
+    was = unsealed.case_in((old db).cases.row((week, mine_id)))
+    now = unsealed.case_in(db.cases.row((week, mine_id)))
+    (said, says) = (earlier.entries(), unsealed.report_in(db.reports.row(own_key)).entries())
+    rules.reopens_no_others(was, now, said, says)
+      and rules.traces_amended_findings(was, now, said, says)
+      and rules.keeps_outcomes(was, now)
+  }
+
   // A valid report from someone who may file it is accepted.
   claim if user.role < Role.inspector.rank()
       and (old db).employers.row(user.id) == company_id
