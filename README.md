@@ -37,13 +37,13 @@ saw and chose, is only tested.
   keeps its worst contradiction, as its finding or as its earlier finding (14).
 - Only inspectors review and remind, in their own names. Only a contractor's own people sign off its
   weeks, in their own names too. No review, reminder or sign-off is ever changed or removed (11, 16,
-  18, 21).
+  18, 20).
 - No account reviews a mine's week for which it has filed, or which it has signed off for a
   contractor that has a report on that mine (15).
 - A week only becomes signed off by a new sign-off, and can't get another while that stands. Any later
   filing by that contractor for the week needs a reason, and ends the sign-off (17).
 - A mine's week has at most one reminder under each date. It records just the days within the mine's
-  dates that the operator had left blank, whatever contractors reported (21, 22).
+  dates that the operator had left blank, whatever contractors reported (20, 21).
 - Only inspectors change the register and contractors' dates, or link people to companies.
 - No mine is added or renamed with a name that looks like another mine's, nor a company with one like
   another company's. Which names count as looking alike is only tested, and so is that the others are
@@ -55,7 +55,7 @@ saw and chose, is only tested.
   reopened day. Only a search leaves a week out. A finding that's amended away before its review is on
   its own list, unless another has taken its place. A mine that needs a visit is on the list of visits.
   This covers which weeks and mines are listed, and not their order or the rest of their rows.
-- **Privacy** (5, 6, 19; src/privacy.stet). What a reporter is sent doesn't depend on another company's
+- **Privacy** (5, 6; src/privacy.stet). What a reporter is sent doesn't depend on another company's
   reports, sign-offs or dates as a contractor, or on any finding, review or reminder. That covers their
   profile, first screen, own report and week to sign off, and the answer to a filing or a sign-off,
   even a refusal. It doesn't cover how long a reply takes, or what the server's library adds, such as
@@ -76,13 +76,13 @@ saw and chose, is only tested.
 - **Due weeks** (src/standings.stet). A week is due from a contractor just when it has a day between
   the contractor's dates, has ended, and has no sign-off standing. That the first screen, the lists,
   the count and "Waiting on" pick the right weeks and contractors is only tested.
-- **Reminding** (21–23; src/reminders.stet). On a site that can send mail, a reminder is accepted just
+- **Reminding** (20–22; src/reminders.stet). On a site that can send mail, a reminder is accepted just
   when there's a day to ask for, the week has ended, it has had no reminder today, and there's someone
   to mail. It's saved under today's date, and changes no report, finding or review. A refusal queues no
   mail, and any mail that's queued has all the unreported days. That each reporter gets one, its words
   and link, and the count that the inspector is told are only tested. So is that the lists, totals and
   download ignore reminders.
-- **Who is mailed** (20; src/reminder_mail.stet). A reminder's mail goes to one address. Each time that
+- **Who is mailed** (19; src/reminder_mail.stet). A reminder's mail goes to one address. Each time that
   sending begins, its owner reports for the mine's operator, isn't disabled and has accepted any
   invitation. The second check, just before the relay has the whole mail, is only tested.
 
