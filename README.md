@@ -112,7 +112,7 @@ is checked when a new one starts, but only for its findings.
 - That a review or sign-off which was prepared before a change is stopped once (12), that unfiled days
   come back, that a filing changes only its filer's days (9), and that unfiled days don't follow
   someone to another company (7). Each is tried with the eleven interruptions in
-  src/interruptions.tests. Also that nothing comes back after a filing or a Cancel, apart from a note
+  src/scenes/interruptions.tests. Also that nothing comes back after a filing or a Cancel, apart from a note
   in another tab.
 - That names which already clash stay, and can be edited. test/clashing_names.sh starts the server on
   such data.

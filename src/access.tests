@@ -3,11 +3,9 @@ import test_tabs
 import server/access_test { Customer }
 import server/scenarios { TestClient, anonymous, becomes_true, wait }
 import server/two_worlds
-import ./account { joined, signed_in }
-import ./cast { Cast, ask, asking, days, filing, last_week, report, reviewing, sign_off, signing }
 import ./main { play }
-import ./mines { date, mine_of }
-import ./people { id_of, invited }
+import ./mines
+import ./people
 import ./companies { EnteredDates }
 import ./reminders
 import ./reports
@@ -15,6 +13,11 @@ import ./reviews
 import ./sign_offs { Filed }
 import ./check_in
 import ./contractors
+import ./scenes/accounts { id_of, invited, joined, signed_in }
+import ./scenes/cast { Cast, date, last_week, mine_of }
+import ./scenes/steps {
+  ask, asking, days, edit_of, filing, report, review, reviewing, sign_off, signing,
+}
 
 // This fails if a user can see or change what's another's, or use what's only for staff. It finds
 // each export by itself. What the app is meant to share is listed here.
@@ -57,7 +60,7 @@ fn set_up_users(name: Str) -> Customer {
   report(hauler, mine_id, "hhhh...")
   _ = admin.send(Server.people.link(id_of(admin, name), Edit.of(none, some(company_id))))
   report(user, mine_id, "WWMII..", note: "{name}'s note")
-  cast.review(admin, mine_id, [:thursday], :needs_visit)
+  review(admin, mine_id, [:thursday], :needs_visit)
 
   Customer {
     people: [user],
@@ -185,7 +188,7 @@ test "nobody else can tell that a mine has amended a day that was reviewed" with
     (rita, _) = add_rival(c)
     report(c.olga, c.kestrel, "IIIII..")
     report(c.hal, c.kestrel, "hhhhhh.")
-    cast.review(c.ines, c.kestrel, [:monday], :needs_visit)
+    review(c.ines, c.kestrel, [:monday], :needs_visit)
     _ = worlds.secretly(owner: c.olga, outsiders: [c.hal, c.dan, rita], () => {
       c.olga.post_call(filing(c.olga, c.kestrel, "WWIII..", note: "The night shift worked"))
     })
@@ -202,7 +205,7 @@ test "nobody else can tell which of two amendments a contractor made" with scena
     c = cast.set_up()
     report(c.olga, c.kestrel, "IIIII..")
     report(c.hal, c.kestrel, "hhhhhh.")
-    cast.review(c.ines, c.kestrel, [:monday], :explained)
+    review(c.ines, c.kestrel, [:monday], :explained)
     _ = worlds.secretly_either(
       owner: c.hal,
       outsiders: [c.olga, c.dan],
@@ -331,7 +334,7 @@ test "an open screen is sent nothing when others file, amend or review" with sce
     received = tab.received_text()
 
     report(other, c.kestrel, original)
-    cast.review(c.ines, c.kestrel, [:monday], :needs_visit)
+    review(c.ines, c.kestrel, [:monday], :needs_visit)
     report(other, c.kestrel, amended)
     wait(5s)
     expect tab.received_text() == received
@@ -361,7 +364,7 @@ fn pry(c: Cast, outsiders: [TestClient]) {
     _ = outsider.post_call(Server.reports.one(c.kestrel, last_week))
     for company_id in [c.orecorp, c.haulco, c.deep_drill] {
       _ = outsider.post_call(
-        Server.reports.file(company_id, c.kestrel, last_week, cast.edit_of(blank, blank), "")
+        Server.reports.file(company_id, c.kestrel, last_week, edit_of(blank, blank), "")
       )
     }
 

@@ -1,15 +1,15 @@
 // What inspectors are shown of work that a sign-off left out.
 import test_tabs { css }
 import server/scenarios
-import ./cast { Cast, new_year, report, review, sign_off }
 import ./main { play }
-import ./reviews
-import ./sign_offs { christmas, in_january, standing }
+import ./scenes/cast { Cast, christmas, in_january, new_year }
+import ./scenes/readings { stages, standing }
+import ./scenes/steps { report, review, sign_off }
 
 with scenarios, test_tabs
 
 // Returns what the download says of the contractors, on each of the week's listed days.
-pub fn downloaded_work(c: Cast) -> List<Text> {
+fn downloaded_work(c: Cast) -> List<Text> {
   c.ines.get("/findings.csv").body
     .lines()[1..]
     .filter(line => line >= "{new_year}")
@@ -31,7 +31,7 @@ test "work that's added after a sign-off is marked, and signing off again doesn'
     report(c.dan, c.kestrel, ".d.....", week: new_year)
     if each(false, true) { sign_off(c.dan) }
 
-    expect reviews.stages(c, c.kestrel, week: new_year) == ".I....."
+    expect stages(c, c.kestrel, week: new_year) == ".I....."
     expect row_names(c) == ["Deep Drill (added after sign-off)"]
     expect downloaded_work(c) == ["Deep Drill: Drilling (added after sign-off)"]
     expect week_work(c) == ["Drilling (added after sign-off) Deep Drill"]

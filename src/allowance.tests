@@ -2,11 +2,12 @@ import calls { Seen }
 import server/scenarios { kill, start, wait }
 import ../share/entries { Entries }
 import ../share/weeks
-import ./cast { days, edit_of, last_week, report, sign_off, this_week }
 import ./main { play }
-import ./people { invited }
 import ./reports
 import ./sign_offs
+import ./scenes/accounts { invited }
+import ./scenes/cast { last_week, this_week }
+import ./scenes/steps { days, edit_of, report, sign_off }
 
 test "one person can file 2,000 times in a day and no more, which stops nobody else"
     with scenarios {

@@ -1,8 +1,9 @@
 // test/old_store.sh starts the built server on data that the release before really wrote.
 import ../share/findings { Finding }
-import ./cast { days, new_year }
 import ./reconcile
 import ./report { Version }
+import ./scenes/cast { new_year }
+import ./scenes/steps { days }
 
 type Company = ore | haul | drill
 type Choice = Int where 0 <= it <= 3

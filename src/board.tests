@@ -1,9 +1,9 @@
 import test_tabs { css }
 import server/scenarios
-import ./cast { report }
-import ./docket { busy_weeks }
 import ./main { play }
-import ./mines { Details, date, mine_of }
+import ./mines { Details }
+import ./scenes/cast { busy_weeks, date, mine_of }
+import ./scenes/steps { report }
 
 with scenarios, test_tabs
 

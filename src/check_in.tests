@@ -1,12 +1,11 @@
 import calls { Edit }
 import test_tabs { css }
 import server/scenarios
-import ./cast { ask, new_year, report, sign_off, this_week, week_before }
-import ./account { signed_in }
 import ./main { play }
-import ./mines { Details, date, mine_of }
-import ./people { invited }
-import ./sign_offs { christmas, in_january }
+import ./mines { Details }
+import ./scenes/accounts { invited, signed_in }
+import ./scenes/cast { christmas, date, in_january, mine_of, new_year, this_week, week_before }
+import ./scenes/steps { ask, report, sign_off }
 
 test "an operator sees which of the weeks that have ended still lack a day"
     with scenarios, test_tabs {

@@ -3,11 +3,12 @@ import test_tabs { BrowserTab, css, in_row }
 import server/scenarios { TestClient, wait }
 import ../share/entries { Entries, Entry, Work }
 import ../share/weeks { Weekday }
-import ./cast { Cast, days, last_week, on_thursday, report }
-import ./interruptions { Interruption, interrupt }
 import ./main { play }
-import ./people { invited }
 import ./reports
+import ./scenes/accounts { invited }
+import ./scenes/cast { Cast, last_week, on_thursday }
+import ./scenes/interruptions { Interruption, interrupt }
+import ./scenes/steps { days, edit_of, report }
 
 with scenarios, test_tabs
 
@@ -191,7 +192,7 @@ fn file_as(reporter: TestClient, c: Cast, entered: Entries) {
       shown.company_id,
       c.kestrel,
       last_week,
-      cast.edit_of(shown.entries, entered),
+      edit_of(shown.entries, entered),
       "From the log",
     )
   )

@@ -1,8 +1,9 @@
 import test_tabs { css }
 import server/scenarios
-import ./account { signed_in }
-import ./cast { ask, asking }
 import ./main { play }
+import ./scenes/accounts { signed_in }
+import ./scenes/cast
+import ./scenes/steps { ask, asking }
 
 test "an inspector registers companies, and renames one" with scenarios, test_tabs {
   play(() => {

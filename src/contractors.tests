@@ -1,12 +1,12 @@
 import test_tabs { css }
 import server/scenarios
-import ./cast { Cast, ask, new_year, report, sign_off }
 import ./main { play }
-import ./mines { date }
-import ./people { invited }
-import ./sign_offs { after_new_year, christmas, in_january }
+import ./sign_offs
 import ./companies
 import ./check_in
+import ./scenes/accounts { invited }
+import ./scenes/cast { Cast, after_new_year, christmas, date, in_january, new_year }
+import ./scenes/steps { ask, report, sign_off }
 
 with scenarios, test_tabs
 

@@ -2,10 +2,11 @@
 // interrupted it (rules 12 and 17).
 import test_tabs { BrowserTab, css }
 import server/scenarios { TestClient, stored_rows, wait }
-import ./cast { report, review }
-import ./interruptions { Interruption, interrupt }
 import ./main { play }
-import ./people { invited }
+import ./scenes/accounts { invited }
+import ./scenes/cast
+import ./scenes/interruptions { Interruption, interrupt }
+import ./scenes/steps { report, review }
 
 with scenarios, test_tabs
 

@@ -1,30 +1,10 @@
 import test_tabs { css }
 import server/scenarios { wait }
-import ./cast { Cast, last_week, new_year, report, review, this_week, week_before }
 import ./main { play }
-import ./sign_offs { in_january }
+import ./scenes/cast { Cast, busy_weeks, in_january, last_week, new_year, this_week, week_before }
+import ./scenes/steps { report, review }
 
 with scenarios, test_tabs
-
-// Kestrel's last week has 3 contradictions, 1 day reviewed and 1 reopened. Osprey is silent on 2
-// days of the week before and on 1 of this week, and has amended a contradiction away in between.
-pub fn busy_weeks() -> Cast {
-  c = cast.set_up()
-  report(c.olga, c.kestrel, "IIIMMWW")
-  report(c.hal, c.kestrel, "hhhhh..")
-  report(c.dan, c.kestrel, "d....dd")
-  report(c.olga, c.kestrel, "IIIMMWI")
-  review(c.ines, c.kestrel, [:monday, :sunday], :needs_visit, remarks: "Drill rig seen")
-  report(c.dan, c.kestrel, "d....d.")
-  report(c.olga, c.kestrel, "IIIMWWI")
-
-  report(c.dan, c.osprey, "dd.....", week: week_before)
-  report(c.hal, c.osprey, "r......", week: this_week)
-  report(c.olga, c.osprey, "IIIIIII")
-  report(c.hal, c.osprey, "..h....")
-  report(c.olga, c.osprey, "IIWIIII")
-  c
-}
 
 test "before any report, an inspector is told how to begin" {
   play(() => {

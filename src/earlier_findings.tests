@@ -1,8 +1,9 @@
 // What inspectors are shown of a contradiction that has been softened or taken back.
 import test_tabs { css }
 import server/scenarios { kill, move_clock, start }
-import ./cast { Cast, add_mine, new_year, report, review, set_dates }
 import ./main { play }
+import ./scenes/cast { Cast, new_year }
+import ./scenes/steps { add_mine, report, review, set_dates }
 
 with scenarios
 

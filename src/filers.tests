@@ -4,14 +4,14 @@ import calls { Edit }
 import test_tabs { BrowserTab, css }
 import server/scenarios { TestClient, wait }
 import ../share/weeks { Weekday }
-import ./account { signed_in }
-import ./cast { Cast, add_mine, last_week, new_year, report, review, sign_off }
 import ./main { play }
-import ./people { id_of, invited }
-import ./reviews { stages }
+import ./people
 import ./roles { Role }
 import ./reports
-import ./sign_offs { christmas, in_january }
+import ./scenes/accounts { id_of, invited, signed_in }
+import ./scenes/cast { Cast, christmas, in_january, new_year }
+import ./scenes/readings { stages }
+import ./scenes/steps { add_mine, report, review, sign_off }
 
 with scenarios
 

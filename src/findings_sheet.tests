@@ -1,6 +1,7 @@
 import server/scenarios { anonymous }
-import ./cast { report, review }
 import ./main { play }
+import ./scenes/cast
+import ./scenes/steps { report, review }
 
 test "inspectors, and nobody else, can download each listed day" with scenarios {
   play(() => {

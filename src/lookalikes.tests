@@ -1,10 +1,11 @@
 // Names of mines and companies that look the same.
 import calls { Edit }
 import server/scenarios
-import ./account { signed_in }
 import ./companies
 import ./main { play }
-import ./mines { mine_of }
+import ./mines
+import ./scenes/accounts { signed_in }
+import ./scenes/cast { mine_of }
 
 with scenarios
 

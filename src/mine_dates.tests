@@ -3,13 +3,14 @@ import test_tabs { BrowserTab, css }
 import extra/data_table { Query }
 import server/scenarios { wait }
 import ../share/weeks { Weekday }
-import ./cast { add_mine, days, last_week, new_year, report, set_dates }
 import ./check_in
 import ./companies
 import ./docket
 import ./main { play }
 import ./reports
-import ./reviews { stages }
+import ./scenes/cast { last_week, new_year }
+import ./scenes/readings { stages }
+import ./scenes/steps { add_mine, days, report, set_dates }
 
 with scenarios
 

@@ -1,21 +1,8 @@
 import test_tabs { css }
-import time
 import server/scenarios
-import ./account { signed_in }
 import ./main { play }
-
-pub fn date(text: Str) -> time.Date { time.Date.parse(text) else panic("that isn't a date") }
-
-// A scene starts on Monday 2027-03-01, so two of this mine's weeks are due.
-pub fn mine_of(operator_id: Str, name: Str) -> Details {
-  Details {
-    name,
-    district: "North Range",
-    operator_id,
-    first_day: date("2027-02-15"),
-    last_day: none,
-  }
-}
+import ./scenes/accounts { signed_in }
+import ./scenes/cast { mine_of }
 
 test "an inspector registers a mine, and later closes it" with scenarios, test_tabs {
   play(() => {

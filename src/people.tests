@@ -1,30 +1,12 @@
 import test_tabs { css }
 import server/scenarios { TestClient, anonymous, becomes_true, checkpoint, stored_rows }
-import ./account { joined, mailed_code, signed_in }
-import ./cast { filing, report, reviewing }
+import ./account
 import ./main { play }
 import ./people
 import ./reset
-import ./roles { Role }
-
-// Returns someone whom the admin has invited, and their account's id. `name` begins their address,
-// and is what they're called unless that's given.
-pub fn invited(
-  name: Str,
-  role: Role = :reporter,
-  company_id: Text? = none,
-  called: Str? = none,
-) -> (TestClient, Text) {
-  (admin, since) = (signed_in("admin"), checkpoint())
-  admin.send(Server.people.invite(called else name, "{name}@example.com", role, company_id))
-  anonymous().send(Server.reset.set_password(mailed_code(name, since), "a-password"))
-  (signed_in(name), id_of(admin, name))
-}
-
-pub fn id_of(staff: TestClient, name: Str) -> Text {
-  everyone = staff.send(Server.people.list())
-  copy (everyone.first_where(it => it.email == "{name}@example.com") else panic("not listed")).id
-}
+import ./scenes/accounts { id_of, invited, joined, mailed_code, signed_in }
+import ./scenes/cast
+import ./scenes/steps { filing, report, reviewing }
 
 test "an admin invites an inspector, demotes them, and disables them" with scenarios, test_tabs {
   play(() => {

@@ -4,14 +4,16 @@ import calls { Edit }
 import tasks
 import server/scenarios { Call, Reply, checkpoint, power_loss, set_disk_fault, start, wait }
 import ../share/findings { DayCase }
-import ./account { signed_in }
-import ./cast { days, filing, last_week, new_year, report, reviewing, signing }
 import ./main { play }
-import ./mines { Details, date, mine_of }
-import ./people { id_of, invited }
-import ./reminders { asked_since, late_mines, whole_week }
+import ./mines { Details }
+import ./people
+import ./reminders
 import ./reviews
-import ./sign_offs { in_january, standing }
+import ./sign_offs
+import ./scenes/accounts { id_of, invited, signed_in }
+import ./scenes/cast { date, in_january, last_week, late_mines, mine_of, new_year }
+import ./scenes/readings { asked_since, stages, standing, whole_week }
+import ./scenes/steps { days, filing, report, reviewing, signing }
 
 with scenarios
 
@@ -97,7 +99,7 @@ test "three companies file at once, and each day is compared with all that they 
       c.dan.new_call(filing(c.dan, c.kestrel, ".d.d...")),
     ]
     expect overlap(racing, order).all(reply => reply.status() == 200)
-    expect reviews.stages(c, c.kestrel) == "IP..S.."
+    expect stages(c, c.kestrel) == "IP..S.."
   })
 }
 
@@ -142,7 +144,7 @@ test "an operator files a day while an inspector moves the mine's last day befor
 
     has_filed = order.first_where(it => it < 2) == 0
     expect statuses == [if has_filed { 200 } else { 400 }, 200, 200]
-    expect reviews.stages(c, c.kestrel) == if has_filed { "......." } else { "...S..." }
+    expect stages(c, c.kestrel) == if has_filed { "......." } else { "...S..." }
   })
 }
 

@@ -4,11 +4,12 @@ import extra/data_table { Query }
 import server/scenarios
 import ../share/findings { Outcome }
 import ../share/weeks { Weekday }
-import ./cast { Cast, last_week, report, review }
 import ./docket
 import ./main { play }
 import ./visits
 import ./reviews
+import ./scenes/cast { Cast, last_week }
+import ./scenes/steps { report, review }
 
 // Two days are enough to tell them apart, and make it likely that steps meet.
 type DayIndex = Int where 0 <= it <= 1

@@ -1,10 +1,11 @@
 // Reminding through the page.
 import test_tabs { BrowserTab, css }
 import server/scenarios { checkpoint, move_clock, stored_rows, wait }
-import ./cast { Cast, add_mine, new_year, on_thursday, report, review, this_week }
 import ./main { play }
-import ./reminders { asked_since, late_mines, remind, whole_week }
-import ./sign_offs { after_new_year }
+import ./reminders
+import ./scenes/cast { Cast, after_new_year, late_mines, new_year, on_thursday, this_week }
+import ./scenes/readings { asked_since, history, whole_week }
+import ./scenes/steps { add_mine, ask, remind, report, review }
 
 with scenarios, test_tabs
 
@@ -23,12 +24,6 @@ fn rows(c: Cast, mine_id: Str) -> (Text, Text) {
   on_board = reminding(tab, mine_id)
   tab.close()
   (to_review, on_board)
-}
-
-// Returns the steps in the history of a mine's week, without their times of day.
-pub fn history(c: Cast, mine_id: Str) -> List<Text> {
-  steps = c.ines.open_tab("/mines/{mine_id}/{new_year}").texts(css(".history .titled"))
-  steps.map(step => Text(step.cut_last(',').0))
 }
 
 test "a reminder from the Review screen shows on both rows, and changes no list or total" {
@@ -164,7 +159,7 @@ test "on a phone, the Weeks screen has a row's report, its button and its days i
   set_time_limit(3m)
   play(() => {
     (c, _) = late_mines()
-    cast.ask(c, c.haulco)
+    ask(c, c.haulco)
     report(c.hal, c.kestrel, "h......", week: new_year)
     _ = remind(c.ines, c.kestrel)
     tab = c.ines.open_tab("/weeks/{new_year}")

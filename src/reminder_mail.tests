@@ -3,15 +3,14 @@ import test_tabs { open_tab }
 import server/scenarios {
   checkpoint, kill, listen_at, power_loss, set_disk_fault, set_peer, start, wait, write,
 }
-import ./account { sign_in_by_form }
-import ./cast { new_year, report }
 import ./main { play }
 import ./mines { Details }
-import ./people { id_of }
-import ./remind_button { history }
-import ./reminders { asked_since, late_mines, mail_since, remind, whole_week }
+import ./people
 import ./board
-import ./sign_offs
+import ./scenes/accounts { id_of, sign_in_by_form, signed_in }
+import ./scenes/cast { after_new_year, late_mines, new_year }
+import ./scenes/readings { asked_since, history, mail_since, whole_week }
+import ./scenes/steps { remind, report }
 
 with scenarios, test_tabs
 
@@ -52,7 +51,7 @@ test "a mail that's waiting doesn't go to someone who no longer reports for the 
   set_time_limit(2m)
   play(() => {
     (c, more) = late_mines()
-    (admin, omar_id) = (account.signed_in("admin"), id_of(c.ines, "omar"))
+    (admin, omar_id) = (signed_in("admin"), id_of(c.ines, "omar"))
     set_peer("smtp", :down)
     since = checkpoint()
     expect remind(c.ines, c.osprey) == 2
@@ -134,9 +133,9 @@ test "an operator can't tell from its mail whether contractors worked, or when" 
 test "nor is it reminded of a week that hasn't ended, which only such work would bring about" {
   play(() => {
     (c, _) = late_mines()
-    report(c.hal, c.kestrel, "h......", week: sign_offs.after_new_year)
+    report(c.hal, c.kestrel, "h......", week: after_new_year)
     since = checkpoint()
-    expect remind(c.ines, c.kestrel, week: sign_offs.after_new_year) fails e
+    expect remind(c.ines, c.kestrel, week: after_new_year) fails e
       and e.message.starts_with("That week's report isn't due yet.")
     expect mail_since(since).is_empty()
   })

@@ -3,51 +3,14 @@ import server/scenarios {
   Checkpoint, OutgoingCall, TestClient, checkpoint, kill, move_clock, start, stored_rows, wait,
 }
 import ../share/weeks { Weekday }
-import ./account { signed_in }
-import ./cast { Cast, add_mine, new_year, report, review, reviewing, set_dates }
 import ./main { play, play_in_zone }
-import ./people { id_of, invited }
-import ./sign_offs { after_new_year, christmas }
-import ./companies
+import ./people
+import ./scenes/accounts { id_of, invited, signed_in }
+import ./scenes/cast { after_new_year, christmas, late_mines, new_year }
+import ./scenes/readings { asked_since, mail_since, whole_week }
+import ./scenes/steps { add_mine, remind, report, review, reviewing, set_dates }
 
 with scenarios
-
-pub data Others { ivan: TestClient, gold: Text, heron: Text }
-
-// It's Wednesday 6 January 2027, and nothing has been reported. Omar is Olga's colleague, Gus
-// reports for Gold, which runs Heron, and Ivan is a second inspector.
-pub fn late_mines() -> (Cast, Others) {
-  move_clock(24h * -54)
-  c = cast.set_up()
-  for mine_id in [c.kestrel, c.osprey] { set_dates(c, mine_id) }
-  gold = c.ines.send(Server.companies.add("Gold", :operator))
-  _ = (invited("omar", :reporter, c.orecorp), invited("gus", :reporter, gold))
-  (c, Others { ivan: invited("ivan", :inspector).0, heron: add_mine(c, gold, "Heron"), gold })
-}
-
-pub fn remind(inspector: TestClient, mine_id: Str, week: Week = new_year) -> Int {
-  inspector.send(Server.reminders.send(mine_id, week))
-}
-
-pub fn mail_since(since: Checkpoint) -> List<OutgoingCall> {
-  wait(10s)
-  since.outgoing_calls("MAIL")
-}
-
-// Returns a line for each mail, such as "olga: 31 1", with the dates of the days that it asks for.
-pub fn asked_since(since: Checkpoint) -> List<Text> {
-  mail_since(since)
-    .map(mail => {
-      days = mail.body.lines()
-        .map(line => line.words().list())
-        .filter(words => { Weekday.all.any(day => words.first() == day.long) })
-
-      "{mail.header("to").cut('@').0}: {days.map(words => words[1]).join(" ")}"
-    })
-    .sorted()
-}
-
-pub const whole_week = "28 29 30 31 1 2 3"
 
 // Returns why a reminder is refused, having checked that nothing was saved or sent.
 fn refusal(sender: TestClient, mine_id: Str, week: Week = new_year) -> Text {

@@ -3,12 +3,13 @@ import calls { Edit }
 import test_tabs { BrowserTab, css }
 import server/scenarios { move_clock, stored_rows, wait }
 import ../share/weeks { Weekday }
-import ./account { sign_in_by_form, signed_in }
-import ./cast { Cast, days, last_week, on_thursday, report, set_dates, this_week, week_before }
-import ./interruptions { Interruption, interrupt }
 import ./main { play }
-import ./people { id_of }
+import ./people
 import ./reports
+import ./scenes/accounts { id_of, sign_in_by_form, signed_in }
+import ./scenes/cast { Cast, last_week, on_thursday, this_week, week_before }
+import ./scenes/interruptions { Interruption, interrupt }
+import ./scenes/steps { days, report, set_dates }
 
 with scenarios, test_tabs
 

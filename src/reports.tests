@@ -3,12 +3,13 @@ import tasks
 import test_tabs { css, in_row }
 import server/scenarios { anonymous, kill, start, wait }
 import ../share/entries { Entry }
-import ./account { joined }
-import ./cast { days, edit_of, filing, last_week, report, this_week }
 import ./main { play, play_in_zone }
-import ./mines { mine_of }
-import ./people { id_of, invited }
+import ./mines
+import ./people
 import ./companies
+import ./scenes/accounts { id_of, invited, joined }
+import ./scenes/cast { last_week, mine_of, this_week }
+import ./scenes/steps { days, edit_of, filing, report }
 
 with scenarios
 

@@ -1,30 +1,15 @@
 import tasks
 import test_tabs { BrowserTab, css }
 import server/scenarios { becomes_true, kill, start, wait }
-import ./account { signed_in }
-import ./cast { Cast, filing, last_week, report, review, reviewing, week_before }
-import ./interruptions { SessionEnd, lose_session }
 import ./main { play }
-import ./people { invited }
 import ./visits
+import ./scenes/accounts { invited, signed_in }
+import ./scenes/cast { last_week, week_before }
+import ./scenes/interruptions { SessionEnd, lose_session }
+import ./scenes/readings { stages }
+import ./scenes/steps { filing, report, review, reviewing }
 
 with scenarios
-
-// Has a letter for each day: I, P or S for an open finding of idle, production or silent, r for
-// reviewed, R for reopened, a for amended away, and a dot for nothing.
-pub fn stages(c: Cast, mine_id: Str, week: Week = last_week) -> Text {
-  c.ines.send(Server.reviews.case_file(mine_id, week)).days
-    .map(day => match (day.stage(), day.finding) {
-      (:open, some(:work_while_idle)) => "I"
-      (:open, some(:production_in_maintenance)) => "P"
-      (:open, _) => "S"
-      (:reviewed, _) => "r"
-      (:reopened, _) => "R"
-      (:amended_away, _) => "a"
-      (:quiet, _) => "."
-    })
-    .join("")
-}
 
 test "each day is compared, whichever report comes first" {
   play(() => {

@@ -2,12 +2,14 @@
 import calls { Edit }
 import test_tabs { css }
 import server/scenarios { becomes_true, wait }
-import ./account { signed_in }
-import ./cast { Cast, new_year, report, sign_off, signing }
-import ./interruptions { SessionEnd, lose_session }
 import ./main { play }
-import ./people { id_of, invited }
-import ./sign_offs { christmas, in_january, standing }
+import ./people
+import ./sign_offs
+import ./scenes/accounts { id_of, invited, signed_in }
+import ./scenes/cast { christmas, in_january, new_year }
+import ./scenes/interruptions { SessionEnd, lose_session }
+import ./scenes/readings { standing }
+import ./scenes/steps { report, sign_off, signing }
 
 with scenarios, test_tabs
 

@@ -1,33 +1,11 @@
-import time
 import server/scenarios { TestClient, kill, move_clock, start, wait }
-import ./cast { Cast, ask, days, new_year, report, set_dates, sign_off, signing }
 import ./main { play, play_in_zone }
-import ./people { invited }
-import ./standings { Standing }
+import ./scenes/accounts { invited }
+import ./scenes/cast { after_new_year, christmas, in_january, new_year }
+import ./scenes/readings { standing }
+import ./scenes/steps { add_mine, ask, days, report, sign_off, signing }
 
 with scenarios
-
-pub const christmas: Week = time.Date { year: 2026, month: 12, day: 21 }
-pub const after_new_year: Week = time.Date { year: 2027, month: 1, day: 4 }
-
-// It's Wednesday 6 January 2027. Both mines were idle all through the week of `new_year`, and both
-// contractors have a first day in 2025.
-pub fn in_january() -> Cast {
-  move_clock(24h * -54)
-  c = cast.set_up()
-  for mine_id in [c.kestrel, c.osprey] {
-    set_dates(c, mine_id)
-    report(c.olga, mine_id, "IIIIIII", week: new_year)
-  }
-
-  ask(c, c.haulco)
-  ask(c, c.deep_drill)
-  c
-}
-
-pub fn standing(reporter: TestClient, week: Week = new_year) -> Standing {
-  reporter.send(Server.sign_offs.one(week)).status.standing
-}
 
 test "a week is signed off once, with its work or with none" {
   play(() => {
@@ -115,7 +93,7 @@ test "a sign-off is refused if the company has filed since, even if that was tak
     fresh = signing(c.hal)
     report(c.hal, c.osprey, "h......", week: christmas)
     report(c.dan, c.osprey, "d......", week: new_year)
-    _ = cast.add_mine(c, c.orecorp, "Avocet")
+    _ = add_mine(c, c.orecorp, "Avocet")
     c.hal.send(fresh)
     expect standing(c.hal) == :no_work
   })

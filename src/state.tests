@@ -3,11 +3,11 @@
 import ../share/entries { Entry, Note }
 import ../share/weeks { Weekday }
 import ../share/findings { DayCase, Finding, Outcome }
-import ./cast { days }
 import ./reconcile
 import ./report { Version }
 
 import time
+import ./scenes/steps { days }
 
 fn sample_state() -> State {
   var sample = State {}

@@ -2,8 +2,9 @@ import random
 import test_tabs { css }
 import server/scenarios { wait }
 import ../share/findings { Outcome }
-import ./cast { report, review, week_before }
 import ./main { play }
+import ./scenes/cast { week_before }
+import ./scenes/steps { report, review }
 
 with scenarios, test_tabs
 

@@ -1,10 +1,9 @@
 import test_tabs { css }
 import server/scenarios
-import ./cast { Cast, ask, new_year, report, set_dates, sign_off }
 import ./main { play }
-import ./mines { date }
-import ./sign_offs { after_new_year, christmas, in_january }
 import ../share/weeks { Week }
+import ./scenes/cast { Cast, after_new_year, christmas, date, in_january, new_year }
+import ./scenes/steps { ask, report, set_dates, sign_off }
 
 with scenarios, test_tabs
 

@@ -1,6 +1,6 @@
 #!/bin/sh
 # Starts the built server on data that a release wrote before there were sign-offs. These were filed
-# on it, in order, for the week of 28 December 2026. A letter is a day, as in src/cast.tests.
+# on it, in order, for the week of 28 December 2026. A letter is a day, as in src/scenes/steps.tests.
 #
 #   Kestrel  IIIIIII  Haul's h
 #   Osprey   IIIIIII  IWIIIII  Haul's .h  Drill's d

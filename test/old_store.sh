@@ -1,7 +1,7 @@
 #!/bin/sh
 # Starts the built server twice on data that a release wrote before earlier findings were kept, and
 # checks the download. These were filed on it, in order, for the week of 28 December 2026. A letter
-# is a day, as in src/cast.tests.
+# is a day, as in src/scenes/steps.tests.
 #
 #   Osprey   III  hhh  .MW  and then Tuesday was explained
 #   Merlin   M    h    I    W

@@ -1,60 +1,18 @@
-// The people, companies and mines that most scenes begin with, and short ways to file their
-// reports.
+// Short ways for the cast to do things. A name that ends in "ing" only prepares the call.
 import calls { Edit, ExportCall, Seen }
 import time
-import server/scenarios { TestClient, move_clock }
-import ../share/entries { Entries, Entry, FormDays, Work }
-import ../share/findings { Outcome }
-import ../share/weeks { Week, Weekday }
-import ./board
-import ./mines { Details, date, mine_of }
-import ./people { invited }
-import ./reports
-import ./reviews
-import ./sign_offs
-import ./companies { EnteredDates }
-
-// A scene starts on the Monday of `this_week`.
-pub const this_week: Week = time.Date { year: 2027, month: 3, day: 1 }
-pub const last_week: Week = time.Date { year: 2027, month: 2, day: 22 }
-pub const week_before: Week = time.Date { year: 2027, month: 2, day: 15 }
-pub const new_year: Week = time.Date { year: 2026, month: 12, day: 28 }
-
-pub data Cast {
-  ines: TestClient,  // an inspector
-  olga: TestClient,  // of Orecorp, which runs Kestrel and Osprey
-  hal: TestClient,   // of Haulco, a contractor
-  dan: TestClient,   // of Deep Drill, another
-  orecorp: Text,
-  haulco: Text,
-  deep_drill: Text,
-  kestrel: Text,
-  osprey: Text,
-}
-
-pub fn set_up() -> Cast {
-  (ines, _) = invited("ines", :inspector)
-  orecorp = ines.send(Server.companies.add("Orecorp", :operator))
-  haulco = ines.send(Server.companies.add("Haulco", :contractor))
-  deep_drill = ines.send(Server.companies.add("Deep Drill", :contractor))
-  Cast {
-    kestrel: ines.send(Server.mines.add(mine_of(orecorp, "Kestrel"))),
-    osprey: ines.send(Server.mines.add(mine_of(orecorp, "Osprey"))),
-    olga: invited("olga", :reporter, orecorp).0,
-    hal: invited("hal", :reporter, haulco).0,
-    dan: invited("dan", :reporter, deep_drill).0,
-    ines,
-    orecorp,
-    haulco,
-    deep_drill,
-  }
-}
-
-// It's Thursday 4 March 2027, so `this_week` has days that haven't begun.
-pub fn on_thursday() -> Cast {
-  move_clock(72h)
-  set_up()
-}
+import server/scenarios { TestClient }
+import ../../share/entries { Entries, Entry, FormDays, Work }
+import ../../share/findings { Outcome }
+import ../../share/weeks { Week, Weekday }
+import ../board
+import ../companies { EnteredDates }
+import ../mines { Details }
+import ../reminders
+import ../reports
+import ../reviews
+import ../sign_offs
+import ./cast { Cast, date, last_week, mine_of, new_year }
 
 // Registers a mine that has to report on `new_year`, unless it's given other dates.
 pub fn add_mine(c: Cast, operator_id: Str, name: Str, first_day: Str = "2025-01-06") -> Text {
@@ -160,4 +118,8 @@ pub fn review(
   remarks: Str = "Phoned the manager",
 ) {
   inspector.send(reviewing(inspector, mine_id, chosen, outcome, week: week, remarks: remarks))
+}
+
+pub fn remind(inspector: TestClient, mine_id: Str, week: Week = new_year) -> Int {
+  inspector.send(Server.reminders.send(mine_id, week))
 }

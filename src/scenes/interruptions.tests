@@ -1,7 +1,8 @@
 // Ways in which someone is taken away from a form, and comes back to it.
 import test_tabs { BrowserTab }
 import server/scenarios { TestClient, move_clock, wait }
-import ./account { sign_in_by_form, signed_in }
+import ../account
+import ./accounts { sign_in_by_form, signed_in }
 
 with scenarios, test_tabs
 
