@@ -13,10 +13,11 @@ import ./reviews
 import ./sign_offs { Filed }
 import ./check_in
 import ./contractors
-import ./scenes/accounts { id_of, invited, joined, signed_in }
+import ./scenes/accounts { invited, joined, signed_in }
 import ./scenes/cast { Cast, date, last_week, mine_of }
 import ./scenes/steps {
-  ask, asking, days, edit_of, filing, report, review, reviewing, sign_off, signing,
+  days, edit_of, filing, link, report, review, reviewing, set_contractor_dates,
+  setting_contractor_dates, sign_off, signing,
 }
 
 // This fails if a user can see or change what's another's, or use what's only for staff. It finds
@@ -58,7 +59,7 @@ fn set_up_users(name: Str) -> Customer {
 
   // Each of these only works once, so it comes after everyone who should try it first.
   report(hauler, mine_id, "hhhh...")
-  _ = admin.send(Server.people.link(id_of(admin, name), Edit.of(none, some(company_id))))
+  link(admin, name, company_id)
   report(user, mine_id, "WWMII..", note: "{name}'s note")
   review(admin, mine_id, [:thursday], :needs_visit)
 
@@ -237,7 +238,10 @@ test "neither an operator nor a rival can tell that a contractor has signed off"
   set_time_limit(5m)
   two_worlds.run(play, worlds => {
     c = cast.set_up()
-    for company_id in [c.haulco, c.deep_drill] { ask(c, company_id, first_day: "2027-02-15") }
+    for company_id in [c.haulco, c.deep_drill] {
+      set_contractor_dates(c, company_id, first_day: "2027-02-15")
+    }
+
     report(c.olga, c.kestrel, "IIIII..")
     report(c.hal, c.kestrel, "h......")
     _ = worlds.secretly(owner: c.hal, outsiders: [c.olga, c.dan], () => {
@@ -260,7 +264,7 @@ test "nor can they tell what's due from it" with scenarios {
     report(c.olga, c.kestrel, "IIIII..")
     report(c.hal, c.kestrel, "h......")
     _ = worlds.secretly(owner: c.ines, outsiders: [c.olga, c.dan], () => {
-      c.ines.post_call(asking(c, c.haulco, first_day: "2027-02-15"))
+      c.ines.post_call(setting_contractor_dates(c, c.haulco, first_day: "2027-02-15"))
     })
 
     pry_at_sign_offs(c)
@@ -313,7 +317,7 @@ test "an open screen is sent nothing when another company is asked, or signs off
 
     wait(3s)
     received = tab.received_text()
-    ask(c, c.deep_drill)
+    set_contractor_dates(c, c.deep_drill)
     sign_off(c.dan, week: last_week)
     report(c.dan, c.kestrel, "d......")
     wait(5s)

@@ -3,17 +3,14 @@ import test_tabs { css }
 import server/scenarios
 import ./main { play }
 import ./scenes/cast { Cast, christmas, in_january, new_year }
-import ./scenes/readings { stages, standing }
+import ./scenes/readings { downloaded, stages, standing }
 import ./scenes/steps { report, review, sign_off }
 
 with scenarios, test_tabs
 
 // Returns what the download says of the contractors, on each of the week's listed days.
 fn downloaded_work(c: Cast) -> List<Text> {
-  c.ines.get("/findings.csv").body
-    .lines()[1..]
-    .filter(line => line >= "{new_year}")
-    .map(line => Text(line.split(',').list()[5]))
+  downloaded(c).filter(day => day.date >= "{new_year}").map(day => day.work)
 }
 
 fn row_names(c: Cast) -> List<Text> {

@@ -5,7 +5,7 @@ import ./main { play }
 import ./mines { Details }
 import ./scenes/accounts { invited, signed_in }
 import ./scenes/cast { christmas, date, in_january, mine_of, new_year, this_week, week_before }
-import ./scenes/steps { ask, report, sign_off }
+import ./scenes/steps { report, set_contractor_dates, sign_off }
 
 test "an operator sees which of the weeks that have ended still lack a day"
     with scenarios, test_tabs {
@@ -102,7 +102,7 @@ test "each week with a day between a contractor's dates is due, once it has ende
       ("2999-12-31", "", ""),
       ("", "", ""),
     ] {
-      ask(c, c.haulco, first_day: first_day, last_day: last_day)
+      set_contractor_dates(c, c.haulco, first_day: first_day, last_day: last_day)
       due = c.hal.send(Server.check_in.overview(none)).due_weeks
       expect due.map(week => "{week}").join(" ") == mondays
     }
@@ -113,7 +113,7 @@ test "a contractor's first screen has its due weeks, until they're signed off"
     with scenarios, test_tabs {
   play(() => {
     c = in_january()
-    ask(c, c.haulco, first_day: "2026-12-16")
+    set_contractor_dates(c, c.haulco, first_day: "2026-12-16")
     sign_off(c.hal, week: christmas)
     report(c.hal, c.kestrel, "h......", week: christmas)
     tab = c.hal.open_tab("/")

@@ -8,7 +8,7 @@ import ./reports
 import ./scenes/accounts { invited }
 import ./scenes/cast { Cast, last_week, on_thursday }
 import ./scenes/interruptions { Interruption, interrupt }
-import ./scenes/steps { days, edit_of, report }
+import ./scenes/steps { days, filing_entries, report }
 
 with scenarios, test_tabs
 
@@ -150,14 +150,21 @@ fn play_stories(stories: [DayStory], is_operator: Bool, how: Interruption) {
   was: Entries = stories.map(it => it.was.entry(is_operator))
   theirs: Entries = stories.map(it => it.theirs.entry(is_operator))
   expected: Entries = stories.map(it => it.at_the_end().entry(is_operator))
-  file_as(colleague, c, was)
+  if was != days(".......") {
+    _ = colleague.send(filing_entries(colleague, c.kestrel, was))
+  }
 
   first = reporter.open_tab("/reports/2027-02-22/{c.kestrel}")
   for i, day in Weekday.all {
     for pick in [stories[i].tried, stories[i].mine] { enter(first, day, pick, is_operator) }
   }
 
-  tab = interrupt(reporter, name, first, how, () => file_as(colleague, c, theirs))
+  tab = interrupt(reporter, name, first, how, () => {
+    if theirs != was {
+      _ = colleague.send(filing_entries(colleague, c.kestrel, theirs))
+    }
+  })
+
   for i, day in Weekday.all {
     expect shows(tab, day, stories[i].on_the_form(), is_operator)
   }
@@ -182,20 +189,6 @@ fn play_stories(stories: [DayStory], is_operator: Bool, how: Interruption) {
   if not is_filed(tab) and clashes == 0 { file(tab) }
   expect is_filed(tab) == (expected != theirs)
   expect colleague.send(Server.reports.one(c.kestrel, last_week)).entries == expected
-}
-
-fn file_as(reporter: TestClient, c: Cast, entered: Entries) {
-  shown = reporter.send(Server.reports.one(c.kestrel, last_week))
-  if shown.entries == entered { return }
-  _ = reporter.send(
-    Server.reports.file(
-      shown.company_id,
-      c.kestrel,
-      last_week,
-      edit_of(shown.entries, entered),
-      "From the log",
-    )
-  )
 }
 
 test "a filing changes only the days that its filer changed" (

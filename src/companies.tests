@@ -3,7 +3,7 @@ import server/scenarios
 import ./main { play }
 import ./scenes/accounts { signed_in }
 import ./scenes/cast
-import ./scenes/steps { ask, asking }
+import ./scenes/steps { set_contractor_dates, setting_contractor_dates }
 
 test "an inspector registers companies, and renames one" with scenarios, test_tabs {
   play(() => {
@@ -70,10 +70,10 @@ test "only an inspector gives dates, only to a contractor, and not over another'
     with scenarios {
   play(() => {
     c = cast.set_up()
-    expect ask(c, c.orecorp) fails e and e.message == "There's no such contractor."
-    late = asking(c, c.haulco, first_day: "2026-12-16")
+    expect set_contractor_dates(c, c.orecorp) fails e and e.message == "There's no such contractor."
+    late = setting_contractor_dates(c, c.haulco, first_day: "2026-12-16")
     expect c.hal.send(late) fails e and e.kind is :forbidden
-    ask(c, c.haulco)
+    set_contractor_dates(c, c.haulco)
     expect c.ines.send(late) fails e and e.code == "changed_elsewhere"
   })
 }

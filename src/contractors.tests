@@ -6,7 +6,7 @@ import ./companies
 import ./check_in
 import ./scenes/accounts { invited }
 import ./scenes/cast { Cast, after_new_year, christmas, date, in_january, new_year }
-import ./scenes/steps { ask, report, sign_off }
+import ./scenes/steps { report, set_contractor_dates, sign_off }
 
 with scenarios, test_tabs
 
@@ -22,8 +22,8 @@ fn listed(c: Cast, week: Week = new_year) -> (Text, List<Text>) {
 test "a week lists those that it's due from first, and counts only those that it asks" {
   play(() => {
     c = in_january()
-    ask(c, c.haulco, first_day: "2026-12-16")
-    ask(c, c.deep_drill, first_day: "2026-12-01", last_day: "2026-12-21")
+    set_contractor_dates(c, c.haulco, first_day: "2026-12-16")
+    set_contractor_dates(c, c.deep_drill, first_day: "2026-12-01", last_day: "2026-12-21")
     (pat, _) = invited("pat", :reporter, c.ines.send(Server.companies.add("pump", :contractor)))
     expect [copy c.hal, copy c.dan, copy pat].map(
       it => it.send(Server.check_in.overview(none)).due_weeks.size
@@ -65,7 +65,7 @@ test "a week is counted while its sign-off stands, and is due again once it chan
 test "a contractor's page has its weeks, their mines, and every sign-off" {
   play(() => {
     c = in_january()
-    ask(c, c.deep_drill, first_day: "2026-12-27")
+    set_contractor_dates(c, c.deep_drill, first_day: "2026-12-27")
     report(c.dan, c.osprey, "d......", week: christmas)
     report(c.dan, c.osprey, ".......", week: christmas)
     report(c.hal, c.osprey, "h......", week: new_year)
@@ -92,11 +92,11 @@ test "a contractor's page has its weeks, their mines, and every sign-off" {
 test "its pages skip the weeks that have nothing, and miss none that was signed off" {
   play(() => {
     c = in_january()
-    ask(c, c.haulco, first_day: "")
+    set_contractor_dates(c, c.haulco, first_day: "")
     tab = c.ines.open_tab("/contractors/{c.haulco}")
     expect tab.is_visible("No week has been asked for, reported on or signed off.")
 
-    ask(c, c.haulco, first_day: "2026-01-05", last_day: "2026-04-05")
+    set_contractor_dates(c, c.haulco, first_day: "2026-01-05", last_day: "2026-04-05")
     sign_off(c.hal, week: date("2000-01-03"))
     report(c.hal, c.kestrel, "h......", week: new_year)
     tab.reload()

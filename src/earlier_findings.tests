@@ -3,23 +3,19 @@ import test_tabs { css }
 import server/scenarios { kill, move_clock, start }
 import ./main { play }
 import ./scenes/cast { Cast, new_year }
-import ./scenes/steps { add_mine, report, review, set_dates }
+import ./scenes/readings { downloaded }
+import ./scenes/steps { add_mine, report, review, set_mine_dates }
 
 with scenarios
 
 // Returns the finding, the stage and the earlier finding of each line in the download.
-fn downloaded(c: Cast) -> List<Text> {
-  lines = c.ines.get("/findings.csv").body.lines()
-  expect lines[0].ends_with(",Note,Earlier finding")
-  lines[1..].map(line => {
-    cells = line.split(',').list()
-    "{cells[6]}|{cells[7]}|{cells[11]}"
-  })
+fn verdicts(c: Cast) -> List<Text> {
+  downloaded(c).map(day => "{day.finding}|{day.stage}|{day.earlier_finding}")
 }
 
 fn soften_osprey() -> Cast {
   c = cast.set_up()
-  set_dates(c, c.osprey)
+  set_mine_dates(c, c.osprey)
   report(c.olga, c.osprey, "III....", week: new_year)
   report(c.hal, c.osprey, "hhh....", week: new_year)
   report(c.olga, c.osprey, ".MW....", week: new_year)
@@ -29,7 +25,7 @@ fn soften_osprey() -> Cast {
 test "a day keeps its earlier finding through a review, until it's as bad again" {
   play(() => {
     c = soften_osprey()
-    expect downloaded(c) == [
+    expect verdicts(c) == [
       "Work at a silent mine|open|Work at an idle mine",
       "Production during maintenance|open|Work at an idle mine",
       "|amended away|Work at an idle mine",
@@ -37,7 +33,7 @@ test "a day keeps its earlier finding through a review, until it's as bad again"
 
     review(c.ines, c.osprey, [:tuesday], :explained, week: new_year)
     report(c.olga, c.osprey, "IMW....", week: new_year)
-    expect downloaded(c) == [
+    expect verdicts(c) == [
       "Work at an idle mine|open|",
       "Production during maintenance|reviewed|Work at an idle mine",
       "|amended away|Work at an idle mine",
@@ -79,9 +75,9 @@ test "a day that gets worse has no earlier finding, and afterward has the worst"
     report(c.olga, merlin, "M......", week: new_year)
     report(c.hal, merlin, "h......", week: new_year)
     report(c.olga, merlin, "I......", week: new_year)
-    expect downloaded(c) == ["Work at an idle mine|open|"]
+    expect verdicts(c) == ["Work at an idle mine|open|"]
     report(c.olga, merlin, "W......", week: new_year)
-    expect downloaded(c) == ["|amended away|Work at an idle mine"]
+    expect verdicts(c) == ["|amended away|Work at an idle mine"]
   })
 }
 
@@ -93,7 +89,7 @@ test "reports that never stood at the same time were never a contradiction" {
     report(c.olga, kite, "W......", week: new_year)
     report(c.hal, kite, "hh.....", week: new_year)
     report(c.olga, kite, "WW.....", week: new_year)
-    expect downloaded(c).is_empty()
+    expect verdicts(c).is_empty()
   })
 }
 
@@ -108,7 +104,7 @@ test "neither a clock that's set back nor a restart changes which version came f
     report(c.hal, c.kestrel, "h......")
     kill()
     start([])
-    expect downloaded(c) == ["|amended away|Work at an idle mine", "|amended away|"]
+    expect verdicts(c) == ["|amended away|Work at an idle mine", "|amended away|"]
   })
 }
 

@@ -11,7 +11,7 @@ import ./reports
 import ./scenes/accounts { id_of, invited, signed_in }
 import ./scenes/cast { Cast, christmas, in_january, new_year }
 import ./scenes/readings { stages }
-import ./scenes/steps { add_mine, report, review, sign_off }
+import ./scenes/steps { add_mine, link, report, review, sign_off }
 
 with scenarios
 
@@ -59,8 +59,7 @@ test "that goes for a contractor's reporter too, who took it all back and change
     report(c.hal, c.kestrel, "......h")
     report(c.hal, c.kestrel, ".......")
     report(c.dan, c.kestrel, "d......")
-    moved = Edit.of(some(c.haulco), some(c.orecorp))
-    _ = c.ines.send(Server.people.link(id_of(c.ines, "hal"), moved))
+    link(c.ines, "hal", c.orecorp)
     expect review(promote("hal", :inspector), c.kestrel, [:monday], :needs_visit) fails e
       and e.kind is :forbidden
   })

@@ -10,14 +10,14 @@ import ./main { play }
 import ./reports
 import ./scenes/cast { last_week, new_year }
 import ./scenes/readings { stages }
-import ./scenes/steps { add_mine, days, report, set_dates }
+import ./scenes/steps { add_mine, days, report, set_mine_dates }
 
 with scenarios
 
 test "a former operator can't clear a finding on a day after the mine's last" {
   play(() => {
     c = cast.set_up()
-    set_dates(c, c.kestrel, last_day: "2026-12-30")
+    set_mine_dates(c, c.kestrel, last_day: "2026-12-30")
     report(c.hal, c.kestrel, "...h...", week: new_year)
     expect report(c.olga, c.kestrel, "IIIW...", week: new_year) fails e
       and e.message
@@ -47,7 +47,7 @@ test "days that were reported before the dates moved stay, and the others can be
     c = cast.set_up()
     heron = add_mine(c, c.orecorp, "Heron")
     report(c.olga, heron, "IIIIIII", week: new_year)
-    set_dates(c, heron, last_day: "2026-12-30")
+    set_mine_dates(c, heron, last_day: "2026-12-30")
     report(c.olga, heron, "MIIIIII", week: new_year)
     for letters in ["MIIIWII", "MIII.II"] {
       expect report(c.olga, heron, letters, week: new_year) fails e
@@ -84,7 +84,7 @@ test "an operator's form offers only the mine's days, and fills only those blank
       ("2026-12-29", "2027-01-02", ".xxxxx.", "First day: Dec 29, 2026 · Last day: Jan 2, 2027"),
       ("2026-12-28", "2027-01-03", "xxxxxxx", ""),
     )
-    set_dates(c, c.kestrel, first_day: first_day, last_day: last_day)
+    set_mine_dates(c, c.kestrel, first_day: first_day, last_day: last_day)
     tab = c.olga.open_tab("/reports/2026-12-28/{c.kestrel}")
     expect offered(tab, statuses) == own_days
     expect tab.texts(css("form .alert strong")).join("") == notice
@@ -101,7 +101,7 @@ test "it shows the days that were reported before the dates moved, and files the
   play(() => {
     c = cast.set_up()
     report(c.olga, c.kestrel, "IIIII..")
-    set_dates(c, c.kestrel, last_day: "2027-02-24")
+    set_mine_dates(c, c.kestrel, last_day: "2027-02-24")
     tab = c.olga.open_tab("/reports/2027-02-22/{c.kestrel}")
     expect tab.is_checked("Friday: Idle") and offered(tab, statuses) == "xxx...."
     tab.click("Monday: Maintenance only")
@@ -123,7 +123,7 @@ test "a day that was entered but not filed before the dates moved doesn't block 
     tab.click("Friday: Working")
     is_away = each(false, true)
     if is_away { tab.click("All your reports") }
-    set_dates(c, c.kestrel, last_day: "2027-02-24")
+    set_mine_dates(c, c.kestrel, last_day: "2027-02-24")
     wait(5s)
     if is_away {
       tab.visit(address)
@@ -148,8 +148,8 @@ test "a contractor sees the date that a week runs past, and may still report any
     with test_tabs {
   play(() => {
     c = cast.set_up()
-    set_dates(c, c.kestrel, last_day: "2026-12-30")
-    set_dates(c, c.osprey)
+    set_mine_dates(c, c.kestrel, last_day: "2026-12-30")
+    set_mine_dates(c, c.osprey)
     gold = c.ines.send(Server.companies.add("Gold", :operator))
     _ = add_mine(c, gold, "Falcon", first_day: "2026-12-31")
 
@@ -182,7 +182,7 @@ test "an inspector sees the first or last day that a mine's week runs past" with
       ("2026-12-29", "", "First day: Dec 29, 2026"),
       ("2026-12-28", "2027-01-03", ""),
     ] {
-      set_dates(c, c.kestrel, first_day: first_day, last_day: last_day)
+      set_mine_dates(c, c.kestrel, first_day: first_day, last_day: last_day)
       tab = c.ines.open_tab("/mines/{c.kestrel}/2026-12-28")
       expect tab.texts(css(".alert strong")).join("") == shown
     }

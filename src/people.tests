@@ -4,9 +4,9 @@ import ./account
 import ./main { play }
 import ./people
 import ./reset
-import ./scenes/accounts { id_of, invited, joined, mailed_code, signed_in }
+import ./scenes/accounts { id_of, invited, joined, listed_person, mailed_code, signed_in }
 import ./scenes/cast
-import ./scenes/steps { filing, report, reviewing }
+import ./scenes/steps { filing, link, linking, report, reviewing }
 
 test "an admin invites an inspector, demotes them, and disables them" with scenarios, test_tabs {
   play(() => {
@@ -77,17 +77,12 @@ test "nobody is both an inspector and a company's reporter" with scenarios {
     (_, hal_id) = invited("hal", :reporter, haulco)
     admin.send(Server.people.set_role(hal_id, :inspector))
     expect signed_in("hal").send(Server.account.me()).company is none
-    expect admin.send(Server.people.link(hal_id, Edit.of(none, some(haulco)))) fails e
-      and e.message == refusal
+    expect link(admin, "hal", haulco) fails e and e.message == refusal
   })
 }
 
 // ## People who have lost their access
 // Each call is one that they were allowed to make, and it works once they're allowed again.
-
-fn company_of(staff: TestClient, id: Str) -> Text? {
-  staff.send(Server.people.list()).first_where(it => it.id == id)?.company_id
-}
 
 test "a disabled reporter can't file or amend, until they're enabled again" with scenarios {
   play(() => {
@@ -115,11 +110,10 @@ test "a disabled reporter can't file or amend, until they're enabled again" with
 test "an inspector who is disabled or demoted can't review or link" with scenarios {
   play(() => {
     (c, admin) = (cast.set_up(), signed_in("admin"))
-    (ines_id, hal_id) = (id_of(admin, "ines"), id_of(admin, "hal"))
+    ines_id = id_of(admin, "ines")
     report(c.hal, c.kestrel, "h......")
-    haulco = company_of(admin, hal_id)
     review = reviewing(c.ines, c.kestrel, [:monday], :explained)
-    link = Server.people.link(hal_id, Edit.of(haulco, some(c.orecorp)))
+    move = linking(admin, "hal", c.orecorp)
 
     (removal, refusal, restoration) = each(
       (
@@ -135,13 +129,13 @@ test "an inspector who is disabled or demoted can't review or link" with scenari
     )
     admin.send(removal)
     expect c.ines.send(review) fails e and e.kind == refusal
-    expect c.ines.send(link) fails e and e.kind == refusal
-    expect stored_rows("reviews").is_empty() and company_of(admin, hal_id) == haulco
+    expect c.ines.send(move) fails e and e.kind == refusal
+    expect stored_rows("reviews").is_empty() and listed_person(admin, "hal").company_id == c.haulco
 
     admin.send(restoration)
     signed_in("ines").send(review)
-    _ = signed_in("ines").send(link)
-    expect stored_rows("reviews").size == 1 and company_of(admin, hal_id) == c.orecorp
+    _ = signed_in("ines").send(move)
+    expect stored_rows("reviews").size == 1 and listed_person(admin, "hal").company_id == c.orecorp
   })
 }
 
@@ -151,7 +145,6 @@ test "someone who has left a company can't get its report by repeating a call" w
   play(() => {
     (c, admin) = (cast.set_up(), signed_in("admin"))
     hal_id = id_of(admin, "hal")
-    haulco = company_of(admin, hal_id)
     (same_call, call) =
       (c.hal.with_header("idempotency-key", "k1"), filing(c.hal, c.kestrel, "h......"))
     expect same_call.post_call(call).contains("hauling")
@@ -159,12 +152,12 @@ test "someone who has left a company can't get its report by repeating a call" w
 
     match each(Departure.all) {
       :disabled => admin.send(Server.people.set_disabled(hal_id, true))
-      :unlinked => _ = admin.send(Server.people.link(hal_id, Edit.of(haulco, none)))
-      :moved => _ = admin.send(Server.people.link(hal_id, Edit.of(haulco, some(c.orecorp))))
+      :unlinked => link(admin, "hal", none)
+      :moved => link(admin, "hal", c.orecorp)
       :made_inspector_then_moved => {
         admin.send(Server.people.set_role(hal_id, :inspector))
         admin.send(Server.people.set_role(hal_id, :reporter))
-        _ = admin.send(Server.people.link(hal_id, Edit.of(none, some(c.orecorp))))
+        link(admin, "hal", c.orecorp)
       }
     }
 

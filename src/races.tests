@@ -13,7 +13,7 @@ import ./sign_offs
 import ./scenes/accounts { id_of, invited, signed_in }
 import ./scenes/cast { date, in_january, last_week, late_mines, mine_of, new_year }
 import ./scenes/readings { asked_since, stages, standing, whole_week }
-import ./scenes/steps { days, filing, report, reviewing, signing }
+import ./scenes/steps { days, filing, linking, report, reviewing, signing }
 
 with scenarios
 
@@ -201,11 +201,10 @@ test "someone signs off while a filing with no reason arrives, and they're being
   play(() => {
     c = in_january()
     (hana, _) = invited("hana", :reporter, c.haulco)
-    moved = Edit.of(some(c.haulco), some(c.deep_drill))
     racing = [
       c.hal.new_call(signing(c.hal)),
       hana.new_call(filing(hana, c.kestrel, "h......", week: new_year, note: "")),
-      c.ines.new_call(Server.people.link(id_of(c.ines, "hal"), moved)),
+      c.ines.new_call(linking(c.ines, "hal", c.deep_drill)),
     ]
     is_saved = overlap(racing, order).map(reply => reply.status() == 200)
 

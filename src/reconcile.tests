@@ -9,6 +9,7 @@ import ./main { play }
 import ./visits
 import ./reviews
 import ./scenes/cast { Cast, last_week }
+import ./scenes/readings { downloaded }
 import ./scenes/steps { report, review }
 
 // Two days are enough to tell them apart, and make it likely that steps meet.
@@ -129,9 +130,8 @@ fn follows_model(steps: [Step]) {
         expect (days[day].stage() is :amended_away) == was_amended_away(log, day)
       }
 
-      for line in c.ines.get("/findings.csv").body.lines()[1..] {
-        cells = line.split(',').list()
-        expect cells[5] == contractors_in(log, if cells[0] == "{last_week}" { 0 } else { 1 })
+      for line in downloaded(c) {
+        expect line.work == contractors_in(log, if line.date == "{last_week}" { 0 } else { 1 })
       }
 
       listed = c.ines.send(Server.docket.list(:to_review, Query {})).total

@@ -5,7 +5,7 @@ import ./main { play }
 import ./reminders
 import ./scenes/cast { Cast, after_new_year, late_mines, new_year, on_thursday, this_week }
 import ./scenes/readings { asked_since, history, whole_week }
-import ./scenes/steps { add_mine, ask, remind, report, review }
+import ./scenes/steps { add_mine, remind, report, review, set_contractor_dates }
 
 with scenarios, test_tabs
 
@@ -159,7 +159,7 @@ test "on a phone, the Weeks screen has a row's report, its button and its days i
   set_time_limit(3m)
   play(() => {
     (c, _) = late_mines()
-    ask(c, c.haulco)
+    set_contractor_dates(c, c.haulco)
     report(c.hal, c.kestrel, "h......", week: new_year)
     _ = remind(c.ines, c.kestrel)
     tab = c.ines.open_tab("/weeks/{new_year}")

@@ -10,7 +10,7 @@ import ./board
 import ./scenes/accounts { id_of, sign_in_by_form, signed_in }
 import ./scenes/cast { after_new_year, late_mines, new_year }
 import ./scenes/readings { asked_since, history, mail_since, whole_week }
-import ./scenes/steps { remind, report }
+import ./scenes/steps { link, remind, report }
 
 with scenarios, test_tabs
 
@@ -60,9 +60,8 @@ test "a mail that's waiting doesn't go to someone who no longer reports for the 
     departure = each(Departure.all)
     match departure {
       :disabled => admin.send(Server.people.set_disabled(omar_id, true))
-      :unlinked => _ = admin.send(Server.people.link(omar_id, Edit.of(some(c.orecorp), none)))
-      :moved =>
-        _ = admin.send(Server.people.link(omar_id, Edit.of(some(c.orecorp), some(c.haulco))))
+      :unlinked => link(admin, "omar", none)
+      :moved => link(admin, "omar", c.haulco)
       :made_inspector => admin.send(Server.people.set_role(omar_id, :inspector))
       :mine_moved => {
         was = admin.send(Server.board.one_mine(c.osprey, none)).mine.details

@@ -8,7 +8,7 @@ import ./people
 import ./scenes/accounts { id_of, invited, signed_in }
 import ./scenes/cast { after_new_year, christmas, late_mines, new_year }
 import ./scenes/readings { asked_since, mail_since, whole_week }
-import ./scenes/steps { add_mine, remind, report, review, reviewing, set_dates }
+import ./scenes/steps { add_mine, link, remind, report, review, reviewing, set_mine_dates }
 
 with scenarios
 
@@ -94,9 +94,9 @@ test "a day begins, and a week ends, in the server's time zone" {
 test "only days within the mine's dates are asked for" {
   play(() => {
     (c, more) = late_mines()
-    set_dates(c, more.heron, last_day: "2026-12-30")
+    set_mine_dates(c, more.heron, last_day: "2026-12-30")
     report(signed_in("gus"), more.heron, "W......", week: new_year)
-    set_dates(c, c.osprey, first_day: "2027-01-03")
+    set_mine_dates(c, c.osprey, first_day: "2027-01-03")
     since = checkpoint()
     expect remind(c.ines, more.heron) == 1 and remind(c.ines, c.osprey) == 2
     expect asked_since(since) == ["gus: 29 30", "olga: 3", "omar: 3"]
@@ -113,8 +113,8 @@ test "nobody who is disabled, only invited or with another company is mailed" {
     (c, more) = late_mines()
     c.ines.send(Server.people.set_disabled(id_of(c.ines, "omar"), true))
     c.ines.send(Server.people.invite("Oona", "oona@example.com", :reporter, c.orecorp))
-    (_, otto_id) = invited("otto", :reporter, c.orecorp)
-    _ = c.ines.send(Server.people.link(otto_id, Edit.of(some(c.orecorp), some(more.gold))))
+    _ = invited("otto", :reporter, c.orecorp)
+    link(c.ines, "otto", more.gold)
     wait(10s)
     since = checkpoint()
     expect remind(c.ines, c.osprey) == 1

@@ -4,12 +4,11 @@ import test_tabs { BrowserTab, css }
 import server/scenarios { move_clock, stored_rows, wait }
 import ../share/weeks { Weekday }
 import ./main { play }
-import ./people
 import ./reports
-import ./scenes/accounts { id_of, sign_in_by_form, signed_in }
-import ./scenes/cast { Cast, last_week, on_thursday, this_week, week_before }
+import ./scenes/accounts { sign_in_by_form, signed_in }
+import ./scenes/cast { last_week, on_thursday, this_week, week_before }
 import ./scenes/interruptions { Interruption, interrupt }
-import ./scenes/steps { days, report, set_dates }
+import ./scenes/steps { days, link, report, set_mine_dates }
 
 with scenarios, test_tabs
 
@@ -55,19 +54,13 @@ test "the arrow keys reach every choice for a day, and change no other day" {
 
 // ## A reporter who is moved to another company
 
-fn move_hal_to_deep_drill(c: Cast) {
-  _ = c.ines.send(
-    Server.people.link(id_of(c.ines, "hal"), Edit.of(some(c.haulco), some(c.deep_drill)))
-  )
-}
-
 test "a form that was open doesn't carry one company's entries into another's report" {
   play(() => {
     c = cast.set_up()
     report(c.hal, c.kestrel, "hhh....")
     tab = c.hal.open_tab("/reports/2027-02-22/{c.kestrel}")
     tab.click("Friday: Hauling")
-    move_hal_to_deep_drill(c)
+    link(c.ines, "hal", c.deep_drill)
     wait(5s)
     expect not tab.is_checked("Monday: Hauling")
 
@@ -84,7 +77,7 @@ test "nor does a report that's still on its way" {
     tab.click("Monday: Hauling")
     tab.set_network(:late_request(10s))
     tab.click("File report")
-    move_hal_to_deep_drill(c)
+    link(c.ines, "hal", c.deep_drill)
     wait(45s)
     expect stored_rows("reports").is_empty()
     expect tab.screen().contains("You now report for another company")
@@ -97,7 +90,13 @@ test "nor do days that were unfiled when the form was interrupted" {
     c = cast.set_up()
     first = c.hal.open_tab("/reports/2027-02-22/{c.kestrel}")
     first.click("Monday: Hauling")
-    tab = interrupt(c.hal, "hal", first, each(Interruption.all), () => move_hal_to_deep_drill(c))
+    tab = interrupt(
+      c.hal,
+      "hal",
+      first,
+      each(Interruption.all),
+      () => link(c.ines, "hal", c.deep_drill),
+    )
     expect not tab.is_checked("Monday: Hauling") and unsaved_notices(tab).is_empty()
 
     tab.click("Sunday: Drilling")
@@ -123,7 +122,7 @@ test "what's filed after any interruption is what was entered before it" {
   set_time_limit(5m)
   play(() => {
     c = on_thursday()
-    set_dates(c, c.osprey, first_day: "2027-02-17", last_day: "2027-02-24")
+    set_mine_dates(c, c.osprey, first_day: "2027-02-17", last_day: "2027-02-24")
     (name, mine_id, week, presses, entered) = each(
       ("olga", copy c.kestrel, last_week, "Monday: Working/Tuesday: Idle", "WI....."),
       (
@@ -172,7 +171,7 @@ test "but it's gone once they cancel, sign out or are moved to another company" 
       }
       else => {
         tab.click("All your reports")
-        move_hal_to_deep_drill(c)
+        link(c.ines, "hal", c.deep_drill)
       }
     }
 
@@ -216,7 +215,7 @@ test "unfiled days are put back in the current week, and in a mine's last" {
     tab.visit(address)
     expect chosen_rows(tab) == List.filled(7, 3) and unsaved_notices(tab).is_empty()
 
-    set_dates(c, c.kestrel, last_day: "2027-02-24")
+    set_mine_dates(c, c.kestrel, last_day: "2027-02-24")
     tab.visit("/reports/2027-02-22/{c.kestrel}")
     tab.click("Fill the blanks as Idle")
     tab.reload()
@@ -273,7 +272,7 @@ test "once they file or cancel, nothing that they entered before comes back as u
       :by_a_reload => tab.reload()
       :by_the_mines_dates => {
         tab.click("All your reports")
-        set_dates(c, c.kestrel, last_day: "2027-03-02")
+        set_mine_dates(c, c.kestrel, last_day: "2027-03-02")
         tab.visit(address)
       }
     }

@@ -5,11 +5,10 @@ import server/scenarios { anonymous, kill, start, wait }
 import ../share/entries { Entry }
 import ./main { play, play_in_zone }
 import ./mines
-import ./people
 import ./companies
-import ./scenes/accounts { id_of, invited, joined }
+import ./scenes/accounts { invited, joined }
 import ./scenes/cast { last_week, mine_of, this_week }
-import ./scenes/steps { days, edit_of, filing, report }
+import ./scenes/steps { days, edit_of, filing, link, report }
 
 with scenarios
 
@@ -111,9 +110,7 @@ test "someone who moves to another company loses the first one's reports" {
   play(() => {
     c = cast.set_up()
     report(c.hal, c.kestrel, "hhh....")
-    hal_id = id_of(c.ines, "hal")
-    haulco = c.ines.send(Server.people.list()).first_where(it => it.id == hal_id)?.company_id
-    _ = c.ines.send(Server.people.link(hal_id, Edit.of(haulco, some(c.orecorp))))
+    link(c.ines, "hal", c.orecorp)
     expect c.hal.send(Server.reports.one(c.kestrel, last_week)).versions.is_empty()
   })
 }

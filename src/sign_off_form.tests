@@ -3,13 +3,12 @@ import calls { Edit }
 import test_tabs { css }
 import server/scenarios { becomes_true, wait }
 import ./main { play }
-import ./people
 import ./sign_offs
-import ./scenes/accounts { id_of, invited, signed_in }
+import ./scenes/accounts { invited, signed_in }
 import ./scenes/cast { christmas, in_january, new_year }
 import ./scenes/interruptions { SessionEnd, lose_session }
 import ./scenes/readings { standing }
-import ./scenes/steps { report, sign_off, signing }
+import ./scenes/steps { link, report, sign_off, signing }
 
 with scenarios, test_tabs
 
@@ -94,8 +93,7 @@ test "someone who is moved to another company signs off for neither from that sc
     c = in_january()
     (tab, late) = (c.hal.open_tab("/sign-off/2026-12-21"), signing(c.hal, week: christmas))
     tab.click("No work at any mine")
-    moved = Edit.of(some(c.haulco), some(c.deep_drill))
-    _ = c.ines.send(Server.people.link(id_of(c.ines, "hal"), moved))
+    link(c.ines, "hal", c.deep_drill)
     expect c.hal.send(late) fails e and e.message.starts_with("You now report for another company")
     expect becomes_true(5s, () => tab.count(css("main form")) == 0)
     expect tab.has_text(css(".alert"), "You now report for another company")

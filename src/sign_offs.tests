@@ -3,7 +3,7 @@ import ./main { play, play_in_zone }
 import ./scenes/accounts { invited }
 import ./scenes/cast { after_new_year, christmas, in_january, new_year }
 import ./scenes/readings { standing }
-import ./scenes/steps { add_mine, ask, days, report, sign_off, signing }
+import ./scenes/steps { add_mine, days, report, set_contractor_dates, sign_off, signing }
 
 with scenarios
 
@@ -33,7 +33,7 @@ test "only a contractor signs off, and its dates don't stop it" {
       expect outsider.send(Server.sign_offs.one(new_year)) fails e and e.kind is :forbidden
     }
 
-    ask(c, c.haulco, first_day: each("", "2027-01-04"))
+    set_contractor_dates(c, c.haulco, first_day: each("", "2027-01-04"))
     expect standing(c.hal) == :not_asked
     sign_off(c.hal)
     expect standing(c.hal) == :no_work

@@ -3,7 +3,7 @@ import server/scenarios
 import ./main { play }
 import ../share/weeks { Week }
 import ./scenes/cast { Cast, after_new_year, christmas, date, in_january, new_year }
-import ./scenes/steps { ask, report, set_dates, sign_off }
+import ./scenes/steps { report, set_contractor_dates, set_mine_dates, sign_off }
 
 with scenarios, test_tabs
 
@@ -50,7 +50,7 @@ test "it waits again once a signed week changes, unless that week isn't asked fo
     sign_off(c.dan)
     report(c.dan, c.kestrel, ".d.....", week: new_year)
     expect awaited(c, c.kestrel, new_year) == "Waiting on Deep Drill"
-    ask(c, c.deep_drill, last_day: "2026-12-27")
+    set_contractor_dates(c, c.deep_drill, last_day: "2026-12-27")
     expect awaited(c, c.kestrel, new_year) == ""
   })
 }
@@ -58,7 +58,7 @@ test "it waits again once a signed week changes, unless that week isn't asked fo
 test "the boards show it for a week after the mine's last day, and count no more for that" {
   play(() => {
     c = in_january()
-    set_dates(c, c.kestrel, last_day: "2026-12-20")
+    set_mine_dates(c, c.kestrel, last_day: "2026-12-20")
     report(c.hal, c.kestrel, "h......", week: date("2026-12-14"))
     expect awaited(c, c.kestrel, christmas) == "Waiting on Haulco"
     expect c.ines.open_tab("/weeks/{christmas}").texts(css(".stats dd"))

@@ -5,7 +5,7 @@ import server/scenarios {
 }
 import ../../share/joining { anyone_may_join }
 import ../account
-import ../people
+import ../people { Person }
 import ../reset
 import ../roles { Role }
 
@@ -57,7 +57,10 @@ pub fn invited(
   (signed_in(name), id_of(admin, name))
 }
 
-pub fn id_of(staff: TestClient, name: Str) -> Text {
+// Returns their row on the People screen.
+pub fn listed_person(staff: TestClient, name: Str) -> Person {
   everyone = staff.send(Server.people.list())
-  copy (everyone.first_where(it => it.email == "{name}@example.com") else panic("not listed")).id
+  copy everyone.first_where(it => it.email == "{name}@example.com") else panic("not listed")
 }
+
+pub fn id_of(staff: TestClient, name: Str) -> Text { listed_person(staff, name).id }

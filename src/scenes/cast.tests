@@ -6,7 +6,7 @@ import ../companies
 import ../mines { Details }
 import ./accounts { invited }
 import ./cast
-import ./steps { add_mine, ask, report, review, set_dates }
+import ./steps { add_mine, report, review, set_contractor_dates, set_mine_dates }
 
 // A scene starts on the Monday of `this_week`.
 pub const this_week: Week = time.Date { year: 2027, month: 3, day: 1 }
@@ -71,12 +71,12 @@ pub fn in_january() -> Cast {
   move_clock(24h * -54)
   c = cast.set_up()
   for mine_id in [c.kestrel, c.osprey] {
-    set_dates(c, mine_id)
+    set_mine_dates(c, mine_id)
     report(c.olga, mine_id, "IIIIIII", week: new_year)
   }
 
-  ask(c, c.haulco)
-  ask(c, c.deep_drill)
+  set_contractor_dates(c, c.haulco)
+  set_contractor_dates(c, c.deep_drill)
   c
 }
 
@@ -87,7 +87,7 @@ pub data Others { ivan: TestClient, gold: Text, heron: Text }
 pub fn late_mines() -> (Cast, Others) {
   move_clock(24h * -54)
   c = cast.set_up()
-  for mine_id in [c.kestrel, c.osprey] { set_dates(c, mine_id) }
+  for mine_id in [c.kestrel, c.osprey] { set_mine_dates(c, mine_id) }
   gold = c.ines.send(Server.companies.add("Gold", :operator))
   _ = (invited("omar", :reporter, c.orecorp), invited("gus", :reporter, gold))
   (c, Others { ivan: invited("ivan", :inspector).0, heron: add_mine(c, gold, "Heron"), gold })

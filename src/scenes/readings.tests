@@ -27,6 +27,24 @@ pub fn standing(reporter: TestClient, week: Week = new_year) -> Standing {
   reporter.send(Server.sign_offs.one(week)).status.standing
 }
 
+// The cells of the download that tests pick out. findings_sheet.tests checks its headings.
+pub data DownloadedDay { date: Text, work: Text, finding: Text, stage: Text, earlier_finding: Text }
+
+// No cell may have a comma in it.
+pub fn downloaded(c: Cast) -> List<DownloadedDay> {
+  c.ines.get("/findings.csv").body.lines()[1..].map(line => {
+    cells = line.split(',').list()
+    expect cells.size == 12
+    DownloadedDay {
+      date: cells[0],
+      work: cells[5],
+      finding: cells[6],
+      stage: cells[7],
+      earlier_finding: cells[11],
+    }
+  })
+}
+
 // Returns the steps in the history of a mine's week, without their times of day.
 pub fn history(c: Cast, mine_id: Str) -> List<Text> {
   steps = c.ines.open_tab("/mines/{mine_id}/{new_year}").texts(css(".history .titled"))

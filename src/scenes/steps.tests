@@ -1,4 +1,4 @@
-// Short ways for the cast to do things. A name that ends in "ing" only prepares the call.
+// Short ways for the cast to do things. A name with "ing" in it only prepares the call.
 import calls { Edit, ExportCall, Seen }
 import time
 import server/scenarios { TestClient }
@@ -8,10 +8,12 @@ import ../../share/weeks { Week, Weekday }
 import ../board
 import ../companies { EnteredDates }
 import ../mines { Details }
+import ../people
 import ../reminders
 import ../reports
 import ../reviews
 import ../sign_offs
+import ./accounts { listed_person }
 import ./cast { Cast, date, last_week, mine_of, new_year }
 
 // Registers a mine that has to report on `new_year`, unless it's given other dates.
@@ -22,14 +24,14 @@ pub fn add_mine(c: Cast, operator_id: Str, name: Str, first_day: Str = "2025-01-
   }))
 }
 
-pub fn set_dates(c: Cast, mine_id: Str, first_day: Str = "2025-01-06", last_day: Str = "") {
+pub fn set_mine_dates(c: Cast, mine_id: Str, first_day: Str = "2025-01-06", last_day: Str = "") {
   was = c.ines.send(Server.board.one_mine(mine_id, none)).mine.details
   now = Details { ..was, first_day: date(first_day), last_day: time.Date.parse(last_day) }
   _ = c.ines.send(Server.mines.update(mine_id, Edit.of(was, now)))
 }
 
 // The call that would give a contractor these dates. A blank one is left out.
-pub fn asking(
+pub fn setting_contractor_dates(
   c: Cast,
   company_id: Str,
   first_day: Str = "2025-01-06",
@@ -41,8 +43,23 @@ pub fn asking(
   Server.companies.set_dates(company_id, Edit.of(was, now))
 }
 
-pub fn ask(c: Cast, company_id: Str, first_day: Str = "2025-01-06", last_day: Str = "") {
-  _ = c.ines.send(asking(c, company_id, first_day: first_day, last_day: last_day))
+pub fn set_contractor_dates(
+  c: Cast,
+  company_id: Str,
+  first_day: Str = "2025-01-06",
+  last_day: Str = "",
+) {
+  _ = c.ines.send(setting_contractor_dates(c, company_id, first_day: first_day, last_day: last_day))
+}
+
+// The call that would link someone to a company, or to none, from a page that's up to date.
+pub fn linking(staff: TestClient, name: Str, company_id: Text?) -> ExportCall<Text?> {
+  person = listed_person(staff, name)
+  Server.people.link(person.id, Edit.of(person.company_id, company_id))
+}
+
+pub fn link(staff: TestClient, name: Str, company_id: Text?) {
+  _ = staff.send(linking(staff, name, company_id))
 }
 
 // Reads a week that has a letter for each day. W, M and I are working, maintenance only and idle.
@@ -66,6 +83,17 @@ pub fn edit_of(was: Entries, now: Entries) -> Edit<FormDays> {
 }
 
 // The call that would make their report say this, from a page that's up to date.
+pub fn filing_entries(
+  reporter: TestClient,
+  mine_id: Str,
+  entered: Entries,
+  week: Week = last_week,
+  note: Str = "From the log",
+) -> ExportCall<FormDays> {
+  shown = reporter.send(Server.reports.one(mine_id, week))
+  Server.reports.file(shown.company_id, mine_id, week, edit_of(shown.entries, entered), note)
+}
+
 pub fn filing(
   reporter: TestClient,
   mine_id: Str,
@@ -73,8 +101,7 @@ pub fn filing(
   week: Week = last_week,
   note: Str = "From the log",
 ) -> ExportCall<FormDays> {
-  shown = reporter.send(Server.reports.one(mine_id, week))
-  Server.reports.file(shown.company_id, mine_id, week, edit_of(shown.entries, days(letters)), note)
+  filing_entries(reporter, mine_id, days(letters), week: week, note: note)
 }
 
 pub fn report(
