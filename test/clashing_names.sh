@@ -3,23 +3,11 @@
 # companies "Haul Co" and "Haul  Co". Olga has reported Monday 28 December 2026 as idle at the mine
 # "Red Hill", and as working at "Red  Hill".
 set -eu
-mkdir -m 700 data
-tar -xzf "$(dirname "$0")/clashing_names.tar.gz" -C data
+. "$(dirname "$0")/helpers.sh"
 
-DATA=data DATA_THERE=1 timeout 120 "$PROGRAM" &
-server=$!
-trap 'kill $server; wait $server || true' EXIT
-curl -fs --retry 60 --retry-delay 1 --retry-all-errors -o /dev/null "$URL/healthz"
-
-# Takes who is calling, the export and its arguments.
-call() {
-  curl -sS -b "$1" -c "$1" -H "origin: $URL" -H 'content-type: application/json' \
-    -d "$3" "$URL/_calls/$2"
-}
-
-for name in admin olga; do
-  call $name account/sign_in "{\"email\":\"$name@example.com\",\"password\":\"a-password\"}" > /dev/null
-done
+unpack_data clashing_names
+start_server DATA_THERE=1
+sign_in admin olga
 
 # Takes the file and a name.
 id_of() { call admin "$1/list" '{}' | sed "s/.*\"id\":\"\([^\"]*\)\",[^,]*\"name\":\"$2\".*/\1/"; }

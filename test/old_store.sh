@@ -8,9 +8,9 @@
 #   Harrier  I    h    and then the hauling was taken back
 #   Kite     I    W    hh   WW
 set -eu
-mkdir -m 700 data
-tar -xzf "$(dirname "$0")/old_store.tar.gz" -C data
+. "$(dirname "$0")/helpers.sh"
 
+unpack_data old_store
 cat > expected <<'END'
 2026-12-28,Osprey,North Range,Ore,Nothing reported,Haul: Hauling,Work at a silent mine,open,,,,Work at an idle mine
 2026-12-29,Osprey,North Range,Ore,Maintenance only,Haul: Hauling,Production during maintenance,reviewed,Explained,Admin,Phoned,Work at an idle mine
@@ -20,15 +20,9 @@ cat > expected <<'END'
 END
 
 for start in first second; do
-  DATA=data DATA_THERE=1 timeout 120 "$PROGRAM" &
-  server=$!
-  trap 'kill $server' EXIT
-  curl -fs --retry 60 --retry-delay 1 --retry-all-errors -o /dev/null "$URL/healthz"
-  curl -fsS -c cookies -o /dev/null -H "origin: $URL" -H 'content-type: application/json' \
-    -d '{"email":"admin@example.com","password":"a-password"}' "$URL/_calls/account/sign_in"
-  curl -fsS -b cookies "$URL/findings.csv" | tr -d '\r' | tail -n +2 > "$start"
+  start_server DATA_THERE=1
+  sign_in admin
+  download > "$start"
   diff expected "$start"
-  trap - EXIT
-  kill $server
-  wait $server || true
+  stop_server
 done
