@@ -15,10 +15,7 @@ import ./check_in
 import ./contractors
 import ./scenes/accounts { invited, joined, signed_in }
 import ./scenes/cast { Cast, date, last_week, mine_of }
-import ./scenes/steps {
-  days, edit_of, filing, link, report, review, reviewing, set_contractor_dates,
-  setting_contractor_dates, sign_off, signing,
-}
+import ./scenes/steps { days, edit_of, filing, link, report, review, reviewing, set_contractor_dates, setting_contractor_dates, sign_off, signing }
 
 // This fails if a user can see or change what's another's, or use what's only for staff. It finds
 // each export by itself. What the app is meant to share is listed here.

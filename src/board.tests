@@ -1,8 +1,8 @@
 import test_tabs { css }
-import server/scenarios
+import server/scenarios { wait }
 import ./main { play }
 import ./mines { Details }
-import ./scenes/cast { busy_weeks, date, mine_of }
+import ./scenes/cast { busy_weeks, date, last_week, mine_of, this_week }
 import ./scenes/steps { report }
 
 with scenarios, test_tabs
@@ -56,5 +56,19 @@ test "work at a mine that didn't have to report is shown, but no report is count
     tab = c.ines.open_tab("/weeks/2027-01-04")
     expect tab.texts(css("tbody strong")) == ["Osprey"]
     expect tab.texts(css(".stats dd")) == ["0 of 0", "0", "0", "1", "0 of 0"]
+  })
+}
+
+test "the Weeks screen follows the latest report, unless it was opened by a week's address" {
+  play(() => {
+    c = cast.set_up()
+    report(c.olga, c.kestrel, "I......")
+    (by_menu, by_address) = (c.ines.open_tab("/"), c.ines.open_tab("/weeks/{last_week}"))
+    by_menu.click("Weeks")
+    expect by_menu.is_visible("Last week")
+
+    report(c.hal, c.kestrel, "h......", week: this_week)
+    wait(5s)
+    expect by_menu.is_visible("This week") and by_address.is_visible("Last week")
   })
 }

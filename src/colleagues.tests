@@ -78,6 +78,32 @@ test "if both changed a day, the later one is told what it has, and chooses" {
   })
 }
 
+test "a day that a colleague changes again has to be chosen again, even after a reload" {
+  play(() => {
+    c = cast.set_up()
+    (hana, _) = invited("hana", :reporter, c.haulco)
+    tab = c.hal.open_tab("/reports/2027-02-22/{c.kestrel}")
+    tab.click("Monday: Drilling")
+    report(hana, c.kestrel, "h......")
+    wait(5s)
+    file(tab)
+    tab.click("Keep mine")
+
+    report(hana, c.kestrel, "b.r....")
+    wait(5s)
+    for is_reloaded in [false, true] {
+      if is_reloaded { tab.reload() }
+      tab.type("Reason for the change", "It was the drill rig")
+      file(tab)
+      expect tab.is_visible("Monday now has: Blasting") and versions(c.hal, c).size == 2
+    }
+
+    tab.click("Keep mine")
+    file(tab)
+    expect versions(c.hal, c) == [days("h......"), days("b.r...."), days("d.r....")]
+  })
+}
+
 test "one person's two devices each keep their days" {
   play(() => {
     c = on_thursday()

@@ -1,7 +1,10 @@
 import test_tabs { css }
 import server/scenarios { wait }
+import ./companies
 import ./main { play }
+import ./scenes/accounts { invited }
 import ./scenes/cast { Cast, busy_weeks, in_january, last_week, new_year, this_week, week_before }
+import ./scenes/readings { downloaded }
 import ./scenes/steps { report, review }
 
 with scenarios, test_tabs
@@ -131,5 +134,26 @@ test "a long list has each week on just one of its pages, in any order" {
 
       expect listed.size == 60 and waiting.all(key => listed.has(key))
     }
+  })
+}
+
+test "a row and a visit sort small letters last, and a mine's week and the download don't" {
+  play(() => {
+    c = cast.set_up()
+    (abe, _) = invited("abe", :reporter, c.ines.send(Server.companies.add("apex", :contractor)))
+    report(c.olga, c.kestrel, "I......")
+    report(c.hal, c.kestrel, "h......")
+    report(c.dan, c.kestrel, "d......")
+    report(abe, c.kestrel, "b......")
+    review(c.ines, c.kestrel, [:monday], :needs_visit)
+
+    tab = c.ines.open_tab("/review?shelf=reviewed")
+    expect tab.texts(css("tbody td:nth-child(5)")) == ["Deep Drill, Haulco, apex"]
+    tab.visit("/visits")
+    expect tab.has_text(css(".request"), "On site: Deep Drill, Haulco, apex.")
+    tab.visit("/mines/{c.kestrel}/{last_week}")
+    expect tab.texts(css(".side-by-side .titled small")) == ["apex", "Deep Drill", "Haulco"]
+    expect downloaded(c).map(day => day.work)
+      == ["apex: Blasting / Deep Drill: Drilling / Haulco: Hauling"]
   })
 }

@@ -6,6 +6,7 @@ import ./main { play }
 import ./mines
 import ./scenes/accounts { signed_in }
 import ./scenes/cast { mine_of }
+import ./scenes/steps { add_mine }
 
 with scenarios
 
@@ -36,6 +37,27 @@ test "a name that looks like one in the register is refused" {
     expect admin.send(Server.companies.rename(ore, Edit.of("Ore", "haul  co"))) fails e
       and e.message == "Haul Co is already in the register."
     for name in ["Redhill", "Red Hill 2"] { _ = admin.send(Server.mines.add(mine_of(ore, name))) }
+  })
+}
+
+test "a name only clashes with another entry of its own register, and is saved as it was typed" {
+  play(() => {
+    c = cast.set_up()
+    _ = (
+      c.ines.send(Server.companies.add("Kestrel", :contractor)),
+      add_mine(c, c.orecorp, "Haulco"),
+    )
+    expect c.ines.send(Server.companies.add("orecorp", :contractor)) fails e
+      and e.message == "Orecorp is already in the register."
+
+    _ = add_mine(c, c.orecorp, "Caf\u{e9}")
+    expect add_mine(c, c.orecorp, "Cafe\u{301}") fails e
+      and e.message == "Caf\u{e9} is already in the register."
+
+    (was, now) = (mine_of(c.orecorp, "Red Hill East"), mine_of(c.orecorp, "RED  HILL EAST"))
+    id = c.ines.send(Server.mines.add(was))
+    _ = c.ines.send(Server.mines.update(id, Edit.of(was, now)))
+    expect c.ines.send(Server.mines.list()).first_where(it => it.id == id)?.details == now
   })
 }
 

@@ -8,9 +8,9 @@ import ./companies
 import ./docket
 import ./main { play }
 import ./reports
-import ./scenes/cast { last_week, new_year }
+import ./scenes/cast { last_week, new_year, week_before }
 import ./scenes/readings { stages }
-import ./scenes/steps { add_mine, days, report, set_mine_dates }
+import ./scenes/steps { add_mine, days, report, set_contractor_dates, set_mine_dates }
 
 with scenarios
 
@@ -186,5 +186,23 @@ test "an inspector sees the first or last day that a mine's week runs past" with
       tab = c.ines.open_tab("/mines/{c.kestrel}/2026-12-28")
       expect tab.texts(css(".alert strong")).join("") == shown
     }
+  })
+}
+
+test "a mine's or a contractor's first day may also be its last" with test_tabs {
+  play(() => {
+    c = cast.set_up()
+    set_mine_dates(c, c.kestrel, first_day: "2027-02-24", last_day: "2027-02-24")
+    expect report(c.olga, c.kestrel, ".I.....") fails e
+      and e.message
+        == "You can't change Tuesday. Kestrel's first day is Feb 24, 2027, and its last is Feb 24, 2027."
+    report(c.olga, c.kestrel, "..I....")
+    tab = c.ines.open_tab("/weeks/{last_week}")
+    expect tab.texts(css("tr:has([href*='{c.kestrel}']) .status")) == ["Reported"]
+    tab.click("Kestrel")
+    expect tab.is_visible("First day: Feb 24, 2027 · Last day: Feb 24, 2027")
+
+    set_contractor_dates(c, c.haulco, first_day: "2027-02-21", last_day: "2027-02-21")
+    expect c.hal.send(Server.check_in.overview(none)).due_weeks == [week_before]
   })
 }

@@ -296,6 +296,28 @@ test "once they file or cancel, nothing that they entered before comes back as u
   })
 }
 
+test "filing or cancelling one report leaves the unfiled days of other mines and weeks" {
+  play(() => {
+    c = cast.set_up()
+    others = ["/reports/{last_week}/{c.osprey}", "/reports/{week_before}/{c.kestrel}"]
+    (address, tab) = ("/reports/{last_week}/{c.kestrel}", c.hal.open_tab("/reports"))
+    for form_address in others[..] + [copy address] {
+      tab.visit(form_address)
+      tab.click("Monday: Hauling")
+    }
+
+    button = each("File report", "Cancel")
+    tab.click(button)
+    for other in others {
+      tab.visit(other)
+      expect tab.is_checked("Monday: Hauling")
+    }
+
+    tab.visit(address)
+    expect tab.is_checked("Monday: Hauling") == (button == "File report")
+  })
+}
+
 test "but a filing that's refused erases nothing" {
   play(() => {
     c = on_thursday()

@@ -8,7 +8,7 @@ import ./mines
 import ./companies
 import ./scenes/accounts { invited, joined }
 import ./scenes/cast { last_week, mine_of, this_week }
-import ./scenes/steps { days, edit_of, filing, link, report }
+import ./scenes/steps { days, edit_of, filing, link, remind, report }
 
 with scenarios
 
@@ -144,14 +144,18 @@ test "of two colleagues who file at once, one is told of the other's version" {
   })
 }
 
-test "a report takes no more than 100 versions" {
+test "a report takes no more than 100 versions, though its blank days can still be reminded" {
   play(() => {
     c = cast.set_up()
     for number in 1..=100 {
       report(c.olga, c.kestrel, if number % 2 == 0 { "W......" } else { "I......" })
     }
 
-    expect report(c.olga, c.kestrel, "M......") fails e and e.message.contains("has 100 versions")
+    expect remind(c.ines, c.kestrel, week: last_week) == 1
+    for letters in ["M......", "WW....."] {
+      expect report(c.olga, c.kestrel, letters) fails e
+        and e.message == "This report has 100 versions. Send any more to the inspectorate."
+    }
   })
 }
 

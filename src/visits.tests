@@ -4,6 +4,7 @@ import server/scenarios { wait }
 import ../share/findings { Outcome }
 import ./main { play }
 import ./scenes/cast { week_before }
+import ./scenes/readings { downloaded }
 import ./scenes/steps { report, review }
 
 with scenarios, test_tabs
@@ -55,6 +56,35 @@ test "a mine doesn't lose its place by amending a day that needs a visit" {
       "Kestrel Orecorp · North Range · Waiting since Mar 1, 2027",
       "Osprey Orecorp · North Range · Waiting since Mar 2, 2027",
     ]
+  })
+}
+
+test "a request omits work that was taken back, and recording it ticks that week's others" {
+  play(() => {
+    c = cast.set_up()
+    report(c.olga, c.kestrel, "II.....")
+    report(c.hal, c.kestrel, "hh.....")
+    report(c.dan, c.kestrel, "d......")
+    for day in [Weekday.monday, :tuesday] {
+      review(c.ines, c.kestrel, [day], :needs_visit, remarks: "Trucks")
+      wait(1m)
+    }
+
+    report(c.dan, c.kestrel, ".......")
+    tab = c.ines.open_tab("/visits")
+    expect tab.texts(css(".request")) == [
+      "Mon of Feb 22 – Feb 28, 2027 Amended since Trucks Asked for by ines on Mar 1, 2027. On site: Haulco.",
+      "Tue of Feb 22 – Feb 28, 2027 Trucks Asked for by ines on Mar 1, 2027. On site: Haulco.",
+    ]
+    expect downloaded(c)[0].work == "Deep Drill: taken back / Haulco: Hauling"
+
+    tab.click(css(".visit li:first-child .button"))
+    expect tab.is_checked("Review Monday") and tab.is_checked("Review Tuesday")
+    tab.click("Visited")
+    tab.type("Note", "The pit was being worked")
+    tab.click("Record review")
+    tab.click("Back to the list")
+    expect tab.is_visible("No visits are needed.")
   })
 }
 
