@@ -78,6 +78,25 @@ test "if both changed a day, the later one is told what it has, and chooses" {
   })
 }
 
+test "filling the blanks overwrites no day of a colleague's until the reporter has chosen" {
+  play(() => {
+    c = cast.set_up()
+    tab = c.olga.open_tab("/reports/2027-02-22/{c.kestrel}")
+    tab.click("Fill the blanks as Idle")
+    report(invited("omar", :reporter, c.orecorp).0, c.kestrel, "WW.....")
+    wait(5s)
+    tab.click("File new version")
+    expect tab.has_text(css("form"), "This changed while you were editing.")
+    expect versions(c.olga, c) == [days("WW.....")]
+
+    for day in ["Monday", "Tuesday"] { tab.click(in_row("{day} now has: Working", "Keep mine")) }
+
+    tab.type("Reason for the change", "Omar had the wrong week")
+    tab.click("File new version")
+    expect versions(c.olga, c) == [days("WW....."), days("IIIIIII")]
+  })
+}
+
 test "a day that a colleague changes again has to be chosen again, even after a reload" {
   play(() => {
     c = cast.set_up()

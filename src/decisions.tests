@@ -3,9 +3,12 @@
 import test_tabs { BrowserTab, css }
 import server/scenarios { TestClient, stored_rows, wait }
 import ./main { play }
-import ./scenes/accounts { invited }
-import ./scenes/cast
-import ./scenes/interruptions { Interruption, interrupt }
+import ./reviews
+import ./visits
+import ./scenes/accounts { invited, signed_in }
+import ./scenes/cast { in_january, last_week, new_year }
+import ./scenes/interruptions { Interruption, SessionEnd, interrupt, lose_session }
+import ./scenes/readings { standing }
 import ./scenes/steps { report, review }
 
 with scenarios, test_tabs
@@ -31,9 +34,10 @@ fn expect_a_warning(
     prepare(first)
   }
 
-  tab = interrupt(person, name, first, each(Interruption.all), () => if when == "during" {
-    change()
-  })
+  how = each(Interruption.all)
+  tab = interrupt(person, name, first, how, () => if when == "during" { change() })
+  has_stayed = how is :pause | :hidden_tab | :outage | :sign_in | :sign_in_in_another_tab
+  if has_stayed { expect is_prepared(tab) }
 
   // If the page hasn't put back what they entered, they prepare it again from what's there now.
   if is_prepared(tab) and when != "never" {
@@ -124,5 +128,56 @@ test "each change has its own warning, which a double click doesn't skip" {
     wait(1s)
     tab.click("Record review")
     expect stored_rows("reviews").size == 3
+  })
+}
+
+// ## Sessions that end
+// No `Interruption` ends a session by its age, since that signs out everyone else too.
+
+test "a review from before a session ended doesn't call off a newer visit unwarned" {
+  play(() => {
+    (c, _) = (cast.set_up(), invited("ivan", :inspector))
+    report(c.olga, c.kestrel, "I......")
+    report(c.hal, c.kestrel, "r......")
+    tab = c.ines.open_tab("/mines/{c.kestrel}/2027-02-22")
+    tab.click("Explained")
+    tab.type("Note", "A fence was mended")
+    has_changed = each(true, false)
+    lose_session("ines", tab, each(SessionEnd.all), () => {
+      if has_changed {
+        report(signed_in("hal"), c.kestrel, "b......")
+        review(signed_in("ivan"), c.kestrel, [:monday], :needs_visit)
+      }
+    })
+
+    ivan = signed_in("ivan")
+    if has_changed {
+      tab.click("Record review")
+      expect ivan.send(Server.visits.list()).map(it => it.mine.id) == [c.kestrel]
+      expect ivan.send(Server.reviews.case_file(c.kestrel, last_week)).reviews.size == 1
+      expect tab.has_text(css("form"), "has changed since")
+      expect tab.value("Note") == "A fence was mended"
+    }
+
+    tab.click("Record review")
+    latest = ivan.send(Server.reviews.case_file(c.kestrel, last_week)).reviews.last()
+    expect latest?.remarks == "A fence was mended" and ivan.send(Server.visits.list()).is_empty()
+  })
+}
+
+test "a sign-off from before a session ended is stopped, and the signer is shown the new work" {
+  play(() => {
+    c = in_january()
+    _ = invited("hana", :reporter, c.haulco)
+    tab = c.hal.open_tab("/sign-off/2026-12-28")
+    tab.click("No work at any mine")
+    lose_session("hal", tab, each(SessionEnd.all), () => {
+      report(signed_in("hana"), c.kestrel, "b......", week: new_year)
+    })
+
+    tab.click("Sign off")
+    expect standing(signed_in("hana")) == :overdue
+    expect tab.has_text(css("form"), "has changed since")
+    expect tab.texts(css(".mine-work")) == ["Kestrel Monday: Blasting"]
   })
 }

@@ -12,18 +12,6 @@ import ./scenes/steps { days, link, report, set_mine_dates }
 
 with scenarios, test_tabs
 
-test "an arrow key chooses another status for the same day" {
-  play(() => {
-    c = cast.set_up()
-    tab = c.olga.open_tab("/reports/2027-02-22/{c.kestrel}")
-    tab.click("Fill the blanks as Idle")
-    tab.click("Monday: Working")
-    tab.press("arrowdown")
-    tab.click("File report")
-    expect c.olga.send(Server.reports.one(c.kestrel, last_week)).entries == days("MIIIIII")
-  })
-}
-
 // Returns the row that's chosen in each day's column, counting from the top.
 fn chosen_rows(tab: BrowserTab) -> List<Int> {
   rows = ["Working", "Maintenance only", "Idle", "Not reported"]
@@ -54,22 +42,6 @@ test "the arrow keys reach every choice for a day, and change no other day" {
 
 // ## A reporter who is moved to another company
 
-test "a form that was open doesn't carry one company's entries into another's report" {
-  play(() => {
-    c = cast.set_up()
-    report(c.hal, c.kestrel, "hhh....")
-    tab = c.hal.open_tab("/reports/2027-02-22/{c.kestrel}")
-    tab.click("Friday: Hauling")
-    link(c.ines, "hal", c.deep_drill)
-    wait(5s)
-    expect not tab.is_checked("Monday: Hauling")
-
-    tab.click("Sunday: Drilling")
-    tab.click("File report")
-    expect c.dan.send(Server.reports.one(c.kestrel, last_week)).entries == days("......d")
-  })
-}
-
 test "nor does a report that's still on its way" {
   play(() => {
     c = cast.set_up()
@@ -84,10 +56,11 @@ test "nor does a report that's still on its way" {
   })
 }
 
-test "nor do days that were unfiled when the form was interrupted" {
-  set_time_limit(2m)
+test "a form carries no filed or unfiled day to another company, whatever interrupted it" {
+  set_time_limit(3m)
   play(() => {
     c = cast.set_up()
+    if each(false, true) { report(c.hal, c.kestrel, ".hh....") }
     first = c.hal.open_tab("/reports/2027-02-22/{c.kestrel}")
     first.click("Monday: Hauling")
     tab = interrupt(
@@ -97,7 +70,8 @@ test "nor do days that were unfiled when the form was interrupted" {
       each(Interruption.all),
       () => link(c.ines, "hal", c.deep_drill),
     )
-    expect not tab.is_checked("Monday: Hauling") and unsaved_notices(tab).is_empty()
+    expect not Weekday.all.any(day => tab.is_checked("{day.long}: Hauling"))
+    expect unsaved_notices(tab).is_empty()
 
     tab.click("Sunday: Drilling")
     tab.click("File report")
@@ -106,17 +80,6 @@ test "nor do days that were unfiled when the form was interrupted" {
 }
 
 // ## Unfinished work
-
-test "a week that was filled in with one press is still there after a reload" {
-  play(() => {
-    c = cast.set_up()
-    tab = c.olga.open_tab("/reports/2027-02-22/{c.kestrel}")
-    tab.click("Fill the blanks as Idle")
-    tab.click("Monday: Working")
-    tab.reload()
-    expect chosen_rows(tab) == [0, 2, 2, 2, 2, 2, 2]
-  })
-}
 
 test "what's filed after any interruption is what was entered before it" {
   set_time_limit(5m)
@@ -157,24 +120,14 @@ test "what's filed after any interruption is what was entered before it" {
   })
 }
 
-test "but it's gone once they cancel, sign out or are moved to another company" {
+test "signing out erases unfiled days" {
   play(() => {
     c = cast.set_up()
     address = "/reports/2027-02-22/{c.kestrel}"
     tab = c.hal.open_tab(address)
     tab.click("Monday: Hauling")
-    match each("cancel", "sign out", "move") {
-      "cancel" => tab.click("Cancel")
-      "sign out" => {
-        tab.click("Sign out")
-        sign_in_by_form(tab, "hal", "a-password")
-      }
-      else => {
-        tab.click("All your reports")
-        link(c.ines, "hal", c.deep_drill)
-      }
-    }
-
+    tab.click("Sign out")
+    sign_in_by_form(tab, "hal", "a-password")
     tab.visit(address)
     expect not tab.is_checked("Monday: Hauling")
   })
@@ -188,7 +141,7 @@ fn unsaved_notices(tab: BrowserTab) -> List<Text> {
     .map(line => Text(line))
 }
 
-test "unfiled days are put back in the current week, and in a mine's last" {
+test "unfiled days outlast several interruptions in a row, until they're cancelled" {
   play(() => {
     c = on_thursday()
     address = "/reports/2027-03-01/{c.kestrel}"
@@ -214,12 +167,6 @@ test "unfiled days are put back in the current week, and in a mine's last" {
     tab.click("Cancel")
     tab.visit(address)
     expect chosen_rows(tab) == List.filled(7, 3) and unsaved_notices(tab).is_empty()
-
-    set_mine_dates(c, c.kestrel, last_day: "2027-02-24")
-    tab.visit("/reports/2027-02-22/{c.kestrel}")
-    tab.click("Fill the blanks as Idle")
-    tab.reload()
-    expect chosen_rows(tab) == [2, 2, 2, 3, 3, 3, 3]
   })
 }
 

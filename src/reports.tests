@@ -222,26 +222,6 @@ test "a report is filed once, whatever the network does" with test_tabs {
   })
 }
 
-test "a colleague's version isn't overwritten until the reporter has chosen" with test_tabs {
-  play(() => {
-    c = cast.set_up()
-    tab = c.olga.open_tab("/reports/2027-02-22/{c.kestrel}")
-    tab.click("Fill the blanks as Idle")
-    report(invited("omar", :reporter, c.orecorp).0, c.kestrel, "WW.....")
-    wait(5s)
-    tab.click("File new version")
-    expect tab.has_text(css("form"), "This changed while you were editing.")
-    expect c.olga.send(Server.reports.one(c.kestrel, last_week)).entries == days("WW.....")
-
-    for day in ["Monday", "Tuesday"] { tab.click(in_row("{day} now has: Working", "Keep mine")) }
-
-    tab.type("Reason for the change", "Omar had the wrong week")
-    tab.click("File new version")
-    saved = c.olga.send(Server.reports.one(c.kestrel, last_week))
-    expect saved.versions.map(it => it.entries) == [days("WW....."), days("IIIIIII")]
-  })
-}
-
 test "a reporter who opens an inspector's address is turned away" with test_tabs {
   play(() => {
     c = cast.set_up()

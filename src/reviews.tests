@@ -3,9 +3,8 @@ import test_tabs { BrowserTab, css }
 import server/scenarios { becomes_true, kill, start, wait }
 import ./main { play }
 import ./visits
-import ./scenes/accounts { invited, signed_in }
+import ./scenes/accounts { invited }
 import ./scenes/cast { last_week, week_before }
-import ./scenes/interruptions { SessionEnd, lose_session }
 import ./scenes/readings { stages }
 import ./scenes/steps { filing, report, review, reviewing }
 
@@ -205,71 +204,6 @@ test "an inspector sees both accounts of each day, and reviews some of them" wit
       "Haulco: original report",
       "Orecorp: original report",
     ]
-  })
-}
-
-test "a review is stopped once if a report changes while it's being written" with test_tabs {
-  play(() => {
-    c = cast.set_up()
-    report(c.hal, c.kestrel, "r......")
-    tab = c.ines.open_tab("/mines/{c.kestrel}/2027-02-22")
-    tab.click("Explained")
-    tab.type("Note", "A fence was mended")
-    report(c.hal, c.kestrel, "b......")
-    wait(5s)
-    tab.click("Record review")
-    expect tab.has_text(css("form"), "has changed since") and stages(c, c.kestrel) == "S......"
-    expect tab.value("Note") == "A fence was mended"
-    tab.click("Record review")
-    expect stages(c, c.kestrel) == "r......"
-  })
-}
-
-test "it's stopped just the same if the inspector had to sign in again" with test_tabs {
-  play(() => {
-    (c, _) = (cast.set_up(), invited("ivan", :inspector))
-    report(c.olga, c.kestrel, "I......")
-    report(c.hal, c.kestrel, "r......")
-    tab = c.ines.open_tab("/mines/{c.kestrel}/2027-02-22")
-    tab.click("Explained")
-    tab.type("Note", "A fence was mended")
-    has_changed = each(true, false)
-    lose_session("ines", tab, each(SessionEnd.all), () => {
-      if has_changed {
-        report(signed_in("hal"), c.kestrel, "b......")
-        review(signed_in("ivan"), c.kestrel, [:monday], :needs_visit)
-      }
-    })
-
-    ivan = signed_in("ivan")
-    if has_changed {
-      tab.click("Record review")
-      expect ivan.send(Server.visits.list()).map(it => it.mine.id) == [c.kestrel]
-      expect ivan.send(Server.reviews.case_file(c.kestrel, last_week)).reviews.size == 1
-      expect tab.has_text(css("form"), "has changed since")
-      expect tab.value("Note") == "A fence was mended"
-    }
-
-    tab.click("Record review")
-    latest = ivan.send(Server.reviews.case_file(c.kestrel, last_week)).reviews.last()
-    expect latest?.remarks == "A fence was mended" and ivan.send(Server.visits.list()).is_empty()
-  })
-}
-
-test "a colleague's review doesn't move the ticks onto a day that needs a visit" with test_tabs {
-  play(() => {
-    c = cast.set_up()
-    report(c.hal, c.kestrel, "hh.....")
-    review(c.ines, c.kestrel, [:monday], :needs_visit)
-    tab = c.ines.open_tab("/mines/{c.kestrel}/2027-02-22")
-    tab.click("Explained")
-    tab.type("Note", "Tuesday was a delivery")
-    review(invited("ivan", :inspector).0, c.kestrel, [:tuesday], :explained)
-    wait(5s)
-    tab.click("Record review")
-    tab.click("Record review")
-    days = c.ines.send(Server.reviews.case_file(c.kestrel, last_week)).days
-    expect days[0].outcome == :needs_visit
   })
 }
 

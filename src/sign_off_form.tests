@@ -4,9 +4,8 @@ import test_tabs { css }
 import server/scenarios { becomes_true, wait }
 import ./main { play }
 import ./sign_offs
-import ./scenes/accounts { invited, signed_in }
+import ./scenes/accounts { invited }
 import ./scenes/cast { christmas, in_january, new_year }
-import ./scenes/interruptions { SessionEnd, lose_session }
 import ./scenes/readings { standing }
 import ./scenes/steps { link, report, sign_off, signing }
 
@@ -68,23 +67,6 @@ test "a sign-off is stopped once if a colleague files, and the signer is shown w
     wait(1s)
     tab.click("Sign off")
     expect standing(c.hal) == :signed_off
-  })
-}
-
-test "it's stopped just the same if the signer had to sign in again" {
-  play(() => {
-    c = in_january()
-    _ = invited("hana", :reporter, c.haulco)
-    tab = c.hal.open_tab("/sign-off/2026-12-28")
-    tab.click("No work at any mine")
-    lose_session("hal", tab, each(SessionEnd.all), () => {
-      report(signed_in("hana"), c.kestrel, "b......", week: new_year)
-    })
-
-    tab.click("Sign off")
-    expect standing(signed_in("hana")) == :overdue
-    expect tab.has_text(css("form"), "has changed since")
-    expect tab.texts(css(".mine-work")) == ["Kestrel Monday: Blasting"]
   })
 }
 
