@@ -15,7 +15,10 @@ import ./check_in
 import ./contractors
 import ./scenes/accounts { invited, joined, signed_in }
 import ./scenes/cast { Cast, date, last_week, mine_of }
-import ./scenes/steps { days, edit_of, filing, link, report, review, reviewing, set_contractor_dates, setting_contractor_dates, sign_off, signing }
+import ./scenes/steps {
+  days, edit_of, filing, link, report, review, reviewing, set_contractor_dates,
+  setting_contractor_dates, sign_off, signing,
+}
 
 // This fails if a user can see or change what's another's, or use what's only for staff. It finds
 // each export by itself. What the app is meant to share is listed here.
@@ -254,7 +257,7 @@ test "neither an operator nor a rival can tell that a contractor has signed off"
   })
 }
 
-test "nor can they tell what's due from it" with scenarios {
+test "neither an operator nor a rival can tell what's due from a contractor" with scenarios {
   set_time_limit(5m)
   two_worlds.run(play, worlds => {
     c = cast.set_up()

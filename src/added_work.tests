@@ -35,7 +35,7 @@ test "work that's added after a sign-off is marked, and signing off again doesn'
   })
 }
 
-test "only the day that was changed is marked, and only until it's changed back" {
+test "only a day that was changed after a sign-off is marked, and only until it's changed back" {
   play(() => {
     c = in_january()
     report(c.hal, c.kestrel, "uu.....", week: new_year)
@@ -55,7 +55,7 @@ test "only the day that was changed is marked, and only until it's changed back"
   })
 }
 
-test "a row only has the mark if it lists that day" {
+test "a row only marks work as added after a sign-off if it lists that day" {
   play(() => {
     c = in_january()
     report(c.hal, c.kestrel, "h.h....", week: new_year)

@@ -37,7 +37,7 @@ test "one person can file 2,000 times in a day and no more, which stops nobody e
   })
 }
 
-test "a sign-off is one of those 2,000" with scenarios {
+test "a sign-off counts as one of a person's 2,000 filings in a day" with scenarios {
   set_time_limit(5m)
   play(() => {
     c = cast.set_up()

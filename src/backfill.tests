@@ -71,7 +71,7 @@ fn earlier_on_monday(filings: [(Company, Str, Int)]) -> Finding? {
   }))[0].earlier_finding
 }
 
-test "nor do they make one up, on a day whose finding was never amended" {
+test "versions that have the same time make up no contradiction on a day that was never amended" {
   expect earlier_on_monday([(:ore, "I", 0), (:ore, "W", 0), (:haul, "h", 0)]) is none
 }
 

@@ -245,7 +245,7 @@ test "a filing changes only the days that its filer changed" (
   play(() => play_stories(stories, is_operator, how))
 }
 
-test "that goes for each way in which two people can meet on a day, after any interruption" {
+test "however two people meet on a day, and after any interruption, a filing keeps the right one" {
   set_time_limit(5m)
   stories = [
     // Only the colleague changes it, or only the filer does.

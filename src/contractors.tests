@@ -89,7 +89,7 @@ test "a contractor's page has its weeks, their mines, and every sign-off" {
   })
 }
 
-test "its pages skip the weeks that have nothing, and miss none that was signed off" {
+test "a contractor's pages skip the weeks that have nothing, and miss none that was signed off" {
   play(() => {
     c = in_january()
     set_contractor_dates(c, c.haulco, first_day: "")

@@ -76,7 +76,7 @@ test "a review that was prepared before a change is stopped once, and no other i
   })
 }
 
-test "so is a sign-off, even if the change was taken back" {
+test "a sign-off that was prepared before a change is stopped once, even if that was taken back" {
   set_time_limit(5m)
   play(() => {
     c = cast.set_up()

@@ -54,7 +54,7 @@ test "a reopened day that's still contradicted counts as both" {
   })
 }
 
-test "the other lists have what was reviewed, and what was amended away" {
+test "weeks that were reviewed or amended away have lists of their own" {
   play(() => {
     tab = busy_weeks().ines.open_tab("/")
     tab.click("Reviewed")

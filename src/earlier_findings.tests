@@ -41,7 +41,8 @@ test "a day keeps its earlier finding through a review, until it's as bad again"
   })
 }
 
-test "the lists and the mine's week show it, and the totals go by what's found now" with test_tabs {
+test "the lists and the mine's week show an earlier finding, and the totals ignore it"
+    with test_tabs {
   play(() => {
     c = soften_osprey()
     tab = c.ines.open_tab("/review")

@@ -53,7 +53,7 @@ test "nobody reviews any day of a mine's week for which they filed" {
   })
 }
 
-test "that goes for a contractor's reporter too, who took it all back and changed companies" {
+test "a contractor's filer can't review, even after taking it all back and changing companies" {
   play(() => {
     c = cast.set_up()
     report(c.hal, c.kestrel, "......h")
@@ -65,7 +65,7 @@ test "that goes for a contractor's reporter too, who took it all back and change
   })
 }
 
-test "they can still read the week, whose screen says that someone else has to review it"
+test "a filer can still read the week, whose screen says that someone else has to review it"
     with test_tabs {
   play(() => {
     c = cast.set_up()
@@ -108,7 +108,7 @@ test "a sign-off stops no review, apart from its signer's at that contractor's m
   })
 }
 
-test "the signer is barred even by a report that came later, and was taken back" {
+test "a signer is barred from reviewing even by a report that came later, and was taken back" {
   play(() => {
     c = in_january()
     (hana, _) = invited("hana", :reporter, c.haulco)

@@ -32,7 +32,7 @@ test "a former operator can't clear a finding on a day after the mine's last" {
   })
 }
 
-test "nor can an operator report on a day before the mine's first" {
+test "an operator can't report on a day before the mine's first" {
   play(() => {
     c = cast.set_up()
     falcon = add_mine(c, c.orecorp, "Falcon", first_day: "2026-12-31")
@@ -96,7 +96,7 @@ test "an operator's form offers only the mine's days, and fills only those blank
   })
 }
 
-test "it shows the days that were reported before the dates moved, and files them unchanged"
+test "a form shows the days that were reported before the dates moved, and files them unchanged"
     with test_tabs {
   play(() => {
     c = cast.set_up()

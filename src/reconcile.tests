@@ -149,7 +149,7 @@ test "findings, reopenings and visits follow from what has happened" (steps: Ste
   follows_model(steps)
 }
 
-test "they still do after a long history" with scenarios {
+test "the server agrees with the model after a long history" with scenarios {
   set_time_limit(3m)
   var dice = random.new(each(1, 2, 3)), steps = List<Step>()
   for _ in 0..80 {
@@ -163,8 +163,7 @@ test "they still do after a long history" with scenarios {
   follows_model(steps)
 }
 
-test "they still do after a long history with no review, which would hide what's amended away"
-    with scenarios {
+test "the server agrees with the model when no review hides what was amended away" with scenarios {
   set_time_limit(3m)
   var dice = random.new(each(1, 2, 3))
   follows_model(

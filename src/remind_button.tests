@@ -79,7 +79,7 @@ test "the Weeks screen reminds a mine that nobody has filed on, and gives the la
   })
 }
 
-test "the button is only on rows that list a silent day, or are overdue" {
+test "a reminder is only offered on rows that list a silent day, or are overdue" {
   play(() => {
     (c, more) = late_mines()
     report(c.olga, c.kestrel, "I......", week: new_year)
@@ -98,7 +98,7 @@ test "the button is only on rows that list a silent day, or are overdue" {
   })
 }
 
-test "a row has no button until its week has ended" {
+test "a row offers no reminder until its week has ended" {
   play(() => {
     c = on_thursday()
     report(c.hal, c.kestrel, "h......", week: this_week)
@@ -143,7 +143,7 @@ test "a reminder from a screen that's out of date is refused" {
   })
 }
 
-test "a press whose reply is lost is still answered, and sends one mail each" {
+test "a reminder whose reply is lost is still answered, and sends one mail each" {
   play(() => {
     (c, _) = late_mines()
     (tab, since) = (c.ines.open_tab("/weeks/{new_year}"), checkpoint())

@@ -77,7 +77,7 @@ test "a mail that's waiting doesn't go to someone who no longer reports for the 
 }
 
 // The fake relay takes a mail at once, so this plays a slow one by hand.
-test "nor to someone who leaves while the relay is taking it" {
+test "a mail doesn't go to someone who leaves while the relay is taking it" {
   play(() => {
     (c, more) = late_mines()
     listen_at("relay", 2525)
@@ -129,7 +129,7 @@ test "an operator can't tell from its mail whether contractors worked, or when" 
   })
 }
 
-test "nor is it reminded of a week that hasn't ended, which only such work would bring about" {
+test "a mine isn't reminded of a week that hasn't ended, which would give away a contractor's work" {
   play(() => {
     (c, _) = late_mines()
     report(c.hal, c.kestrel, "h......", week: after_new_year)

@@ -128,7 +128,7 @@ test "nobody who is disabled, only invited or with another company is mailed" {
   })
 }
 
-test "only an inspector or an admin sends one, to a mine in the register" {
+test "only an inspector or an admin sends a reminder, to a mine in the register" {
   play(() => {
     (c, _) = late_mines()
     for reporter in [copy c.olga, copy c.hal] {
@@ -140,7 +140,7 @@ test "only an inspector or an admin sends one, to a mine in the register" {
   })
 }
 
-test "it's refused on a site that isn't set up to send mail" {
+test "a reminder is refused on a site that isn't set up to send mail" {
   play(() => {
     (c, _) = late_mines()
     start([each("SMTP=", "MAIL_FROM=", "SITE_URL=")])

@@ -42,7 +42,7 @@ test "the arrow keys reach every choice for a day, and change no other day" {
 
 // ## A reporter who is moved to another company
 
-test "nor does a report that's still on its way" {
+test "a report that's on its way when its filer moves to another company is filed for neither" {
   play(() => {
     c = cast.set_up()
     tab = c.hal.open_tab("/reports/2027-02-22/{c.kestrel}")
@@ -265,7 +265,7 @@ test "filing or cancelling one report leaves the unfiled days of other mines and
   })
 }
 
-test "but a filing that's refused erases nothing" {
+test "a filing that's refused erases no other tab's unfiled days" {
   play(() => {
     c = on_thursday()
     address = "/reports/2027-02-22/{c.kestrel}"

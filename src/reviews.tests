@@ -2,7 +2,6 @@ import tasks
 import test_tabs { BrowserTab, css }
 import server/scenarios { becomes_true, kill, start, wait }
 import ./main { play }
-import ./visits
 import ./scenes/accounts { invited }
 import ./scenes/cast { last_week, week_before }
 import ./scenes/readings { stages }

@@ -285,7 +285,7 @@ test "a case whose finding was amended away is never dropped" {
   })
 }
 
-test "nor is a contradiction, even if no report was amended" {
+test "a contradiction is never dropped, even if no report was amended" {
   expect breaks("ever dropped", "ines", db => {
     edit_day(edit db, :monday, day => { day.finding = none })
   })

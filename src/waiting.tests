@@ -44,7 +44,7 @@ test "a mine's week waits on those that filed there in the last four, until they
   })
 }
 
-test "it waits again once a signed week changes, unless that week isn't asked for" {
+test "a mine's week waits again once a signed week changes, unless that week isn't asked for" {
   play(() => {
     c = in_january()
     sign_off(c.dan)
@@ -55,7 +55,7 @@ test "it waits again once a signed week changes, unless that week isn't asked fo
   })
 }
 
-test "the boards show it for a week after the mine's last day, and count no more for that" {
+test "the boards show a waiting week after the mine's last day, and count no more for that" {
   play(() => {
     c = in_january()
     set_mine_dates(c, c.kestrel, last_day: "2026-12-20")
