@@ -142,321 +142,93 @@ pub State is saved_state.Stored {
   keeps_jobs = true
   staff_role = Role.inspector.rank()  // The lowest rank for an export that takes `Staff`.
 
-  // This runs after every change. If a rule is broken, nothing is saved. Each `proved require` has
-  // `stet prove` show that no mutation breaks the rule above it.
+  // This runs after every change. If a rule is broken, nothing is saved, and the log names the
+  // first. The numbers are those in NOTES.md. Rules about what's shown, sent or refused are
+  // checked elsewhere:
+  //
+  // - rule 5, rule 6: access.stet, as privacy.stet proves
+  // - rule 7, rule 9, as far as they're about the form: the claims of `reports.file`, and
+  //   report_form.tests and colleagues.tests
+  // - rule 12: the claims of `reviews.record` and `sign_offs.sign`, and decisions.tests
+  // - rule 19: the claims in reminder_mail.stet
+  // - rule 22: the claims of `Reminding.save`, in reminders.stet
   fn rules(before: State, after: State, edit tx: saved_state.Tx) {
     // A new table won't compile until it's listed here, as a reminder to give it rules.
     State {
-      names,
-      companies,
-      employers,
-      mines,
-      contractor_dates,
-      reports,
-      tallies,
-      sign_offs,
-      signed_weeks,
-      cases,
-      reviews,
-      reminders,
+      names: _,
+      companies: _,
+      employers: _,
+      mines: _,
+      contractor_dates: _,
+      reports: _,
+      tallies: _,
+      sign_offs: _,
+      signed_weeks: _,
+      cases: _,
+      reviews: _,
+      reminders: _,
       has_earlier_findings: _,
     } = after
 
-    is_inspector = tx.role >= Role.inspector.rank()
+    // In rules/register.stet, for NOTES.md's table of who does what, and its rules on the register.
+    rules.only_inspectors_name_others(before, after, edit tx)
+    rules.only_inspectors_change_the_register(before, after, edit tx)
+    rules.company_stays_as_its_kind(before, after, edit tx)
+    rules.mine_stays_with_an_operator(before, after, edit tx)
+    rules.new_name_looks_like_no_other(before, after, edit tx)
+    rules.only_contractors_are_asked_to_sign_off(before, after, edit tx)
+    rules.only_inspectors_link(before, after, edit tx)
+    rules.mine_keeps_a_reporting_operator(before, after, edit tx)
 
-    // People, companies and mines.
-    only_own_name = names.all_changes(before.names, (user_id, _, _) => user_id == tx.user_id)
-    tx.guard_rule("only an inspector sets someone else's name", only_own_name or is_inspector)
+    // In rules/reports.stet.
+    rules.only_own_people_file(before, after, edit tx)               // rule 7
+    rules.amendment_keeps_the_original(before, after, edit tx)       // rule 9
+    rules.operator_changes_no_outside_day(before, after, edit tx)    // rule 8
+    rules.nobody_reports_a_future_day(before, after, edit tx)        // rule 8
+    rules.nobody_files_over_their_allowance(before, after, edit tx)  // README.md's limits
 
-    keeps_register = companies.all_changes(before.companies, (_, _, _) => is_inspector)
-      and mines.all_changes(before.mines, (_, _, _) => is_inspector)
-      and contractor_dates.all_changes(before.contractor_dates, (_, _, _) => is_inspector)
-    kept_register = tx.keeps_rule("only an inspector changes the register", keeps_register)
-    proved require kept_register
+    // In rules/sign_offs.stet.
+    rules.only_own_people_sign_off(before, after, edit tx)               // rule 16
+    rules.sign_off_comes_last_and_never_changes(before, after, edit tx)  // rule 18
+    rules.nobody_signs_off_early(before, after, edit tx)                 // rule 16
+    rules.sign_off_stands_where_none_stood(before, after, edit tx)       // rule 17
+    rules.only_a_sign_off_signs_a_week(before, after, edit tx)           // rule 17
+    rules.version_ends_its_sign_off(before, after, edit tx)              // rule 17
+    rules.version_counts_sign_offs_and_says_why(before, after, edit tx)  // rule 17
 
-    keeps_kind = companies.all_changes(before.companies, (_, was, now) => {
-      was is none or now?.kind == was?.kind
-    })
+    // In rules/cases.stet.
+    rules.amending_a_reviewed_day_reopens_it(before, after, edit tx)    // rule 10
+    rules.only_a_changed_day_is_reopened(before, after, edit tx)        // rule 10, rule 18
+    rules.amended_finding_leaves_a_trace(before, after, edit tx)        // rule 14
+    rules.no_contradiction_or_trace_is_dropped(before, after, edit tx)  // rule 14
+    rules.day_shows_its_worst_contradiction(before, after, edit tx)     // rule 14
 
-    kept_kind = tx.keeps_rule("a company stays in the register, as the same kind", keeps_kind)
-    proved require kept_kind
+    // In rules/reviews.stet.
+    rules.only_a_review_closes_a_day(before, after, edit tx)               // rule 10, rule 13
+    rules.review_comes_last_and_gives_its_outcome(before, after, edit tx)  // rule 13
+    rules.review_is_an_inspectors_own(before, after, edit tx)              // rule 11
+    rules.nobody_reviews_their_own_filing(before, after, edit tx)          // rule 15
+    rules.nobody_reviews_their_own_sign_off(before, after, edit tx)        // rule 15
 
-    has_operator = mines.all_changes(before.mines, (_, _, now) => {
-      now is some(mine) and companies.get(mine.operator_id)?.kind == :operator
-    })
+    // In rules/reminders.stet.
+    rules.reminder_is_an_inspectors_own(before, after, edit tx)      // rule 20
+    rules.reminder_asks_for_unreported_days(before, after, edit tx)  // rule 21
+    rules.nobody_is_reminded_early(before, after, edit tx)           // rule 21
 
-    kept_operator = tx.keeps_rule("a mine stays in the register, with an operator", has_operator)
-    proved require kept_operator
-
-    names_differ = companies.all_changes(before.companies, (id, was, now) => {
-      company = now else return true
-      was?.name == company.name
-        or companies
-          .all_with_key(it => it.look, look_of(company.name))
-          .keys()
-          .all(other => other == id)
-    })
-      and mines.all_changes(before.mines, (id, was, now) => {
-        mine = now else return true
-        was?.name == mine.name
-          or mines.all_with_key(it => it.look, look_of(mine.name)).keys().all(other => other == id)
-      })
-
-    kept_names = tx.keeps_rule("a new name looks like no other in the register", names_differ)
-    proved require kept_names
-
-    dates_contractors = contractor_dates.all_changes(before.contractor_dates, (id, _, now) => {
-      now is none or companies.get(id)?.kind == :contractor
-    })
-
-    kept_contractors = tx.keeps_rule("only a contractor is asked to sign off", dates_contractors)
-    proved require kept_contractors
-
-    only_inspectors_link = employers.all_changes(before.employers, (_, _, _) => is_inspector)
-    kept_links = tx.keeps_rule("only an inspector links someone to a company", only_inspectors_link)
-    proved require kept_links
-
-    keeps_reporting_operator = mines.all_changes(before.mines, (id, was, now) => {
-      previous = was else return true
-      now?.operator_id == previous.operator_id or not before.has_reported(previous.operator_id, id)
-    })
-
-    kept_reporting_operator =
-      tx.keeps_rule("a mine keeps an operator that has reported", keeps_reporting_operator)
-    proved require kept_reporting_operator
-
-    // Reports.
-    only_own_reports = reports.all_changes(before.reports, (key, _, now) => {
-      not is_inspector
-        and now?.owner == key.2
-        and rules.may_file(before, tx.user_id, key, unsealed.report_in(now))
-    })
-
-    kept_own_reports =
-      tx.keeps_rule("only a company's own people file its reports", only_own_reports)
-    proved require kept_own_reports
-
-    keeps_originals = reports.all_changes(before.reports, (_, was, now) => {
-      rules.adds_a_version(unsealed.report_in(was), unsealed.report_in(now))
-    })
-
-    kept_originals = tx.keeps_rule("an amendment keeps the original", keeps_originals)
-    proved require kept_originals
-
-    within_dates = reports.all_changes(before.reports, (key, was, now) => {
-      rules.keeps_outside_days(before, key, unsealed.report_in(was), unsealed.report_in(now))
-    })
-
-    kept_dates = tx.keeps_rule("an operator changes no day outside the mine's dates", within_dates)
-    proved require kept_dates
-
-    no_future_days = reports.all_changes(before.reports, (key, _, now) => {
-      rules.has_no_future_days(key.0, unsealed.report_in(now), tx.now)
-    })
-
-    tx.guard_rule("nobody reports on a day that hasn't begun", no_future_days)
-
-    added = reports.total_change(before.reports, row => unsealed.open(row).versions.size)
-      + sign_offs.total_change(before.sign_offs, _ => 1)
-    used = allowance.used(tallies.get(tx.user_id), tx.now)
-    used_before = allowance.used(before.tallies.get(tx.user_id), tx.now)
-    within_allowance = tallies.all_changes(before.tallies, (user_id, _, _) => user_id == tx.user_id)
-      and i128(used) == i128(used_before) + added
-      and (added == 0 or used <= allowance.filings_per_day)
-    tx.guard_rule("nobody files more than their allowance", within_allowance)
-
-    // Sign-offs.
-    only_own_sign_offs = sign_offs.all_changes(before.sign_offs, (key, _, now) => {
-      not is_inspector
-        and before.employers.get(tx.user_id) == key.0
-        and before.companies.get(key.0)?.kind == :contractor
-        and now is some(row)
-        and row.owner == key.0
-        and unsealed.open(row).signer_id == tx.user_id
-    })
-
-    kept_own_sign_offs =
-      tx.keeps_rule("only a contractor's own people sign off its weeks", only_own_sign_offs)
-    proved require kept_own_sign_offs
-
-    keeps_sign_offs = sign_offs.all_changes(before.sign_offs, (key, was, _) => {
-      was is none and key.2 == before.sign_off_count(key.0, key.1)
-    })
-
-    kept_sign_offs = tx.keeps_rule("a sign-off comes last, and never changes", keeps_sign_offs)
-    proved require kept_sign_offs
-
-    only_ended_weeks =
-      sign_offs.all_changes(before.sign_offs, (key, _, _) => rules.has_ended(key.1, tx.now))
-    tx.guard_rule("nobody signs off a week that hasn't ended", only_ended_weeks)
-
-    signs_once = sign_offs.all_changes(before.sign_offs, (key, _, _) => {
-      not before.is_signed_off(key.0, key.1) and after.is_signed_off(key.0, key.1)
-    })
-
-    kept_one = tx.keeps_rule("a new sign-off stands, where none stood", signs_once)
-    proved require kept_one
-
-    needs_sign_off = signed_weeks.all_changes(before.signed_weeks, (key, was, now) => {
-      if now is some(:with_work | :no_work) {
-        after.sign_off_count(key.0, key.1) > before.sign_off_count(key.0, key.1)
-      } else {
-        was is not none and now is not none
-      }
-    })
-
-    kept_signed = tx.keeps_rule("only a sign-off has a week signed off", needs_sign_off)
-    proved require kept_signed
-
-    ends_sign_offs =
-      reports.all_changes(before.reports, (key, _, _) => not after.is_signed_off(key.2, key.0))
-    kept_ending = tx.keeps_rule("a new version ends its week's sign-off", ends_sign_offs)
-    proved require kept_ending
-
-    follows_sign_offs = reports.all_changes(before.reports, (key, _, now) => {
-      rules.follows_sign_offs(unsealed.report_in(now), after.sign_off_count(key.2, key.0))
-    })
-
-    kept_following =
-      tx.keeps_rule("a version counts the sign-offs before it, and says why", follows_sign_offs)
-    proved require kept_following
-
-    // Cases and reviews.
-    reopens = reports.all_changes(before.reports, (key, was, now) => {
-      updated = unsealed.case_in(cases.get((key.0, key.1)))
-      rules.reopens_changed_days(unsealed.report_in(was), unsealed.report_in(now), updated)
-    })
-
-    kept_reopening = tx.keeps_rule("amending a day after its review reopens it", reopens)
-    proved require kept_reopening
-
-    // By the rule above on who files, only the reports of the user's own company can have changed.
-    reopens_no_others = cases.all_changes(before.cases, (key, was, now) => {
-      company_id = before.employers.get(tx.user_id) else ""
-      said = rules.entries_of(before, company_id, key)
-      says = rules.entries_of(after, company_id, key)
-      rules.reopens_no_others(unsealed.case_in(was), unsealed.case_in(now), said, says)
-    })
-
-    kept_others_closed =
-      tx.keeps_rule("a day is only reopened by a report that changes it", reopens_no_others)
-    proved require kept_others_closed
-
-    leaves_traces = reports.all_changes(before.reports, (key, was, now) => {
-      rules.traces_amended_findings(
-        unsealed.case_in(before.cases.get((key.0, key.1))),
-        unsealed.case_in(cases.get((key.0, key.1))),
-        unsealed.report_in(was).entries(),
-        unsealed.report_in(now).entries(),
-      )
-    })
-
-    kept_tracing = tx.keeps_rule("a finding that's amended away leaves a trace", leaves_traces)
-    proved require kept_tracing
-
-    keeps_traces = cases.all_changes(before.cases, (_, was, now) => {
-      rules.keeps_traces(unsealed.case_in(was), unsealed.case_in(now))
-    })
-
-    kept_traces = tx.keeps_rule("no contradiction or trace is ever dropped", keeps_traces)
-    proved require kept_traces
-
-    shows_contradictions = cases.all_changes(before.cases, (_, was, now) => {
-      rules.keeps_contradictions(unsealed.case_in(was), unsealed.case_in(now))
-    })
-
-    kept_showing = tx.keeps_rule("a day still shows its worst contradiction", shows_contradictions)
-    proved require kept_showing
-
-    only_reviews_settle = cases.all_changes(before.cases, (key, was, now) => {
-      reviewed = rules.days_reviewed(before, after, key)
-      rules.keeps_outcomes(unsealed.case_in(was), unsealed.case_in(now), reviewed: reviewed)
-    })
-
-    kept_outcomes =
-      tx.keeps_rule("only a review of a day closes it or calls off its visit", only_reviews_settle)
-    proved require kept_outcomes
-
-    applies_reviews = reviews.all_changes(before.reviews, (key, _, now) => {
-      (week, mine_id, number) = key
-      updated = unsealed.case_in(cases.get((week, mine_id)))
-      number == before.reviews.count_under((week, mine_id))
-        and now is some(row)
-        and rules.settles_its_days(unsealed.open(row), updated)
-    })
-
-    kept_applying =
-      tx.keeps_rule("a new review comes last, and its days get its outcome", applies_reviews)
-    proved require kept_applying
-
-    own_reviews = reviews.all_changes(before.reviews, (_, was, now) => {
-      is_inspector
-        and was is none
-        and now is some(row)
-        and unsealed.open(row).inspector_id == tx.user_id
-    })
-
-    kept_reviews = tx.keeps_rule("a review is an inspector's own, and never changes", own_reviews)
-    proved require kept_reviews
-
-    is_impartial = reviews.all_changes(before.reviews, (key, _, _) => {
-      not rules.has_filed(before, tx.user_id, (key.0, key.1))
-    })
-
-    kept_impartial = tx.keeps_rule("nobody reviews a week for which they filed", is_impartial)
-    proved require kept_impartial
-
-    is_no_signer = reviews.all_changes(before.reviews, (key, _, _) => {
-      not rules.has_signed_off(before, tx.user_id, (key.0, key.1))
-    })
-
-    kept_signers_out = tx.keeps_rule("nobody reviews a week that they signed off", is_no_signer)
-    proved require kept_signers_out
-
-    is_sealed = cases.all_new_values(before.cases, row => row.owner, owner => owner == inspectorate)
-      and reviews.all_new_values(before.reviews, row => row.owner, owner => owner == inspectorate)
-    kept_sealed = tx.keeps_rule("cases and reviews belong to the inspectorate", is_sealed)
-    proved require kept_sealed
-
-    // Reminders.
-    own_reminders = reminders.all_changes(before.reminders, (_, was, now) => {
-      is_inspector
-        and was is none
-        and now is some(row)
-        and row.owner == inspectorate
-        and unsealed.open(row).inspector_id == tx.user_id
-    })
-
-    kept_reminders =
-      tx.keeps_rule("a reminder is an inspector's own, and never changes", own_reminders)
-    proved require kept_reminders
-
-    asks_for_blanks = reminders.all_changes(before.reminders, (key, _, now) => {
-      now is some(row)
-        and rules.are_unreported_days(before, (key.0, key.1), unsealed.open(row).days)
-    })
-
-    kept_asking = tx.keeps_rule("a reminder asks for all the unreported days", asks_for_blanks)
-    proved require kept_asking
-
-    only_due_weeks =
-      reminders.all_changes(before.reminders, (key, _, _) => rules.has_ended(key.0, tx.now))
-    tx.guard_rule("nobody is reminded of a week that hasn't ended", only_due_weeks)
+    // This is for rule 6. It's written out because this function needs a `proved require` of its
+    // own, or the others' would have to be proved here, of any change, and not of each mutation.
+    holds = rules.are_the_inspectorates(before, after)
+    kept = tx.keeps_rule("cases and reviews belong to the inspectorate", holds)
+    proved require kept
   }
 
   // A release also tests this on the rows that it starts with, so a change to how days are compared
   // can't leave old findings in place.
   fn invariants(before: State, after: State, edit checks: saved_state.Checks) {
-    State { reports, cases, .. } = after
-    matches_reports = cases.all_changes(before.cases, (key, was, now) => {
-      rules.keeps_findings(unsealed.case_in(was), unsealed.case_in(now))
-        or rules.case_matches_reports(after, key)
-    })
-      and reports.all_changes(
-        before.reports,
-        (key, _, _) => rules.case_matches_reports(after, (key.0, key.1)),
-      )
-    kept_findings = checks.keeps_rule("a day's finding is what its reports show", matches_reports)
-    proved require kept_findings
+    // With the claims in comparison.stet and listing.stet, this gives rule 1, rule 2, rule 3 and
+    // rule 4.
+    holds = rules.findings_match_reports(before, after)
+    kept = checks.keeps_rule("a day's finding is what its reports show", holds)
+    proved require kept
   }
 }
