@@ -100,86 +100,33 @@ export mutation file(
   change: Edit<FormDays>,
   note: Note,
 ) -> FormDays {
-  // What's filed goes only into their company's report, its case, their own tally and how their
-  // company's week stands, which privacy.stet keeps secret.
-  spec own_key = (week, mine_id, (old db).employers.row(user.id) else "")
-  claim db.reports.differs_only_at(old db.reports, own_key)
-  claim identical(db, State {
-    ..old db,
-    reports: db.reports,
-    tallies: db.tallies,
-    cases: db.cases,
-    signed_weeks: db.signed_weeks,
-  })
+  spec own_key = (week, mine_id, company_id)
+  spec earlier = unsealed.report_at(old db, own_key)
+  spec today = zone.to_local(old tx.now).date
 
-  claim db.signed_weeks.differs_only_at(old db.signed_weeks, (company_id, week))
-  claim db.tallies.differs_only_at(old db.tallies, user.id)
-  claim db.cases.differs_only_at(old db.cases, (week, mine_id))
-
-  // What was written for one company is never saved where another can read it.
-  claim db.reports.differs_only_at(old db.reports, (week, mine_id, company_id))
-
-  // What's saved is what they sent, and has nothing on a day that hasn't begun.
-  spec earlier = unsealed.report_in((old db).reports.row(own_key))
-  claim if succeeds {
-    filed = unsealed.report_in(db.reports.row(own_key)).entries()
-    result == entries.to_form(filed)
-      and change.over(entries.to_form(earlier.entries())) returns sent
-      and filed == entries.from_form(sent)
-  }
-
-  claim if succeeds {
-    filed = unsealed.report_in(db.reports.row(own_key)).entries()
-    has_begun(filed, week, zone.to_local(old tx.now).date)
-  }
-
-  // The rules in state.stet about reports, and about reopening, are proved from this.
-  claim if succeeds {
-    saved = unsealed.report_in(db.reports.row(own_key))
-    user.role < Role.inspector.rank()
-      and db.reports.row(own_key)?.owner == own_key.2
-      and rules.may_file(old db, user.id, own_key, saved)
-      and rules.adds_a_version(earlier, saved)
-      and rules.keeps_outside_days(old db, own_key, earlier, saved)
-      and rules.follows_sign_offs(saved, db.sign_off_count(company_id, week))
-      and rules.case_matches_reports(db, (week, mine_id))
-      and rules.reopens_changed_days(
-        earlier,
-        saved,
-        unsealed.case_in(db.cases.row((week, mine_id))),
-      )
-  }
-
-  claim if succeeds {
-    was = unsealed.case_in((old db).cases.row((week, mine_id)))
-    now = unsealed.case_in(db.cases.row((week, mine_id)))
-    rules.keeps_traces(was, now) and rules.keeps_contradictions(was, now)
-  }
-
-  claim if succeeds {
-    was = unsealed.case_in((old db).cases.row((week, mine_id)))
-    now = unsealed.case_in(db.cases.row((week, mine_id)))
-    (said, says) = (earlier.entries(), unsealed.report_in(db.reports.row(own_key)).entries())
-    rules.reopens_no_others(was, now, said, says)
-      and rules.traces_amended_findings(was, now, said, says)
-      and rules.keeps_outcomes(was, now)
-  }
-
-  // A valid report from someone who may file it is accepted.
-  claim if user.role < Role.inspector.rank()
-      and (old db).employers.row(user.id) == company_id
-      and (old db).companies.row(own_key.2) is some(company)
-      and (old db).mines.row(mine_id) is some(mine)
-      and (company.kind is :contractor or mine.operator_id == own_key.2)
+  // If they may file it, and no colleague has got in first, it's accepted just when it's valid and
+  // they're within their allowance.
+  claim if may_report(old db, user, own_key)
       and change.over(entries.to_form(earlier.entries())) returns sent {
-    tidied = entries.from_form(sent)
     succeeds
-      == (tidied.all(entry => entry.suits(company.kind))
-        and has_begun(tidied, week, zone.to_local(old tx.now).date)
-        and (company.kind is :contractor or stays_within(mine, week, earlier.entries(), tidied))
-        and may_follow(earlier, tidied, note, (old db).sign_off_count(company_id, week) > 0)
+      == (is_valid(old db, own_key, entries.from_form(sent), note, today)
         and allowance.used((old db).tallies.row(user.id), old tx.now) < 2_000)
   }
+
+  // What's saved and returned is what they sent, and has nothing on a day that hasn't begun.
+  claim if succeeds {
+    filed = unsealed.report_at(db, own_key).entries()
+    change.over(entries.to_form(earlier.entries())) returns sent
+      and filed == entries.from_form(sent)
+      and result == entries.to_form(filed)
+      and has_begun(filed, week, today)
+  }
+
+  // Nothing is saved where another company can read it.
+  claim writes_only_own_rows(old db, db, user.id, own_key)
+
+  // This is only for the prover, which proves `State.rules` from it.
+  claim if succeeds { keeps_store_rules(old db, db, user, own_key) }
 
   reporter = access.reporter(db, user)
   mine = reporter.mine(db, mine_id)
@@ -208,18 +155,9 @@ export mutation file(
   if db.is_signed_off(company_id, week) { db.signed_weeks.put((company_id, week), :changed_since) }
   reconcile.after_filing(edit db, (week, mine_id), report, updated)
 
-  // These lead the prover to the rules about reports, which read the rows back.
-  spec was = unsealed.report_in((old db).reports.row(key))
-  spec now = unsealed.report_in(db.reports.row(key))
-  prove identical(was, report) and identical(now, updated)
-  prove rules.reopens_changed_days(was, now, unsealed.case_in(db.cases.row((week, mine_id))))
+  // This leads the prover to the claims, which read the report back.
+  prove identical(earlier, report) and identical(unsealed.report_at(db, key), updated)
   entries.to_form(days)
-}
-
-spec fn has_begun(days: [Entry], week: Week, today: time.Date) -> Bool {
-  every day: Weekday {
-    days[Int(day)].is_blank() or weeks.date_of(week, day) <= today
-  }
 }
 
 fn check_entries(days: Entries, kind: CompanyKind, week: Week, today: time.Date) {
@@ -236,14 +174,6 @@ fn check_entries(days: Entries, kind: CompanyKind, week: Week, today: time.Date)
   }
 }
 
-// Only the days that change count, since an inspector may have moved the dates past the others.
-spec fn stays_within(mine: Mine, week: Week, was: [Entry], now: [Entry]) -> Bool {
-  every day: Weekday {
-    date = weeks.date_of(week, day)
-    was[Int(day)] == now[Int(day)] or mine.first_day <= date <= (mine.last_day else date)
-  }
-}
-
 fn check_dates(mine: Mine, week: Week, was: Entries, now: Entries) {
   claim succeeds == stays_within(mine, week, was, now)
 
@@ -257,16 +187,6 @@ fn check_dates(mine: Mine, week: Week, was: Entries, now: Entries) {
 
 fn date_text(date: time.Date) -> Text {
   "{time.month_names[date.month - 1][..3]} {date.day}, {date.year}"
-}
-
-// A version has to change a day, and needs a reason unless it only fills in blanks in a week that
-// was never signed off.
-spec fn may_follow(report: Report, days: [Entry], note: Str, was_signed_off: Bool) -> Bool {
-  was = report.entries()
-  only_fills_in = every day in 0..7 { was[day].is_blank() or was[day] == days[day] }
-  days != was
-    and ((only_fills_in and not was_signed_off) or not unicode.trim(note).is_empty())
-    and report.versions.size < 100
 }
 
 fn check_follows(report: Report, days: Entries, note: Str, was_signed_off: Bool) {
@@ -290,4 +210,81 @@ fn check_follows(report: Report, days: Entries, note: Str, was_signed_off: Bool)
       "This report has {max_versions} versions. Send any more to the inspectorate."
     )
   }
+}
+
+// ## What `file` promises
+// These say again what the checks above do, so that one slip can't change both.
+
+spec fn may_report(db: State, user: User, key: ReportKey) -> Bool {
+  (_, mine_id, company_id) = key
+  user.role < Role.inspector.rank()
+    and db.employers.row(user.id) == company_id
+    and db.companies.row(company_id) is some(company)
+    and db.mines.row(mine_id) is some(mine)
+    and (company.kind is :contractor or mine.operator_id == company_id)
+}
+
+spec fn is_valid(db: State, key: ReportKey, days: [Entry], note: Str, today: time.Date) -> Bool {
+  (week, mine_id, company_id) = key
+  earlier = unsealed.report_at(db, key)
+  db.companies.row(company_id) is some(company)
+    and db.mines.row(mine_id) is some(mine)
+    and days.all(entry => entry.suits(company.kind))
+    and has_begun(days, week, today)
+    and (company.kind is :contractor or stays_within(mine, week, earlier.entries(), days))
+    and may_follow(earlier, days, note, db.sign_off_count(company_id, week) > 0)
+}
+
+spec fn has_begun(days: [Entry], week: Week, today: time.Date) -> Bool {
+  every day: Weekday {
+    days[Int(day)].is_blank() or weeks.date_of(week, day) <= today
+  }
+}
+
+// Only the days that change count, since an inspector may have moved the dates past the others.
+spec fn stays_within(mine: Mine, week: Week, was: [Entry], now: [Entry]) -> Bool {
+  every day: Weekday {
+    date = weeks.date_of(week, day)
+    was[Int(day)] == now[Int(day)] or mine.first_day <= date <= (mine.last_day else date)
+  }
+}
+
+// A version has to change a day, and needs a reason unless it only fills in blanks in a week that
+// was never signed off.
+spec fn may_follow(report: Report, days: [Entry], note: Str, was_signed_off: Bool) -> Bool {
+  was = report.entries()
+  only_fills_in = every day in 0..7 { was[day].is_blank() or was[day] == days[day] }
+  days != was
+    and ((only_fills_in and not was_signed_off) or not unicode.trim(note).is_empty())
+    and report.versions.size < 100
+}
+
+// Whether nothing has changed but the report, its case, the filer's tally and how the company's
+// week stands, all of which privacy.stet keeps secret. The report has to be both that of the
+// company that it was written for, and that of the filer's own.
+spec fn writes_only_own_rows(before: State, after: State, user_id: Text, key: ReportKey) -> Bool {
+  (week, mine_id, company_id) = key
+  employer_id = before.employers.row(user_id) else ""
+  State { reports, cases, tallies, signed_weeks, .. } = after
+  identical(after, State { ..before, reports, cases, tallies, signed_weeks })
+    and reports.differs_only_at(before.reports, key)
+    and reports.differs_only_at(before.reports, (week, mine_id, employer_id))
+    and cases.differs_only_at(before.cases, (week, mine_id))
+    and tallies.differs_only_at(before.tallies, user_id)
+    and signed_weeks.differs_only_at(before.signed_weeks, (company_id, week))
+}
+
+// ## For the prover
+
+// What the rules in src/rules/ ask of the rows that a filing writes.
+spec fn keeps_store_rules(before: State, after: State, user: User, key: ReportKey) -> Bool {
+  (week, mine_id, company_id) = key
+  (was, now) = (unsealed.report_at(before, key), unsealed.report_at(after, key))
+  user.role < Role.inspector.rank()
+    and after.reports.row(key)?.owner == company_id
+    and rules.may_file(before, user.id, key, now)
+    and rules.adds_a_version(was, now)
+    and rules.keeps_outside_days(before, key, was, now)
+    and rules.follows_sign_offs(now, after.sign_off_count(company_id, week))
+    and reconcile.keeps_case_rules(before, after, (week, mine_id), was, now)
 }

@@ -2,7 +2,7 @@
 import server/private_rows { Private }
 import ./case { Case, CaseKey }
 import ./report { Report, ReportKey }
-import ./state { ReportTable }
+import ./state { ReportTable, State }
 
 pub fn open<T: Copy + Owned>(stored: Private<T>) -> T {
   stored.read(private_rows.read_as(stored.owner)) else panic("that's its owner")
@@ -13,6 +13,10 @@ pub fn report_in(stored: Private<Report>?) -> Report { stored.map(row => open(ro
 
 // A week with nothing to review has no saved case.
 pub fn case_in(stored: Private<Case>?) -> Case { stored.map(row => open(row)) else Case {} }
+
+// These are how a claim reads the same.
+pub spec fn report_at(db: State, key: ReportKey) -> Report { report_in(db.reports.row(key)) }
+pub spec fn case_at(db: State, key: CaseKey) -> Case { case_in(db.cases.row(key)) }
 
 pub fn reports_on(reports: ReportTable, key: CaseKey) -> List<Report> {
   // The code and the rules both call this, so only these claims would notice another mine's or
