@@ -71,7 +71,7 @@ export query case_file(
       any saved_state.Database<State>.members(_) returned people {
         result.progress == progress(staff, db, (week, mine_id))
           and result.accounts == accounts(staff, db, people, (week, mine_id))
-          and result.days == unsealed.case_in(db.cases.row((week, mine_id))).days
+          and result.days == unsealed.case_at(db, (week, mine_id)).days
       }
     }
   }
@@ -148,39 +148,35 @@ export mutation record(
   outcome: Outcome,
   remarks: Remarks,
 ) {
+  spec own_key = (week, mine_id)
+  spec earlier = unsealed.case_at(old db, own_key)
+
+  // Nobody reviews a week for which they filed or signed off.
+  claim if succeeds { not rules.has_filed(old db, old tx.user_id, own_key) }
+  claim if succeeds { not rules.has_signed_off(old db, old tx.user_id, own_key) }
+
+  // `access.conflict` is proved to bar nobody else. Their review is accepted just when their screen
+  // is up to date, and each ticked day has something to review.
+  claim if access.conflict(staff, old db, old tx.user_id, own_key) is none {
+    succeeds
+      == (seen.value == progress(staff, old db, own_key)
+        and not days.is_empty()
+        and every day in days { earlier.days[Int(day)].stage() is not :quiet })
+  }
+
   // The days that were ticked get the outcome that was chosen, and the others stay as they were.
-  spec earlier = unsealed.case_in((old db).cases.row((week, mine_id)))
   claim if succeeds {
-    later = unsealed.case_in(db.cases.row((week, mine_id)))
     every day: Weekday {
-      (was, now) = (earlier.days[Int(day)], later.days[Int(day)])
+      (was, now) = (earlier.days[Int(day)], unsealed.case_at(db, own_key).days[Int(day)])
       if days.has(day) { now.stage() is :reviewed and now.outcome == outcome } else { now == was }
     }
   }
 
-  // It's accepted just when they filed and signed off nothing for that week, their screen is up to
-  // date, and each ticked day has something to review.
-  claim succeeds
-    == (not rules.has_filed(old db, old tx.user_id, (week, mine_id))
-      and not rules.has_signed_off(old db, old tx.user_id, (week, mine_id))
-      and seen.value == progress(staff, old db, (week, mine_id))
-      and not days.is_empty()
-      and every day in days { earlier.days[Int(day)].stage() is not :quiet })
+  // Nothing is saved where a company can read it.
+  claim writes_only_case_and_review(old db, db, own_key)
 
-  // It only writes to the tables that privacy.stet keeps secret.
-  claim identical(db, State { ..old db, cases: db.cases, reviews: db.reviews })
-
-  // The rules in state.stet about cases and reviews are proved from these.
-  spec number = (old db).reviews.count_under((week, mine_id))
-  claim db.cases.differs_only_at(old db.cases, (week, mine_id))
-  claim db.reviews.differs_only_at(old db.reviews, (week, mine_id, number))
-  claim if succeeds {
-    later = unsealed.case_in(db.cases.row((week, mine_id)))
-    rules.keeps_findings(earlier, later)
-      and rules.keeps_traces(earlier, later)
-      and rules.keeps_contradictions(earlier, later)
-      and not rules.has_signed_off(old db, old tx.user_id, (week, mine_id))
-  }
+  // This is only for the prover, which proves `State.rules` from it.
+  claim if succeeds { keeps_store_rules(old db, db, old tx.user_id, own_key) }
 
   key: CaseKey = (week, mine_id)
   if access.conflict(staff, db, tx.user_id, key) is some(conflict) {
@@ -208,16 +204,32 @@ export mutation record(
   db.cases.put(key, Private(inspectorate, updated))
   db.reviews.insert((week, mine_id, db.reviews.count_under(key)), Private(inspectorate, review))
 
-  // These lead the prover to the rules about reviews, which read the rows back.
-  prove identical(earlier, saved)
-  prove identical(unsealed.case_in(db.cases.row((week, mine_id))), settled)
-  prove every day: Weekday { added.days.has(day) == days.has(day) }
-  prove identical(rules.days_reviewed(old db, db, (week, mine_id)), added.days)
-  prove rules.keeps_outcomes(saved, settled, reviewed: added.days)
-  prove rules.settles_its_days(added, settled) and rules.keeps_findings(saved, settled)
-  prove rules.keeps_traces(saved, settled) and rules.keeps_contradictions(saved, settled)
-  prove db.reviews.row((week, mine_id, (old db).reviews.count_under((week, mine_id)))) is some(row)
+  // These lead the prover to the claims, which read the rows back.
+  prove identical(earlier, saved) and identical(unsealed.case_at(db, own_key), settled)
+  prove identical(rules.days_reviewed(old db, db, own_key), added.days)
+  prove db.reviews.row((week, mine_id, (old db).reviews.count_under(own_key))) is some(row)
     and identical(unsealed.open(row), added)
+  prove rules.settles_its_days(added, settled)
+}
+
+fn check_days(saved: Case, days: [Weekday]) {
+  if days.is_empty() {
+    fail calls.invalid("Choose the days that this is about.", field: "days")
+  }
+
+  if days.first_where(day => saved.days[Int(day)].stage() is :quiet) is some(day) {
+    fail calls.invalid("There's nothing to review on {day.long}.", field: "days")
+  }
+}
+
+// ## What `record` promises
+
+// Whether nothing has changed but the case and its next review, which privacy.stet keeps secret.
+spec fn writes_only_case_and_review(before: State, after: State, key: CaseKey) -> Bool {
+  State { cases, reviews, .. } = after
+  identical(after, State { ..before, cases, reviews })
+    and cases.differs_only_at(before.cases, key)
+    and reviews.differs_only_at(before.reviews, (key.0, key.1, before.reviews.count_under(key)))
 }
 
 // If a screen still has the week's progress, then nothing has been filed or reviewed since it was
@@ -239,15 +251,19 @@ pub proof fn same_progress_means_nothing_new(staff: Staff, shown: State, db: Sta
 }
 
 spec fn versions_of(db: State, key: CaseKey, company_id: Text) -> [Version] {
-  unsealed.report_in(db.reports.row((key.0, key.1, company_id))).versions
+  unsealed.report_at(db, (key.0, key.1, company_id)).versions
 }
 
-fn check_days(saved: Case, days: [Weekday]) {
-  if days.is_empty() {
-    fail calls.invalid("Choose the days that this is about.", field: "days")
-  }
+// ## For the prover
 
-  if days.first_where(day => saved.days[Int(day)].stage() is :quiet) is some(day) {
-    fail calls.invalid("There's nothing to review on {day.long}.", field: "days")
-  }
+// What the rules in src/rules/ ask of the rows that a review writes.
+spec fn keeps_store_rules(before: State, after: State, user_id: Text, key: CaseKey) -> Bool {
+  (was, now) = (unsealed.case_at(before, key), unsealed.case_at(after, key))
+  after.reviews.row((key.0, key.1, before.reviews.count_under(key))) is some(row)
+    and unsealed.open(row).inspector_id == user_id
+    and rules.settles_its_days(unsealed.open(row), now)
+    and rules.keeps_outcomes(was, now, reviewed: rules.days_reviewed(before, after, key))
+    and rules.keeps_findings(was, now)
+    and rules.keeps_traces(was, now)
+    and rules.keeps_contradictions(was, now)
 }
