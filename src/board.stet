@@ -4,6 +4,7 @@ import time
 import server/backend { Now, ServerZone, Staff }
 import ../share/entries { Entries, Entry }
 import ../share/findings { DayCases }
+import ../share/register { MineDates }
 import ../share/weeks { Week }
 import ./access
 import ./mines { ListedMine }
@@ -44,7 +45,7 @@ fn mine_week(staff: Staff, db: State, mine: ListedMine, week: Week, today: time.
   })
 
   MineWeek {
-    filing: filing_of(mine, week, declared, today),
+    filing: filing_of(mine.details.dates(), week, declared, today),
     days: access.case_of(staff, db, (week, mine.id)).days,
     waiting_on: waiting.on(staff, db, (week, mine.id), today),
     reminded_on: access.reminded_on(staff, db, (week, mine.id)),
@@ -55,10 +56,9 @@ fn mine_week(staff: Staff, db: State, mine: ListedMine, week: Week, today: time.
   }
 }
 
-fn filing_of(listed: ListedMine, week: Week, declared: Entries, today: time.Date) -> Filing {
-  mine = listed.details.to_mine()
-  if mine.dates().days_in(week).is_empty() { return :not_asked }
-  if mine.missing_days(week, declared).is_empty() { return :complete }
+fn filing_of(dates: MineDates, week: Week, declared: Entries, today: time.Date) -> Filing {
+  if dates.days_in(week).is_empty() { return :not_asked }
+  if dates.missing_days(week, declared).is_empty() { return :complete }
   if weeks.is_over(week, today) { :overdue } else { :not_due }
 }
 

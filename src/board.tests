@@ -1,7 +1,8 @@
 import test_tabs { css }
 import server/scenarios { wait }
+import ../share/register { MineDetails }
 import ./main { play }
-import ./mines { Details }
+import ./mines
 import ./scenes/cast { busy_weeks, date, last_week, mine_of, this_week }
 import ./scenes/steps { report }
 
@@ -12,7 +13,7 @@ test "a week's board has both accounts of each day, and totals them" {
     c = busy_weeks()
     falcon = c.ines.send(Server.mines.add(mine_of(c.orecorp, "Falcon")))
     report(c.olga, falcon, "WWWWWW.")
-    _ = c.ines.send(Server.mines.add(Details {
+    _ = c.ines.send(Server.mines.add(MineDetails {
       ..mine_of(c.orecorp, "Wren"),
       first_day: date("2027-03-01"),
     }))

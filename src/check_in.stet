@@ -85,7 +85,7 @@ fn own_row(db: State, reporter: Reporter, mine_id: Str, mine: Mine, week: Week) 
     entries: report.entries(),
     version_count: report.versions.size,
     missing_days: match reporter.kind {
-      :operator => mine.missing_days(week, report.entries()).size
+      :operator => mine.dates().missing_days(week, report.entries()).size
       :contractor => 0
     },
   }

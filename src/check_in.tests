@@ -1,8 +1,9 @@
 import calls { Edit }
 import test_tabs { css }
 import server/scenarios
+import ../share/register { MineDetails }
 import ./main { play }
-import ./mines { Details }
+import ./mines
 import ./scenes/accounts { invited, signed_in }
 import ./scenes/cast { christmas, date, in_january, mine_of, new_year, this_week, week_before }
 import ./scenes/steps { report, set_contractor_dates, sign_off }
@@ -38,7 +39,7 @@ test "only the days from a mine's first to its last are asked for" with scenario
   play(() => {
     c = cast.set_up()
     was = mine_of(c.orecorp, "Kestrel")
-    brief = Details { ..was, first_day: date("2027-02-21"), last_day: date("2027-02-23") }
+    brief = MineDetails { ..was, first_day: date("2027-02-21"), last_day: date("2027-02-23") }
     _ = c.ines.send(Server.mines.update(c.kestrel, Edit.of(was, brief)))
 
     overview = c.olga.send(Server.check_in.overview(none))
@@ -75,7 +76,7 @@ test "a long backlog is counted, and only its newest reports are listed" with sc
   play(() => {
     c = cast.set_up()
     was = mine_of(c.orecorp, "Kestrel")
-    _ = c.ines.send(Server.mines.update(c.kestrel, Edit.of(was, Details {
+    _ = c.ines.send(Server.mines.update(c.kestrel, Edit.of(was, MineDetails {
       ..was,
       first_day: date("2027-01-03"),
     })))

@@ -2,25 +2,22 @@
 import calls { Edit }
 import fields
 import server/backend { Staff, Tx }
-import ../share/register { Name }
-import ../share/weeks { Day }
+import ../share/register { MineDetails }
 import ./companies
 import ./lookalikes { look_of }
 import ./state { Mine, State }
 
-pub data Details { name: Name, district: Name, operator_id: Text, first_day: Day, last_day: Day? }
-
-fn Details.new(mine: Mine) -> Details {
+fn details_of(mine: Mine) -> MineDetails {
   Mine { name, district, operator_id, first_day, last_day } = mine
-  Details { name, district, operator_id, first_day, last_day }
+  MineDetails { name, district, operator_id, first_day, last_day }
 }
 
-pub fn Details.to_mine(self) -> Mine {
-  Details { name, district, operator_id, first_day, last_day } = self
+fn row_for(details: MineDetails) -> Mine {
+  MineDetails { name, district, operator_id, first_day, last_day } = details
   Mine { name, district, operator_id, first_day, last_day }
 }
 
-pub data ListedMine { key id: Text, details: Details, operator: Text }
+pub data ListedMine { key id: Text, details: MineDetails, operator: Text }
 
 pub ListedMine is fields.Fields
 
@@ -43,21 +40,26 @@ pub fn find(db: State, id: Str) -> ListedMine {
 }
 
 fn listed(db: State, id: Str, mine: Mine) -> ListedMine {
-  ListedMine { id, details: Details(mine), operator: companies.name_of(db, mine.operator_id) }
+  ListedMine { id, details: details_of(mine), operator: companies.name_of(db, mine.operator_id) }
 }
 
 export query list(_: Staff, db: State) -> List<ListedMine> { all(db) }
 
-export mutation add(_: Staff, edit db: State, edit tx: Tx, mine: Details) -> Text {
+export mutation add(_: Staff, edit db: State, edit tx: Tx, mine: MineDetails) -> Text {
   id = tx.new_id()
   check_details(db, id, mine)
-  db.mines.insert(id, mine.to_mine())
+  db.mines.insert(id, row_for(mine))
   id
 }
 
-export mutation update(_: Staff, edit db: State, id: Text, change: Edit<Details>) -> Details {
+export mutation update(
+  _: Staff,
+  edit db: State,
+  id: Text,
+  change: Edit<MineDetails>,
+) -> MineDetails {
   saved = db.mines.get(id) else fail calls.not_found()
-  mine = change.over(Details(saved))
+  mine = change.over(details_of(saved))
   check_details(db, id, mine)
   if mine.operator_id != saved.operator_id and db.has_reported(saved.operator_id, id) {
     fail calls.invalid(
@@ -66,11 +68,11 @@ export mutation update(_: Staff, edit db: State, id: Text, change: Edit<Details>
     )
   }
 
-  db.mines.put(id, mine.to_mine())
+  db.mines.put(id, row_for(mine))
   mine
 }
 
-fn check_details(db: State, own_id: Str, mine: Details) {
+fn check_details(db: State, own_id: Str, mine: MineDetails) {
   check_name_is_free(db, mine.name, own_id)
 
   if db.companies.get(mine.operator_id)?.kind != :operator {

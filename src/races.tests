@@ -4,8 +4,9 @@ import calls { Edit }
 import tasks
 import server/scenarios { Call, Reply, checkpoint, power_loss, set_disk_fault, start, wait }
 import ../share/findings { DayCase }
+import ../share/register { MineDetails }
 import ./main { play }
-import ./mines { Details }
+import ./mines
 import ./people
 import ./reminders
 import ./reviews
@@ -134,7 +135,7 @@ test "an operator files a day while an inspector moves the mine's last day befor
   play(() => {
     c = cast.set_up()
     was = mine_of(c.orecorp, "Kestrel")
-    sale = Edit.of(was, Details { ..was, last_day: date("2027-02-24") })
+    sale = Edit.of(was, MineDetails { ..was, last_day: date("2027-02-24") })
     racing = [
       c.olga.new_call(filing(c.olga, c.kestrel, "...W...")),
       c.ines.new_call(Server.mines.update(c.kestrel, sale)),

@@ -3,8 +3,9 @@ import test_tabs { open_tab }
 import server/scenarios {
   checkpoint, kill, listen_at, power_loss, set_disk_fault, set_peer, start, wait, write,
 }
+import ../share/register { MineDetails }
 import ./main { play }
-import ./mines { Details }
+import ./mines
 import ./people
 import ./board
 import ./scenes/accounts { id_of, sign_in_by_form, signed_in }
@@ -65,7 +66,7 @@ test "a mail that's waiting doesn't go to someone who no longer reports for the 
       :made_inspector => admin.send(Server.people.set_role(omar_id, :inspector))
       :mine_moved => {
         was = admin.send(Server.board.one_mine(c.osprey, none)).mine.details
-        sale = Edit.of(was, Details { ..was, operator_id: more.gold })
+        sale = Edit.of(was, MineDetails { ..was, operator_id: more.gold })
         _ = admin.send(Server.mines.update(c.osprey, sale))
       }
     }

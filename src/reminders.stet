@@ -68,9 +68,9 @@ Reminding is backend.Change {
 
     Reminding { mine_id, week, zone } = self
     listed = mines.find(db, mine_id)
-    (mine, today) = (listed.details.to_mine(), zone.to_local(tx.now).date)
+    (mine, today) = (listed.details, zone.to_local(tx.now).date)
     report = access.report_at(staff, db, (week, mine_id, mine.operator_id))
-    days = mine.missing_days(week, report.entries())
+    days = mine.dates().missing_days(week, report.entries())
     prove rules.are_unreported_days(db, (week, mine_id), days)
     prove if not days.is_empty() { days.has(days[0]) }
     if days.is_empty() {

@@ -31,20 +31,10 @@ pub CompanyIndexes is store.Indexes<Text, Company> {
   }
 }
 
+// Only mines.stet converts this to and from `MineDetails`, which says why there are both.
 pub data Mine { name: Name, district: Name, operator_id: Text, first_day: Day, last_day: Day? }
 
 pub fn Mine.dates(self) -> MineDates { MineDates { first_day: @first_day, last_day: @last_day } }
-
-// The days that the mine should have reported by the end of the week, and hasn't.
-pub fn Mine.missing_days(self, week: Week, reported: Entries) -> List<Weekday> {
-  claim every day: Weekday {
-    date = weeks.date_of(week, day)
-    result.has(day)
-      == (@first_day <= date <= (@last_day else date) and reported[Int(day)].is_blank())
-  }
-
-  @dates().days_in(week).filter(day => reported[Int(day)].is_blank())
-}
 
 pub data MineIndexes { name: store.Index<Text>, look: store.Index<Text> }
 

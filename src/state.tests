@@ -15,8 +15,8 @@ fn sample_state() -> State {
   sample.companies.insert("haulco", Company { name: "Haulco", kind: :contractor })
   sample.companies.insert("rival", Company { name: "Rival", kind: :operator })
   sample.employers.insert("rita", "rival")
-  sample.mines.insert("osprey", mine_of("orecorp", "Osprey"))
-  sample.mines.insert("kestrel", mine_of("orecorp"))
+  sample.mines.insert("osprey", saved_mine("orecorp", "Osprey"))
+  sample.mines.insert("kestrel", saved_mine("orecorp"))
   sample.employers.insert("olga", "orecorp")
   sample.employers.insert("hal", "haulco")
   sample.employers.insert("hana", "haulco")
@@ -73,7 +73,7 @@ fn add_review(edit db: State, inspector_id: Str, outcome: Outcome, day: Weekday 
   db.reviews.insert((week, "kestrel", db.reviews.size()), Private(inspectorate, review))
 }
 
-fn mine_of(operator_id: Str, name: Name = "Kestrel") -> Mine {
+fn saved_mine(operator_id: Str, name: Name = "Kestrel") -> Mine {
   first_day = time.Date { year: 2027, month: 1, day: 4 }
   Mine { name, district: "North", operator_id, first_day, last_day: none }
 }
@@ -110,8 +110,8 @@ test "only an inspector changes the register" {
   (id, company) = (each("orecorp", "new"), Company { name: "Minecorp", kind: :operator })
   expect is_allowed("ines", db => db.companies.put(id, company))
   expect not is_allowed("olga", db => db.companies.put(id, company))
-  expect is_allowed("ines", db => db.mines.put("kestrel", mine_of("orecorp", "Falcon")))
-  expect not is_allowed("olga", db => db.mines.put("kestrel", mine_of("orecorp", "Falcon")))
+  expect is_allowed("ines", db => db.mines.put("kestrel", saved_mine("orecorp", "Falcon")))
+  expect not is_allowed("olga", db => db.mines.put("kestrel", saved_mine("orecorp", "Falcon")))
 }
 
 test "only an inspector gives dates, and only to a contractor" {
@@ -129,20 +129,20 @@ test "a company stays in the register, as the same kind" {
 }
 
 test "a mine stays in the register, with an operator" {
-  expect not is_allowed("ines", db => db.mines.put("kestrel", mine_of(each("haulco", "nobody"))))
+  expect not is_allowed("ines", db => db.mines.put("kestrel", saved_mine(each("haulco", "nobody"))))
   expect not is_allowed("ines", db => db.mines.remove("kestrel"))
 }
 
 test "a new name looks like no other, but one that's there may stay" {
   var before = sample_state()
-  before.mines.insert("twin", mine_of("orecorp", "Kes\u{200b}trel"))
+  before.mines.insert("twin", saved_mine("orecorp", "Kes\u{200b}trel"))
   before.companies.insert("twin", Company { name: "Haul\u{200b}co", kind: :contractor })
   (id, name) = each(("new", "Osp\u{ad}rey"), ("twin", "Osp\u{ad}rey"), ("twin", "Kes\u{ad}trel"))
   rule = "a new name looks like no other in the register"
-  expect broken_rule_in(before, "ines", db => db.mines.put(id, mine_of("orecorp", name))) == rule
+  expect broken_rule_in(before, "ines", db => db.mines.put(id, saved_mine("orecorp", name))) == rule
   rival = Company { name: "Ri\u{ad}val", kind: :contractor }
   expect broken_rule_in(before, "ines", db => db.companies.put(id, rival)) == rule
-  moved = mine_of("rival", "Kes\u{200b}trel")
+  moved = saved_mine("rival", "Kes\u{200b}trel")
   expect broken_rule_in(before, "ines", db => db.mines.put("twin", moved)) is none
 }
 
@@ -153,8 +153,8 @@ test "only an inspector links someone to a company" {
 }
 
 test "a mine keeps an operator that has reported" {
-  expect is_allowed("ines", db => db.mines.put("osprey", mine_of("rival", "Osprey")))
-  expect not is_allowed("ines", db => db.mines.put("kestrel", mine_of("rival")))
+  expect is_allowed("ines", db => db.mines.put("osprey", saved_mine("rival", "Osprey")))
+  expect not is_allowed("ines", db => db.mines.put("kestrel", saved_mine("rival")))
 }
 
 test "only a company's own people file its reports" {
@@ -183,7 +183,7 @@ test "an operator changes no day outside the mine's dates, but a contractor may"
   (own_day, changed) = (each(Weekday.all[..3]), each(Weekday.all[..3]))
   date = weeks.date_of(week, own_day)
   var before = sample_state()
-  before.mines.put("kestrel", Mine { ..mine_of("orecorp"), first_day: date, last_day: date })
+  before.mines.put("kestrel", Mine { ..saved_mine("orecorp"), first_day: date, last_day: date })
 
   entry = if changed is :wednesday {
     Entry { status: :idle }
@@ -540,7 +540,7 @@ test "a reminder asks for all the unreported days, and only once the week has en
   var before = sample_state()
   add_version(edit before, "haulco", "hal", Entry { work: [:hauling] }, day: :wednesday)
   before.mines.put("kestrel", Mine {
-    ..mine_of("orecorp"),
+    ..saved_mine("orecorp"),
     last_day: weeks.date_of(week, :thursday),
   })
 

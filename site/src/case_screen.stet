@@ -2,7 +2,6 @@
 import locale
 import widgets/toasts
 import ../../share/findings { Outcome, Shelf }
-import ../../share/register { MineDates }
 import ../../share/weeks { Week }
 import ../../src/reviews { CaseFile }
 import ./case_history { CaseHistory }
@@ -19,7 +18,6 @@ view CaseScreen(
 ) at "/mines/{mine_id}/{week}" in Shell {
   live file = await Server.reviews.case_file(mine_id, week)
   live mine = @file.mine
-  live limits = MineDates { first_day: @mine.details.first_day, last_day: @mine.details.last_day }
 
   // These don't follow the file, or a note could end up on days that it wasn't written for.
   var ticked = suggested_ticks(@file, for_visit)
@@ -35,7 +33,7 @@ view CaseScreen(
     </hgroup>
     <WeekSwitcher week={week} today={@file.today} base="/mines/{mine_id}"/>
   </header>
-  if dates.limits_text(@limits, week) is some(text) {
+  if dates.limits_text(@mine.details.dates(), week) is some(text) {
     <div class="alert titled">
       <strong>{text}</strong>
       "Part or all of this week is outside this mine's dates."

@@ -3,8 +3,9 @@ import editing { Draft }
 import icons { Icon }
 import extra/data_table { DataTable }
 import widgets/dialog { Dialog }
+import ../../share/register { MineDetails }
 import ../../src/companies { ListedCompany }
-import ../../src/mines { Details, ListedMine }
+import ../../src/mines { ListedMine }
 import ./dates
 import ./layout { Field, Shell }
 import ./register_header { RegisterHeader }
@@ -63,7 +64,7 @@ view MinesScreen() at "/register" in Shell {
 }
 
 view NewMine(operators: [ListedCompany], on.close) {
-  var draft = Draft<Details>.blank()
+  var draft = Draft<MineDetails>.blank()
 
   <Dialog aria-label="New mine" on.close={on.close()}>
     <form
@@ -106,7 +107,7 @@ view MineEditor(mine: ListedMine, operators: [ListedCompany], on.close) {
   </Dialog>
 }
 
-view MineFields(edit mine: Draft<Details>, operators: [ListedCompany]) {
+view MineFields(edit mine: Draft<MineDetails>, operators: [ListedCompany]) {
   <Field label="Name" value={edit @mine.name} required autocomplete="off"/>
   <Field label="District" value={edit @mine.district} required/>
   <label>

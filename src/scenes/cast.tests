@@ -1,9 +1,10 @@
 // The weeks, people, companies and mines that scenes begin with.
 import time
 import server/scenarios { TestClient, move_clock }
+import ../../share/register { MineDetails }
 import ../../share/weeks { Week }
 import ../companies
-import ../mines { Details }
+import ../mines
 import ./accounts { invited }
 import ./cast
 import ./steps { add_mine, report, review, set_contractor_dates, set_mine_dates }
@@ -19,8 +20,8 @@ pub const christmas: Week = time.Date { year: 2026, month: 12, day: 21 }
 pub fn date(text: Str) -> time.Date { time.Date.parse(text) else panic("that isn't a date") }
 
 // A scene starts on Monday 2027-03-01, so two of this mine's weeks are due.
-pub fn mine_of(operator_id: Str, name: Str) -> Details {
-  Details {
+pub fn mine_of(operator_id: Str, name: Str) -> MineDetails {
+  MineDetails {
     name,
     district: "North Range",
     operator_id,

@@ -4,10 +4,11 @@ import time
 import server/scenarios { TestClient }
 import ../../share/entries { Entries, Entry, FormDays, Work }
 import ../../share/findings { Outcome }
+import ../../share/register { MineDetails }
 import ../../share/weeks { Week, Weekday }
 import ../board
 import ../companies { EnteredDates }
-import ../mines { Details }
+import ../mines
 import ../people
 import ../reminders
 import ../reports
@@ -18,7 +19,7 @@ import ./cast { Cast, date, last_week, mine_of, new_year }
 
 // Registers a mine that has to report on `new_year`, unless it's given other dates.
 pub fn add_mine(c: Cast, operator_id: Str, name: Str, first_day: Str = "2025-01-06") -> Text {
-  c.ines.send(Server.mines.add(Details {
+  c.ines.send(Server.mines.add(MineDetails {
     ..mine_of(operator_id, name),
     first_day: date(first_day),
   }))
@@ -26,7 +27,7 @@ pub fn add_mine(c: Cast, operator_id: Str, name: Str, first_day: Str = "2025-01-
 
 pub fn set_mine_dates(c: Cast, mine_id: Str, first_day: Str = "2025-01-06", last_day: Str = "") {
   was = c.ines.send(Server.board.one_mine(mine_id, none)).mine.details
-  now = Details { ..was, first_day: date(first_day), last_day: time.Date.parse(last_day) }
+  now = MineDetails { ..was, first_day: date(first_day), last_day: time.Date.parse(last_day) }
   _ = c.ines.send(Server.mines.update(mine_id, Edit.of(was, now)))
 }
 
