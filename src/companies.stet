@@ -4,7 +4,7 @@ import fields
 import server/backend { Staff, Tx }
 import ../share/register { CompanyKind, ContractorDates, Name }
 import ../share/weeks { Day }
-import ./lookalikes { look_of }
+import ./lookalikes
 import ./state { Company, State }
 
 // A contractor's dates as a form has them. Both are blank if nothing is asked for.
@@ -41,7 +41,7 @@ export query list(_: Staff, db: State) -> List<ListedCompany> {
 
 export mutation add(_: Staff, edit db: State, edit tx: Tx, name: Name, kind: CompanyKind) -> Text {
   id = tx.new_id()
-  check_name_is_free(db, name, id)
+  lookalikes.check_name_is_free(db, :companies, name, id)
   db.companies.insert(id, Company { name, kind })
   id
 }
@@ -49,7 +49,7 @@ export mutation add(_: Staff, edit db: State, edit tx: Tx, name: Name, kind: Com
 export mutation rename(_: Staff, edit db: State, id: Text, name: Edit<Name>) -> Name {
   var company = db.companies.get(id) else fail calls.not_found()
   company.name = name.over(company.name)
-  check_name_is_free(db, company.name, id)
+  lookalikes.check_name_is_free(db, :companies, company.name, id)
   db.companies.put(id, company)
   company.name
 }
@@ -76,13 +76,4 @@ export mutation set_dates(
   }
 
   dates
-}
-
-// A company may keep the name that it has, even if that looks like another.
-fn check_name_is_free(db: State, name: Str, own_id: Str) {
-  if db.companies.get(own_id)?.name == name { return }
-  alike = db.companies.all_with_key(it => it.look, look_of(name)).keys()
-  if alike.first_where(id => id != own_id) is some(id) {
-    fail calls.invalid("{name_of(db, id)} is already in the register.", field: "name")
-  }
 }

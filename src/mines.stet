@@ -4,7 +4,7 @@ import fields
 import server/backend { Staff, Tx }
 import ../share/register { MineDetails }
 import ./companies
-import ./lookalikes { look_of }
+import ./lookalikes
 import ./state { Mine, State }
 
 fn details_of(mine: Mine) -> MineDetails {
@@ -73,7 +73,7 @@ export mutation update(
 }
 
 fn check_details(db: State, own_id: Str, mine: MineDetails) {
-  check_name_is_free(db, mine.name, own_id)
+  lookalikes.check_name_is_free(db, :mines, mine.name, own_id)
 
   if db.companies.get(mine.operator_id)?.kind != :operator {
     fail calls.invalid("Choose an operator from the register.", field: "operator_id")
@@ -81,14 +81,5 @@ fn check_details(db: State, own_id: Str, mine: MineDetails) {
 
   if mine.last_day is some(last_day) and last_day < mine.first_day {
     fail calls.invalid("The last day can't come before the first.", field: "last_day")
-  }
-}
-
-// A mine may keep the name that it has, even if that looks like another.
-fn check_name_is_free(db: State, name: Str, own_id: Str) {
-  if db.mines.get(own_id)?.name == name { return }
-  alike = db.mines.all_with_key(it => it.look, look_of(name)).keys()
-  if alike.first_where(id => id != own_id) is some(id) {
-    fail calls.invalid("{name_of(db, id)} is already in the register.", field: "name")
   }
 }

@@ -21,7 +21,9 @@ import ./unsealed
 
 pub data Company { name: Name, kind: CompanyKind }
 
-// A `look` isn't unique, since names that were registered before it was checked may share one.
+// `name` gives the order of the lists, and `look` finds the names that a new one would clash with.
+// Neither can do both jobs. A look drops spaces and invisible characters that the order goes by, and
+// it can't be unique, since names that were registered before it was checked may share one.
 pub data CompanyIndexes { name: store.Index<Text>, look: store.Index<Text> }
 
 pub CompanyIndexes is store.Indexes<Text, Company> {
@@ -36,6 +38,7 @@ pub data Mine { name: Name, district: Name, operator_id: Text, first_day: Day, l
 
 pub fn Mine.dates(self) -> MineDates { MineDates { first_day: @first_day, last_day: @last_day } }
 
+// These are for the same as a company's.
 pub data MineIndexes { name: store.Index<Text>, look: store.Index<Text> }
 
 pub MineIndexes is store.Indexes<Text, Mine> {
