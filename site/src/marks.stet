@@ -28,7 +28,7 @@ pub view EntryMark(entry: Entry) {
   </span>
 }
 
-fn tone_of(entry: Entry) -> Literal {
+pub fn tone_of(entry: Entry) -> Literal {
   match entry.status {
     some(:working) => "working"
     some(:maintenance) => "maintenance"

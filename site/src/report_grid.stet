@@ -2,14 +2,24 @@
 import editing { Draft }
 import icons { Icon }
 import time
-import ../../share/entries { FormDays, Status, StatusChoice, Work }
-import ../../share/register { MineDates }
+import ../../share/entries { Entry, FormDays, Status, StatusChoice, Work }
+import ../../share/register { CompanyKind, MineDates }
 import ../../share/weeks { Week, Weekday }
 import ./dates { DayHeading }
 import ./marks { StatusIcon }
 
 fn days_begun(week: Week, today: time.Date) -> List<Weekday> {
   Weekday.all.filter(day => weeks.date_of(week, day) <= today)
+}
+
+// A form names each part of its draft by the path to it, and files that part's notices under the
+// name. The grids below edit `@days[0].choice` and `@days[0].work`, so Monday's is "0.choice" or
+// "0.work". If a field of `FormDay` is renamed, this has to follow.
+pub fn part_name(day: Weekday, kind: CompanyKind) -> Text {
+  match kind {
+    :operator => "{Int(day)}.choice"
+    :contractor => "{Int(day)}.work"
+  }
 }
 
 // Radio buttons are grouped by name, which keeps the arrow keys within a day.
@@ -20,52 +30,33 @@ pub view StatusGrid(edit days: Draft<FormDays>, week: Week, today: time.Date, mi
   <table class="week-grid">
     <GridHead week={week}/>
     <tbody>
-      for status in Status.all {
+      for choice in StatusChoice.all {
+        label = choice.status?.label else "Not reported"
+        meaning = choice.status?.meaning else "This never counts as idle"
         <tr>
           <th scope="row">
-            <div class="titled">
-              {status.label}<small class="wide-only">{status.meaning}</small>
-            </div>
+            <div class="titled">{label}<small class="wide-only">{meaning}</small></div>
           </th>
           for day in Weekday.all {
             <td>
-              <label class="pick {status.name}">
+              <label class="pick {marks.tone_of(Entry { status: choice.status })}">
                 <input
                   type="radio"
                   name={day.name}
-                  value={StatusChoice.of(status).name}
-                  aria-label="{day.long}: {status.label}"
+                  value={choice.name}
+                  aria-label="{day.long}: {label}"
                   disabled={not @offered.has(day)}
                   checked={edit @days[Int(day)].choice}
                 />
-                <StatusIcon status={status}/>
+                match choice.status {
+                  some(status) => <StatusIcon status={status}/>
+                  none => <Icon name={icons.minus}/>
+                }
               </label>
             </td>
           }
         </tr>
       }
-      <tr>
-        <th scope="row">
-          <div class="titled">
-            "Not reported"<small class="wide-only">"This never counts as idle"</small>
-          </div>
-        </th>
-        for day in Weekday.all {
-          <td>
-            <label class="pick blank">
-              <input
-                type="radio"
-                name={day.name}
-                value={StatusChoice.not_reported.name}
-                aria-label="{day.long}: Not reported"
-                disabled={not @offered.has(day)}
-                checked={edit @days[Int(day)].choice}
-              />
-              <Icon name={icons.minus}/>
-            </label>
-          </td>
-        }
-      </tr>
     </tbody>
   </table>
   <div class="row">

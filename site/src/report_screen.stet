@@ -127,10 +127,8 @@ view ReportForm(report: OwnReport, week: Week, mine_id: Text) {
 // Once a press has been stopped, this says what a day that has changed now has. If they changed it
 // too, it asks which to keep.
 view FiledMeanwhile(report: OwnReport, day: Weekday) {
-  live part = if report.kind is :operator { "choice" } else { "work" }
-
   <Notices
-    field="{Int(day)}.{@part}"
+    field={report_grid.part_name(day, report.kind)}
     role="group"
     aria-label={day.long}
     class="alert warning meanwhile"
