@@ -66,17 +66,8 @@ view CaseScreen(
 }
 
 view ReviewForm(file: CaseFile, week: Week, for_visit: Bool, edit ticked: List<Bool>, on.record) {
-  live decision = based_on(file.progress)
   live is_quiet = file.days.all(day => day.stage() is :quiet)
-  var has_had_fields = not @is_quiet
-
-  // Nothing can have been prepared before the change that first brings the form's fields.
-  task begin_with_fields {
-    run while not @has_had_fields and not @is_quiet
-
-    @decision.catch_up()
-    @has_had_fields = true
-  }
+  live decision = based_on(file.progress, has_fields: not @is_quiet)
 
   <form
     class="card"
@@ -85,7 +76,7 @@ view ReviewForm(file: CaseFile, week: Week, for_visit: Bool, edit ticked: List<B
         fail @decision.after_refusal(error)
       }
       form.reset()
-      @decision.catch_up()
+      @decision.start_again()
       await on.record()
       toasts.show("Your review has been recorded.", kind: :success)
     }

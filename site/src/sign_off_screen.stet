@@ -4,15 +4,13 @@ import widgets/toasts
 import ../../share/weeks { Week }
 import ../../src/sign_offs { WeekToSign }
 import ./dates
-import ./decision { based_on }
+import ./decision { based_on, on_behalf_of }
 import ./layout { Shell }
 import ./sign_off_marks { SignOffHistory, StandingLabel, WorkAtMines, first_number }
 
 view SignOffScreen(week: Week, before: Int? = none) at "/sign-off/{week}" in Shell {
   live shown = await Server.sign_offs.one(week, before)
-
-  // This doesn't follow a move to another company, whose week they didn't come to sign off.
-  var opened_for = @shown.filed.company_id
+  live signer = on_behalf_of(@shown.filed.company_id)
 
   <title>"Sign-off, {dates.week_text(week)}"</title>
   <header>
@@ -22,7 +20,7 @@ view SignOffScreen(week: Week, before: Int? = none) at "/sign-off/{week}" in She
     </hgroup>
     <a href="/reports">"All your reports"</a>
   </header>
-  if @shown.filed.company_id != @opened_for {
+  if @signer.has_moved {
     <p class="alert warning">
       "You now report for another company, so you can't sign off from this screen."
     </p>
@@ -59,12 +57,8 @@ view SignOffScreen(week: Week, before: Int? = none) at "/sign-off/{week}" in She
 view SignOffForm(shown: WeekToSign, week: Week) {
   live decision = based_on(shown.filed)
 
-  // After a reload or Back, the tick is only put back in a form that has the same key. The screen
-  // may look just as it did, if a filing was taken back.
-  var opened_on = shown.filed
-
   <form
-    key={@opened_on}
+    key={@decision.form_key}
     on.submit={
       await Server.sign_offs.sign(week, @decision.seen) catch error {
         fail @decision.after_refusal(error)
