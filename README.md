@@ -50,7 +50,7 @@ saw and chose, is only tested.
   accepted.
 
 **For today's calls.** A new one needs claims of its own.
-- **Lists** (3, 4; src/listing.stet, src/docket.stet). Work at an idle or silent mine, or production
+- **Lists** (3, 4; src/docket_proof.stet, src/docket.stet). Work at an idle or silent mine, or production
   during maintenance, puts that week on the list to review until the day is reviewed. So does a
   reopened day. Only a search leaves a week out. A finding that's amended away before its review is on
   its own list, unless another has taken its place. A mine that needs a visit is on the list of visits.

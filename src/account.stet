@@ -3,8 +3,8 @@ import calls
 import server/backend { Password, Session, User }
 import ../share/joining { anyone_may_join }
 import ../share/register
-import ./account_mail
 import ./companies
+import ./mail_settings
 import ./roles { Role }
 import ./state { database, State }
 
@@ -34,7 +34,7 @@ export mutation join(
   safe to repeat
 
   if not anyone_may_join { fail calls.forbidden("You need an invitation to join.") }
-  account_mail.check_can_send()
+  mail_settings.check_can_send()
   backend.sign_up_with_code(edit session, email, password, code, database, (draft, user) => {
     draft.state.names.insert(user.id, name)
   })

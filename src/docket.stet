@@ -1,4 +1,5 @@
-// The inspectors' lists of cases, across every mine and week.
+// The inspectors' lists of cases, across every mine and week. docket_proof.stet proves that
+// undeclared work reaches them.
 import fields
 import text_search
 import time
@@ -115,7 +116,8 @@ fn sort(edit found: List<(Week, ListedMine)>, query: Query) {
   }
 }
 
-// Returns the contractors who have ever reported work on any of these days, in order of name.
+// Returns the contractors who have ever reported work on any of these days. They're sorted by
+// their names' bytes, so "apex" comes after "Haulco", unlike on a mine's week and in the download.
 pub fn contractors_on(staff: Staff, db: State, key: CaseKey, days: [Weekday]) -> List<Contractor> {
   access.reports_on(staff, db, key)
     .map(((company_id, report)) => {

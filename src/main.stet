@@ -14,7 +14,7 @@ import server/private_rows
 import server/saved_state
 import ./access
 import ./backfill
-import ./listing
+import ./docket_proof
 import ./people
 import ./privacy
 import ./reconcile

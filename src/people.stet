@@ -11,8 +11,8 @@ import server/members
 import server/password_reset
 import ./account
 import ./account { UserName }
-import ./account_mail
 import ./companies
+import ./mail_settings
 import ./roles
 import ./roles { Role }
 import ./state { database, State }
@@ -73,7 +73,7 @@ export mutation invite(
   role: Role,
   company_id: Text? = none,
 ) -> After<Invitation, ()> {
-  account_mail.check_can_send()
+  mail_settings.check_can_send()
   After(Invitation { name, email, role, company_id })
 }
 

@@ -8,7 +8,6 @@ import server/mail
 import server/members { Members }
 import server/saved_state
 import ../share/weeks { Week, Weekday }
-import ./account_mail
 import ./mail_settings { Mailer }
 import ./mines
 import ./state { State, database }
@@ -49,7 +48,7 @@ pub fn address_of(db: State, people: Members, user_id: Str, mine_id: Str) -> smt
 // Sends the mail until the server stops. `account_mail.send_links` logs what's wrong with the
 // settings.
 pub fn send_all() {
-  (mailer, site_url) = account_mail.read_settings() catch _ { return }
+  (mailer, site_url) = mail_settings.mailer_and_site_url() catch _ { return }
   Letters {}.run_calls(
     database,
     :one_peer,

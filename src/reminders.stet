@@ -6,8 +6,8 @@ import server/private_rows { Private }
 import ../share/weeks { Week, Weekday }
 import ./access
 import ./account
-import ./account_mail
 import ./case { CaseKey, inspectorate }
+import ./mail_settings
 import ./mines
 import ./reminder { Reminder }
 import ./reminder_mail { Letter }
@@ -23,7 +23,7 @@ export mutation send(
   mine_id: Text,
   week: Week,
 ) -> After<Reminding, Int> {
-  account_mail.check_can_send()
+  mail_settings.check_can_send()
   After(Reminding { mine_id, week, zone })
 }
 

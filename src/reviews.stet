@@ -22,7 +22,7 @@ import ./unsealed
 import ./waiting { Awaited }
 
 // What one company says about the week.
-pub data Account {
+pub data CompanyReport {
   key company_id: Text,
   company: Text,
   kind: CompanyKind,
@@ -44,10 +44,11 @@ pub data RecordedReview {
 // `versions` has a count for each company that has reported, with its id.
 pub data Progress { versions: List<(Text, Int)>, reviews: Int }
 
+// `accounts` are the companies' accounts of the week, in SPEC.md's sense, and not users' accounts.
 pub data CaseFile {
   mine: ListedMine,
   today: time.Date,
-  accounts: List<Account>,
+  accounts: List<CompanyReport>,
   days: DayCases,
   reviews: List<RecordedReview>,
   reminders: List<RecordedReminder>,
@@ -70,7 +71,7 @@ export query case_file(
     any saved_state.Database<State>.state(_) returned db {
       any saved_state.Database<State>.members(_) returned people {
         result.progress == progress(staff, db, (week, mine_id))
-          and result.accounts == accounts(staff, db, people, (week, mine_id))
+          and result.accounts == company_reports(staff, db, people, (week, mine_id))
           and result.days == unsealed.case_at(db, (week, mine_id)).days
       }
     }
@@ -82,7 +83,7 @@ export query case_file(
   CaseFile {
     mine: mines.find(db, mine_id),
     today,
-    accounts: accounts(staff, db, people, key),
+    accounts: company_reports(staff, db, people, key),
     days: access.case_of(staff, db, key).days,
     reviews: recorded(staff, db, key),
     reminders: reminders.recorded(staff, db, key),
@@ -92,8 +93,9 @@ export query case_file(
   }
 }
 
-// The operator's comes first, and the contractors' follow in order of name.
-fn accounts(staff: Staff, db: State, people: Members, key: CaseKey) -> List<Account> {
+// The operator's comes first. The contractors' follow by name, ignoring the capitals A to Z, so
+// "apex" comes before "Haulco", unlike in `docket.contractors_on`.
+fn company_reports(staff: Staff, db: State, people: Members, key: CaseKey) -> List<CompanyReport> {
   claim every (company_id, report) in access.reports_on(staff, db, key) {
     any shown in result {
       shown.company_id == company_id and shown.entries == report.entries()
@@ -102,7 +104,7 @@ fn accounts(staff: Staff, db: State, people: Members, key: CaseKey) -> List<Acco
 
   found = access.reports_on(staff, db, key).map(((company_id, report)) => {
     company = db.companies.get(company_id) else panic("a company stays in the register")
-    Account {
+    CompanyReport {
       company_id,
       company: company.name,
       kind: company.kind,

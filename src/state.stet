@@ -218,7 +218,7 @@ pub State is saved_state.Stored {
   // A release also tests this on the rows that it starts with, so a change to how days are compared
   // can't leave old findings in place.
   fn invariants(before: State, after: State, edit checks: saved_state.Checks) {
-    // With the claims in comparison.stet and listing.stet, this gives rule 1, rule 2, rule 3 and
+    // With the claims in comparison.stet and docket_proof.stet, this gives rule 1, rule 2, rule 3 and
     // rule 4.
     holds = rules.findings_match_reports(before, after)
     kept = checks.keeps_rule("a day's finding is what its reports show", holds)

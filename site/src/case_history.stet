@@ -22,8 +22,8 @@ fn Step.at(self) -> Moment {
 
 fn steps_in(file: CaseFile) -> List<Step> {
   var steps = List<Step>()
-  for account in file.accounts {
-    for version in account.versions { steps.push(:filed(account.company, version)) }
+  for report in file.accounts {
+    for version in report.versions { steps.push(:filed(report.company, version)) }
   }
 
   for review in file.reviews { steps.push(:reviewed(review)) }

@@ -1,7 +1,7 @@
 // What the mine and its contractors each say about every day of a week.
 import ../../share/entries { Entry }
 import ../../share/weeks { Week, Weekday }
-import ../../src/reviews { Account, CaseFile }
+import ../../src/reviews { CompanyReport, CaseFile }
 import ./dates { DayHeading }
 import ./finding_marks { EarlierFinding, FindingLabel, StageBadges }
 import ./marks { StatusIcon }
@@ -39,7 +39,7 @@ pub view SideBySide(file: CaseFile, week: Week, edit ticked: List<Bool>) {
             </label>
           </th>
           <td><Declared entry={@declared[Int(day)]}/></td>
-          <td><WorkDone accounts={file.accounts} day={day}/></td>
+          <td><WorkDone reports={file.accounts} day={day}/></td>
           <td>
             <div class="verdict">
               if found.finding is some(finding) { <FindingLabel finding={finding}/> }
@@ -61,14 +61,14 @@ view Declared(entry: Entry) {
   }
 }
 
-view WorkDone(accounts: [Account], day: Weekday) {
-  for account in accounts if not account.entries[Int(day)].work.is_empty() {
-    added = account.added_after_sign_off[Int(day)].work
+view WorkDone(reports: [CompanyReport], day: Weekday) {
+  for report in reports if not report.entries[Int(day)].work.is_empty() {
+    added = report.added_after_sign_off[Int(day)].work
     <div class="titled">
       <span class.added={not added.is_empty()}>
-        {account.entries[Int(day)].describe(added: added)}
+        {report.entries[Int(day)].describe(added: added)}
       </span>
-      <small>{account.company}</small>
+      <small>{report.company}</small>
     </div>
   }
 }
