@@ -1,173 +1,122 @@
 # Idle on Paper
 
-A mine inspectorate's weekly check-in. Operators say which days each mine was working, under
-maintenance only or idle, and contractors separately say where they worked, and sign off each week as
-complete. Inspectors see the two side by side, review the days that disagree, remind mines of the days
-that they haven't reported, and keep a list of the mines to visit.
+Idle on Paper helps a mine inspectorate find work at mines that were declared idle. Each week,
+operators report which days their mines were working, under maintenance only or idle. Contractors
+separately report where they worked, and sign off each week as complete. Inspectors see the two side
+by side, review the days that disagree, remind mines that haven't reported, and keep a list of the
+mines to visit. No company can read another's reports.
 
-    ADMIN_EMAIL=you@example.com ADMIN_PASSWORD=… stet run --watch
+## Trying it
+This starts the app with an admin and an empty store, which it keeps in the folder data/.
 
-Open http://127.0.0.1:8081 and sign in as that admin. Register a few companies and mines, and invite
-someone from each company. `stet run` prints the mail that it would send, which has their links.
-People can also create an account, and wait for an inspector to link it to their company. Nothing is
-due from a contractor until it's given dates, under Register and then Companies.
+    ADMIN_EMAIL=admin@example.com ADMIN_PASSWORD=idle-on-paper stet run
 
-NOTES.md has the rules. In the code, start with src/state.stet, which has the data and its rules,
-src/comparison.stet, which judges a day, and src/access.stet, which says who may see what. The
-screens are in site/src/. `stet prove` and `stet test --scripts` check it all, and need Node 22.15
-or later, and curl.
+1. Open http://127.0.0.1:8080, and sign in with that address and password.
+2. Under Register and then Companies, add Orecorp as a mine operator and Haulco as a contractor.
+3. Under Mines, add Kestrel in the district North. Orecorp runs it, and its first day is 1 January 2026.
+4. Under People, invite Olga at olga@example.com to report for Orecorp, and Hal at hal@example.com to
+   report for Haulco. The terminal prints each invitation's link, in place of mailing it. Sign out.
+5. Open Olga's link, set her password to `idle-on-paper`, and sign in as her. Under "Last week", open
+   Kestrel's report, fill the blanks as Idle, and file it. Sign out.
+6. Sign in as Hal in the same way. Under "Last week", add the mine Kestrel, tick Hauling on Monday, and
+   file the report. Sign out.
+7. Sign in as the admin. The Review screen lists Kestrel for "Work at an idle mine". Open it, choose
+   "Visit needed", write a note, and record the review. Kestrel is now under Visits.
+
+Nothing is due from a contractor until you give it dates, under Register and then Companies.
+
+## Finding your way
+NOTES.md has the app's rules, and AGENTS.md says how to change it. In the code, start with
+src/state.stet, which has the data and leads to each rule's check. src/comparison.stet judges a day,
+src/access.stet says who may see what, and the screens are in site/src/.
+
+These two commands check everything, in about five minutes. They need Node 22.15 or later, and curl.
+Keep `--thorough`, since test/no_mail.sh needs the release's build, which only that makes.
+
+    stet prove --thorough
+    stet test --thorough --scripts
 
 ## What's proved
-The numbers are those of the rules in NOTES.md, and "inspector" includes admins. The proofs are about
-what the server saves and answers. That the page shows those answers, and sends back what the person
-saw and chose, is only tested.
+The proofs are about what the server saves and answers. "Inspector" includes admins.
 
-**For every change that the server saves,** including by a call that's added later (src/state.stet):
-- Each saved finding is what that mine's reports for that day show. A mine is only contradicted on a
-  day that it declared idle or under maintenance, and on which a contractor reported work. Work on a
-  day that it left blank makes it silent, and never idle. Work goes without a finding only if the mine
-  said that it was working, or if it's upkeep during maintenance (1–4).
-- Only a company's own people file its reports, and never an inspector. An operator files only on its
-  own mines, and changes no day outside the dates that the mine has then (7, 8).
-- An amendment keeps the original, and every version since (9).
-- Changing a reviewed day reopens it, and nothing else does (10).
-- A review closes the days that it names, and gives them its outcome. Nothing else closes a reopened
-  day or calls off its visit, not even a review of another day in that week (10, 13).
-- A finding that's amended away leaves a mark on its day, for good. A day that was ever contradicted
-  keeps its worst contradiction, as its finding or as its earlier finding (14).
-- Only inspectors review and remind, in their own names. Only a contractor's own people sign off its
-  weeks, in their own names too. No review, reminder or sign-off is ever changed or removed (11, 16,
-  18, 20).
-- No account reviews a mine's week for which it has filed, or which it has signed off for a
-  contractor that has a report on that mine (15).
-- A week only becomes signed off by a new sign-off, and can't get another while that stands. Any later
-  filing by that contractor for the week needs a reason, and ends the sign-off (17).
-- A mine's week has at most one reminder under each date. It records just the days within the mine's
-  dates that the operator had left blank, whatever contractors reported (20, 21).
-- Only inspectors change the register and contractors' dates, or link people to companies.
-- No mine is added or renamed with a name that looks like another mine's, nor a company with one like
-  another company's. Which names count as looking alike is only tested, and so is that the others are
-  accepted.
+**These hold for every change that's saved,** even by a call that's added later.
+- Each saved finding is what that mine's reports for that day show. A day that the mine left blank
+  never counts as idle. Work goes without a finding only if the mine said that it was working, or if
+  it's upkeep during maintenance.
+- Only a company's own people file its reports and sign off its weeks. An operator reports only on its
+  own mines, and changes no day outside their dates.
+- Only inspectors review, remind, change the register or link people to companies. No account reviews
+  a mine's week for which it filed, or signed off for a contractor that reported there.
+- No version of a report, and no review, sign-off or reminder, is ever changed or removed.
+- Changing a reviewed day reopens it, and nothing else does. Only a review of a day closes it or calls
+  off its visit. A day that was ever contradicted keeps its worst contradiction.
+- Any filing for a week that was signed off needs a reason, and ends the sign-off.
+- A mine's week has at most one reminder under each date. That records just the days which the operator
+  had left blank within the mine's dates, whatever contractors reported.
+- No mine is given a name that looks like another mine's, nor a company one like another company's.
+  Which names look alike is only tested.
 
-**For today's calls.** A new one needs claims of its own.
-- **Lists** (3, 4; src/docket_proof.stet, src/docket.stet). Work at an idle or silent mine, or production
-  during maintenance, puts that week on the list to review until the day is reviewed. So does a
-  reopened day. Only a search leaves a week out. A finding that's amended away before its review is on
-  its own list, unless another has taken its place. A mine that needs a visit is on the list of visits.
-  This covers which weeks and mines are listed, and not their order or the rest of their rows.
-- **Privacy** (5, 6; src/privacy.stet). What a reporter is sent doesn't depend on another company's
-  reports, sign-offs or dates as a contractor, or on any finding, review or reminder. That covers their
-  profile, first screen, own report and week to sign off, and the answer to a filing or a sign-off,
-  even a refusal. It doesn't cover how long a reply takes, or what the server's library adds, such as
-  headers and live updates.
-- **Filing** (7, 8; src/reports.stet). A report that keeps to the rules and the limits is accepted,
-  unless a colleague's version has come in first. Its days are saved as they were sent, and only for
-  the company that it was sent for. One that fills in a day which hasn't begun is refused. A mine's
-  dates never stop a contractor's filing. Bringing a colleague's days into the form, so that a filing
-  changes only its filer's days (9), is the page's job, and is only tested.
-- **Reviewing** (12, 15; src/reviews.stet). An inspector is sent every company's entries for the mine's
-  week. Their review is accepted just when nothing has been filed or reviewed there since, rule 15
-  doesn't bar them, and they've ticked one or more days, each with something to review. Those days get
-  the chosen outcome, and the others stay as they were.
-- **Signing off** (16–18; src/sign_offs.stet). A signer is sent their company's work at every mine.
-  Their sign-off is accepted just when the company has filed nothing for that week since, the week has
-  ended, no sign-off stands, and they're within the daily limit. It changes no report, finding or
-  review.
-- **Due weeks** (src/standings.stet). A week is due from a contractor just when it has a day between
-  the contractor's dates, has ended, and has no sign-off standing. That the first screen, the lists,
-  the count and "Waiting on" pick the right weeks and contractors is only tested.
-- **Reminding** (20–22; src/reminders.stet). On a site that can send mail, a reminder is accepted just
-  when there's a day to ask for, the week has ended, it has had no reminder today, and there's someone
-  to mail. It's saved under today's date, and changes no report, finding or review. A refusal queues no
-  mail, and any mail that's queued has all the unreported days. That each reporter gets one, its words
-  and link, and the count that the inspector is told are only tested. So is that the lists, totals and
-  download ignore reminders.
-- **Who is mailed** (19; src/reminder_mail.stet). A reminder's mail goes to one address. Each time that
-  sending begins, its owner reports for the mine's operator, isn't disabled and has accepted any
-  invitation. The second check, just before the relay has the whole mail, is only tested.
+**These hold for today's calls,** so a new call needs claims of its own.
+- Nothing that a reporter is sent, even a refusal, depends on another company's reports, sign-offs or
+  dates as a contractor, or on any finding, review or reminder. That doesn't cover how long a reply
+  takes, or what the server's library adds, such as headers and live updates.
+- Work that a mine's report doesn't allow for puts its week on the list to review, until that day is
+  reviewed. Only a search leaves it out. A mine that needs a visit is on the list of visits.
+- A valid report is accepted, unless a colleague's came in first, and its days are saved as they were
+  sent. A review or a sign-off is accepted just when it keeps to the rules, and never from a screen that
+  has missed a filing for that week. A reminder is accepted just when it keeps to them too, on a site
+  that can send mail.
+- A week is due from a contractor just when it has a day between the contractor's dates, has ended, and
+  has no sign-off standing.
+- Each try at sending a reminder's mail is to one person, who reports for the mine's operator as it
+  begins.
 
-"Today", "begun" and "ended" go by the server's time zone.
+The proofs take Stet's store, sign-in and time zones on trust, and each account's role as given. They
+say nothing of a call that panics or a disk that's full. They assume that the saved data already follows
+the rules, but when a release starts on older data, it checks only the findings.
 
-The compiler also checks that only the six functions listed in src/main.stet can open a saved report,
-sign-off, finding, review or reminder. The one that gives reporters access is proved to open only
-their company's. That wouldn't stop a new call from leaking: any code can use what those functions
-return, and can tell which rows exist, which lists a week is on, and whether it's signed off.
-
-The proofs take Stet's store, sign-in and time zones on trust, and say nothing of a call that panics.
-A full disk can still refuse a valid call. Those about today's calls assume that the saved data
-follows the rules above, and that each report's mine is in the register. Data from an earlier release
-is checked when a new one starts, but only for its findings.
-
-## What's checked on every save
-- Only an inspector sets someone else's name.
-- No report, by any call, fills in a day that hasn't yet begun anywhere in the world.
-- No sign-off, by any call, is of a week that hasn't yet ended anywhere in the world.
-- No reminder, by any call, is for a week that hasn't yet ended anywhere in the world.
-- Nobody files more than 2,000 versions and sign-offs in a day, by any call.
+**These aren't proved, but are checked on every save.** Only an inspector sets someone else's name, and
+nobody goes over the daily limit. No call saves a report on a day that hasn't begun anywhere in the
+world, or a sign-off or a reminder for a week that hasn't ended anywhere.
 
 ## What's only tested
-- That whole replies, from every route, keep a first report, an amendment, a review, a sign-off, a
-  reminder or a contractor's dates secret from other companies. The tests play a scene with the secret
-  and without it, and compare. Nor is an open screen sent anything when others file, sign off or review.
-- That a review or sign-off which was prepared before a change is stopped once (12), that unfiled days
-  come back, that a filing changes only its filer's days (9), and that unfiled days don't follow
-  someone to another company (7). Each is tried with the eleven interruptions in
-  src/scenes/interruptions.tests. Also that nothing comes back after a filing or a Cancel, apart from a note
-  in another tab.
-- That names which already clash stay, and can be edited. test/clashing_names.sh starts the server on
-  such data.
-- That repairs, pumping and surveying don't count as production.
-- That only an admin can make someone an inspector. The proofs take each account's role as given.
-- That reporters can't use an inspector's calls, that someone who is disabled or demoted can't file,
-  review or link, and that someone who has left a company can't get its report by repeating a call.
-- That an earlier finding is one that the day really had, and that a contractor which took back its
-  work is named. The tests compare both with a plain model.
-- That weeks which an earlier release saved get their earlier findings (src/backfill.stet).
-  test/old_store.sh starts the server on such data.
-- That data from before sign-offs keeps its findings, and has nothing due. test/before_sign_offs.sh
-  starts the server on such data.
-- Which work a sign-off is shown to have covered, and which is marked "added after sign-off". Both
-  are worked out from the versions, and src/report.tests compares them with a plain model.
-- Which label a contractor's week has, beyond whether a sign-off stands.
-- That inspectors see the email address on each version and sign-off, and reporters don't.
-- That a reminder is refused without mail settings (test/no_mail.sh), and that its mail outlasts a
-  restart and five days with no relay. Which rows have the button, their dates and the history.
-- That the Weeks screen's Report column is in view on a phone. That test needs Chromium, so it only
-  runs with `stet test --browser src/remind_button.tests`.
-- How lists are sorted, searched and split into pages, the rest of what's in their rows, and the
-  totals, boards and download. So is the saving of a report's or a review's note.
-- People acting at once. src/races.tests overlaps up to four calls in every order of arrival. Two
-  more tests vary the order of the server's own tasks, but only have time for about eight each.
-- Lost replies, crashes and restarts, and everything about the page.
+- Everything about the page is only tested. That includes sending what the person saw and chose, keeping
+  unfiled days, merging them with a colleague's, and warning of a change before a review or a sign-off.
+- So is how lists are sorted, searched and split into pages, and what their rows say. That includes the
+  totals, the boards, the download, "Waiting on", "added after sign-off" and "taken back".
+- The tests check which kinds of work count as upkeep, that notes are saved, and that an earlier finding
+  is one that the day really had.
+- They check who can give out roles, that reporters can't use an inspector's calls, and that someone who
+  is disabled or has left a company loses their access.
+- They check that each reporter gets a reminder, what it says, and that it outlasts an outage.
+- They check people acting at once, lost replies, crashes, and data from earlier releases.
 
-## Whom it trusts
-Inspectors decide who reports for each company, so one could link a second account of their own and
-file in a company's name. Inspectors see the address of the account that filed each version, but the
-bar on reviewing one's own filing or sign-off only knows accounts, and not who is behind them. Any
-wider conflict of interest is for admins to judge. Any admin can demote or disable another. A
-sign-off is only the contractor's word.
+One test, of the Weeks screen on a phone, only runs with `stet test --browser src/remind_button.tests`.
 
 ## Limits
-- A person can file or sign off 2,000 times a day, counted in UTC and apart from their colleagues.
-  That's under 20 MB. A hostile account can add that much each day until it's disabled, and nothing
-  removes it.
-- Names are compared without their capitals, invisible characters and extra spaces. Letters of other
-  alphabets that only look alike aren't covered, so "Ore" with a Cyrillic O is another name.
+- Inspectors are trusted. One could link a second account of their own, file in a company's name, and
+  review that filing. Any admin can demote or disable another. A sign-off is only the contractor's word.
+- A person can file or sign off 2,000 times a day, counted in UTC. A hostile account can add nearly
+  20 MB a day until it's disabled, and nothing removes that.
 - A report can have 100 versions. After that, nobody can correct it.
-- A reminder's mail can arrive twice, if the server stops just as the relay takes it. Both copies have
-  the same id, so many mailboxes show one. A mail that the relay refuses is tried every few minutes,
-  and no screen says so. To stop that for a dead address, disable its account.
-- The download is known to work with 10,000 listed weeks, each with all seven days listed. That's
-  70,000 lines and 8 MB. It has failed with 280,000 weeks.
+- Letters of other alphabets aren't taken for look-alikes, so "Ore" with a Cyrillic O is another name.
+- "Record the visit" ticks all of that week's requests, so untick any that the visit didn't cover.
+  Visits doesn't name a contractor that took its work back.
+- "Reminded" doesn't mean that the mail was delivered. One that the relay refuses is tried every few
+  minutes, and no screen says so. To stop that for a dead address, disable its account.
+- A reminder can ask for days that have since been reported, or for days on a report that has 100
+  versions. It can arrive twice, if the server stops just as the relay takes it.
+- The Weeks screen, when it's opened from the menu, follows the latest week that has a report. So it can
+  move while you read it, but a week's own address stays put.
+- The download has worked with 187,000 listed weeks, which made 116 MB, and has failed with 280,000.
 
 ## Stet's parts
-The lists are extra/data_table's. Three things that look like tables aren't: the grid for filling in
-a week and the side-by-side view are forms with fixed rows, and a reporter's weeks are cards. So are
-those on a contractor's page, since each has a list of sign-offs. The links between lists aren't
-widgets/tabs, since each has an address. A version's changes aren't extra/diff_view's, which
-compares text. The layout has no `drafts.UnsavedDrafts`, which would show someone a draft for a
-company that they've left. Reviews and sign-offs don't use `calls.deciding_on`, which misses a change
-that arrives as someone signs in again.
+The lists are extra/data_table's. The grid for filling in a week and the side-by-side view aren't, since
+they're forms with fixed rows, and nor are the cards for a reporter's or a contractor's weeks. The links
+between lists aren't widgets/tabs, since each has an address. A version's changes aren't
+extra/diff_view's, which compares text. The layout has no `drafts.UnsavedDrafts`, which would show
+someone a draft for a company that they've left. Reviews and sign-offs don't use `calls.deciding_on`,
+which misses a change that arrives as someone signs in again.
 
 ## Putting it online
 Stet's pages are experimental.
@@ -180,13 +129,14 @@ For a hosting service, run `stet release --verify --target x86_64-linux-gnu` and
 - SMTP is the mail relay's HOST:PORT, and SMTP_LOGIN is user:password@HOST if it needs a login. MAIL_FROM is the sender's address, and SITE_URL is where a mail's links lead. Without mail, nobody can join, be invited or be reminded. To try the built server on your own machine, SMTP=log prints it instead.
 - TZ is the inspectorate's time zone, such as Australia/Perth. It decides when a day begins and when a week's reports are due.
 
-On data from a release that kept no earlier findings, the first start works them out, which took a
-second for 10,000 weeks. It goes by the times of the versions, so it can be wrong about a week during
-whose filings the clock was set back. Take a backup first, since such a release won't start on the
-data afterward.
+## Upgrading
+Take a backup before each upgrade. A release that has no earlier findings won't start on data that a
+later one has opened. Nor will one that has no sign-offs or no reminders, once those have been used.
 
-Take one before the first release that has sign-offs too, and the first that has reminders. Once
-either has been used, the release before it won't start on the data.
+On data from before earlier findings were kept, the first start works them out, which took a second for
+10,000 weeks. It goes by the times of the versions, so it can be wrong about a week during whose filings
+the clock was set back. If two versions have the same millisecond, a contradiction counts if either
+order would give it, but only on a day whose finding was amended.
 
-After the first release that merges a report's days one by one, a report's form that was open needs a
-reload. Days that were left unfiled before it are only quoted, and have to be entered again.
+After an upgrade from a release that didn't merge a report's days one by one, a report's form that was
+open needs a reload. Days that were left unfiled are then only quoted, and have to be entered again.
