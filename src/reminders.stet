@@ -38,7 +38,7 @@ Reminding is backend.Change {
     claim identical(db, State { ..old db, reminders: db.reminders })
     claim db.reminders.differs_only_at(old db.reminders, own_key)
 
-    // The rules in state.stet about reminders are proved from this.
+    // The rules in rules/reminders.stet are proved from this.
     claim if succeeds {
       db.reminders.row(own_key) is some(row)
         and row.owner == inspectorate

@@ -171,7 +171,7 @@ export mutation sign(
         and allowance.used((old db).tallies.row(user.id), old tx.now) < 2_000)
   }
 
-  // The rules in state.stet about sign-offs are proved from this.
+  // The rules in rules/sign_offs.stet are proved from this.
   claim if succeeds {
     user.role < Role.inspector.rank()
       and (old db).companies.row(own_id)?.kind == :contractor

@@ -22,8 +22,8 @@ import ./unsealed
 pub data Company { name: Name, kind: CompanyKind }
 
 // `name` gives the order of the lists, and `look` finds the names that a new one would clash with.
-// Neither can do both jobs. A look drops spaces and invisible characters that the order goes by, and
-// it can't be unique, since names that were registered before it was checked may share one.
+// Neither can do both jobs. A look drops spaces and invisible characters that the order goes by,
+// and it can't be unique, since names that were registered before it was checked may share one.
 pub data CompanyIndexes { name: store.Index<Text>, look: store.Index<Text> }
 
 pub CompanyIndexes is store.Indexes<Text, Company> {
@@ -143,6 +143,7 @@ pub State is saved_state.Stored {
   // - rule 7, rule 9, as far as they're about the form: the claims of `reports.file`, and
   //   report_form.tests and colleagues.tests
   // - rule 12: the claims of `reviews.record` and `sign_offs.sign`, and decisions.tests
+  // - rule 16, rule 17, as far as they're about what the signer saw: the claims in sign_offs.stet
   // - rule 19: the claims in reminder_mail.stet
   // - rule 22: the claims of `Reminding.save`, in reminders.stet
   fn rules(before: State, after: State, edit tx: saved_state.Tx) {
@@ -218,8 +219,8 @@ pub State is saved_state.Stored {
   // A release also tests this on the rows that it starts with, so a change to how days are compared
   // can't leave old findings in place.
   fn invariants(before: State, after: State, edit checks: saved_state.Checks) {
-    // With the claims in comparison.stet and docket_proof.stet, this gives rule 1, rule 2, rule 3 and
-    // rule 4.
+    // With the claims in comparison.stet and docket_proof.stet, this gives rule 1, rule 2, rule 3
+    // and rule 4.
     holds = rules.findings_match_reports(before, after)
     kept = checks.keeps_rule("a day's finding is what its reports show", holds)
     proved require kept
