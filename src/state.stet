@@ -5,12 +5,11 @@ import server/members
 import server/private_rows { Private }
 import server/saved_state
 import server/store
-import ../share/entries { Entries }
 import ../share/findings { Shelf }
 import ../share/register { CompanyKind, ContractorDates, MineDates, Name }
-import ../share/weeks { Day, Week, Weekday }
+import ../share/weeks { Day, Week }
 import ./allowance { Tally }
-import ./case { Case, CaseKey, Review, ReviewKey, inspectorate }
+import ./case { Case, CaseKey, Review, ReviewKey }
 import ./lookalikes { look_of }
 import ./reminder { Reminder, ReminderKey }
 import ./report { Report, ReportKey }
@@ -38,7 +37,7 @@ pub data Mine { name: Name, district: Name, operator_id: Text, first_day: Day, l
 
 pub fn Mine.dates(self) -> MineDates { MineDates { first_day: @first_day, last_day: @last_day } }
 
-// These are for the same as a company's.
+// A mine has the same two indexes as a company, for the same reasons.
 pub data MineIndexes { name: store.Index<Text>, look: store.Index<Text> }
 
 pub MineIndexes is store.Indexes<Text, Mine> {

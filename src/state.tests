@@ -1,12 +1,12 @@
 // These tests break each rule in `State.rules` on purpose. The mutations never do, so nothing else
 // would notice if a rule were weakened or removed.
+import time
 import ../share/entries { Entry, Note }
-import ../share/weeks { Weekday }
 import ../share/findings { DayCase, Finding, Outcome }
+import ../share/weeks { Weekday }
+import ./case { inspectorate }
 import ./reconcile
 import ./report { Version }
-
-import time
 import ./scenes/steps { days }
 
 fn sample_state() -> State {
